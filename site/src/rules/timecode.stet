@@ -1,0 +1,125 @@
+// Everything is counted in whole frames, from 0. This file turns those into the times that people
+// read and write.
+import json { Json }
+
+// `base` frames make one second of timecode, and really last `period_ms`. Drop-frame timecode makes
+// up the difference by skipping the first `dropped` labels of nine minutes in every ten.
+pub table Rate | label: Str              | base: Int | period_ms: Int | dropped: Int {
+  ntsc_film    | "23.976 fps"            | 24        | 1001           | 0
+  film         | "24 fps"                | 24        | 1000           | 0
+  pal          | "25 fps"                | 25        | 1000           | 0
+  ntsc_drop    | "29.97 fps, drop-frame" | 30        | 1001           | 2
+  ntsc         | "29.97 fps, non-drop"   | 30        | 1001           | 0
+  thirty       | "30 fps"                | 30        | 1000           | 0
+}
+
+pub Rate is Json
+
+// A time that was written by the clock may lie between two frames.
+pub type Rounding = down | nearest | up
+
+pub fn Rate.frames_in(self, seconds: Int) -> Int { seconds * @base }
+
+// The frame boundary next to a time on the clock.
+pub fn Rate.frame_at(self, microseconds: Int, rounding: Rounding) -> Int {
+  require microseconds >= 0
+  spec error = result * @period_ms * 1000 - microseconds * @base
+  claim error.abs() < @period_ms * 1000
+  claim if rounding is :down { error <= 0 }
+  claim if rounding is :up { error >= 0 }
+
+  period = @period_ms * 1000
+  slack = match rounding {
+    :down => 0
+    :nearest => period / 2
+    :up => period - 1
+  }
+
+  (microseconds * @base + slack) / period
+}
+
+// The same moment at another rate.
+pub fn Rate.convert(self, frame: Int, to: Rate, rounding: Rounding) -> Int {
+  (above, below) = (frame * @period_ms * to.base, @base * to.period_ms)
+  match rounding {
+    :down => above / below
+    :nearest => (above + below / 2) / below
+    :up => above.ceil_div(below)
+  }
+}
+
+pub fn Rate.milliseconds(self, frames: Int) -> Int { (frames * @period_ms + @base / 2) / @base }
+
+// How many timecode labels come before a frame's own, including those that are skipped.
+fn Rate.labels_before(self, frame: Int) -> Int {
+  if @dropped == 0 { return frame }
+  (tens, rest) = (frame / 17_982, frame % 17_982)  // Ten minutes have 17,982 frames.
+  frame + 18 * tens + 2 * (max(rest - 2, 0) / 1798)
+}
+
+// The frame that has a label, or none if that's one that's skipped.
+fn Rate.frame_labeled(self, label: Int) -> Int? {
+  (minutes, rest) = (label / (60 * @base), label % (60 * @base))
+  if minutes % 10 != 0 and rest < @dropped { return none }
+  label - @dropped * (minutes - minutes / 10)
+}
+
+// No two frames share a timecode, and reading one gives back its frame.
+pub proof fn labels_read_back(rate: Rate, frame: Size) {
+  claim rate.frame_labeled(rate.labels_before(frame)) == some(frame)
+}
+
+// Writes a position as 00:12:34:05, or as 00:12:34;05 in drop-frame.
+pub fn Rate.timecode(self, frame: Int) -> Text {
+  label = @labels_before(frame)
+  seconds = label / @base
+  parts = [seconds / 3600, seconds / 60 % 60, seconds % 60].map(part => part.zero_pad(2))
+  mark = if @dropped > 0 { ";" } else { ":" }
+  "{parts.join(":")}{mark}{(label % @base).zero_pad(2)}"
+}
+
+// Writes a length in whole seconds of timecode, as 7:05.
+pub fn Rate.duration(self, frames: Int) -> Text { minutes_and_seconds(frames / @base) }
+
+pub fn minutes_and_seconds(seconds: Int) -> Text { "{seconds / 60}:{(seconds % 60).zero_pad(2)}" }
+
+// Reads a timecode (00:01:23:12), a clock time (00:01:23,500 or 1:23.5) or seconds (83.5).
+pub fn Rate.read(self, text: Str, rounding: Rounding) -> Int? {
+  if text.has(';') and @dropped == 0 { return none }
+  plain = text.trim().replace(";", ":").replace(",", ".")
+  if plain.split(':').list().size == 4 {
+    (clock, frames) = plain.cut_last(':')
+    frame = try read_digits(try frames)
+    if frame >= @base { return none }
+    return @frame_labeled(try read_seconds(clock) * @base + frame)
+  }
+
+  if text.has(';') { return none }
+  (whole, fraction) = plain.cut('.')
+  microseconds = try read_fraction(fraction else "0")
+  @frame_at(try read_seconds(whole) * 1_000_000 + microseconds, rounding)
+}
+
+// Reads 90, 1:30 or 0:01:30, up to a day.
+pub fn read_seconds(text: Str) -> Int? {
+  parts = text.trim().split(':').list()
+  if parts.size > 3 { return none }
+  var seconds = 0
+  for i, part in parts {
+    number = try read_digits(part)
+    if i > 0 and number >= 60 { return none }
+    seconds = seconds * 60 + number
+  }
+
+  if seconds > 86_400 { none } else { seconds }
+}
+
+// Reads the digits after a decimal point as microseconds.
+fn read_fraction(digits: Str) -> Int? {
+  if digits.is_empty() or not digits.bytes.all(byte => byte.is_digit()) { return none }
+  read_digits(digits.first_bytes(6).pad_end(6, fill: '0'))
+}
+
+fn read_digits(text: Str) -> Int? {
+  if text.size > 6 { none } else { Int(try text.parse_digits(10)) }
+}

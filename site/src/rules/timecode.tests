@@ -1,0 +1,51 @@
+expect Rate.film.timecode(0) == "00:00:00:00"
+expect Rate.pal.timecode(93_099) == "01:02:03:24"
+expect Rate.film.duration(24 * 425 + 23) == "7:05"
+expect Rate.ntsc_film.milliseconds(24_000) == 1_001_000
+
+test "drop-frame skips two labels a minute, except in every tenth" {
+  frames = [1799, 1800, 17_981, 17_982, 107_892]
+  expect frames.map(frame => Rate.ntsc_drop.timecode(frame))
+    == ["00:00:59;29", "00:01:00;02", "00:09:59;29", "00:10:00;00", "01:00:00;00"]
+  expect Rate.ntsc_drop.read("00:01:00;01", :down) is none
+}
+
+test "a timecode reads back as its frame" (rate: Rate, thousands: u8, rest: u16) {
+  frame = Int(thousands) * 1000 + rest
+  expect rate.read(rate.timecode(frame), :nearest) == frame
+}
+
+test "one moment can be written in several ways" {
+  text = each("00:01:23:12", "00:01:23,500", "1:23.5", " 83.5 ", "83.500000001")
+  expect Rate.film.read(text, :down) == 2004
+}
+
+test "a time between two frames is rounded as asked" {
+  expect Rounding.all.map(rounding => Rate.pal.read("1.01", rounding) else -1) == [25, 25, 26]
+  expect Rounding.all.map(rounding => Rate.pal.read("1.03", rounding) else -1) == [25, 26, 26]
+  expect Rate.ntsc_film.read("1001", :up) == 24_000
+}
+
+test "what isn't a time is refused" {
+  text = each(
+    "",
+    "soon",
+    "-3",
+    "1:60",
+    "1.",
+    "1.2.3",
+    "0:0:0:24",
+    "0:0:1;02",
+    "1:2:3:4:5",
+    "99999999999999999999",
+  )
+  expect Rate.film.read(text, :down) is none
+}
+
+test "no text makes the reader panic" (rate: Rate, text: Text) { _ = rate.read(text, :up) }
+
+test "a moment keeps its time at another rate" {
+  expect Rate.film.convert(240, :pal, :up) == 250
+  expect Rounding.all.map(rounding => Rate.film.convert(13, :pal, rounding)) == [13, 14, 14]
+  expect Rate.ntsc_film.convert(24_000, :film, :down) == 24_024
+}
