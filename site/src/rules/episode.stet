@@ -1,0 +1,64 @@
+import json { Json }
+import ./pasted { Reading }
+import ./span { Span }
+import ./timecode { Rate }
+
+// What the editor typed and pasted. It's kept as text, so that she can correct it, and so that it
+// can be read afresh at another frame rate.
+pub data Sources {
+  title: Text = "",
+  rate: Rate = :ntsc_film,
+  length: Text = "",
+  shots: Text = "",
+  dialogue: Text = "",
+  music: Text = "",
+}
+
+pub Sources is Json
+
+// The same in frames. Each list is in order of time.
+pub data Episode { rate: Rate, length: Int, cuts: List<Int>, lines: List<Span>, music: List<Span> }
+  where length > 0
+
+pub const longest_hours = 4
+
+pub fn Sources.read_length(self) -> Int? {
+  frames = try @rate.read(@length, :nearest)
+  if 0 < frames <= @rate.frames_in(longest_hours * 3600) { frames } else { none }
+}
+
+// Until there's a length, the lists are still checked for every other mistake.
+fn Sources.limit(self) -> Int { @read_length() else @rate.frames_in(longest_hours * 3600) }
+
+pub fn Sources.read_shots(self) -> Reading<Int> { pasted.read_cuts(@shots, @rate, @limit()) }
+
+pub fn Sources.read_dialogue(self) -> Reading<Span> {
+  pasted.read_spans(@dialogue, @rate, @limit())
+}
+
+pub fn Sources.read_music(self) -> Reading<Span> { pasted.read_spans(@music, @rate, @limit()) }
+
+// There's no episode unless every line can be read.
+pub fn Sources.read(self) -> Episode? {
+  length = try @read_length()
+  (shots, dialogue, music) = (@read_shots(), @read_dialogue(), @read_music())
+  if shots.mistakes.size + dialogue.mistakes.size + music.mistakes.size > 0 { return none }
+  Episode { rate: @rate, length, cuts: shots.found, lines: dialogue.found, music: music.found }
+}
+
+// Shots are numbered from 1.
+pub fn Episode.shot_number(self, frame: Int) -> Int {
+  @cuts.partition_point(cut => cut <= frame) + 1
+}
+
+test "an episode is read only when its length and all three lists are" {
+  good = Sources { rate: :pal, length: "1:00", shots: "10", dialogue: "1 2 Hi", music: "3 4" }
+  episode = good.read() else panic("it can be read")
+  expect episode.length == 1500 and episode.cuts == [250]
+  expect episode.lines[0].start == 25 and episode.music[0].start == 75
+  expect [249, 250].map(frame => episode.shot_number(frame)) == [1, 2]
+  expect Sources { ..good, length: each("", "0", "4:00:01", "0:05") }.read() is none
+  expect Sources { ..good, shots: "x" }.read() is none
+  expect Sources { ..good, dialogue: "x" }.read() is none
+  expect Sources { ..good, music: "x" }.read() is none
+}

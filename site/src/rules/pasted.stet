@@ -1,0 +1,157 @@
+// Reads the lists that an editor pastes. A line that can't be read is always reported, since a
+// spoken line that was skipped could have a break put through it.
+import ./span { Span }
+import ./timecode { Rate }
+
+pub data Mistake { line: Int, message: Text }
+
+// What could be read from a list, and what couldn't.
+pub data Reading<T> { found: List<T> = [], mistakes: List<Mistake> = [] }
+
+type Unreadable { message: Text }
+
+const dashes: List<Text> = ["-->", "->", "-", "–", "to"]
+const header_words: List<Text> = ["WEBVTT", "NOTE", "STYLE", "REGION"]
+const cue_settings: List<Text> = ["align:", "line:", "position:", "region:", "size:", "vertical:"]
+
+// Reads one shot change from each line. They come back in order, with none repeated.
+pub fn read_cuts(text: Str, rate: Rate, length: Int) -> Reading<Int> {
+  var mistakes = List<Mistake>(), cuts = Set<Int>()
+  for index, line in lines_of(text) {
+    if is_empty_or_comment(line) { continue }
+    cut = read_cut(line, rate, length) catch e {
+      mistakes.push(Mistake { line: index + 1, message: e.message })
+      continue
+    }
+
+    if 0 < cut < length { cuts.add(cut) }
+  }
+
+  var found = List<Int>()
+  for cut in cuts { found.push(cut) }
+  Reading { found: found.sorted(), mistakes }
+}
+
+fn read_cut(line: Str, rate: Rate, length: Int) -> Int {
+  words = words_of(line)
+  cut = rate.read(line.cut(' ').0, :nearest)
+    else fail Unreadable { message: "This isn't a time at {rate.label}." }
+  if words.size > 1 and rate.read(words[1], :nearest) is not none {
+    fail Unreadable { message: "Give each shot change a line of its own, with just one time." }
+  }
+
+  if cut > length {
+    fail Unreadable { message: "This is after the episode ends." }
+  }
+
+  cut
+}
+
+// What the lines since the last blank one have been part of.
+type Block = list | header | cue
+
+// Reads SubRip or WebVTT subtitles, or a list with a start, an end and a label on each line.
+pub fn read_spans(text: Str, rate: Rate, length: Int) -> Reading<Span> {
+  lines = lines_of(text)
+  var reading = Reading<Span> {}, block = Block.list
+  for index, line in lines {
+    if line.is_empty() {
+      block = :list
+      continue
+    }
+
+    if not has_timing(line) {
+      is_before_cue = lines.get(index + 1)?.contains("-->") else false
+      if block is :list and is_header(line) { block = :header }
+      if block is :cue and not (is_before_cue and line.to_int() is not none) {
+        if edit reading.found.last() is some(span) { span.label = with_caption(span.label, line) }
+      }
+
+      if block is not :list or line.starts_with("#") { continue }
+      if is_before_cue and not starts_with_two_times(line, rate) { continue }
+    }
+
+    span = read_span(line, rate, length) catch e {
+      reading.mistakes.push(Mistake { line: index + 1, message: e.message })
+      block = if line.contains("->") { :header } else { :list }  // Its words aren't mistakes too.
+      continue
+    }
+
+    reading.found.push(span)
+    block = if line.contains("-->") { :cue } else { :list }
+  }
+
+  reading.found.sort_by(span => span.start)
+  reading
+}
+
+// The times are rounded outward, so the span covers every frame that any of it is heard in.
+fn read_span(line: Str, rate: Rate, length: Int) -> Span {
+  words = timing_words(line)
+  if words.size < 2 {
+    fail Unreadable { message: "This needs a start time and an end time." }
+  }
+
+  (first, second, rest) = (words[0], words[1], words[2..])
+  start = rate.read(first, :down) else fail not_a_time(first, rate)
+  end = rate.read(second, :up) else fail not_a_time(second, rate)
+  if end <= start {
+    fail Unreadable { message: "This has to end after it starts." }
+  }
+
+  if start >= length {
+    fail Unreadable { message: "This is after the episode ends." }
+  }
+
+  if rest.first() is some(word) and has_timing(word) {
+    fail Unreadable { message: "This has three times. Give just a start and an end." }
+  }
+
+  label = rest.filter(word => not cue_settings.any(name => word.starts_with(name))).join(" ")
+  Span { start, end: min(end, length), label }
+}
+
+fn not_a_time(word: Str, rate: Rate) -> Unreadable {
+  Unreadable { message: "“{word.first_bytes(40)}” isn't a time at {rate.label}." }
+}
+
+// Whether a line has to be a start and an end, even among the words of a subtitle.
+fn has_timing(line: Str) -> Bool {
+  (first, _) = line.cut(' ')
+  is_long_time = first.bytes.count(byte => byte == ':') >= 2 and first[0].is_digit()
+  is_long_time or line.contains("-->")
+}
+
+fn starts_with_two_times(line: Str, rate: Rate) -> Bool {
+  words = words_of(line).filter(word => not dashes.has(word))
+  words.size >= 2 and words[..2].all(word => rate.read(word, :down) is not none)
+}
+
+// A line's words, without the dash between its two times.
+fn timing_words(line: Str) -> List<Text> {
+  var words = words_of(line.replace("-->", " --> "))
+  if words.size > 1 and dashes.has(words[1]) { _ = words.remove(1) }
+  for i in 0..min(words.size, 2) { words[i] = words[i].strip_suffix(",") else words[i] }
+  words
+}
+
+fn is_header(line: Str) -> Bool { header_words.has(line.cut(' ').0) }
+
+fn is_empty_or_comment(line: Str) -> Bool { line.is_empty() or line.starts_with("#") }
+
+// Adds a line of a subtitle to the label so far, without tags such as <i>.
+fn with_caption(label: Str, line: Str) -> Text {
+  var caption = "{label} "
+  for i, piece in line.split('<').list() {
+    caption.add(if i == 0 { piece } else { piece.cut('>').1 else "<{piece}" })
+  }
+
+  caption.trim()
+}
+
+fn words_of(line: Str) -> List<Text> { line.words().list().map(word => Text(word)) }
+
+fn lines_of(text: Str) -> List<Text> {
+  plain = text.replace("\u{feff}", "").replace("\r\n", "\n").replace("\r", "\n").replace("\t", " ")
+  plain.lines().map(line => Text(line.trim()))
+}

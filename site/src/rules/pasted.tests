@@ -1,0 +1,79 @@
+const hour = 90_000
+
+fn spans(text: Str) -> Reading<Span> { read_spans(text, :pal, hour) }
+
+fn bad_lines<T>(reading: Reading<T>) -> List<Int> { reading.mistakes.map(mistake => mistake.line) }
+
+test "shot changes come back in order, once each, without the episode's own ends" {
+  text = "# cuts\n0\n00:00:10:05 kitchen\n\n4\n0:04.01\r\n1:00:00\n"
+  expect read_cuts(text, :pal, hour) == Reading { found: [100, 255] }
+}
+
+test "a shot list's mistakes are reported by line" {
+  reading = read_cuts("4\nsoon\n2 00:00:09:00\n1:00:01\n00:00:01:25", :pal, hour)
+  expect reading.found == [100] and bad_lines(reading) == [2, 3, 4, 5]
+}
+
+test "a plain list takes several separators, in any order" {
+  text = "10 12 Third\n1 - 2 First\n00:00:03:00\t00:00:04:01\tSecond, at last\n20, 21"
+  expect spans(text) == Reading {
+    found: [
+      Span { start: 25, end: 50, label: "First" },
+      Span { start: 75, end: 101, label: "Second, at last" },
+      Span { start: 250, end: 300, label: "Third" },
+      Span { start: 500, end: 525 },
+    ],
+  }
+}
+
+test "SubRip is read with its words, and its times are rounded outward" {
+  text = "\u{feff}1\r\n00:00:01,030 --> 00:00:02,010\r\n<i>Count them.</i>\r\n10 20 30\r\n\r\n"
+    + "2\r\n00:00:03,000-->00:00:04,000\r\nNOTE this.\r\n3\r\n00:00:05,000 --> 00:00:06,000\r\n"
+  expect spans(text) == Reading {
+    found: [
+      Span { start: 25, end: 51, label: "Count them. 10 20 30" },
+      Span { start: 75, end: 100, label: "NOTE this." },
+      Span { start: 125, end: 150 },
+    ],
+  }
+}
+
+test "WebVTT's header, notes, names and settings are passed over" {
+  text = "WEBVTT\nKind: captions\n\nNOTE by Ann\nand Bo\n\nintro\n00:01.000 --> 00:02.000 align:start\nHi"
+  expect spans(text) == Reading { found: [Span { start: 25, end: 50, label: "Hi" }] }
+}
+
+test "a damaged line is reported, and is never taken for words or a name" {
+  expect bad_lines(spans("1\n00:00:01,000 --> 00:00:0x,000\nHello")) == [2]
+  expect bad_lines(spans("1 --> 2\nHi\n00:00:03,000 00:00:0x,000\n")) == [3]
+  expect bad_lines(spans("5 4\n7\nhello there\n3601 3602\n1 0:00:02 0:00:03")) == [1, 2, 3, 4, 5]
+  expect spans("1 2 Hello\n3 --> 4").found.size == 2
+}
+
+test "a line that runs past the end is cut short" {
+  expect spans("3599 3700").found == [Span { start: 89_975, end: hour }]
+}
+
+test "every subtitle is found, and covers all of its time" (rate: Rate, times: List<(u16, u8)>) {
+  var text = ""
+  for i, (start, size) in times {
+    text.add("{i + 1}\n{clock(start)} --> {clock(Int(start) + size + 1)}\nLine {i}\n\n")
+  }
+
+  reading = read_spans(text, rate, hour)
+  expect reading.mistakes == [] and reading.found.size == times.size
+  for i, (start, size) in times {
+    span = reading.found.first_where(span => span.label == "Line {i}") else panic("it's missing")
+    expect span.start * rate.period_ms <= Int(start) * rate.base
+    expect span.end * rate.period_ms >= (Int(start) + size + 1) * rate.base
+  }
+}
+
+fn clock(ms: Int) -> Text {
+  "00:{(ms / 60_000).zero_pad(2)}:{(ms / 1000 % 60).zero_pad(2)},{(ms % 1000).zero_pad(3)}"
+}
+
+test "no text makes a reader panic" (text: Text) {
+  _ = spans(text)
+  _ = read_cuts(text, :pal, hour)
+}
