@@ -1,0 +1,70 @@
+// Decides whether a row of marks can be spaced out as asked. The marks are an episode's start, its
+// breaks and its end.
+//
+// Every limit has the form "if that mark is so late, this one must be at least so late". So the
+// marks start as early as they may, and are pushed later until no limit pushes any. If one is
+// pushed past its window, there's no way at all.
+import ./blocked { Blocked }
+
+// The frames that one mark may be at, including both ends.
+pub data Window { first: Int, last: Int }
+
+// Limits on the distance between two marks. None of `pins` may lie strictly between them, which is
+// how a pin makes sure that some break is put on it.
+pub data Link { from: Size, to: Size, shortest: Int, longest: Int, pins: List<Int> = [] }
+
+spec fn Link.holds(self, marks: [Int]) -> Bool {
+  @shortest <= marks[@to] - marks[@from] <= @longest
+    and every pin in @pins { pin <= marks[@from] or pin >= marks[@to] }
+}
+
+spec fn is_solution(marks: [Int], windows: [Window], links: [Link], blocked: Blocked) -> Bool {
+  marks.size == windows.size
+    and (every i, window in windows { window.first <= marks[i] <= window.last })
+    and (every mark in marks { not blocked.has(mark) })
+    and every link in links { link.holds(marks) }
+}
+
+// No solution has any mark earlier than these.
+spec fn is_floor(marks: [Int], windows: [Window], links: [Link], blocked: Blocked) -> Bool {
+  every other: List<Int> {
+    if is_solution(other, windows, links, blocked) {
+      every i, mark in marks { mark <= other[i] }
+    }
+  }
+}
+
+pub fn earliest(windows: [Window], links: [Link], blocked: Blocked) -> List<Int>? {
+  require links.all(link => link.from < windows.size and link.to < windows.size)
+  claim if result is some(marks) { is_solution(marks, windows, links, blocked) }
+
+  // It never gives up on a row that could be spaced out.
+  claim if result is none {
+    every other: List<Int> { not is_solution(other, windows, links, blocked) }
+  }
+
+  var marks = windows.map(window => blocked.next_clear(window.first))
+  loop {
+    invariant is_floor(marks, windows, links, blocked)
+    invariant every i, window in windows { window.first <= marks[i] and not blocked.has(marks[i]) }
+
+    for i, window in windows {
+      if marks[i] > window.last { return none }
+    }
+
+    (pushed, frame) = first_push(links, marks) else return marks
+    marks[pushed] = blocked.next_clear(frame)
+  }
+}
+
+// Finds a link that doesn't hold. Returns which of its marks has to be later, and how late.
+fn first_push(links: [Link], marks: [Int]) -> (Size, Int)? {
+  for link in links {
+    (start, end) = (marks[link.from], marks[link.to])
+    if end < start + link.shortest { return (link.to, start + link.shortest) }
+    if start < end - link.longest { return (link.from, end - link.longest) }
+    if link.pins.first_where(pin => start < pin < end) is some(pin) { return (link.from, pin) }
+  }
+
+  none
+}
