@@ -1,0 +1,118 @@
+// Finds the ways in which several plans can share their breaks.
+//
+// An *order* gives the tier of each break from first to last. So [1, 0, 1] has the lighter plan
+// taking only the middle one of three. Once the order is known, `earliest` can tell exactly whether
+// the breaks fit, so trying every order tells whether they can fit at all.
+import ./blocked { Blocked }
+import ./earliest { Link, Window }
+import ./placement { Brief, Spacing }
+
+pub type Order = List<Size>
+
+// One plan's spacing, and the frames at which it has to break.
+data Demand { spacing: Spacing, pins: List<Int> }
+
+pub type Search { pub readonly length: Int, pub readonly blocked: Blocked, demands: List<Demand> }
+
+// A search for just some of the brief's plans. None may have more breaks than the next.
+pub fn Search.new(brief: Brief, blocked: Blocked, plans: [Size]) -> Search {
+  demands = plans.map(plan => Demand {
+    spacing: brief.spacings[plan],
+    pins: placement.frames_for(brief.pins, plan),
+  })
+
+  Search { length: brief.length, blocked, demands }
+}
+
+pub fn Search.is_possible(self) -> Bool { not @orders(1).is_empty() }
+
+// Up to `limit` of the orders that fit, beginning with those that interleave the plans evenly.
+pub fn Search.orders(self, limit: Size) -> List<Order> {
+  var order = Order(), found = List<Order>()
+  @extend(edit order, edit found, limit)
+  found
+}
+
+fn Search.extend(self, edit order: Order, edit found: List<Order>, limit: Size) {
+  if earliest.earliest(@windows(order), @links(order), @blocked) is none { return }
+  if order.size == @breaks_in_all() { return found.push(order) }
+  for tier in @next_tiers(order) {
+    if found.size >= limit { return }
+    order.push(tier)
+    @extend(edit order, edit found, limit)
+    _ = order.pop()
+  }
+}
+
+fn Search.breaks_in_all(self) -> Size { @demands.last()?.spacing.breaks else 0 }
+
+// The tiers that still have a break to place, with the one that's most due first.
+fn Search.next_tiers(self, order: Order) -> List<Size> {
+  var tiers = List<Size>(), lighter_breaks = 0
+  for tier, demand in @demands {
+    if order.count(other => other == tier) < demand.spacing.breaks - lighter_breaks {
+      tiers.push(tier)
+    }
+
+    lighter_breaks = demand.spacing.breaks
+  }
+
+  tiers.sorted_by(tier => @lag(order + [tier]))
+}
+
+// How far the plans are from having had their fair share of the breaks so far.
+fn Search.lag(self, order: Order) -> Int {
+  var lag = 0
+  for plan, demand in @demands {
+    had = (2 * order.count(tier => tier <= plan) + 1) * (@breaks_in_all() + 1)
+    due = (2 * order.size + 1) * (demand.spacing.breaks + 1)
+    lag += (had - due).pow(2)
+  }
+
+  lag
+}
+
+// The first mark is the episode's start, the last is its end, and the breaks are free in between.
+pub fn Search.windows(self, order: Order) -> List<Window> {
+  [Window { first: 0, last: 0 }]
+    + order.map(_ => Window { first: 1, last: @length - 1 })
+    + [Window { first: @length, last: @length }]
+}
+
+// A link for each act of each plan. If the order is only begun, the acts that a plan still has to
+// come are taken together as one link.
+pub fn Search.links(self, order: Order) -> List<Link> {
+  var links = List<Link>()
+  for plan, demand in @demands {
+    Spacing { breaks, shortest, longest } = demand.spacing
+    var from: Size = 0, acts_left = breaks + 1
+    for i, tier in order {
+      if tier > plan { continue }
+      links.push(Link { from, to: i + 1, shortest, longest, pins: demand.pins })
+      from = i + 1
+      acts_left -= 1
+    }
+
+    links.push(Link {
+      from,
+      to: order.size + 1,
+      shortest: shortest * acts_left,
+      longest: longest * acts_left,
+      pins: if acts_left == 1 { demand.pins } else { [] },
+    })
+  }
+
+  links
+}
+
+test "the evenest order comes first, and one that can't fit is left out" {
+  spacings = [
+    Spacing { breaks: 1, shortest: 10, longest: 90 },
+    Spacing { breaks: 3, shortest: 20, longest: 30 },
+  ]
+  brief = Brief { length: 100, unbreakable: [], spacings }
+  expect Search(brief, Blocked([]), [0, 1]).orders(9) == [[1, 0, 1], [1, 1, 0], [0, 1, 1]]
+
+  pinned = Brief { ..brief, pins: [placement.Break { frame: 25, tier: 0 }] }
+  expect Search(pinned, Blocked([]), [0, 1]).orders(9) == [[0, 1, 1]]
+}

@@ -1,0 +1,65 @@
+// Briefs that are small enough to try every possible set of breaks, for the search's tests.
+import ./placement { Break, Brief, Spacing }
+import ./span { Span }
+
+pub const length = 14
+
+type Frame = Int where 0 <= it < length
+type Few = Int where 0 <= it <= 2
+type Slack = Int where 0 <= it <= 4
+
+// The limits are drawn around an even act's length, so that many briefs are close calls.
+pub data Sketch {
+  plans: [(Bool, Slack, Slack); 3],
+  spans: [(Frame, Slack); 3],
+  pins: [(Frame, Few)?; 2],
+  first_breaks: Few,
+}
+
+pub fn Sketch.brief(self) -> Brief {
+  var spacings = List<Spacing>(), breaks: Size = max(@first_breaks, 1)
+  for (has_more, under, over) in @plans {
+    if has_more and not spacings.is_empty() { breaks += 1 }
+    acts = breaks + 1
+    shortest = max(length / acts - under, 1)
+    spacings.push(Spacing { breaks, shortest, longest: length.ceil_div(acts) + over })
+  }
+
+  Brief {
+    length,
+    unbreakable: @spans.map(((start, size)) => Span { start, end: min(start + size + 1, length) }),
+    spacings,
+    pins: @pins.filter_map(pin => pin.map(((frame, tier)) => Break { frame, tier })),
+  }
+}
+
+// The slow model, which shares no code with the search or with Placement's check. It tries every
+// set of frames for the heaviest plan, then every subset of that for the next, and so on.
+pub fn can_be_kept(brief: Brief) -> Bool {
+  clear = List
+    .filled_by(length - 1, i => i + 1)
+    .filter(frame => brief.unbreakable.all(span => frame <= span.start or frame >= span.end))
+  can_choose(brief, brief.spacings.size, clear)
+}
+
+fn can_choose(brief: Brief, plans_left: Size, from: [Int]) -> Bool {
+  if plans_left == 0 { return true }
+  spacing = brief.spacings[plans_left - 1]
+  subsets(from, spacing.breaks).any(frames => {
+    edges = [0] + frames + [length]
+    gaps = List.filled_by(frames.size + 1, i => edges[i + 1] - edges[i])
+    gaps.all(gap => spacing.shortest <= gap <= spacing.longest)
+      and brief.pins.all(pin => pin.tier >= plans_left or frames.has(pin.frame))
+      and can_choose(brief, plans_left - 1, frames)
+  })
+}
+
+fn subsets(items: [Int], size: Size) -> List<List<Int>> {
+  if size == 0 { return [[]] }
+  var found = List<List<Int>>()
+  for i, item in items {
+    for rest in subsets(items[i + 1..], size - 1) { found.push([item] + rest) }
+  }
+
+  found
+}

@@ -1,0 +1,63 @@
+// Works out why the breaks can't be placed, as narrowly as it can.
+import ./blocked { Blocked }
+import ./placement { Break, Brief }
+import ./search { Search }
+import ./span { Span }
+
+pub type Trouble =
+  | pin_blocked(pin: Break)  // It's inside a line or a scene, or outside the episode.
+  | out_of_order(plan: Size)  // It has more breaks than the next plan, which should be heavier.
+  | too_many(plan: Size)  // Its shortest acts add up to more than the episode.
+  | too_few(plan: Size)  // Its longest acts add up to less than the episode.
+  | no_pause(plan: Size, stretch: Span)  // An unbreakable stretch outlasts its longest act.
+  | clash(plans: List<Size>)  // These can't all be spaced, though any fewer of them could.
+  | pins(pins: List<Break>)  // These can't all be kept, though any fewer of them could.
+
+// Returns none if there's a way to keep every rule.
+pub fn diagnose(brief: Brief, blocked: Blocked) -> Trouble? {
+  if plain_trouble(brief, blocked) is some(trouble) { return trouble }
+  if smallest_clash(brief, blocked) is none { return none }
+  if smallest_clash(Brief { ..brief, pins: [] }, blocked) is some(plans) { return :clash(plans) }
+  :pins(clashing_pins(brief, blocked))
+}
+
+// The troubles that take no search.
+fn plain_trouble(brief: Brief, blocked: Blocked) -> Trouble? {
+  if brief.pins.first_where(pin => not brief.is_clear(pin.frame)) is some(pin) {
+    return :pin_blocked(pin)
+  }
+
+  for plan, spacing in brief.spacings {
+    if brief.spacings.get(plan + 1) is some(next) and spacing.breaks > next.breaks {
+      return :out_of_order(plan)
+    }
+
+    if (spacing.breaks + 1) * spacing.shortest > brief.length { return :too_many(plan) }
+    if (spacing.breaks + 1) * spacing.longest < brief.length { return :too_few(plan) }
+    if blocked.stretches.first_where(stretch => stretch.size() > spacing.longest) is some(stretch) {
+      return :no_pause(plan, stretch)
+    }
+  }
+
+  none
+}
+
+// Small groups of plans are tried first. That names the fewest plans, and it's also much quicker,
+// since two plans have far fewer orders to rule out than four.
+fn smallest_clash(brief: Brief, blocked: Blocked) -> List<Size>? {
+  var groups: List<List<Size>> = [[]]
+  for plan in 0..brief.spacings.size { groups = groups + groups.map(group => group + [plan]) }
+  groups.sort_by(group => group.size)
+  groups.first_where(group => not Search(brief, blocked, group).is_possible())
+}
+
+// Lets go of each pin in turn, and takes it back only if the clash went with it.
+fn clashing_pins(brief: Brief, blocked: Blocked) -> List<Break> {
+  var kept = brief.pins
+  for pin in brief.pins {
+    others = kept.filter(other => other != pin)
+    if smallest_clash(Brief { ..brief, pins: others }, blocked) is not none { kept = others }
+  }
+
+  kept
+}
