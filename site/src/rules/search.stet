@@ -57,15 +57,16 @@ fn Search.next_tiers(self, order: Order) -> List<Size> {
     lighter_breaks = demand.spacing.breaks
   }
 
-  tiers.sorted_by(tier => @lag(order + [tier]))
+  tiers.sorted_by(tier => @lag(order, tier))
 }
 
-// How far the plans are from having had their fair share of the breaks so far.
-fn Search.lag(self, order: Order) -> Int {
+// How far the plans would be from their fair share of the breaks, after one more of this tier.
+fn Search.lag(self, order: Order, next: Size) -> Int {
   var lag = 0
   for plan, demand in @demands {
-    had = (2 * order.count(tier => tier <= plan) + 1) * (@breaks_in_all() + 1)
-    due = (2 * order.size + 1) * (demand.spacing.breaks + 1)
+    count = order.count(tier => tier <= plan) + (if next <= plan { 1 } else { 0 })
+    had = (2 * count + 1) * (@breaks_in_all() + 1)
+    due = (2 * order.size + 3) * (demand.spacing.breaks + 1)
     lag += (had - due).pow(2)
   }
 

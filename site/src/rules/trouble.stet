@@ -53,11 +53,11 @@ fn smallest_clash(brief: Brief, blocked: Blocked) -> List<Size>? {
 
 // Lets go of each pin in turn, and takes it back only if the clash went with it.
 fn clashing_pins(brief: Brief, blocked: Blocked) -> List<Break> {
-  var kept = brief.pins
+  var trial = copy brief
   for pin in brief.pins {
-    others = kept.filter(other => other != pin)
-    if smallest_clash(Brief { ..brief, pins: others }, blocked) is not none { kept = others }
+    trial.pins.retain(other => other != pin)
+    if smallest_clash(trial, blocked) is none { trial.pins.push(pin) }
   }
 
-  kept
+  trial.pins
 }

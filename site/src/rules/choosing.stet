@@ -1,0 +1,93 @@
+// Picks a good set of breaks from among those that keep the rules.
+import ./blocked { Blocked }
+import ./earliest { Window }
+import ./placement { Break, Brief, Placement }
+import ./scoring { Pause }
+import ./search { Order, Search }
+import ./trouble { Trouble }
+
+pub type Outcome = placed(Placement) | impossible(Trouble)
+
+// How many orders are filled in and compared. This only affects how good the answer is.
+const orders_to_compare = 24
+
+// The points that a break loses for being a whole act away from even spacing.
+const unevenness_cost = 90
+
+// The points that a break gains for staying where it was, which outweigh any better pause.
+const staying_bonus = 200
+
+// Keeps the `previous` breaks if they still keep the rules, and otherwise tries to move few of
+// them.
+pub fn choose(brief: Brief, pauses: [Pause], previous: List<Break> = []) -> Outcome {
+  claim if result is :placed(placement) { placement.brief == brief }
+
+  if Placement.checked(brief, previous) is some(placement) { return :placed(placement) }
+  blocked = Blocked(brief.unbreakable)
+  if trouble.diagnose(brief, blocked) is some(found) { return :impossible(found) }
+
+  search = Search(brief, blocked, List.filled_by(brief.spacings.size, plan => plan))
+  staying = (previous + brief.pins).filter(each => brief.is_clear(each.frame))
+  points = points_by_frame(pauses, staying)
+  proposals = search.orders(orders_to_compare).map(order => fill(search, order, points))
+  best = proposals.max_by(breaks => merit(brief, breaks, points))
+    else panic("there's an order that fits, or there would have been trouble")
+  :placed(Placement.checked(brief, best) else panic("the search keeps every rule"))
+}
+
+fn points_by_frame(pauses: [Pause], staying: [Break]) -> Map<Int, Int> {
+  var points = Map.of(pauses, pause => (pause.frame, pause.points))
+  for each in staying { points.get_or_insert(each.frame, 0) += staying_bonus }
+  points
+}
+
+// Settles the breaks one at a time, lightest plan first, since those are seen by the most people.
+// Each takes the best pause that still leaves room for the rest, so this never reaches a dead end.
+fn fill(search: Search, order: Order, points: Map<Int, Int>) -> List<Break> {
+  links = search.links(order)
+  var windows = search.windows(order)
+  marks = List.filled_by(order.size, i => i + 1)
+  for mark in marks.sorted_by(mark => order[mark - 1]) {
+    floor = earliest.earliest(windows, links, search.blocked) else panic("there's still room")
+    for frame in wishes_for(mark, windows, floor[mark], points, search.blocked) {
+      windows[mark] = Window { first: frame, last: frame }
+      if earliest.earliest(windows, links, search.blocked) is not none { break }
+    }
+  }
+
+  marks.map(mark => Break { frame: windows[mark].first, tier: order[mark - 1] })
+}
+
+// The frames to try for a mark, best first. The last is its `floor`, which is sure to fit.
+fn wishes_for(
+  mark: Size,
+  windows: [Window],
+  floor: Int,
+  points: Map<Int, Int>,
+  blocked: Blocked,
+) -> List<Int> {
+  before = windows[..mark].find_last_where(is_settled) else panic("the start is settled")
+  after = mark + 1 + (windows[mark + 1..].find_where(is_settled) else panic("the end is settled"))
+  (start, end) = (windows[before].first, windows[after].first)
+  act = max((end - start) / (after - before), 1)
+  even = start + act * (mark - before)
+  frames = (points.keys() + [blocked.nearest_clear(even)]).filter(frame => floor <= frame < end)
+  frames.sorted_by(
+    frame => unevenness_cost * (frame - even).abs() / act - (points.get(frame) else 0)
+  ) + [floor]
+}
+
+fn is_settled(window: Window) -> Bool { window.first == window.last }
+
+// Adds up, over every plan, its breaks' points less the unevenness of its acts.
+fn merit(brief: Brief, breaks: [Break], points: Map<Int, Int>) -> Int {
+  var merit = 0
+  for plan in 0..brief.spacings.size {
+    frames = placement.frames_for(breaks, plan)
+    even = max(brief.length / (frames.size + 1), 1)
+    unevenness = placement.act_lengths(frames, brief.length).sum(act => (act - even).abs())
+    merit += frames.sum(frame => points.get(frame) else 0) - unevenness_cost * unevenness / even / 2
+  }
+
+  merit
+}
