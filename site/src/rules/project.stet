@@ -1,0 +1,146 @@
+// The document that the editor works on, and the changes that she can make to it.
+import json { Json }
+import ./choosing { Outcome }
+import ./episode { Episode, Sources }
+import ./placement { Break, Brief }
+import ./plan { Plan, most_plans }
+import ./scoring { Pause }
+import ./span { Span }
+
+// This is later than any episode's end. It keeps a damaged file's numbers from overflowing.
+const frame_limit = 10_000_000
+
+// `plans` go from lightest to heaviest, and `scenes` are the protected ones. `breaks` are those
+// that were last placed. They're only a wish, which is checked afresh before anything is shown.
+pub data Project {
+  sources: Sources,
+  plans: List<Plan>,
+  scenes: List<Span> = [],
+  pins: List<Break> = [],
+  breaks: List<Break> = [],
+}
+  where 1 <= plans.size <= most_plans
+    and scenes.all(scene => scene.end <= frame_limit)
+    and (pins + breaks).all(each => 0 <= each.frame <= frame_limit and each.tier < plans.size)
+
+pub Project is Json
+
+// Reads a saved project, unless it's damaged.
+pub fn Project.from_json(text: Str) -> Project? {
+  project = try json.try_decode<Project>(text)
+  if project.sources.read() is none { none } else { project }
+}
+
+pub fn Project.brief(self, episode: Episode) -> Brief {
+  scenes = @scenes
+    .filter(scene => scene.start < episode.length)
+    .map(scene => Span { start: scene.start, end: min(scene.end, episode.length) })
+  Brief {
+    length: episode.length,
+    unbreakable: episode.lines + scenes,
+    spacings: @plans.map(plan => plan.spacing(episode.rate)),
+    pins: @pins,
+  }
+}
+
+pub fn Project.arrange(self, episode: Episode, pauses: [Pause]) -> Outcome {
+  // Nobody is cut off in the middle of a line, and no protected scene is interrupted.
+  claim if result is :placed(placement) {
+    every each in placement.breaks {
+      (every line in episode.lines { not (line.start < each.frame < line.end) })
+        and every scene in @scenes { not (scene.start < each.frame < scene.end) }
+    }
+  }
+
+  // Each plan gets the breaks that it asks for, and none of the editor's pins is dropped.
+  claim if result is :placed(placement) {
+    (every i, plan in @plans { placement.frames(i).size == plan.breaks })
+      and every pin in @pins { placement.frames(pin.tier).has(pin.frame) }
+  }
+
+  choosing.choose(@brief(episode), pauses, previous: @breaks)
+}
+
+// Scenes and pins keep their times if the frame rate has changed. Unless only the title has, the
+// breaks are chosen afresh.
+pub fn Project.with_sources(self, sources: Sources) -> Project {
+  (from, to) = (@sources.rate, sources.rate)
+  is_same_cut = Sources { ..sources, title: @sources.title } == @sources
+  Project {
+    sources,
+    plans: @plans,
+    scenes: @scenes.map(scene => Span {
+      start: from.convert(scene.start, to, :down),
+      end: from.convert(scene.end, to, :up),
+      label: scene.label,
+    }),
+    pins: @pins.map(pin => Break { ..pin, frame: from.convert(pin.frame, to, :nearest) }),
+    breaks: if is_same_cut { @breaks } else { [] },
+  }
+}
+
+// Lets every break that isn't pinned go wherever is best.
+pub fn Project.unsettled(self) -> Project { Project { ..self, breaks: [] } }
+
+pub fn Project.with_plan(self, index: Size, plan: Plan) -> Project {
+  var changed = if plan.breaks == @plans[index].breaks { copy self } else { @unsettled() }
+  changed.plans[index] = plan
+  changed
+}
+
+pub fn Project.with_heavier_plan(self) -> Project {
+  if @plans.size == most_plans { return self }
+  var number = @plans.size + 1
+  while @plans.any(plan => plan.name == "Plan {number}") { number += 1 }
+  Project { ..self, plans: @plans + [@plans[@plans.size - 1].heavier("Plan {number}")] }
+}
+
+// The plan's own breaks and pins pass to the next heavier one, if there is one.
+pub fn Project.without_plan(self, index: Size) -> Project {
+  if @plans.size == 1 { return self }
+  plans = @plans[..index] + @plans[index + 1..]
+  Project {
+    ..self,
+    plans,
+    pins: renumbered(@pins, index, plans.size),
+    breaks: renumbered(@breaks, index, plans.size),
+  }
+}
+
+fn renumbered(breaks: [Break], removed: Size, plans_left: Size) -> List<Break> {
+  breaks
+    .map(each => if each.tier > removed { Break { ..each, tier: each.tier - 1 } } else { each })
+    .filter(each => each.tier < plans_left)
+}
+
+pub fn Project.is_pinned(self, frame: Int) -> Bool { @pins.any(pin => pin.frame == frame) }
+
+pub fn Project.with_pin(self, pin: Break) -> Project {
+  pins = @pins.filter(other => other.frame != pin.frame) + [pin]
+  Project { ..self, pins: pins.sorted_by(each => each.frame) }
+}
+
+pub fn Project.without_pins(self, frames: [Int]) -> Project {
+  Project { ..self, pins: @pins.filter(pin => not frames.has(pin.frame)) }
+}
+
+// Moves a break by hand, which pins it. It can't take the place of another pin.
+pub fn Project.with_break_moved(self, moved: Break, frame: Int) -> Project {
+  if frame == moved.frame or @is_pinned(frame) { return self }
+  landed = Break { ..moved, frame }
+  breaks = @breaks.filter(other => other.frame != moved.frame) + [landed]
+  Project { ..self, breaks: breaks.sorted_by(each => each.frame) }.without_pins([moved.frame])
+    .with_pin(landed)
+}
+
+// A scene with no name is given one.
+pub fn Project.with_scene(self, scene: Span) -> Project {
+  var number = @scenes.size + 1
+  while @scenes.any(other => other.label == "Scene {number}") { number += 1 }
+  named = if scene.label.is_blank() { Span { ..scene, label: "Scene {number}" } } else { scene }
+  Project { ..self, scenes: (@scenes + [named]).sorted_by(each => each.start) }
+}
+
+pub fn Project.without_scene(self, index: Size) -> Project {
+  Project { ..self, scenes: @scenes[..index] + @scenes[index + 1..] }
+}

@@ -1,0 +1,61 @@
+fn plan(name: Str, breaks: Size) -> Plan {
+  Plan { name, breaks, ad_seconds: 10, shortest_act: 5, longest_act: 90 }
+}
+
+fn at(frame: Int, tier: Size) -> Break { Break { frame, tier } }
+
+fn example() -> Project {
+  Project {
+    sources: Sources { rate: :pal, length: "100", dialogue: "40 60" },
+    plans: [plan("Light", 1), plan("Middle", 2), plan("Plan 4", 3)],
+    scenes: [Span { start: 2001, end: 2201, label: "Scene 2" }],
+    pins: [at(500, 2), at(1000, 0), at(1750, 1)],
+    breaks: [at(500, 2), at(1000, 0), at(1750, 1)],
+  }
+}
+
+fn breaks_of(project: Project) -> List<Break> {
+  :placed(placement) =
+    project.arrange(project.sources.read() else panic("it reads"), []) else return []
+  placement.breaks
+}
+
+test "moving a break moves its pin, and leaves the others" {
+  moved = example().with_break_moved(at(500, 2), 2300)
+  expect moved.pins == [at(1000, 0), at(1750, 1), at(2300, 2)] and breaks_of(moved) == moved.pins
+  expect example().with_break_moved(at(500, 2), 1750) == example()
+}
+
+test "a removed plan's pins pass to the next heavier one, or go with the heaviest" {
+  expect example().without_plan(0).pins == [at(500, 1), at(1000, 0), at(1750, 0)]
+  expect example().without_plan(1).pins == [at(500, 1), at(1000, 0), at(1750, 1)]
+  expect example().without_plan(2).pins == [at(1000, 0), at(1750, 1)]
+  expect example().without_plan(0).without_plan(0).without_plan(0).plans.size == 1
+}
+
+test "new plans and scenes get names of their own" {
+  expect example().with_heavier_plan().with_heavier_plan().plans.map(each => each.name)
+    == ["Light", "Middle", "Plan 4", "Plan 5"]
+  expect example().with_scene(Span { start: 1, end: 9 }).scenes.map(each => each.label)
+    == ["Scene 3", "Scene 2"]
+}
+
+test "at another frame rate, a scene still covers all of its time" {
+  changed = example().with_sources(Sources { ..example().sources, rate: :thirty })
+  expect changed.scenes == [Span { start: 2401, end: 2642, label: "Scene 2" }]
+  expect changed.pins.map(pin => pin.frame) == [600, 1200, 2100] and changed.breaks == []
+  expect example().with_sources(Sources { ..example().sources, title: "New" }).breaks.size == 3
+}
+
+test "a scene that's left past the end of a shorter episode does no harm" {
+  shorter = example().with_sources(Sources { ..example().sources, length: each("76", "85") })
+  expect breaks_of(shorter) == example().pins
+}
+
+test "a saved project reads back, and a damaged one doesn't" {
+  saved = json.encode(example())
+  expect Project.from_json(saved) == example()
+  expect Project.from_json(saved.replace("40 60", "40 sixty")) is none
+  expect Project.from_json(saved.replace(`"tier":2`, `"tier":3`)) is none
+  expect Project.from_json(saved.replace("2201", "1")) is none
+}
