@@ -1,0 +1,82 @@
+// The whole episode, with a lane for each kind of thing in it and for each plan.
+import ../rules/placement
+import ../rules/plan { Plan }
+import ../rules/scale { Scale, ruler_marks }
+import ../rules/timecode { minutes_and_seconds }
+import ../state/desk
+import ./lanes { Clips, Lane, Plot, bars, stems }
+
+live whole = Scale { start: 0, end: desk.episode.length }
+
+pub view Timeline() {
+  <section class="panel timeline" aria-label="Timeline">
+    <header><h2>"Timeline"</h2></header>
+    <div class="scroller">
+      <div class="lanes">
+        <Ruler/>
+        <Lane name="Protected" class="protected">
+          <Clips spans={desk.project.scenes} scale={@whole}/>
+        </Lane>
+        <EpisodeLanes/>
+        for index, plan in desk.project.plans key index { <PlanLane index={index} plan={plan}/> }
+      </div>
+    </div>
+  </section>
+}
+
+view Ruler() {
+  <Lane name="" class="ruler">
+    for seconds in ruler_marks(desk.episode.length / desk.rate.base) {
+      <span style.left="{@whole.left(desk.rate.frames_in(seconds))}%">
+        {minutes_and_seconds(seconds)}
+      </span>
+    }
+  </Lane>
+}
+
+view EpisodeLanes() {
+  live episode = desk.episode
+
+  <Lane name="Shots" detail={(@episode.cuts.size + 1).with_commas()} class="shots">
+    <Plot path={stems(@episode.cuts.map(cut => (cut, 100)))} label="Shot changes" scale={@whole}/>
+  </Lane>
+  <Lane name="Dialogue" detail={@episode.lines.size.with_commas()} class="dialogue">
+    <Plot path={bars(@episode.lines)} label="Spoken lines" scale={@whole}/>
+  </Lane>
+  <Lane name="Music" detail={@episode.music.size.with_commas()} class="music">
+    <Clips spans={@episode.music} scale={@whole}/>
+  </Lane>
+  <Lane name="Pauses" detail={desk.pauses.size.with_commas()} class="pauses">
+    <Plot
+      path={stems(desk.pauses.map(pause => (pause.frame, pause.points)))}
+      label="Possible breaks, taller for a higher score"
+      scale={@whole}
+    />
+  </Lane>
+}
+
+view PlanLane(index: Size, plan: Plan) {
+  live frames = desk.placement?.frames(index) else []
+
+  <Lane
+    name={plan.name}
+    detail="{plan.breaks} × {plan.ad_seconds} s"
+    class="plan"
+    data-plan={index}
+  >
+    if not @frames.is_empty() {
+      for i, size in placement.act_lengths(@frames, desk.episode.length) key i {
+        <div class="act" style.width="{@whole.width(size)}%">{desk.rate.duration(size)}</div>
+      }
+    }
+    for i, frame in @frames key i {
+      <button
+        class="plain handle"
+        aria-label="{plan.name} break at {desk.rate.timecode(frame)}"
+        style.left="{@whole.left(frame)}%"
+      >
+        "{i + 1}"
+      </button>
+    }
+  </Lane>
+}

@@ -1,0 +1,101 @@
+/* The timeline and the close-up. */
+
+.scroller { overflow-x: auto; overflow-y: hidden }
+
+.lanes {
+  --name-width: 128px;
+  position: relative;
+  display: grid;
+  gap: 3px;
+  user-select: none;
+}
+
+.timeline .lanes { min-width: 860px }
+
+.lane { display: grid; grid-template-columns: var(--name-width) minmax(0, 1fr) }
+
+.lane-name {
+  position: sticky;
+  left: 0;
+  z-index: 3;
+  display: flex;
+  align-items: center;
+  justify-content: space-between;
+  gap: 6px;
+  padding-right: 10px;
+  background: var(--panel);
+  font-size: 12px;
+  white-space: nowrap;
+}
+
+.lane-name span { overflow: hidden; text-overflow: ellipsis }
+.lane-name small { color: var(--muted-foreground); font-size: 11px }
+
+.track { position: relative; height: 20px; border-radius: 4px; background: var(--well) }
+.track > svg { position: absolute; inset: 3px 0; width: 100%; height: calc(100% - 6px) }
+.track > svg path { vector-effect: non-scaling-stroke }
+
+.ruler { height: 16px; background: none; color: var(--muted-foreground); font-size: 11px }
+.ruler span { position: absolute; padding-left: 4px; border-left: 1px solid var(--input); line-height: 16px }
+
+.track.protected { --tint: var(--protected); height: 24px }
+.track.dialogue { --tint: var(--dialogue) }
+.track.music { --tint: var(--music) }
+.track.shots { --tint: var(--shots) }
+.track.pauses { height: 42px }
+.shots > svg path { stroke: var(--shots); stroke-opacity: 0.6 }
+.dialogue > svg path { fill: var(--dialogue); fill-opacity: 0.85 }
+.pauses > svg { mask-image: linear-gradient(#000 15%, #0005 60%) }
+.pauses > svg path { stroke: var(--pauses); stroke-width: 1.5 }
+
+.clip {
+  position: absolute;
+  inset-block: 2px;
+  display: flex;
+  align-items: center;
+  min-width: 1px;
+  overflow: hidden;
+  border-radius: 3px;
+  background: color-mix(in srgb, var(--tint) 26%, var(--well));
+  box-shadow: inset 0 0 0 1px color-mix(in srgb, var(--tint) 60%, transparent);
+  color: color-mix(in srgb, var(--tint) 35%, white);
+  font-size: 11px;
+  line-height: 1.2;
+}
+
+.clip span { padding-inline: 5px; overflow: hidden; text-overflow: ellipsis; white-space: nowrap }
+
+.protected .clip {
+  background-image: repeating-linear-gradient(135deg, #0000 0 5px, #f2778f22 5px 10px);
+}
+
+.track.plan { display: flex; height: 30px; background: #222834 }
+.lane:has(.plan) .lane-name span { font-weight: 600 }
+.lane:has(.pauses) { margin-bottom: 4px }
+
+.act {
+  display: grid;
+  flex: none;
+  place-content: center;
+  overflow: hidden;
+  color: var(--muted-foreground);
+  font-size: 11px;
+}
+
+.handle {
+  position: absolute;
+  inset-block: 2px;
+  z-index: 2;
+  display: flex;
+  align-items: center;
+  justify-content: center;
+  width: 22px;
+  min-height: 0;
+  padding: 0;
+  translate: -50%;
+  border-radius: 5px;
+  background: var(--break);
+  color: var(--on-break);
+  font-size: 12px;
+  font-weight: 700;
+}
