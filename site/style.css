@@ -1,5 +1,6 @@
 @import "stet/look";
 @import "./styles/lanes.css";
+@import "./styles/forms.css";
 
 @palette { color: #f5b53f; gray: cool }
 
@@ -53,3 +54,13 @@ body { background: none }
 
 .panel > header { display: flex; flex-wrap: wrap; align-items: center; gap: 6px 12px; min-height: 30px }
 .panel h2 { margin: 0; font-size: 15px }
+
+.tools { display: flex; flex-wrap: wrap; align-items: center; gap: 4px; margin-inline-start: auto }
+.hint { margin: 0; color: var(--muted-foreground); font-size: 12px }
+
+.workbench { display: grid; grid-template-columns: minmax(0, 1fr) 372px; gap: 12px; align-items: start }
+.column { display: grid; grid-template-columns: minmax(0, 1fr); gap: 12px }
+
+@media (width < 1060px) {
+  .workbench { grid-template-columns: minmax(0, 1fr) }
+}

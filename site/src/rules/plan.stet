@@ -1,6 +1,6 @@
 import json { Json }
 import ./placement { Spacing }
-import ./timecode { Rate }
+import ./timecode { Rate, read_seconds }
 
 // The search is exact, and these keep it quick.
 pub const most_plans = 4
@@ -47,3 +47,12 @@ pub fn Plan.heavier(self, name: Str) -> Plan {
     shortest_act: max(@shortest_act / 2, 1),
   }
 }
+
+// Reads 7:30. A bare number is taken as minutes, since nobody wants an act of seven seconds.
+pub fn read_act(text: Str) -> ActSeconds? {
+  seconds = try read_seconds(text)
+  ActSeconds.of(if text.has(':') { seconds } else { seconds * 60 })
+}
+
+expect ["7:30", " 7 ", "0", "7.5", "9999"].map(text => read_act(text) else -1)
+  == [450, 420, -1, -1, -1]

@@ -1,4 +1,6 @@
 // The project that's open, and all that follows from it.
+import storage
+import extra/undo
 import ../rules/blocked { Blocked }
 import ../rules/choosing { Outcome }
 import ../rules/episode { Episode }
@@ -7,7 +9,17 @@ import ../rules/project { Project }
 import ../rules/scoring
 import ../sample/sample
 
-var stored = sample.project()
+var history = undo.History<Project>.new(max_steps: 200)
+
+// Undo would erase another tab's work, so the history ends when one saves.
+live slot = storage.slot(
+  "project",
+  sample.project(),
+  from_text: Project.from_json,
+  on.outside_change: @history.clear(),
+)
+
+live stored = @slot.value
 
 // These are apart so that moving a break doesn't read the lists or score the pauses again.
 live sources = @stored.sources
@@ -24,3 +36,25 @@ pub live placement: Placement? = if @outcome is :placed(placed) { placed } else 
 
 // It has the breaks as they're shown, so that the next change starts from them.
 pub live project = Project { ..@stored, breaks: @placement?.breaks else @stored.breaks }
+
+pub live can_undo = @history.can_undo()
+pub live can_redo = @history.can_redo()
+
+// Saves a new version of the project as one step. Returns false if that changed nothing.
+pub fn commit(changed: Project) -> ignorable Bool {
+  before = copy @project
+  @slot.set(changed)
+  if @project == before { return false }
+  @history.record(before)
+  true
+}
+
+pub fn undo_step() {
+  var version = copy @project
+  if @history.undo(edit version) { @slot.set(version) }
+}
+
+pub fn redo_step() {
+  var version = copy @project
+  if @history.redo(edit version) { @slot.set(version) }
+}

@@ -1,0 +1,41 @@
+// A ten-minute episode for the page's tests, small enough to work out by hand.
+import json
+import test_tabs { BrowserTab, css, open_blank_tab }
+import ./rules/episode { Sources }
+import ./rules/plan { Plan }
+import ./rules/project { Project }
+import ./rules/span { Span }
+
+// Light breaks at 5:00, and Heavy at 2:30 and 7:30 as well.
+pub const example = Project {
+  sources: Sources {
+    title: "Pilot",
+    rate: :pal,
+    length: "10:00",
+    shots: "1:00\n2:00\n2:30\n3:20\n5:00\n5:40\n7:00\n7:30\n9:00",
+    dialogue: "1:50 1:59 Hello.\n2:24 2:27 Who's there?\n2:32 2:35 Only me.\n3:15 3:25 A long story.",
+    music: "4:40 4:59 Waltz\n6:50 7:10 Chase",
+  },
+  plans: [
+    Plan { name: "Light", breaks: 1, ad_seconds: 20, shortest_act: 200, longest_act: 400 },
+    Plan { name: "Heavy", breaks: 3, ad_seconds: 30, shortest_act: 60, longest_act: 240 },
+  ],
+  scenes: [Span { start: 13_000, end: 14_000, label: "Finale" }],
+}
+
+pub fn open_example(project: Project = example) -> BrowserTab {
+  tab = open_blank_tab()
+  tab.store(:local, "project", json.encode(project))
+  tab.visit("/")
+  tab
+}
+
+pub fn enter(tab: BrowserTab, field: Str, text: Str) {
+  tab.type(field, text)
+  tab.press("enter")
+}
+
+// The lengths of a plan's acts, as its lane shows them.
+pub fn acts(tab: BrowserTab, plan: Int) -> Text {
+  tab.texts(css("[data-plan='{plan}'] .act")).join(" ")
+}
