@@ -99,3 +99,19 @@
   font-size: 12px;
   font-weight: 700;
 }
+
+.at-fault { --tint: var(--refused) }
+
+.report {
+  display: flex;
+  flex-wrap: wrap;
+  align-items: center;
+  gap: 8px 10px;
+  padding: 9px 12px;
+  border: 1px solid color-mix(in srgb, var(--refused) 55%, transparent);
+  border-radius: var(--radius);
+  background: color-mix(in srgb, var(--refused) 12%, var(--panel));
+}
+
+.report > svg { flex: none; color: var(--refused) }
+.report p { flex: 1 1 240px; margin: 0 }

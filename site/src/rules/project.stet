@@ -88,6 +88,15 @@ pub fn Project.with_plan(self, index: Size, plan: Plan) -> Project {
   changed
 }
 
+pub fn Project.with_plans_fitted(self, indexes: [Size], episode: Episode) -> Project {
+  var changed = copy self
+  for index in indexes {
+    changed.plans[index] = @plans[index].fitted(episode.length / episode.rate.base)
+  }
+
+  changed
+}
+
 pub fn Project.with_heavier_plan(self) -> Project {
   if @plans.size == most_plans { return self }
   var number = @plans.size + 1

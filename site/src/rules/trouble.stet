@@ -13,6 +13,23 @@ pub type Trouble =
   | clash(plans: List<Size>)  // These can't all be spaced, though any fewer of them could.
   | pins(pins: List<Break>)  // These can't all be kept, though any fewer of them could.
 
+pub fn Trouble.pins_at_fault(self) -> List<Break> {
+  match self {
+    :pin_blocked(pin) => [pin]
+    :pins(pins) => pins
+    else => []
+  }
+}
+
+// The plans whose act lengths don't suit the episode.
+pub fn Trouble.cramped_plans(self) -> List<Size> {
+  match self {
+    :too_many(plan) | :too_few(plan) => [plan]
+    :clash(plans) => plans
+    else => []
+  }
+}
+
 // Returns none if there's a way to keep every rule.
 pub fn diagnose(brief: Brief, blocked: Blocked) -> Trouble? {
   if plain_trouble(brief, blocked) is some(trouble) { return trouble }

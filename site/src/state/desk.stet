@@ -7,6 +7,7 @@ import ../rules/episode { Episode }
 import ../rules/placement { Placement }
 import ../rules/project { Project }
 import ../rules/scoring
+import ../rules/trouble { Trouble }
 import ../sample/sample
 
 var history = undo.History<Project>.new(max_steps: 200)
@@ -33,6 +34,7 @@ pub live pauses = scoring.pauses(@episode, @blocked)
 live outcome: Outcome = @stored.arrange(@episode, @pauses)
 
 pub live placement: Placement? = if @outcome is :placed(placed) { placed } else { none }
+pub live trouble: Trouble? = if @outcome is :impossible(found) { found } else { none }
 
 // It has the breaks as they're shown, so that the next change starts from them.
 pub live project = Project { ..@stored, breaks: @placement?.breaks else @stored.breaks }

@@ -5,6 +5,7 @@ import ../rules/scale { Scale, ruler_marks }
 import ../rules/timecode { minutes_and_seconds }
 import ../state/desk
 import ./lanes { Clips, Lane, Plot, bars, stems }
+import ./report { Report }
 
 live whole = Scale { start: 0, end: desk.episode.length }
 
@@ -21,6 +22,7 @@ pub view Timeline() {
         for index, plan in desk.project.plans key index { <PlanLane index={index} plan={plan}/> }
       </div>
     </div>
+    if desk.trouble is some(trouble) { <Report trouble={trouble}/> }
   </section>
 }
 
@@ -52,6 +54,9 @@ view EpisodeLanes() {
       label="Possible breaks, taller for a higher score"
       scale={@whole}
     />
+    if desk.trouble is some(:no_pause(_, stretch)) {
+      <div class="at-fault"><Clips spans={[stretch]} scale={@whole}/></div>
+    }
   </Lane>
 }
 

@@ -1,0 +1,78 @@
+// Puts what the search found into the editor's words.
+import ./episode { Episode }
+import ./plan { Plan }
+import ./project { Project }
+import ./timecode { minutes_and_seconds }
+import ./trouble { Trouble }
+
+pub fn reason(trouble: Trouble, project: Project, episode: Episode) -> Text {
+  (plans, rate) = (project.plans, episode.rate)
+  match trouble {
+    :pin_blocked(pin) => {
+      place = obstacle(project, episode, pin.frame) else panic("something blocks the pin")
+      "The pin at {rate.timecode(pin.frame)} is {place}."
+    }
+    :out_of_order(plan) => {
+      (lighter, heavier) = (plans[plan].name, plans[plan + 1].name)
+      "{lighter} has more breaks than {heavier}, which has to include them all."
+    }
+    :too_many(plan) => {
+      acts = acts_of(plans[plan], "at least", plans[plan].shortest_act)
+      "{acts}, but the episode is only {rate.duration(episode.length)}."
+    }
+    :too_few(plan) => {
+      acts = acts_of(plans[plan], "at most", plans[plan].longest_act)
+      "{acts}, but the episode is {minutes_and_seconds(episode.length.ceil_div(rate.base))}."
+    }
+    :no_pause(plan, stretch) => {
+      times = "from {rate.timecode(stretch.start)} to {rate.timecode(stretch.end)}"
+      limit = "the {minutes_and_seconds(plans[plan].longest_act)} that {plans[plan].name} allows"
+      "Nothing {times} can take a break, and that's longer than {limit}."
+    }
+    :clash([plan]) =>
+      "Speech and protected scenes are in the way of every spacing that {plans[plan].name} allows."
+    :clash(several) => {
+      names = listed(several.map(plan => plans[plan].name))
+      "{names} can each be spaced, but not while they share their breaks."
+    }
+    :pins([pin]) =>
+      "No spacing works with {plans[pin.tier].name} breaking at {rate.timecode(pin.frame)}."
+    :pins(pins) => {
+      times = listed(pins.map(pin => rate.timecode(pin.frame)))
+      "No spacing works with breaks at {times} together."
+    }
+  }
+}
+
+pub table advice(trouble: Trouble) -> Str {
+  :pin_blocked(_)  => "Unpin it, or drag it somewhere clear."
+  :out_of_order(_) => "Give the lighter plan fewer breaks, or the heavier one more."
+  :too_many(_)     => "Give it fewer breaks, or allow shorter acts."
+  :too_few(_)      => "Give it more breaks, or allow longer acts."
+  :no_pause(_, _)  => "Protect less of it, or allow longer acts."
+  :clash(_)        => "Widen the act lengths, change the number of breaks, or protect less."
+  :pins(_)         => "Let go of a pin, move it, or widen the act lengths."
+}
+
+fn acts_of(plan: Plan, bound: Str, seconds: Int) -> Text {
+  total = minutes_and_seconds((plan.breaks + 1) * seconds)
+  "{plan.name}'s {plan.breaks + 1} acts of {bound} {minutes_and_seconds(seconds)} come to {total}"
+}
+
+// Says what keeps a break away from a frame, if anything does.
+pub fn obstacle(project: Project, episode: Episode, frame: Int) -> Text? {
+  if frame <= 0 or frame >= episode.length { return "not inside the episode" }
+  if project.scenes.first_where(scene => scene.is_split_at(frame)) is some(scene) {
+    return "inside the protected scene “{scene.label}”"
+  }
+
+  if episode.lines.any(line => line.is_split_at(frame)) { "inside a spoken line" } else { none }
+}
+
+// Joins words as in "a, b and c".
+pub fn listed(words: [Text]) -> Text {
+  if words.size < 2 { return words.join("") }
+  "{words[..words.size - 1].join(", ")} and {words[words.size - 1]}"
+}
+
+expect listed(["a"]) == "a" and listed(["a", "b", "c"]) == "a, b and c"

@@ -1,0 +1,79 @@
+import test_tabs { BrowserTab, css }
+import ../example { acts, enter, example, open_example }
+import ../rules/placement { Break }
+import ../rules/project { Project }
+import ../rules/span { Span }
+
+with test_tabs
+
+fn reports(tab: BrowserTab, words: Str) -> Bool {
+  tab.has_text(css(".report"), "This spacing is impossible. {words}")
+    and tab.count(css(".act")) == 0
+}
+
+test "acts that can't add up to the episode are reported, and can be fitted to it" {
+  (field, typed, words) = each(
+    (
+      "Shortest act of Heavy",
+      "2:31",
+      "Heavy's 4 acts of at least 2:31 come to 10:04, but the episode is only 10:00.",
+    ),
+    (
+      "Longest act of Heavy",
+      "2:29",
+      "Heavy's 4 acts of at most 2:29 come to 9:56, but the episode is 10:00.",
+    ),
+  )
+  tab = open_example()
+  enter(tab, field, typed)
+  expect reports(tab, words)
+  tab.click("Fit the acts to this episode")
+  expect tab.value("Shortest act of Heavy") == "1:15"
+    and tab.value("Longest act of Heavy") == "3:46"
+  expect acts(tab, 1) == "2:30 2:30 2:30 2:30" and tab.count(css(".report")) == 0
+}
+
+test "plans that can't share their breaks are named" {
+  tab = open_example()
+  enter(tab, "Breaks of Heavy", "2")
+  enter(tab, "Shortest act of Light", "4:30")
+  expect reports(tab, "Light and Heavy can each be spaced, but not while they share their breaks.")
+  enter(tab, "Breaks of Light", "3")
+  expect reports(tab, "Light has more breaks than Heavy, which has to include them all.")
+}
+
+test "a protected scene that's in the way is reported" {
+  tab = open_example(project: Project { ..example, scenes: [Span { start: 250, end: 6275 }] })
+  expect reports(
+    tab,
+    "Nothing from 00:00:10:00 to 00:04:11:00 can take a break, and that's longer than the 4:00 that Heavy allows.",
+  )
+  expect tab.count(css(".at-fault .clip")) == 1
+
+  other = open_example(project: Project { ..example, scenes: [Span { start: 4900, end: 10_100 }] })
+  expect reports(
+    other,
+    "Speech and protected scenes are in the way of every spacing that Light allows.",
+  )
+}
+
+test "pins that clash are named, and either can be let go" {
+  pins = [3000, 3750, 11_250].map(frame => Break { frame, tier: 1 })
+  tab = open_example(project: Project { ..example, pins })
+  expect reports(tab, "No spacing works with breaks at 00:02:00:00 and 00:02:30:00 together.")
+  tab.click("Unpin 00:02:30:00")
+  expect acts(tab, 1) == "2:00 3:00 2:30 2:30"
+}
+
+test "a pin that can't be a break says why" {
+  (frame, words) = each(
+    (5000, "The pin at 00:03:20:00 is inside a spoken line."),
+    (13_500, "The pin at 00:09:00:00 is inside the protected scene “Finale”."),
+    (15_000, "The pin at 00:10:00:00 is not inside the episode."),
+    (1500, "No spacing works with Light breaking at 00:01:00:00."),
+  )
+  expect reports(
+    open_example(project: Project { ..example, pins: [Break { frame, tier: 0 }] }),
+    words,
+  )
+}
