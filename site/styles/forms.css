@@ -23,3 +23,19 @@
 }
 
 .entry .name:not(:hover, :focus) { border-color: transparent }
+
+dialog.sources { width: min(760px, 100vw - 24px); max-width: none }
+.sources > * + * { margin-top: 12px }
+.basics { display: grid; grid-template-columns: repeat(auto-fit, minmax(170px, 1fr)); gap: 10px }
+
+.list-field {
+  --code-min-height: min(260px, 32vh);
+  --code-max-height: min(260px, 32vh);
+  display: grid;
+  grid-template-columns: minmax(0, 1fr);
+  gap: 8px;
+}
+
+.mistakes { margin: 0; padding: 0; list-style: none; font-size: 13px }
+.sources > footer { display: flex; flex-wrap: wrap; align-items: center; justify-content: end; gap: 8px }
+.sources > footer .hint { flex: 1 1 200px }

@@ -3,7 +3,7 @@
 import ./span { Span }
 import ./timecode { Rate }
 
-pub data Mistake { line: Int, message: Text }
+pub data Mistake { line: Size, message: Text }
 
 // What could be read from a list, and what couldn't.
 pub data Reading<T> { found: List<T> = [], mistakes: List<Mistake> = [] }

@@ -2,7 +2,7 @@ const hour = 90_000
 
 fn spans(text: Str) -> Reading<Span> { read_spans(text, :pal, hour) }
 
-fn bad_lines<T>(reading: Reading<T>) -> List<Int> { reading.mistakes.map(mistake => mistake.line) }
+fn bad_lines<T>(reading: Reading<T>) -> List<Size> { reading.mistakes.map(mistake => mistake.line) }
 
 test "shot changes come back in order, once each, without the episode's own ends" {
   text = "# cuts\n0\n00:00:10:05 kitchen\n\n4\n0:04.01\r\n1:00:00\n"

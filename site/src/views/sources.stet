@@ -1,0 +1,166 @@
+// The dialog in which an episode's lists are pasted. Nothing changes until every line can be read.
+import icons { Icon }
+import uploads
+import extra/code_view
+import widgets/dialog
+import widgets/tabs
+import ../rules/episode { Sources, longest_hours }
+import ../rules/pasted { Mistake, Reading }
+import ../rules/project { Project }
+import ../rules/timecode { Rate }
+import ../state/desk
+import ./controls { refuse }
+
+table Kind | title: Str     | noun: Str     | help: Str {
+  shots    | "Shot changes" | "shot change" | "One time on each line, as 00:01:23:12, 1:23.5 or 83.5."
+  dialogue | "Dialogue"     | "spoken line" | "SRT or WebVTT subtitles, or a start, an end and the words on each line."
+  music    | "Music"        | "music cue"   | "A start, an end and the cue's name on each line, as 1:20 2:05 Main Title."
+}
+
+// How many things a list has, and what's wrong with it.
+data Tally { found: Size, mistakes: List<Mistake> }
+
+const mistakes_to_list = 3
+
+// A new episode keeps the plans, but not the last one's scenes or pins.
+pub view SourcesDialog(is_new: Bool, on.close) {
+  var original = if is_new { Sources { rate: desk.rate } } else { desk.project.sources }
+  var draft = @original
+  var kind = Kind.shots
+  live tallies = Kind.all.map(each => tally(@draft, each))
+  live obstacle = obstacle_to_saving(@draft, @tallies)
+
+  fn save() {
+    if @obstacle is not none { return }
+    sources = Sources {
+      ..@draft,
+      title: if @draft.title.is_blank() { "Untitled episode" } else { @draft.title.trim() },
+    }
+
+    desk.commit(
+      if is_new {
+        Project { sources, plans: desk.project.plans }
+      } else {
+        desk.project.with_sources(sources)
+      }
+    )
+    on.close()
+  }
+
+  action leave() {
+    skip if running
+
+    is_sure = @draft == @original
+      or await dialog.confirm(
+        "Discard what you've entered?",
+        accept: "Discard",
+        decline: "Keep editing",
+        is_destructive: true,
+      )
+    if is_sure { await on.close() }
+  }
+
+  <dialog.AlertDialog class="sources" aria-labelledby="sources-title" on.close={leave()}>
+    <h2 id="sources-title">
+      if is_new { "Paste a new episode" } else { "Edit the episode's lists" }
+    </h2>
+    <Basics draft={edit @draft}/>
+    <tabs.Tabs
+      id="lists"
+      aria-label="Lists"
+      items={Kind.all}
+      selected={@kind}
+      on.select={@kind = value}
+    >
+      view label(each) {
+        {each.title}
+        if not @tallies[Int(each)].mistakes.is_empty() {
+          <Icon class="danger" name={icons.circle_alert}/>
+        }
+      }
+    </tabs.Tabs>
+    <tabs.Panel id="lists">
+      match @kind {
+        :shots => <ListField kind={:shots} text={edit @draft.shots} tally={@tallies[0]}/>
+        :dialogue => <ListField kind={:dialogue} text={edit @draft.dialogue} tally={@tallies[1]}/>
+        :music => <ListField kind={:music} text={edit @draft.music} tally={@tallies[2]}/>
+      }
+    </tabs.Panel>
+    <footer>
+      <p class="hint" role="status">{@obstacle else ""}</p>
+      <button type="button" on.click={leave()}>"Cancel"</button>
+      <button type="button" class="primary" disabled={@obstacle is not none} on.click={save()}>
+        "Place the breaks"
+      </button>
+    </footer>
+  </dialog.AlertDialog>
+}
+
+view Basics(edit draft: Sources) {
+  <div class="basics">
+    <label>"Title" <input value={edit @draft.title}/></label>
+    <label>
+      "Frame rate"
+      <select value={edit @draft.rate}>
+        for rate in Rate.all { <option value={rate.name}>{rate.label}</option> }
+      </select>
+    </label>
+    <label>"Length" <input placeholder="00:44:00:00" value={edit @draft.length}/></label>
+  </div>
+}
+
+view ListField(kind: Kind, edit text: Text, tally: Tally) {
+  live marks =
+    tally.mistakes.map(mistake => code_view.Mark { line: mistake.line, start: 0, end: 200 })
+
+  action read_file(file: File) {
+    restart if running
+
+    @text = await Files.read_text(file) else return refuse("That file isn't UTF-8 text.")
+  }
+
+  <uploads.DropZone class="list-field" on.files={for file in value { read_file(file) }}>
+    <p class="hint">"{kind.help} Times count from the episode's first frame."</p>
+    <code_view.CodeField aria-label="List of {kind.noun}s" value={edit @text} marks={@marks}/>
+    <div class="row">
+      <span class="tally">"{tally.found.with_noun(kind.noun, "{kind.noun}s")} found"</span>
+      <uploads.FileButton
+        class="small end"
+        multiple={false}
+        on.files={for file in value { read_file(file) }}
+      >
+        <Icon name={icons.file_up}/>
+        "Read from a file"
+      </uploads.FileButton>
+    </div>
+    <ul class="mistakes danger">
+      for mistake in tally.mistakes[..min(tally.mistakes.size, mistakes_to_list)] key mistake.line {
+        <li>"Line {mistake.line}: {mistake.message}"</li>
+      }
+      if tally.mistakes.size > mistakes_to_list {
+        <li>"And {tally.mistakes.size - mistakes_to_list} more."</li>
+      }
+    </ul>
+  </uploads.DropZone>
+}
+
+fn tally(draft: Sources, kind: Kind) -> Tally {
+  match kind {
+    :shots => tally_of(draft.read_shots())
+    :dialogue => tally_of(draft.read_dialogue())
+    :music => tally_of(draft.read_music())
+  }
+}
+
+fn tally_of<T>(reading: Reading<T>) -> Tally {
+  Tally { found: reading.found.size, mistakes: reading.mistakes }
+}
+
+fn obstacle_to_saving(draft: Sources, tallies: [Tally]) -> Text? {
+  if draft.read_length() is none {
+    return "Give the episode's length, up to {longest_hours} hours, as 44:00."
+  }
+
+  kind = try Kind.all.first_where(each => not tallies[Int(each)].mistakes.is_empty())
+  "Mend the marked lines under {kind.title}."
+}

@@ -1,0 +1,61 @@
+import test_tabs { css, role }
+import ../example { acts, open_example }
+
+with test_tabs
+
+test "a pasted episode gets its own breaks, and none of the last one's scenes" {
+  tab = open_example()
+  tab.click("Paste an episode")
+  expect tab.is_disabled("Place the breaks")
+  tab.type("Length", "12:00")
+  tab.type("List of shot changes", "3:05\n5:50\n6:00\n9:10")
+  expect tab.texts(css(".tally")) == ["4 shot changes found"]
+  tab.click(role(:tab, "Dialogue"))
+  tab.add_file("two.srt", "text/plain", "1\n00:05:58,000 --> 00:06:02,000\nWait!\n".bytes)
+  tab.drop_files(css(".list-field"), ["two.srt"])
+  expect tab.texts(css(".tally")) == ["1 spoken line found"]
+  tab.click("Place the breaks")
+
+  expect tab.is_visible("Untitled episode") and tab.is_visible("00:12:00:00 at 25 fps")
+  expect acts(tab, 1) == "3:05 2:45 3:20 2:50" and tab.count(css(".protected .clip")) == 0
+  tab.click("Undo")
+  expect tab.is_visible("Pilot") and tab.texts(css(".timeline .protected .clip")) == ["Finale"]
+}
+
+test "a line that can't be read holds everything up, even from another tab of the dialog" {
+  tab = open_example()
+  tab.click("Edit the lists")
+  tab.click(role(:tab, "Dialogue"))
+  tab.type("List of spoken lines", "1 2 Fine\n5 4 Backward\na\nb\nc")
+  expect tab.texts(css(".mistakes li"))[0] == "Line 2: This has to end after it starts."
+  expect tab.texts(css(".mistakes li"))[3] == "And 1 more."
+  tab.click(role(:tab, "Music"))
+  expect tab.is_disabled("Place the breaks")
+    and tab.is_visible("Mend the marked lines under Dialogue.")
+}
+
+test "a half-filled dialog asks before it's thrown away" {
+  tab = open_example()
+  tab.click("Edit the lists")
+  tab.type("Title", "Second try")
+  tab.press("escape")
+  tab.click("Keep editing")
+  expect tab.value("Title") == "Second try"
+  tab.click("Cancel")
+  tab.click("Discard")
+  tab.click("Edit the lists")
+  expect tab.value("Title") == "Pilot"
+  tab.press("escape")
+  expect tab.count(css("dialog")) == 0 and tab.is_disabled("Undo")
+}
+
+test "new dialogue moves a break out of its way, and the scenes stay protected" {
+  tab = open_example()
+  tab.click("Edit the lists")
+  tab.type("Frame rate", "24 fps")
+  tab.click(role(:tab, "Dialogue"))
+  tab.type("List of spoken lines", "4:58 5:02 Over the cut")
+  tab.click("Place the breaks")
+  expect acts(tab, 0) == "5:40 4:20" and tab.is_visible("00:10:00:00 at 24 fps")
+  expect tab.texts(css(".timeline .protected .clip")) == ["Finale"]
+}

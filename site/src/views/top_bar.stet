@@ -1,0 +1,41 @@
+import icons { Icon }
+import ../state/desk
+import ./controls { IconButton }
+import ./sources { SourcesDialog }
+
+type Pasting = new_episode | this_episode
+
+pub view TopBar() {
+  var pasting: Pasting? = none
+
+  <header class="top-bar">
+    <h1><Icon name={icons.clapperboard}/>"Placing the Ad Breaks"</h1>
+    <p class="episode">
+      <strong>{desk.project.sources.title}</strong>
+      <span>"{desk.rate.timecode(desk.episode.length)} at {desk.rate.label}"</span>
+    </p>
+    <div class="tools">
+      <IconButton
+        label="Undo"
+        icon={icons.undo_2}
+        disabled={not desk.can_undo}
+        on.click={desk.undo_step()}
+      />
+      <IconButton
+        label="Redo"
+        icon={icons.redo_2}
+        disabled={not desk.can_redo}
+        on.click={desk.redo_step()}
+      />
+      <button class="ghost small" on.click={@pasting = :this_episode}>
+        <Icon name={icons.pencil}/>"Edit the lists"
+      </button>
+      <button class="small" on.click={@pasting = :new_episode}>
+        <Icon name={icons.clipboard_paste}/>"Paste an episode"
+      </button>
+    </div>
+  </header>
+  if @pasting is some(pasting) {
+    <SourcesDialog is_new={pasting is :new_episode} on.close={@pasting = none}/>
+  }
+}
