@@ -2,6 +2,7 @@ import widgets/dialog
 import widgets/toasts
 import widgets/tooltips
 import ./views/plans { Plans }
+import ./views/scenes { Scenes }
 import ./views/timeline { Timeline }
 import ./views/top_bar { TopBar }
 
@@ -12,7 +13,7 @@ view Page() {
       <Timeline/>
       <div class="workbench">
         <div class="column"></div>
-        <div class="column"><Plans/></div>
+        <div class="column"><Plans/><Scenes/></div>
       </div>
     </main>
     <dialog.ConfirmDialog/>

@@ -24,6 +24,12 @@
 
 .entry .name:not(:hover, :focus) { border-color: transparent }
 
+.entry.scene { grid-template-columns: 1fr 1fr }
+.entry.scene label { grid-template-columns: auto 1fr; align-items: center; gap: 6px }
+.entry.new-scene { grid-template-columns: 1.6fr 1fr 1fr; gap: 6px }
+.new-scene p { grid-column: 1 / 3; align-self: center; margin: 0; font-size: 12px }
+.new-scene button { grid-column: 3; width: 100% }
+
 dialog.sources { width: min(760px, 100vw - 24px); max-width: none }
 .sources > * + * { margin-top: 12px }
 .basics { display: grid; grid-template-columns: repeat(auto-fit, minmax(170px, 1fr)); gap: 10px }

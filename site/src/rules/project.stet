@@ -150,6 +150,10 @@ pub fn Project.with_scene(self, scene: Span) -> Project {
   Project { ..self, scenes: (@scenes + [named]).sorted_by(each => each.start) }
 }
 
+pub fn Project.with_scene_changed(self, index: Size, scene: Span) -> Project {
+  Project { ..self, scenes: @scenes[..index] + [scene] + @scenes[index + 1..] }
+}
+
 pub fn Project.without_scene(self, index: Size) -> Project {
   Project { ..self, scenes: @scenes[..index] + @scenes[index + 1..] }
 }

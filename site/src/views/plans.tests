@@ -6,7 +6,7 @@ with test_tabs
 test "changing a plan places its breaks again, and Undo takes that back" {
   tab = open_example()
   expect acts(tab, 0) == "5:00 5:00" and acts(tab, 1) == "2:30 2:30 2:30 2:30"
-  expect tab.texts(css(".entry .hint")) == ["0:20 of ads", "1:30 of ads"]
+  expect tab.texts(css("[aria-label=Plans] .entry .hint")) == ["0:20 of ads", "1:30 of ads"]
   expect tab.is_disabled("Undo")
 
   enter(tab, "Longest act of Heavy", "5")
@@ -54,5 +54,5 @@ test "the work outlasts a reload, and Undo can't erase another tab's" {
   enter(second, "Name of Heavy", "Free")
   expect first.value("Name of Free") == "Free" and first.is_disabled("Undo")
   first.reload()
-  expect first.texts(css(".entry .hint")) == ["0:45 of ads", "1:30 of ads"]
+  expect first.texts(css("[aria-label=Plans] .entry .hint")) == ["0:45 of ads", "1:30 of ads"]
 }

@@ -1,0 +1,84 @@
+// The list of protected scenes, and the form that adds one.
+import icons { Icon }
+import ../rules/span { Span }
+import ../state/desk
+import ./controls { Field, IconButton, refuse }
+
+type BadTimes { reason: Text }
+
+pub view Scenes() {
+  <section class="panel" aria-label="Protected scenes" tabindex="-1">
+    <header><h2>"Protected scenes"</h2></header>
+    if desk.project.scenes.is_empty() {
+      <p class="hint">"Nothing is protected. A break may fall in any pause between two lines."</p>
+    }
+    for index, scene in desk.project.scenes key index { <SceneEntry index={index} scene={scene}/> }
+    <NewScene/>
+  </section>
+}
+
+view SceneEntry(index: Size, scene: Span) {
+  live start = desk.rate.timecode(scene.start)
+  live end = desk.rate.timecode(scene.end)
+
+  fn save(name: Str, from: Str, to: Str) {
+    if name.is_blank() { return refuse("A scene needs a name.") }
+    changed = read_scene(name, from, to) catch e { return refuse(e.reason) }
+    desk.commit(desk.project.with_scene_changed(index, changed))
+  }
+
+  <div class="entry scene" role="group" aria-label={scene.label}>
+    <header>
+      <input
+        class="name"
+        aria-label="Name of {scene.label}"
+        value={scene.label}
+        on.change={save(value, @start, @end)}
+      />
+      <span class="hint">{desk.rate.duration(scene.size())}</span>
+      <IconButton
+        label="Stop protecting {scene.label}"
+        icon={icons.trash_2}
+        on.click={desk.commit(desk.project.without_scene(index))}
+      />
+    </header>
+    <Field label="Start" of={scene.label} text={@start} on.enter={save(scene.label, value, @end)}/>
+    <Field label="End" of={scene.label} text={@end} on.enter={save(scene.label, @start, value)}/>
+  </div>
+}
+
+view NewScene() {
+  var name = ""
+  var from = ""
+  var to = ""
+  var problem = ""
+
+  fn protect() {
+    scene = read_scene(@name, @from, @to) catch e {
+      @problem = e.reason
+      return
+    }
+
+    desk.commit(desk.project.with_scene(scene))
+    (@name, @from, @to, @problem) = ("", "", "", "")
+  }
+
+  <form class="entry new-scene" on.submit={protect()}>
+    <label>"Scene" <input autocomplete="off" placeholder="Its name" value={edit @name}/></label>
+    <label>"From" <input autocomplete="off" placeholder="12:30" value={edit @from}/></label>
+    <label>"To" <input autocomplete="off" placeholder="14:05" value={edit @to}/></label>
+    <p class="danger" role="status">{@problem}</p>
+    <button class="small"><Icon name={icons.shield}/>"Protect"</button>
+  </form>
+}
+
+fn read_scene(name: Str, from: Str, to: Str) -> Span {
+  (some(start), some(end)) = (desk.rate.read(from, :down), desk.rate.read(to, :up))
+    else fail BadTimes { reason: "Write both times, as 12:30 or 00:12:30:00." }
+  if end <= start {
+    fail BadTimes { reason: "A scene has to end after it starts." }
+  }
+
+  if start >= desk.episode.length { fail BadTimes { reason: "That's after the episode ends." } }
+  Span { start, end: min(end, desk.episode.length), label: name.trim() }
+}

@@ -1,0 +1,42 @@
+import test_tabs { css }
+import ../example { acts, enter, open_example }
+
+with test_tabs
+
+test "protecting a scene moves the break that was in it, and no other" {
+  tab = open_example()
+  tab.type("Scene", "The chase")
+  tab.type("From", "7:10")
+  enter(tab, "To", "7:50")
+  expect acts(tab, 1) == "2:30 2:30 2:00 3:00" and tab.value("From") == ""
+  expect tab.texts(css(".timeline .protected .clip")) == ["The chase", "Finale"]
+  expect tab.texts(css(".scene .hint")) == ["0:40", "0:40"]
+
+  // A scene may start right on a break, but not a frame before it.
+  enter(tab, "Start of The chase", "7:00")
+  expect acts(tab, 1) == "2:30 2:30 2:00 3:00"
+  enter(tab, "Start of The chase", "00:06:59:24")
+  expect tab.count("Heavy break at 00:07:00:00") == 0 and tab.count(css(".handle")) == 4
+}
+
+test "a half-filled form says what's wrong, and keeps what was typed" {
+  (from, to, problem) = each(
+    ("1:00", "", "Write both times, as 12:30 or 00:12:30:00."),
+    ("1:00", "1:00", "A scene has to end after it starts."),
+    ("10:00", "11:00", "That's after the episode ends."),
+  )
+  tab = open_example()
+  tab.type("From", from)
+  tab.type("To", to)
+  tab.click("Protect")
+  expect tab.is_visible(problem) and tab.value("From") == from and tab.is_disabled("Undo")
+}
+
+test "a scene can be renamed and removed, but not turned inside out" {
+  tab = open_example()
+  enter(tab, "Name of Finale", "Ending")
+  enter(tab, "End of Ending", "8:00")
+  expect tab.value("End of Ending") == "00:09:20:00"
+  tab.click("Stop protecting Ending")
+  expect tab.is_visible("Nothing is protected. A break may fall in any pause between two lines.")
+}
