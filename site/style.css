@@ -64,3 +64,7 @@ body { background: none }
 @media (width < 1060px) {
   .workbench { grid-template-columns: minmax(0, 1fr) }
 }
+
+.viewing-bar { position: relative; height: 12px; overflow: hidden; border-radius: 4px; background: var(--break) }
+.viewing-bar div { position: absolute; inset-block: 0; background: #39424f }
+.cue-sheet [role="tabpanel"] { display: grid; grid-template-columns: minmax(0, 1fr); gap: 8px; padding: 0 }

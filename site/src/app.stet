@@ -1,6 +1,7 @@
 import widgets/dialog
 import widgets/toasts
 import widgets/tooltips
+import ./views/cue_sheet { CueSheet }
 import ./views/plans { Plans }
 import ./views/scenes { Scenes }
 import ./views/timeline { Timeline }
@@ -12,7 +13,7 @@ view Page() {
     <main>
       <Timeline/>
       <div class="workbench">
-        <div class="column"></div>
+        <div class="column"><CueSheet/></div>
         <div class="column"><Plans/><Scenes/></div>
       </div>
     </main>

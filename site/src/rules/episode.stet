@@ -24,7 +24,7 @@ pub const longest_hours = 4
 
 pub fn Sources.read_length(self) -> Int? {
   frames = try @rate.read(@length, :nearest)
-  if 0 < frames <= @rate.frames_in(longest_hours * 3600) { frames } else { none }
+  if @rate.frames_in(1) <= frames <= @rate.frames_in(longest_hours * 3600) { frames } else { none }
 }
 
 // Until there's a length, the lists are still checked for every other mistake.

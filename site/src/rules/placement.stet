@@ -19,7 +19,7 @@ pub data Brief {
   unbreakable: List<Span>,
   spacings: List<Spacing>,
   pins: List<Break> = [],
-}
+} where length > 0
 
 pub type Placement { pub readonly brief: Brief, pub readonly breaks: List<Break> }
   // A break never falls inside a spoken line or a protected scene.

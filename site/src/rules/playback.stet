@@ -8,9 +8,9 @@ pub fn Act.viewing_end(self) -> Int { @viewing_start + @end - @start }
 
 // Divides an episode at its breaks, with `ads` frames of advertising between each act and the next.
 pub fn running_order(length: Int, breaks: [Int], ads: Int) -> List<Act> {
-  require length > 0
-  require breaks.all(frame => 0 < frame < length)
-  require every i in 1..breaks.size { breaks[i - 1] < breaks[i] }
+  proved require length > 0
+  proved require breaks.all(frame => 0 < frame < length)
+  proved require every i in 1..breaks.size { breaks[i - 1] < breaks[i] }
 
   // Every frame of the episode plays exactly once, in order.
   claim frames_played(result) == range_list(0, length)
@@ -20,6 +20,7 @@ pub fn running_order(length: Int, breaks: [Int], ads: Int) -> List<Act> {
   // The viewer's clock starts with the episode, and only the ads come between two acts.
   claim result[0].viewing_start == 0
   claim every i in 1..result.size { result[i].viewing_start == result[i - 1].viewing_end() + ads }
+  claim every i, act in result { act.viewing_start == act.start + i * ads }
 
   var acts = List<Act>(), start = 0, viewing_start = 0
   for end in breaks {
@@ -32,7 +33,9 @@ pub fn running_order(length: Int, breaks: [Int], ads: Int) -> List<Act> {
   acts
 }
 
-spec fn frames_played(acts: [Act]) -> [Int] { acts.flat_map(act => range_list(act.start, act.end)) }
+pub spec fn frames_played(acts: [Act]) -> [Int] {
+  acts.flat_map(act => range_list(act.start, act.end))
+}
 
 // What's on the screen. During the ads, `next` is the frame that the episode will go on from.
 pub type Showing = episode(frame: Int) | ads(next: Int, frames_left: Int)

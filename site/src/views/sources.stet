@@ -8,6 +8,7 @@ import ../rules/episode { Sources, longest_hours }
 import ../rules/pasted { Mistake, Reading }
 import ../rules/project { Project }
 import ../rules/timecode { Rate }
+import ../state/cursor
 import ../state/desk
 import ./controls { refuse }
 
@@ -44,6 +45,7 @@ pub view SourcesDialog(is_new: Bool, on.close) {
         desk.project.with_sources(sources)
       }
     )
+    if is_new { cursor.go_to_first_break() }
     on.close()
   }
 
@@ -158,7 +160,7 @@ fn tally_of<T>(reading: Reading<T>) -> Tally {
 
 fn obstacle_to_saving(draft: Sources, tallies: [Tally]) -> Text? {
   if draft.read_length() is none {
-    return "Give the episode's length, up to {longest_hours} hours, as 44:00."
+    return "Give the episode's length, as 44:00. It can be from a second to {longest_hours} hours."
   }
 
   kind = try Kind.all.first_where(each => not tallies[Int(each)].mistakes.is_empty())
