@@ -45,3 +45,6 @@ dialog.sources { width: min(760px, 100vw - 24px); max-width: none }
 .mistakes { margin: 0; padding: 0; list-style: none; font-size: 13px }
 .sources > footer { display: flex; flex-wrap: wrap; align-items: center; justify-content: end; gap: 8px }
 .sources > footer .hint { flex: 1 1 200px }
+
+.project-menu { --popover-width: 220px }
+.project-menu button { width: 100%; margin-top: 6px }

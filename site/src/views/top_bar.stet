@@ -1,6 +1,7 @@
 import icons { Icon }
 import ../state/desk
 import ./controls { IconButton }
+import ./files { ExportMenu, ProjectMenu }
 import ./sources { SourcesDialog }
 
 type Pasting = new_episode | this_episode
@@ -27,12 +28,14 @@ pub view TopBar() {
         disabled={not desk.can_redo}
         on.click={desk.redo_step()}
       />
+      <ProjectMenu/>
       <button class="ghost small" on.click={@pasting = :this_episode}>
         <Icon name={icons.pencil}/>"Edit the lists"
       </button>
       <button class="small" on.click={@pasting = :new_episode}>
         <Icon name={icons.clipboard_paste}/>"Paste an episode"
       </button>
+      <ExportMenu/>
     </div>
   </header>
   if @pasting is some(pasting) {

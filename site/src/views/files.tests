@@ -1,0 +1,69 @@
+import test_tabs { BrowserTab, css }
+import ../example { acts, enter, example, open_example }
+import ../rules/episode { Sources }
+
+with test_tabs
+
+fn exported(tab: BrowserTab, item: Str) -> Text {
+  tab.click("Export")
+  tab.click(item)
+  tab.downloads().last()?.text() else ""
+}
+
+test "the CSV has every plan's breaks, in both times" {
+  tab = open_example()
+  expect exported(tab, "Cue sheet (CSV)").lines()[1..] == [
+    "Light,1,00:05:00:00,300.000,00:05:00:00,300.000,00:05:20:00,320.000",
+    "Heavy,1,00:02:30:00,150.000,00:02:30:00,150.000,00:03:00:00,180.000",
+    "Heavy,2,00:05:00:00,300.000,00:05:30:00,330.000,00:06:00:00,360.000",
+    "Heavy,3,00:07:30:00,450.000,00:08:30:00,510.000,00:09:00:00,540.000",
+  ]
+  expect tab.downloads()[0].name == "Pilot breaks.csv"
+}
+
+test "at 23.976 fps, the seconds are the clock's and not the timecode's" {
+  sources = Sources { ..example.sources, rate: :ntsc_film, shots: "00:05:00:00" }
+  tab = open_example(project: Project { ..example, sources })
+  expect exported(tab, "Cue sheet (CSV)").lines()[1]
+    == "Light,1,00:05:00:00,300.300,00:05:00:00,300.300,00:05:20:00,320.320"
+}
+
+test "the playlist's acts cover every frame once" {
+  playlist = json.parse(exported(open_example(), "Playlist (JSON)"))
+  heavy = playlist.at("plans").item(1)
+  var found = List<List<Int>>()
+  for act in heavy.at("acts").items() {
+    found.push([
+      act.at("first_frame").int(),
+      act.at("last_frame").int(),
+      act.at("viewing_frame").int(),
+    ])
+  }
+
+  expect found == [[0, 3749, 0], [3750, 7499, 4500], [7500, 11_249, 9000], [11_250, 14_999, 13_500]]
+  last = heavy.at("breaks").item(2)
+  expect ["episode", "viewing", "resume"].map(time => last.at(time).at("frame").int())
+    == [11_250, 12_750, 13_500]
+}
+
+test "nothing can be exported while the spacing is impossible" {
+  tab = open_example()
+  enter(tab, "Breaks of Heavy", "12")
+  expect tab.is_disabled("Export")
+}
+
+test "a saved copy opens again, and any other file is refused" {
+  tab = open_example()
+  tab.click("Project")
+  tab.click("Save a copy")
+  tab.add_file("copy.json", "application/json", tab.downloads()[0].body)
+  tab.add_file("other.json", "application/json", "[]".bytes)
+  tab.click("Open the sample")
+  expect tab.is_visible("Skerry Light, episode 1")
+
+  tab.click("Project")
+  tab.type(css("input[type=file]"), "other.json")
+  expect tab.is_visible("That file isn't a project that this page saved.")
+  tab.type(css("input[type=file]"), "copy.json")
+  expect tab.is_visible("Pilot") and acts(tab, 1) == "2:30 2:30 2:30 2:30"
+}
