@@ -1,6 +1,7 @@
 @import "stet/look";
 @import "./styles/lanes.css";
 @import "./styles/forms.css";
+@import "./styles/preview.css";
 
 @palette { color: #f5b53f; gray: cool }
 

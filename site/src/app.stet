@@ -3,6 +3,7 @@ import widgets/toasts
 import widgets/tooltips
 import ./views/cue_sheet { CueSheet }
 import ./views/plans { Plans }
+import ./views/preview { Preview }
 import ./views/scenes { Scenes }
 import ./views/timeline { Timeline }
 import ./views/top_bar { TopBar }
@@ -13,7 +14,7 @@ view Page() {
     <main>
       <Timeline/>
       <div class="workbench">
-        <div class="column"><CueSheet/></div>
+        <div class="column"><Preview/><CueSheet/></div>
         <div class="column"><Plans/><Scenes/></div>
       </div>
     </main>

@@ -100,6 +100,28 @@
   font-weight: 700;
 }
 
+.handle:hover { background: #ffc85f }
+.handle[aria-pressed="true"] { box-shadow: 0 0 0 2px var(--panel), 0 0 0 3.5px #fff }
+
+.overlay { position: absolute; inset: 0 0 0 var(--name-width); pointer-events: none }
+.marker, .cursor { position: absolute; inset-block: 19px 0; width: 1px; translate: -50%; background: #f5b53f70 }
+.cursor { top: 2px; z-index: 1; width: 2px; background: var(--cursor); --cursor: #fff }
+.cursor.on-break { --cursor: var(--break) }
+
+.cursor::before {
+  content: "";
+  position: absolute;
+  left: 50%;
+  width: 12px;
+  height: 10px;
+  translate: -50%;
+  background: var(--cursor);
+  clip-path: polygon(0 0, 100% 0, 50% 100%);
+}
+
+.close-up { --name-width: 68px }
+.close-up .track:not(.ruler) { height: 24px }
+
 .at-fault { --tint: var(--refused) }
 
 .report {

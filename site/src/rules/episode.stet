@@ -51,12 +51,21 @@ pub fn Episode.shot_number(self, frame: Int) -> Int {
   @cuts.partition_point(cut => cut <= frame) + 1
 }
 
+pub fn Episode.shot(self, number: Int) -> Span {
+  Span {
+    start: if number == 1 { 0 } else { @cuts[number - 2] },
+    end: @cuts.get(number - 1) else @length,
+    label: "Shot {number}",
+  }
+}
+
 test "an episode is read only when its length and all three lists are" {
   good = Sources { rate: :pal, length: "1:00", shots: "10", dialogue: "1 2 Hi", music: "3 4" }
   episode = good.read() else panic("it can be read")
   expect episode.length == 1500 and episode.cuts == [250]
   expect episode.lines[0].start == 25 and episode.music[0].start == 75
   expect [249, 250].map(frame => episode.shot_number(frame)) == [1, 2]
+  expect episode.shot(2) == Span { start: 250, end: 1500, label: "Shot 2" }
   expect Sources { ..good, length: each("", "0", "4:00:01", "0:05") }.read() is none
   expect Sources { ..good, shots: "x" }.read() is none
   expect Sources { ..good, dialogue: "x" }.read() is none

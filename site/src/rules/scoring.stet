@@ -14,9 +14,9 @@ const seconds_after = 4
 const seconds_of_afterglow = 3
 
 pub table Music | points: Int | label: Str {
-  just_ended    | 25          | "A music cue has just ended"
-  silent        | 15          | "No music is playing"
-  playing       | 0           | "It interrupts the music"
+  just_ended    | 25          | "Music just ended"
+  silent        | 15          | "No music"
+  playing       | 0           | "Interrupts music"
 }
 
 // What's going on around a frame. The quiet is the number of frames to the nearest speech, or to

@@ -27,6 +27,10 @@ pub live plan_index: Size = min(@chosen_plan else @heaviest, @heaviest)
 pub live plan = desk.project.plans[@plan_index]
 pub live ad_frames = desk.rate.frames_in(@plan.ad_seconds)
 
+// Which of that plan's breaks the cursor is on, counting from 1.
+pub live number: Int? =
+  (desk.placement?.frames(@plan_index) else []).find(@frame).map(index => index + 1)
+
 // What that plan's viewers get. With no breaks to play, it's the episode straight through.
 pub live acts = if desk.placement is some(placement) {
   cues.acts(placement, @plan_index, @ad_frames)

@@ -3,6 +3,7 @@ import ../rules/placement
 import ../rules/plan { Plan }
 import ../rules/scale { Scale, ruler_marks }
 import ../rules/timecode { minutes_and_seconds }
+import ../state/cursor
 import ../state/desk
 import ./lanes { Clips, Lane, Plot, bars, stems }
 import ./report { Report }
@@ -20,10 +21,25 @@ pub view Timeline() {
         </Lane>
         <EpisodeLanes/>
         for index, plan in desk.project.plans key index { <PlanLane index={index} plan={plan}/> }
+        <Markers/>
       </div>
     </div>
     if desk.trouble is some(trouble) { <Report trouble={trouble}/> }
   </section>
+}
+
+// Lines down through every lane, which show what each break and the cursor pass through.
+view Markers() {
+  <div class="overlay">
+    for i, each in cursor.breaks key i {
+      <div class="marker" style.left="{@whole.left(each.frame)}%"></div>
+    }
+    <div
+      class="cursor"
+      class.on-break={cursor.selected is not none}
+      style.left="{@whole.left(cursor.frame)}%"
+    ></div>
+  </div>
 }
 
 view Ruler() {
@@ -78,7 +94,12 @@ view PlanLane(index: Size, plan: Plan) {
       <button
         class="plain handle"
         aria-label="{plan.name} break at {desk.rate.timecode(frame)}"
+        aria-pressed={frame == cursor.frame}
         style.left="{@whole.left(frame)}%"
+        on.click={
+          cursor.watch_on(index)
+          cursor.go_to(frame)
+        }
       >
         "{i + 1}"
       </button>

@@ -1,0 +1,47 @@
+import test_tabs { css }
+import ../example { open_example }
+
+with test_tabs
+
+test "the preview shows the frames, the lines and the score on either side of a break" {
+  tab = open_example()
+  expect tab.is_visible("Break 1 on Heavy")
+  expect tab.texts(css(".burn-in span")) == ["Shot 3", "00:02:29:24", "Shot 4", "00:02:30:00"]
+  expect tab.texts(css("figcaption")) == ["Last line Who's there?", "Next line Only me."]
+  expect tab.texts(css(".score p")) == [
+    "67 out of 100",
+    "On a shot change 30/30",
+    "3.0 s quiet before 12/25",
+    "2.0 s quiet after 10/20",
+    "No music 15/25",
+  ]
+}
+
+test "the close-up draws ten seconds on each side, to scale" {
+  tab = open_example()
+  expect tab.texts(css(".close-up .clip")) == ["Shot 3", "Shot 4", "Who's there?", "Only me."]
+  track = tab.bounding_box(css(".close-up .dialogue"))
+  seconds = tab.bounding_boxes(css(".close-up .dialogue .clip")).map(
+    box => (
+      ((box.x - track.x) / track.width * 20.0).round(),
+      (box.width / track.width * 20.0).round(),
+    )
+  )
+  expect seconds == [(4.0, 3.0), (12.0, 3.0)]
+}
+
+test "a shared break has a different viewing time on each plan" {
+  tab = open_example()
+  tab.click("Heavy break at 00:05:00:00")
+  expect tab.is_visible("Break 2 on Heavy") and tab.texts(css(".slate strong")) == ["0:30"]
+  expect tab.texts(css(".clocks dd")) == ["00:05:00:00", "00:05:30:00"]
+  tab.click("Light break at 00:05:00:00")
+  expect tab.is_visible("Break 1 on Light") and tab.texts(css(".slate strong")) == ["0:20"]
+  expect tab.texts(css(".clocks dd")) == ["00:05:00:00", "00:05:00:00"]
+}
+
+test "a row of the cue sheet goes to its break" {
+  tab = open_example()
+  tab.click(css(".row-link", text: "00:07:30:00"))
+  expect tab.is_visible("Break 3 on Heavy")
+}
