@@ -1,6 +1,8 @@
 import widgets/dialog
+import widgets/shortcuts
 import widgets/toasts
 import widgets/tooltips
+import ./views/commands
 import ./views/cue_sheet { CueSheet }
 import ./views/plans { Plans }
 import ./views/preview { Preview }
@@ -9,7 +11,14 @@ import ./views/timeline { Timeline }
 import ./views/top_bar { TopBar }
 
 view Page() {
-  <div class="dark app">
+  var listener = shortcuts.Listener()
+
+  <div
+    class="dark app"
+    on.keydown={
+      if @listener.press(event, commands.all_shortcuts) is some(command) { commands.run(command) }
+    }
+  >
     <TopBar/>
     <main>
       <Timeline/>

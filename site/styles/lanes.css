@@ -100,6 +100,8 @@
   font-weight: 700;
 }
 
+.handle svg { fill: currentColor }
+.handle.unplaced { background: var(--refused) }
 .handle:hover { background: #ffc85f }
 .handle[aria-pressed="true"] { box-shadow: 0 0 0 2px var(--panel), 0 0 0 3.5px #fff }
 

@@ -86,3 +86,5 @@
 .points { display: grid; grid-template-columns: 1fr auto; gap: 3px 6px }
 .gauge { grid-column: 1 / -1; height: 4px; border-radius: 2px; background: #ffffff14 }
 .gauge span { display: block; height: 100%; border-radius: inherit; background: var(--pauses) }
+
+.tools .pin { min-width: 92px }

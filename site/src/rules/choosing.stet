@@ -29,8 +29,11 @@ pub fn choose(brief: Brief, pauses: [Pause], previous: List<Break> = []) -> Outc
   search = Search(brief, blocked, List.filled_by(brief.spacings.size, plan => plan))
   staying = (previous + brief.pins).filter(each => brief.is_clear(each.frame))
   points = points_by_frame(pauses, staying)
-  proposals = search.orders(orders_to_compare).map(order => fill(search, order, points))
-  best = proposals.max_by(breaks => merit(brief, breaks, points))
+  var orders = search.orders(orders_to_compare)
+  previous_order = previous.map(each => each.tier)
+  if search.fits(previous_order) { orders.push(previous_order) }
+  proposals = orders.map(order => fill(search, order, points))
+  best = proposals.max_by(breaks => merit(brief, breaks, points) + loyalty(breaks, previous))
     else panic("there's an order that fits, or there would have been trouble")
   :placed(Placement.checked(brief, best) else panic("the search keeps every rule"))
 }
@@ -90,4 +93,9 @@ fn merit(brief: Brief, breaks: [Break], points: Map<Int, Int>) -> Int {
   }
 
   merit
+}
+
+// Favors the proposals in which a break that stays also stays in the same plans.
+fn loyalty(breaks: [Break], previous: [Break]) -> Int {
+  staying_bonus * breaks.count(each => previous.has(each))
 }

@@ -45,6 +45,12 @@ test "breaks stay where they were, unless a rule moves them" {
   expect chosen(protected, pauses, previous: previous) == [(150, 1), (420, 0), (750, 1)]
 }
 
+test "a break that stays isn't handed to another plan" {
+  previous = [(250, Size(0)), (500, Size(1)), (800, Size(1))]
+  protected = Brief { ..loose, unbreakable: [Span { start: 790, end: 810 }] }
+  expect chosen(protected, [], previous: previous) == [(250, 0), (500, 1), (750, 1)]
+}
+
 test "breaks are found whenever some would keep the rules" (
   sketch: Sketch,
   pauses: List<(u8, u8)>,

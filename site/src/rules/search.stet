@@ -33,8 +33,21 @@ pub fn Search.orders(self, limit: Size) -> List<Order> {
   found
 }
 
+// Whether this is one of the orders, which it can't be if the plans have changed since it was.
+pub fn Search.fits(self, order: Order) -> Bool {
+  for plan, demand in @demands {
+    if order.count(tier => tier <= plan) != demand.spacing.breaks { return false }
+  }
+
+  order.size == @breaks_in_all() and @has_room_for(order)
+}
+
+fn Search.has_room_for(self, order: Order) -> Bool {
+  earliest.earliest(@windows(order), @links(order), @blocked) is not none
+}
+
 fn Search.extend(self, edit order: Order, edit found: List<Order>, limit: Size) {
-  if earliest.earliest(@windows(order), @links(order), @blocked) is none { return }
+  if not @has_room_for(order) { return }
   if order.size == @breaks_in_all() { return found.push(order) }
   for tier in @next_tiers(order) {
     if found.size >= limit { return }

@@ -19,13 +19,17 @@ live wanted_frame = match @place {
 }
 
 pub live frame = @wanted_frame.clamp(1, desk.episode.length - 1)
-pub live selected: Break? = @breaks.first_where(each => each.frame == @frame)
 
 live heaviest: Size = desk.project.plans.size - 1
 
 pub live plan_index: Size = min(@chosen_plan else @heaviest, @heaviest)
 pub live plan = desk.project.plans[@plan_index]
 pub live ad_frames = desk.rate.frames_in(@plan.ad_seconds)
+
+// The break that the editor has hold of. One that the plan doesn't have is out of her reach.
+pub live selected: Break? = @breaks.first_where(
+  each => each.frame == @frame and (each.tier <= @plan_index or desk.placement is none)
+)
 
 // Which of that plan's breaks the cursor is on, counting from 1.
 pub live number: Int? =

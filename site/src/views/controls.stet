@@ -1,5 +1,4 @@
 import icons { Icon }
-import widgets/toasts
 
 pub view IconButton(label: Str, icon: icons.Drawing, ...button) {
   <button type="button" class="ghost icon small" aria-label={label} data-tip={label} ...>
@@ -20,6 +19,3 @@ pub view Field(label: Str, of: Str, text: Text, on.enter: Text, ...input) {
     />
   </label>
 }
-
-// Tells the editor why something that she asked for wasn't done.
-pub fn refuse(reason: Str) { toasts.show(reason, kind: :warning, duration: 7s) }

@@ -10,7 +10,7 @@ import ../rules/project { Project }
 import ../sample/sample
 import ../state/cursor
 import ../state/desk
-import ./controls { refuse }
+import ../state/edits { refuse }
 
 pub view ExportMenu() {
   <menus.Menu class="primary small" disabled={desk.placement is none}>

@@ -4,7 +4,8 @@ import ../rules/plan {
 }
 import ../rules/timecode { minutes_and_seconds }
 import ../state/desk
-import ./controls { Field, IconButton, refuse }
+import ../state/edits { refuse }
+import ./controls { Field, IconButton }
 
 pub view Plans() {
   live plans = desk.project.plans

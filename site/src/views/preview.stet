@@ -1,10 +1,13 @@
 // What it would be like to break at the cursor.
+import icons { Icon }
 import ../rules/playback
 import ../rules/scoring
 import ../rules/wording
 import ../state/cursor
 import ../state/desk
+import ../state/edits
 import ./close_up { CloseUp }
+import ./commands { CommandButton }
 import ./monitors { Monitors }
 
 pub view Preview() {
@@ -18,6 +21,7 @@ pub view Preview() {
         }
       </h2>
       <Clocks/>
+      <Tools/>
     </header>
     <Monitors/>
     <CloseUp/>
@@ -27,6 +31,19 @@ pub view Preview() {
       <ScoreCard/>
     }
   </section>
+}
+
+view Tools() {
+  <div class="tools">
+    <CommandButton command={:earlier_pause} icon={icons.chevrons_left}/>
+    <CommandButton command={:earlier_frame} icon={icons.chevron_left}/>
+    <CommandButton command={:later_frame} icon={icons.chevron_right}/>
+    <CommandButton command={:later_pause} icon={icons.chevrons_right}/>
+    <button class="small pin" on.click={edits.toggle_pin()}>
+      <Icon name={if edits.is_on_pin { icons.pin_off } else { icons.pin }}/>
+      if edits.is_on_pin { "Unpin" } else if cursor.selected is none { "Pin here" } else { "Pin" }
+    </button>
+  </div>
 }
 
 view Clocks() {

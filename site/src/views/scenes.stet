@@ -2,7 +2,8 @@
 import icons { Icon }
 import ../rules/span { Span }
 import ../state/desk
-import ./controls { Field, IconButton, refuse }
+import ../state/edits { refuse }
+import ./controls { Field, IconButton }
 
 type BadTimes { reason: Text }
 

@@ -10,7 +10,7 @@ import ../rules/project { Project }
 import ../rules/timecode { Rate }
 import ../state/cursor
 import ../state/desk
-import ./controls { refuse }
+import ../state/edits { refuse }
 
 table Kind | title: Str     | noun: Str     | help: Str {
   shots    | "Shot changes" | "shot change" | "One time on each line, as 00:01:23:12, 1:23.5 or 83.5."

@@ -1,18 +1,35 @@
 // The whole episode, with a lane for each kind of thing in it and for each plan.
-import ../rules/placement
-import ../rules/plan { Plan }
+import icons { Icon }
 import ../rules/scale { Scale, ruler_marks }
 import ../rules/timecode { minutes_and_seconds }
 import ../state/cursor
 import ../state/desk
+import ../state/edits
+import ./commands { CommandButton }
 import ./lanes { Clips, Lane, Plot, bars, stems }
+import ./plan_lane { PlanLane }
 import ./report { Report }
 
 live whole = Scale { start: 0, end: desk.episode.length }
 
 pub view Timeline() {
   <section class="panel timeline" aria-label="Timeline">
-    <header><h2>"Timeline"</h2></header>
+    <header>
+      <h2>"Timeline"</h2>
+      <div class="tools">
+        <CommandButton command={:previous_break} icon={icons.skip_back}/>
+        <CommandButton command={:next_break} icon={icons.skip_forward}/>
+        <button
+          class="ghost small"
+          data-tip="Move every break that isn't pinned to the best pause for it"
+          disabled={desk.placement is none}
+          on.click={edits.choose_again()}
+        >
+          <Icon name={icons.sparkles}/>
+          "Choose again"
+        </button>
+      </div>
+    </header>
     <div class="scroller">
       <div class="lanes">
         <Ruler/>
@@ -20,7 +37,9 @@ pub view Timeline() {
           <Clips spans={desk.project.scenes} scale={@whole}/>
         </Lane>
         <EpisodeLanes/>
-        for index, plan in desk.project.plans key index { <PlanLane index={index} plan={plan}/> }
+        for index, plan in desk.project.plans key index {
+          <PlanLane index={index} plan={plan} scale={@whole}/>
+        }
         <Markers/>
       </div>
     </div>
@@ -72,37 +91,6 @@ view EpisodeLanes() {
     />
     if desk.trouble is some(:no_pause(_, stretch)) {
       <div class="at-fault"><Clips spans={[stretch]} scale={@whole}/></div>
-    }
-  </Lane>
-}
-
-view PlanLane(index: Size, plan: Plan) {
-  live frames = desk.placement?.frames(index) else []
-
-  <Lane
-    name={plan.name}
-    detail="{plan.breaks} × {plan.ad_seconds} s"
-    class="plan"
-    data-plan={index}
-  >
-    if not @frames.is_empty() {
-      for i, size in placement.act_lengths(@frames, desk.episode.length) key i {
-        <div class="act" style.width="{@whole.width(size)}%">{desk.rate.duration(size)}</div>
-      }
-    }
-    for i, frame in @frames key i {
-      <button
-        class="plain handle"
-        aria-label="{plan.name} break at {desk.rate.timecode(frame)}"
-        aria-pressed={frame == cursor.frame}
-        style.left="{@whole.left(frame)}%"
-        on.click={
-          cursor.watch_on(index)
-          cursor.go_to(frame)
-        }
-      >
-        "{i + 1}"
-      </button>
     }
   </Lane>
 }

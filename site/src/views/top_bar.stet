@@ -1,6 +1,6 @@
 import icons { Icon }
 import ../state/desk
-import ./controls { IconButton }
+import ./commands { CommandButton }
 import ./files { ExportMenu, ProjectMenu }
 import ./sources { SourcesDialog }
 
@@ -16,18 +16,8 @@ pub view TopBar() {
       <span>"{desk.rate.timecode(desk.episode.length)} at {desk.rate.label}"</span>
     </p>
     <div class="tools">
-      <IconButton
-        label="Undo"
-        icon={icons.undo_2}
-        disabled={not desk.can_undo}
-        on.click={desk.undo_step()}
-      />
-      <IconButton
-        label="Redo"
-        icon={icons.redo_2}
-        disabled={not desk.can_redo}
-        on.click={desk.redo_step()}
-      />
+      <CommandButton command={:undo} icon={icons.undo_2} disabled={not desk.can_undo}/>
+      <CommandButton command={:redo} icon={icons.redo_2} disabled={not desk.can_redo}/>
       <ProjectMenu/>
       <button class="ghost small" on.click={@pasting = :this_episode}>
         <Icon name={icons.pencil}/>"Edit the lists"

@@ -1,0 +1,58 @@
+import test_tabs { css }
+import ../example { acts, enter, open_example }
+
+with test_tabs
+
+test "moving a shared break moves it in both plans, pins it, and leaves the others" {
+  tab = open_example()
+  tab.press("]")
+  tab.click("Move to the next pause")
+  expect acts(tab, 0) == "5:40 4:20" and acts(tab, 1) == "2:30 3:10 1:50 2:30"
+  expect tab.is_visible("Light break at 00:05:40:00, pinned") and tab.is_visible("Unpin")
+  tab.press("ctrl+z")
+  expect tab.texts(css(".clocks dd"))[0] == "00:05:00:00" and tab.is_visible("Pin")
+}
+
+test "a nudged break hops over a spoken line" {
+  tab = open_example()
+  for _ in 0..50 { tab.press(".") }
+  expect tab.texts(css(".clocks dd"))[0] == "00:02:32:00"
+  tab.press(".")
+  expect tab.texts(css(".clocks dd"))[0] == "00:02:35:00"
+  tab.press_in("Heavy break at 00:02:35:00, pinned", "left")
+  expect tab.texts(css(".clocks dd"))[0] == "00:02:32:00"
+}
+
+test "Choose again moves a break back only once it's unpinned" {
+  tab = open_example()
+  tab.press("<")
+  tab.click("Choose again")
+  expect acts(tab, 1) == "2:00 3:00 2:30 2:30"
+  expect tab.is_visible("These are already the breaks that it would choose.")
+  tab.click("Unpin")
+  expect acts(tab, 1) == "2:00 3:00 2:30 2:30"
+  tab.click("Choose again")
+  expect acts(tab, 1) == "2:30 2:30 2:30 2:30"
+}
+
+test "pinning a break where it is moves nothing, and it stays through a change of plan" {
+  tab = open_example()
+  tab.click("Pin")
+  expect acts(tab, 1) == "2:30 2:30 2:30 2:30"
+  enter(tab, "Breaks of Heavy", "5")
+  expect tab.is_visible("Heavy break at 00:02:30:00, pinned")
+}
+
+test "a pin that no spacing allows is refused, with the reason" {
+  tab = open_example()
+  tab.click(test_tabs.role(:tab, "Light"))
+  tab.click("Pin here")
+  expect tab.is_visible("No spacing works with Light breaking at 00:02:30:00.")
+  expect acts(tab, 0) == "5:00 5:00" and tab.is_disabled("Undo")
+}
+
+test "typing in a field isn't taken for a shortcut" {
+  tab = open_example()
+  tab.type("Scene", "p. [1], <2>")
+  expect tab.is_disabled("Undo") and tab.is_visible("Break 1 on Heavy")
+}
