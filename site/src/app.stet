@@ -2,6 +2,7 @@ import widgets/dialog
 import widgets/shortcuts
 import widgets/toasts
 import widgets/tooltips
+import ./state/gesture
 import ./views/commands
 import ./views/cue_sheet { CueSheet }
 import ./views/plans { Plans }
@@ -13,12 +14,15 @@ import ./views/top_bar { TopBar }
 view Page() {
   var listener = shortcuts.Listener()
 
-  <div
-    class="dark app"
-    on.keydown={
-      if @listener.press(event, commands.all_shortcuts) is some(command) { commands.run(command) }
+  fn press_key(event: KeyEvent) {
+    if gesture.is_held {
+      if event.key == "Escape" { gesture.cancel() }
+    } else if @listener.press(event, commands.all_shortcuts) is some(command) {
+      commands.run(command)
     }
-  >
+  }
+
+  <div class="dark app" class.dragging={gesture.is_held} on.keydown={press_key(event)}>
     <TopBar/>
     <main>
       <Timeline/>

@@ -10,7 +10,9 @@
   user-select: none;
 }
 
-.timeline .lanes { min-width: 860px }
+.timeline .lanes { min-width: 860px; padding-bottom: 2px }
+.guide { flex: 1 1 200px; overflow: hidden; text-overflow: ellipsis; white-space: nowrap }
+.guide.refused { color: var(--refused); font-weight: 600 }
 
 .lane { display: grid; grid-template-columns: var(--name-width) minmax(0, 1fr) }
 
@@ -38,7 +40,7 @@
 .ruler { height: 16px; background: none; color: var(--muted-foreground); font-size: 11px }
 .ruler span { position: absolute; padding-left: 4px; border-left: 1px solid var(--input); line-height: 16px }
 
-.track.protected { --tint: var(--protected); height: 24px }
+.track.protected { --tint: var(--protected); height: 24px; cursor: crosshair; touch-action: pan-y }
 .track.dialogue { --tint: var(--dialogue) }
 .track.music { --tint: var(--music) }
 .track.shots { --tint: var(--shots) }
@@ -53,6 +55,7 @@
   inset-block: 2px;
   display: flex;
   align-items: center;
+  container-type: inline-size;
   min-width: 1px;
   overflow: hidden;
   border-radius: 3px;
@@ -63,13 +66,18 @@
   line-height: 1.2;
 }
 
+/* A label is left off a clip that's too narrow for a word of it. */
+@container (width < 52px) {
+  .clip span { display: none }
+}
+
 .clip span { padding-inline: 5px; overflow: hidden; text-overflow: ellipsis; white-space: nowrap }
 
 .protected .clip {
   background-image: repeating-linear-gradient(135deg, #0000 0 5px, #f2778f22 5px 10px);
 }
 
-.track.plan { display: flex; height: 30px; background: #222834 }
+.track.plan { z-index: 1; display: flex; height: 30px; background: #222834 }
 .lane:has(.plan) .lane-name span { font-weight: 600 }
 .lane:has(.pauses) { margin-bottom: 4px }
 
@@ -98,6 +106,8 @@
   color: var(--on-break);
   font-size: 12px;
   font-weight: 700;
+  cursor: grab;
+  touch-action: none;
 }
 
 .handle svg { fill: currentColor }
@@ -109,6 +119,14 @@
 .marker, .cursor { position: absolute; inset-block: 19px 0; width: 1px; translate: -50%; background: #f5b53f70 }
 .cursor { top: 2px; z-index: 1; width: 2px; background: var(--cursor); --cursor: #fff }
 .cursor.on-break { --cursor: var(--break) }
+.cursor.refused { --cursor: var(--refused) }
+.timeline .cursor.on-break { z-index: 0 }
+.dragging :is(.handle, .plan) { cursor: grabbing }
+
+@media (prefers-reduced-motion: no-preference) {
+  .app:not(.dragging) :is(.handle, .marker, .timeline .cursor) { transition: left 180ms }
+  .app:not(.dragging) .act { transition: width 180ms }
+}
 
 .cursor::before {
   content: "";
@@ -122,7 +140,9 @@
 }
 
 .close-up { --name-width: 68px }
+.close-up .track { cursor: ew-resize; touch-action: pan-y }
 .close-up .track:not(.ruler) { height: 24px }
+.close-up .cursor.on-break::before { width: 18px; height: 14px }
 
 .at-fault { --tint: var(--refused) }
 

@@ -12,8 +12,11 @@ pub fn Scale.left(self, frame: Int) -> F64 { @width(frame - @start) }
 pub fn Scale.width(self, frames: Int) -> F64 { F64(frames * 100_000 / @size()) / 1000.0 }
 
 // The frame under a point that's `x` along a strip `width` wide. It stops at the strip's ends.
-pub fn Scale.frame_at(self, x: F64, width: F64) -> Int {
-  @start + (x / max(width, 1.0) * F64(@size())).round().to_int_clamped(0, @size())
+pub fn Scale.frame_at(self, x: F64, width: F64) -> Int { @start + @frame_span(x, width) }
+
+// How many frames some pixels of the strip cover.
+pub fn Scale.frame_span(self, pixels: F64, width: F64) -> Int {
+  (pixels / max(width, 1.0) * F64(@size())).round().to_int_clamped(0, @size())
 }
 
 // The parts of some spans that are in view.

@@ -12,12 +12,11 @@ import ../sample/sample
 
 var history = undo.History<Project>.new(max_steps: 200)
 
-// Undo would erase another tab's work, so the history ends when one saves.
 live slot = storage.slot(
   "project",
   sample.project(),
   from_text: Project.from_json,
-  on.outside_change: @history.clear(),
+  on.outside_change: start_afresh(),
 )
 
 live stored = @slot.value
@@ -31,32 +30,52 @@ pub live rate = @episode.rate
 pub live blocked = Blocked(@unbreakable)
 pub live pauses = scoring.pauses(@episode, @blocked)
 
-live outcome: Outcome = @stored.arrange(@episode, @pauses)
+live saved_outcome: Outcome = @stored.arrange(@episode, @pauses)
 
+pub live is_saved_possible = @saved_outcome is :placed(_)
+
+// It has the breaks as they were placed, so that the next change starts from them.
+pub live saved = if @saved_outcome is :placed(placed) {
+  Project { ..@stored, breaks: placed.breaks }
+} else {
+  @stored
+}
+
+// During a drag, the page shows a version of the project that hasn't been saved.
+var trial: Project? = none
+
+live outcome: Outcome = @trial?.arrange(@episode, @pauses) else @saved_outcome
+
+pub live project = @trial else @saved
 pub live placement: Placement? = if @outcome is :placed(placed) { placed } else { none }
 pub live trouble: Trouble? = if @outcome is :impossible(found) { found } else { none }
-
-// It has the breaks as they're shown, so that the next change starts from them.
-pub live project = Project { ..@stored, breaks: @placement?.breaks else @stored.breaks }
 
 pub live can_undo = @history.can_undo()
 pub live can_redo = @history.can_redo()
 
 // Saves a new version of the project as one step. Returns false if that changed nothing.
 pub fn commit(changed: Project) -> ignorable Bool {
-  before = copy @project
+  before = copy @saved
   @slot.set(changed)
-  if @project == before { return false }
+  if @saved == before { return false }
   @history.record(before)
   true
 }
 
 pub fn undo_step() {
-  var version = copy @project
+  var version = copy @saved
   if @history.undo(edit version) { @slot.set(version) }
 }
 
 pub fn redo_step() {
-  var version = copy @project
+  var version = copy @saved
   if @history.redo(edit version) { @slot.set(version) }
+}
+
+pub fn try_out(version: Project?) { @trial = version }
+
+// Undo would erase another tab's work, so the history ends when one saves.
+fn start_afresh() {
+  @history.clear()
+  @trial = none
 }

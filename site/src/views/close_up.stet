@@ -2,12 +2,28 @@
 import ../rules/scale { Scale }
 import ../state/cursor
 import ../state/desk
-import ./lanes { Clips, Lane }
+import ../state/gesture
+import ./lanes { Clips, CursorLine, Lane }
 
 const seconds_each_side = 10
 
 live reach = desk.rate.frames_in(seconds_each_side)
-live scale = Scale { start: cursor.frame - @reach, end: cursor.frame + @reach }
+
+// It's centered on the cursor, but holds still while the cursor is dragged across it.
+live scale = if gesture.held_scale is some(held) and held == @pressed_scale {
+  held
+} else {
+  Scale { start: cursor.frame - @reach, end: cursor.frame + @reach }
+}
+
+var pressed_scale: Scale? = none
+
+fn press(event: PointerEvent) {
+  shown = copy @scale
+  @pressed_scale = shown
+  in_reach = cursor.breaks.filter(each => each == cursor.selected)
+  gesture.press(event, shown, gesture.intent_at(event, shown, in_reach))
+}
 
 pub view CloseUp() {
   live episode = desk.episode
@@ -15,7 +31,7 @@ pub view CloseUp() {
   live shots = List.filled_by(@numbers.1 - @numbers.0 + 1, i => @episode.shot(@numbers.0 + i))
 
   <div class="lanes close-up">
-    <Lane name="" class="ruler">
+    <Lane name="" class="ruler" on.press={press(value)}>
       for seconds in -seconds_each_side..seconds_each_side by 2 {
         <span style.left="{50 + 50 * seconds / seconds_each_side}%">
           if seconds > 0 { "+{seconds} s" } else if seconds < 0 { "−{-seconds} s" }
@@ -23,19 +39,21 @@ pub view CloseUp() {
       }
     </Lane>
     if not @scale.visible(desk.project.scenes).is_empty() {
-      <Lane name="Protected" class="protected">
+      <Lane name="Protected" class="protected" on.press={press(value)}>
         <Clips spans={desk.project.scenes} scale={@scale}/>
       </Lane>
     }
-    <Lane name="Shots" class="shots"><Clips spans={@shots} scale={@scale}/></Lane>
-    <Lane name="Dialogue" class="dialogue"><Clips spans={@episode.lines} scale={@scale}/></Lane>
-    <Lane name="Music" class="music"><Clips spans={@episode.music} scale={@scale}/></Lane>
+    <Lane name="Shots" class="shots" on.press={press(value)}>
+      <Clips spans={@shots} scale={@scale}/>
+    </Lane>
+    <Lane name="Dialogue" class="dialogue" on.press={press(value)}>
+      <Clips spans={@episode.lines} scale={@scale}/>
+    </Lane>
+    <Lane name="Music" class="music" on.press={press(value)}>
+      <Clips spans={@episode.music} scale={@scale}/>
+    </Lane>
     <div class="overlay">
-      <div
-        class="cursor"
-        class.on-break={cursor.selected is not none}
-        style.left="{@scale.left(cursor.frame)}%"
-      ></div>
+      <CursorLine scale={@scale}/>
     </div>
   </div>
 }

@@ -1,16 +1,36 @@
 // The pieces that the timeline and the close-up are both made of.
 import ../rules/scale { Scale }
 import ../rules/span { Span }
+import ../state/cursor
+import ../state/gesture
 
-// A name, and beside it a track, which takes any other attributes.
-pub view Lane(name: Str, detail: Str = "", children: view(), ...div) {
+// A name, and beside it a track, which takes any other attributes. `on.press` begins a gesture.
+pub view Lane(name: Str, detail: Str = "", on.press: PointerEvent, children: view(), ...div) {
   <div class="lane">
     <div class="lane-name">
       <span>{name}</span>
       if not detail.is_empty() { <small>{detail}</small> }
     </div>
-    <div class="track" ...>children()</div>
+    <div
+      class="track"
+      on.pointerdown={on.press(event)}
+      on.pointermove={gesture.drag(event)}
+      on.pointerup={gesture.release(event)}
+      on.pointercancel={gesture.cancel()}
+      ...
+    >
+      children()
+    </div>
   </div>
+}
+
+pub view CursorLine(scale: Scale) {
+  <div
+    class="cursor"
+    class.on-break={cursor.selected is not none}
+    class.refused={gesture.refusal is not none}
+    style.left="{scale.left(cursor.frame)}%"
+  ></div>
 }
 
 // A labeled box for each span that's in view.

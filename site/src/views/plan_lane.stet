@@ -6,16 +6,23 @@ import ../rules/scale { Scale }
 import ../state/cursor
 import ../state/desk
 import ../state/edits
+import ../state/gesture
 import ./lanes { Lane }
 
 pub view PlanLane(index: Size, plan: Plan, scale: Scale) {
   live breaks = cursor.breaks.filter(each => each.tier <= index)
+
+  fn press(event: PointerEvent) {
+    if event.button == 0 and not gesture.is_held { cursor.watch_on(index) }
+    gesture.press(event, scale, gesture.intent_at(event, scale, @breaks))
+  }
 
   <Lane
     name={plan.name}
     detail="{plan.breaks} × {plan.ad_seconds} s"
     class="plan"
     data-plan={index}
+    on.press={press(value)}
   >
     if desk.placement is some(placement) {
       for i, size in act_lengths(placement.frames(index), desk.episode.length) key i {
@@ -44,6 +51,7 @@ view Handle(of: Break, number: Int, plan_index: Size, plan: Plan, scale: Scale) 
     }
 
     event.prevent_default()
+    if gesture.is_held { return }
     select()
     if event.shift { edits.step_pause(direction) } else { edits.step_frame(direction) }
   }

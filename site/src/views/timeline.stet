@@ -5,17 +5,26 @@ import ../rules/timecode { minutes_and_seconds }
 import ../state/cursor
 import ../state/desk
 import ../state/edits
+import ../state/gesture
 import ./commands { CommandButton }
-import ./lanes { Clips, Lane, Plot, bars, stems }
+import ./lanes { Clips, CursorLine, Lane, Plot, bars, stems }
 import ./plan_lane { PlanLane }
 import ./report { Report }
 
 live whole = Scale { start: 0, end: desk.episode.length }
 
+fn look(event: PointerEvent) { gesture.press(event, @whole, :look) }
+
 pub view Timeline() {
   <section class="panel timeline" aria-label="Timeline">
     <header>
       <h2>"Timeline"</h2>
+      <p class="hint guide" class.refused={gesture.refusal is not none} role="status">
+        {
+          gesture.refusal
+            else "Drag a break to move and pin it. Drag along the Protected lane to keep a scene whole."
+        }
+      </p>
       <div class="tools">
         <CommandButton command={:previous_break} icon={icons.skip_back}/>
         <CommandButton command={:next_break} icon={icons.skip_forward}/>
@@ -33,8 +42,9 @@ pub view Timeline() {
     <div class="scroller">
       <div class="lanes">
         <Ruler/>
-        <Lane name="Protected" class="protected">
+        <Lane name="Protected" class="protected" on.press={gesture.press(value, @whole, :protect)}>
           <Clips spans={desk.project.scenes} scale={@whole}/>
+          if gesture.new_scene is some(scene) { <Clips spans={[scene]} scale={@whole}/> }
         </Lane>
         <EpisodeLanes/>
         for index, plan in desk.project.plans key index {
@@ -53,16 +63,12 @@ view Markers() {
     for i, each in cursor.breaks key i {
       <div class="marker" style.left="{@whole.left(each.frame)}%"></div>
     }
-    <div
-      class="cursor"
-      class.on-break={cursor.selected is not none}
-      style.left="{@whole.left(cursor.frame)}%"
-    ></div>
+    <CursorLine scale={@whole}/>
   </div>
 }
 
 view Ruler() {
-  <Lane name="" class="ruler">
+  <Lane name="" class="ruler" on.press={look(value)}>
     for seconds in ruler_marks(desk.episode.length / desk.rate.base) {
       <span style.left="{@whole.left(desk.rate.frames_in(seconds))}%">
         {minutes_and_seconds(seconds)}
@@ -74,16 +80,31 @@ view Ruler() {
 view EpisodeLanes() {
   live episode = desk.episode
 
-  <Lane name="Shots" detail={(@episode.cuts.size + 1).with_commas()} class="shots">
+  <Lane
+    name="Shots"
+    detail={(@episode.cuts.size + 1).with_commas()}
+    class="shots"
+    on.press={look(value)}
+  >
     <Plot path={stems(@episode.cuts.map(cut => (cut, 100)))} label="Shot changes" scale={@whole}/>
   </Lane>
-  <Lane name="Dialogue" detail={@episode.lines.size.with_commas()} class="dialogue">
+  <Lane
+    name="Dialogue"
+    detail={@episode.lines.size.with_commas()}
+    class="dialogue"
+    on.press={look(value)}
+  >
     <Plot path={bars(@episode.lines)} label="Spoken lines" scale={@whole}/>
   </Lane>
-  <Lane name="Music" detail={@episode.music.size.with_commas()} class="music">
+  <Lane
+    name="Music"
+    detail={@episode.music.size.with_commas()}
+    class="music"
+    on.press={look(value)}
+  >
     <Clips spans={@episode.music} scale={@whole}/>
   </Lane>
-  <Lane name="Pauses" detail={desk.pauses.size.with_commas()} class="pauses">
+  <Lane name="Pauses" detail={desk.pauses.size.with_commas()} class="pauses" on.press={look(value)}>
     <Plot
       path={stems(desk.pauses.map(pause => (pause.frame, pause.points)))}
       label="Possible breaks, taller for a higher score"
