@@ -17,6 +17,10 @@ view Page() {
   fn press_key(event: KeyEvent) {
     if gesture.is_held {
       if event.key == "Escape" { gesture.cancel() }
+    } else if event.key == " " and event.target_is_self {
+      // Space plays too, unless it's meant for a control that has the focus.
+      event.prevent_default()
+      commands.run(:play)
     } else if @listener.press(event, commands.all_shortcuts) is some(command) {
       commands.run(command)
     }

@@ -88,3 +88,15 @@
 .gauge span { display: block; height: 100%; border-radius: inherit; background: var(--pauses) }
 
 .tools .pin { min-width: 92px }
+.tools .play { min-width: 70px }
+
+/* While it's playing, only the part that a viewer would be seeing is lit. */
+.screen, .slate { transition: opacity 120ms }
+.monitors[data-playing] :is(.screen, .slate) { opacity: 0.25 }
+
+.monitors[data-playing="before"] .before .screen,
+.monitors[data-playing="after"] .after .screen,
+.monitors[data-playing="ads"] .slate { opacity: 1 }
+
+.monitors[data-playing="ads"] .slate { background: var(--break); color: var(--on-break) }
+.playhead { position: absolute; inset-block: 19px 0; width: 2px; translate: -50%; background: #fff }

@@ -1,7 +1,7 @@
 // The place in the episode that the editor is looking at, and the plan that she's watching it on.
 import ../rules/cues
 import ../rules/placement { Break }
-import ../rules/playback
+import ../rules/playback { Act }
 import ./desk
 
 // On a break, the cursor goes wherever that break is moved to, as it may be by Undo.
@@ -35,11 +35,13 @@ pub live selected: Break? = @breaks.first_where(
 pub live number: Int? =
   (desk.placement?.frames(@plan_index) else []).find(@frame).map(index => index + 1)
 
-// What that plan's viewers get. With no breaks to play, it's the episode straight through.
-pub live acts = if desk.placement is some(placement) {
-  cues.acts(placement, @plan_index, @ad_frames)
-} else {
-  playback.running_order(desk.episode.length, [], 0)
+// What that plan's viewers get.
+pub live acts = acts_with(@ad_frames)
+
+// With no breaks to play, it's the episode straight through.
+pub fn acts_with(ads: Int) -> List<Act> {
+  placement = desk.placement else return playback.running_order(desk.episode.length, [], 0)
+  cues.acts(placement, @plan_index, ads)
 }
 
 pub fn go_to(frame: Int) {

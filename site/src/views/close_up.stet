@@ -3,6 +3,7 @@ import ../rules/scale { Scale }
 import ../state/cursor
 import ../state/desk
 import ../state/gesture
+import ../state/player
 import ./lanes { Clips, CursorLine, Lane }
 
 const seconds_each_side = 10
@@ -54,6 +55,7 @@ pub view CloseUp() {
     </Lane>
     <div class="overlay">
       <CursorLine scale={@scale}/>
+      if player.frame is some(frame) { <div class="playhead" style.left="{@scale.left(frame)}%"></div> }
     </div>
   </div>
 }

@@ -3,6 +3,7 @@ import icons
 import widgets/shortcuts
 import ../state/desk
 import ../state/edits
+import ../state/player
 import ./controls { IconButton }
 
 pub table Command | label: Str                   | keys: Str {
@@ -13,6 +14,7 @@ pub table Command | label: Str                   | keys: Str {
   later_frame     | "Move a frame later"         | "."
   later_pause     | "Move to the next pause"     | ">"
   pin             | "Pin or unpin a break"       | "p"
+  play | "Play the seconds on either side" | "k"
   undo            | "Undo"                       | "mod+z"
   redo            | "Redo"                       | "mod+shift+z"
 }
@@ -30,6 +32,7 @@ pub fn run(command: Command) {
     :later_frame => edits.step_frame(:later)
     :later_pause => edits.step_pause(:later)
     :pin => edits.toggle_pin()
+    :play => player.toggle()
     :undo => desk.undo_step()
     :redo => desk.redo_step()
   }

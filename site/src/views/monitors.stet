@@ -4,6 +4,7 @@ import ../rules/span { Span }
 import ../rules/timecode { minutes_and_seconds }
 import ../state/cursor
 import ../state/desk
+import ../state/player
 import ./stand_in { StandIn }
 
 pub view Monitors() {
@@ -11,14 +12,14 @@ pub view Monitors() {
   live last_line = @lines.filter(line => line.end <= cursor.frame).max_by(line => line.end)
   live next_line = @lines.first_where(line => line.start >= cursor.frame)
 
-  <div class="monitors">
+  <div class="monitors" data-playing={player.stage?.name}>
     <figure class="before">
-      <Screen frame={cursor.frame - 1}/>
+      <Screen frame={player.frame_before}/>
       <Quote title="Last line" line={@last_line}/>
     </figure>
     <Slate/>
     <figure class="after">
-      <Screen frame={cursor.frame}/>
+      <Screen frame={player.frame_after}/>
       <Quote title="Next line" line={@next_line}/>
     </figure>
   </div>
@@ -46,7 +47,7 @@ view Slate() {
       <span>"No break"</span>
     } else {
       <span>"Ads"</span>
-      <strong>{minutes_and_seconds(cursor.plan.ad_seconds)}</strong>
+      <strong>{minutes_and_seconds(player.ad_seconds_left)}</strong>
     }
   </div>
 }

@@ -7,6 +7,7 @@ import ../state/cursor
 import ../state/desk
 import ../state/edits
 import ../state/gesture
+import ../state/player
 import ./lanes { Lane }
 
 pub view PlanLane(index: Size, plan: Plan, scale: Scale) {
@@ -37,6 +38,7 @@ pub view PlanLane(index: Size, plan: Plan, scale: Scale) {
 
 view Handle(of: Break, number: Int, plan_index: Size, plan: Plan, scale: Scale) {
   live is_pinned = desk.project.is_pinned(of.frame)
+  live is_selected = of.frame == cursor.frame and plan_index == cursor.plan_index
 
   fn select() {
     cursor.watch_on(plan_index)
@@ -60,10 +62,11 @@ view Handle(of: Break, number: Int, plan_index: Size, plan: Plan, scale: Scale) 
     class="plain handle"
     class.unplaced={desk.placement is none}
     aria-label="{plan.name} break at {desk.rate.timecode(of.frame)}{if @is_pinned { ", pinned" } else { "" }}"
-    aria-pressed={of.frame == cursor.frame and plan_index == cursor.plan_index}
+    aria-pressed={@is_selected}
     style.left="{min(scale.left(of.frame), 100.0)}%"
     on.click={select()}
     on.keydown={nudge(event)}
+    on.keydown.space.prevent={if @is_selected { player.toggle() } else { select() }}
   >
     if @is_pinned { <Icon name={icons.pin}/> } else { "{number}" }
   </button>

@@ -6,6 +6,7 @@ import ../rules/wording
 import ../state/cursor
 import ../state/desk
 import ../state/edits
+import ../state/player
 import ./close_up { CloseUp }
 import ./commands { CommandButton }
 import ./monitors { Monitors }
@@ -42,6 +43,10 @@ view Tools() {
     <button class="small pin" on.click={edits.toggle_pin()}>
       <Icon name={if edits.is_on_pin { icons.pin_off } else { icons.pin }}/>
       if edits.is_on_pin { "Unpin" } else if cursor.selected is none { "Pin here" } else { "Pin" }
+    </button>
+    <button class="small play" on.click={player.toggle()}>
+      <Icon name={if player.is_playing { icons.square } else { icons.play }}/>
+      if player.is_playing { "Stop" } else { "Play" }
     </button>
   </div>
 }
