@@ -23,6 +23,8 @@
 
 .screen { position: relative; aspect-ratio: 16 / 9; overflow: hidden; border-radius: 6px; background: #000 }
 
+.screen video { position: absolute; inset: 0; width: 100%; height: 100% }
+
 .stand-in {
   position: absolute;
   inset: 0;
@@ -100,3 +102,5 @@
 
 .monitors[data-playing="ads"] .slate { background: var(--break); color: var(--on-break) }
 .playhead { position: absolute; inset-block: 19px 0; width: 2px; translate: -50%; background: #fff }
+
+.footage-chooser { display: flex; flex-wrap: wrap; align-items: center; justify-content: space-between; margin-block: -2px -6px }

@@ -5,6 +5,7 @@ import ../rules/timecode { minutes_and_seconds }
 import ../state/cursor
 import ../state/desk
 import ../state/player
+import ./footage { Footage }
 import ./stand_in { StandIn }
 
 pub view Monitors() {
@@ -14,20 +15,20 @@ pub view Monitors() {
 
   <div class="monitors" data-playing={player.stage?.name}>
     <figure class="before">
-      <Screen frame={player.frame_before}/>
+      <Screen frame={player.frame_before} is_rolling={player.stage is some(:before)}/>
       <Quote title="Last line" line={@last_line}/>
     </figure>
     <Slate/>
     <figure class="after">
-      <Screen frame={player.frame_after}/>
+      <Screen frame={player.frame_after} is_rolling={player.stage is some(:after)}/>
       <Quote title="Next line" line={@next_line}/>
     </figure>
   </div>
 }
 
-view Screen(frame: Int) {
+view Screen(frame: Int, is_rolling: Bool) {
   <div class="screen">
-    <StandIn frame={frame}/>
+    if footage.is_loaded { <Footage frame={frame} is_rolling={is_rolling}/> } else { <StandIn frame={frame}/> }
     <p class="burn-in">
       <span>"Shot {desk.episode.shot_number(frame)}"</span>
       if desk.episode.music.first_where(cue => cue.has(frame)) is some(cue) {

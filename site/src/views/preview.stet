@@ -9,6 +9,7 @@ import ../state/edits
 import ../state/player
 import ./close_up { CloseUp }
 import ./commands { CommandButton }
+import ./footage { FootageChooser }
 import ./monitors { Monitors }
 
 pub view Preview() {
@@ -31,6 +32,7 @@ pub view Preview() {
     } else {
       <ScoreCard/>
     }
+    <FootageChooser/>
   </section>
 }
 
