@@ -2,6 +2,7 @@ import widgets/dialog
 import widgets/shortcuts
 import widgets/toasts
 import widgets/tooltips
+import ./state/desk
 import ./state/gesture
 import ./views/commands
 import ./views/cue_sheet { CueSheet }
@@ -29,6 +30,11 @@ view Page() {
   <div class="dark app" class.dragging={gesture.is_held} on.keydown={press_key(event)}>
     <TopBar/>
     <main>
+      if desk.is_damaged {
+        <p class="alert warning" role="alert">
+          "The project that was saved here can't be read, so this is the sample."
+        </p>
+      }
       <Timeline/>
       <div class="workbench">
         <div class="column"><Preview/><CueSheet/></div>

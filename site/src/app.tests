@@ -1,7 +1,26 @@
-import test_tabs { css, open_tab }
+import test_tabs { css, open_blank_tab, open_tab }
+import ./example { open_example }
 
-test "the page opens on the sample, with each plan's breaks among the next one's" with test_tabs {
+with test_tabs
+
+test "the page opens on the sample, with each plan's breaks among the next one's" {
   tab = open_tab("/")
   expect tab.is_visible("Skerry Light, episode 1")
   expect [0, 1, 2].map(plan => tab.count(css("[data-plan='{plan}'] .handle"))) == [2, 4, 7]
+}
+
+test "a damaged save is owned up to" {
+  tab = open_blank_tab()
+  tab.store(:local, "project", "\{")
+  tab.visit("/")
+  expect tab.is_visible("The project that was saved here can't be read, so this is the sample.")
+}
+
+test "the help lists the keys, which do nothing while it's open" {
+  tab = open_example()
+  tab.click("How it works")
+  expect tab.is_visible("Pin or unpin a break")
+  tab.press("p")
+  tab.click("Close")
+  expect tab.is_disabled("Undo")
 }

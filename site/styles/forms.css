@@ -48,3 +48,6 @@ dialog.sources { width: min(760px, 100vw - 24px); max-width: none }
 
 .project-menu { --popover-width: 220px }
 .project-menu button { width: 100%; margin-top: 6px }
+
+dialog.help { width: min(560px, 100vw - 24px); max-width: none }
+.help ol { display: grid; gap: 6px; margin-block: 12px; padding-inline-start: 20px }

@@ -21,6 +21,8 @@ live slot = storage.slot(
 
 live stored = @slot.value
 
+pub live is_damaged = @slot.is_unreadable
+
 // These are apart so that moving a break doesn't read the lists or score the pauses again.
 live sources = @stored.sources
 live unbreakable = @stored.brief(@episode).unbreakable

@@ -1,13 +1,16 @@
 import icons { Icon }
 import ../state/desk
 import ./commands { CommandButton }
+import ./controls { IconButton }
 import ./files { ExportMenu, ProjectMenu }
+import ./help { Help }
 import ./sources { SourcesDialog }
 
 type Pasting = new_episode | this_episode
 
 pub view TopBar() {
   var pasting: Pasting? = none
+  var shows_help = false
 
   <header class="top-bar">
     <h1><Icon name={icons.clapperboard}/>"Placing the Ad Breaks"</h1>
@@ -18,6 +21,7 @@ pub view TopBar() {
     <div class="tools">
       <CommandButton command={:undo} icon={icons.undo_2} disabled={not desk.can_undo}/>
       <CommandButton command={:redo} icon={icons.redo_2} disabled={not desk.can_redo}/>
+      <IconButton label="How it works" icon={icons.circle_question_mark} on.click={@shows_help = true}/>
       <ProjectMenu/>
       <button class="ghost small" on.click={@pasting = :this_episode}>
         <Icon name={icons.pencil}/>"Edit the lists"
@@ -28,6 +32,7 @@ pub view TopBar() {
       <ExportMenu/>
     </div>
   </header>
+  if @shows_help { <Help on.close={@shows_help = false}/> }
   if @pasting is some(pasting) {
     <SourcesDialog is_new={pasting is :new_episode} on.close={@pasting = none}/>
   }
