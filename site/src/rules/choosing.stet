@@ -27,21 +27,25 @@ pub fn choose(brief: Brief, pauses: [Pause], previous: List<Break> = []) -> Outc
   if trouble.diagnose(brief, blocked) is some(found) { return :impossible(found) }
 
   search = Search(brief, blocked, List.filled_by(brief.spacings.size, plan => plan))
+  points = Map.of(pauses, pause => (pause.frame, pause.points))
   staying = (previous + brief.pins).filter(each => brief.is_clear(each.frame))
-  points = points_by_frame(pauses, staying)
-  var orders = search.orders(orders_to_compare)
-  previous_order = previous.map(each => each.tier)
-  if search.fits(previous_order) { orders.push(previous_order) }
-  proposals = orders.map(order => fill(search, order, points))
-  best = proposals.max_by(breaks => merit(brief, breaks, points) + loyalty(breaks, previous))
+  appeal = with_bonus(points, staying)
+  best = orders_to_try(search, previous)
+      .map(order => fill(search, order, appeal))
+      .max_by(breaks => merit(brief, breaks, points) + loyalty(breaks, previous))
     else panic("there's an order that fits, or there would have been trouble")
   :placed(Placement.checked(brief, best) else panic("the search keeps every rule"))
 }
 
-fn points_by_frame(pauses: [Pause], staying: [Break]) -> Map<Int, Int> {
-  var points = Map.of(pauses, pause => (pause.frame, pause.points))
+fn with_bonus(take points: Map<Int, Int>, staying: [Break]) -> Map<Int, Int> {
   for each in staying { points.get_or_insert(each.frame, 0) += staying_bonus }
   points
+}
+
+fn orders_to_try(search: Search, previous: [Break]) -> List<Order> {
+  previous_order = previous.map(each => each.tier)
+  (if search.fits(previous_order) { [previous_order] } else { [] })
+    + search.orders(orders_to_compare)
 }
 
 // Settles the breaks one at a time, lightest plan first, since those are seen by the most people.
@@ -95,7 +99,8 @@ fn merit(brief: Brief, breaks: [Break], points: Map<Int, Int>) -> Int {
   merit
 }
 
-// Favors the proposals in which a break that stays also stays in the same plans.
+// A break earns the bonus once for staying where it was, and again for staying in the same plans.
 fn loyalty(breaks: [Break], previous: [Break]) -> Int {
-  staying_bonus * breaks.count(each => previous.has(each))
+  in_place = breaks.count(each => previous.any(other => other.frame == each.frame))
+  staying_bonus * (in_place + breaks.count(each => previous.has(each)))
 }

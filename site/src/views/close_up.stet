@@ -55,7 +55,9 @@ pub view CloseUp() {
     </Lane>
     <div class="overlay">
       <CursorLine scale={@scale}/>
-      if player.frame is some(frame) { <div class="playhead" style.left="{@scale.left(frame)}%"></div> }
+      if player.frame is some(frame) {
+        <div class="playhead" style.left="{@scale.left(frame)}%"></div>
+      }
     </div>
   </div>
 }

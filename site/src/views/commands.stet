@@ -6,17 +6,17 @@ import ../state/edits
 import ../state/player
 import ./controls { IconButton }
 
-pub table Command | label: Str                   | keys: Str {
-  previous_break  | "Look at the previous break" | "["
-  next_break      | "Look at the next break"     | "]"
-  earlier_pause   | "Move to the previous pause" | "<"
-  earlier_frame   | "Move a frame earlier"       | ","
-  later_frame     | "Move a frame later"         | "."
-  later_pause     | "Move to the next pause"     | ">"
-  pin             | "Pin or unpin a break"       | "p"
-  play | "Play the seconds on either side" | "k"
-  undo            | "Undo"                       | "mod+z"
-  redo            | "Redo"                       | "mod+shift+z"
+pub table Command | label: Str                        | keys: Str {
+  previous_break  | "Look at the previous break"      | "["
+  next_break      | "Look at the next break"          | "]"
+  earlier_pause   | "Move to the previous pause"      | "<"
+  earlier_frame   | "Move a frame earlier"            | ","
+  later_frame     | "Move a frame later"              | "."
+  later_pause     | "Move to the next pause"          | ">"
+  pin             | "Pin or unpin a break"            | "p"
+  play            | "Play the seconds on either side" | "k"
+  undo            | "Undo"                            | "mod+z"
+  redo            | "Redo"                            | "mod+shift+z"
 }
 
 pub const all_shortcuts: List<shortcuts.Command<Command>> = Command.all.map(

@@ -62,8 +62,8 @@ test "a saved copy opens again, and any other file is refused" {
   expect tab.is_visible("Skerry Light, episode 1")
 
   tab.click("Project")
-  tab.type(css("input[type=file]"), "other.json")
+  tab.type(css(".project-menu input"), "other.json")
   expect tab.is_visible("That file isn't a project that this page saved.")
-  tab.type(css("input[type=file]"), "copy.json")
+  tab.type(css(".project-menu input"), "copy.json")
   expect tab.is_visible("Pilot") and acts(tab, 1) == "2:30 2:30 2:30 2:30"
 }

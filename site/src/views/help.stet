@@ -6,8 +6,12 @@ pub view Help(on.close) {
   <dialog.Dialog class="help" aria-labelledby="help-title" on.close={on.close()}>
     <h2 id="help-title">"How it works"</h2>
     <ol>
-      <li>"Paste an episode's shot changes, dialogue and music, and protect the scenes that matter."</li>
-      <li>"Each pause is scored, and each plan gets good ones that keep its acts within their limits."</li>
+      <li>
+        "Paste an episode's shot changes, dialogue and music, and protect the scenes that matter."
+      </li>
+      <li>
+        "Each pause is scored, and each plan gets good ones that keep its acts within their limits."
+      </li>
       <li>
         "Drag a break along the timeline, or by frames in the close-up. Hold Alt to stop it snapping. "
         "The other breaks stay put unless the spacing moves them, and a pinned one never moves by itself."

@@ -28,7 +28,11 @@ pub view Monitors() {
 
 view Screen(frame: Int, is_rolling: Bool) {
   <div class="screen">
-    if footage.is_loaded { <Footage frame={frame} is_rolling={is_rolling}/> } else { <StandIn frame={frame}/> }
+    if footage.is_loaded {
+      <Footage frame={frame} is_rolling={is_rolling}/>
+    } else {
+      <StandIn frame={frame}/>
+    }
     <p class="burn-in">
       <span>"Shot {desk.episode.shot_number(frame)}"</span>
       if desk.episode.music.first_where(cue => cue.has(frame)) is some(cue) {

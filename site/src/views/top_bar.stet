@@ -21,7 +21,11 @@ pub view TopBar() {
     <div class="tools">
       <CommandButton command={:undo} icon={icons.undo_2} disabled={not desk.can_undo}/>
       <CommandButton command={:redo} icon={icons.redo_2} disabled={not desk.can_redo}/>
-      <IconButton label="How it works" icon={icons.circle_question_mark} on.click={@shows_help = true}/>
+      <IconButton
+        label="How it works"
+        icon={icons.circle_question_mark}
+        on.click={@shows_help = true}
+      />
       <ProjectMenu/>
       <button class="ghost small" on.click={@pasting = :this_episode}>
         <Icon name={icons.pencil}/>"Edit the lists"
