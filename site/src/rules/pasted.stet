@@ -50,6 +50,9 @@ fn read_cut(line: Str, rate: Rate, length: Int) -> Int {
 // What the lines since the last blank one have been part of.
 type Block = list | header | cue
 
+// What a line is for. `other` covers headers, comments, and the numbers and names of subtitles.
+type Role = times | words | other
+
 // Reads SubRip or WebVTT subtitles, or a list with a start, an end and a label on each line.
 pub fn read_spans(text: Str, rate: Rate, length: Int) -> Reading<Span> {
   lines = lines_of(text)
@@ -57,32 +60,43 @@ pub fn read_spans(text: Str, rate: Rate, length: Int) -> Reading<Span> {
   for index, line in lines {
     if line.is_empty() {
       block = :list
-      continue
+    } else if block is :list and is_header(line) {
+      block = :header
     }
 
-    if not has_timing(line) {
-      is_before_cue = lines.get(index + 1)?.contains("-->") else false
-      if block is :list and is_header(line) { block = :header }
-      if block is :cue and not (is_before_cue and line.to_int() is not none) {
-        if edit reading.found.last() is some(span) { span.label = with_caption(span.label, line) }
+    is_before_cue = lines.get(index + 1)?.contains("-->") else false
+    match role_of(line, block, is_before_cue, rate) {
+      :other => {}
+      :words => if edit reading.found.last() is some(span) {
+        span.label = with_caption(span.label, line)
       }
-
-      if block is not :list or line.starts_with("#") { continue }
-      if is_before_cue and not starts_with_two_times(line, rate) { continue }
+      :times => {
+        block = if line.contains("-->") { :cue } else { :list }
+        reading.found.push(read_span(line, rate, length)) catch e {
+          reading.mistakes.push(Mistake { line: index + 1, message: e.message })
+        }
+      }
     }
-
-    span = read_span(line, rate, length) catch e {
-      reading.mistakes.push(Mistake { line: index + 1, message: e.message })
-      block = if line.contains("->") { :header } else { :list }  // Its words aren't mistakes too.
-      continue
-    }
-
-    reading.found.push(span)
-    block = if line.contains("-->") { :cue } else { :list }
   }
 
   reading.found.sort_by(span => span.start)
   reading
+}
+
+// When in doubt a line is taken for times, so that it's either read or reported.
+fn role_of(line: Str, block: Block, is_before_cue: Bool, rate: Rate) -> Role {
+  if line.is_empty() { return :other }
+  if has_timing(line) { return :times }
+  has_two_times = starts_with_two_times(line, rate)
+  first = line.cut(' ').0
+  has_clock_time = first.has(':') and first[0].is_digit()
+  match block {
+    :cue if has_two_times and has_clock_time => :times
+    :cue => if is_before_cue and line.to_int() is not none { :other } else { :words }
+    :header => if has_two_times or has_clock_time { :times } else { :other }
+    :list if has_two_times or has_clock_time => :times
+    :list => if is_before_cue or line.starts_with("#") { :other } else { :times }
+  }
 }
 
 // The times are rounded outward, so the span covers every frame that any of it is heard in.

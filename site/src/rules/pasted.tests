@@ -50,6 +50,14 @@ test "a damaged line is reported, and is never taken for words or a name" {
   expect spans("1 2 Hello\n3 --> 4").found.size == 2
 }
 
+test "a line of a plain list isn't lost among subtitles or after a note" {
+  expect spans("NOTE from Ann\n1:50 1:59 Hello\n5 6").found.size == 2
+  expect spans("1 -> 2 Hello\n3 4 Bye").found.size == 2
+  expect spans("1 --> 2\n1:50 1:59 Hello").found.size == 2
+  expect bad_lines(spans("1:50 1:5x Hello\n2:00 --> 2:05")) == [1]
+  expect spans("1 --> 2\n10:30 already?").found.map(span => span.label) == ["10:30 already?"]
+}
+
 test "a line that runs past the end is cut short" {
   expect spans("3599 3700").found == [Span { start: 89_975, end: hour }]
 }
