@@ -19,9 +19,12 @@
   --pauses: #5fd3a2;
   --refused: #ff6b5e;
   --well: #0b0e13;
-  --panel: #161a22;
+  --panel: var(--card);
   --mono: ui-monospace, "SF Mono", Menlo, Consolas, "DejaVu Sans Mono", monospace;
-  background: #0e1117;
+  --background: light-dark(#fff, #0e1117);
+  --card: light-dark(#fff, #161a22);
+  --popover: light-dark(#fff, #1b202a);
+  background: var(--background);
 }
 
 body { background: none }
@@ -69,3 +72,12 @@ body { background: none }
 .viewing-bar { position: relative; height: 12px; overflow: hidden; border-radius: 4px; background: var(--break) }
 .viewing-bar div { position: absolute; inset-block: 0; background: #39424f }
 .cue-sheet [role="tabpanel"] { display: grid; grid-template-columns: minmax(0, 1fr); gap: 8px; padding: 0 }
+.cue-sheet tbody tr { --row-background: var(--panel) }
+.cue-sheet tbody tr:has([aria-current]) { --row-background: #2e2a22 }
+.cue-sheet thead th { background: var(--panel) }
+
+@media (width < 700px) {
+  .app { padding-inline: 8px }
+  .panel { padding-inline: 10px }
+  .top-bar .tools { margin-inline-start: 0 }
+}

@@ -24,3 +24,12 @@ test "the help lists the keys, which do nothing while it's open" {
   tab.click("Close")
   expect tab.is_disabled("Undo")
 }
+
+test "it fits a phone, where only the timeline scrolls sideways" {
+  tab = open_tab("/")
+  tab.resize(390, 800)
+  expect not tab.overflows_horizontally(css("html"))
+    and not tab.overflows_horizontally(css(".score"))
+  tab.click("Edit the lists")
+  expect not tab.overflows_horizontally(css("dialog"))
+}

@@ -25,7 +25,7 @@
 .entry .name:not(:hover, :focus) { border-color: transparent }
 
 .entry.scene { grid-template-columns: 1fr 1fr }
-.entry.scene label { grid-template-columns: auto 1fr; align-items: center; gap: 6px }
+.entry.scene label { display: flex; align-items: center; gap: 6px }
 .entry.new-scene { grid-template-columns: 1.6fr 1fr 1fr; gap: 6px }
 .new-scene p { grid-column: 1 / 3; align-self: center; margin: 0; font-size: 12px }
 .new-scene button { grid-column: 3; width: 100% }

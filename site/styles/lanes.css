@@ -3,7 +3,7 @@
 .scroller { overflow-x: auto; overflow-y: hidden }
 
 .lanes {
-  --name-width: 128px;
+  --name-width: 136px;
   position: relative;
   display: grid;
   gap: 3px;
@@ -44,7 +44,7 @@
 .track.dialogue { --tint: var(--dialogue) }
 .track.music { --tint: var(--music) }
 .track.shots { --tint: var(--shots) }
-.track.pauses { height: 42px }
+.track.pauses { height: 38px }
 .shots > svg path { stroke: var(--shots); stroke-opacity: 0.6 }
 .dialogue > svg path { fill: var(--dialogue); fill-opacity: 0.85 }
 .pauses > svg { mask-image: linear-gradient(#000 15%, #0005 60%) }
@@ -67,7 +67,7 @@
 }
 
 /* A label is left off a clip that's too narrow for a word of it. */
-@container (width < 52px) {
+@container (width < 44px) {
   .clip span { display: none }
 }
 
@@ -77,7 +77,7 @@
   background-image: repeating-linear-gradient(135deg, #0000 0 5px, #f2778f22 5px 10px);
 }
 
-.track.plan { z-index: 1; display: flex; height: 30px; background: #222834 }
+.track.plan { z-index: 1; display: flex; height: 28px; background: #222834 }
 .lane:has(.plan) .lane-name span { font-weight: 600 }
 .lane:has(.pauses) { margin-bottom: 4px }
 
@@ -159,3 +159,13 @@
 
 .report > svg { flex: none; color: var(--refused) }
 .report p { flex: 1 1 240px; margin: 0 }
+
+@media (width < 700px) {
+  .timeline .lanes { --name-width: 72px }
+  .lane-name small { display: none }
+
+  /* Its height is fixed, so that a warning doesn't move the lanes during a drag. */
+  .guide { flex-basis: 100%; order: 1; height: 2lh; white-space: normal }
+
+  .close-up .ruler span:nth-child(odd) { display: none }
+}

@@ -7,7 +7,7 @@
 .clocks dt { color: var(--muted-foreground); font-weight: 400 }
 .clocks dd { margin: 0 }
 
-.monitors { display: grid; grid-template: auto auto / minmax(0, 1fr) 76px minmax(0, 1fr); gap: 4px 6px }
+.monitors { display: grid; grid-template: auto auto / minmax(0, 1fr) 12% minmax(0, 1fr); gap: 4px 6px }
 .monitors figure { display: grid; grid-row: 1 / 3; grid-template: subgrid / minmax(0, 1fr); margin: 0 }
 .monitors .before { grid-column: 1 }
 .monitors .after { grid-column: 3 }
@@ -104,3 +104,16 @@
 .playhead { position: absolute; inset-block: 19px 0; width: 2px; translate: -50%; background: #fff }
 
 .footage-chooser { display: flex; flex-wrap: wrap; align-items: center; justify-content: space-between; margin-block: -2px -6px }
+
+@media (width < 700px) {
+  .monitors { column-gap: 3px }
+  .monitors figcaption { height: 3lh; white-space: normal }
+  .monitors figcaption span { display: block }
+  .slate { font-size: 10px }
+  .slate strong { font-size: 13px }
+  .burn-in { gap: 4px; padding-inline: 4px; font-size: 9px }
+  .burn-in .cue { display: none }
+  .subtitle { bottom: 3px; padding-inline: 4px; font-size: 10px }
+  .score { grid-template-columns: 1fr 1fr }
+  .total { grid-column: 1 / -1 }
+}

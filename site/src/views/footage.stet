@@ -74,9 +74,8 @@ pub view Footage(frame: Int, is_rolling: Bool) {
     // Aiming at the middle of the frame keeps rounding from showing the one before.
     seconds = F64(desk.rate.milliseconds(frame) + desk.rate.milliseconds(frame + 1)) / 2000.0
     if not is_rolling { element.pause() }
-    if not is_rolling or (element.current_time - seconds).abs() > greatest_drift {
-      element.current_time = seconds
-    }
+    has_drifted = not element.seeking and (element.current_time - seconds).abs() > greatest_drift
+    if not is_rolling or has_drifted { element.current_time = seconds }
   }
 
   task roll {

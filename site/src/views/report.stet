@@ -13,7 +13,7 @@ pub view Report(trouble: Trouble) {
       <strong>"This spacing is impossible. "</strong>
       "{wording.reason(trouble, desk.project, desk.episode)} {wording.advice(trouble)}"
     </p>
-    for pin in trouble.pins_at_fault() key pin.frame {
+    for i, pin in trouble.pins_at_fault() key i {
       <button class="small" on.click={desk.commit(desk.project.without_pins([pin.frame]))}>
         "Unpin {desk.rate.timecode(pin.frame)}"
       </button>
