@@ -2,7 +2,7 @@
 import json { Json }
 import ./choosing { Outcome }
 import ./episode { Episode, Sources }
-import ./placement { Break, Brief }
+import ./placement { Break, Brief, Spacing }
 import ./plan { Plan, most_plans }
 import ./scoring { Pause }
 import ./span { Span }
@@ -88,10 +88,13 @@ pub fn Project.with_plan(self, index: Size, plan: Plan) -> Project {
   changed
 }
 
+// Fits these plans to the episode, along with any others whose acts can't add up to it.
 pub fn Project.with_plans_fitted(self, indexes: [Size], episode: Episode) -> Project {
   var changed = copy self
-  for index in indexes {
-    changed.plans[index] = @plans[index].fitted(episode.length / episode.rate.base)
+  for index, plan in @plans {
+    Spacing { breaks, shortest, longest } = plan.spacing(episode.rate)
+    adds_up = (breaks + 1) * shortest <= episode.length <= (breaks + 1) * longest
+    if indexes.has(index) or not adds_up { changed.plans[index] = plan.fitted(episode.length / episode.rate.base) }
   }
 
   changed

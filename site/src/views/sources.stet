@@ -89,7 +89,16 @@ pub view SourcesDialog(is_new: Bool, on.close) {
       }
     </tabs.Panel>
     <footer>
-      <p class="hint" role="status">{@obstacle else ""}</p>
+      <p class="hint" role="status">
+        {
+          @obstacle
+            else if is_new {
+              "This takes the place of {desk.project.sources.title}, and keeps its plans."
+            } else {
+              ""
+            }
+        }
+      </p>
       <button type="button" on.click={leave()}>"Cancel"</button>
       <button type="button" class="primary" disabled={@obstacle is not none} on.click={save()}>
         "Place the breaks"
@@ -107,7 +116,7 @@ view Basics(edit draft: Sources) {
         for rate in Rate.all { <option value={rate.name}>{rate.label}</option> }
       </select>
     </label>
-    <label>"Length" <input placeholder="00:44:00:00" value={edit @draft.length}/></label>
+    <label>"Length" <input placeholder="Such as 44:00" value={edit @draft.length}/></label>
   </div>
 }
 

@@ -1,4 +1,4 @@
-import test_tabs { css, role }
+import test_tabs { css, open_tab, role }
 import ../example { acts, open_example }
 
 with test_tabs
@@ -58,4 +58,14 @@ test "new dialogue moves a break out of its way, and the scenes stay protected" 
   tab.click("Place the breaks")
   expect acts(tab, 0) == "5:40 4:20" and tab.is_visible("00:10:00:00 at 24 fps")
   expect tab.texts(css(".timeline .protected .clip")) == ["Finale"]
+}
+
+test "a much shorter episode takes one press to fit every plan to" {
+  tab = open_tab("/")
+  tab.click("Paste an episode")
+  tab.type("Length", "12:00")
+  expect tab.is_visible("This takes the place of Skerry Light, episode 1, and keeps its plans.")
+  tab.click("Place the breaks")
+  tab.click("Fit the acts to this episode")
+  expect [0, 1, 2].map(plan => tab.count(css("[data-plan='{plan}'] .handle"))) == [2, 4, 7]
 }
