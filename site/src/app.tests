@@ -1,4 +1,4 @@
-import test_tabs { css, open_blank_tab, open_tab }
+import test_tabs { css, open_blank_tab, open_tab, role }
 import ./example { open_example }
 
 with test_tabs
@@ -32,4 +32,19 @@ test "it fits a phone, where only the timeline scrolls sideways" {
     and not tab.overflows_horizontally(css(".score"))
   tab.click("Edit the lists")
   expect not tab.overflows_horizontally(css("dialog"))
+}
+
+test "with its storage full, the page says so and goes on working" {
+  tab = open_example()
+  tab.set_storage_full(true)
+  tab.click("Move to the previous pause")
+  expect tab.is_visible("Heavy break at 00:02:00:00, pinned") and tab.count(role(:alert)) == 1
+}
+
+test "clicking and typing at random breaks nothing" {
+  set_time_limit(120s)
+  tab = open_example()
+  tab.run_random_steps(150)
+  tab.reload()
+  expect tab.count(css(".alert")) == 0 and tab.is_visible("Timeline")
 }

@@ -90,13 +90,8 @@ pub view SourcesDialog(is_new: Bool, on.close) {
     </tabs.Panel>
     <footer>
       <p class="hint" role="status">
-        {
-          @obstacle
-            else if is_new {
-              "This takes the place of {desk.project.sources.title}, and keeps its plans."
-            } else {
-              ""
-            }
+        if @obstacle is some(obstacle) { {obstacle} } else if is_new {
+          "This takes the place of {desk.project.sources.title}, and keeps its plans."
         }
       </p>
       <button type="button" on.click={leave()}>"Cancel"</button>

@@ -1,0 +1,57 @@
+import test_tabs { BrowserTab, css }
+import ../example { example, open_example }
+import ../rules/episode { Sources }
+import ../rules/project { Project }
+
+with test_tabs
+
+// Where each match begins and ends along a strip that stands for `seconds`.
+fn extents(tab: BrowserTab, strip: Str, items: Str, seconds: F64) -> List<(F64, F64)> {
+  track = tab.bounding_box(css(strip))
+  tab.bounding_boxes(css("{strip} {items}")).map(
+    box => (
+      ((box.x - track.x) / track.width * seconds).round(),
+      ((box.x + box.width - track.x) / track.width * seconds).round(),
+    )
+  )
+}
+
+fn path(tab: BrowserTab, lane: Str) -> Text {
+  tab.attribute(css(".timeline .{lane} path"), "d") else ""
+}
+
+test "scenes, music, acts and breaks are drawn at their times" {
+  tab = open_example()
+  expect extents(tab, ".timeline .protected", ".clip", 600.0) == [(520.0, 560.0)]
+  expect extents(tab, ".timeline .music", ".clip", 600.0) == [(280.0, 299.0), (410.0, 430.0)]
+  expect extents(tab, "[data-plan='0']", ".act", 600.0) == [(0.0, 300.0), (300.0, 600.0)]
+  expect extents(tab, "[data-plan='1']", ".handle", 600.0).map(((from, to)) => (from + to) / 2.0)
+    == [150.0, 300.0, 450.0]
+  expect extents(tab, ".timeline .ruler", "span", 600.0)[3].0 == 180.0
+  expect tab.texts(css(".timeline .ruler span"))[3] == "3:00"
+}
+
+test "the viewing bar leaves a gap for each break's ads" {
+  expect extents(open_example(), ".viewing-bar", "div", 690.0)
+    == [(0.0, 150.0), (180.0, 330.0), (360.0, 510.0), (540.0, 690.0)]
+}
+
+test "shots, lines and pauses are plotted by frame, and counted" {
+  sources = Sources {
+    rate: :pal,
+    length: "20",
+    shots: "4\n9\n16",
+    dialogue: "8 10",
+    music: "15 18",
+  }
+
+  tab = open_example(project: Project { ..example, sources })
+  expect tab.attribute(css(".timeline .shots svg"), "viewBox") == "0 0 500 100"
+  expect path(tab, "shots") == "M100 100V0M225 100V0M400 100V0"
+  expect path(tab, "dialogue") == "M200 0H250V100H200Z"
+
+  // The cut inside the line is no pause, and the others score 81 and 75.
+  expect path(tab, "pauses") == "M100 100V19M400 100V25"
+  expect tab.texts(css(".timeline .lane-name small"))
+    == ["4", "1", "1", "2", "1 × 20 s", "3 × 30 s"]
+}
