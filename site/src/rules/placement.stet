@@ -49,6 +49,16 @@ spec fn is_well_spaced(frames: [Int], spacing: Spacing, length: Int) -> Bool {
 pub fn Placement.checked(brief: Brief, breaks: List<Break>) -> Placement? {
   claim if result is some(placement) { placement.brief == brief and placement.breaks == breaks }
 
+  // Breaks that keep every rule are never refused.
+  claim if result is none {
+    (any each in breaks { not brief.is_clear(each.frame) })
+      or (any i in 1..breaks.size { breaks[i - 1].frame >= breaks[i].frame })
+      or (any plan, spacing in brief.spacings {
+        not is_well_spaced(frames_for(breaks, plan), spacing, brief.length)
+      })
+      or any pin in brief.pins { not frames_for(breaks, pin.tier).has(pin.frame) }
+  }
+
   if not breaks.all(each => brief.is_clear(each.frame)) { return none }
   for i in 1..breaks.size {
     if breaks[i - 1].frame >= breaks[i].frame { return none }
@@ -78,6 +88,10 @@ pub fn frames_for(breaks: [Break], plan: Size) -> List<Int> {
 }
 
 pub fn Brief.is_clear(self, frame: Int) -> Bool {
+  claim result
+    == (0 < frame < @length
+      and every span in @unbreakable { frame <= span.start or frame >= span.end })
+
   0 < frame < @length and not @unbreakable.any(span => span.is_split_at(frame))
 }
 

@@ -2,7 +2,7 @@
 import json { Json }
 import ./choosing { Outcome }
 import ./episode { Episode, Sources }
-import ./placement { Break, Brief, Spacing }
+import ./placement { Break, Brief, Spacing, act_lengths }
 import ./plan { Plan, most_plans }
 import ./scoring { Pause }
 import ./span { Span }
@@ -58,6 +58,15 @@ pub fn Project.arrange(self, episode: Episode, pauses: [Pause]) -> Outcome {
       and every pin in @pins { placement.frames(pin.tier).has(pin.frame) }
   }
 
+  // Every act lasts as long as its plan allows, in seconds, and together they make the episode.
+  claim if result is :placed(placement) {
+    placement.brief.length == episode.length and every i, plan in @plans {
+      every act in act_lengths(placement.frames(i), episode.length) {
+        plan.shortest_act * episode.rate.base <= act <= plan.longest_act * episode.rate.base
+      }
+    }
+  }
+
   choosing.choose(@brief(episode), pauses, previous: @breaks)
 }
 
@@ -94,7 +103,9 @@ pub fn Project.with_plans_fitted(self, indexes: [Size], episode: Episode) -> Pro
   for index, plan in @plans {
     Spacing { breaks, shortest, longest } = plan.spacing(episode.rate)
     adds_up = (breaks + 1) * shortest <= episode.length <= (breaks + 1) * longest
-    if indexes.has(index) or not adds_up { changed.plans[index] = plan.fitted(episode.length / episode.rate.base) }
+    if indexes.has(index) or not adds_up {
+      changed.plans[index] = plan.fitted(episode.length / episode.rate.base)
+    }
   }
 
   changed

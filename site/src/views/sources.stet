@@ -90,7 +90,9 @@ pub view SourcesDialog(is_new: Bool, on.close) {
     </tabs.Panel>
     <footer>
       <p class="hint" role="status">
-        if @obstacle is some(obstacle) { {obstacle} } else if is_new {
+        if @obstacle is some(obstacle) {
+          {obstacle}
+        } else if is_new {
           "This takes the place of {desk.project.sources.title}, and keeps its plans."
         }
       </p>
