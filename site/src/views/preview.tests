@@ -1,5 +1,8 @@
 import test_tabs { css }
-import ../example { open_example }
+import ../example { example, open_example }
+import ../rules/episode { Sources }
+import ../rules/placement { Break }
+import ../rules/project { Project }
 
 with test_tabs
 
@@ -44,4 +47,15 @@ test "a row of the cue sheet goes to its break" {
   tab = open_example()
   tab.click(css(".row-link", text: "00:07:30:00"))
   expect tab.is_visible("Break 3 on Heavy")
+}
+
+test "lines that touch the break are the ones that are quoted" {
+  sources = Sources { ..example.sources, dialogue: "1 2 A\n2:28 2:30 B\n2:30 2:32 C\n4:00 4:01 D" }
+  tab = open_example(project: Project { ..example, sources }.with_pin(Break {
+    frame: 3750,
+    tier: 1,
+  }))
+
+  expect tab.texts(css("figcaption")) == ["Last line B", "Next line C"]
+  expect tab.texts(css(".subtitle")) == ["B", "C"]
 }

@@ -40,3 +40,11 @@ test "a scene can be renamed and removed, but not turned inside out" {
   tab.click("Stop protecting Ending")
   expect tab.is_visible("Nothing is protected. A break may fall in any pause between two lines.")
 }
+
+test "a scene's times are rounded outward to whole frames" {
+  tab = open_example()
+  tab.type("From", "1.03")
+  enter(tab, "To", "2.01")
+  expect tab.value("Start of Scene 2") == "00:00:01:00"
+    and tab.value("End of Scene 2") == "00:00:02:01"
+}
