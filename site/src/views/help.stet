@@ -13,8 +13,9 @@ pub view Help(on.close) {
         "Each pause is scored, and each plan gets good ones that keep its acts within their limits."
       </li>
       <li>
-        "Drag a break along the timeline, or by frames in the close-up. Hold Alt to stop it snapping. "
-        "The other breaks stay put unless the spacing moves them, and a pinned one never moves by itself."
+        "Drag a break along the timeline, or by frames in the close-up. "
+        "Hold Alt to stop it snapping. The other breaks stay put unless the spacing moves them, "
+        "and a pinned one never moves by itself."
       </li>
       <li>"Export the breaks. Episode time leaves the ads out, and viewing time counts them."</li>
     </ol>

@@ -38,6 +38,7 @@ pub view PlanLane(index: Size, plan: Plan, scale: Scale) {
 
 view Handle(of: Break, number: Int, plan_index: Size, plan: Plan, scale: Scale) {
   live is_pinned = desk.project.is_pinned(of.frame)
+  live pin_note = if @is_pinned { ", pinned" } else { "" }
   live is_selected = of.frame == cursor.frame and plan_index == cursor.plan_index
 
   fn select() {
@@ -61,7 +62,7 @@ view Handle(of: Break, number: Int, plan_index: Size, plan: Plan, scale: Scale) 
   <button
     class="plain handle"
     class.unplaced={desk.placement is none}
-    aria-label="{plan.name} break at {desk.rate.timecode(of.frame)}{if @is_pinned { ", pinned" } else { "" }}"
+    aria-label="{plan.name} break at {desk.rate.timecode(of.frame)}{@pin_note}"
     aria-pressed={@is_selected}
     style.left="{min(scale.left(of.frame), 100.0)}%"
     on.click={select()}

@@ -11,6 +11,9 @@ import ./lanes { Clips, CursorLine, Lane, Plot, bars, stems }
 import ./plan_lane { PlanLane }
 import ./report { Report }
 
+const guide =
+  "Drag a break to move and pin it. Drag along the Protected lane to keep a scene whole."
+
 live whole = Scale { start: 0, end: desk.episode.length }
 
 fn look(event: PointerEvent) { gesture.press(event, @whole, :look) }
@@ -20,10 +23,7 @@ pub view Timeline() {
     <header>
       <h2>"Timeline"</h2>
       <p class="hint guide" class.refused={gesture.refusal is not none} role="status">
-        {
-          gesture.refusal
-            else "Drag a break to move and pin it. Drag along the Protected lane to keep a scene whole."
-        }
+        {gesture.refusal else guide}
       </p>
       <div class="tools">
         <CommandButton command={:previous_break} icon={icons.skip_back}/>
