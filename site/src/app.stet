@@ -9,6 +9,7 @@ import ./views/cue_sheet { CueSheet }
 import ./views/plans { Plans }
 import ./views/preview { Preview }
 import ./views/scenes { Scenes }
+import ./views/sources
 import ./views/timeline { Timeline }
 import ./views/top_bar { TopBar }
 
@@ -30,11 +31,7 @@ view Page() {
   <div class="dark app" class.dragging={gesture.is_held} on.keydown={press_key(event)}>
     <TopBar/>
     <main>
-      if desk.is_damaged {
-        <p class="alert warning" role="alert">
-          "The project that was saved here can't be read, so this is the sample."
-        </p>
-      }
+      if desk.is_damaged { <DamageNotice/> }
       <Timeline/>
       <div class="workbench">
         <div class="column"><Preview/><CueSheet/></div>
@@ -45,4 +42,16 @@ view Page() {
     <toasts.ToastList/>
     <tooltips.Tooltips/>
   </div>
+}
+
+view DamageNotice() {
+  <p class="alert warning" role="alert">
+    if desk.unmended is some(project) {
+      "{project.sources.title} has lines that can't be read, so this is the sample. "
+      "Mend them first, since any change here takes its place. "
+      <button class="small" on.click={sources.open(:unmended(project))}>"Mend its lists"</button>
+    } else {
+      "The project that was saved here can't be read, so this is the sample."
+    }
+  </p>
 }

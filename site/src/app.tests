@@ -1,5 +1,8 @@
 import test_tabs { css, open_blank_tab, open_tab, role }
-import ./example { open_example }
+import ./example { acts, example, open_example }
+import ./rules/episode { Sources }
+import ./rules/placement { Break }
+import ./rules/project { Project }
 
 with test_tabs
 
@@ -14,6 +17,20 @@ test "a damaged save is owned up to" {
   tab.store(:local, "project", "\{")
   tab.visit("/")
   expect tab.is_visible("The project that was saved here can't be read, so this is the sample.")
+}
+
+test "a save with a line that can't be read is offered for mending, and loses nothing" {
+  sources = Sources { ..example.sources, shots: "5:00\nsoon" }
+  pins = [Break { frame: 3000, tier: 1 }]
+  tab = open_example(project: Project { ..example, sources, pins })
+  tab.click("Mend its lists")
+  expect tab.texts(css(".mistakes li")) == ["Line 2: This isn't a time at 25 fps."]
+  tab.type("List of shot changes", example.sources.shots)
+  tab.click("Place the breaks")
+  tab.reload()
+  expect tab.count(css(".alert")) == 0 and tab.is_visible("Heavy break at 00:02:00:00, pinned")
+  expect acts(tab, 1) == "2:00 3:00 2:30 2:30"
+  expect tab.texts(css(".timeline .protected .clip")) == ["Finale"]
 }
 
 test "the help lists the keys, which do nothing while it's open" {

@@ -31,6 +31,13 @@ pub fn Project.from_json(text: Str) -> Project? {
   if project.sources.read() is none { none } else { project }
 }
 
+// Reads a saved project whose only fault is in its lists. An earlier version of the page may have
+// let a line through that's now marked, and that mustn't cost the editor her work.
+pub fn Project.unmended(text: Str) -> Project? {
+  project = try json.try_decode<Project>(text)
+  if project.sources.read() is none { project } else { none }
+}
+
 pub fn Project.brief(self, episode: Episode) -> Brief {
   scenes = @scenes
     .filter(scene => scene.start < episode.length)

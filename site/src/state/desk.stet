@@ -12,8 +12,10 @@ import ../sample/sample
 
 var history = undo.History<Project>.new(max_steps: 200)
 
+const storage_key = "project"
+
 live slot = storage.slot(
-  "project",
+  storage_key,
   sample.project(),
   from_text: Project.from_json,
   on.outside_change: start_afresh(),
@@ -22,6 +24,9 @@ live slot = storage.slot(
 live stored = @slot.value
 
 pub live is_damaged = @slot.is_unreadable
+
+// What was saved here when the page opened, if it's only its lists that can't be read.
+pub var unmended: Project? = Project.unmended(Storage.get(:local, storage_key) else "")
 
 // These are apart so that moving a break doesn't read the lists or score the pauses again.
 live sources = @stored.sources

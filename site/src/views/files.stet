@@ -11,6 +11,7 @@ import ../sample/sample
 import ../state/cursor
 import ../state/desk
 import ../state/edits { refuse }
+import ./sources
 
 pub view ExportMenu() {
   <menus.Menu class="primary small" disabled={desk.placement is none}>
@@ -50,6 +51,11 @@ action open_file(file: File) {
   restart if running
 
   text = await Files.read_text(file) else ""
+  if Project.unmended(text) is some(project) {
+    menus.close_popover()
+    return sources.open(:unmended(project))
+  }
+
   open(
     Project.from_json(text) else return refuse("That file isn't a project that this page saved.")
   )

@@ -67,3 +67,16 @@ test "a saved copy opens again, and any other file is refused" {
   tab.type(css(".project-menu input"), "copy.json")
   expect tab.is_visible("Pilot") and acts(tab, 1) == "2:30 2:30 2:30 2:30"
 }
+
+test "a saved copy with a line that can't be read opens once that's mended" {
+  sources = Sources { ..example.sources, title: "Rough cut", shots: "soon" }
+  saved = json.encode(Project { ..example, sources, scenes: [] })
+  tab = open_example()
+  tab.add_file("old.json", "application/json", saved.bytes)
+  tab.click("Project")
+  tab.type(css(".project-menu input"), "old.json")
+  expect tab.is_visible("Pilot") and tab.is_disabled("Place the breaks")
+  tab.type("List of shot changes", "5:00")
+  tab.click("Place the breaks")
+  expect tab.is_visible("Rough cut") and tab.count(css(".protected .clip")) == 0
+}

@@ -23,9 +23,26 @@ data Tally { found: Size, mistakes: List<Mistake> }
 
 const mistakes_to_list = 3
 
-// A new episode keeps the plans, but not the last one's scenes or pins.
-pub view SourcesDialog(is_new: Bool, on.close) {
-  var original = if is_new { Sources { rate: desk.rate } } else { desk.project.sources }
+// A new episode keeps the plans, but not the last one's scenes or pins. An unmended project is a
+// saved one that can't be opened until its lists have been put right.
+pub type Subject = new_episode | this_episode | unmended(Project)
+
+var opened: Subject? = none
+
+pub fn open(subject: Subject) { @opened = subject }
+
+pub view SourcesDialog() {
+  if @opened is some(subject) { <Form subject={subject} on.close={@opened = none}/> }
+}
+
+view Form(subject: Subject, on.close) {
+  live is_new = subject is :new_episode
+  var original = match subject {
+    :new_episode => Sources { rate: desk.rate }
+    :this_episode => desk.project.sources
+    :unmended(project) => project.sources
+  }
+
   var draft = @original
   var kind = Kind.shots
   live tallies = Kind.all.map(each => tally(@draft, each))
@@ -38,14 +55,13 @@ pub view SourcesDialog(is_new: Bool, on.close) {
       title: if @draft.title.is_blank() { "Untitled episode" } else { @draft.title.trim() },
     }
 
-    desk.commit(
-      if is_new {
-        Project { sources, plans: desk.project.plans }
-      } else {
-        desk.project.with_sources(sources)
-      }
-    )
-    if is_new { cursor.go_to_first_break() }
+    desk.commit(match subject {
+      :new_episode => Project { sources, plans: desk.project.plans }
+      :this_episode => desk.project.with_sources(sources)
+      :unmended(project) => project.with_sources(sources)
+    })
+
+    if subject is not :this_episode { cursor.go_to_first_break() }
     on.close()
   }
 
@@ -64,7 +80,7 @@ pub view SourcesDialog(is_new: Bool, on.close) {
 
   <dialog.AlertDialog class="sources" aria-labelledby="sources-title" on.close={leave()}>
     <h2 id="sources-title">
-      if is_new { "Paste a new episode" } else { "Edit the episode's lists" }
+      if @is_new { "Paste a new episode" } else { "Edit the episode's lists" }
     </h2>
     <Basics draft={edit @draft}/>
     <tabs.Tabs
@@ -92,7 +108,7 @@ pub view SourcesDialog(is_new: Bool, on.close) {
       <p class="hint" role="status">
         if @obstacle is some(obstacle) {
           {obstacle}
-        } else if is_new {
+        } else if @is_new {
           "This takes the place of {desk.project.sources.title}, and keeps its plans."
         }
       </p>

@@ -6,10 +6,7 @@ import ./files { ExportMenu, ProjectMenu }
 import ./help { Help }
 import ./sources { SourcesDialog }
 
-type Pasting = new_episode | this_episode
-
 pub view TopBar() {
-  var pasting: Pasting? = none
   var shows_help = false
 
   <header class="top-bar">
@@ -27,17 +24,15 @@ pub view TopBar() {
         on.click={@shows_help = true}
       />
       <ProjectMenu/>
-      <button class="ghost small" on.click={@pasting = :this_episode}>
+      <button class="ghost small" on.click={sources.open(:this_episode)}>
         <Icon name={icons.pencil}/>"Edit the lists"
       </button>
-      <button class="small" on.click={@pasting = :new_episode}>
+      <button class="small" on.click={sources.open(:new_episode)}>
         <Icon name={icons.clipboard_paste}/>"Paste an episode"
       </button>
       <ExportMenu/>
     </div>
   </header>
   if @shows_help { <Help on.close={@shows_help = false}/> }
-  if @pasting is some(pasting) {
-    <SourcesDialog is_new={pasting is :new_episode} on.close={@pasting = none}/>
-  }
+  <SourcesDialog/>
 }
