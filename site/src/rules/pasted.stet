@@ -33,12 +33,15 @@ pub fn read_cuts(text: Str, rate: Rate, length: Int) -> Reading<Int> {
 }
 
 fn read_cut(line: Str, rate: Rate, length: Int) -> Int {
-  words = words_of(line)
-  cut = rate.read(line.cut(' ').0, :nearest)
+  (first, rest) = line.cut(' ')
+  cut = rate.read(first, :nearest)
     else fail Unreadable { message: "This isn't a time at {rate.label}." }
-  if words.size > 1 and rate.read(words[1], :nearest) is not none {
+  name = words_between_dashes(rest else "")
+  if name.any(word => has_clock_time(word)) or rate.read(name.first() else "", :down) is not none {
     fail Unreadable { message: "Give each shot change a line of its own, with just one time." }
   }
+
+  if is_whole_number(first) and name.any(word => has_digit(word)) { fail row_number(first) }
 
   if cut > length {
     fail Unreadable { message: "This is after the episode ends." }
@@ -89,13 +92,13 @@ fn role_of(line: Str, block: Block, is_before_cue: Bool, rate: Rate) -> Role {
   if has_timing(line) { return :times }
   has_two_times = starts_with_two_times(line, rate)
   first = line.cut(' ').0
-  has_clock_time = first.has(':') and first[0].is_digit()
+  is_clock_time = first.has(':') and first[0].is_digit()
   match block {
-    :cue if has_two_times and has_clock_time => :times
+    :cue if has_two_times and is_clock_time => :times
     :cue => if is_before_cue and line.to_int() is not none { :other } else { :words }
-    :header => if has_two_times or has_clock_time { :times } else { :other }
-    :list if has_two_times or has_clock_time => :times
-    :list => if is_before_cue or line.starts_with("#") { :other } else { :times }
+    :header => if has_two_times or is_clock_time { :times } else { :other }
+    :list if has_two_times or is_clock_time => :times
+    :list => if is_before_cue or is_comment(line) { :other } else { :times }
   }
 }
 
@@ -129,6 +132,12 @@ fn not_a_time(word: Str, rate: Rate) -> Unreadable {
   Unreadable { message: "“{word.first_bytes(40)}” isn't a time at {rate.label}." }
 }
 
+fn row_number(word: Str) -> Unreadable {
+  Unreadable {
+    message: "If “{word}” numbers the row, take it out. If it's seconds, write {word}.0.",
+  }
+}
+
 // Whether a line has to be a start and an end, even among the words of a subtitle.
 fn has_timing(line: Str) -> Bool {
   (first, _) = line.cut(' ')
@@ -137,7 +146,7 @@ fn has_timing(line: Str) -> Bool {
 }
 
 fn starts_with_two_times(line: Str, rate: Rate) -> Bool {
-  words = words_of(line).filter(word => not dashes.has(word))
+  words = words_between_dashes(line)
   words.size >= 2 and words[..2].all(word => rate.read(word, :down) is not none)
 }
 
@@ -151,7 +160,26 @@ fn timing_words(line: Str) -> List<Text> {
 
 fn is_header(line: Str) -> Bool { header_words.has(line.cut(' ').0) }
 
-fn is_empty_or_comment(line: Str) -> Bool { line.is_empty() or line.starts_with("#") }
+fn is_empty_or_comment(line: Str) -> Bool { line.is_empty() or is_comment(line) }
+
+// "#12" numbers a row, and isn't a comment.
+fn is_comment(line: Str) -> Bool { line.starts_with("#") and not starts_with_digit(line[1..]) }
+
+// Whether a word has something like 2:28 in it, even if that's mistyped or in brackets.
+fn has_clock_time(word: Str) -> Bool {
+  for i in 1..word.size - 2 {
+    is_between_digits = word[i - 1].is_digit() and word[i + 1].is_digit() and word[i + 2].is_digit()
+    if word[i] == ':' and is_between_digits { return true }
+  }
+
+  false
+}
+
+fn is_whole_number(word: Str) -> Bool { word.parse_digits(10) is not none }
+
+fn has_digit(word: Str) -> Bool { word.bytes.any(byte => byte.is_digit()) }
+
+fn starts_with_digit(word: Str) -> Bool { word.get(0)?.is_digit() else false }
 
 // Adds a line of a subtitle to the label so far, without tags such as <i>.
 fn with_caption(label: Str, line: Str) -> Text {
@@ -164,6 +192,10 @@ fn with_caption(label: Str, line: Str) -> Text {
 }
 
 fn words_of(line: Str) -> List<Text> { line.words().list().map(word => Text(word)) }
+
+fn words_between_dashes(line: Str) -> List<Text> {
+  words_of(line).filter(word => not dashes.has(word))
+}
 
 fn lines_of(text: Str) -> List<Text> {
   plain = text.replace("\u{feff}", "").replace("\r\n", "\n").replace("\r", "\n").replace("\t", " ")

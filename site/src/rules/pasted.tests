@@ -14,6 +14,41 @@ test "a shot list's mistakes are reported by line" {
   expect reading.found == [100] and bad_lines(reading) == [2, 3, 4, 5]
 }
 
+test "a shot change with a second time anywhere on its line is marked" {
+  line = each(
+    "001  AX  V  C  00:00:00:00 00:00:05:00 00:00:00:00 00:00:05:00",
+    "0:05 kitchen 0:09",
+    "0:05 kitchen (0:09)",
+    "0:05 kitchen 00:00:09;00",
+    "5.5 - 9",
+    "1 kitchen 83.5",
+    "1 83.5, kitchen",
+    "#1 0:05",
+  )
+  reading = read_cuts(line, :pal, hour)
+  expect reading.found == [] and bad_lines(reading) == [1]
+}
+
+test "a shot's name may have a number in it, if the time can't be the row's number" {
+  text = "0:04 Scene 2\n5.0 Shot 12, 16:9\n6 - kitchen\n# 7"
+  expect read_cuts(text, :pal, hour) == Reading { found: [100, 125, 150] }
+  expect read_cuts("5 Shot 12", :pal, hour).mistakes.map(mistake => mistake.message)
+    == ["If “5” numbers the row, take it out. If it's seconds, write 5.0."]
+}
+
+test "a shot change's clock time goes to the nearest frame" {
+  expect read_cuts("1.019\n2.021\n3.039", :pal, hour).found == [25, 51, 76]
+
+  // These frames begin at 41.708 and 83.417 ms, which a list rounds up and down.
+  expect read_cuts("0.042\n0.083", :ntsc_film, hour).found == [1, 2]
+}
+
+test "a cut that's listed to the millisecond comes back as its own frame" (rate: Rate, n: u16) {
+  frame = Int(n) + 1
+  ms = frame * rate.period_ms / rate.base + each(0, 1)
+  expect read_cuts(clock(ms), rate, hour) == Reading { found: [frame] }
+}
+
 test "a plain list takes several separators, in any order" {
   text = "10 12 Third\n1 - 2 First\n00:00:03:00\t00:00:04:01\tSecond, at last\n20, 21"
   expect spans(text) == Reading {

@@ -27,6 +27,7 @@ pub fn Rate.frame_at(self, microseconds: Int, rounding: Rounding) -> Int {
   claim error.abs() < @period_ms * 1000
   claim if rounding is :down { error <= 0 }
   claim if rounding is :up { error >= 0 }
+  claim if rounding is :nearest { 2 * error.abs() <= @period_ms * 1000 }
 
   period = @period_ms * 1000
   slack = match rounding {
