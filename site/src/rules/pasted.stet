@@ -36,7 +36,7 @@ fn read_cut(line: Str, rate: Rate, length: Int) -> Int {
   (first, rest) = line.cut(' ')
   cut = rate.read(first, :nearest)
     else fail Unreadable { message: "This isn't a time at {rate.label}." }
-  name = words_between_dashes(rest else "")
+  name = without_dashes(words_of(rest else ""))
   if name.any(word => has_clock_time(word)) or rate.read(name.first() else "", :down) is not none {
     fail Unreadable { message: "Give each shot change a line of its own, with just one time." }
   }
@@ -91,13 +91,12 @@ fn role_of(line: Str, block: Block, is_before_cue: Bool, rate: Rate) -> Role {
   if line.is_empty() { return :other }
   if has_timing(line) { return :times }
   has_two_times = starts_with_two_times(line, rate)
-  first = line.cut(' ').0
-  is_clock_time = first.has(':') and first[0].is_digit()
+  has_clock_start = is_clock_time(line.cut(' ').0)
   match block {
-    :cue if has_two_times and is_clock_time => :times
+    :cue if has_two_times and has_clock_start => :times
     :cue => if is_before_cue and line.to_int() is not none { :other } else { :words }
-    :header => if has_two_times or is_clock_time { :times } else { :other }
-    :list if has_two_times or is_clock_time => :times
+    :header => if has_two_times or has_clock_start { :times } else { :other }
+    :list if has_two_times or has_clock_start => :times
     :list => if is_before_cue or is_comment(line) { :other } else { :times }
   }
 }
@@ -112,6 +111,16 @@ fn read_span(line: Str, rate: Rate, length: Int) -> Span {
   (first, second, rest) = (words[0], words[1], words[2..])
   start = rate.read(first, :down) else fail not_a_time(first, rate)
   end = rate.read(second, :up) else fail not_a_time(second, rate)
+  if has_more_times(rest) {
+    fail Unreadable {
+      message: "Give just a start and an end, with no row number. Put any other time in quotes.",
+    }
+  }
+
+  if is_whole_number(first) and starts_with_digit(without_dashes(rest).first() else "") {
+    fail row_number(first)
+  }
+
   if end <= start {
     fail Unreadable { message: "This has to end after it starts." }
   }
@@ -120,12 +129,19 @@ fn read_span(line: Str, rate: Rate, length: Int) -> Span {
     fail Unreadable { message: "This is after the episode ends." }
   }
 
-  if rest.first() is some(word) and has_timing(word) {
-    fail Unreadable { message: "This has three times. Give just a start and an end." }
-  }
-
   label = rest.filter(word => not cue_settings.any(name => word.starts_with(name))).join(" ")
   Span { start, end: min(end, length), label }
+}
+
+// Whether the words after a row's two times begin with a third, or have another row run into them.
+fn has_more_times(rest: [Text]) -> Bool {
+  if rest.has("-->") { return true }
+  words = without_dashes(rest)
+  for i, word in words {
+    if is_clock_time(word) and (i == 0 or is_clock_time(words[i - 1])) { return true }
+  }
+
+  false
 }
 
 fn not_a_time(word: Str, rate: Rate) -> Unreadable {
@@ -146,7 +162,7 @@ fn has_timing(line: Str) -> Bool {
 }
 
 fn starts_with_two_times(line: Str, rate: Rate) -> Bool {
-  words = words_between_dashes(line)
+  words = without_dashes(words_of(line))
   words.size >= 2 and words[..2].all(word => rate.read(word, :down) is not none)
 }
 
@@ -165,7 +181,10 @@ fn is_empty_or_comment(line: Str) -> Bool { line.is_empty() or is_comment(line) 
 // "#12" numbers a row, and isn't a comment.
 fn is_comment(line: Str) -> Bool { line.starts_with("#") and not starts_with_digit(line[1..]) }
 
-// Whether a word has something like 2:28 in it, even if that's mistyped or in brackets.
+// Whether a word begins as 2:28 does, even if the rest is mistyped.
+fn is_clock_time(word: Str) -> Bool { starts_with_digit(word) and word.has(':') }
+
+// Whether a word has something like 2:28 anywhere in it, as it may in brackets.
 fn has_clock_time(word: Str) -> Bool {
   for i in 1..word.size - 2 {
     is_between_digits = word[i - 1].is_digit() and word[i + 1].is_digit() and word[i + 2].is_digit()
@@ -193,9 +212,7 @@ fn with_caption(label: Str, line: Str) -> Text {
 
 fn words_of(line: Str) -> List<Text> { line.words().list().map(word => Text(word)) }
 
-fn words_between_dashes(line: Str) -> List<Text> {
-  words_of(line).filter(word => not dashes.has(word))
-}
+fn without_dashes(words: [Text]) -> List<Text> { words.filter(word => not dashes.has(word)) }
 
 fn lines_of(text: Str) -> List<Text> {
   plain = text.replace("\u{feff}", "").replace("\r\n", "\n").replace("\r", "\n").replace("\t", " ")

@@ -93,6 +93,38 @@ test "a line of a plain list isn't lost among subtitles or after a note" {
   expect spans("1 --> 2\n10:30 already?").found.map(span => span.label) == ["10:30 already?"]
 }
 
+test "a numbered row is marked, and isn't read from its number" {
+  row = each(
+    "1 2:28 2:32 Over the cut",
+    "1 2:28 - 2:32 Over the cut",
+    "1 2:28 --> 2:32",
+    "1, 2:28, 2:32, Over the cut",
+    "1\t148\t152\tOver the cut",
+    "1 148 to 152",
+    "1 148 4 Over the cut",
+    "1 148 15Z Over the cut",
+    "1.1 2:28 2:32 Over the cut",
+    "1. 2:28 2:32 Over the cut",
+    "#1 2:28 2:32 Over the cut",
+  )
+  expect spans(row).found == [] and bad_lines(spans(row)) == [1]
+}
+
+test "two rows that have run together are marked" {
+  row = each("1:50 1:59 Hello 2:28 - 2:32 Over the cut", "10 --> 12 Hello 298 --> 302 Over the cut")
+  expect spans(row).found == [] and bad_lines(spans(row)) == [1]
+}
+
+test "words may begin with a number, where that can't be the row's end" {
+  (times, label) = each(
+    ("0:10 0:12", "1M1 Main Title"),
+    ("10.0 12", "20 years ago"),
+    ("10 12", "Back at 10:30"),
+    ("10 12", "“10:30 to 11:00”"),
+  )
+  expect spans("{times} {label}") == Reading { found: [Span { start: 250, end: 300, label }] }
+}
+
 test "a line that runs past the end is cut short" {
   expect spans("3599 3700").found == [Span { start: 89_975, end: hour }]
 }
