@@ -12,7 +12,20 @@ type Unreadable { message: Text }
 
 const dashes: List<Text> = ["-->", "->", "-", "–", "to"]
 const header_words: List<Text> = ["WEBVTT", "NOTE", "STYLE", "REGION"]
-const cue_settings: List<Text> = ["align:", "line:", "position:", "region:", "size:", "vertical:"]
+
+const webvtt_settings: List<Text> = [
+  "align:", "line:", "position:", "region:", "size:", "vertical:",
+]
+
+const cue_settings = webvtt_settings + ["X1:", "X2:", "Y1:", "Y2:"]
+const quote_marks: List<Text> = ["\"", "'", "“", "‘"]
+const punctuation = ascii_set(",.!?")
+
+// Word processors end lines with some of these.
+const line_ends: List<Text> = ["\r\n", "\r", "\u{b}", "\u{c}", "\u{85}", "\u{2028}", "\u{2029}"]
+
+const times_or_words =
+  "If these are times, put a blank line above. If they're the subtitle's words, put them in quotes."
 
 // Reads one shot change from each line. They come back in order, with none repeated.
 pub fn read_cuts(text: Str, rate: Rate, length: Int) -> Reading<Int> {
@@ -37,7 +50,7 @@ fn read_cut(line: Str, rate: Rate, length: Int) -> Int {
   cut = rate.read(first, :nearest)
     else fail Unreadable { message: "This isn't a time at {rate.label}." }
   name = without_dashes(words_of(rest else ""))
-  if name.any(word => has_clock_time(word)) or rate.read(name.first() else "", :down) is not none {
+  if name.any(word => has_clock_time(word)) or is_time(name.first() else "", rate) {
     fail Unreadable { message: "Give each shot change a line of its own, with just one time." }
   }
 
@@ -50,54 +63,69 @@ fn read_cut(line: Str, rate: Rate, length: Int) -> Int {
   cut
 }
 
-// What the lines since the last blank one have been part of.
-type Block = list | header | cue
-
-// What a line is for. `other` covers headers, comments, and the numbers and names of subtitles.
-type Role = times | words | other
-
 // Reads SubRip or WebVTT subtitles, or a list with a start, an end and a label on each line.
 pub fn read_spans(text: Str, rate: Rate, length: Int) -> Reading<Span> {
   lines = lines_of(text)
-  var reading = Reading<Span> {}, block = Block.list
+  roles = roles_of(lines, rate)
+  var found = List<Span>(), mistakes = List<Mistake>()
   for index, line in lines {
-    if line.is_empty() {
-      block = :list
-    } else if block is :list and is_header(line) {
-      block = :header
-    }
-
-    is_before_cue = lines.get(index + 1)?.contains("-->") else false
-    match role_of(line, block, is_before_cue, rate) {
+    match roles[index] {
       :other => {}
-      :words => if edit reading.found.last() is some(span) {
-        span.label = with_caption(span.label, line)
+      :words => if edit found.last() is some(span) { span.label = with_caption(span.label, line) }
+      :times => found.push(read_span(line, rate, length)) catch e {
+        mistakes.push(Mistake { line: index + 1, message: e.message })
       }
-      :times => {
-        block = if line.contains("-->") { :cue } else { :list }
-        reading.found.push(read_span(line, rate, length)) catch e {
-          reading.mistakes.push(Mistake { line: index + 1, message: e.message })
-        }
-      }
+      :doubtful => mistakes.push(Mistake { line: index + 1, message: times_or_words })
     }
   }
 
-  reading.found.sort_by(span => span.start)
-  reading
+  Reading { found: found.sorted_by(span => span.start), mistakes }
+}
+
+// What the lines since the last blank one have been part of.
+type Block = list | header | cue
+
+// What a line is for. A doubtful one could be times or a subtitle's words. `other` covers headers,
+// comments, and the numbers and names of subtitles.
+type Role = times | words | doubtful | other
+
+// Only WebVTT has names for its subtitles, and notes that run on. In any other list, what looks
+// like one of those is more likely to be a mistyped row.
+fn roles_of(lines: [Text], rate: Rate) -> List<Role> {
+  is_webvtt = lines.any(line => line.cut(' ').0 == "WEBVTT")
+  var roles = List<Role>(), block = Block.list
+  for index, line in lines {
+    is_before_cue = lines.get(index + 1)?.contains("-->") else false
+    may_name_cue = is_before_cue and (is_whole_number(line) or (is_webvtt and block is :list))
+    role = role_of(line, block, may_name_cue, rate)
+    roles.push(role)
+    if line.is_empty() {
+      block = :list
+    } else if role is :times {
+      block = if opens_cue(line) { :cue } else { :list }
+    } else if is_webvtt and block is :list and is_header(line) {
+      block = :header
+    }
+  }
+
+  roles
 }
 
 // When in doubt a line is taken for times, so that it's either read or reported.
-fn role_of(line: Str, block: Block, is_before_cue: Bool, rate: Rate) -> Role {
-  if line.is_empty() { return :other }
+fn role_of(line: Str, block: Block, may_name_cue: Bool, rate: Rate) -> Role {
   if has_timing(line) { return :times }
-  has_two_times = starts_with_two_times(line, rate)
   has_clock_start = is_clock_time(line.cut(' ').0)
+  if looks_like_row(line, rate) {
+    if block is not :cue or has_clock_start { return :times }
+    if not is_count(line) { return :doubtful }
+  }
+
+  if line.is_empty() { return :other }
   match block {
-    :cue if has_two_times and has_clock_start => :times
-    :cue => if is_before_cue and line.to_int() is not none { :other } else { :words }
-    :header => if has_two_times or has_clock_start { :times } else { :other }
-    :list if has_two_times or has_clock_start => :times
-    :list => if is_before_cue or is_comment(line) { :other } else { :times }
+    :cue => if may_name_cue { :other } else { :words }
+    _ if has_clock_start => :times
+    :header => :other
+    :list => if may_name_cue or is_comment(line) or is_header(line) { :other } else { :times }
   }
 }
 
@@ -129,7 +157,7 @@ fn read_span(line: Str, rate: Rate, length: Int) -> Span {
     fail Unreadable { message: "This is after the episode ends." }
   }
 
-  label = rest.filter(word => not cue_settings.any(name => word.starts_with(name))).join(" ")
+  label = rest.filter(word => not is_cue_setting(word)).join(" ")
   Span { start, end: min(end, length), label }
 }
 
@@ -161,10 +189,27 @@ fn has_timing(line: Str) -> Bool {
   is_long_time or line.contains("-->")
 }
 
-fn starts_with_two_times(line: Str, rate: Rate) -> Bool {
-  words = without_dashes(words_of(line))
-  words.size >= 2 and words[..2].all(word => rate.read(word, :down) is not none)
+// Whether a line starts with two times, one of which may be mistyped.
+fn looks_like_row(line: Str, rate: Rate) -> Bool {
+  if quote_marks.any(mark => line.starts_with(mark)) { return false }
+  [first, second, ..] = without_dashes(timing_words(line)) else return false
+  is_time(first, rate) and has_digit(second) or has_digit(first) and is_time(second, rate)
 }
+
+// Whether a line counts in even steps, as "3, 2, 1, go!" does.
+fn is_count(line: Str) -> Bool {
+  numbers = words_of(line).map(word => word.trim_end_chars(punctuation).to_int())
+  [some(a), some(b), some(c), ..] = numbers else return false
+  i128(b) - a == i128(c) - b
+}
+
+// Whether a subtitle's words are to follow. If they're beside the times, it's a row of a list.
+fn opens_cue(line: Str) -> Bool {
+  words = timing_words(line)
+  line.contains("-->") and words[min(words.size, 2)..].all(word => is_cue_setting(word))
+}
+
+fn is_cue_setting(word: Str) -> Bool { cue_settings.any(name => word.starts_with(name)) }
 
 // A line's words, without the dash between its two times.
 fn timing_words(line: Str) -> List<Text> {
@@ -180,6 +225,8 @@ fn is_empty_or_comment(line: Str) -> Bool { line.is_empty() or is_comment(line) 
 
 // "#12" numbers a row, and isn't a comment.
 fn is_comment(line: Str) -> Bool { line.starts_with("#") and not starts_with_digit(line[1..]) }
+
+fn is_time(word: Str, rate: Rate) -> Bool { rate.read(word, :down) is not none }
 
 // Whether a word begins as 2:28 does, even if the rest is mistyped.
 fn is_clock_time(word: Str) -> Bool { starts_with_digit(word) and word.has(':') }
@@ -215,6 +262,7 @@ fn words_of(line: Str) -> List<Text> { line.words().list().map(word => Text(word
 fn without_dashes(words: [Text]) -> List<Text> { words.filter(word => not dashes.has(word)) }
 
 fn lines_of(text: Str) -> List<Text> {
-  plain = text.replace("\u{feff}", "").replace("\r\n", "\n").replace("\r", "\n").replace("\t", " ")
+  var plain = text.replace("\u{feff}", "").replace("\t", " ").replace("\u{a0}", " ")
+  for end in line_ends { plain = plain.replace(end, "\n") }
   plain.lines().map(line => Text(line.trim()))
 }

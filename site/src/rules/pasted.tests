@@ -93,6 +93,59 @@ test "a line of a plain list isn't lost among subtitles or after a note" {
   expect spans("1 --> 2\n10:30 already?").found.map(span => span.label) == ["10:30 already?"]
 }
 
+test "a mistyped row is marked after a note, among a subtitle's words, or just before a subtitle" {
+  row = each("298 3O2 Over the cut", "Z98 302 Over the cut", "4:58 - 5:O2", "298, 3O2, Over")
+  (before, after) = each(
+    ("NOTE from Ann", ""),
+    ("WEBVTT\n\nNOTE from Ann", ""),
+    ("10 --> 12 Hello", ""),
+    ("1\n00:00:10,000 --> 00:00:12,000\nHello", ""),
+    ("", "10 --> 12\nHello"),
+    ("WEBVTT\n", "10 --> 12\nHello"),
+  )
+  expect bad_lines(spans("{before}\n{row}\n{after}")) == [before.count("\n") + 2]
+}
+
+test "outside WebVTT, a note is one line and a subtitle has no name" {
+  row = each("298 Over the cut", "ANN 298 302 Over the cut")
+  expect bad_lines(spans("NOTE from Ann\n{row}")) == [2]
+  expect bad_lines(spans("{row}\n10 --> 12\nHello")) == [1]
+}
+
+test "a row with an arrow and its words doesn't swallow the next" {
+  expect spans("10 --> 12 Hello\n298 302 Over the cut") == Reading {
+    found: [
+      Span { start: 250, end: 300, label: "Hello" },
+      Span { start: 7450, end: 7550, label: "Over the cut" },
+    ],
+  }
+}
+
+test "a subtitle's words that could be a row are marked, unless they count or are in quotes" {
+  cue = "00:00:10,000 --> 00:00:12,000"
+  expect bad_lines(spans("{cue}\n{each("298 302 Over the cut", "2 298 302", "- 10 to 12")}")) == [2]
+  label = each("“10 to 12 people”", "3, 2, 1, go!", "1984", "12 angry men")
+  expect spans("{cue}\n{label}") == Reading { found: [Span { start: 250, end: 300, label }] }
+}
+
+test "the styles, regions and positions of real subtitle files are no mistake" {
+  start = each(
+    "WEBVTT - Pilot\nX-TIMESTAMP-MAP=LOCAL:00:00:00.000,MPEGTS:900000\n\n"
+      + "STYLE\n::cue \{\n  font-size: 120%;\n}\n\nREGION\nid:top\nlines:3\n\n"
+      + "NOTE\n2nd draft\n\n1 - Title crawl\n00:10.000 --> 00:12.000 region:top line:0",
+    "WEBVTT\n1\n00:10.000 --> 00:12.000",
+    "1\n00:00:10,000 --> 00:00:12,000 X1:40 X2:600 Y1:20 Y2:50",
+  )
+  expect spans("{start}\n<v Ann>1 < 2")
+    == Reading { found: [Span { start: 250, end: 300, label: "1 < 2" }] }
+}
+
+test "a word processor's line ends and spaces don't hide a row" {
+  end = each("\r", "\u{b}", "\u{c}", "\u{85}", "\u{2028}", "\u{2029}")
+  reading = spans("# Dialogue{end}10 12 Hello{end}298\u{a0}302 Over the cut")
+  expect reading.mistakes == [] and reading.found.map(span => span.start) == [250, 7450]
+}
+
 test "a numbered row is marked, and isn't read from its number" {
   row = each(
     "1 2:28 2:32 Over the cut",

@@ -69,3 +69,18 @@ test "a much shorter episode takes one press to fit every plan to" {
   tab.click("Fit the acts to this episode")
   expect [0, 1, 2].map(plan => tab.count(css("[data-plan='{plan}'] .handle"))) == [2, 4, 7]
 }
+
+test "no break is placed in speech whose row was once misread or lost" {
+  tab = open_example()
+  tab.click("Edit the lists")
+  tab.click(role(:tab, "Dialogue"))
+  for list in ["1 2:28 2:32 Over the cut", "NOTE from Ann\n298 3O2 Over the cut"] {
+    tab.type("List of spoken lines", list)
+    expect tab.count(css(".mistakes li")) == 1 and tab.is_disabled("Place the breaks")
+  }
+
+  tab.type("List of spoken lines", "10 --> 12 Hello\n298 302 Over the cut")
+  expect tab.texts(css(".tally")) == ["2 spoken lines found"]
+  tab.click("Place the breaks")
+  expect acts(tab, 0) == "5:40 4:20"
+}
