@@ -1,0 +1,86 @@
+// Works out what each line of a dialogue or music list is for.
+import ./timecode { Rate }
+import ./tokens {
+  has_digit, is_clock_time, is_comment, is_cue_setting, is_time, is_whole_number, timing_words,
+  without_dashes, words_of,
+}
+
+const header_words: List<Text> = ["WEBVTT", "NOTE", "STYLE", "REGION"]
+const quote_marks: List<Text> = ["\"", "'", "“", "‘"]
+const punctuation = ascii_set(",.!?")
+
+// What the lines since the last blank one have been part of.
+type Block = list | header | cue
+
+// What a line is for. A doubtful one could be times or a subtitle's words. `other` covers headers,
+// comments, and the numbers and names of subtitles.
+pub type Role = times | words | doubtful | other
+
+// Only WebVTT has names for its subtitles, and notes that run on. In any other list, what looks
+// like one of those is more likely to be a mistyped row.
+pub fn roles_of(lines: [Text], rate: Rate) -> List<Role> {
+  is_webvtt = lines.any(line => line.cut(' ').0 == "WEBVTT")
+  var roles = List<Role>(), block = Block.list
+  for index, line in lines {
+    is_before_cue = lines.get(index + 1)?.contains("-->") else false
+    may_name_cue = is_before_cue and (is_whole_number(line) or (is_webvtt and block is :list))
+    role = role_of(line, block, may_name_cue, rate)
+    roles.push(role)
+    if line.is_empty() {
+      block = :list
+    } else if role is :times {
+      block = if opens_cue(line) { :cue } else { :list }
+    } else if is_webvtt and block is :list and is_header(line) {
+      block = :header
+    }
+  }
+
+  roles
+}
+
+// When in doubt a line is taken for times, so that it's either read or reported.
+fn role_of(line: Str, block: Block, may_name_cue: Bool, rate: Rate) -> Role {
+  if has_timing(line) { return :times }
+  has_clock_start = is_clock_time(line.cut(' ').0)
+  if looks_like_row(line, rate) {
+    if block is not :cue or has_clock_start { return :times }
+    if not is_count(line) { return :doubtful }
+  }
+
+  if line.is_empty() { return :other }
+  match block {
+    :cue => if may_name_cue { :other } else { :words }
+    _ if has_clock_start => :times
+    :header => :other
+    :list => if may_name_cue or is_comment(line) or is_header(line) { :other } else { :times }
+  }
+}
+
+// Whether a line has to be a start and an end, even among the words of a subtitle.
+fn has_timing(line: Str) -> Bool {
+  (first, _) = line.cut(' ')
+  is_long_time = first.bytes.count(byte => byte == ':') >= 2 and first[0].is_digit()
+  is_long_time or line.contains("-->")
+}
+
+// Whether a line starts with two times, one of which may be mistyped.
+fn looks_like_row(line: Str, rate: Rate) -> Bool {
+  if quote_marks.any(mark => line.starts_with(mark)) { return false }
+  [first, second, ..] = without_dashes(timing_words(line)) else return false
+  is_time(first, rate) and has_digit(second) or has_digit(first) and is_time(second, rate)
+}
+
+// Whether a line counts in even steps, as "3, 2, 1, go!" does.
+fn is_count(line: Str) -> Bool {
+  numbers = words_of(line).map(word => word.trim_end_chars(punctuation).to_int())
+  [some(a), some(b), some(c), ..] = numbers else return false
+  i128(b) - a == i128(c) - b
+}
+
+// Whether a subtitle's words are to follow. If they're beside the times, it's a row of a list.
+fn opens_cue(line: Str) -> Bool {
+  words = timing_words(line)
+  line.contains("-->") and words[min(words.size, 2)..].all(word => is_cue_setting(word))
+}
+
+fn is_header(line: Str) -> Bool { header_words.has(line.cut(' ').0) }

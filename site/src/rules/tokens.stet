@@ -1,0 +1,56 @@
+// Takes a pasted list apart into lines and words, and says what a word looks like.
+import ./timecode { Rate }
+
+const dashes: List<Text> = ["-->", "->", "-", "–", "to"]
+
+// These place a subtitle on the screen. The last four are SubRip's, and the rest WebVTT's.
+const cue_settings: List<Text> = [
+  "align:", "line:", "position:", "region:", "size:", "vertical:", "X1:", "X2:", "Y1:", "Y2:",
+]
+
+// Word processors end lines with some of these.
+const line_ends: List<Text> = ["\r\n", "\r", "\u{b}", "\u{c}", "\u{85}", "\u{2028}", "\u{2029}"]
+
+pub fn lines_of(text: Str) -> List<Text> {
+  var plain = text.replace("\u{feff}", "").replace("\t", " ").replace("\u{a0}", " ")
+  for end in line_ends { plain = plain.replace(end, "\n") }
+  plain.lines().map(line => Text(line.trim()))
+}
+
+pub fn words_of(line: Str) -> List<Text> { line.words().list().map(word => Text(word)) }
+
+// A line's words, without the dash between its two times.
+pub fn timing_words(line: Str) -> List<Text> {
+  var words = words_of(line.replace("-->", " --> "))
+  if words.size > 1 and dashes.has(words[1]) { _ = words.remove(1) }
+  for i in 0..min(words.size, 2) { words[i] = words[i].strip_suffix(",") else words[i] }
+  words
+}
+
+pub fn without_dashes(words: [Text]) -> List<Text> { words.filter(word => not dashes.has(word)) }
+
+// "#12" numbers a row, and isn't a comment.
+pub fn is_comment(line: Str) -> Bool { line.starts_with("#") and not starts_with_digit(line[1..]) }
+
+pub fn is_cue_setting(word: Str) -> Bool { cue_settings.any(name => word.starts_with(name)) }
+
+pub fn is_time(word: Str, rate: Rate) -> Bool { rate.read(word, :down) is not none }
+
+// Whether a word begins as 2:28 does, even if the rest is mistyped.
+pub fn is_clock_time(word: Str) -> Bool { starts_with_digit(word) and word.has(':') }
+
+// Whether a word has something like 2:28 anywhere in it, as it may in brackets.
+pub fn has_clock_time(word: Str) -> Bool {
+  for i in 1..word.size - 2 {
+    is_between_digits = word[i - 1].is_digit() and word[i + 1].is_digit() and word[i + 2].is_digit()
+    if word[i] == ':' and is_between_digits { return true }
+  }
+
+  false
+}
+
+pub fn is_whole_number(word: Str) -> Bool { word.parse_digits(10) is not none }
+
+pub fn has_digit(word: Str) -> Bool { word.bytes.any(byte => byte.is_digit()) }
+
+pub fn starts_with_digit(word: Str) -> Bool { word.get(0)?.is_digit() else false }
