@@ -1,7 +1,9 @@
 import json { Json }
 import ./pasted { Reading }
+import ./roles { is_count, stated_times }
 import ./span { Span }
 import ./timecode { Rate }
+import ./tokens { lines_of }
 
 // What the editor typed and pasted. It's kept as text, so that she can correct it, and so that it
 // can be read afresh at another frame rate.
@@ -40,6 +42,15 @@ pub fn Sources.read_music(self) -> Reading<Span> { pasted.read_spans(@music, @ra
 
 // There's no episode unless every line can be read.
 pub fn Sources.read(self) -> Episode? {
+  claim if result is some(episode) { episode.rate == @rate and episode.length == @read_length() }
+  claim if result is some(episode) {
+    every line in lines_of(@dialogue) {
+      if stated_times(line, @rate) is some((start, end)) and not is_count(line) {
+        any span in episode.lines { span.start == start and span.end == min(end, episode.length) }
+      }
+    }
+  }
+
   length = try @read_length()
   (shots, dialogue, music) = (@read_shots(), @read_dialogue(), @read_music())
   if shots.mistakes.size + dialogue.mistakes.size + music.mistakes.size > 0 { return none }

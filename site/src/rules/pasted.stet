@@ -1,6 +1,6 @@
 // Reads the lists that an editor pastes. A line that can't be read is always reported, since a
 // spoken line that was skipped could have a break put through it.
-import ./roles { roles_of }
+import ./roles { is_aside, is_count, is_plain, roles_of, stated_times }
 import ./span { Span }
 import ./timecode { Rate }
 import ./tokens {
@@ -20,23 +20,47 @@ const times_or_words =
 
 // Reads one shot change from each line. They come back in order, with none repeated.
 pub fn read_cuts(text: Str, rate: Rate, length: Int) -> Reading<Int> {
-  var mistakes = List<Mistake>(), cuts = Set<Int>()
-  for index, line in lines_of(text) {
+  spec all_lines = lines_of(text)
+
+  // Each line gives the frame nearest to its time, or is marked. The episode's ends aren't cuts.
+  claim every i, line in all_lines {
+    is_marked(i, result.mistakes) or is_kept(line, result.found, rate, length)
+  }
+
+  claim every cut in result.found { 0 < cut < length }
+  claim every i in 1..result.found.size { result.found[i - 1] < result.found[i] }
+
+  var mistakes = List<Mistake>(), cuts = List<Int>()
+  lines = lines_of(text)
+  for index, line in lines {
+    invariant every cut in cuts { 0 < cut < length }
+    invariant every i in 0..index {
+      is_marked(i, mistakes) or is_kept(lines[i], cuts, rate, length)
+    }
+
     if line.is_empty() or is_comment(line) { continue }
     cut = read_cut(line, rate, length) catch e {
       mistakes.push(Mistake { line: index + 1, message: e.message })
       continue
     }
 
-    if 0 < cut < length { cuts.add(cut) }
+    if 0 < cut < length { cuts.push(cut) }
   }
 
-  var found = List<Int>()
-  for cut in cuts { found.push(cut) }
-  Reading { found: found.sorted(), mistakes }
+  cuts.sort()
+  cuts.dedup()
+  Reading { found: cuts, mistakes }
+}
+
+spec fn is_kept(line: Str, cuts: [Int], rate: Rate, length: Int) -> Bool {
+  if line.is_empty() or is_comment(line) { return true }
+  cut = rate.read(line.cut(' ').0, :nearest) else return false
+  cuts.has(cut) or not 0 < cut < length
 }
 
 fn read_cut(line: Str, rate: Rate, length: Int) -> Int {
+  claim if succeeds { rate.read(line.cut(' ').0, :nearest) == result }
+
   (first, rest) = line.cut(' ')
   cut = rate.read(first, :nearest)
     else fail Unreadable { message: "This isn't a time at {rate.label}." }
@@ -56,9 +80,34 @@ fn read_cut(line: Str, rate: Rate, length: Int) -> Int {
 
 // Reads SubRip or WebVTT subtitles, or a list with a start, an end and a label on each line.
 pub fn read_spans(text: Str, rate: Rate, length: Int) -> Reading<Span> {
+  spec all_lines = lines_of(text)
+
+  // A line that starts with two times is never lost, unless it's a subtitle's "3, 2, 1".
+  claim every i, line in all_lines {
+    if stated_times(line, rate) is not none and not is_count(line) {
+      is_marked(i, result.mistakes) or is_among(line, result.found, rate, length)
+    }
+  }
+
+  // Nor is any line of a plain list, however it's mistyped.
+  claim if is_plain(all_lines) {
+    every i, line in all_lines {
+      is_marked(i, result.mistakes) or is_among(line, result.found, rate, length) or is_aside(line)
+    }
+  }
+
+  claim every i in 1..result.found.size { result.found[i - 1].start <= result.found[i].start }
+
   lines = lines_of(text)
   var found = List<Span>(), mistakes = List<Mistake>()
-  for index, role in roles_of(lines, rate) {
+  line_roles = roles_of(lines, rate)
+  for index, role in line_roles {
+    invariant every i in 0..index {
+      if line_roles[i] is :times | :doubtful {
+        is_marked(i, mistakes) or is_among(lines[i], found, rate, length)
+      }
+    }
+
     line = lines[index]
     match role {
       :other => {}
@@ -73,8 +122,23 @@ pub fn read_spans(text: Str, rate: Rate, length: Int) -> Reading<Span> {
   Reading { found: found.sorted_by(span => span.start), mistakes }
 }
 
+spec fn is_marked(index: Int, mistakes: [Mistake]) -> Bool {
+  any mistake in mistakes { mistake.line == index + 1 }
+}
+
+spec fn is_among(line: Str, spans: [Span], rate: Rate, length: Int) -> Bool {
+  (start, end) = stated_times(line, rate) else return false
+  any span in spans { span.start == start and span.end == min(end, length) }
+}
+
 // The times are rounded outward, so the span covers every frame that any of it is heard in.
 fn read_span(line: Str, rate: Rate, length: Int) -> Span {
+  claim if succeeds {
+    stated_times(line, rate) is some((start, end))
+      and result.start == start
+      and result.end == min(end, length)
+  }
+
   words = timing_words(line)
   if words.size < 2 {
     fail Unreadable { message: "This needs a start time and an end time." }

@@ -4,8 +4,10 @@ import ./choosing { Outcome }
 import ./episode { Episode, Sources }
 import ./placement { Break, Brief, Spacing, act_lengths }
 import ./plan { Plan, most_plans }
+import ./roles { is_count, stated_times }
 import ./scoring { Pause }
 import ./span { Span }
+import ./tokens { lines_of }
 
 // This is later than any episode's end. It keeps a damaged file's numbers from overflowing.
 const frame_limit = 10_000_000
@@ -75,6 +77,19 @@ pub fn Project.arrange(self, episode: Episode, pauses: [Pause]) -> Outcome {
   }
 
   choosing.choose(@brief(episode), pauses, previous: @breaks)
+}
+
+// This goes from the pasted text to the breaks: none falls between the two times that a line of the
+// dialogue starts with, whatever the lines around it are.
+pub proof fn pasted_speech_is_unbroken(project: Project, pauses: [Pause]) {
+  claim if project.sources.read() returns some(episode)
+      and project.arrange(episode, pauses) returns :placed(placement) {
+    every line in lines_of(project.sources.dialogue) {
+      if stated_times(line, project.sources.rate) is some((start, end)) and not is_count(line) {
+        every each in placement.breaks { not (start < each.frame < end) }
+      }
+    }
+  }
 }
 
 // Scenes and pins keep their times if the frame rate has changed. Unless only the title has, the

@@ -19,9 +19,34 @@ pub type Role = times | words | doubtful | other
 // Only WebVTT has names for its subtitles, and notes that run on. In any other list, what looks
 // like one of those is more likely to be a mistyped row.
 pub fn roles_of(lines: [Text], rate: Rate) -> List<Role> {
+  claim result.size == lines.size
+
+  // Whatever is around it, a line that starts with two times isn't passed over.
+  claim every i, line in lines {
+    if stated_times(line, rate) is not none and not is_count(line) {
+      result[i] is :times | :doubtful
+    }
+  }
+
+  // In a list that has no subtitles, only blank lines and comments are.
+  claim if is_plain(lines) {
+    every i, line in lines { result[i] is :times or is_aside(line) }
+  }
+
   is_webvtt = lines.any(line => line.cut(' ').0 == "WEBVTT")
   var roles = List<Role>(), block = Block.list
   for index, line in lines {
+    invariant roles.size == index
+    invariant every i in 0..index {
+      if stated_times(lines[i], rate) is not none and not is_count(lines[i]) {
+        roles[i] is :times | :doubtful
+      }
+    }
+
+    invariant if is_plain(lines) {
+      block is :list and every i in 0..index { roles[i] is :times or is_aside(lines[i]) }
+    }
+
     is_before_cue = lines.get(index + 1)?.contains("-->") else false
     may_name_cue = is_before_cue and (is_whole_number(line) or (is_webvtt and block is :list))
     role = role_of(line, block, may_name_cue, rate)
@@ -38,8 +63,26 @@ pub fn roles_of(lines: [Text], rate: Rate) -> List<Role> {
   roles
 }
 
+// The frames that a line's first two words name, rounded outward. Only the claims use this.
+pub fn stated_times(line: Str, rate: Rate) -> (Int, Int)? {
+  [start, end, ..] = timing_words(line) else return none
+  (try rate.read(start, :down), try rate.read(end, :up))
+}
+
+pub spec fn is_plain(lines: [Text]) -> Bool {
+  every line in lines { not line.contains("-->") and line.cut(' ').0 != "WEBVTT" }
+}
+
+pub spec fn is_aside(line: Str) -> Bool { line.is_empty() or is_comment(line) or is_header(line) }
+
 // When in doubt a line is taken for times, so that it's either read or reported.
 fn role_of(line: Str, block: Block, may_name_cue: Bool, rate: Rate) -> Role {
+  claim if stated_times(line, rate) is not none and not is_count(line) {
+    result is :times | :doubtful
+  }
+
+  claim if block is :list and not may_name_cue { result is :times or is_aside(line) }
+
   if has_timing(line) { return :times }
   has_clock_start = is_clock_time(line.cut(' ').0)
   if looks_like_row(line, rate) {
@@ -65,13 +108,17 @@ fn has_timing(line: Str) -> Bool {
 
 // Whether a line starts with two times, one of which may be mistyped.
 fn looks_like_row(line: Str, rate: Rate) -> Bool {
+  claim if stated_times(line, rate) is not none { result }
+
+  words = timing_words(line)
+  if words.size >= 2 and is_time(words[0], rate) and is_time(words[1], rate) { return true }
   if quote_marks.any(mark => line.starts_with(mark)) { return false }
-  [first, second, ..] = without_dashes(timing_words(line)) else return false
+  [first, second, ..] = without_dashes(words) else return false
   is_time(first, rate) and has_digit(second) or has_digit(first) and is_time(second, rate)
 }
 
 // Whether a line counts in even steps, as "3, 2, 1, go!" does.
-fn is_count(line: Str) -> Bool {
+pub fn is_count(line: Str) -> Bool {
   numbers = words_of(line).map(word => word.trim_end_chars(punctuation).to_int())
   [some(a), some(b), some(c), ..] = numbers else return false
   i128(b) - a == i128(c) - b
