@@ -1,3 +1,5 @@
+import ./slow_clock { timecode_of }
+
 expect Rate.film.timecode(0) == "00:00:00:00"
 expect Rate.pal.timecode(93_099) == "01:02:03:24"
 expect Rate.film.duration(24 * 425 + 23) == "7:05"
@@ -13,6 +15,17 @@ test "drop-frame skips two labels a minute, except in every tenth" {
 test "a timecode reads back as its frame" (rate: Rate, thousands: u8, rest: u16) {
   frame = Int(thousands) * 1000 + rest
   expect rate.read(rate.timecode(frame), :nearest) == frame
+}
+
+test "timecode agrees with counting, on both sides of every minute of six hours" {
+  rate = Rate.all[each(0..Rate.all.size)]
+  for minute in 1..=360 {
+    start = rate.read("{minute / 60}:{minute % 60}:00:02", :down) else panic("it's a timecode")
+    for frame in start - 4..start + 2 {
+      expect rate.timecode(frame) == timecode_of(frame, rate)
+      expect rate.read(timecode_of(frame, rate), :down) == frame
+    }
+  }
 }
 
 test "one moment can be written in several ways" {

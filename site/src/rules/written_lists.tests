@@ -1,0 +1,117 @@
+// Writes whole lists in every form that's accepted, and checks what the reader makes of them.
+import ./pasted { read_spans }
+import ./slow_clock { frames_heard, timecode_of }
+import ./timecode { Rate }
+
+const length = 1_000_000
+
+type Notation = seconds | minutes | subrip | webvtt | timecode
+type Form = row(Separator) | subtitle(is_numbered: Bool)
+type Aside = nothing | blank | comment | note
+
+table Separator | text: Str {
+  space         | " "
+  tab           | "\t"
+  comma         | ", "
+  dash          | " - "
+  long_dash     | " – "
+  word          | " to "
+  arrow         | " --> "
+}
+
+type Milliseconds = Int where 0 <= it < 4 * 3_600_000
+
+// One spoken line, how it's written, and what comes before it.
+data Entry { start: Milliseconds, size: u16, notation: Notation, form: Form, aside: Aside }
+
+type Entries = List<Entry> where 1 <= it.size <= 8
+
+fn Entry.frames(self, rate: Rate) -> (Int, Int) { frames_heard(@start, @start + @size + 1, rate) }
+
+fn Entry.times(self, rate: Rate) -> (Text, Text) {
+  (start, end) = @frames(rate)
+  if @notation is :timecode { return (timecode_of(start, rate), timecode_of(end, rate)) }
+  (clock(@start, @notation), clock(@start + @size + 1, @notation))
+}
+
+fn clock(ms: Int, notation: Notation) -> Text {
+  (s, fraction) = ((ms / 1000 % 60).zero_pad(2), (ms % 1000).zero_pad(3))
+  hours_and_minutes = "{(ms / 3_600_000).zero_pad(2)}:{(ms / 60_000 % 60).zero_pad(2)}"
+  match notation {
+    :seconds => "{ms / 1000}.{fraction}"
+    :minutes => "{ms / 60_000}:{s}.{fraction}"
+    :subrip => "{hours_and_minutes}:{s},{fraction}"
+    else => "{hours_and_minutes}:{s}.{fraction}"
+  }
+}
+
+// A list's lines, and which of them has each entry's times.
+data Written { lines: List<Text> = [], places: List<Size> = [] }
+
+fn write(entries: [Entry], rate: Rate, has_blank_lines: Bool) -> Written {
+  var list = Written {}
+  for i, entry in entries {
+    match entry.aside {
+      :nothing => {}
+      :blank => list.lines.push("")
+      :comment => list.lines.push("# Reel 2")
+      :note => list.lines.push("NOTE from Ann")
+    }
+
+    if entry.form is :subtitle(true) { list.lines.push("{i + 1}") }
+    list.places.push(list.lines.size)
+    (start, end) = entry.times(rate)
+    if entry.form is :row(separator) {
+      list.lines.push("{start}{separator.text}{end} Line {i}")
+    } else {
+      list.lines.extend(["{start} --> {end}", "Line {i}"])
+      if has_blank_lines { list.lines.push("") }
+    }
+  }
+
+  list
+}
+
+test "a list in any mix of forms gives just the lines that were written" (
+  rate: Rate,
+  entries: Entries,
+) {
+  list = write(entries, rate, true)
+  reading = read_spans((each([], [Text("WEBVTT"), ""]) + list.lines).join("\n"), rate, length)
+  written = List.filled_by(entries.size, i => (entries[i].frames(rate), "Line {i}"))
+  expect reading.mistakes == []
+  expect reading.found.map(span => ((span.start, span.end), span.label))
+    == written.sorted_by(((frames, _)) => frames.0)
+}
+
+test "without its blank lines, each line of a list is still found or marked" (
+  rate: Rate,
+  entries: Entries,
+) {
+  list = write(entries, rate, false)
+  reading = read_spans(list.lines.join("\n"), rate, length)
+  for i, entry in entries {
+    expect reading.found.any(span => (span.start, span.end) == entry.frames(rate))
+      or reading.mistakes.any(mistake => mistake.line == list.places[i] + 1)
+  }
+}
+
+test "a letter in place of any digit of a time is marked" (rate: Rate, entries: Entries, pick: u8) {
+  list = write(entries, rate, each(true, false))
+  header = each("# Dialogue", "WEBVTT")
+  place = list.places[Int(pick) % entries.size]
+  line = list.lines[place]
+  for at in 0..line.cut_text(" Line").0.size {
+    if not line[at].is_digit() { continue }
+    var lines = [Text(header)] + list.lines
+    lines[place + 1] = "{line[..at]}O{line[at + 1..]}"
+    expect read_spans(lines.join("\n"), rate, length).mistakes.any(it => it.line == place + 2)
+  }
+}
+
+test "a number before any row is marked" (rate: Rate, entries: Entries, pick: u8) {
+  var list = write(entries, rate, true)
+  place = list.places[Int(pick) % entries.size]
+  list.lines[place] = "{pick} {list.lines[place]}"
+  expect read_spans(list.lines.join("\n"), rate, length).mistakes.any(it => it.line == place + 1)
+}
