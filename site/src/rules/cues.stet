@@ -11,7 +11,9 @@ pub fn acts(placement: Placement, plan: Size, ads: Int) -> List<Act> {
   spec frames = placement.frames(plan)
   claim frames_played(result) == range_list(0, placement.brief.length)
   claim result.size == frames.size + 1
-  claim every i, frame in frames { result[i].end == frame }
+  claim every i, frame in frames { result[i].end == frame and result[i + 1].start == frame }
+  claim result[0].start == 0 and result[frames.size].end == placement.brief.length
+  claim every i, act in result { act.viewing_start == act.start + i * ads }
 
   playback.running_order(placement.brief.length, placement.frames(plan), ads)
 }

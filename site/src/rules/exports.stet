@@ -3,6 +3,7 @@ import csv
 import json { Json }
 import ./cues
 import ./placement { Placement }
+import ./plan { Plan }
 import ./project { Project }
 import ./timecode { Rate }
 
@@ -17,17 +18,17 @@ const csv_columns: List<Text> = [
   "Resume seconds",
 ]
 
+// It has the same figures as the JSON, so that the playlist's claims cover both.
 pub fn as_csv(project: Project, placement: Placement) -> Text {
-  rate = project.sources.rate
   var writer = csv.Writer.for_people(',')
   writer.write_row(csv_columns)
-  for index, plan in project.plans {
-    for cue in cues.cues(placement, index, rate.frames_in(plan.ad_seconds)) {
+  for plan in playlist(project, placement).plans {
+    for index, entry in plan.breaks {
       writer.write_cell(plan.name)
-      writer.write_cell("{cue.number}")
-      for frame in [cue.frame, cue.ads_start, cue.ads_end] {
-        writer.write_cell(rate.timecode(frame))
-        writer.write_cell("{Time(frame, rate).seconds}")
+      writer.write_cell("{index + 1}")
+      for time in [entry.episode, entry.viewing, entry.resume] {
+        writer.write_cell(time.timecode)
+        writer.write_cell("{time.seconds}")
       }
 
       writer.end_row()
@@ -37,12 +38,21 @@ pub fn as_csv(project: Project, placement: Placement) -> Text {
   writer.take_text()
 }
 
+pub fn as_json(project: Project, placement: Placement) -> Text {
+  claim if playlist(project, placement) returns list { json.means(result, list) }
+
+  json.pretty(json.encode(playlist(project, placement)))
+}
+
 type Seconds = Decimal(3)
 
 // One moment, three ways. `seconds` is by the clock, which timecode drifts from at some rates.
 data Time is Json { frame: Int, timecode: Text, seconds: Seconds }
 
 fn Time.new(frame: Int, rate: Rate) -> Time {
+  require frame >= 0
+  claim result.is_at(frame, rate)
+
   Time { frame, timecode: rate.timecode(frame), seconds: Seconds.units(rate.milliseconds(frame)) }
 }
 
@@ -51,19 +61,61 @@ data ActEntry is Json { first_frame: Int, last_frame: Int, viewing_frame: Int }
 data PlanEntry is Json { name: Text, breaks: List<BreakEntry>, acts: List<ActEntry> }
 data Playlist is Json { title: Text, frame_rate: Text, length: Time, plans: List<PlanEntry> }
 
-pub fn as_json(project: Project, placement: Placement) -> Text {
+// All three ways name this frame, and the seconds are within half a millisecond of its start.
+spec fn Time.is_at(self, frame: Int, rate: Rate) -> Bool {
+  @frame == frame
+    and @timecode == rate.timecode(@frame)
+    and 2 * (@seconds.units * rate.base - frame * rate.period_ms).abs() <= rate.base
+}
+
+// A plan's breaks are those that were placed. Each is seen after all the ads before it.
+spec fn PlanEntry.has_breaks(self, frames: [Int], ads: Int, rate: Rate) -> Bool {
+  @breaks.size == frames.size and every i, entry in @breaks {
+    entry.episode.is_at(frames[i], rate)
+      and entry.viewing.is_at(frames[i] + i * ads, rate)
+      and entry.resume.is_at(frames[i] + (i + 1) * ads, rate)
+  }
+}
+
+// Its acts run from the first frame to the last, and each takes up just where the one before ends.
+spec fn PlanEntry.has_acts(self, frames: [Int], ads: Int, length: Int) -> Bool {
+  @acts.size == frames.size + 1
+    and @acts[0].first_frame == 0
+    and @acts[frames.size].last_frame == length - 1
+    and (every i, frame in frames { @acts[i].last_frame + 1 == frame == @acts[i + 1].first_frame })
+    and every i, act in @acts { act.viewing_frame == act.first_frame + i * ads }
+}
+
+fn playlist(project: Project, placement: Placement) -> Playlist {
+  spec rate_used = project.sources.rate
+  claim result.frame_rate == rate_used.label
+  claim result.length.is_at(placement.brief.length, rate_used)
+  claim result.plans.size == project.plans.size
+  claim every index, plan in project.plans {
+    (entry, ads) = (result.plans[index], plan.ad_seconds * rate_used.base)
+    entry.name == plan.name
+      and entry.has_breaks(placement.frames(index), ads, rate_used)
+      and entry.has_acts(placement.frames(index), ads, placement.brief.length)
+  }
+
   rate = project.sources.rate
-  json.pretty(json.encode(Playlist {
+  Playlist {
     title: project.sources.title,
     frame_rate: rate.label,
     length: Time(placement.brief.length, rate),
-    plans: List.filled_by(project.plans.size, index => plan_entry(project, placement, index)),
-  }))
+    plans: List.filled_by(project.plans.size, index => {
+      plan_entry(project.plans[index], index, placement, rate)
+    }),
+  }
 }
 
-fn plan_entry(project: Project, placement: Placement, index: Size) -> PlanEntry {
-  (plan, rate) = (project.plans[index], project.sources.rate)
-  ads = rate.frames_in(plan.ad_seconds)
+fn plan_entry(plan: Plan, index: Size, placement: Placement, rate: Rate) -> PlanEntry {
+  spec frames = placement.frames(index)
+  claim result.name == plan.name
+  claim result.has_breaks(frames, plan.ad_seconds * rate.base, rate)
+  claim result.has_acts(frames, plan.ad_seconds * rate.base, placement.brief.length)
+
+  ads = plan.ad_frames(rate)
   PlanEntry {
     name: plan.name,
     breaks: cues.cues(placement, index, ads).map(cue => BreakEntry {

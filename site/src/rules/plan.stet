@@ -32,6 +32,13 @@ pub fn Plan.spacing(self, rate: Rate) -> Spacing {
   }
 }
 
+// How many frames the ads of one break last.
+pub fn Plan.ad_frames(self, rate: Rate) -> Int {
+  claim result == @ad_seconds * rate.base
+
+  rate.frames_in(@ad_seconds)
+}
+
 // The same plan, with acts from half to one and a half times an even share of the episode.
 pub fn Plan.fitted(self, episode_seconds: Int) -> Plan {
   even = episode_seconds / (@breaks + 1)

@@ -15,6 +15,7 @@ pub fn running_order(length: Int, breaks: [Int], ads: Int) -> List<Act> {
   // Every frame of the episode plays exactly once, in order.
   claim frames_played(result) == range_list(0, length)
   claim result.size == breaks.size + 1
+  claim result[0].start == 0 and result[breaks.size].end == length
   claim every i, frame in breaks { result[i].end == frame and result[i + 1].start == frame }
 
   // The viewer's clock starts with the episode, and only the ads come between two acts.

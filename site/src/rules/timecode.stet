@@ -49,7 +49,12 @@ pub fn Rate.convert(self, frame: Int, to: Rate, rounding: Rounding) -> Int {
   }
 }
 
-pub fn Rate.milliseconds(self, frames: Int) -> Int { (frames * @period_ms + @base / 2) / @base }
+// How long some frames last by the clock, to the nearest millisecond.
+pub fn Rate.milliseconds(self, frames: Int) -> Int {
+  claim if frames >= 0 { 2 * (result * @base - frames * @period_ms).abs() <= @base }
+
+  (frames * @period_ms + @base / 2) / @base
+}
 
 // How many timecode labels come before a frame's own, including those that are skipped.
 fn Rate.labels_before(self, frame: Int) -> Int {

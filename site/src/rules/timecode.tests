@@ -4,6 +4,7 @@ expect Rate.film.timecode(0) == "00:00:00:00"
 expect Rate.pal.timecode(93_099) == "01:02:03:24"
 expect Rate.film.duration(24 * 425 + 23) == "7:05"
 expect Rate.ntsc_film.milliseconds(24_000) == 1_001_000
+expect [1, 2, 12].map(frames => Rate.ntsc_film.milliseconds(frames)) == [42, 83, 501]
 
 test "drop-frame skips two labels a minute, except in every tenth" {
   frames = [1799, 1800, 17_981, 17_982, 107_892]

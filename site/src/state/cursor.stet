@@ -24,7 +24,7 @@ live heaviest: Size = desk.project.plans.size - 1
 
 pub live plan_index: Size = min(@chosen_plan else @heaviest, @heaviest)
 pub live plan = desk.project.plans[@plan_index]
-pub live ad_frames = desk.rate.frames_in(@plan.ad_seconds)
+pub live ad_frames = @plan.ad_frames(desk.rate)
 
 // The break that the editor has hold of. One that the plan doesn't have is out of her reach.
 pub live selected: Break? = @breaks.first_where(
