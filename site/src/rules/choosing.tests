@@ -56,14 +56,58 @@ test "breaks are found whenever some would keep the rules" (
   pauses: List<(u8, u8)>,
   previous: List<(u8, u8)>,
 ) {
-  drawn = sketch.brief()
-  for count in 0..=drawn.pins.size {
-    brief = Brief { ..drawn, pins: drawn.pins[..count] }
+  for brief in sketch.briefs() {
     found = chosen(
       brief,
       pauses.map(((frame, points)) => (Int(frame) % 16, Int(points))),
-      previous: previous.map(((frame, tier)) => (Int(frame) % 16, Size(tier) % 3)),
+      previous: previous.map(
+        ((frame, tier)) => (Int(frame) % 16, Size(tier) % brief.spacings.size)
+      ),
     )
     expect found.is_empty() == not can_be_kept(brief)
   }
+}
+
+type Tier = Size where it < 4
+type ActFrames = Int where 1 <= it <= 26_000
+
+// A break that's known to work, the act before it, and the speech on both sides of it.
+data Planted { act: ActFrames, tier: Tier, speech: (u16, u16), is_pinned: Bool }
+
+type Planting = List<Planted> where 1 <= it.size <= 12
+
+// These are too large to try every set of breaks, so the rules are drawn tightly around one set.
+test "breaks are found in a full-size episode that's known to have some" (
+  planting: Planting,
+  last_act: ActFrames,
+  slack: u8,
+) {
+  var breaks = List<Break>(), pins = List<Break>(), speech = List<Span>(), frame = 0
+  for i, planted in planting {
+    frame += planted.act
+    breaks.push(Break { frame, tier: if i == 0 { 0 } else { planted.tier } })
+    if planted.is_pinned { pins.push(breaks[i]) }
+    (before, after) = planted.speech
+    room = planting.get(i + 1)?.act else last_act
+    if before > 0 {
+      speech.push(Span { start: frame - min(Int(before), planted.act), end: frame })
+    }
+
+    if after > 0 {
+      speech.push(Span { start: frame, end: frame + min(Int(after), room) })
+    }
+  }
+
+  length = frame + last_act
+  spacings = List.filled_by(4, plan => {
+    edges = [0] + breaks.filter(each => each.tier <= plan).map(each => each.frame) + [length]
+    acts = List.filled_by(edges.size - 1, i => edges[i + 1] - edges[i]).sorted()
+    Spacing {
+      breaks: acts.size - 1,
+      shortest: max(acts[0] - slack, 1),
+      longest: acts[acts.size - 1] + slack,
+    }
+  })
+
+  expect chosen(Brief { length, unbreakable: speech, spacings, pins }, []).size == breaks.size
 }

@@ -1,22 +1,38 @@
 // Briefs that are small enough to try every possible set of breaks, for the search's tests.
 import ./placement { Break, Brief, Spacing }
+import ./plan { most_plans }
 import ./span { Span }
 
 pub const length = 14
 
 type Frame = Int where 0 <= it < length
 type Few = Int where 0 <= it <= 2
+type Tier = Size where it < most_plans
 type Slack = Int where 0 <= it <= 4
 
 // The limits are drawn around an even act's length, so that many briefs are close calls.
 pub data Sketch {
-  plans: [(Bool, Slack, Slack); 3],
+  plans: [(Bool, Slack, Slack); most_plans],
   spans: [(Frame, Slack); 3],
-  pins: [(Frame, Few)?; 2],
+  pins: [(Frame, Tier)?; 2],
   first_breaks: Few,
 }
 
-pub fn Sketch.brief(self) -> Brief {
+// The brief with each number of its plans, and each number of their pins.
+pub fn Sketch.briefs(self) -> List<Brief> {
+  whole = @brief()
+  var briefs = List<Brief>()
+  for plans in 1..=most_plans {
+    pins = whole.pins.filter(pin => pin.tier < plans)
+    for count in 0..=pins.size {
+      briefs.push(Brief { ..whole, spacings: whole.spacings[..plans], pins: pins[..count] })
+    }
+  }
+
+  briefs
+}
+
+fn Sketch.brief(self) -> Brief {
   var spacings = List<Spacing>(), breaks: Size = max(@first_breaks, 1)
   for (has_more, under, over) in @plans {
     if has_more and not spacings.is_empty() { breaks += 1 }

@@ -62,10 +62,36 @@ fn plain_trouble(brief: Brief, blocked: Blocked) -> Trouble? {
 // Small groups of plans are tried first. That names the fewest plans, and it's also much quicker,
 // since two plans have far fewer orders to rule out than four.
 fn smallest_clash(brief: Brief, blocked: Blocked) -> List<Size>? {
+  // No plan is left out: there's no clash only if the search can fit them all together.
+  claim if result is none {
+    any group: List<Size> {
+      is_all_of(group, brief.spacings.size) and can_share(brief, blocked, group)
+    }
+  }
+
+  groups_of(brief.spacings.size).first_where(group => not can_share(brief, blocked, group))
+}
+
+fn can_share(brief: Brief, blocked: Blocked, plans: [Size]) -> Bool {
+  Search(brief, blocked, plans).is_possible()
+}
+
+// Every group of the plans, smallest first.
+fn groups_of(count: Size) -> List<List<Size>> {
+  claim any group in result { is_all_of(group, count) }
+
   var groups: List<List<Size>> = [[]]
-  for plan in 0..brief.spacings.size { groups = groups + groups.map(group => group + [plan]) }
-  groups.sort_by(group => group.size)
-  groups.first_where(group => not Search(brief, blocked, group).is_possible())
+  for plan in 0..count {
+    invariant groups.size > 0 and is_all_of(groups[groups.size - 1], plan)
+
+    groups = groups + groups.map(group => group + [plan])
+  }
+
+  groups.sorted_by(group => group.size)
+}
+
+spec fn is_all_of(group: [Size], count: Int) -> Bool {
+  group.size == count and every i, plan in group { plan == i }
 }
 
 // Lets go of each pin in turn, and takes it back only if the clash went with it.

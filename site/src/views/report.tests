@@ -42,6 +42,16 @@ test "plans that can't share their breaks are named" {
   expect reports(tab, "Light has more breaks than Heavy, which has to include them all.")
 }
 
+test "a fourth plan that can't share its breaks is named" {
+  tab = open_example()
+  tab.click("Add a heavier plan")
+  tab.click("Add a heavier plan")
+  enter(tab, "Shortest act of Light", "4:30")
+  enter(tab, "Breaks of Plan 4", "4")
+  enter(tab, "Shortest act of Plan 4", "1:55")
+  expect reports(tab, "Light and Plan 4 can each be spaced, but not while they share their breaks.")
+}
+
 test "a protected scene that's in the way is reported" {
   tab = open_example(project: Project { ..example, scenes: [Span { start: 250, end: 6275 }] })
   expect reports(
