@@ -22,6 +22,11 @@ const staying_bonus = 200
 pub fn choose(brief: Brief, pauses: [Pause], previous: List<Break> = []) -> Outcome {
   claim if result is :placed(placement) { placement.brief == brief }
 
+  // Breaks stay put while they keep the rules.
+  claim if Placement.checked(brief, previous) returns some(_) {
+    result is :placed(placement) and placement.breaks == previous
+  }
+
   if Placement.checked(brief, previous) is some(placement) { return :placed(placement) }
   blocked = Blocked(brief.unbreakable)
   if trouble.diagnose(brief, blocked) is some(found) { return :impossible(found) }

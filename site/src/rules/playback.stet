@@ -43,6 +43,9 @@ pub type Showing = episode(frame: Int) | ads(next: Int, frames_left: Int)
 
 // What's showing at a viewing time, or none once the episode is over.
 pub fn showing_at(acts: [Act], viewing: Int) -> Showing? {
+  claim (result is none) == every act in acts { viewing >= act.viewing_start + act.end - act.start }
+  claim if result is some(:episode(frame)) { is_seen_at(acts, frame, viewing) }
+
   act = try acts.first_where(act => viewing < act.viewing_end())
   if viewing < act.viewing_start { return :ads(act.start, act.viewing_start - viewing) }
   :episode(act.start + viewing - act.viewing_start)
@@ -50,8 +53,17 @@ pub fn showing_at(acts: [Act], viewing: Int) -> Showing? {
 
 // The viewing time at which one of the episode's frames is seen.
 pub fn viewing_time(acts: [Act], frame: Int) -> Int? {
+  claim (result is none) == every act in acts { not (act.start <= frame < act.end) }
+  claim if result is some(viewing) { is_seen_at(acts, frame, viewing) }
+
   act = try acts.first_where(act => act.start <= frame < act.end)
   act.viewing_start + frame - act.start
+}
+
+spec fn is_seen_at(acts: [Act], frame: Int, viewing: Int) -> Bool {
+  any act in acts {
+    act.start <= frame < act.end and viewing - act.viewing_start == frame - act.start
+  }
 }
 
 test "viewing time runs ahead by the ads so far" {

@@ -7,6 +7,7 @@ import ./plan { Plan, most_plans }
 import ./roles { is_count, stated_times }
 import ./scoring { Pause }
 import ./span { Span }
+import ./timecode { Rate }
 import ./tokens { lines_of }
 
 // This is later than any episode's end. It keeps a damaged file's numbers from overflowing.
@@ -41,6 +42,12 @@ pub fn Project.unmended(text: Str) -> Project? {
 }
 
 pub fn Project.brief(self, episode: Episode) -> Brief {
+  // Only speech and scenes keep a break away. Music never does.
+  claim every span in result.unbreakable {
+    episode.lines.has(span)
+      or any scene in @scenes { scene.start <= span.start and span.end <= scene.end }
+  }
+
   scenes = @scenes
     .filter(scene => scene.start < episode.length)
     .map(scene => Span { start: scene.start, end: min(scene.end, episode.length) })
@@ -95,6 +102,14 @@ pub proof fn pasted_speech_is_unbroken(project: Project, pauses: [Pause]) {
 // Scenes and pins keep their times if the frame rate has changed. Unless only the title has, the
 // breaks are chosen afresh.
 pub fn Project.with_sources(self, sources: Sources) -> Project {
+  claim result.sources == sources and result.plans == @plans and result.pins.size == @pins.size
+
+  // No moment of a protected scene loses its protection.
+  claim result.scenes.size == @scenes.size and every i, scene in @scenes {
+    is_no_later(result.scenes[i].start, sources.rate, scene.start, @sources.rate)
+      and is_no_later(scene.end, @sources.rate, result.scenes[i].end, sources.rate)
+  }
+
   (from, to) = (@sources.rate, sources.rate)
   is_same_cut = Sources { ..sources, title: @sources.title } == @sources
   Project {
@@ -110,10 +125,26 @@ pub fn Project.with_sources(self, sources: Sources) -> Project {
   }
 }
 
+// Compares two frames by the clock, each at its own rate.
+spec fn is_no_later(frame: Int, rate: Rate, other: Int, other_rate: Rate) -> Bool {
+  frame * rate.period_ms * other_rate.base <= other * other_rate.period_ms * rate.base
+}
+
+// Work on the plans or the breaks never takes away a spoken line or a scene's protection.
+spec fn Project.protects_as(self, other: Project) -> Bool {
+  @sources == other.sources and @scenes == other.scenes
+}
+
 // Lets every break that isn't pinned go wherever is best.
-pub fn Project.unsettled(self) -> Project { Project { ..self, breaks: [] } }
+pub fn Project.unsettled(self) -> Project {
+  claim result.protects_as(self) and result.pins == @pins
+
+  Project { ..self, breaks: [] }
+}
 
 pub fn Project.with_plan(self, index: Size, plan: Plan) -> Project {
+  claim result.protects_as(self) and result.pins == @pins
+
   var changed = if plan.breaks == @plans[index].breaks { copy self } else { @unsettled() }
   changed.plans[index] = plan
   changed
@@ -121,6 +152,8 @@ pub fn Project.with_plan(self, index: Size, plan: Plan) -> Project {
 
 // Fits these plans to the episode, along with any others whose acts can't add up to it.
 pub fn Project.with_plans_fitted(self, indexes: [Size], episode: Episode) -> Project {
+  claim result.protects_as(self) and result.pins == @pins
+
   var changed = copy self
   for index, plan in @plans {
     Spacing { breaks, shortest, longest } = plan.spacing(episode.rate)
@@ -134,6 +167,8 @@ pub fn Project.with_plans_fitted(self, indexes: [Size], episode: Episode) -> Pro
 }
 
 pub fn Project.with_heavier_plan(self) -> Project {
+  claim result.protects_as(self) and result.pins == @pins
+
   if @plans.size == most_plans { return self }
   var number = @plans.size + 1
   while @plans.any(plan => plan.name == "Plan {number}") { number += 1 }
@@ -142,6 +177,8 @@ pub fn Project.with_heavier_plan(self) -> Project {
 
 // The plan's own breaks and pins pass to the next heavier one, if there is one.
 pub fn Project.without_plan(self, index: Size) -> Project {
+  claim result.protects_as(self)
+
   if @plans.size == 1 { return self }
   plans = @plans[..index] + @plans[index + 1..]
   Project {
@@ -161,16 +198,25 @@ fn renumbered(breaks: [Break], removed: Size, plans_left: Size) -> List<Break> {
 pub fn Project.is_pinned(self, frame: Int) -> Bool { @pins.any(pin => pin.frame == frame) }
 
 pub fn Project.with_pin(self, pin: Break) -> Project {
+  claim result.protects_as(self) and result.pins.has(pin)
+  claim every other in @pins { other.frame == pin.frame or result.pins.has(other) }
+
   pins = @pins.filter(other => other.frame != pin.frame) + [pin]
   Project { ..self, pins: pins.sorted_by(each => each.frame) }
 }
 
 pub fn Project.without_pins(self, frames: [Int]) -> Project {
+  claim result.protects_as(self)
+  claim every pin in @pins { result.pins.has(pin) == not frames.has(pin.frame) }
+
   Project { ..self, pins: @pins.filter(pin => not frames.has(pin.frame)) }
 }
 
 // Moves a break by hand, which pins it. It can't take the place of another pin.
 pub fn Project.with_break_moved(self, moved: Break, frame: Int) -> Project {
+  claim result.protects_as(self)
+  claim every pin in @pins { pin.frame == moved.frame or result.pins.has(pin) }
+
   if frame == moved.frame or @is_pinned(frame) { return self }
   landed = Break { ..moved, frame }
   breaks = @breaks.filter(other => other.frame != moved.frame) + [landed]
@@ -180,6 +226,9 @@ pub fn Project.with_break_moved(self, moved: Break, frame: Int) -> Project {
 
 // A scene with no name is given one.
 pub fn Project.with_scene(self, scene: Span) -> Project {
+  claim any added in result.scenes { added.start == scene.start and added.end == scene.end }
+  claim every other in @scenes { result.scenes.has(other) }
+
   var number = @scenes.size + 1
   while @scenes.any(other => other.label == "Scene {number}") { number += 1 }
   named = if scene.label.is_blank() { Span { ..scene, label: "Scene {number}" } } else { scene }
@@ -187,9 +236,13 @@ pub fn Project.with_scene(self, scene: Span) -> Project {
 }
 
 pub fn Project.with_scene_changed(self, index: Size, scene: Span) -> Project {
+  claim result.scenes == @scenes.with_item_at(index, scene)
+
   Project { ..self, scenes: @scenes[..index] + [scene] + @scenes[index + 1..] }
 }
 
 pub fn Project.without_scene(self, index: Size) -> Project {
+  claim result.scenes == @scenes.without(index)
+
   Project { ..self, scenes: @scenes[..index] + @scenes[index + 1..] }
 }

@@ -41,6 +41,13 @@ pub fn Rate.frame_at(self, microseconds: Int, rounding: Rounding) -> Int {
 
 // The same moment at another rate.
 pub fn Rate.convert(self, frame: Int, to: Rate, rounding: Rounding) -> Int {
+  require frame >= 0
+  spec error = result * to.period_ms * @base - frame * @period_ms * to.base
+  claim error.abs() < to.period_ms * @base
+  claim if rounding is :down { error <= 0 }
+  claim if rounding is :up { error >= 0 }
+  claim if rounding is :nearest { 2 * error.abs() <= to.period_ms * @base }
+
   (above, below) = (frame * @period_ms * to.base, @base * to.period_ms)
   match rounding {
     :down => above / below

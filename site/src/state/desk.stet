@@ -57,6 +57,9 @@ pub live project = @trial else @saved
 pub live placement: Placement? = if @outcome is :placed(placed) { placed } else { none }
 pub live trouble: Trouble? = if @outcome is :impossible(found) { found } else { none }
 
+// The breaks that are drawn and exported were checked against the project that's shown with them.
+tested claim if @placement is some(placed) { placed.brief == @project.brief(@episode) }
+
 pub live can_undo = @history.can_undo()
 pub live can_redo = @history.can_redo()
 
