@@ -26,11 +26,13 @@ test "a save with a line that can't be read is offered for mending, and loses no
   tab.click("Mend its lists")
   expect tab.texts(css(".mistakes li")) == ["Line 2: This isn't a time at 25 fps."]
   tab.type("List of shot changes", example.sources.shots)
+  tab.type("Frame rate", "30 fps")
   tab.click("Place the breaks")
   tab.reload()
   expect tab.count(css(".alert")) == 0 and tab.is_visible("Heavy break at 00:02:00:00, pinned")
   expect acts(tab, 1) == "2:00 3:00 2:30 2:30"
   expect tab.texts(css(".timeline .protected .clip")) == ["Finale"]
+  expect tab.value("Start of Finale") == "00:08:40:00"
 }
 
 test "the help lists the keys, which do nothing while it's open" {

@@ -82,3 +82,9 @@ test "an episode is read only when its length and all three lists are" {
   expect Sources { ..good, dialogue: "x" }.read() is none
   expect Sources { ..good, music: "x" }.read() is none
 }
+
+test "a length goes to the nearest frame, and can be from a second to four hours" {
+  lengths = ["00:00:00:24", "1", "60.019", "60.021", "4:00:00", "04:00:00:01"]
+  expect lengths.map(length => Sources { rate: :pal, length }.read_length() else -1)
+    == [-1, 25, 1500, 1501, 360_000, -1]
+}

@@ -178,6 +178,19 @@ test "words may begin with a number, where that can't be the row's end" {
   expect spans("{times} {label}") == Reading { found: [Span { start: 250, end: 300, label }] }
 }
 
+test "a line that lasts no time, or starts as the episode ends, is marked" {
+  expect bad_lines(spans("5 5\n3600 3601\n00:59:59:24 01:00:00:00")) == [1, 2]
+}
+
+test "a lone timecode is marked wherever it is" {
+  expect bad_lines(spans("1 --> 2\nHello\n00:04:58,000")) == [3]
+  expect bad_lines(spans("WEBVTT\nNOTE from Ann\n4:58 Over the cut")) == [3]
+}
+
+test "in WebVTT, the words just above the next times aren't taken for a name" {
+  expect spans("WEBVTT\n\n1 --> 2\nHello\n3 --> 4").found[0].label == "Hello"
+}
+
 test "a line that runs past the end is cut short" {
   expect spans("3599 3700").found == [Span { start: 89_975, end: hour }]
 }

@@ -47,6 +47,29 @@ test "at another frame rate, a scene still covers all of its time" {
   expect example().with_sources(Sources { ..example().sources, title: "New" }).breaks.size == 3
 }
 
+test "at another frame rate, a pin goes to the nearest frame" {
+  pinned = Project { ..example(), pins: [at(502, 2), at(1003, 0)] }
+  changed = pinned.with_sources(Sources { ..pinned.sources, rate: :thirty })
+  expect changed.pins == [at(602, 2), at(1204, 0)]
+}
+
+test "only a new number of breaks picks them afresh" {
+  light = example().plans[0]
+  expect example().with_plan(0, Plan { ..light, ad_seconds: 9, longest_act: 80 }).breaks
+    == example().breaks
+  expect example().with_plan(0, Plan { ..light, breaks: 2 }).breaks == []
+}
+
+test "at every rate, a fitted plan has acts from half to one and a half times an even share" {
+  rate = Rate.all[each(0..Rate.all.size)]
+  project = Project { sources: Sources { rate, length: "00:20:00:10" }, plans: [plan("Light", 3)] }
+  episode = project.sources.read() else panic("it reads")
+  fitted = project.with_plans_fitted([], episode)
+  expect fitted.plans.map(each => (each.shortest_act, each.longest_act))
+    == [if rate is :ntsc_drop { (149, 449) } else { (150, 451) }]
+  expect breaks_of(fitted).size == 3
+}
+
 test "a scene that's left past the end of a shorter episode does no harm" {
   shorter = example().with_sources(Sources { ..example().sources, length: each("76", "85") })
   expect breaks_of(shorter) == example().pins

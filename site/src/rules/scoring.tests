@@ -29,3 +29,11 @@ test "the pauses are the clear cuts, and points in any long silence that has no 
   expect found.map(pause => (pause.frame / 25, pause.points))
     == [(5, 85), (23, 72), (40, 75), (50, 100), (53, 100), (85, 55), (95, 60)]
 }
+
+test "the seconds of quiet and of afterglow are the same at another rate" {
+  sources = Sources { rate: :thirty, length: "100", dialogue: "10 20\n25 30", music: "5 20" }
+  episode = sources.read() else panic("it can be read")
+  found = score(episode, 23 * 30)
+  expect [found.for_before, found.for_after, found.music.points] == [12, 10, 25]
+  expect score(episode, 23 * 30 + 1).music is :silent
+}

@@ -63,6 +63,11 @@ pub fn Rate.milliseconds(self, frames: Int) -> Int {
   (frames * @period_ms + @base / 2) / @base
 }
 
+// The middle of a frame, in seconds by the clock.
+pub fn Rate.middle_of(self, frame: Int) -> F64 {
+  F64(@milliseconds(frame) + @milliseconds(frame + 1)) / 2000.0
+}
+
 // How many timecode labels come before a frame's own, including those that are skipped.
 fn Rate.labels_before(self, frame: Int) -> Int {
   if @dropped == 0 { return frame }

@@ -1,4 +1,4 @@
-import ./slow_clock { timecode_of }
+import ./slow_clock { speed, timecode_of }
 
 expect Rate.film.timecode(0) == "00:00:00:00"
 expect Rate.pal.timecode(93_099) == "01:02:03:24"
@@ -54,6 +54,18 @@ test "what isn't a time is refused" {
     "99999999999999999999",
   )
   expect Rate.film.read(text, :down) is none
+}
+
+test "a semicolon only comes before a drop-frame timecode's frames" {
+  expect Rate.ntsc_drop.read(each("1;02", "0:01;02"), :down) is none
+}
+
+expect read_seconds("0:0:1:02") is none
+
+test "a video is sought to a moment well inside its frame" (rate: Rate, thousands: u8, rest: u16) {
+  frame = Int(thousands) * 1000 + rest
+  (frames, seconds) = speed(rate)
+  expect (rate.middle_of(frame) * F64(frames) / F64(seconds) - F64(frame) - 0.5).abs() < 0.02
 }
 
 test "no text makes the reader panic" (rate: Rate, text: Text) { _ = rate.read(text, :up) }

@@ -1,5 +1,8 @@
 import test_tabs { css }
-import ../example { acts, enter, open_example }
+import ../example { acts, enter, example, open_example }
+import ../rules/placement { Break }
+import ../rules/project { Project }
+import ../rules/span { Span }
 
 with test_tabs
 
@@ -21,6 +24,22 @@ test "a nudged break hops over a spoken line" {
   expect tab.texts(css(".clocks dd"))[0] == "00:02:35:00"
   tab.press_in("Heavy break at 00:02:35:00, pinned", "left")
   expect tab.texts(css(".clocks dd"))[0] == "00:02:32:00"
+}
+
+test "a nudged break hops over a protected scene" {
+  tab = open_example(project: Project { ..example, scenes: [Span { start: 3750, end: 3790 }] })
+  tab.press(".")
+  expect tab.is_visible("Heavy break at 00:02:31:15, pinned")
+}
+
+test "while the spacing is impossible a pin can be moved, but not onto another" {
+  pins = [3750, 3752].map(frame => Break { frame, tier: 1 })
+  tab = open_example(project: Project { ..example, pins })
+  tab.press(".")
+  expect tab.is_visible("Heavy break at 00:02:30:01, pinned")
+  tab.press(".")
+  expect tab.is_visible("Another break is pinned there.")
+  expect tab.count(css("[data-plan='1'] .handle")) == 2 and tab.is_disabled("Export")
 }
 
 test "Choose again moves a break back only once it's unpinned" {

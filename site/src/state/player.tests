@@ -1,5 +1,8 @@
 import test_tabs { BrowserTab, css, role, wait }
-import ../example { open_example }
+import ../example { example, open_example }
+import ../rules/episode { Sources }
+import ../rules/project { Project }
+import ../rules/timecode { Rate }
 
 with test_tabs
 
@@ -26,6 +29,19 @@ test "Play runs up to the break, counts down the ads, and goes on from the next 
   expect tab.texts(css(".subtitle")) == ["Only me."]
   wait(3s)
   expect lit_part(tab) == "stopped" and tab.is_visible("Play")
+}
+
+test "at any rate, Play runs for five seconds on each side" {
+  sources = Sources { ..example.sources, rate: each(Rate.ntsc_film, Rate.thirty) }
+  tab = open_example(project: Project { ..example, sources, scenes: [] })
+  tab.click("Play")
+  var parts = List<Text>()
+  for pause in [4900ms, 250ms, 1750ms, 250ms, 4750ms, 250ms] {
+    wait(pause)
+    parts.push(lit_part(tab))
+  }
+
+  expect parts.join(" ") == "before ads ads after after stopped"
 }
 
 test "a plan that has no break there plays straight through" {

@@ -72,7 +72,7 @@ pub view Footage(frame: Int, is_rolling: Bool) {
     element = @video else return
 
     // Aiming at the middle of the frame keeps rounding from showing the one before.
-    seconds = F64(desk.rate.milliseconds(frame) + desk.rate.milliseconds(frame + 1)) / 2000.0
+    seconds = desk.rate.middle_of(frame)
     if not is_rolling { element.pause() }
     has_drifted = not element.seeking and (element.current_time - seconds).abs() > greatest_drift
     if not is_rolling or has_drifted { element.current_time = seconds }

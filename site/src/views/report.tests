@@ -1,5 +1,6 @@
 import test_tabs { BrowserTab, css }
 import ../example { acts, enter, example, open_example }
+import ../rules/episode { Sources }
 import ../rules/placement { Break }
 import ../rules/project { Project }
 import ../rules/span { Span }
@@ -50,6 +51,21 @@ test "a fourth plan that can't share its breaks is named" {
   enter(tab, "Breaks of Plan 4", "4")
   enter(tab, "Shortest act of Plan 4", "1:55")
   expect reports(tab, "Light and Plan 4 can each be spaced, but not while they share their breaks.")
+  enter(tab, "Breaks of Plan 4", "3")
+  expect reports(tab, "Plan 3 has more breaks than Plan 4, which has to include them all.")
+}
+
+test "an episode that's a frame too long isn't said to be just as long as its acts" {
+  sources = Sources { ..example.sources, length: "00:13:20:01" }
+  expect reports(
+    open_example(project: Project { ..example, sources }),
+    "Light's 2 acts of at most 6:40 come to 13:20, but the episode is 13:21.",
+  )
+}
+
+test "a pin that no spacing allows is named with its own plan" {
+  tab = open_example(project: Project { ..example, pins: [Break { frame: 750, tier: 1 }] })
+  expect reports(tab, "No spacing works with Heavy breaking at 00:00:30:00.")
 }
 
 test "a protected scene that's in the way is reported" {

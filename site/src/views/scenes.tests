@@ -48,3 +48,14 @@ test "a scene's times are rounded outward to whole frames" {
   expect tab.value("Start of Scene 2") == "00:00:01:00"
     and tab.value("End of Scene 2") == "00:00:02:01"
 }
+
+test "changing or removing one scene leaves the others protected" {
+  tab = open_example()
+  tab.type("Scene", "Opening")
+  tab.type("From", "0:10")
+  enter(tab, "To", "0:40")
+  enter(tab, "End of Finale", "9:30")
+  expect tab.texts(css(".scene .hint")) == ["0:30", "0:50"]
+  tab.click("Stop protecting Finale")
+  expect tab.texts(css(".timeline .protected .clip")) == ["Opening"]
+}
