@@ -76,6 +76,7 @@ test "an episode is read only when its length and all three lists are" {
   expect episode.length == 1500 and episode.cuts == [250]
   expect episode.lines[0].start == 25 and episode.music[0].start == 75
   expect [249, 250].map(frame => episode.shot_number(frame)) == [1, 2]
+  expect episode.shot(1) == Span { start: 0, end: 250, label: "Shot 1" }
   expect episode.shot(2) == Span { start: 250, end: 1500, label: "Shot 2" }
   expect Sources { ..good, length: each("", "0", "4:00:01", "0:05") }.read() is none
   expect Sources { ..good, shots: "x" }.read() is none

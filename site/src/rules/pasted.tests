@@ -30,7 +30,7 @@ test "a shot change with a second time anywhere on its line is marked" {
 }
 
 test "a shot's name may have a number in it, if the time can't be the row's number" {
-  text = "0:04 Scene 2\n5.0 Shot 12, 16:9\n6 - kitchen\n# 7"
+  text = "0:04 Scene 2\n5.0 Shot 1200, 16:9 Reel:12\n6 - kitchen\n# 7"
   expect read_cuts(text, :pal, hour) == Reading { found: [100, 125, 150] }
   expect read_cuts("5 Shot 12", :pal, hour).mistakes.map(mistake => mistake.message)
     == ["If “5” numbers the row, take it out. If it's seconds, write 5.0."]

@@ -70,8 +70,17 @@ test "at every rate, a fitted plan has acts from half to one and a half times an
   expect breaks_of(fitted).size == 3
 }
 
+test "a plan whose acts just add up to the episode isn't fitted unasked" {
+  exact = Plan { ..plan("Exact", 3), shortest_act: 25, longest_act: 25 }
+  plans = [exact, Plan { ..exact, shortest_act: 26 }, Plan { ..exact, longest_act: 24 }]
+  project = Project { ..example(), plans }
+  fitted = project.with_plans_fitted([], project.sources.read() else panic("it reads"))
+  expect fitted.plans.map(each => each.longest_act) == [25, 38, 38]
+}
+
 test "a scene that's left past the end of a shorter episode does no harm" {
-  shorter = example().with_sources(Sources { ..example().sources, length: each("76", "85") })
+  shorter =
+    example().with_sources(Sources { ..example().sources, length: each("76", "00:01:20:01", "85") })
   expect breaks_of(shorter) == example().pins
 }
 
@@ -80,5 +89,5 @@ test "a saved project reads back, and a damaged one doesn't" {
   expect Project.from_json(saved) == example()
   expect Project.from_json(saved.replace("40 60", "40 sixty")) is none
   expect Project.from_json(saved.replace(`"tier":2`, `"tier":3`)) is none
-  expect Project.from_json(saved.replace("2201", "1")) is none
+  expect Project.from_json(saved.replace("2201", each("1", "2001"))) is none
 }
