@@ -114,7 +114,7 @@ fn looks_like_row(line: Str, rate: Rate) -> Bool {
   if words.size >= 2 and is_time(words[0], rate) and is_time(words[1], rate) { return true }
   if quote_marks.any(mark => line.starts_with(mark)) { return false }
   [first, second, ..] = without_dashes(words) else return false
-  is_time(first, rate) and has_digit(second) or has_digit(first) and is_time(second, rate)
+  has_digit(first) and has_digit(second) and (is_time(first, rate) or is_time(second, rate))
 }
 
 // Whether a line counts in even steps, as "3, 2, 1, go!" does.

@@ -23,7 +23,10 @@ pub fn words_of(line: Str) -> List<Text> { line.words().list().map(word => Text(
 pub fn timing_words(line: Str) -> List<Text> {
   var words = words_of(line.replace("-->", " --> "))
   if words.size > 1 and dashes.has(words[1]) { _ = words.remove(1) }
-  for i in 0..min(words.size, 2) { words[i] = words[i].strip_suffix(",") else words[i] }
+  for i in 0..min(words.size, 2) {
+    if words[i].ends_with(",") { words[i].truncate(words[i].size - 1) }
+  }
+
   words
 }
 
