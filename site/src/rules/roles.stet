@@ -36,7 +36,6 @@ pub fn roles_of(lines: [Text], rate: Rate) -> List<Role> {
   is_webvtt = lines.any(line => line.cut(' ').0 == "WEBVTT")
   var roles = List<Role>(), block = Block.list
   for index, line in lines {
-    invariant roles.size == index
     invariant every i in 0..index {
       if stated_times(lines[i], rate) is not none and not is_count(lines[i]) {
         roles[i] is :times | :doubtful

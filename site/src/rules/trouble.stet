@@ -81,11 +81,7 @@ fn groups_of(count: Size) -> List<List<Size>> {
   claim any group in result { is_all_of(group, count) }
 
   var groups: List<List<Size>> = [[]]
-  for plan in 0..count {
-    invariant groups.size > 0 and is_all_of(groups[groups.size - 1], plan)
-
-    groups = groups + groups.map(group => group + [plan])
-  }
+  for plan in 0..count { groups = groups + groups.map(group => group + [plan]) }
 
   groups.sorted_by(group => group.size)
 }
