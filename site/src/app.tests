@@ -35,6 +35,14 @@ test "a save with a line that can't be read is offered for mending, and loses no
   expect tab.value("Start of Finale") == "00:08:40:00"
 }
 
+const unreadable = Project { ..example, sources: Sources { ..example.sources, shots: "soon" } }
+
+test "a stray key on the sample doesn't cost the save that's waiting to be mended" {
+  tab = open_example(project: unreadable)
+  tab.press(".")
+  expect tab.is_visible("Mend its lists")
+}
+
 test "the help lists the keys, which do nothing while it's open" {
   tab = open_example()
   tab.click("How it works")
