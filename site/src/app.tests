@@ -43,6 +43,27 @@ test "a stray key on the sample doesn't cost the save that's waiting to be mende
   expect tab.is_visible("Mend its lists")
 }
 
+test "a save that needs mending outlasts any other work, in any tab, until it's mended" {
+  tab = open_example(project: unreadable)
+  other = open_tab("/")
+  for step in each(
+    ["Pin"],
+    ["Choose again"],
+    ["Remove Plus", "Undo"],
+    ["Project", "Open the sample"],
+  ) {
+    other.click(step)
+  }
+
+  if each(true, false) { tab.reload() }
+  tab.click("Mend its lists")
+  tab.type("List of shot changes", example.sources.shots)
+  tab.click("Place the breaks")
+  expect tab.texts(css(".timeline .protected .clip")) == ["Finale"]
+  other.reload()
+  expect other.is_visible("Pilot") and [tab, other].all(it => it.count(css(".alert")) == 0)
+}
+
 test "the help lists the keys, which do nothing while it's open" {
   tab = open_example()
   tab.click("How it works")
