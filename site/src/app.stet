@@ -2,6 +2,7 @@ import widgets/dialog
 import widgets/shortcuts
 import widgets/toasts
 import widgets/tooltips
+import ./rules/project { Project }
 import ./state/desk
 import ./state/gesture
 import ./views/commands
@@ -31,7 +32,13 @@ view Page() {
   <div class="dark app" class.dragging={gesture.is_held} on.keydown={press_key(event)}>
     <TopBar/>
     <main>
-      if desk.is_damaged { <DamageNotice/> }
+      if desk.unmended is some(project) {
+        <MendingOffer project={project}/>
+      } else if desk.is_damaged {
+        <p class="alert warning" role="alert">
+          "The project that was saved here can't be read, so this is the sample."
+        </p>
+      }
       <Timeline/>
       <div class="workbench">
         <div class="column"><Preview/><CueSheet/></div>
@@ -44,14 +51,22 @@ view Page() {
   </div>
 }
 
-view DamageNotice() {
+view MendingOffer(project: Project) {
+  action discard() {
+    skip if running
+
+    is_sure = await dialog.confirm(
+      "Discard {project.sources.title} for good?",
+      accept: "Discard",
+      decline: "Keep it",
+      is_destructive: true,
+    )
+    if is_sure { desk.replace_unmended(desk.saved) }
+  }
+
   <p class="alert warning" role="alert">
-    if desk.unmended is some(project) {
-      "{project.sources.title} has lines that can't be read, so this is the sample. "
-      "Mend them first, since any change here takes its place. "
-      <button class="small" on.click={sources.open(:unmended(project))}>"Mend its lists"</button>
-    } else {
-      "The project that was saved here can't be read, so this is the sample."
-    }
+    "{project.sources.title} has lines that can't be read, so it's put aside until they're mended. "
+    <button class="small" on.click={sources.open(:unmended(project))}>"Mend its lists"</button>
+    <button class="ghost small" on.click={discard()}>"Discard it"</button>
   </p>
 }

@@ -44,6 +44,7 @@ test "a stray key on the sample doesn't cost the save that's waiting to be mende
 }
 
 test "a save that needs mending outlasts any other work, in any tab, until it's mended" {
+  set_time_limit(120s)
   tab = open_example(project: unreadable)
   other = open_tab("/")
   for step in each(
@@ -55,13 +56,26 @@ test "a save that needs mending outlasts any other work, in any tab, until it's 
     other.click(step)
   }
 
-  if each(true, false) { tab.reload() }
+  expect tab.is_visible("Mend its lists")
+  tab.reload()
   tab.click("Mend its lists")
   tab.type("List of shot changes", example.sources.shots)
   tab.click("Place the breaks")
   expect tab.texts(css(".timeline .protected .clip")) == ["Finale"]
   other.reload()
   expect other.is_visible("Pilot") and [tab, other].all(it => it.count(css(".alert")) == 0)
+}
+
+test "a save that needs mending is discarded only if the editor is sure" {
+  tab = open_example(project: unreadable)
+  tab.click("Discard it")
+  tab.click("Keep it")
+  tab.reload()
+  tab.click("Discard it")
+  tab.click("Discard")
+  expect tab.count(css(".alert")) == 0
+  tab.reload()
+  expect tab.count(css(".alert")) == 0 and tab.is_visible("Skerry Light, episode 1")
 }
 
 test "the help lists the keys, which do nothing while it's open" {

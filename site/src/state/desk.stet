@@ -14,6 +14,9 @@ var history = undo.History<Project>.new(max_steps: 200)
 
 const storage_key = "project"
 
+// Before a slot saves over text that it couldn't read, it copies that here.
+const unread_key = "project.unread"
+
 live slot = storage.slot(
   storage_key,
   sample.project(),
@@ -25,8 +28,8 @@ live stored = @slot.value
 
 pub live is_damaged = @slot.is_unreadable
 
-// What was saved here when the page opened, if it's only its lists that can't be read.
-pub var unmended: Project? = Project.unmended(Storage.get(:local, storage_key) else "")
+// A project that was saved here, and can't be opened until its lists have been mended.
+pub var unmended: Project? = find_unmended()
 
 // These are apart so that moving a break doesn't read the lists or score the pauses again.
 live sources = @stored.sources
@@ -84,8 +87,24 @@ pub fn redo_step() {
 
 pub fn try_out(version: Project?) { @trial = version }
 
+fn find_unmended() -> Project? {
+  for key in [storage_key, unread_key] {
+    if Project.unmended(Storage.get(:local, key) else "") is some(found) { return found }
+  }
+
+  none
+}
+
+// Opens `next`, and lets go of the unmended project, unless `next` couldn't be saved.
+pub fn replace_unmended(next: Project) {
+  commit(next)
+  if not @slot.has_failed { _ = Storage.set(:local, unread_key, none) }
+  @unmended = find_unmended()
+}
+
 // Undo would erase another tab's work, so the history ends when one saves.
 fn start_afresh() {
   @history.clear()
   @trial = none
+  @unmended = find_unmended()
 }

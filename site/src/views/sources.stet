@@ -55,11 +55,13 @@ view Form(subject: Subject, on.close) {
       title: if @draft.title.is_blank() { "Untitled episode" } else { @draft.title.trim() },
     }
 
-    desk.commit(match subject {
-      :new_episode => Project { sources, plans: desk.project.plans }
-      :this_episode => desk.project.with_sources(sources)
-      :unmended(project) => project.with_sources(sources)
-    })
+    match subject {
+      :new_episode => desk.commit(Project { sources, plans: desk.project.plans })
+      :this_episode => desk.commit(desk.project.with_sources(sources))
+      :unmended(project) if project == desk.unmended =>
+        desk.replace_unmended(project.with_sources(sources))
+      :unmended(project) => desk.commit(project.with_sources(sources))
+    }
 
     if subject is not :this_episode { cursor.go_to_first_break() }
     on.close()
@@ -110,6 +112,8 @@ view Form(subject: Subject, on.close) {
           {obstacle}
         } else if @is_new {
           "This takes the place of {desk.project.sources.title}, and keeps its plans."
+        } else if subject is :unmended(_) {
+          "This takes the place of {desk.project.sources.title}."
         }
       </p>
       <button type="button" on.click={leave()}>"Cancel"</button>
