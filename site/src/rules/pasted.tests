@@ -128,6 +128,10 @@ test "a subtitle's words that could be a row are marked, unless they count or ar
   expect spans("{cue}\n{label}") == Reading { found: [Span { start: 250, end: 300, label }] }
 }
 
+test "a row under a subtitle isn't lost because its numbers go up in even steps" {
+  expect bad_lines(spans("10 --> 12\nHello\n298 300 302 is the room")) == [3]
+}
+
 test "the styles, regions and positions of real subtitle files are no mistake" {
   start = each(
     "WEBVTT - Pilot\nX-TIMESTAMP-MAP=LOCAL:00:00:00.000,MPEGTS:900000\n\n"
