@@ -4,7 +4,7 @@ import ./choosing { Outcome }
 import ./episode { Episode, Sources }
 import ./placement { Break, Brief, Spacing, act_lengths }
 import ./plan { Plan, most_plans }
-import ./roles { is_count, stated_times }
+import ./roles { stated_times }
 import ./scoring { Pause }
 import ./span { Span }
 import ./timecode { Rate }
@@ -92,7 +92,7 @@ pub proof fn pasted_speech_is_unbroken(project: Project, pauses: [Pause]) {
   claim if project.sources.read() returns some(episode)
       and project.arrange(episode, pauses) returns :placed(placement) {
     every line in lines_of(project.sources.dialogue) {
-      if stated_times(line, project.sources.rate) is some((start, end)) and not is_count(line) {
+      if stated_times(line, project.sources.rate) is some((start, end)) {
         every each in placement.breaks { not (start < each.frame < end) }
       }
     }
