@@ -1,6 +1,6 @@
 import json { Json }
 import ./pasted { Reading }
-import ./roles { is_count, stated_times }
+import ./roles { starts_as_row, stated_times }
 import ./span { Span }
 import ./timecode { Rate }
 import ./tokens { lines_of }
@@ -45,7 +45,7 @@ pub fn Sources.read(self) -> Episode? {
   claim if result is some(episode) { episode.rate == @rate and episode.length == @read_length() }
   claim if result is some(episode) {
     every line in lines_of(@dialogue) {
-      if stated_times(line, @rate) is some((start, end)) and not is_count(line) {
+      if stated_times(line, @rate) is some((start, end)) and starts_as_row(line, @rate) {
         any span in episode.lines { span.start == start and span.end == min(end, episode.length) }
       }
     }

@@ -1,6 +1,6 @@
 // Reads the lists that an editor pastes. A line that can't be read is always reported, since a
 // spoken line that was skipped could have a break put through it.
-import ./roles { is_aside, is_count, is_plain, roles_of, stated_times }
+import ./roles { is_aside, is_plain, roles_of, starts_as_row, stated_times }
 import ./span { Span }
 import ./timecode { Rate }
 import ./tokens {
@@ -84,7 +84,7 @@ pub fn read_spans(text: Str, rate: Rate, length: Int) -> Reading<Span> {
 
   // A line that starts with two times is never lost, unless it's a subtitle's "3, 2, 1".
   claim every i, line in all_lines {
-    if stated_times(line, rate) is not none and not is_count(line) {
+    if starts_as_row(line, rate) {
       is_marked(i, result.mistakes) or is_among(line, result.found, rate, length)
     }
   }

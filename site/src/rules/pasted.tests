@@ -62,11 +62,11 @@ test "a plain list takes several separators, in any order" {
 }
 
 test "SubRip is read with its words, and its times are rounded outward" {
-  text = "\u{feff}1\r\n00:00:01,030 --> 00:00:02,010\r\n<i>Count them.</i>\r\n10 20 30\r\n\r\n"
+  text = "\u{feff}1\r\n00:00:01,030 --> 00:00:02,010\r\n<i>Count them.</i>\r\n30 20 10\r\n\r\n"
     + "2\r\n00:00:03,000-->00:00:04,000\r\nNOTE this.\r\n3\r\n00:00:05,000 --> 00:00:06,000\r\n"
   expect spans(text) == Reading {
     found: [
-      Span { start: 25, end: 51, label: "Count them. 10 20 30" },
+      Span { start: 25, end: 51, label: "Count them. 30 20 10" },
       Span { start: 75, end: 100, label: "NOTE this." },
       Span { start: 125, end: 150 },
     ],

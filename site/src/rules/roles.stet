@@ -23,9 +23,7 @@ pub fn roles_of(lines: [Text], rate: Rate) -> List<Role> {
 
   // Whatever is around it, a line that starts with two times isn't passed over.
   claim every i, line in lines {
-    if stated_times(line, rate) is not none and not is_count(line) {
-      result[i] is :times | :doubtful
-    }
+    if starts_as_row(line, rate) { result[i] is :times | :doubtful }
   }
 
   // In a list that has no subtitles, only blank lines and comments are.
@@ -37,9 +35,7 @@ pub fn roles_of(lines: [Text], rate: Rate) -> List<Role> {
   var roles = List<Role>(), block = Block.list
   for index, line in lines {
     invariant every i in 0..index {
-      if stated_times(lines[i], rate) is not none and not is_count(lines[i]) {
-        roles[i] is :times | :doubtful
-      }
+      if starts_as_row(lines[i], rate) { roles[i] is :times | :doubtful }
     }
 
     invariant if is_plain(lines) {
@@ -68,6 +64,11 @@ pub fn stated_times(line: Str, rate: Rate) -> (Int, Int)? {
   (try rate.read(start, :down), try rate.read(end, :up))
 }
 
+// A line starts with two times. A countdown such as "3, 2, 1" is let off, as no time lies in it.
+pub spec fn starts_as_row(line: Str, rate: Rate) -> Bool {
+  stated_times(line, rate) is some((start, end)) and (start < end or not is_count(line))
+}
+
 pub spec fn is_plain(lines: [Text]) -> Bool {
   every line in lines { not line.contains("-->") and line.cut(' ').0 != "WEBVTT" }
 }
@@ -76,17 +77,14 @@ pub spec fn is_aside(line: Str) -> Bool { line.is_empty() or is_comment(line) or
 
 // When in doubt a line is taken for times, so that it's either read or reported.
 fn role_of(line: Str, block: Block, may_name_cue: Bool, rate: Rate) -> Role {
-  claim if stated_times(line, rate) is not none and not is_count(line) {
-    result is :times | :doubtful
-  }
-
+  claim if starts_as_row(line, rate) { result is :times | :doubtful }
   claim if block is :list and not may_name_cue { result is :times or is_aside(line) }
 
   if has_timing(line) { return :times }
   has_clock_start = is_clock_time(line.cut(' ').0)
   if looks_like_row(line, rate) {
     if block is not :cue or has_clock_start { return :times }
-    if not is_count(line) { return :doubtful }
+    if not is_countdown(line, rate) { return :doubtful }
   }
 
   if line.is_empty() { return :other }
@@ -116,8 +114,14 @@ fn looks_like_row(line: Str, rate: Rate) -> Bool {
   has_digit(first) and has_digit(second) and (is_time(first, rate) or is_time(second, rate))
 }
 
-// Whether a line counts in even steps, as "3, 2, 1, go!" does.
-pub fn is_count(line: Str) -> Bool {
+// A count that goes up could be a start, an end and some words, but "3, 2, 1, go!" couldn't.
+fn is_countdown(line: Str, rate: Rate) -> Bool {
+  [first, second, ..] = timing_words(line) else return false
+  is_count(line) and (rate.read(second, :up) else 0) <= (rate.read(first, :down) else 0)
+}
+
+// Whether a line starts with three numbers in even steps.
+fn is_count(line: Str) -> Bool {
   numbers = words_of(line).map(word => word.trim_end_chars(punctuation).to_int())
   [some(a), some(b), some(c), ..] = numbers else return false
   i128(b) - a == i128(c) - b
