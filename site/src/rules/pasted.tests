@@ -172,6 +172,18 @@ test "two rows that have run together are marked" {
   expect spans(row).found == [] and bad_lines(spans(row)) == [1]
 }
 
+test "a row isn't lost among other words" {
+  (text, line) = each(
+    ("1:50 1:59 Hello.2:28 2:32 Over the cut", 1),
+    ("110.0 119.0 Hello 148.0 152.0 Over the cut", 1),
+    ("10 --> 12\nHello there.2:28 2:32 Over the cut", 2),
+    ("10 --> 12\nHello\nANN 2:28 2:32 Over the cut", 3),
+    ("10 --> 12\nHello\n[2:28 - 2:32] Over the cut", 3),
+    ("WEBVTT\nANN,00:02:28,000,00:02:32,000,Over the cut", 2),
+  )
+  expect bad_lines(spans(text)) == [line]
+}
+
 test "words may begin with a number, where that can't be the row's end" {
   (times, label) = each(
     ("0:10 0:12", "1M1 Main Title"),
