@@ -115,3 +115,21 @@ test "a number before any row is marked" (rate: Rate, entries: Entries, pick: u8
   list.lines[place] = "{pick} {list.lines[place]}"
   expect read_spans(list.lines.join("\n"), rate, length).mistakes.any(it => it.line == place + 1)
 }
+
+test "a row is marked wherever it lands, whatever is put before or around its times" (
+  rate: Rate,
+  entries: Entries,
+  row: Entry,
+  separator: Separator,
+  pick: u8,
+) {
+  var lines = each([], [Text("WEBVTT")]) + write(entries, rate, false).lines
+  place = Int(pick) % lines.size
+  if lines[place].starts_with("#") or lines[place].starts_with("NOTE") { return }
+  (before, after) =
+    each(("Bye.", ""), (" ANN ", ":"), (" “Bye”", ""), ("\nANN: ", ""), ("\n[", "]"))
+  (start, end) = row.times(rate)
+  lines[place] += "{before}{start}{separator.text}{end}{after} Over the cut"
+  line = place + 1 + before.count("\n")
+  expect read_spans(lines.join("\n"), rate, length).mistakes.any(it => it.line == line)
+}
