@@ -4,8 +4,9 @@ import ./roles { is_aside, is_plain, roles_of, starts_as_row, stated_times }
 import ./span { Span }
 import ./timecode { Rate }
 import ./tokens {
-  has_clock_time, has_digit, is_clock_time, is_comment, is_cue_setting, is_time, is_whole_number,
-  lines_of, starts_with_digit, timing_words, without_dashes, words_of,
+  has_clock_time, has_digit, has_two_times, is_clock_time, is_comment, is_cue_setting, is_time,
+  is_whole_number, lines_of, starts_with_digit, timing_words, without_dashes, without_quotations,
+  words_of,
 }
 
 pub data Mistake { line: Size, message: Text }
@@ -15,8 +16,7 @@ pub data Reading<T> { found: List<T> = [], mistakes: List<Mistake> = [] }
 
 type Unreadable { message: Text }
 
-const times_or_words =
-  "If these are times, put a blank line above. If they're the subtitle's words, put them in quotes."
+const times_or_words = "If these times are a row's, start it with them, after a blank line. If not, put them in double quotes."
 
 // Reads one shot change from each line. They come back in order, with none repeated.
 pub fn read_cuts(text: Str, rate: Rate, length: Int) -> Reading<Int> {
@@ -149,7 +149,7 @@ fn read_span(line: Str, rate: Rate, length: Int) -> Span {
   end = rate.read(second, :up) else fail not_a_time(second, rate)
   if has_more_times(rest) {
     fail Unreadable {
-      message: "Give just a start and an end, with no row number. Put any other time in quotes.",
+      message: "Give just a start and an end, with no row number. Put other times in double quotes.",
     }
   }
 
@@ -171,8 +171,9 @@ fn read_span(line: Str, rate: Rate, length: Int) -> Span {
 
 // Whether the words after a row's two times begin with a third, or have another row run into them.
 fn has_more_times(rest: [Text]) -> Bool {
-  if rest.has("-->") { return true }
-  words = without_dashes(rest)
+  text = rest.join(" ")
+  if rest.has("-->") or has_two_times(text) { return true }
+  words = without_dashes(words_of(without_quotations(text)))
   for i, word in words {
     if is_clock_time(word) and (i == 0 or is_clock_time(words[i - 1])) { return true }
   }

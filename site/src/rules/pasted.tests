@@ -184,6 +184,24 @@ test "a row isn't lost among other words" {
   expect bad_lines(spans(text)) == [line]
 }
 
+test "words with numbers in them aren't taken for a row" {
+  label = each(
+    "Open from “9:00 to 17:00”",
+    "Open at 9:00, shut at 17:00",
+    "From 5,000 to 10,000, or 9 to 5",
+    "It was $4.99, $5.99 at most",
+    "\"Open from 9:00 to 17:00\"",
+  )
+  expect spans("{each("10 12 ", "10 --> 12\n")}{label}")
+    == Reading { found: [Span { start: 250, end: 300, label }] }
+}
+
+test "a comment may have times in it, and so may WebVTT's tags and settings" {
+  text = "WEBVTT\n\nNOTE Cut 2:28 to 2:32\n# 2:28 2:32 Out\n\n10 --> 12 position:10.5% line:80.5%\n"
+    + "One<00:00:10.500><c> two</c><00:00:11.000><c> three</c>"
+  expect spans(text) == Reading { found: [Span { start: 250, end: 300, label: "One two three" }] }
+}
+
 test "words may begin with a number, where that can't be the row's end" {
   (times, label) = each(
     ("0:10 0:12", "1M1 Main Title"),

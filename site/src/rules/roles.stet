@@ -1,7 +1,7 @@
 // Works out what each line of a dialogue or music list is for.
 import ./timecode { Rate }
 import ./tokens {
-  has_digit, is_clock_time, is_comment, is_cue_setting, is_time, is_whole_number, timing_words,
+  has_digit, has_two_times, is_clock_time, is_comment, is_cue_setting, is_time, is_whole_number, timing_words,
   without_dashes, words_of,
 }
 
@@ -89,10 +89,12 @@ fn role_of(line: Str, block: Block, may_name_cue: Bool, rate: Rate) -> Role {
 
   if line.is_empty() { return :other }
   match block {
+    :cue if has_two_times(line) => :doubtful
     :cue => if may_name_cue { :other } else { :words }
     _ if has_clock_start => :times
-    :header => :other
-    :list => if may_name_cue or is_comment(line) or is_header(line) { :other } else { :times }
+    _ if is_comment(line) or (is_header(line) and not line.starts_with("WEBVTT")) => :other
+    :list if not may_name_cue and not is_header(line) => :times
+    else => if has_two_times(line) { :doubtful } else { :other }
   }
 }
 

@@ -8,6 +8,11 @@ const cue_settings: List<Text> = [
   "align:", "line:", "position:", "region:", "size:", "vertical:", "X1:", "X2:", "Y1:", "Y2:",
 ]
 
+// Any of these may stand between or around the two times of a row.
+const separators: List<Text> = ["->", "-", "–", "—", ",", "|", "/", "(", ")", "[", "]"]
+
+const stops = ascii_set(".:;!?")
+
 // Word processors end lines with some of these.
 const line_ends: List<Text> = ["\r\n", "\r", "\u{b}", "\u{c}", "\u{85}", "\u{2028}", "\u{2029}"]
 
@@ -52,8 +57,45 @@ pub fn has_clock_time(word: Str) -> Bool {
   false
 }
 
+// Whether some words have two times side by side, outside double quotes. The first may have run
+// into the word before it. Whole numbers don't count, since "9 to 5" is more often just words.
+pub fn has_two_times(text: Str) -> Bool {
+  if not has_digit(text) { return false }
+  var plain = without_quotations(text)
+  for separator in separators { plain = plain.replace(separator, " ") }
+  words = without_dashes(words_of(plain)).filter(word => not is_whole_number(word))
+  for i in 1..words.size {
+    second = words[i].trim_end_chars(stops)
+    if ends_in_time(words[i - 1]) and starts_with_digit(second) and ends_in_time(second) {
+      return true
+    }
+  }
+
+  false
+}
+
+// Whether a word ends as 2:28 or 148.0 does.
+fn ends_in_time(word: Str) -> Bool {
+  (whole, fraction) = word.cut_last('.')
+  ends_with_digit(word)
+    and (has_clock_time(word) or (ends_with_digit(whole) and is_whole_number(fraction else "")))
+}
+
+// Empties each pair of double quotes.
+pub fn without_quotations(text: Str) -> Text {
+  pieces = text.replace("“", "\"").replace("”", "\"").split('"').list()
+  var rest = ""
+  for i, piece in pieces {
+    rest.add(if i % 2 == 0 or i == pieces.size - 1 { piece } else { "\"\"" })
+  }
+
+  rest
+}
+
 pub fn is_whole_number(word: Str) -> Bool { word.parse_digits(10) is not none }
 
 pub fn has_digit(word: Str) -> Bool { word.bytes.any(byte => byte.is_digit()) }
 
 pub fn starts_with_digit(word: Str) -> Bool { word.get(0)?.is_digit() else false }
+
+fn ends_with_digit(word: Str) -> Bool { word.bytes.last()?.is_digit() else false }
