@@ -130,3 +130,10 @@ test "the evenest order comes first, and one that can't fit is left out" {
   pinned = Brief { ..brief, pins: [placement.Break { frame: 25, tier: 0 }] }
   expect Search(pinned, Blocked([]), [0, 1]).orders(9) == [[0, 1, 1]]
 }
+
+test "an order is given up as soon as it passes over a pin" {
+  spacings = [1, 3].map(breaks => Spacing { breaks, shortest: 1, longest: 100 })
+  pins = [(25, 0), (50, 1), (75, 1)].map(((frame, tier)) => placement.Break { frame, tier })
+  search = Search(Brief { length: 100, unbreakable: [], spacings, pins }, Blocked([]), [0, 1])
+  expect search.has_room_for([0]) and not search.has_room_for([1, 1])
+}
