@@ -137,3 +137,24 @@ test "an order is given up as soon as it passes over a pin" {
   search = Search(Brief { length: 100, unbreakable: [], spacings, pins }, Blocked([]), [0, 1])
   expect search.has_room_for([0]) and not search.has_room_for([1, 1])
 }
+
+type Tier = Size where it < 4
+type Tiers = List<Tier> where 1 <= it.size <= 12
+
+// The pins leave just one order, so the search's work is small if it soon sees each wrong turn.
+test "with every break pinned, no wrong order gets two breaks further" (tiers: Tiers) {
+  pins = List.filled_by(tiers.size, i => placement.Break { frame: 100 * (i + 1), tier: tiers[i] })
+  spacings = List.filled_by(4, plan => {
+    Spacing { breaks: tiers.count(tier => tier <= plan), shortest: 1, longest: 2000 }
+  })
+
+  brief = Brief { length: 2000, unbreakable: [], spacings, pins: pins.reversed() }
+  search = Search(brief, Blocked([]), [0, 1, 2, 3])
+  var begun: List<Order> = [[]]
+  for placed, tier in tiers {
+    begun = begun.flat_map(order => search.next_tiers(order).map(next => order + [next]))
+    begun.retain(order => search.has_room_for(order))
+    expect begun.any(order => order[placed] == tier)
+    expect begun.all(order => every i in 0..placed { order[i] == tiers[i] })
+  }
+}
