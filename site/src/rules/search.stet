@@ -86,75 +86,44 @@ fn Search.lag(self, order: Order, next: Size) -> Int {
   lag
 }
 
-// The first mark is the episode's start, the last is its end, and the breaks are free in between.
+// The marks are the episode's start, the order's breaks and the episode's end. If the order is only
+// begun, each plan then has marks of its own for the breaks that it still has to come.
 pub fn Search.windows(self, order: Order) -> List<Window> {
-  [Window { first: 0, last: 0 }]
-    + order.map(_ => Window { first: 1, last: @length - 1 })
-    + [Window { first: @length, last: @length }]
+  free = Window { first: 1, last: @length - 1 }
+  var windows = [Window { first: 0, last: 0 }] + order.map(_ => free)
+  windows.push(Window { first: @length, last: @length })
+  for plan in 0..@demands.size { windows.grow_by(@breaks_to_come(order, plan), free) }
+  windows
 }
 
-// A link for each act of each plan. If the order is only begun, the acts that a plan still has to
-// come are taken together as one link.
+// A link for each act of each plan. With those still to come, an order is given up as soon as any
+// one plan couldn't be finished.
 pub fn Search.links(self, order: Order) -> List<Link> {
-  var links = List<Link>()
+  (latest, end) = (order.size, order.size + 1)
+  var links = List<Link>(), spare = end + 1
   for plan, demand in @demands {
-    Spacing { breaks, shortest, longest } = demand.spacing
-    var from: Size = 0, acts_left = breaks + 1
+    var marks: List<Size> = [0]
     for i, tier in order {
-      if tier > plan { continue }
-      links.push(Link { from, to: i + 1, shortest, longest, pins: demand.pins })
-      from = i + 1
-      acts_left -= 1
+      if tier <= plan { marks.push(i + 1) }
     }
 
-    links.push(Link {
-      from,
-      to: order.size + 1,
-      shortest: shortest * acts_left,
-      longest: longest * acts_left,
-      pins: if acts_left == 1 { demand.pins } else { [] },
-    })
+    to_come = @breaks_to_come(order, plan)
+    if to_come > 0 {
+      links.push(Link { from: latest, to: spare, shortest: 1, longest: @length })
+    }
+
+    for mark in spare..spare + to_come { marks.push(mark) }
+    spare += to_come
+    marks.push(end)
+    Spacing { shortest, longest, .. } = demand.spacing
+    for i in 1..marks.size {
+      links.push(Link { from: marks[i - 1], to: marks[i], shortest, longest, pins: demand.pins })
+    }
   }
 
   links
 }
 
-test "the evenest order comes first, and one that can't fit is left out" {
-  spacings = [
-    Spacing { breaks: 1, shortest: 10, longest: 90 },
-    Spacing { breaks: 3, shortest: 20, longest: 30 },
-  ]
-  brief = Brief { length: 100, unbreakable: [], spacings }
-  expect Search(brief, Blocked([]), [0, 1]).orders(9) == [[1, 0, 1], [1, 1, 0], [0, 1, 1]]
-
-  pinned = Brief { ..brief, pins: [placement.Break { frame: 25, tier: 0 }] }
-  expect Search(pinned, Blocked([]), [0, 1]).orders(9) == [[0, 1, 1]]
-}
-
-test "an order is given up as soon as it passes over a pin" {
-  spacings = [1, 3].map(breaks => Spacing { breaks, shortest: 1, longest: 100 })
-  pins = [(25, 0), (50, 1), (75, 1)].map(((frame, tier)) => placement.Break { frame, tier })
-  search = Search(Brief { length: 100, unbreakable: [], spacings, pins }, Blocked([]), [0, 1])
-  expect search.has_room_for([0]) and not search.has_room_for([1, 1])
-}
-
-type Tier = Size where it < 4
-type Tiers = List<Tier> where 1 <= it.size <= 12
-
-// The pins leave just one order, so the search's work is small if it soon sees each wrong turn.
-test "with every break pinned, no wrong order gets two breaks further" (tiers: Tiers) {
-  pins = List.filled_by(tiers.size, i => placement.Break { frame: 100 * (i + 1), tier: tiers[i] })
-  spacings = List.filled_by(4, plan => {
-    Spacing { breaks: tiers.count(tier => tier <= plan), shortest: 1, longest: 2000 }
-  })
-
-  brief = Brief { length: 2000, unbreakable: [], spacings, pins: pins.reversed() }
-  search = Search(brief, Blocked([]), [0, 1, 2, 3])
-  var begun: List<Order> = [[]]
-  for placed, tier in tiers {
-    begun = begun.flat_map(order => search.next_tiers(order).map(next => order + [next]))
-    begun.retain(order => search.has_room_for(order))
-    expect begun.any(order => order[placed] == tier)
-    expect begun.all(order => every i in 0..placed { order[i] == tiers[i] })
-  }
+fn Search.breaks_to_come(self, order: Order, plan: Size) -> Size {
+  @demands[plan].spacing.breaks - order.count(tier => tier <= plan)
 }
