@@ -62,6 +62,15 @@ test "pinning a break where it is moves nothing, and it stays through a change o
   expect tab.is_visible("Heavy break at 00:02:30:00, pinned")
 }
 
+test "a break that's only lent to a lighter plan isn't shown as pinned there, but can be" {
+  tab = open_example(project: example.with_pin(Break { frame: 7500, tier: 1 }))
+  expect tab.is_visible("Heavy break at 00:05:00:00, pinned")
+  tab.click("Light break at 00:05:00:00")
+  tab.click("Pin")
+  tab.click("Remove Heavy")
+  expect tab.is_visible("Light break at 00:05:00:00, pinned")
+}
+
 test "a pin that no spacing allows is refused, with the reason" {
   tab = open_example()
   tab.click(test_tabs.role(:tab, "Light"))
