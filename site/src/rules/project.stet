@@ -197,6 +197,23 @@ fn renumbered(breaks: [Break], removed: Size, plans_left: Size) -> List<Break> {
 
 pub fn Project.is_pinned(self, frame: Int) -> Bool { @pins.any(pin => pin.frame == frame) }
 
+// Whether a plan's break is shown as pinned.
+pub fn Project.is_pinned_in(self, plan: Size, frame: Int) -> Bool { @is_pinned(frame) }
+
+// A break that's shown as pinned in a plan stays in that plan, however the rest are chosen.
+pub proof fn shown_pins_hold(
+  project: Project,
+  episode: Episode,
+  pauses: [Pause],
+  plan: Size,
+  frame: Int,
+) {
+  claim if project.is_pinned_in(plan, frame)
+      and project.arrange(episode, pauses) returns :placed(placement) {
+    placement.frames(plan).has(frame)
+  }
+}
+
 pub fn Project.with_pin(self, pin: Break) -> Project {
   claim result.protects_as(self) and result.pins.has(pin)
   claim every other in @pins { other.frame == pin.frame or result.pins.has(other) }

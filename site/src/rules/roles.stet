@@ -1,8 +1,8 @@
 // Works out what each line of a dialogue or music list is for.
 import ./timecode { Rate }
 import ./tokens {
-  has_digit, has_two_times, is_clock_time, is_comment, is_cue_setting, is_time, is_whole_number, timing_words,
-  without_dashes, words_of,
+  has_digit, has_two_times, is_clock_time, is_comment, is_cue_setting, is_time, is_whole_number,
+  timing_words, without_dashes, words_of,
 }
 
 const header_words: List<Text> = ["WEBVTT", "NOTE", "STYLE", "REGION"]

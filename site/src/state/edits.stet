@@ -33,7 +33,9 @@ pub fn move_break(moved: Break, frame: Int) {
   commit_break(desk.project.with_break_moved(moved, frame), frame)
 }
 
-pub live is_on_pin = cursor.selected is not none and desk.project.is_pinned(cursor.frame)
+// While the spacing is impossible, the break at the cursor may be a heavier plan's.
+pub live is_on_pin = cursor.selected is some(held)
+  and desk.project.is_pinned_in(max(cursor.plan_index, held.tier), held.frame)
 
 // Pins or unpins the break at the cursor. If there's none, it pins one for the plan being watched.
 pub fn toggle_pin() {

@@ -37,7 +37,7 @@ pub view PlanLane(index: Size, plan: Plan, scale: Scale) {
 }
 
 view Handle(of: Break, number: Int, plan_index: Size, plan: Plan, scale: Scale) {
-  live is_pinned = desk.project.is_pinned(of.frame)
+  live is_pinned = desk.project.is_pinned_in(plan_index, of.frame)
   live pin_note = if @is_pinned { ", pinned" } else { "" }
   live is_selected = of.frame == cursor.frame and plan_index == cursor.plan_index
 
