@@ -197,8 +197,10 @@ fn renumbered(breaks: [Break], removed: Size, plans_left: Size) -> List<Break> {
 
 pub fn Project.is_pinned(self, frame: Int) -> Bool { @pins.any(pin => pin.frame == frame) }
 
-// Whether a plan's break is shown as pinned.
-pub fn Project.is_pinned_in(self, plan: Size, frame: Int) -> Bool { @is_pinned(frame) }
+// A lighter plan than the pin's may have the same break, but nothing holds it there.
+pub fn Project.is_pinned_in(self, plan: Size, frame: Int) -> Bool {
+  @pins.any(pin => pin.frame == frame and pin.tier <= plan)
+}
 
 // A break that's shown as pinned in a plan stays in that plan, however the rest are chosen.
 pub proof fn shown_pins_hold(
