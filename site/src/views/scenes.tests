@@ -1,5 +1,6 @@
 import test_tabs { css }
-import ../example { acts, enter, open_example }
+import ../example { acts, enter, example, open_example }
+import ../rules/episode { Sources }
 
 with test_tabs
 
@@ -58,4 +59,10 @@ test "changing or removing one scene leaves the others protected" {
   expect tab.texts(css(".scene .hint")) == ["0:30", "0:50"]
   tab.click("Stop protecting Finale")
   expect tab.texts(css(".timeline .protected .clip")) == ["Opening"]
+}
+
+test "renaming a scene doesn't cut it down to an episode that was given too short" {
+  tab = open_example(project: example.with_sources(Sources { ..example.sources, length: "9:01" }))
+  enter(tab, "Name of Finale", "Ending")
+  expect tab.value("End of Ending") == "00:09:20:00"
 }
