@@ -66,3 +66,13 @@ test "renaming a scene doesn't cut it down to an episode that was given too shor
   enter(tab, "Name of Finale", "Ending")
   expect tab.value("End of Ending") == "00:09:20:00"
 }
+
+test "changing one of a scene's fields leaves the others, wherever the episode ends" {
+  sources = Sources { ..example.sources, length: each("8:00", "9:00", "10:00"), shots: "" }
+  tab = open_example(project: example.with_sources(sources))
+  var fields: List<Text> = ["Finale", "00:08:40:00", "00:09:20:00"]
+  (field, label, typed) = each((0, "Name", "Ending"), (1, "Start", "00:07:50:00"))
+  enter(tab, "{label} of Finale", typed)
+  fields[field] = typed
+  expect ["Name", "Start", "End"].map(name => tab.value("{name} of {fields[0]}")) == fields
+}
