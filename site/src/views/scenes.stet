@@ -22,10 +22,21 @@ view SceneEntry(index: Size, scene: Span) {
   live start = desk.rate.timecode(scene.start)
   live end = desk.rate.timecode(scene.end)
 
-  fn save(name: Str, from: Str, to: Str) {
+  fn save(changed: Span) { desk.commit(desk.project.with_scene_changed(index, changed)) }
+
+  fn rename(name: Str) {
     if name.is_blank() { return refuse("A scene needs a name.") }
-    changed = read_scene(name, from, to) catch e { return refuse(e.reason) }
-    desk.commit(desk.project.with_scene_changed(index, changed))
+    save(Span { ..scene, label: name.trim() })
+  }
+
+  fn set_start(from: Str) {
+    typed = read_scene(scene.label, from, @end) catch e { return refuse(e.reason) }
+    save(Span { ..scene, start: typed.start })
+  }
+
+  fn set_end(to: Str) {
+    typed = read_scene(scene.label, @start, to) catch e { return refuse(e.reason) }
+    save(Span { ..scene, end: typed.end })
   }
 
   <div class="entry scene" role="group" aria-label={scene.label}>
@@ -34,7 +45,7 @@ view SceneEntry(index: Size, scene: Span) {
         class="name"
         aria-label="Name of {scene.label}"
         value={scene.label}
-        on.change={save(value, @start, @end)}
+        on.change={rename(value)}
       />
       <span class="hint">{desk.rate.duration(scene.size())}</span>
       <IconButton
@@ -43,8 +54,8 @@ view SceneEntry(index: Size, scene: Span) {
         on.click={desk.commit(desk.project.without_scene(index))}
       />
     </header>
-    <Field label="Start" of={scene.label} text={@start} on.enter={save(scene.label, value, @end)}/>
-    <Field label="End" of={scene.label} text={@end} on.enter={save(scene.label, @start, value)}/>
+    <Field label="Start" of={scene.label} text={@start} on.enter={set_start(value)}/>
+    <Field label="End" of={scene.label} text={@end} on.enter={set_end(value)}/>
   </div>
 }
 
