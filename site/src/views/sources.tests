@@ -84,3 +84,16 @@ test "no break is placed in speech whose row was once misread or lost" {
   tab.click("Place the breaks")
   expect acts(tab, 0) == "5:40 4:20"
 }
+
+test "an open dialog doesn't quietly save over the lists that another tab has corrected" {
+  tab = open_example()
+  tab.click("Edit the lists")
+  tab.type("Title", "Second try")
+  other = open_tab("/")
+  other.click("Edit the lists")
+  other.click(role(:tab, "Dialogue"))
+  other.type("List of spoken lines", "4:58 5:02 Over the cut")
+  other.click("Place the breaks")
+  tab.click("Place the breaks")
+  expect acts(other, 0) == "5:40 4:20"
+}
