@@ -1,5 +1,6 @@
+import json
 import test_tabs { css, open_tab, role }
-import ../example { acts, open_example }
+import ../example { acts, example, open_example }
 
 with test_tabs
 
@@ -96,4 +97,29 @@ test "an open dialog doesn't quietly save over the lists that another tab has co
   other.click("Place the breaks")
   tab.click("Place the breaks")
   expect acts(other, 0) == "5:40 4:20"
+}
+
+test "whatever another tab saves while the dialog is open is kept, unless the editor says not" {
+  ours = Sources { ..example.sources, title: "Second try" }
+  theirs = each(
+    example.with_sources(Sources { ..example.sources, title: "Theirs" }),
+    example.with_sources(Sources { ..example.sources, rate: :film }),
+    example.with_sources(Sources { ..example.sources, music: "" }),
+    example.without_plan(0).without_scene(0),
+  )
+  tab = open_example()
+  tab.click("Edit the lists")
+  tab.type("Title", ours.title)
+  tab.store(:local, "project", json.encode(theirs))
+  tab.click("Place the breaks")
+  if theirs.sources != example.sources {
+    tab.click("Keep editing")
+    expect Project.from_json(tab.stored(:local, "project") else "") == theirs
+    tab.click("Place the breaks")
+    tab.click("Replace them")
+  }
+
+  expect tab.count(css("dialog")) == 0 and tab.is_visible(ours.title)
+  expect tab.count(css(".plan")) == theirs.plans.size
+  expect tab.count(css(".scene")) == theirs.scenes.size
 }
