@@ -48,8 +48,20 @@ view Form(subject: Subject, on.close) {
   live tallies = Kind.all.map(each => tally(@draft, each))
   live obstacle = obstacle_to_saving(@draft, @tallies)
 
-  fn save() {
+  action save() {
+    skip if running
+
     if @obstacle is not none { return }
+    if subject is :this_episode and desk.project.sources != @original {
+      is_sure = await dialog.confirm(
+        "Another tab has changed this episode's lists since you opened them.",
+        accept: "Replace them",
+        decline: "Keep editing",
+        is_destructive: true,
+      )
+      if not is_sure { return }
+    }
+
     sources = Sources {
       ..@draft,
       title: if @draft.title.is_blank() { "Untitled episode" } else { @draft.title.trim() },
@@ -64,7 +76,7 @@ view Form(subject: Subject, on.close) {
     }
 
     if subject is not :this_episode { cursor.go_to_first_break() }
-    on.close()
+    await on.close()
   }
 
   action leave() {
