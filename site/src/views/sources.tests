@@ -123,3 +123,18 @@ test "whatever another tab saves while the dialog is open is kept, unless the ed
   expect tab.count(css(".plan")) == theirs.plans.size
   expect tab.count(css(".scene")) == theirs.scenes.size
 }
+
+test "a reload asks first while the dialog has changes, and only then" {
+  tab = open_example()
+  tab.click("Edit the lists")
+  tab.reload()
+  tab.click("Edit the lists")
+  tab.type("Title", "Saved")
+  tab.click("Place the breaks")
+  tab.reload()
+  expect tab.browser_messages() == []
+  tab.click(each("Edit the lists", "Paste an episode"))
+  tab.type("List of shot changes", "5:00")
+  tab.reload()
+  expect tab.browser_messages() == ["Leave site?"]
+}
