@@ -1,5 +1,6 @@
 // The dialog in which an episode's lists are pasted. Nothing changes until every line can be read.
 import icons { Icon }
+import router
 import uploads
 import extra/code_view
 import widgets/dialog
@@ -22,6 +23,7 @@ table Kind | title: Str     | noun: Str     | help: Str {
 data Tally { found: Size, mistakes: List<Mistake> }
 
 const mistakes_to_list = 3
+const discard_question = "Discard what you've entered?"
 
 // A new episode keeps the plans, but not the last one's scenes or pins. An unmended project is a
 // saved one that can't be opened until its lists have been put right.
@@ -79,12 +81,18 @@ view Form(subject: Subject, on.close) {
     await on.close()
   }
 
+  task guard_draft {
+    run while @draft != @original
+
+    await router.ask_before_leaving(discard_question)
+  }
+
   action leave() {
     skip if running
 
     is_sure = @draft == @original
       or await dialog.confirm(
-        "Discard what you've entered?",
+        discard_question,
         accept: "Discard",
         decline: "Keep editing",
         is_destructive: true,
