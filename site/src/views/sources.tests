@@ -138,3 +138,14 @@ test "a reload asks first while the dialog has changes, and only then" {
   tab.reload()
   expect tab.browser_messages() == ["Leave site?"]
 }
+
+test "files that are dropped together are refused, and not all lost but the last" {
+  tab = open_example()
+  tab.click("Paste an episode")
+  tab.click(role(:tab, "Dialogue"))
+  names = List.filled_by(each(2, 3), reel => "reel {reel}.txt")
+  for name in names { tab.add_file(name, "text/plain", "1:00 1:05 Hello".bytes) }
+  tab.drop_files(css(".list-field"), names)
+  expect tab.texts(css(".tally")) == ["0 spoken lines found"]
+  expect tab.is_visible("A list is read from one file. Join these into one first.")
+}
