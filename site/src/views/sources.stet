@@ -161,22 +161,23 @@ view ListField(kind: Kind, edit text: Text, tally: Tally) {
   live marks =
     tally.mistakes.map(mistake => code_view.Mark { line: mistake.line, start: 0, end: 200 })
 
-  action read_file(file: File) {
+  action read_file(files: List<File>) {
     restart if running
 
+    if files.size > 1 {
+      return refuse("A list is read from one file. Join these into one first.")
+    }
+
+    file = files.first() else return
     @text = await Files.read_text(file) else return refuse("That file isn't UTF-8 text.")
   }
 
-  <uploads.DropZone class="list-field" on.files={for file in value { read_file(file) }}>
+  <uploads.DropZone class="list-field" on.files={read_file(value)}>
     <p class="hint">"{kind.help} Times count from the episode's first frame."</p>
     <code_view.CodeField aria-label="List of {kind.noun}s" value={edit @text} marks={@marks}/>
     <div class="row">
       <span class="tally">"{tally.found.with_noun(kind.noun, "{kind.noun}s")} found"</span>
-      <uploads.FileButton
-        class="small end"
-        multiple={false}
-        on.files={for file in value { read_file(file) }}
-      >
+      <uploads.FileButton class="small end" multiple={false} on.files={read_file(value)}>
         <Icon name={icons.file_up}/>
         "Read from a file"
       </uploads.FileButton>
