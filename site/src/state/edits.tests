@@ -79,6 +79,15 @@ test "a pin that no spacing allows is refused, with the reason" {
   expect acts(tab, 0) == "5:00 5:00" and tab.is_disabled("Undo")
 }
 
+test "with only a keyboard, any frame can be looked at without moving a break, and pinned" {
+  tab = open_example(project: example.without_plan(0))
+  (typed, shown) = each(("2:00", "00:02:00:00"), ("00:06:10:07", "00:06:10:07"))
+  enter(tab, "Go to", typed)
+  expect tab.texts(css(".clocks dd"))[0] == shown and tab.is_disabled("Undo")
+  tab.press_in("Pin here", "enter")
+  expect tab.is_visible("Heavy break at {shown}, pinned")
+}
+
 test "typing in a field isn't taken for a shortcut" {
   tab = open_example()
   tab.type("Scene", "p. [1], <2>")
