@@ -46,6 +46,8 @@ dialog.sources { width: min(760px, 100vw - 24px); max-width: none }
 .sources > footer { display: flex; flex-wrap: wrap; align-items: center; justify-content: end; gap: 8px }
 .sources > footer .hint { flex: 1 1 200px }
 
+.go-to input { width: 110px; font-size: 12px }
+
 .project-menu { --popover-width: 220px }
 .project-menu button { width: 100%; margin-top: 6px }
 

@@ -88,6 +88,18 @@ test "with only a keyboard, any frame can be looked at without moving a break, a
   expect tab.is_visible("Heavy break at {shown}, pinned")
 }
 
+test "Go to says why it can't, and keeps what was typed" {
+  (typed, reason) = each(
+    ("soon", "Write a time, as 12:30 or 00:12:30:00."),
+    ("10:01", "That's after the episode ends."),
+  )
+  tab = open_example()
+  enter(tab, "Go to", typed)
+  expect tab.is_visible(reason)
+    and tab.value("Go to") == typed
+    and tab.is_visible("Break 1 on Heavy")
+}
+
 test "typing in a field isn't taken for a shortcut" {
   tab = open_example()
   tab.type("Scene", "p. [1], <2>")

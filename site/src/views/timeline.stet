@@ -26,6 +26,7 @@ pub view Timeline() {
         {gesture.refusal else guide}
       </p>
       <div class="tools">
+        <GoTo/>
         <CommandButton command={:previous_break} icon={icons.skip_back}/>
         <CommandButton command={:next_break} icon={icons.skip_forward}/>
         <button
@@ -55,6 +56,23 @@ pub view Timeline() {
     </div>
     if desk.trouble is some(trouble) { <Report trouble={trouble}/> }
   </section>
+}
+
+// The keyboard's way to look at any frame, as a click on a lane does.
+view GoTo() {
+  var time = ""
+
+  fn go() {
+    frame = desk.rate.read(@time, :nearest)
+      else return edits.refuse("Write a time, as 12:30 or 00:12:30:00.")
+    if frame > desk.episode.length { return edits.refuse("That's after the episode ends.") }
+    cursor.go_to(frame)
+    @time = ""
+  }
+
+  <form class="go-to" on.submit={go()}>
+    <input aria-label="Go to" autocomplete="off" placeholder="Go to a time" value={edit @time}/>
+  </form>
 }
 
 // Lines down through every lane, which show what each break and the cursor pass through.
