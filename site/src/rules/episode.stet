@@ -43,6 +43,12 @@ pub fn Sources.read_music(self) -> Reading<Span> { pasted.read_spans(@music, @ra
 // There's no episode unless every line can be read.
 pub fn Sources.read(self) -> Episode? {
   claim if result is some(episode) { episode.rate == @rate and episode.length == @read_length() }
+
+  // It has all the speech that was found, and no line of the dialogue was marked.
+  claim if result is some(episode) and @read_dialogue() returns reading {
+    reading.mistakes.is_empty() and episode.lines == reading.found
+  }
+
   claim if result is some(episode) {
     every line in lines_of(@dialogue) {
       if stated_times(line, @rate) is some((start, end)) and starts_as_row(line, @rate) {

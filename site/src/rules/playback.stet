@@ -46,6 +46,13 @@ pub fn showing_at(acts: [Act], viewing: Int) -> Showing? {
   claim (result is none) == every act in acts { viewing >= act.viewing_start + act.end - act.start }
   claim if result is some(:episode(frame)) { is_seen_at(acts, frame, viewing) }
 
+  // Ads show only while the viewer is waiting for an act to begin.
+  claim if result is some(:ads(next, frames_left)) {
+    frames_left > 0 and any act in acts {
+      act.start == next and act.viewing_start == viewing + frames_left
+    }
+  }
+
   act = try acts.first_where(act => viewing < act.viewing_end())
   if viewing < act.viewing_start { return :ads(act.start, act.viewing_start - viewing) }
   :episode(act.start + viewing - act.viewing_start)

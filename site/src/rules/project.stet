@@ -104,6 +104,14 @@ pub proof fn pasted_speech_is_unbroken(project: Project, pauses: [Pause]) {
 pub fn Project.with_sources(self, sources: Sources) -> Project {
   claim result.sources == sources and result.plans == @plans and result.pins.size == @pins.size
 
+  // A pin stays in its plan, at the frame nearest to its time.
+  claim every i, pin in @pins {
+    moved = result.pins[i]
+    error = moved.frame * sources.rate.period_ms * @sources.rate.base
+      - pin.frame * @sources.rate.period_ms * sources.rate.base
+    moved.tier == pin.tier and 2 * error.abs() <= sources.rate.period_ms * @sources.rate.base
+  }
+
   // No moment of a protected scene loses its protection.
   claim result.scenes.size == @scenes.size and every i, scene in @scenes {
     is_no_later(result.scenes[i].start, sources.rate, scene.start, @sources.rate)
@@ -178,6 +186,9 @@ pub fn Project.with_heavier_plan(self) -> Project {
 // The plan's own breaks and pins pass to the next heavier one, if there is one.
 pub fn Project.without_plan(self, index: Size) -> Project {
   claim result.protects_as(self)
+  claim every pin in @pins {
+    result.is_pinned(pin.frame) or pin.tier == index == @plans.size - 1
+  }
 
   if @plans.size == 1 { return self }
   plans = @plans[..index] + @plans[index + 1..]
@@ -235,6 +246,7 @@ pub fn Project.without_pins(self, frames: [Int]) -> Project {
 pub fn Project.with_break_moved(self, moved: Break, frame: Int) -> Project {
   claim result.protects_as(self)
   claim every pin in @pins { pin.frame == moved.frame or result.pins.has(pin) }
+  claim frame == moved.frame or @is_pinned(frame) or result.pins.has(Break { ..moved, frame })
 
   if frame == moved.frame or @is_pinned(frame) { return self }
   landed = Break { ..moved, frame }
@@ -247,6 +259,7 @@ pub fn Project.with_break_moved(self, moved: Break, frame: Int) -> Project {
 pub fn Project.with_scene(self, scene: Span) -> Project {
   claim any added in result.scenes { added.start == scene.start and added.end == scene.end }
   claim every other in @scenes { result.scenes.has(other) }
+  claim result == Project { ..self, scenes: result.scenes }
 
   var number = @scenes.size + 1
   while @scenes.any(other => other.label == "Scene {number}") { number += 1 }
@@ -256,12 +269,14 @@ pub fn Project.with_scene(self, scene: Span) -> Project {
 
 pub fn Project.with_scene_changed(self, index: Size, scene: Span) -> Project {
   claim result.scenes == @scenes.with_item_at(index, scene)
+  claim result == Project { ..self, scenes: result.scenes }
 
   Project { ..self, scenes: @scenes[..index] + [scene] + @scenes[index + 1..] }
 }
 
 pub fn Project.without_scene(self, index: Size) -> Project {
   claim result.scenes == @scenes.without(index)
+  claim result == Project { ..self, scenes: result.scenes }
 
   Project { ..self, scenes: @scenes[..index] + @scenes[index + 1..] }
 }
