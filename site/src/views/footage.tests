@@ -32,6 +32,28 @@ test "a video takes the drawings' place, until another episode is opened" {
   expect tab.count(css("video")) == 0 and tab.count(css(".stand-in")) == 2
 }
 
+test "the video goes with its episode, even if the next has the same title and length" {
+  tab = open_example()
+  tab.click("Project")
+  tab.click("Save a copy")
+  tab.press("escape")
+  tab.add_file("copy.json", "application/json", tab.downloads()[0].body)
+  tab.click("Pin")
+  choose(tab, "pilot.webm", silence())
+  expect tab.count(css("video")) == 2
+  if each(true, false) {
+    tab.click("Paste an episode")
+    tab.type("Title", "Pilot")
+    tab.type("Length", "10:00")
+    tab.click("Place the breaks")
+  } else {
+    tab.click("Project")
+    tab.type(css(".project-menu input"), "copy.json")
+  }
+
+  expect tab.count(css("video")) == 0
+}
+
 test "a file that can't be played is turned down" {
   tab = open_example()
   choose(tab, "notes.webm", "These aren't pictures.".bytes)
