@@ -11,6 +11,7 @@ import ../sample/sample
 import ../state/cursor
 import ../state/desk
 import ../state/edits { refuse }
+import ./footage
 import ./sources
 
 pub view ExportMenu() {
@@ -65,5 +66,6 @@ fn open(project: Project) {
   menus.close_popover()
   if not desk.commit(project) { return }
   cursor.go_to_first_break()
+  footage.unload()
   toasts.show("Opened {project.sources.title}. Undo brings back what was here.")
 }

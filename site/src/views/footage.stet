@@ -20,12 +20,13 @@ fn load(file: File) {
   @name = Files.name(file)
 }
 
-fn unload() {
+pub fn unload() {
   if @address is some(address) { URL.revoke_object_url(address) }
   @address = none
 }
 
-// Another episode's picture would be misleading.
+// Another episode's picture would be misleading. Opening one unloads it, and this covers Undo and
+// other tabs.
 task unload_with_episode {
   restart on desk.saved.sources.title, desk.episode.length
 

@@ -12,6 +12,7 @@ import ../rules/timecode { Rate }
 import ../state/cursor
 import ../state/desk
 import ../state/edits { refuse }
+import ./footage
 
 table Kind | title: Str     | noun: Str     | help: Str {
   shots    | "Shot changes" | "shot change" | "One time on each line, as 00:01:23:12, 1:23.5 or 83.5."
@@ -77,7 +78,11 @@ view Form(subject: Subject, on.close) {
       :unmended(project) => desk.commit(project.with_sources(sources))
     }
 
-    if subject is not :this_episode { cursor.go_to_first_break() }
+    if subject is not :this_episode {
+      cursor.go_to_first_break()
+      footage.unload()
+    }
+
     await on.close()
   }
 
