@@ -1,5 +1,5 @@
 import test_tabs { css }
-import ../example { example, open_example }
+import ../example { enter, example, open_example }
 import ../rules/episode { Sources }
 import ../rules/placement { Break }
 import ../rules/project { Project }
@@ -58,4 +58,13 @@ test "lines that touch the break are the ones that are quoted" {
 
   expect tab.texts(css("figcaption")) == ["Last line B", "Next line C"]
   expect tab.texts(css(".subtitle")) == ["B", "C"]
+}
+
+test "the page keeps its height as the cursor moves, so that nothing jumps under the pointer" {
+  tab = open_example()
+  height = tab.bounding_box(css(".preview")).height
+  for time in ["0:01", "3:20", "4:50", "8:35", "9:00", "10:00"] {
+    enter(tab, "Go to", time)
+    expect tab.bounding_box(css(".preview")).height == height
+  }
 }
