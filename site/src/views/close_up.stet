@@ -39,7 +39,7 @@ pub view CloseUp() {
         </span>
       }
     </Lane>
-    if not @scale.visible(desk.project.scenes).is_empty() {
+    if not desk.project.scenes.is_empty() {
       <Lane name="Protected" class="protected" on.press={press(value)}>
         <Clips spans={desk.project.scenes} scale={@scale}/>
       </Lane>
