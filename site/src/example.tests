@@ -39,3 +39,31 @@ pub fn enter(tab: BrowserTab, field: Str, text: Str) {
 pub fn acts(tab: BrowserTab, plan: Int) -> Text {
   tab.texts(css("[data-plan='{plan}'] .act")).join(" ")
 }
+
+// At 23.976 fps, this one's timecode is seconds behind the clock by the time of its break.
+pub const feature = Project {
+  sources: Sources {
+    title: "Feature",
+    rate: :ntsc_film,
+    length: "01:20:00:00",
+    shots: "00:38:01:00\n00:40:00:00",
+  },
+  plans: [Plan { name: "Light", breaks: 1, ad_seconds: 30, shortest_act: 2000, longest_act: 2800 }],
+}
+
+pub fn protect(tab: BrowserTab, name: Str, from: Str, to: Str) {
+  tab.type("Scene", name)
+  tab.type("From", from)
+  enter(tab, "To", to)
+}
+
+// What a scene's two fields read.
+pub fn scene_times(tab: BrowserTab, name: Str) -> Text {
+  "{tab.value("Start of {name}")} to {tab.value("End of {name}")}"
+}
+
+// Types a time into Go to, and returns the timecode that's then being looked at.
+pub fn look_at(tab: BrowserTab, time: Str) -> Text {
+  enter(tab, "Go to", time)
+  tab.texts(css(".clocks dd"))[0]
+}

@@ -1,5 +1,5 @@
 import test_tabs { css }
-import ../example { acts, enter, example, open_example }
+import ../example { acts, enter, example, feature, open_example, protect, scene_times }
 import ../rules/episode { Sources }
 
 with test_tabs
@@ -75,4 +75,13 @@ test "changing one of a scene's fields leaves the others, wherever the episode e
   enter(tab, "{label} of Finale", typed)
   fields[field] = typed
   expect ["Name", "Start", "End"].map(name => tab.value("{name} of {fields[0]}")) == fields
+}
+
+test "a scene that's typed from the ruler is protected to its end" {
+  tab = open_example(project: feature)
+  protect(tab, "Vigil", "38:00", "40:00")
+  expect scene_times(tab, "Vigil") == "00:38:00:00 to 00:40:00:00"
+  enter(tab, "Start of Vigil", "37:00")
+  enter(tab, "End of Vigil", "0:41:00")
+  expect scene_times(tab, "Vigil") == "00:37:00:00 to 00:41:00:00"
 }

@@ -1,5 +1,5 @@
 import test_tabs { BrowserTab, css }
-import ../example { example, open_example }
+import ../example { example, feature, look_at, open_example }
 import ../rules/episode { Sources }
 import ../rules/project { Project }
 
@@ -54,4 +54,19 @@ test "shots, lines and pauses are plotted by frame, and counted" {
   expect path(tab, "pauses") == "M100 100V19M400 100V25"
   expect tab.texts(css(".timeline .lane-name small"))
     == ["4", "1", "1", "2", "1 × 20 s", "3 × 30 s"]
+}
+
+test "Go to takes 40:00 for a timecode, and seconds or a fraction by the clock" {
+  tab = open_example(project: feature)
+  expect ["40:00", "40:00.0", "0:40:00", "2400"].map(time => look_at(tab, time))
+    == ["00:40:00:00", "00:39:57:14", "00:40:00:00", "00:39:57:14"]
+}
+
+test "in drop-frame, a typed time and the ruler's mark are at the first frame of their second" {
+  sources = Sources { rate: :ntsc_drop, length: "01:00:00;00" }
+  tab = open_example(project: Project { ..feature, sources })
+  expect ["40:00", "41:00"].map(time => look_at(tab, time)) == ["00:40:00;00", "00:41:00;02"]
+
+  // Frame 71,928 is two thirds of the hour's 107,892.
+  expect tab.attribute(css(".timeline .ruler span", text: "40:00"), "style") == "left: 66.666%;"
 }
