@@ -29,6 +29,16 @@ pub fn timecode_of(frame: Int, rate: Rate) -> Text {
   if rate is :ntsc_drop { "{h}:{m}:{s};{f}" } else { "{h}:{m}:{s}:{f}" }
 }
 
+// The first frame of a second of timecode, found by counting off the minutes before it.
+pub fn first_frame_of(seconds: Int, rate: Rate) -> Int {
+  var frame = seconds * per_second(rate)
+  for minute in 1..=seconds / 60 {
+    if rate is :ntsc_drop and minute % 10 != 0 and minute * 60 < seconds { frame -= 2 }
+  }
+
+  frame
+}
+
 // When a frame begins, to the nearest millisecond, as 300.300.
 pub fn seconds_of(frame: Int, rate: Rate) -> Text {
   (frames, seconds) = speed(rate)

@@ -1,7 +1,9 @@
 import test_tabs { BrowserTab, css }
-import ../example { example, feature, look_at, open_example }
+import ../example { example, feature, look_at, open_example, protect, scene_times }
 import ../rules/episode { Sources }
 import ../rules/project { Project }
+import ../rules/slow_clock { first_frame_of, timecode_of }
+import ../rules/timecode { Rate }
 
 with test_tabs
 
@@ -69,4 +71,23 @@ test "in drop-frame, a typed time and the ruler's mark are at the first frame of
 
   // Frame 71,928 is two thirds of the hour's 107,892.
   expect tab.attribute(css(".timeline .ruler span", text: "40:00"), "style") == "left: 66.666%;"
+}
+
+test "at every rate, the ruler, Go to and a scene's fields all put a time at its timecode" {
+  set_time_limit(120s)
+  rate = Rate.all[each(0..Rate.all.size)]
+  length = first_frame_of(3600, rate)
+  sources = Sources { rate, length: timecode_of(length, rate) }
+  tab = open_example(project: Project { ..feature, sources })
+  for minutes in [5, 40, 55] {
+    (mark, frame) = ("{minutes}:00", first_frame_of(minutes * 60, rate))
+    style = tab.attribute(css(".timeline .ruler span:nth-child({minutes / 5 + 1})"), "style")
+    percent = (style else "").replace("left: ", "").replace("%;", "").to_float() else -1.0
+    expect (percent / 100.0 * F64(length) - F64(frame)).abs() < 1.1  // It's drawn to 0.001%.
+    expect tab.texts(css(".timeline .ruler span"))[minutes / 5] == mark
+    expect look_at(tab, mark) == timecode_of(frame, rate)
+    protect(tab, "At {mark}", mark, "{minutes}:07")
+    end = first_frame_of(minutes * 60 + 7, rate)
+    expect scene_times(tab, "At {mark}") == "{timecode_of(frame, rate)} to {timecode_of(end, rate)}"
+  }
 }
