@@ -87,13 +87,30 @@ pub proof fn labels_read_back(rate: Rate, frame: Size) {
   claim rate.frame_labeled(rate.labels_before(frame)) == some(frame)
 }
 
+// A frame's timecode, as its seconds and its frames. These compare in order, whatever their rates.
+pub fn Rate.timecode_parts(self, frame: Int) -> (Int, Int) {
+  label = @labels_before(frame)
+  (label / @base, label % @base)
+}
+
+// The frame with a timecode, or the first one after it if this rate lacks that timecode.
+pub fn Rate.first_frame_from(self, seconds: Int, frames: Int = 0) -> Int {
+  require seconds >= 0 and frames >= 0
+  claim result >= 0 and @timecode_parts(result) >= (seconds, frames)
+  claim result == 0 or @timecode_parts(result - 1) < (seconds, frames)
+
+  label = seconds * @base + min(frames, @base)
+  @frame_labeled(label)
+    else @frame_labeled(label - label % @base + @dropped)
+    else panic("only a second's first labels are skipped")
+}
+
 // Writes a position as 00:12:34:05, or as 00:12:34;05 in drop-frame.
 pub fn Rate.timecode(self, frame: Int) -> Text {
-  label = @labels_before(frame)
-  seconds = label / @base
+  (seconds, frames) = @timecode_parts(frame)
   parts = [seconds / 3600, seconds / 60 % 60, seconds % 60].map(part => part.zero_pad(2))
   mark = if @dropped > 0 { ";" } else { ":" }
-  "{parts.join(":")}{mark}{(label % @base).zero_pad(2)}"
+  "{parts.join(":")}{mark}{frames.zero_pad(2)}"
 }
 
 // Writes a length in whole seconds of timecode, as 7:05.
@@ -103,19 +120,35 @@ pub fn minutes_and_seconds(seconds: Int) -> Text { "{seconds / 60}:{(seconds % 6
 
 // Reads a timecode (00:01:23:12), a clock time (00:01:23,500 or 1:23.5) or seconds (83.5).
 pub fn Rate.read(self, text: Str, rounding: Rounding) -> Int? {
-  if text.has(';') and @dropped == 0 { return none }
-  plain = text.trim().replace(";", ":").replace(",", ".")
-  if plain.split(':').list().size == 4 {
-    (clock, frames) = plain.cut_last(':')
-    frame = try read_digits(try frames)
-    if frame >= @base { return none }
-    return @frame_labeled(try read_seconds(clock) * @base + frame)
+  if @read_timecode(text) is some((seconds, frames)) {
+    return @frame_labeled(seconds * @base + frames)
   }
 
-  if text.has(';') { return none }
+  plain = text.trim().replace(",", ".")
   (whole, fraction) = plain.cut('.')
   microseconds = try read_fraction(fraction else "0")
   @frame_at(try read_seconds(whole) * 1_000_000 + microseconds, rounding)
+}
+
+// Reads a place on the timeline. There 40:00 is a timecode, as it is on the ruler, and only bare
+// seconds and times with a fraction are by the clock.
+pub fn Rate.read_place(self, text: Str, rounding: Rounding) -> Int? {
+  if @read_timecode(text) is some((seconds, frames)) {
+    return @first_frame_from(seconds, frames: frames)
+  }
+
+  if text.has(':') and read_seconds(text) is some(seconds) { return @first_frame_from(seconds) }
+  @read(text, rounding)
+}
+
+// Reads a whole timecode as its seconds and its frames.
+fn Rate.read_timecode(self, text: Str) -> (Int, Int)? {
+  if text.has(';') and @dropped == 0 { return none }
+  plain = text.trim().replace(";", ":")
+  if plain.count(":") != 3 { return none }
+  (clock, digits) = plain.cut_last(':')
+  frames = try read_digits(try digits)
+  if frames >= @base { none } else { (try read_seconds(clock), frames) }
 }
 
 // Reads 90, 1:30 or 0:01:30, up to a day.

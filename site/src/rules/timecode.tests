@@ -1,4 +1,4 @@
-import ./slow_clock { speed, timecode_of }
+import ./slow_clock { first_frame_of, speed, timecode_of }
 
 expect Rate.film.timecode(0) == "00:00:00:00"
 expect Rate.pal.timecode(93_099) == "01:02:03:24"
@@ -53,7 +53,7 @@ test "what isn't a time is refused" {
     "1:2:3:4:5",
     "99999999999999999999",
   )
-  expect Rate.film.read(text, :down) is none
+  expect Rate.film.read(text, :down) is none and Rate.film.read_place(text, :down) is none
 }
 
 test "a semicolon only comes before a drop-frame timecode's frames" {
@@ -62,13 +62,37 @@ test "a semicolon only comes before a drop-frame timecode's frames" {
 
 expect read_seconds("0:0:1:02") is none
 
+test "a place with colons and no fraction is a timecode" (
+  rate: Rate,
+  minutes: u8,
+  rounding: Rounding,
+) {
+  for second in [0, 1, 59] {
+    frame = first_frame_of(Int(minutes) * 60 + second, rate)
+    clock = "{minutes / 60}:{minutes % 60}:{second}"
+    for text in ["{minutes}:{second.zero_pad(2)}", " {clock} ", "{clock}:00"] {
+      expect rate.read_place(text, rounding) == frame
+    }
+  }
+}
+
+test "any other place is by the clock, and so is a list's 40:00" {
+  expect Rate.ntsc_film.read_place(each("2400", "40:00.0", "0:40:00,000"), :up) == 57_543
+  expect Rate.ntsc_film.read("40:00", :up) == 57_543
+}
+
+expect Rate.ntsc_drop.read_place("40:00", :down) == 71_928
+
 test "a video is sought to a moment well inside its frame" (rate: Rate, thousands: u8, rest: u16) {
   frame = Int(thousands) * 1000 + rest
   (frames, seconds) = speed(rate)
   expect (rate.middle_of(frame) * F64(frames) / F64(seconds) - F64(frame) - 0.5).abs() < 0.02
 }
 
-test "no text makes the reader panic" (rate: Rate, text: Text) { _ = rate.read(text, :up) }
+test "no text makes the reader panic" (rate: Rate, text: Text) {
+  _ = rate.read(text, :up)
+  _ = rate.read_place(text, :up)
+}
 
 test "a moment keeps its time at another rate" {
   expect Rate.film.convert(240, :pal, :up) == 250

@@ -85,7 +85,7 @@ view NewScene() {
 }
 
 fn read_scene(name: Str, from: Str, to: Str) -> Span {
-  (some(start), some(end)) = (desk.rate.read(from, :down), desk.rate.read(to, :up))
+  (some(start), some(end)) = (desk.rate.read_place(from, :down), desk.rate.read_place(to, :up))
     else fail BadTimes { reason: "Write both times, as 12:30 or 00:12:30:00." }
   if end <= start {
     fail BadTimes { reason: "A scene has to end after it starts." }

@@ -63,7 +63,7 @@ view GoTo() {
   var time = ""
 
   fn go() {
-    frame = desk.rate.read(@time, :nearest)
+    frame = desk.rate.read_place(@time, :nearest)
       else return edits.refuse("Write a time, as 12:30 or 00:12:30:00.")
     if frame > desk.episode.length { return edits.refuse("That's after the episode ends.") }
     cursor.go_to(frame)
@@ -88,7 +88,7 @@ view Markers() {
 view Ruler() {
   <Lane name="" class="ruler" on.press={look(value)}>
     for seconds in ruler_marks(desk.episode.length / desk.rate.base) {
-      <span style.left="{@whole.left(desk.rate.frames_in(seconds))}%">
+      <span style.left="{@whole.left(desk.rate.first_frame_from(seconds))}%">
         {minutes_and_seconds(seconds)}
       </span>
     }
