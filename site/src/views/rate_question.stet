@@ -1,0 +1,1 @@
+// Asks what the scenes and pins should keep at a new frame rate.
