@@ -99,23 +99,35 @@ pub proof fn pasted_speech_is_unbroken(project: Project, pauses: [Pause]) {
   }
 }
 
-// Scenes and pins keep their times if the frame rate has changed. Unless only the title has, the
-// breaks are chosen afresh.
-pub fn Project.with_sources(self, sources: Sources) -> Project {
-  claim result.sources == sources and result.plans == @plans and result.pins.size == @pins.size
+// What scenes and pins keep at a new frame rate. Only the editor knows which she meant.
+pub type Keep = timecodes | clock_times
 
-  // A pin stays in its plan, at the frame nearest to its time.
+// Unless only the title has changed, the breaks are chosen afresh.
+pub fn Project.with_sources(self, sources: Sources, keep: Keep = :clock_times) -> Project {
+  spec before = @sources.rate
+  spec after = sources.rate
+  claim result.sources == sources and result.plans == @plans
+  claim result.scenes.size == @scenes.size and result.pins.size == @pins.size
+
+  // A pin stays in its plan, at its timecode or the next, or at the frame nearest to its time.
   claim every i, pin in @pins {
     moved = result.pins[i]
-    error = moved.frame * sources.rate.period_ms * @sources.rate.base
-      - pin.frame * @sources.rate.period_ms * sources.rate.base
-    moved.tier == pin.tier and 2 * error.abs() <= sources.rate.period_ms * @sources.rate.base
+    error = moved.frame * after.period_ms * before.base - pin.frame * before.period_ms * after.base
+    moved.tier == pin.tier and match keep {
+      :timecodes => is_first_from(moved.frame, after, before.timecode_parts(pin.frame))
+      :clock_times => 2 * error.abs() <= after.period_ms * before.base
+    }
   }
 
-  // No moment of a protected scene loses its protection.
-  claim result.scenes.size == @scenes.size and every i, scene in @scenes {
-    is_no_later(result.scenes[i].start, sources.rate, scene.start, @sources.rate)
-      and is_no_later(scene.end, @sources.rate, result.scenes[i].end, sources.rate)
+  // No moment of a protected scene loses its protection, in the terms that were chosen.
+  claim every i, scene in @scenes {
+    moved = result.scenes[i]
+    match keep {
+      :timecodes => is_last_until(moved.start, after, before.timecode_parts(scene.start))
+        and is_first_from(moved.end, after, before.timecode_parts(scene.end))
+      :clock_times => is_no_later(moved.start, after, scene.start, before)
+        and is_no_later(scene.end, before, moved.end, after)
+    }
   }
 
   (from, to) = (@sources.rate, sources.rate)
@@ -131,6 +143,26 @@ pub fn Project.with_sources(self, sources: Sources) -> Project {
     pins: @pins.map(pin => Break { ..pin, frame: from.convert(pin.frame, to, :nearest) }),
     breaks: if is_same_cut { @breaks } else { [] },
   }
+}
+
+// If timecodes are kept, a frame can't take a break if its timecode was inside a scene.
+pub proof fn protected_timecodes_stay_so(project: Project, sources: Sources, frame: Size) {
+  spec before = project.sources.rate
+  spec timecode = sources.rate.timecode_parts(frame)
+  claim every i, scene in project.scenes {
+    if before.timecode_parts(scene.start) < timecode < before.timecode_parts(scene.end) {
+      project.with_sources(sources, keep: :timecodes).scenes[i].is_split_at(frame)
+    }
+  }
+}
+
+spec fn is_first_from(frame: Int, rate: Rate, timecode: (Int, Int)) -> Bool {
+  timecode <= rate.timecode_parts(frame)
+    and (frame == 0 or rate.timecode_parts(frame - 1) < timecode)
+}
+
+spec fn is_last_until(frame: Int, rate: Rate, timecode: (Int, Int)) -> Bool {
+  rate.timecode_parts(frame) <= timecode < rate.timecode_parts(frame + 1)
 }
 
 // Compares two frames by the clock, each at its own rate.
