@@ -28,6 +28,7 @@ test "a save with a line that can't be read is offered for mending, and loses no
   tab.type("List of shot changes", example.sources.shots)
   tab.type("Frame rate", "30 fps")
   tab.click("Place the breaks")
+  tab.click("Keep their clock times")
   tab.reload()
   expect tab.count(css(".alert")) == 0 and tab.is_visible("Heavy break at 00:02:00:00, pinned")
   expect acts(tab, 1) == "2:00 3:00 2:30 2:30"

@@ -46,6 +46,9 @@ dialog.sources { width: min(760px, 100vw - 24px); max-width: none }
 .sources > footer { display: flex; flex-wrap: wrap; align-items: center; justify-content: end; gap: 8px }
 .sources > footer .hint { flex: 1 1 200px }
 
+dialog.rate-question { width: min(560px, 100vw - 24px); max-width: none }
+.rate-question > footer { flex-wrap: wrap }
+
 .go-to input { width: 110px; font-size: 12px }
 
 .project-menu { --popover-width: 220px }

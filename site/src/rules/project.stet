@@ -7,7 +7,7 @@ import ./plan { Plan, most_plans }
 import ./roles { stated_times }
 import ./scoring { Pause }
 import ./span { Span }
-import ./timecode { Rate }
+import ./timecode { Rate, Rounding, timecodes_go_up }
 import ./tokens { lines_of }
 
 // This is later than any episode's end. It keeps a damaged file's numbers from overflowing.
@@ -102,12 +102,29 @@ pub proof fn pasted_speech_is_unbroken(project: Project, pauses: [Pause]) {
 // What scenes and pins keep at a new frame rate. Only the editor knows which she meant.
 pub type Keep = timecodes | clock_times
 
+fn Keep.convert(self, frame: Int, from: Rate, to: Rate, rounding: Rounding) -> Int {
+  claim if from == to and frame >= 0 { result == frame }
+
+  match self {
+    :timecodes => from.convert_timecode(frame, to, rounding)
+    :clock_times => from.convert(frame, to, rounding)
+  }
+}
+
+// Whether the editor has to say what to keep.
+pub fn Project.is_moved_by(self, rate: Rate) -> Bool {
+  rate != @sources.rate and not (@scenes.is_empty() and @pins.is_empty())
+}
+
 // Unless only the title has changed, the breaks are chosen afresh.
-pub fn Project.with_sources(self, sources: Sources, keep: Keep = :clock_times) -> Project {
+pub fn Project.with_sources(self, sources: Sources, keep: Keep) -> Project {
   spec before = @sources.rate
   spec after = sources.rate
   claim result.sources == sources and result.plans == @plans
   claim result.scenes.size == @scenes.size and result.pins.size == @pins.size
+
+  // When she isn't asked, nothing moves.
+  claim @is_moved_by(sources.rate) or (result.scenes == @scenes and result.pins == @pins)
 
   // A pin stays in its plan, at its timecode or the next, or at the frame nearest to its time.
   claim every i, pin in @pins {
@@ -136,11 +153,11 @@ pub fn Project.with_sources(self, sources: Sources, keep: Keep = :clock_times) -
     sources,
     plans: @plans,
     scenes: @scenes.map(scene => Span {
-      start: from.convert(scene.start, to, :down),
-      end: from.convert(scene.end, to, :up),
+      start: keep.convert(scene.start, from, to, :down),
+      end: keep.convert(scene.end, from, to, :up),
       label: scene.label,
     }),
-    pins: @pins.map(pin => Break { ..pin, frame: from.convert(pin.frame, to, :nearest) }),
+    pins: @pins.map(pin => Break { ..pin, frame: keep.convert(pin.frame, from, to, :nearest) }),
     breaks: if is_same_cut { @breaks } else { [] },
   }
 }
@@ -149,10 +166,20 @@ pub fn Project.with_sources(self, sources: Sources, keep: Keep = :clock_times) -
 pub proof fn protected_timecodes_stay_so(project: Project, sources: Sources, frame: Size) {
   spec before = project.sources.rate
   spec timecode = sources.rate.timecode_parts(frame)
-  claim every i, scene in project.scenes {
-    if before.timecode_parts(scene.start) < timecode < before.timecode_parts(scene.end) {
-      project.with_sources(sources, keep: :timecodes).scenes[i].is_split_at(frame)
+  claim if project.with_sources(sources, :timecodes) returns changed {
+    every i, scene in project.scenes {
+      if before.timecode_parts(scene.start) < timecode < before.timecode_parts(scene.end) {
+        changed.scenes[i].is_split_at(frame)
+      }
     }
+  }
+
+  prove every other: Size {
+    (frame < other) == (timecode < sources.rate.timecode_parts(other))
+      and (other < frame) == (sources.rate.timecode_parts(other) < timecode)
+  } by {
+    timecodes_go_up(sources.rate, frame, other)
+    timecodes_go_up(sources.rate, other, frame)
   }
 }
 

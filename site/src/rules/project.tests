@@ -1,3 +1,5 @@
+import ./slow_clock { first_frame_of, timecode_of }
+
 fn plan(name: Str, breaks: Size) -> Plan {
   Plan { name, breaks, ad_seconds: 10, shortest_act: 5, longest_act: 90 }
 }
@@ -12,6 +14,10 @@ fn example() -> Project {
     pins: [at(500, 2), at(1000, 0), at(1750, 1)],
     breaks: [at(500, 2), at(1000, 0), at(1750, 1)],
   }
+}
+
+fn edited(project: Project, sources: Sources, keep: Keep = :clock_times) -> Project {
+  project.with_sources(sources, keep)
 }
 
 fn breaks_of(project: Project) -> List<Break> {
@@ -41,17 +47,57 @@ test "new plans and scenes get names of their own" {
 }
 
 test "at another frame rate, a scene still covers all of its time" {
-  changed = example().with_sources(Sources { ..example().sources, rate: :thirty })
+  changed = edited(example(), Sources { ..example().sources, rate: :thirty })
   expect changed.scenes == [Span { start: 2401, end: 2642, label: "Scene 2" }]
   expect changed.pins.map(pin => pin.frame) == [600, 1200, 2100] and changed.breaks == []
-  expect example().with_sources(Sources { ..example().sources, title: "New" }).breaks.size == 3
+  expect edited(example(), Sources { ..example().sources, title: "New" }).breaks.size == 3
 }
 
 test "at another frame rate, a pin goes to the nearest frame" {
   pinned = Project { ..example(), pins: [at(502, 2), at(1003, 0)] }
-  changed = pinned.with_sources(Sources { ..pinned.sources, rate: :thirty })
+  changed = edited(pinned, Sources { ..pinned.sources, rate: :thirty })
   expect changed.pins == [at(602, 2), at(1204, 0)]
 }
+
+test "a timecode that the new rate lacks gives way outward for a scene, and onward for a pin" {
+  (start, end, rate, expected) = each(
+    ("00:01:00:27", "00:02:00:27", Rate.pal, "00:01:00:24 00:02:01:00 00:05:01:00"),
+    ("00:01:00:00", "00:02:00:01", Rate.ntsc_drop, "00:00:59;29 00:02:00;02 00:05:00;27"),
+  )
+  frames = [start, end, "00:05:00:27"].filter_map(time => Rate.thirty.read(time, :down))
+  project = Project {
+    ..example(),
+    sources: Sources { rate: :thirty, length: "10:00" },
+    scenes: [Span { start: frames[0], end: frames[1] }],
+    pins: [at(frames[2], 0)],
+  }
+
+  changed = edited(project, Sources { ..project.sources, rate }, keep: :timecodes)
+  moved = [changed.scenes[0].start, changed.scenes[0].end, changed.pins[0].frame]
+  expect moved.map(frame => rate.timecode(frame)).join(" ") == expected
+}
+
+test "between any two rates, kept timecodes agree with the slow model around a minute's edge" {
+  (from, to) = (Rate.all[each(0..Rate.all.size)], Rate.all[each(0..Rate.all.size)])
+  second = each(540, 600)
+  for frame in first_frame_of(second, from) - 8..first_frame_of(second, from) + 3 {
+    project = Project {
+      ..example(),
+      sources: Sources { rate: from },
+      scenes: [Span { start: frame, end: frame + 1 }],
+      pins: [at(frame, 0)],
+    }
+
+    near = List.filled_by(40, i => first_frame_of(second, to) - 20 + i)
+    changed = edited(project, Sources { rate: to }, keep: :timecodes)
+    (start, end) = (digits(frame, from), digits(frame + 1, from))
+    expect changed.scenes[0].start == near.last_where(other => digits(other, to) <= start)
+    expect changed.scenes[0].end == near.first_where(other => digits(other, to) >= end)
+    expect changed.pins[0].frame == near.first_where(other => digits(other, to) >= start)
+  }
+}
+
+fn digits(frame: Int, rate: Rate) -> Text { timecode_of(frame, rate).replace(";", ":") }
 
 test "only a new number of breaks picks them afresh" {
   light = example().plans[0]
@@ -80,7 +126,7 @@ test "a plan whose acts just add up to the episode isn't fitted unasked" {
 
 test "a scene that's left past the end of a shorter episode does no harm" {
   shorter =
-    example().with_sources(Sources { ..example().sources, length: each("76", "00:01:20:01", "85") })
+    edited(example(), Sources { ..example().sources, length: each("76", "00:01:20:01", "85") })
   expect breaks_of(shorter) == example().pins
 }
 

@@ -93,6 +93,11 @@ pub fn Rate.timecode_parts(self, frame: Int) -> (Int, Int) {
   (label / @base, label % @base)
 }
 
+pub proof fn timecodes_go_up(rate: Rate, frame: Int, other: Int) {
+  require frame >= 0 and other >= 0
+  claim (frame < other) == (rate.timecode_parts(frame) < rate.timecode_parts(other))
+}
+
 // The frame with a timecode, or the first one after it if this rate lacks that timecode.
 pub fn Rate.first_frame_from(self, seconds: Int, frames: Int = 0) -> Int {
   require seconds >= 0 and frames >= 0
@@ -103,6 +108,14 @@ pub fn Rate.first_frame_from(self, seconds: Int, frames: Int = 0) -> Int {
   @frame_labeled(label)
     else @frame_labeled(label - label % @base + @dropped)
     else panic("only a second's first labels are skipped")
+}
+
+// The frame with the same timecode at another rate. If that rate lacks it, :down gives the last
+// one before it, and any other rounding the first one after it.
+pub fn Rate.convert_timecode(self, frame: Int, to: Rate, rounding: Rounding) -> Int {
+  (seconds, frames) = @timecode_parts(frame)
+  if rounding is :down { return to.first_frame_from(seconds, frames: frames + 1) - 1 }
+  to.first_frame_from(seconds, frames: frames)
 }
 
 // Writes a position as 00:12:34:05, or as 00:12:34;05 in drop-frame.

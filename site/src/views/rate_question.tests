@@ -1,5 +1,9 @@
-import test_tabs { BrowserTab }
-import ../example { feature, open_example, protect, scene_times }
+import json
+import test_tabs { BrowserTab, css }
+import ../example { example, feature, open_example, protect, scene_times }
+import ../rules/episode { Sources }
+import ../rules/placement { Break }
+import ../rules/project { Project }
 
 with test_tabs
 
@@ -27,4 +31,42 @@ test "a scene can keep its clock time instead" {
   save_rate(tab, "24 fps")
   tab.click("Keep their clock times")
   expect scene_times(tab, "Vigil") == "00:38:02:06 to 00:40:02:10"
+}
+
+test "nothing is asked with no scene and no pin, or of a new episode" {
+  tab = open_example(project: feature)
+  save_rate(tab, "24 fps")
+  expect tab.count(css("dialog")) == 0 and tab.is_visible("01:20:00:00 at 24 fps")
+  tab.click("Pin")
+  tab.click("Paste an episode")
+  tab.type("Frame rate", "25 fps")
+  tab.type("Length", "80:00")
+  tab.click("Place the breaks")
+  expect tab.count(css("dialog")) == 0 and tab.is_visible("01:20:00:00 at 25 fps")
+}
+
+test "a pin is enough to be asked, and backing out changes nothing and keeps what was typed" {
+  pinned = Project { ..feature, pins: [Break { frame: 57_600, tier: 0 }] }
+  tab = open_example(project: pinned)
+  tab.click("Edit the lists")
+  tab.type("Title", "Second try")
+  tab.type("Frame rate", "24 fps")
+  tab.click("Place the breaks")
+  if each(true, false) { tab.click("Keep editing") } else { tab.press("escape") }
+  expect tab.count(css("dialog")) == 1 and tab.value("Title") == "Second try"
+  expect tab.stored(:local, "project") == json.encode(pinned)
+  tab.click("Place the breaks")
+  tab.click("Keep their timecodes")
+  expect tab.is_visible("Second try") and tab.is_visible("Light break at 00:40:00:00, pinned")
+}
+
+test "lists that another tab saves during the question aren't replaced without asking" {
+  tab = open_example()
+  save_rate(tab, "24 fps")
+  theirs = Project { ..example, sources: Sources { ..example.sources, music: "" } }
+  tab.store(:local, "project", json.encode(theirs))
+  tab.click("Keep their timecodes")
+  expect tab.stored(:local, "project") == json.encode(theirs)
+  tab.click("Replace them")
+  expect tab.is_visible("00:10:00:00 at 24 fps") and tab.count(css("dialog")) == 0
 }

@@ -1,6 +1,7 @@
 import test_tabs { css }
 import ../example { acts, enter, example, feature, open_example, protect, scene_times }
 import ../rules/episode { Sources }
+import ../rules/project { Project }
 
 with test_tabs
 
@@ -62,14 +63,15 @@ test "changing or removing one scene leaves the others protected" {
 }
 
 test "renaming a scene doesn't cut it down to an episode that was given too short" {
-  tab = open_example(project: example.with_sources(Sources { ..example.sources, length: "9:01" }))
+  sources = Sources { ..example.sources, length: "9:01" }
+  tab = open_example(project: Project { ..example, sources })
   enter(tab, "Name of Finale", "Ending")
   expect tab.value("End of Ending") == "00:09:20:00"
 }
 
 test "changing one of a scene's fields leaves the others, wherever the episode ends" {
   sources = Sources { ..example.sources, length: each("8:00", "9:00", "10:00"), shots: "" }
-  tab = open_example(project: example.with_sources(sources))
+  tab = open_example(project: Project { ..example, sources })
   var fields: List<Text> = ["Finale", "00:08:40:00", "00:09:20:00"]
   (field, label, typed) = each((0, "Name", "Ending"), (1, "Start", "00:07:50:00"))
   enter(tab, "{label} of Finale", typed)

@@ -7,12 +7,13 @@ import widgets/dialog
 import widgets/tabs
 import ../rules/episode { Sources, longest_hours }
 import ../rules/pasted { Mistake, Reading }
-import ../rules/project { Project }
+import ../rules/project { Keep, Project }
 import ../rules/timecode { Rate }
 import ../state/cursor
 import ../state/desk
 import ../state/edits { refuse }
 import ./footage
+import ./rate_question { RateQuestion }
 
 table Kind | title: Str     | noun: Str     | help: Str {
   shots    | "Shot changes" | "shot change" | "One time on each line, as 00:01:23:12, 1:23.5 or 83.5."
@@ -46,16 +47,28 @@ view Form(subject: Subject, on.close) {
     :unmended(project) => project.sources
   }
 
+  // The lists that the editor has seen, or has agreed to replace.
+  var replaceable = @original
   var draft = @original
+  var is_asking_of_rate = false
   var kind = Kind.shots
   live tallies = Kind.all.map(each => tally(@draft, each))
   live obstacle = obstacle_to_saving(@draft, @tallies)
 
-  action save() {
+  // The project whose scenes, pins and plans the draft goes into.
+  live target = match subject {
+    :new_episode => Project { sources: @original, plans: desk.project.plans }
+    :this_episode => desk.project
+    :unmended(project) => project
+  }
+
+  // `keep` is none until the editor has been asked.
+  action save(keep: Keep?) {
     skip if running
 
+    @is_asking_of_rate = false
     if @obstacle is not none { return }
-    if subject is :this_episode and desk.project.sources != @original {
+    if subject is :this_episode and desk.project.sources != @replaceable {
       is_sure = await dialog.confirm(
         "Another tab has changed this episode's lists since you opened them.",
         accept: "Replace them",
@@ -63,6 +76,12 @@ view Form(subject: Subject, on.close) {
         is_destructive: true,
       )
       if not is_sure { return }
+      @replaceable = desk.project.sources
+    }
+
+    if keep is none and @target.is_moved_by(@draft.rate) {
+      @is_asking_of_rate = true
+      return
     }
 
     sources = Sources {
@@ -70,12 +89,11 @@ view Form(subject: Subject, on.close) {
       title: if @draft.title.is_blank() { "Untitled episode" } else { @draft.title.trim() },
     }
 
-    match subject {
-      :new_episode => desk.commit(Project { sources, plans: desk.project.plans })
-      :this_episode => desk.commit(desk.project.with_sources(sources))
-      :unmended(project) if project == desk.unmended =>
-        desk.replace_unmended(project.with_sources(sources))
-      :unmended(project) => desk.commit(project.with_sources(sources))
+    changed = @target.with_sources(sources, keep else :clock_times)
+    if subject is :unmended(project) and project == desk.unmended {
+      desk.replace_unmended(changed)
+    } else {
+      desk.commit(changed)
     }
 
     if subject is not :this_episode {
@@ -142,11 +160,14 @@ view Form(subject: Subject, on.close) {
         }
       </p>
       <button type="button" on.click={leave()}>"Cancel"</button>
-      <button type="button" class="primary" disabled={@obstacle is not none} on.click={save()}>
+      <button type="button" class="primary" disabled={@obstacle is not none} on.click={save(none)}>
         "Place the breaks"
       </button>
     </footer>
   </dialog.AlertDialog>
+  if @is_asking_of_rate {
+    <RateQuestion rate={@draft.rate} on.answer={save(value)} on.close={@is_asking_of_rate = false}/>
+  }
 }
 
 view Basics(edit draft: Sources) {

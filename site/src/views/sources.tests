@@ -57,6 +57,7 @@ test "new dialogue moves a break out of its way, and the scenes stay protected" 
   tab.click(role(:tab, "Dialogue"))
   tab.type("List of spoken lines", "4:58 5:02 Over the cut")
   tab.click("Place the breaks")
+  tab.click("Keep their clock times")
   expect acts(tab, 0) == "5:40 4:20" and tab.is_visible("00:10:00:00 at 24 fps")
   expect tab.texts(css(".timeline .protected .clip")) == ["Finale"]
 }
@@ -102,9 +103,9 @@ test "an open dialog doesn't quietly save over the lists that another tab has co
 test "whatever another tab saves while the dialog is open is kept, unless the editor says not" {
   ours = Sources { ..example.sources, title: "Second try" }
   theirs = each(
-    example.with_sources(Sources { ..example.sources, title: "Theirs" }),
-    example.with_sources(Sources { ..example.sources, rate: :film }),
-    example.with_sources(Sources { ..example.sources, music: "" }),
+    Project { ..example, sources: Sources { ..example.sources, title: "Theirs" } },
+    Project { ..example, sources: Sources { ..example.sources, rate: :film } },
+    Project { ..example, sources: Sources { ..example.sources, music: "" } },
     example.without_plan(0).without_scene(0),
   )
   tab = open_example()
@@ -117,6 +118,7 @@ test "whatever another tab saves while the dialog is open is kept, unless the ed
     expect Project.from_json(tab.stored(:local, "project") else "") == theirs
     tab.click("Place the breaks")
     tab.click("Replace them")
+    if theirs.sources.rate != ours.rate { tab.click("Keep their timecodes") }
   }
 
   expect tab.count(css("dialog")) == 0 and tab.is_visible(ours.title)
