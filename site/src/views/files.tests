@@ -1,6 +1,7 @@
 import test_tabs { BrowserTab, css }
-import ../example { acts, enter, example, open_example }
+import ../example { acts, enter, example, open_example, scene_times }
 import ../rules/episode { Sources }
+import ../rules/span { Span }
 
 with test_tabs
 
@@ -8,6 +9,12 @@ fn exported(tab: BrowserTab, item: Str) -> Text {
   tab.click("Export")
   tab.click(item)
   tab.downloads().last()?.text() else ""
+}
+
+fn open_copy(tab: BrowserTab, project: Project) {
+  tab.add_file("copy.json", "application/json", json.encode(project).bytes)
+  tab.click("Project")
+  tab.type(css(".project-menu input"), "copy.json")
 }
 
 test "the CSV has every plan's breaks, in both times" {
@@ -79,4 +86,19 @@ test "a saved copy with a line that can't be read opens once that's mended" {
   tab.type("List of shot changes", "5:00")
   tab.click("Place the breaks")
   expect tab.is_visible("Rough cut") and tab.count(css(".protected .clip")) == 0
+}
+
+test "a copy with a scene that ends days into the episode is refused" {
+  sources = Sources { ..example.sources, title: "Damaged", rate: :film, shots: each("", "soon") }
+  tab = open_example()
+  open_copy(tab, Project { ..example, sources, scenes: [Span { start: 0, end: 9_000_000 }] })
+  expect tab.is_visible("That file isn't a project that this page saved.")
+  expect tab.is_visible("Pilot") and tab.is_disabled("Undo")
+}
+
+test "a copy with a scene past the end of a shortened episode still opens" {
+  sources = Sources { ..example.sources, title: "Shorter", length: "8:00", shots: "" }
+  tab = open_example()
+  open_copy(tab, Project { ..example, sources })
+  expect tab.is_visible("Shorter") and scene_times(tab, "Finale") == "00:08:40:00 to 00:09:20:00"
 }
