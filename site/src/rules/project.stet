@@ -120,6 +120,7 @@ pub fn Project.is_moved_by(self, rate: Rate) -> Bool {
 pub fn Project.with_sources(self, sources: Sources, keep: Keep) -> Project {
   spec before = @sources.rate
   spec after = sources.rate
+  claim never panics
   claim result.sources == sources and result.plans == @plans
   claim result.scenes.size == @scenes.size and result.pins.size == @pins.size
 

@@ -137,3 +137,27 @@ test "a saved project reads back, and a damaged one doesn't" {
   expect Project.from_json(saved.replace(`"tier":2`, `"tier":3`)) is none
   expect Project.from_json(saved.replace("2201", each("1", "2001"))) is none
 }
+
+type Frame = Int where 0 <= it < frame_limit
+
+test "any copy that opens can be given new rates, and still opens after each" (
+  rate: Rate,
+  start: Frame,
+  end: Frame,
+  pins: List<Frame>,
+  changes: List<(Rate, Keep)>,
+) {
+  damaged = Project {
+    ..example(),
+    sources: Sources { ..example().sources, rate },
+    scenes: [Span { start: min(start, end), end: max(start, end) + 1 }],
+    pins: pins.map(frame => at(frame, frame % 3)),
+  }
+
+  var project = Project.from_json(json.encode(damaged)) else return
+  for (next, keep) in changes {
+    project = project.with_sources(Sources { ..project.sources, rate: next }, keep)
+    expect Project.from_json(json.encode(project)) == project
+    _ = breaks_of(project)
+  }
+}
