@@ -13,6 +13,10 @@ import ./tokens { lines_of }
 // This is later than any episode's end. It keeps a damaged file's numbers from overflowing.
 const frame_limit = 10_000_000
 
+// A scene or a pin may be left past the end of a shortened episode, and a new frame rate may take
+// it a little further. But no time after this can be typed, so a copy that has one is damaged.
+const latest_hours = 24
+
 // `plans` go from lightest to heaviest, and `scenes` are the protected ones. `breaks` are those
 // that were last placed. They're only a wish, which is checked afresh before anything is shown.
 pub data Project {
@@ -30,15 +34,29 @@ pub Project is Json
 
 // Reads a saved project, unless it's damaged.
 pub fn Project.from_json(text: Str) -> Project? {
-  project = try json.try_decode<Project>(text)
+  project = try decode(text)
   if project.sources.read() is none { none } else { project }
 }
 
 // Reads a saved project whose only fault is in its lists. An earlier version of the page may have
 // let a line through that's now marked, and that mustn't cost the editor her work.
 pub fn Project.unmended(text: Str) -> Project? {
-  project = try json.try_decode<Project>(text)
+  project = try decode(text)
   if project.sources.read() is none { project } else { none }
+}
+
+fn decode(text: Str) -> Project? {
+  project = try json.try_decode<Project>(text)
+  if are_within(latest_hours, project.scenes, project.pins, project.sources.rate) {
+    project
+  } else {
+    none
+  }
+}
+
+fn are_within(hours: Int, scenes: [Span], pins: [Break], rate: Rate) -> Bool {
+  last = rate.frames_in(hours * 3600)
+  scenes.all(scene => scene.end <= last) and pins.all(pin => pin.frame <= last)
 }
 
 pub fn Project.brief(self, episode: Episode) -> Brief {
@@ -103,7 +121,9 @@ pub proof fn pasted_speech_is_unbroken(project: Project, pauses: [Pause]) {
 pub type Keep = timecodes | clock_times
 
 fn Keep.convert(self, frame: Int, from: Rate, to: Rate, rounding: Rounding) -> Int {
-  claim if from == to and frame >= 0 { result == frame }
+  require 0 <= frame <= frame_limit
+  claim never panics
+  claim if from == to { result == frame }
 
   match self {
     :timecodes => from.convert_timecode(frame, to, rounding)
@@ -111,63 +131,82 @@ fn Keep.convert(self, frame: Int, from: Rate, to: Rate, rounding: Rounding) -> I
   }
 }
 
+fn Keep.convert_scene(self, scene: Span, from: Rate, to: Rate) -> Span {
+  require scene.end <= frame_limit
+  claim never panics
+
+  (start, end) = (@convert(scene.start, from, to, :down), @convert(scene.end, from, to, :up))
+
+  // The ends stay in order, because timecodes do at both rates.
+  proof timecodes_go_up(from, scene.start, scene.end)
+  proof timecodes_go_up(to, start, end)
+  Span { start, end, label: scene.label }
+}
+
 // Whether the editor has to say what to keep.
 pub fn Project.is_moved_by(self, rate: Rate) -> Bool {
   rate != @sources.rate and not (@scenes.is_empty() and @pins.is_empty())
 }
 
-// Unless only the title has changed, the breaks are chosen afresh.
-pub fn Project.with_sources(self, sources: Sources, keep: Keep) -> Project {
+// Unless only the title has changed, the breaks are chosen afresh. It's none if a scene or a pin
+// would go so late that the project couldn't be opened again.
+pub fn Project.with_sources(self, sources: Sources, keep: Keep) -> Project? {
   spec before = @sources.rate
   spec after = sources.rate
   claim never panics
-  claim result.sources == sources and result.plans == @plans
-  claim result.scenes.size == @scenes.size and result.pins.size == @pins.size
+  claim if are_within(latest_hours - 1, @scenes, @pins, before) { result is not none }
+  claim if result is some(changed) {
+    changed.sources == sources
+      and changed.plans == @plans
+      and changed.scenes.size == @scenes.size
+      and changed.pins.size == @pins.size
+      and are_within(latest_hours, changed.scenes, changed.pins, after)
+  }
 
   // When she isn't asked, nothing moves.
-  claim @is_moved_by(sources.rate) or (result.scenes == @scenes and result.pins == @pins)
+  claim if result is some(changed) and not @is_moved_by(after) {
+    changed.scenes == @scenes and changed.pins == @pins
+  }
 
   // A pin stays in its plan, at its timecode or the next, or at the frame nearest to its time.
-  claim every i, pin in @pins {
-    moved = result.pins[i]
-    error = moved.frame * after.period_ms * before.base - pin.frame * before.period_ms * after.base
-    moved.tier == pin.tier and match keep {
-      :timecodes => is_first_from(moved.frame, after, before.timecode_parts(pin.frame))
-      :clock_times => 2 * error.abs() <= after.period_ms * before.base
+  claim if result is some(changed) {
+    every i, pin in @pins {
+      moved = changed.pins[i]
+      error =
+        moved.frame * after.period_ms * before.base - pin.frame * before.period_ms * after.base
+      moved.tier == pin.tier and match keep {
+        :timecodes => is_first_from(moved.frame, after, before.timecode_parts(pin.frame))
+        :clock_times => 2 * error.abs() <= after.period_ms * before.base
+      }
     }
   }
 
   // No moment of a protected scene loses its protection, in the terms that were chosen.
-  claim every i, scene in @scenes {
-    moved = result.scenes[i]
-    match keep {
-      :timecodes => is_last_until(moved.start, after, before.timecode_parts(scene.start))
-        and is_first_from(moved.end, after, before.timecode_parts(scene.end))
-      :clock_times => is_no_later(moved.start, after, scene.start, before)
-        and is_no_later(scene.end, before, moved.end, after)
+  claim if result is some(changed) {
+    every i, scene in @scenes {
+      moved = changed.scenes[i]
+      match keep {
+        :timecodes => is_last_until(moved.start, after, before.timecode_parts(scene.start))
+          and is_first_from(moved.end, after, before.timecode_parts(scene.end))
+        :clock_times => is_no_later(moved.start, after, scene.start, before)
+          and is_no_later(scene.end, before, moved.end, after)
+      }
     }
   }
 
   (from, to) = (@sources.rate, sources.rate)
+  scenes = @scenes.map(scene => keep.convert_scene(scene, from, to))
+  pins = @pins.map(pin => Break { ..pin, frame: keep.convert(pin.frame, from, to, :nearest) })
+  if not are_within(latest_hours, scenes, pins, to) { return none }
   is_same_cut = Sources { ..sources, title: @sources.title } == @sources
-  Project {
-    sources,
-    plans: @plans,
-    scenes: @scenes.map(scene => Span {
-      start: keep.convert(scene.start, from, to, :down),
-      end: keep.convert(scene.end, from, to, :up),
-      label: scene.label,
-    }),
-    pins: @pins.map(pin => Break { ..pin, frame: keep.convert(pin.frame, from, to, :nearest) }),
-    breaks: if is_same_cut { @breaks } else { [] },
-  }
+  Project { ..self, sources, scenes, pins, breaks: if is_same_cut { @breaks } else { [] } }
 }
 
 // If timecodes are kept, a frame can't take a break if its timecode was inside a scene.
 pub proof fn protected_timecodes_stay_so(project: Project, sources: Sources, frame: Size) {
   spec before = project.sources.rate
   spec timecode = sources.rate.timecode_parts(frame)
-  claim if project.with_sources(sources, :timecodes) returns changed {
+  claim if project.with_sources(sources, :timecodes) is some(changed) {
     every i, scene in project.scenes {
       if before.timecode_parts(scene.start) < timecode < before.timecode_parts(scene.end) {
         changed.scenes[i].is_split_at(frame)

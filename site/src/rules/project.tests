@@ -17,7 +17,7 @@ fn example() -> Project {
 }
 
 fn edited(project: Project, sources: Sources, keep: Keep = :clock_times) -> Project {
-  project.with_sources(sources, keep)
+  project.with_sources(sources, keep) else panic("it's well within a day")
 }
 
 fn breaks_of(project: Project) -> List<Break> {
@@ -156,8 +156,19 @@ test "any copy that opens can be given new rates, and still opens after each" (
 
   var project = Project.from_json(json.encode(damaged)) else return
   for (next, keep) in changes {
-    project = project.with_sources(Sources { ..project.sources, rate: next }, keep)
+    project = project.with_sources(Sources { ..project.sources, rate: next }, keep) else project
     expect Project.from_json(json.encode(project)) == project
     _ = breaks_of(project)
   }
+}
+
+test "a scene at the end of the longest episode still opens, however new rates have pushed it" {
+  sources = Sources { rate: :film, length: "04:00:00:00" }
+  var project = Project { ..example(), sources, scenes: [Span { start: 0, end: 345_600 }] }
+  for _ in 0..50 {
+    project = edited(project, Sources { ..sources, rate: :ntsc_film }, keep: :timecodes)
+    project = edited(project, sources, keep: :clock_times)
+  }
+
+  expect project.scenes[0].end > 360_000 and Project.from_json(json.encode(project)) == project
 }

@@ -4,6 +4,7 @@ import ../example { example, feature, open_example, protect, scene_times }
 import ../rules/episode { Sources }
 import ../rules/placement { Break }
 import ../rules/project { Project }
+import ../rules/span { Span }
 
 with test_tabs
 
@@ -69,4 +70,13 @@ test "lists that another tab saves during the question aren't replaced without a
   expect tab.stored(:local, "project") == json.encode(theirs)
   tab.click("Replace them")
   expect tab.is_visible("00:10:00:00 at 24 fps") and tab.count(css("dialog")) == 0
+}
+
+test "a new rate is refused if the project couldn't be opened after it" {
+  edge = Project { ..feature, scenes: [Span { start: 0, end: 24 * 3600 * 24 }] }
+  tab = open_example(project: edge)
+  save_rate(tab, "24 fps")
+  tab.click("Keep their clock times")
+  expect tab.is_visible("That would put a scene or a pin more than a day into the episode.")
+  expect tab.stored(:local, "project") == json.encode(edge)
 }

@@ -90,6 +90,7 @@ view Form(subject: Subject, on.close) {
     }
 
     changed = @target.with_sources(sources, keep else :clock_times)
+      else return refuse("That would put a scene or a pin more than a day into the episode.")
     if subject is :unmended(project) and project == desk.unmended {
       desk.replace_unmended(changed)
     } else {
