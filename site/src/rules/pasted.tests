@@ -128,6 +128,13 @@ test "a subtitle's words that could be a row are marked, unless they count or ar
   expect spans("{cue}\n{label}") == Reading { found: [Span { start: 250, end: 300, label }] }
 }
 
+test "a subtitle's words that begin with a time aren't read as a row, good or bad" {
+  words = each("3:00 to 7:00 every day.", "1:30 to 2 tomorrow.", "00:00:05 left on the clock.")
+  reading = spans("1\n00:00:10,000 --> 00:00:12,000\n{words}\nAnd that's all.")
+  expect reading.found == [Span { start: 250, end: 300, label: "And that's all." }]
+  expect bad_lines(reading) == [3]
+}
+
 test "a row under a subtitle isn't lost because its numbers go up in even steps" {
   expect bad_lines(spans("10 --> 12\nHello\n298 300 302 is the room")) == [3]
 }
