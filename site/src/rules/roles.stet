@@ -31,6 +31,12 @@ pub fn roles_of(lines: [Text], rate: Rate) -> List<Role> {
     every i, line in lines { result[i] is :times or is_aside(line) }
   }
 
+  // Nothing in a subtitle is read as a row, but a row after a blank line is.
+  claim every i in 0..lines.size { not is_in_subtitle(lines, i) or result[i] is not :times }
+  claim every i in 1..lines.size {
+    if lines[i - 1].is_empty() and starts_as_row(lines[i], rate) { result[i] is :times }
+  }
+
   is_webvtt = lines.any(line => line.cut(' ').0 == "WEBVTT")
   var roles = List<Role>(), block = Block.list
   for index, line in lines {
@@ -67,6 +73,15 @@ pub fn stated_times(line: Str, rate: Rate) -> (Int, Int)? {
 // A line starts with two times. A countdown such as "3, 2, 1" is let off, as no time lies in it.
 pub spec fn starts_as_row(line: Str, rate: Rate) -> Bool {
   stated_times(line, rate) is some((start, end)) and (start < end or not is_count(line))
+}
+
+// A subtitle runs from its times to a blank line, or to the next line with an arrow.
+spec fn is_in_subtitle(lines: [Text], index: Int) -> Bool {
+  if not 0 < index < lines.size or lines[index].is_empty() or lines[index].contains("-->") {
+    return false
+  }
+
+  opens_cue(lines[index - 1]) or is_in_subtitle(lines, index - 1)
 }
 
 pub spec fn is_plain(lines: [Text]) -> Bool {
