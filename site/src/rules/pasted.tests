@@ -88,7 +88,8 @@ test "a damaged line is reported, and is never taken for words or a name" {
 test "a line of a plain list isn't lost among subtitles or after a note" {
   expect spans("NOTE from Ann\n1:50 1:59 Hello\n5 6").found.size == 2
   expect spans("1 -> 2 Hello\n3 4 Bye").found.size == 2
-  expect spans("1 --> 2\n1:50 1:59 Hello").found.size == 2
+  expect spans("1 --> 2\n\n1:50 1:59 Hello").found.size == 2
+  expect bad_lines(spans("1 --> 2\n1:50 1:59 Hello")) == [2]
   expect bad_lines(spans("1:50 1:5x Hello\n2:00 --> 2:05")) == [1]
   expect spans("1 --> 2\n10:30 already?").found.map(span => span.label) == ["10:30 already?"]
 }

@@ -2,7 +2,7 @@
 import ./timecode { Rate }
 import ./tokens {
   has_digit, has_two_times, is_clock_time, is_comment, is_cue_setting, is_time, is_whole_number,
-  timing_words, without_dashes, words_of,
+  starts_with_digit, timing_words, without_dashes, words_of,
 }
 
 const header_words: List<Text> = ["WEBVTT", "NOTE", "STYLE", "REGION"]
@@ -48,6 +48,13 @@ pub fn roles_of(lines: [Text], rate: Rate) -> List<Role> {
       block is :list and every i in 0..index { roles[i] is :times or is_aside(lines[i]) }
     }
 
+    invariant (block is :cue) == is_subtitle_open(lines, index)
+    invariant every i in 0..index { not is_in_subtitle(lines, i) or roles[i] is not :times }
+    invariant if index > 0 and lines[index - 1].is_empty() { block is :list }
+    invariant every i in 1..index {
+      if lines[i - 1].is_empty() and starts_as_row(lines[i], rate) { roles[i] is :times }
+    }
+
     is_before_cue = lines.get(index + 1)?.contains("-->") else false
     may_name_cue = is_before_cue and (is_whole_number(line) or (is_webvtt and block is :list))
     role = role_of(line, block, may_name_cue, rate)
@@ -77,11 +84,17 @@ pub spec fn starts_as_row(line: Str, rate: Rate) -> Bool {
 
 // A subtitle runs from its times to a blank line, or to the next line with an arrow.
 spec fn is_in_subtitle(lines: [Text], index: Int) -> Bool {
-  if not 0 < index < lines.size or lines[index].is_empty() or lines[index].contains("-->") {
-    return false
-  }
+  is_subtitle_open(lines, index)
+    and not lines[index].is_empty()
+    and not lines[index].contains("-->")
+}
 
-  opens_cue(lines[index - 1]) or is_in_subtitle(lines, index - 1)
+// Whether the first `count` lines end in the middle of a subtitle.
+spec fn is_subtitle_open(lines: [Text], count: Int) -> Bool {
+  if not 0 < count <= lines.size { return false }
+  last = lines[count - 1]
+  if last.is_empty() { return false }
+  if last.contains("-->") { opens_cue(last) } else { is_subtitle_open(lines, count - 1) }
 }
 
 pub spec fn is_plain(lines: [Text]) -> Bool {
@@ -90,34 +103,32 @@ pub spec fn is_plain(lines: [Text]) -> Bool {
 
 pub spec fn is_aside(line: Str) -> Bool { line.is_empty() or is_comment(line) or is_header(line) }
 
-// When in doubt a line is taken for times, so that it's either read or reported.
+// When in doubt a line is taken for times, so that it's either read or reported. In a subtitle,
+// where it may well be words, it's only reported.
 fn role_of(line: Str, block: Block, may_name_cue: Bool, rate: Rate) -> Role {
   claim if starts_as_row(line, rate) { result is :times | :doubtful }
   claim if block is :list and not may_name_cue { result is :times or is_aside(line) }
+  claim if block is :cue { (result is :times) == line.contains("-->") }
 
-  if has_timing(line) { return :times }
-  has_clock_start = is_clock_time(line.cut(' ').0)
-  if looks_like_row(line, rate) {
-    if block is not :cue or has_clock_start { return :times }
-    if not is_countdown(line, rate) { return :doubtful }
+  if line.contains("-->") { return :times }
+  if block is :cue {
+    if may_hold_row(line, rate) { return :doubtful }
+    return if line.is_empty() or may_name_cue { :other } else { :words }
   }
 
-  if line.is_empty() { return :other }
-  match block {
-    :cue if has_two_times(line) => :doubtful
-    :cue => if may_name_cue { :other } else { :words }
-    _ if has_clock_start => :times
-    _ if is_comment(line) or (is_header(line) and not line.starts_with("WEBVTT")) => :other
-    :list if not may_name_cue and not is_header(line) => :times
-    else => if has_two_times(line) { :doubtful } else { :other }
-  }
+  if is_clock_time(line.cut(' ').0) or looks_like_row(line, rate) { return :times }
+  if line.is_empty() or is_comment(line) { return :other }
+  if is_header(line) and not line.starts_with("WEBVTT") { return :other }
+  if block is :list and not may_name_cue and not is_header(line) { return :times }
+  if has_two_times(line) { :doubtful } else { :other }
 }
 
-// Whether a line has to be a start and an end, even among the words of a subtitle.
-fn has_timing(line: Str) -> Bool {
+// Whether a line of a subtitle could be a row, or could hide one.
+fn may_hold_row(line: Str, rate: Rate) -> Bool {
   (first, _) = line.cut(' ')
-  is_long_time = first.bytes.count(byte => byte == ':') >= 2 and first[0].is_digit()
-  is_long_time or line.contains("-->")
+  (starts_with_digit(first) and first.count(":") >= 2)
+    or (looks_like_row(line, rate) and not is_countdown(line, rate))
+    or has_two_times(line)
 }
 
 // Whether a line starts with two times, one of which may be mistyped.
