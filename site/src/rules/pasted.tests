@@ -78,6 +78,12 @@ test "WebVTT's header, notes, names and settings are passed over" {
   expect spans(text) == Reading { found: [Span { start: 25, end: 50, label: "Hi" }] }
 }
 
+test "YouTube's line of one space under the times doesn't end the subtitle" {
+  text = "WEBVTT\nKind: captions\n\n00:00:10.000 --> 00:00:12.000 align:start position:0%\n \n"
+    + "hello<00:00:10.480><c> there</c>"
+  expect spans(text) == Reading { found: [Span { start: 250, end: 300, label: "hello there" }] }
+}
+
 test "a damaged line is reported, and is never taken for words or a name" {
   expect bad_lines(spans("1\n00:00:01,000 --> 00:00:0x,000\nHello")) == [2]
   expect bad_lines(spans("1 --> 2\nHi\n00:00:03,000 00:00:0x,000\n")) == [3]
