@@ -133,3 +133,19 @@ test "a row is marked wherever it lands, whatever is put before or around its ti
   line = place + 1 + before.count("\n")
   expect read_spans(lines.join("\n"), rate, length).mistakes.any(it => it.line == line)
 }
+
+test "a line of spaces is a blank line, except directly under the times in WebVTT" (
+  rate: Rate,
+  entries: Entries,
+  pick: u8,
+) {
+  is_webvtt = each(true, false)
+  lines = (if is_webvtt { [Text("WEBVTT"), ""] } else { [] }) + write(entries, rate, true).lines
+  (spaces, line_end) = each((" ", "\n"), ("   ", "\r\n"))
+  place = Int(pick) % lines.size + 1
+  (before, after) = (lines[..place], lines[place..])
+  is_under_times = lines[place - 1].contains("-->") and not lines[place - 1].contains("Line")
+  same = if is_webvtt and is_under_times { copy lines } else { before + [Text("")] + after }
+  expect read_spans((before + [Text(spaces)] + after).join(line_end), rate, length)
+    == read_spans(same.join("\n"), rate, length)
+}
