@@ -4,9 +4,9 @@ import ./roles { is_aside, is_plain, roles_of, starts_as_row, stated_times }
 import ./span { Span }
 import ./timecode { Rate }
 import ./tokens {
-  has_clock_time, has_digit, has_two_times, is_clock_time, is_comment, is_cue_setting, is_time,
-  is_whole_number, lines_of, starts_with_digit, timing_words, without_dashes, without_quotations,
-  words_of,
+  has_clock_time, has_digit, has_two_times, is_blank, is_clock_time, is_comment, is_cue_setting,
+  is_time, is_whole_number, lines_of, starts_with_digit, timing_words, without_dashes,
+  without_quotations, words_of,
 }
 
 pub data Mistake { line: Size, message: Text }
@@ -38,7 +38,7 @@ pub fn read_cuts(text: Str, rate: Rate, length: Int) -> Reading<Int> {
       is_marked(i, mistakes) or is_kept(lines[i], cuts, rate, length)
     }
 
-    if line.is_empty() or is_comment(line) { continue }
+    if is_blank(line) or is_comment(line) { continue }
     cut = read_cut(line, rate, length) catch e {
       mistakes.push(Mistake { line: index + 1, message: e.message })
       continue
@@ -53,7 +53,7 @@ pub fn read_cuts(text: Str, rate: Rate, length: Int) -> Reading<Int> {
 }
 
 spec fn is_kept(line: Str, cuts: [Int], rate: Rate, length: Int) -> Bool {
-  if line.is_empty() or is_comment(line) { return true }
+  if is_blank(line) or is_comment(line) { return true }
   cut = rate.read(line.cut(' ').0, :nearest) else return false
   cuts.has(cut) or not 0 < cut < length
 }

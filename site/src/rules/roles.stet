@@ -1,7 +1,7 @@
 // Works out what each line of a dialogue or music list is for.
 import ./timecode { Rate }
 import ./tokens {
-  has_digit, has_two_times, is_clock_time, is_comment, is_cue_setting, is_time, is_whole_number,
+  has_digit, has_two_times, is_blank, is_clock_time, is_comment, is_cue_setting, is_time, is_whole_number,
   starts_with_digit, timing_words, without_dashes, words_of,
 }
 
@@ -34,7 +34,7 @@ pub fn roles_of(lines: [Text], rate: Rate) -> List<Role> {
   // Nothing in a subtitle is read as a row, but a row after a blank line is.
   claim every i in 0..lines.size { not is_in_subtitle(lines, i) or result[i] is not :times }
   claim every i in 1..lines.size {
-    if lines[i - 1].is_empty() and starts_as_row(lines[i], rate) { result[i] is :times }
+    if is_gap(lines, i - 1) and starts_as_row(lines[i], rate) { result[i] is :times }
   }
 
   is_webvtt = lines.any(line => line.cut(' ').0 == "WEBVTT")
@@ -50,17 +50,19 @@ pub fn roles_of(lines: [Text], rate: Rate) -> List<Role> {
 
     invariant (block is :cue) == is_subtitle_open(lines, index)
     invariant every i in 0..index { not is_in_subtitle(lines, i) or roles[i] is not :times }
-    invariant if index > 0 and lines[index - 1].is_empty() { block is :list }
+    invariant if index > 0 and is_gap(lines, index - 1) { block is :list }
     invariant every i in 1..index {
-      if lines[i - 1].is_empty() and starts_as_row(lines[i], rate) { roles[i] is :times }
+      if is_gap(lines, i - 1) and starts_as_row(lines[i], rate) { roles[i] is :times }
     }
 
     is_before_cue = lines.get(index + 1)?.contains("-->") else false
     may_name_cue = is_before_cue and (is_whole_number(line) or (is_webvtt and block is :list))
     role = role_of(line, block, may_name_cue, rate)
     roles.push(role)
-    if line.is_empty() {
-      block = :list
+    if is_blank(line) {
+      // YouTube puts a line of one space between a subtitle's times and its words.
+      is_padding = is_webvtt and not line.is_empty() and index > 0 and opens_cue(lines[index - 1])
+      if not is_padding { block = :list }
     } else if role is :times {
       block = if opens_cue(line) { :cue } else { :list }
     } else if is_webvtt and block is :list and is_header(line) {
@@ -85,23 +87,30 @@ pub spec fn starts_as_row(line: Str, rate: Rate) -> Bool {
 // A subtitle runs from its times to a blank line, or to the next line with an arrow.
 spec fn is_in_subtitle(lines: [Text], index: Int) -> Bool {
   is_subtitle_open(lines, index)
-    and not lines[index].is_empty()
+    and not is_gap(lines, index)
     and not lines[index].contains("-->")
 }
 
 // Whether the first `count` lines end in the middle of a subtitle.
 spec fn is_subtitle_open(lines: [Text], count: Int) -> Bool {
   if not 0 < count <= lines.size { return false }
+  if is_gap(lines, count - 1) { return false }
   last = lines[count - 1]
-  if last.is_empty() { return false }
   if last.contains("-->") { opens_cue(last) } else { is_subtitle_open(lines, count - 1) }
+}
+
+// Any blank line ends a subtitle, except a line of spaces directly under the times in WebVTT.
+spec fn is_gap(lines: [Text], index: Int) -> Bool {
+  is_webvtt = any line in lines { line.cut(' ').0 == "WEBVTT" }
+  is_under_times = index > 0 and opens_cue(lines[index - 1])
+  is_blank(lines[index]) and (lines[index].is_empty() or not is_webvtt or not is_under_times)
 }
 
 pub spec fn is_plain(lines: [Text]) -> Bool {
   every line in lines { not line.contains("-->") and line.cut(' ').0 != "WEBVTT" }
 }
 
-pub spec fn is_aside(line: Str) -> Bool { line.is_empty() or is_comment(line) or is_header(line) }
+pub spec fn is_aside(line: Str) -> Bool { is_blank(line) or is_comment(line) or is_header(line) }
 
 // When in doubt a line is taken for times, so that it's either read or reported. In a subtitle,
 // where it may well be words, it's only reported.
@@ -113,11 +122,11 @@ fn role_of(line: Str, block: Block, may_name_cue: Bool, rate: Rate) -> Role {
   if line.contains("-->") { return :times }
   if block is :cue {
     if may_hold_row(line, rate) { return :doubtful }
-    return if line.is_empty() or may_name_cue { :other } else { :words }
+    return if is_blank(line) or may_name_cue { :other } else { :words }
   }
 
   if is_clock_time(line.cut(' ').0) or looks_like_row(line, rate) { return :times }
-  if line.is_empty() or is_comment(line) { return :other }
+  if is_blank(line) or is_comment(line) { return :other }
   if is_header(line) and not line.starts_with("WEBVTT") { return :other }
   if block is :list and not may_name_cue and not is_header(line) { return :times }
   if has_two_times(line) { :doubtful } else { :other }

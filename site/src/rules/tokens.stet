@@ -16,11 +16,14 @@ const stops = ascii_set(".:;!?")
 // Word processors end lines with some of these.
 const line_ends: List<Text> = ["\r\n", "\r", "\u{b}", "\u{c}", "\u{85}", "\u{2028}", "\u{2029}"]
 
+// Each line is trimmed, but one of only spaces keeps one, since in WebVTT it isn't an empty line.
 pub fn lines_of(text: Str) -> List<Text> {
   var plain = text.replace("\u{feff}", "").replace("\t", " ").replace("\u{a0}", " ")
   for end in line_ends { plain = plain.replace(end, "\n") }
-  plain.lines().map(line => Text(line.trim()))
+  plain.lines().map(line => Text(if line.trim().is_empty() { line.first_bytes(1) } else { line.trim() }))
 }
+
+pub fn is_blank(line: Str) -> Bool { line.is_empty() or line == " " }
 
 pub fn words_of(line: Str) -> List<Text> { line.words().list().map(word => Text(word)) }
 
