@@ -5,11 +5,12 @@ import ./span { Span }
 import ./timecode { Rate }
 import ./tokens {
   has_clock_time, has_digit, has_two_times, is_blank, is_clock_time, is_comment, is_cue_setting,
-  is_time, is_whole_number, lines_of, starts_with_digit, timing_words, without_dashes,
-  without_quotations, words_of,
+  is_time, is_whole_number, lines_of, quoted, raw_lines_of, starts_with_digit, timing_words,
+  with_quotes_undoubled, without_dashes, without_quotations, words_of,
 }
 
-pub data Mistake { line: Size, message: Text }
+// `words` has the line's text if it's in a subtitle, where the editor may accept it as words.
+pub data Mistake { line: Size, message: Text, words: Text? = none }
 
 // What could be read from a list, and what couldn't.
 pub data Reading<T> { found: List<T> = [], mistakes: List<Mistake> = [] }
@@ -103,7 +104,7 @@ pub fn read_spans(text: Str, rate: Rate, length: Int) -> Reading<Span> {
   line_roles = roles_of(lines, rate)
   for index, role in line_roles {
     invariant every i in 0..index {
-      if line_roles[i] is :times | :doubtful {
+      if line_roles[i] is :times | :doubtful_words | :doubtful_aside {
         is_marked(i, mistakes) or is_among(lines[i], found, rate, length)
       }
     }
@@ -115,11 +116,24 @@ pub fn read_spans(text: Str, rate: Rate, length: Int) -> Reading<Span> {
       :times => found.push(read_span(line, rate, length)) catch e {
         mistakes.push(Mistake { line: index + 1, message: e.message })
       }
-      :doubtful => mistakes.push(Mistake { line: index + 1, message: times_or_words })
+      :doubtful_words =>
+        mistakes.push(Mistake { line: index + 1, message: times_or_words, words: line })
+      :doubtful_aside => mistakes.push(Mistake { line: index + 1, message: times_or_words })
     }
   }
 
   Reading { found: found.sorted_by(span => span.start), mistakes }
+}
+
+// The same list, with quotes around each line of a subtitle that's marked because it could be a
+// row.
+pub fn with_words_accepted(text: Str, rate: Rate) -> Text {
+  var lines = raw_lines_of(text)
+  for index, role in roles_of(lines_of(text), rate) {
+    if role is :doubtful_words { lines[index] = quoted(lines[index].trim()) }
+  }
+
+  lines.join("\n")
 }
 
 spec fn is_marked(index: Int, mistakes: [Mistake]) -> Bool {
@@ -194,7 +208,7 @@ fn row_number(word: Str) -> Unreadable {
 // Adds a line of a subtitle to the label so far, without tags such as <i>.
 fn with_caption(label: Str, line: Str) -> Text {
   var caption = "{label} "
-  for i, piece in line.split('<').list() {
+  for i, piece in with_quotes_undoubled(line).split('<').list() {
     caption.add(if i == 0 { piece } else { piece.cut('>').1 else "<{piece}" })
   }
 

@@ -142,6 +142,29 @@ test "a subtitle's words that begin with a time aren't read as a row, good or ba
   expect bad_lines(reading) == [3]
 }
 
+test "accepted words are their subtitle's, whatever quotes or times they have" {
+  words = each(
+    "3:00 to 7:00 every day.",
+    "00:00:05 left on the clock.",
+    `10, 20 "good" years, 9:00 to 17:00.`,
+    `"9:00 to 17:00", or “1:00 2:00”, or 3:00 4:00`,
+    `A 12" record, 1:00 2:00`,
+    `"ANN",2:28,2:32,"Over the cut"`,
+  )
+  text = "10 --> 12\n{words}"
+  expect spans(text).mistakes.map(mistake => mistake.words) == [some(Text(words))]
+  expect spans(with_words_accepted(text, :pal))
+    == Reading { found: [Span { start: 250, end: 300, label: "\"{words}\"" }] }
+}
+
+test "accepting words leaves every other line, and every other mistake, as it was" {
+  start = "WEBVTT\nANN 2:28 2:32\n\n10 --> 12\n \n"
+  end = "\n\n5 4\tBackward\n20 --> 19\nHi\n"
+  accepted = with_words_accepted("{start}4:58 5:02 Over the cut{end}", :pal)
+  expect accepted == "{start}\"4:58 5:02 Over the cut\"{end}"
+  expect bad_lines(spans(accepted)) == [2, 8, 9]
+}
+
 test "a row under a subtitle isn't lost because its numbers go up in even steps" {
   expect bad_lines(spans("10 --> 12\nHello\n298 300 302 is the room")) == [3]
 }
@@ -263,6 +286,7 @@ fn clock(ms: Int) -> Text {
 }
 
 test "no text makes a reader panic" (text: Text) {
+  _ = spans(with_words_accepted(text, :pal))
   _ = spans(text)
   _ = read_cuts(text, :pal, hour)
 }

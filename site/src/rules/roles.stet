@@ -1,8 +1,8 @@
 // Works out what each line of a dialogue or music list is for.
 import ./timecode { Rate }
 import ./tokens {
-  has_digit, has_two_times, is_blank, is_clock_time, is_comment, is_cue_setting, is_time, is_whole_number,
-  starts_with_digit, timing_words, without_dashes, words_of,
+  has_digit, has_two_times, is_blank, is_clock_time, is_comment, is_cue_setting, is_time,
+  is_whole_number, starts_with_digit, timing_words, without_dashes, words_of,
 }
 
 const header_words: List<Text> = ["WEBVTT", "NOTE", "STYLE", "REGION"]
@@ -12,9 +12,9 @@ const punctuation = ascii_set(",.!?")
 // What the lines since the last blank one have been part of.
 type Block = list | header | cue
 
-// What a line is for. A doubtful one could be times or a subtitle's words. `other` covers headers,
-// comments, and the numbers and names of subtitles.
-pub type Role = times | words | doubtful | other
+// What a line is for. A doubtful one could be a row, or could hide one. If it isn't in a subtitle,
+// it's in a header or a name. `other` covers the rest of those, comments, and subtitles' numbers.
+pub type Role = times | words | doubtful_words | doubtful_aside | other
 
 // Only WebVTT has names for its subtitles, and notes that run on. In any other list, what looks
 // like one of those is more likely to be a mistyped row.
@@ -23,7 +23,7 @@ pub fn roles_of(lines: [Text], rate: Rate) -> List<Role> {
 
   // Whatever is around it, a line that starts with two times isn't passed over.
   claim every i, line in lines {
-    if starts_as_row(line, rate) { result[i] is :times | :doubtful }
+    if starts_as_row(line, rate) { result[i] is :times | :doubtful_words | :doubtful_aside }
   }
 
   // In a list that has no subtitles, only blank lines and comments are.
@@ -37,11 +37,16 @@ pub fn roles_of(lines: [Text], rate: Rate) -> List<Role> {
     if is_gap(lines, i - 1) and starts_as_row(lines[i], rate) { result[i] is :times }
   }
 
+  // A line can't be accepted as words unless it follows on from a subtitle's times.
+  claim every i in 0..lines.size {
+    result[i] is not :doubtful_words or is_subtitle_open(lines, i)
+  }
+
   is_webvtt = lines.any(line => line.cut(' ').0 == "WEBVTT")
   var roles = List<Role>(), block = Block.list
   for index, line in lines {
     invariant every i in 0..index {
-      if starts_as_row(lines[i], rate) { roles[i] is :times | :doubtful }
+      if starts_as_row(lines[i], rate) { roles[i] is :times | :doubtful_words | :doubtful_aside }
     }
 
     invariant if is_plain(lines) {
@@ -50,6 +55,10 @@ pub fn roles_of(lines: [Text], rate: Rate) -> List<Role> {
 
     invariant (block is :cue) == is_subtitle_open(lines, index)
     invariant every i in 0..index { not is_in_subtitle(lines, i) or roles[i] is not :times }
+    invariant every i in 0..index {
+      roles[i] is not :doubtful_words or is_subtitle_open(lines, i)
+    }
+
     invariant if index > 0 and is_gap(lines, index - 1) { block is :list }
     invariant every i in 1..index {
       if is_gap(lines, i - 1) and starts_as_row(lines[i], rate) { roles[i] is :times }
@@ -86,9 +95,7 @@ pub spec fn starts_as_row(line: Str, rate: Rate) -> Bool {
 
 // A subtitle runs from its times to a blank line, or to the next line with an arrow.
 spec fn is_in_subtitle(lines: [Text], index: Int) -> Bool {
-  is_subtitle_open(lines, index)
-    and not is_gap(lines, index)
-    and not lines[index].contains("-->")
+  is_subtitle_open(lines, index) and not is_gap(lines, index) and not lines[index].contains("-->")
 }
 
 // Whether the first `count` lines end in the middle of a subtitle.
@@ -115,13 +122,14 @@ pub spec fn is_aside(line: Str) -> Bool { is_blank(line) or is_comment(line) or 
 // When in doubt a line is taken for times, so that it's either read or reported. In a subtitle,
 // where it may well be words, it's only reported.
 fn role_of(line: Str, block: Block, may_name_cue: Bool, rate: Rate) -> Role {
-  claim if starts_as_row(line, rate) { result is :times | :doubtful }
+  claim if starts_as_row(line, rate) { result is :times | :doubtful_words | :doubtful_aside }
   claim if block is :list and not may_name_cue { result is :times or is_aside(line) }
   claim if block is :cue { (result is :times) == line.contains("-->") }
+  claim if result is :doubtful_words { block is :cue }
 
   if line.contains("-->") { return :times }
   if block is :cue {
-    if may_hold_row(line, rate) { return :doubtful }
+    if may_hold_row(line, rate) { return :doubtful_words }
     return if is_blank(line) or may_name_cue { :other } else { :words }
   }
 
@@ -129,7 +137,7 @@ fn role_of(line: Str, block: Block, may_name_cue: Bool, rate: Rate) -> Role {
   if is_blank(line) or is_comment(line) { return :other }
   if is_header(line) and not line.starts_with("WEBVTT") { return :other }
   if block is :list and not may_name_cue and not is_header(line) { return :times }
-  if has_two_times(line) { :doubtful } else { :other }
+  if has_two_times(line) { :doubtful_aside } else { :other }
 }
 
 // Whether a line of a subtitle could be a row, or could hide one.

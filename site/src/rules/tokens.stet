@@ -11,16 +11,25 @@ const cue_settings: List<Text> = [
 // Any of these may stand between or around the two times of a row.
 const separators: List<Text> = ["->", "-", "–", "—", ",", "|", "/", "(", ")", "[", "]"]
 
+const double_quotes: List<Text> = ["\"", "“", "”"]
 const stops = ascii_set(".:;!?")
 
 // Word processors end lines with some of these.
 const line_ends: List<Text> = ["\r\n", "\r", "\u{b}", "\u{c}", "\u{85}", "\u{2028}", "\u{2029}"]
 
-// Each line is trimmed, but one of only spaces keeps one, since in WebVTT it isn't an empty line.
-pub fn lines_of(text: Str) -> List<Text> {
-  var plain = text.replace("\u{feff}", "").replace("\t", " ").replace("\u{a0}", " ")
+// Each line as it was pasted, including the empty one after a last line end.
+pub fn raw_lines_of(text: Str) -> List<Text> {
+  var plain = Text(text)
   for end in line_ends { plain = plain.replace(end, "\n") }
-  plain.lines().map(line => Text(if line.trim().is_empty() { line.first_bytes(1) } else { line.trim() }))
+  plain.split('\n').list().map(line => Text(line))
+}
+
+pub fn lines_of(text: Str) -> List<Text> { raw_lines_of(text).map(line => tidied(line)) }
+
+// A line is trimmed, but one of only spaces keeps one, since in WebVTT it isn't an empty line.
+fn tidied(line: Str) -> Text {
+  plain = line.replace("\u{feff}", "").replace("\t", " ").replace("\u{a0}", " ")
+  if plain.trim().is_empty() { plain.first_bytes(1) } else { plain.trim() }
 }
 
 pub fn is_blank(line: Str) -> Bool { line.is_empty() or line == " " }
@@ -93,6 +102,20 @@ pub fn without_quotations(text: Str) -> Text {
   }
 
   rest
+}
+
+// Puts a whole line in double quotes. Its own are doubled, so that none of it is left outside.
+pub fn quoted(line: Str) -> Text {
+  var inside = Text(line)
+  for mark in double_quotes { inside = inside.replace(mark, mark.repeat(2)) }
+  "\"{inside}\""
+}
+
+// Makes the quotes inside a `quoted` line single again. Any other line is left as it is.
+pub fn with_quotes_undoubled(line: Str) -> Text {
+  var inside = Text(line.strip_prefix("\"")?.strip_suffix("\"") else return line)
+  for mark in double_quotes { inside = inside.replace(mark.repeat(2), mark) }
+  if quoted(inside) == line { "\"{inside}\"" } else { line }
 }
 
 pub fn is_whole_number(word: Str) -> Bool { word.parse_digits(10) is not none }

@@ -1,5 +1,5 @@
 // Writes whole lists in every form that's accepted, and checks what the reader makes of them.
-import ./pasted { read_spans }
+import ./pasted { read_spans, with_words_accepted }
 import ./slow_clock { frames_heard, timecode_of }
 import ./timecode { Rate }
 
@@ -148,4 +148,49 @@ test "a line of spaces is a blank line, except directly under the times in WebVT
   same = if is_webvtt and is_under_times { copy lines } else { before + [Text("")] + after }
   expect read_spans((before + [Text(spaces)] + after).join(line_end), rate, length)
     == read_spans(same.join("\n"), rate, length)
+}
+
+// What a subtitle's words are made of, when they're at their most awkward.
+table Piece | text: Str {
+  word      | "Hi"
+  space     | " "
+  to        | " to "
+  comma     | ", "
+  number    | "10"
+  seconds   | "148.5"
+  minutes   | "4:58"
+  timecode  | "00:05:02:10"
+  row       | "4:58 5:02 "
+  count     | "1, 2, 3"
+  quote     | "\""
+  opening   | "“"
+  closing   | "”"
+  comment   | "# "
+}
+
+test "whatever the subtitles say, they add no row, and accepting their words clears every mark" (
+  rate: Rate,
+  entries: Entries,
+  said: List<List<Piece>>,
+) {
+  list = write(entries, rate, true)
+  words = said
+    .map(pieces => pieces.map(piece => Text(piece.text)).join(""))
+    .filter(line => not line.is_blank())
+  var lines: List<Text> = each([], ["WEBVTT", ""])
+  for line in list.lines {
+    lines.push(line)
+    if line.starts_with("Line") { lines.extend(words) }
+  }
+
+  text = lines.join(each("\n", "\r\n"))
+  (marked, accepted) =
+    (read_spans(text, rate, length), read_spans(with_words_accepted(text, rate), rate, length))
+  written = entries.map(entry => entry.frames(rate)).sorted_by(frames => frames.0)
+  expect marked.found.map(span => (span.start, span.end)) == written
+  expect accepted.found.map(span => (span.start, span.end)) == written and accepted.mistakes == []
+  for mistake in marked.mistakes {
+    expect mistake.words == Text(lines[mistake.line - 1].trim())
+    expect accepted.found.any(span => span.label.contains(lines[mistake.line - 1].trim()))
+  }
 }
