@@ -43,6 +43,9 @@ dialog.sources { width: min(760px, 100vw - 24px); max-width: none }
 }
 
 .mistakes { margin: 0; padding: 0; list-style: none; font-size: 13px }
+.doubts { display: grid; grid-template-columns: minmax(0, 1fr); gap: 6px; justify-items: start }
+.doubts ul { width: 100%; max-height: min(160px, 20vh); overflow-y: auto; overflow-wrap: anywhere }
+.doubts li span { color: var(--foreground) }
 .sources > footer { display: flex; flex-wrap: wrap; align-items: center; justify-content: end; gap: 8px }
 .sources > footer .hint { flex: 1 1 200px }
 

@@ -6,7 +6,7 @@ import extra/code_view
 import widgets/dialog
 import widgets/tabs
 import ../rules/episode { Sources, longest_hours }
-import ../rules/pasted { Mistake, Reading }
+import ../rules/pasted { Mistake, Reading, with_words_accepted }
 import ../rules/project { Keep, Project }
 import ../rules/timecode { Rate }
 import ../state/cursor
@@ -145,9 +145,24 @@ view Form(subject: Subject, on.close) {
     </tabs.Tabs>
     <tabs.Panel id="lists">
       match @kind {
-        :shots => <ListField kind={:shots} text={edit @draft.shots} tally={@tallies[0]}/>
-        :dialogue => <ListField kind={:dialogue} text={edit @draft.dialogue} tally={@tallies[1]}/>
-        :music => <ListField kind={:music} text={edit @draft.music} tally={@tallies[2]}/>
+        :shots => <ListField
+          kind={:shots}
+          text={edit @draft.shots}
+          rate={@draft.rate}
+          tally={@tallies[0]}
+        />
+        :dialogue => <ListField
+          kind={:dialogue}
+          text={edit @draft.dialogue}
+          rate={@draft.rate}
+          tally={@tallies[1]}
+        />
+        :music => <ListField
+          kind={:music}
+          text={edit @draft.music}
+          rate={@draft.rate}
+          tally={@tallies[2]}
+        />
       }
     </tabs.Panel>
     <footer>
@@ -184,9 +199,16 @@ view Basics(edit draft: Sources) {
   </div>
 }
 
-view ListField(kind: Kind, edit text: Text, tally: Tally) {
+view ListField(kind: Kind, edit text: Text, rate: Rate, tally: Tally) {
+  live faults = tally.mistakes.filter(mistake => mistake.words is none)
+  live doubts = tally.mistakes.filter_map(mistake => (mistake.line, try mistake.words))
   live marks =
     tally.mistakes.map(mistake => code_view.Mark { line: mistake.line, start: 0, end: 200 })
+
+  fn accept_words() {
+    @text = with_words_accepted(@text, rate)
+    Window.focus("list")  // The button is about to go.
+  }
 
   action read_file(files: List<File>) {
     restart if running
@@ -201,7 +223,12 @@ view ListField(kind: Kind, edit text: Text, tally: Tally) {
 
   <uploads.DropZone class="list-field" on.files={read_file(value)}>
     <p class="hint">"{kind.help} Times count from the episode's first frame."</p>
-    <code_view.CodeField aria-label="List of {kind.noun}s" value={edit @text} marks={@marks}/>
+    <code_view.CodeField
+      id="list"
+      aria-label="List of {kind.noun}s"
+      value={edit @text}
+      marks={@marks}
+    />
     <div class="row">
       <span class="tally">"{tally.found.with_noun(kind.noun, "{kind.noun}s")} found"</span>
       <uploads.FileButton class="small end" multiple={false} on.files={read_file(value)}>
@@ -210,14 +237,26 @@ view ListField(kind: Kind, edit text: Text, tally: Tally) {
       </uploads.FileButton>
     </div>
     <ul class="mistakes danger">
-      for mistake in tally.mistakes[..min(tally.mistakes.size, mistakes_to_list)] key mistake.line {
-        <li>"Line {mistake.line}: {mistake.message}"</li>
+      for fault in @faults[..min(@faults.size, mistakes_to_list)] key fault.line {
+        <li>"Line {fault.line}: {fault.message}"</li>
       }
-      if tally.mistakes.size > mistakes_to_list {
-        <li>"And {tally.mistakes.size - mistakes_to_list} more."</li>
-      }
+      if @faults.size > mistakes_to_list { <li>"And {@faults.size - mistakes_to_list} more."</li> }
     </ul>
+    if not @doubts.is_empty() { <Doubts doubts={@doubts} on.accept={accept_words()}/> }
   </uploads.DropZone>
+}
+
+// Every one is listed, since a single press accepts them all.
+view Doubts(doubts: List<(Size, Text)>, on.accept) {
+  <div class="doubts">
+    <p class="hint">
+      "These lines are in subtitles, but could be rows. Put a blank line before any that's a row."
+    </p>
+    <ul class="mistakes danger" tabindex="0" aria-label="Lines that could be rows">
+      for (line, words) in doubts key line { <li>"Line {line}: " <span>{words}</span></li> }
+    </ul>
+    <button type="button" class="small" on.click={on.accept()}>"These are all words"</button>
+  </div>
 }
 
 fn tally(draft: Sources, kind: Kind) -> Tally {

@@ -1,6 +1,6 @@
 import json
-import test_tabs { css, open_tab, role }
-import ../example { acts, example, open_example }
+import test_tabs { BrowserTab, css, open_tab, role }
+import ../example { acts, example, look_at, open_example }
 
 with test_tabs
 
@@ -150,4 +150,92 @@ test "files that are dropped together are refused, and not all lost but the last
   tab.drop_files(css(".list-field"), names)
   expect tab.texts(css(".tally")) == ["0 spoken lines found"]
   expect tab.is_visible("A list is read from one file. Join these into one first.")
+}
+
+fn edit_dialogue(tab: BrowserTab, list: Str) {
+  tab.click("Edit the lists")
+  tab.click(role(:tab, "Dialogue"))
+  tab.type("List of spoken lines", list)
+}
+
+// The spoken lines on the timeline, each as its first frame and its end.
+fn spoken(tab: BrowserTab) -> Text {
+  path = tab.attribute(css(".timeline .dialogue path"), "d") else ""
+  path.split('M').list()[1..].map(bar => Text(bar.cut('V').0.replace(" 0H", "-"))).join(" ")
+}
+
+test "one press accepts every doubtful subtitle for good, and a later one is marked afresh" {
+  said = [
+    "3:00 to 7:00 every day.",
+    "1:30 to 2 tomorrow.",
+    "00:00:05 left on the clock.",
+    "10 to 12 people came.",
+    "1, 2, 3, go!",
+    `10, 20 "good" years, 9:00 to 17:00.`,
+  ]
+
+  var subtitles = ""
+  for i, start in ["00:10", "00:20", "00:30", "00:40", "00:50", "01:00"] {
+    subtitles.add("{i + 1}\n00:{start},000 --> 00:{start[..4]}2,000\n{said[i]}\n\n")
+  }
+
+  tab = open_example()
+  edit_dialogue(tab, subtitles)
+  expect tab.texts(css(".mistakes li")) == List.filled_by(6, i => "Line {4 * i + 3}: {said[i]}")
+  expect tab.is_disabled("Place the breaks")
+  tab.click("These are all words")
+  expect tab.count(css(".mistakes li")) == 0 and tab.count("These are all words") == 0
+  expect tab.texts(css(".tally")) == ["6 spoken lines found"]
+  tab.click("Place the breaks")
+  tab.reload()
+  expect tab.count(css(".alert")) == 0 and acts(tab, 0) == "5:00 5:00"
+  expect spoken(tab) == "250-300 500-550 750-800 1000-1050 1250-1300 1500-1550"
+
+  tab.click("Edit the lists")
+  tab.click(role(:tab, "Dialogue"))
+  tab.type("List of spoken lines", "{tab.value("List of spoken lines")}70 --> 72\n{said[0]}")
+  expect tab.texts(css(".mistakes li")) == ["Line 26: {said[0]}"]
+}
+
+test "a row directly under a subtitle is marked, and after a blank line it's read" {
+  tab = open_example()
+  edit_dialogue(tab, "00:00:10,000 --> 00:00:12,000\nHi\n4:58 5:02 Over the cut")
+  expect tab.texts(css(".mistakes li")) == ["Line 3: 4:58 5:02 Over the cut"]
+  tab.type("List of spoken lines", "00:00:10,000 --> 00:00:12,000\nHi\n\n4:58 5:02 Over the cut")
+  tab.click("Place the breaks")
+  expect spoken(tab) == "250-300 7450-7550" and acts(tab, 0) == "5:40 4:20"
+}
+
+test "accepting words clears no other kind of mistake" {
+  tab = open_example()
+  edit_dialogue(
+    tab,
+    "00:00:10,000 --> 00:00:12,000\nHi\n4:58 5:02 Over the cut\n\n00:00:20,000 --> 00:00:19,000\nBye",
+  )
+  tab.click("These are all words")
+  expect tab.texts(css(".mistakes li")) == ["Line 5: This has to end after it starts."]
+  expect tab.is_disabled("Place the breaks")
+}
+
+test "a save whose subtitle was once read as a row opens for mending" {
+  sources = Sources { ..example.sources, dialogue: "10 --> 12\n3:00 to 7:00 every day." }
+  tab = open_example(project: Project { ..example, sources })
+  tab.click("Mend its lists")
+  tab.click(role(:tab, "Dialogue"))
+  tab.click("These are all words")
+  tab.click("Place the breaks")
+  expect tab.count(css(".alert")) == 0 and spoken(tab) == "250-300"
+}
+
+test "YouTube's WebVTT keeps its line of one space through the dialog and a reload" {
+  tab = open_example()
+  edit_dialogue(
+    tab,
+    "WEBVTT\nKind: captions\n\n00:00:10.000 --> 00:00:12.000 align:start position:0%\n \n"
+      + "hello<00:00:10.480><c> there</c>",
+  )
+  tab.click("Place the breaks")
+  tab.reload()
+  expect spoken(tab) == "250-300" and look_at(tab, "11") == "00:00:11:00"
+  expect tab.texts(css(".close-up .dialogue .clip")) == ["hello there"]
 }
