@@ -54,6 +54,22 @@ test "the video goes with its episode, even if the next has the same title and l
   expect tab.count(css("video")) == 0
 }
 
+fn paste_twin(tab: BrowserTab) {
+  tab.click("Paste an episode")
+  tab.type("Title", "Pilot")
+  tab.type("Length", "10:00")
+  tab.click("Place the breaks")
+}
+
+test "Undo doesn't bring back an episode with the next one's video" {
+  tab = open_example()
+  paste_twin(tab)
+  choose(tab, "twin.webm", silence())
+  expect tab.count(css("video")) == 2
+  tab.click("Undo")
+  expect tab.count(css("video")) == 0
+}
+
 test "a file that can't be played is turned down" {
   tab = open_example()
   choose(tab, "notes.webm", "These aren't pictures.".bytes)
