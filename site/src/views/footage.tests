@@ -1,5 +1,8 @@
-import test_tabs { BrowserTab, becomes_true, css }
-import ../example { open_example }
+import json
+import test_tabs { BrowserTab, becomes_true, css, open_tab }
+import ../example { example, open_example }
+import ../rules/episode { Sources }
+import ../rules/project { Project }
 
 with test_tabs
 
@@ -61,6 +64,12 @@ fn paste_twin(tab: BrowserTab) {
   tab.click("Place the breaks")
 }
 
+fn correct_shots(tab: BrowserTab) {
+  tab.click("Edit the lists")
+  tab.type("List of shot changes", "4:00")
+  tab.click("Place the breaks")
+}
+
 test "Undo doesn't bring back an episode with the next one's video" {
   tab = open_example()
   paste_twin(tab)
@@ -68,6 +77,48 @@ test "Undo doesn't bring back an episode with the next one's video" {
   expect tab.count(css("video")) == 2
   tab.click("Undo")
   expect tab.count(css("video")) == 0
+}
+
+test "however a twin arrives, the video goes whenever the episode changes, and only then" {
+  set_time_limit(120s)
+  way = each("pasted", "opened", "mended", "in another tab")
+  shots = if way == "mended" { "soon" } else { "5:00" }
+  twin = Project { ..example, sources: Sources { ..example.sources, shots } }
+  tab = open_example()
+  tab.add_file("twin.json", "application/json", json.encode(twin).bytes)
+  choose(tab, "pilot.webm", silence())
+  if way == "in another tab" {
+    other = open_tab("/")
+    correct_shots(other)
+    expect tab.count(css("video")) == 2
+    paste_twin(other)
+    expect tab.count(css("video")) == 0
+    return
+  }
+
+  if way == "pasted" {
+    paste_twin(tab)
+  } else {
+    tab.click("Project")
+    tab.type(css(".project-menu input"), "twin.json")
+  }
+
+  if way == "mended" {
+    tab.type("List of shot changes", "5:00")
+    tab.click("Place the breaks")
+  }
+
+  for step in ["Undo", "Redo"] {
+    expect tab.count(css("video")) == 0
+    choose(tab, "pilot.webm", silence())
+    tab.click(step)
+  }
+
+  expect tab.count(css("video")) == 0
+  choose(tab, "twin.webm", silence())
+  correct_shots(tab)
+  tab.click("Undo")
+  expect tab.count(css("video")) == 2
 }
 
 test "a file that can't be played is turned down" {
