@@ -19,12 +19,14 @@ const latest_hours = 24
 
 // `plans` go from lightest to heaviest, and `scenes` are the protected ones. `breaks` are those
 // that were last placed. They're only a wish, which is checked afresh before anything is shown.
+// `opening` changes whenever another episode is pasted or opened, however alike the two are.
 pub data Project {
   sources: Sources,
   plans: List<Plan>,
   scenes: List<Span> = [],
   pins: List<Break> = [],
   breaks: List<Break> = [],
+  opening: u32 = 0,
 }
   where 1 <= plans.size <= most_plans
     and scenes.all(scene => scene.end <= frame_limit)
@@ -57,6 +59,13 @@ fn decode(text: Str) -> Project? {
 fn are_within(hours: Int, scenes: [Span], pins: [Break], rate: Rate) -> Bool {
   last = rate.frames_in(hours * 3600)
   scenes.all(scene => scene.end <= last) and pins.all(pin => pin.frame <= last)
+}
+
+// This project, as another episode that takes the place of `last`.
+pub fn Project.replacing(self, last: Project) -> Project {
+  claim result.opening != last.opening and result == Project { ..self, opening: result.opening }
+
+  Project { ..self, opening: last.opening +% 1 }
 }
 
 pub fn Project.brief(self, episode: Episode) -> Brief {
@@ -158,6 +167,7 @@ pub fn Project.with_sources(self, sources: Sources, keep: Keep) -> Project? {
   claim if result is some(changed) {
     changed.sources == sources
       and changed.plans == @plans
+      and changed.opening == @opening
       and changed.scenes.size == @scenes.size
       and changed.pins.size == @pins.size
       and are_within(latest_hours, changed.scenes, changed.pins, after)

@@ -75,6 +75,12 @@ pub fn commit(changed: Project) -> ignorable Bool {
   true
 }
 
+// Whether opening a project would change nothing.
+pub fn is_open(other: Project) -> Bool {
+  same = Project { ..other, opening: @stored.opening }
+  not @is_damaged and (same == @stored or same == @saved)
+}
+
 pub fn undo_step() {
   var version = copy @saved
   if @history.undo(edit version) { @slot.set(version) }

@@ -11,7 +11,6 @@ import ../sample/sample
 import ../state/cursor
 import ../state/desk
 import ../state/edits { refuse }
-import ./footage
 import ./sources
 
 pub view ExportMenu() {
@@ -64,8 +63,8 @@ action open_file(file: File) {
 
 fn open(project: Project) {
   menus.close_popover()
-  if not desk.commit(project) { return }
+  if desk.is_open(project) { return }
+  desk.commit(project.replacing(desk.project))
   cursor.go_to_first_break()
-  footage.unload()
   toasts.show("Opened {project.sources.title}. Undo brings back what was here.")
 }

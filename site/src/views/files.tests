@@ -102,3 +102,9 @@ test "a copy with a scene past the end of a shortened episode still opens" {
   open_copy(tab, Project { ..example, sources })
   expect tab.is_visible("Shorter") and scene_times(tab, "Finale") == "00:08:40:00 to 00:09:20:00"
 }
+
+test "opening what's already open is no step" {
+  tab = open_example()
+  open_copy(tab, Project { ..example, opening: 7 })
+  expect tab.is_disabled("Undo")
+}

@@ -20,15 +20,15 @@ fn load(file: File) {
   @name = Files.name(file)
 }
 
-pub fn unload() {
+fn unload() {
   if @address is some(address) { URL.revoke_object_url(address) }
   @address = none
 }
 
-// Another episode's picture would be misleading. Opening one unloads it, and this covers Undo and
-// other tabs.
+// Another episode's picture would be misleading, whether that's opened here, by Undo or in another
+// tab.
 task unload_with_episode {
-  restart on desk.saved.sources.title, desk.episode.length
+  restart on desk.saved.opening, desk.saved.sources.title, desk.episode.length
 
   unload()
 }

@@ -12,7 +12,6 @@ import ../rules/timecode { Rate }
 import ../state/cursor
 import ../state/desk
 import ../state/edits { refuse }
-import ./footage
 import ./rate_question { RateQuestion }
 
 table Kind | title: Str     | noun: Str     | help: Str {
@@ -57,9 +56,9 @@ view Form(subject: Subject, on.close) {
 
   // The project whose scenes, pins and plans the draft goes into.
   live target = match subject {
-    :new_episode => Project { sources: @original, plans: desk.project.plans }
+    :new_episode => Project { sources: @original, plans: desk.project.plans }.replacing(desk.project)
     :this_episode => desk.project
-    :unmended(project) => project
+    :unmended(project) => project.replacing(desk.project)
   }
 
   // `keep` is none until the editor has been asked.
@@ -97,11 +96,7 @@ view Form(subject: Subject, on.close) {
       desk.commit(changed)
     }
 
-    if subject is not :this_episode {
-      cursor.go_to_first_break()
-      footage.unload()
-    }
-
+    if subject is not :this_episode { cursor.go_to_first_break() }
     await on.close()
   }
 
