@@ -5,7 +5,7 @@ import ./span { Span }
 import ./timecode { Rate }
 import ./tokens {
   has_clock_time, has_digit, has_two_times, is_blank, is_clock_time, is_comment, is_cue_setting,
-  is_time, is_whole_number, lines_of, quoted, raw_lines_of, starts_with_digit, timing_words,
+  is_time, is_whole_number, lines_of, quoted, starts_with_digit, timing_words, with_plain_line_ends,
   with_quotes_undoubled, without_dashes, without_quotations, words_of,
 }
 
@@ -125,10 +125,9 @@ pub fn read_spans(text: Str, rate: Rate, length: Int) -> Reading<Span> {
   Reading { found: found.sorted_by(span => span.start), mistakes }
 }
 
-// The same list, with quotes around each line of a subtitle that's marked because it could be a
-// row.
+// The same list, with quotes around each marked line of a subtitle that could be just words.
 pub fn with_words_accepted(text: Str, rate: Rate) -> Text {
-  var lines = raw_lines_of(text)
+  var lines = with_plain_line_ends(text).split('\n').list().map(line => Text(line))
   for index, role in roles_of(lines_of(text), rate) {
     if role is :doubtful_words { lines[index] = quoted(lines[index].trim()) }
   }

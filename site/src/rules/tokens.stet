@@ -17,19 +17,16 @@ const stops = ascii_set(".:;!?")
 // Word processors end lines with some of these.
 const line_ends: List<Text> = ["\r\n", "\r", "\u{b}", "\u{c}", "\u{85}", "\u{2028}", "\u{2029}"]
 
-// Each line as it was pasted, including the empty one after a last line end.
-pub fn raw_lines_of(text: Str) -> List<Text> {
+pub fn with_plain_line_ends(text: Str) -> Text {
   var plain = Text(text)
   for end in line_ends { plain = plain.replace(end, "\n") }
-  plain.split('\n').list().map(line => Text(line))
+  plain
 }
 
-pub fn lines_of(text: Str) -> List<Text> { raw_lines_of(text).map(line => tidied(line)) }
-
-// A line is trimmed, but one of only spaces keeps one, since in WebVTT it isn't an empty line.
-fn tidied(line: Str) -> Text {
-  plain = line.replace("\u{feff}", "").replace("\t", " ").replace("\u{a0}", " ")
-  if plain.trim().is_empty() { plain.first_bytes(1) } else { plain.trim() }
+// Each line is trimmed, but one of only spaces keeps one, since in WebVTT it isn't an empty line.
+pub fn lines_of(text: Str) -> List<Text> {
+  plain = with_plain_line_ends(text).replace("\u{feff}", "").replace("\t", " ").replace("\u{a0}", " ")
+  plain.lines().map(line => Text(if line.trim().is_empty() { line.first_bytes(1) } else { line.trim() }))
 }
 
 pub fn is_blank(line: Str) -> Bool { line.is_empty() or line == " " }
