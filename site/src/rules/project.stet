@@ -229,7 +229,6 @@ pub proof fn protected_timecodes_stay_so(project: Project, sources: Sources, fra
       and (other < frame) == (sources.rate.timecode_parts(other) < timecode)
   } by {
     timecodes_go_up(sources.rate, frame, other)
-    timecodes_go_up(sources.rate, other, frame)
   }
 }
 

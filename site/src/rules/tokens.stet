@@ -25,8 +25,10 @@ pub fn with_plain_line_ends(text: Str) -> Text {
 
 // Each line is trimmed, but one of only spaces keeps one, since in WebVTT it isn't an empty line.
 pub fn lines_of(text: Str) -> List<Text> {
-  plain = with_plain_line_ends(text).replace("\u{feff}", "").replace("\t", " ").replace("\u{a0}", " ")
-  plain.lines().map(line => Text(if line.trim().is_empty() { line.first_bytes(1) } else { line.trim() }))
+  plain =
+    with_plain_line_ends(text).replace("\u{feff}", "").replace("\t", " ").replace("\u{a0}", " ")
+  plain.lines()
+    .map(line => Text(if line.trim().is_empty() { line.first_bytes(1) } else { line.trim() }))
 }
 
 pub fn is_blank(line: Str) -> Bool { line.is_empty() or line == " " }

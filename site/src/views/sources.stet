@@ -56,7 +56,8 @@ view Form(subject: Subject, on.close) {
 
   // The project whose scenes, pins and plans the draft goes into.
   live target = match subject {
-    :new_episode => Project { sources: @original, plans: desk.project.plans }.replacing(desk.project)
+    :new_episode =>
+      Project { sources: @original, plans: desk.project.plans }.replacing(desk.project)
     :this_episode => desk.project
     :unmended(project) => project.replacing(desk.project)
   }
