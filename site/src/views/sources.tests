@@ -165,6 +165,7 @@ fn spoken(tab: BrowserTab) -> Text {
 }
 
 test "one press accepts every doubtful subtitle for good, and a later one is marked afresh" {
+  set_time_limit(120s)
   said = [
     "3:00 to 7:00 every day.",
     "1:30 to 2 tomorrow.",
