@@ -67,3 +67,15 @@ pub fn look_at(tab: BrowserTab, time: Str) -> Text {
   enter(tab, "Go to", time)
   tab.texts(css(".clocks dd"))[0]
 }
+
+// A master that starts at ten hours. Its three breaks are on its three cuts.
+pub const mastered = Project {
+  sources: Sources {
+    title: "Master",
+    rate: :pal,
+    length: "10:00",
+    start: "10:00:00:00",
+    shots: "2:30\n5:00\n7:30",
+  },
+  plans: [Plan { name: "Free", breaks: 3, ad_seconds: 30, shortest_act: 60, longest_act: 240 }],
+}

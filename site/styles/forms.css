@@ -32,7 +32,7 @@
 
 dialog.sources { width: min(760px, 100vw - 24px); max-width: none }
 .sources > * + * { margin-top: 12px }
-.basics { display: grid; grid-template-columns: repeat(auto-fit, minmax(170px, 1fr)); gap: 10px }
+.basics { display: grid; grid-template-columns: repeat(auto-fit, minmax(160px, 1fr)); gap: 10px }
 
 .list-field {
   --code-min-height: min(260px, 32vh);

@@ -2,6 +2,7 @@ import json { Json }
 import ./pasted { Reading }
 import ./roles { starts_as_row, stated_times }
 import ./span { Span }
+import ./timebase { BadStart, StartSecond, Timebase, day_seconds, read_start }
 import ./timecode { Rate }
 import ./tokens { lines_of }
 
@@ -11,6 +12,7 @@ pub data Sources {
   title: Text = "",
   rate: Rate = :ntsc_film,
   length: Text = "",
+  start: Text = "",
   shots: Text = "",
   dialogue: Text = "",
   music: Text = "",
@@ -19,14 +21,34 @@ pub data Sources {
 pub Sources is Json
 
 // The same in frames. Each list is in order of time.
-pub data Episode { rate: Rate, length: Int, cuts: List<Int>, lines: List<Span>, music: List<Span> }
-  where length > 0
+pub data Episode {
+  rate: Rate,
+  start: StartSecond,
+  length: Int,
+  cuts: List<Int>,
+  lines: List<Span>,
+  music: List<Span>,
+} where length > 0
+
+pub fn Episode.master(self) -> Timebase { Timebase { rate: @rate, start: @start } }
 
 pub const longest_hours = 4
 
 pub fn Sources.read_length(self) -> Int? {
   frames = try @rate.read(@length, :nearest)
   if @rate.frames_in(1) <= frames <= @rate.frames_in(longest_hours * 3600) { frames } else { none }
+}
+
+// What's wrong with the start, if anything is.
+pub fn Sources.start_fault(self) -> BadStart? {
+  start = read_start(@start, @rate) catch fault { return fault }
+  midnight = Timebase { rate: @rate, start }.first_frame_from(day_seconds)
+  if try @read_length() < midnight { none } else { :past_midnight }
+}
+
+// Until there's a start, the lists are checked as if it were blank.
+pub fn Sources.master(self) -> Timebase {
+  Timebase { rate: @rate, start: read_start(@start, @rate) catch _ { 0 } }
 }
 
 // Until there's a length, the lists are still checked for every other mistake.
@@ -44,6 +66,13 @@ pub fn Sources.read_music(self) -> Reading<Span> { pasted.read_spans(@music, @ra
 pub fn Sources.read(self) -> Episode? {
   claim if result is some(episode) { episode.rate == @rate and episode.length == @read_length() }
 
+  // Its first frame has the timecode that was given, and it ends before midnight.
+  claim if result is some(episode) {
+    episode.master() == @master()
+      and episode.master().timecode_parts(0) == (episode.start, 0)
+      and episode.master().timecode_parts(episode.length) < (day_seconds, 0)
+  }
+
   // It has all the speech that was found, and no line of the dialogue was marked.
   claim if result is some(episode) and @read_dialogue() returns reading {
     reading.mistakes.is_empty() and episode.lines == reading.found
@@ -58,9 +87,17 @@ pub fn Sources.read(self) -> Episode? {
   }
 
   length = try @read_length()
+  if @start_fault() is not none { return none }
   (shots, dialogue, music) = (@read_shots(), @read_dialogue(), @read_music())
   if shots.mistakes.size + dialogue.mistakes.size + music.mistakes.size > 0 { return none }
-  Episode { rate: @rate, length, cuts: shots.found, lines: dialogue.found, music: music.found }
+  Episode {
+    rate: @rate,
+    start: @master().start,
+    length,
+    cuts: shots.found,
+    lines: dialogue.found,
+    music: music.found,
+  }
 }
 
 // Shots are numbered from 1.
@@ -94,4 +131,11 @@ test "a length goes to the nearest frame, and can be from a second to four hours
   lengths = ["00:00:00:24", "1", "60.019", "60.021", "4:00:00", "04:00:00:01"]
   expect lengths.map(length => Sources { rate: :pal, length }.read_length() else -1)
     == [-1, 25, 1500, 1501, 360_000, -1]
+}
+
+test "an episode has to end before midnight" {
+  late = Sources { rate: :pal, start: "23:50:00:00", length: "00:09:59:24" }
+  expect late.read()?.start == 85_800
+  expect Sources { ..late, length: "10:00" }.start_fault() == :past_midnight
+  expect Sources { ..late, start: each("23:50:01:00", "soon") }.read() is none
 }

@@ -146,12 +146,14 @@ pub fn Rate.read(self, text: Str, rounding: Rounding) -> Int? {
 // Reads a place on the timeline. There 40:00 is a timecode, as it is on the ruler, and only bare
 // seconds and times with a fraction are by the clock.
 pub fn Rate.read_place(self, text: Str, rounding: Rounding) -> Int? {
-  if @read_timecode(text) is some((seconds, frames)) {
-    return @first_frame_from(seconds, frames: frames)
-  }
+  (seconds, frames) = @read_label(text) else return @read(text, rounding)
+  @first_frame_from(seconds, frames: frames)
+}
 
-  if text.has(':') and read_seconds(text) is some(seconds) { return @first_frame_from(seconds) }
-  @read(text, rounding)
+// Reads a timecode that may leave out its frames, as 40:00 does.
+pub fn Rate.read_label(self, text: Str) -> (Int, Int)? {
+  if @read_timecode(text) is some(label) { return label }
+  if text.has(':') { (try read_seconds(text), 0) } else { none }
 }
 
 // Reads a whole timecode as its seconds and its frames.

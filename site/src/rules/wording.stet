@@ -6,11 +6,11 @@ import ./timecode { minutes_and_seconds }
 import ./trouble { Trouble }
 
 pub fn reason(trouble: Trouble, project: Project, episode: Episode) -> Text {
-  (plans, rate) = (project.plans, episode.rate)
+  (plans, rate, master) = (project.plans, episode.rate, episode.master())
   match trouble {
     :pin_blocked(pin) => {
       place = obstacle(project, episode, pin.frame) else panic("something blocks the pin")
-      "The pin at {rate.timecode(pin.frame)} is {place}."
+      "The pin at {master.timecode(pin.frame)} is {place}."
     }
     :out_of_order(plan) => {
       (lighter, heavier) = (plans[plan].name, plans[plan + 1].name)
@@ -25,7 +25,7 @@ pub fn reason(trouble: Trouble, project: Project, episode: Episode) -> Text {
       "{acts}, but the episode is {minutes_and_seconds(episode.length.ceil_div(rate.base))}."
     }
     :no_pause(plan, stretch) => {
-      times = "from {rate.timecode(stretch.start)} to {rate.timecode(stretch.end)}"
+      times = "from {master.timecode(stretch.start)} to {master.timecode(stretch.end)}"
       limit = "the {minutes_and_seconds(plans[plan].longest_act)} that {plans[plan].name} allows"
       "Nothing {times} can take a break, and that's longer than {limit}."
     }
@@ -36,9 +36,9 @@ pub fn reason(trouble: Trouble, project: Project, episode: Episode) -> Text {
       "{names} can each be spaced, but not while they share their breaks."
     }
     :pins([pin]) =>
-      "No spacing works with {plans[pin.tier].name} breaking at {rate.timecode(pin.frame)}."
+      "No spacing works with {plans[pin.tier].name} breaking at {master.timecode(pin.frame)}."
     :pins(pins) => {
-      times = listed(pins.map(pin => rate.timecode(pin.frame)))
+      times = listed(pins.map(pin => master.timecode(pin.frame)))
       "No spacing works with breaks at {times} together."
     }
   }

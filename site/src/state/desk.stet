@@ -37,6 +37,7 @@ live unbreakable = @stored.brief(@episode).unbreakable
 
 pub live episode: Episode = @sources.read() else panic("only sources that can be read are stored")
 pub live rate = @episode.rate
+pub live master = @episode.master()
 pub live blocked = Blocked(@unbreakable)
 pub live pauses = scoring.pauses(@episode, @blocked)
 

@@ -109,7 +109,7 @@ fn row_for(cue: Cue, placement: Placement) -> Row {
   Row {
     number: cue.number,
     frame: cue.frame,
-    episode_time: desk.rate.timecode(cue.frame),
+    episode_time: desk.master.timecode(cue.frame),
     ads_start: desk.rate.timecode(cue.ads_start),
     ads_end: desk.rate.timecode(cue.ads_end),
     score: scoring.score(desk.episode, cue.frame).total(),

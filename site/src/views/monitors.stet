@@ -38,7 +38,7 @@ view Screen(frame: Int, is_rolling: Bool) {
       if desk.episode.music.first_where(cue => cue.has(frame)) is some(cue) {
         <span class="cue"><Icon name={icons.music}/>{cue.label}</span>
       }
-      <span class="timecode end">{desk.rate.timecode(frame)}</span>
+      <span class="timecode end">{desk.master.timecode(frame)}</span>
     </p>
     if desk.episode.lines.last_where(line => line.has(frame)) is some(line) {
       <p class="subtitle"><span>{words_of(line)}</span></p>

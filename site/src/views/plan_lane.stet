@@ -62,7 +62,7 @@ view Handle(of: Break, number: Int, plan_index: Size, plan: Plan, scale: Scale) 
   <button
     class="plain handle"
     class.unplaced={desk.placement is none}
-    aria-label="{plan.name} break at {desk.rate.timecode(of.frame)}{@pin_note}"
+    aria-label="{plan.name} break at {desk.master.timecode(of.frame)}{@pin_note}"
     aria-pressed={@is_selected}
     style.left="{min(scale.left(of.frame), 100.0)}%"
     on.click={select()}

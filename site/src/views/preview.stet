@@ -58,7 +58,7 @@ view Clocks() {
   live viewing = playback.viewing_time(cursor.acts, cursor.frame - 1).map(time => time + 1)
 
   <dl class="clocks">
-    <div><dt>"Episode"</dt><dd class="timecode">{desk.rate.timecode(cursor.frame)}</dd></div>
+    <div><dt>"Episode"</dt><dd class="timecode">{desk.master.timecode(cursor.frame)}</dd></div>
     if desk.placement is not none and @viewing is some(time) {
       <div><dt>"Viewing"</dt><dd class="timecode">{desk.rate.timecode(time)}</dd></div>
     }

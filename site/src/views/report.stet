@@ -15,7 +15,7 @@ pub view Report(trouble: Trouble) {
     </p>
     for i, pin in trouble.pins_at_fault() key i {
       <button class="small" on.click={desk.commit(desk.project.without_pins([pin.frame]))}>
-        "Unpin {desk.rate.timecode(pin.frame)}"
+        "Unpin {desk.master.timecode(pin.frame)}"
       </button>
     }
     if @fitted != desk.project {

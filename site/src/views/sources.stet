@@ -8,6 +8,7 @@ import widgets/tabs
 import ../rules/episode { Sources, longest_hours }
 import ../rules/pasted { Mistake, Reading, with_words_accepted }
 import ../rules/project { Keep, Project }
+import ../rules/timebase { BadStart }
 import ../rules/timecode { Rate }
 import ../state/cursor
 import ../state/desk
@@ -41,7 +42,7 @@ pub view SourcesDialog() {
 view Form(subject: Subject, on.close) {
   live is_new = subject is :new_episode
   var original = match subject {
-    :new_episode => Sources { rate: desk.rate }
+    :new_episode => Sources { rate: desk.rate, start: desk.project.sources.start }
     :this_episode => desk.project.sources
     :unmended(project) => project.sources
   }
@@ -192,6 +193,7 @@ view Basics(edit draft: Sources) {
       </select>
     </label>
     <label>"Length" <input placeholder="Such as 44:00" value={edit @draft.length}/></label>
+    <label>"Starts at" <input placeholder={@draft.rate.timecode(0)} value={edit @draft.start}/></label>
   </div>
 }
 
@@ -272,6 +274,16 @@ fn obstacle_to_saving(draft: Sources, tallies: [Tally]) -> Text? {
     return "Give the episode's length, as 44:00. It can be from a second to {longest_hours} hours."
   }
 
+  if draft.start_fault() is some(fault) { return start_advice(fault, draft.rate) }
   kind = try Kind.all.first_where(each => not tallies[Int(each)].mistakes.is_empty())
   "Mend the marked lines under {kind.title}."
+}
+
+fn start_advice(fault: BadStart, rate: Rate) -> Text {
+  match fault {
+    :not_a_timecode => "The start isn't a timecode at {rate.label}. Write it as 01:00:00:00."
+    :mid_second => "The start has to be on a whole second, with 00 for its frames."
+    :skipped => "The episode can't start there, since drop-frame skips that label."
+    :past_midnight => "From that start, the episode wouldn't end before 24:00:00:00."
+  }
 }

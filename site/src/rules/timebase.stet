@@ -1,0 +1,48 @@
+// A master's first frame needn't be 00:00:00:00. Frames still count from 0, and this file turns
+// them into the master's timecodes and back.
+import ./timecode { Rate }
+
+pub const day_seconds = 86_400
+
+pub type StartSecond = Int where 0 <= it < day_seconds
+
+// How an episode's frames are named. Its first is at `start` seconds of timecode.
+pub data Timebase { rate: Rate, start: StartSecond = 0 }
+
+pub type BadStart = not_a_timecode | mid_second | skipped | past_midnight
+
+// Reads the timecode of the first frame, which may be left blank.
+pub fn read_start(text: Str, rate: Rate) -> StartSecond {
+  claim if succeeds {
+    Timebase { rate, start: result }.timecode_parts(0) == (result, 0)
+  }
+
+  if text.is_blank() { return 0 }
+  (seconds, frames) = rate.read_label(text) else fail BadStart.not_a_timecode
+  if frames != 0 { fail BadStart.mid_second }
+  if rate.timecode_parts(rate.first_frame_from(seconds)) != (seconds, 0) { fail BadStart.skipped }
+  StartSecond.of(seconds) else fail BadStart.past_midnight
+}
+
+// How many frames there would be from 00:00:00:00 to the first one.
+fn Timebase.offset(self) -> Int { @rate.first_frame_from(@start) }
+
+// A frame's timecode, as its seconds and its frames.
+pub fn Timebase.timecode_parts(self, frame: Int) -> (Int, Int) {
+  @rate.timecode_parts(@offset() + frame)
+}
+
+pub fn Timebase.timecode(self, frame: Int) -> Text { @rate.timecode(@offset() + frame) }
+
+// The frame with a timecode, or the first one after it if the rate lacks that timecode. It's
+// negative before the start.
+pub fn Timebase.first_frame_from(self, seconds: Int, frames: Int = 0) -> Int {
+  @rate.first_frame_from(seconds, frames: frames) - @offset()
+}
+
+// Whatever the start is, a frame's timecode leads back to that frame.
+pub proof fn timecodes_find_their_frames(timebase: Timebase, frame: Size) {
+  claim if timebase.timecode_parts(frame) returns (seconds, frames) {
+    timebase.first_frame_from(seconds, frames: frames) == frame
+  }
+}

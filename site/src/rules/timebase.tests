@@ -1,0 +1,26 @@
+import ./slow_clock { first_frame_of, timecode_of }
+
+test "a start is a timecode on a whole second, or blank" {
+  expect ["", " ", "00:00:00:00", "01:00:00:00", " 10:00:00 ", "00:59:00:00", "23:59:59:00"].map(
+    text => read_start(text, :pal)
+  ) == [0, 0, 0, 3600, 36_000, 3540, 86_399]
+  expect read_start(each("00:59:30;00", "00:59:30:00"), :ntsc_drop) == 3570
+  expect read_start(
+    each("soon", "3600", "1:00:00.0", "01:00:00:25", "01:00:00;00"),
+    :pal,
+  ) fails BadStart.not_a_timecode
+  expect read_start(each("01:00:00;12", "00:59:00;02"), :ntsc_drop) fails BadStart.mid_second
+  expect read_start(each("00:59:00;00", "59:00"), :ntsc_drop) fails BadStart.skipped
+  expect read_start("24:00:00:00", :pal) fails BadStart.past_midnight
+}
+
+test "in drop-frame, the labels that are skipped are the master's" {
+  master = Timebase { rate: :ntsc_drop, start: 3570 }
+  expect [0, 899, 900, 9891, 9892].map(frame => master.timecode(frame))
+    == ["00:59:30;00", "00:59:59;29", "01:00:00;00", "01:04:59;29", "01:05:00;02"]
+}
+
+test "a frame's timecode agrees with counting on from the start" (master: Timebase, frame: u16) {
+  expect master.timecode(frame)
+    == timecode_of(first_frame_of(master.start, master.rate) + frame, master.rate)
+}
