@@ -1,7 +1,11 @@
 // Working from a master that doesn't start at zero.
-import test_tabs { css }
-import ./example { mastered, open_example }
+import test_tabs { css, wait }
+import ./example { enter, look_at, mastered, open_example, protect, scene_times }
+import ./rules/episode { Sources }
 import ./rules/placement { Break }
+import ./rules/project { Project }
+import ./rules/span { Span }
+import ./rules/timecode { Rate }
 
 with test_tabs
 
@@ -39,4 +43,63 @@ test "a new episode offers the last one's start, and one that can't be is refuse
 
   tab.type("Starts at", "00:59:30;00")
   expect not tab.is_disabled("Place the breaks")
+}
+
+test "Go to takes the master's timecodes, and seconds from the first frame" {
+  tab = open_example(project: mastered)
+  expect look_at(tab, each("10:05:00", "10:05:00:00", "300", "5:00.0")) == "10:05:00:00"
+}
+
+test "Go to refuses a timecode before the start, and its hint is the master's" {
+  (typed, reason) = each(
+    ("5:00", "That's before the episode starts, at 10:00:00:00."),
+    ("09:59:59:24", "That's before the episode starts, at 10:00:00:00."),
+    ("soon", "Write a time, as 10:12:30 or 10:12:30:00."),
+  )
+  tab = open_example(project: mastered)
+  expect look_at(tab, typed) == "10:02:30:00" and tab.is_visible(reason)
+}
+
+test "the first and the last timecode find their own frames too" {
+  tab = open_example(project: mastered)
+  expect look_at(tab, "10:09:59:24") == "10:09:59:24"
+  enter(tab, "Go to", "10:00:00:00")
+  expect tab.texts(css(".clocks dd")) == ["10:00:00:00", "00:00:00:00"]
+  expect tab.texts(css(".burn-in .timecode")) == ["10:00:00:00"]
+  tab.click("Pin here")
+  expect tab.is_disabled("Undo")
+  tab.click("Play")
+  wait(1500ms)
+  expect tab.texts(css(".burn-in .timecode"))[0].starts_with("10:00:01:")
+}
+
+test "the ruler is the master's" {
+  (rate, start, mark, place) = each(
+    (Rate.pal, "10:00:00:00", "10:05:00", "left: 50%;"),
+    (Rate.ntsc_drop, "00:59:30;00", "1:00:00", "left: 5.005%;"),  // Frame 900 of 17,982.
+  )
+  sources = Sources { ..mastered.sources, rate, start }
+  tab = open_example(project: Project { ..mastered, sources })
+  expect tab.attribute(css(".timeline .ruler span", text: mark), "style") == place
+}
+
+test "a scene's fields and their hints are the master's" {
+  tab = open_example(project: mastered)
+  expect ["From", "To"].map(field => tab.attribute(field, "placeholder") else "")
+    == ["10:12:30", "10:14:05"]
+  protect(tab, "Vigil", "1:00", "10:02:00")
+  expect tab.is_visible("That's before the episode starts, at 10:00:00:00.")
+  protect(tab, "Vigil", "60", "10:02:00")
+  expect scene_times(tab, "Vigil") == "10:01:00:00 to 10:02:00:00"
+  enter(tab, "Start of Vigil", "09:59:59:24")
+  enter(tab, "End of Vigil", "10:02:10:05")
+  expect scene_times(tab, "Vigil") == "10:01:00:00 to 10:02:10:05"
+}
+
+test "a scene that's left running past midnight can still be given a new start" {
+  sources = Sources { ..mastered.sources, start: "23:49:00:00" }
+  scenes = [Span { start: 14_000, end: 18_000, label: "Vigil" }]
+  tab = open_example(project: Project { ..mastered, sources, scenes })
+  enter(tab, "Start of Vigil", "23:58:00")
+  expect scene_times(tab, "Vigil") == "23:58:00:00 to 24:01:00:00"
 }

@@ -26,10 +26,15 @@ pub fn Scale.visible(self, spans: [Span]) -> List<Span> {
     .map(span => Span { ..span, start: max(span.start, @start), end: min(span.end, @end) })
 }
 
-// The seconds at which to label an episode's ruler, so that there are at most a dozen.
-pub fn ruler_marks(seconds: Int) -> List<Int> {
+// The round seconds of timecode at which to label the ruler of an episode that begins at `start`,
+// so that there are at most a dozen.
+pub fn ruler_marks(start: Int, seconds: Int) -> List<Int> {
   step = [1, 5, 10, 30, 60, 120, 300, 600].first_where(step => step * 12 >= seconds) else 1200
-  List.filled_by(seconds * 24 / 25 / step + 1, i => i * step)
+
+  // The last label needs room, and a master's are wider.
+  reach = if start == 0 { seconds * 24 / 25 } else { seconds * 23 / 25 }
+  first = start.ceil_div(step)
+  List.filled_by((start + reach) / step - first + 1, i => (first + i) * step)
 }
 
 test "a strip maps frames to places and back" {
@@ -40,4 +45,6 @@ test "a strip maps frames to places and back" {
     == [Span { start: 250, end: 300 }]
 }
 
-expect ruler_marks(1300) == [0, 120, 240, 360, 480, 600, 720, 840, 960, 1080, 1200]
+expect ruler_marks(0, 1300) == [0, 120, 240, 360, 480, 600, 720, 840, 960, 1080, 1200]
+expect ruler_marks(3570, 300) == [3570, 3600, 3630, 3660, 3690, 3720, 3750, 3780, 3810, 3840]
+expect ruler_marks(3598, 1300) == [3600, 3720, 3840, 3960, 4080, 4200, 4320, 4440, 4560, 4680]

@@ -1,6 +1,6 @@
 // A master's first frame needn't be 00:00:00:00. Frames still count from 0, and this file turns
 // them into the master's timecodes and back.
-import ./timecode { Rate }
+import ./timecode { Rate, Rounding, minutes_and_seconds, with_hours }
 
 pub const day_seconds = 86_400
 
@@ -45,4 +45,20 @@ pub proof fn timecodes_find_their_frames(timebase: Timebase, frame: Size) {
   claim if timebase.timecode_parts(frame) returns (seconds, frames) {
     timebase.first_frame_from(seconds, frames: frames) == frame
   }
+}
+
+// Writes a second of timecode as the ruler does. From zero, it counts on in minutes past the hour.
+pub fn Timebase.label(self, seconds: Int) -> Text {
+  if @start == 0 { minutes_and_seconds(seconds) } else { with_hours(seconds) }
+}
+
+// A second of timecode for a field's hint, which is some way into the episode if the day has room.
+pub fn Timebase.example(self, seconds_in: Int) -> Int { min(@start + seconds_in, day_seconds - 1) }
+
+// Reads a place on the timeline, which is negative if it's before the start. There 40:00 is a
+// timecode, as it is on the ruler. Bare seconds and times with a fraction are by the clock, and
+// count from the first frame.
+pub fn Timebase.read_place(self, text: Str, rounding: Rounding) -> Int? {
+  (seconds, frames) = @rate.read_label(text) else return @rate.read(text, rounding)
+  @first_frame_from(seconds, frames: frames)
 }

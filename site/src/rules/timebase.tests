@@ -24,3 +24,21 @@ test "a frame's timecode agrees with counting on from the start" (master: Timeba
   expect master.timecode(frame)
     == timecode_of(first_frame_of(master.start, master.rate) + frame, master.rate)
 }
+
+test "each timecode of the day is read as its own frame" (
+  master: Timebase,
+  thousands: u8,
+  rest: u16,
+) {
+  frame = (Int(thousands) * 1000 + rest) % master.first_frame_from(day_seconds)
+  expect master.read_place(master.timecode(frame), Rounding.all[each(0..3)]) == frame
+}
+
+test "a ruler's label is the master's, and seconds count from the first frame" (master: Timebase) {
+  for second in [0, 1, 59, 750].map(seconds => master.example(seconds)) {
+    expect master.read_place(master.label(second), :nearest)
+      == first_frame_of(second, master.rate) - first_frame_of(master.start, master.rate)
+  }
+
+  expect master.read_place(each("300", "5:00.0"), :up) == master.rate.read("300", :up)
+}

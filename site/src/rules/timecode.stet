@@ -131,6 +131,12 @@ pub fn Rate.duration(self, frames: Int) -> Text { minutes_and_seconds(frames / @
 
 pub fn minutes_and_seconds(seconds: Int) -> Text { "{seconds / 60}:{(seconds % 60).zero_pad(2)}" }
 
+// Writes 1:07:05, or 7:05 in the first hour.
+pub fn with_hours(seconds: Int) -> Text {
+  if seconds < 3600 { return minutes_and_seconds(seconds) }
+  "{seconds / 3600}:{minutes_and_seconds(seconds % 3600).pad_start(5, fill: '0')}"
+}
+
 // Reads a timecode (00:01:23:12), a clock time (00:01:23,500 or 1:23.5) or seconds (83.5).
 pub fn Rate.read(self, text: Str, rounding: Rounding) -> Int? {
   if @read_timecode(text) is some((seconds, frames)) {
@@ -141,13 +147,6 @@ pub fn Rate.read(self, text: Str, rounding: Rounding) -> Int? {
   (whole, fraction) = plain.cut('.')
   microseconds = try read_fraction(fraction else "0")
   @frame_at(try read_seconds(whole) * 1_000_000 + microseconds, rounding)
-}
-
-// Reads a place on the timeline. There 40:00 is a timecode, as it is on the ruler, and only bare
-// seconds and times with a fraction are by the clock.
-pub fn Rate.read_place(self, text: Str, rounding: Rounding) -> Int? {
-  (seconds, frames) = @read_label(text) else return @read(text, rounding)
-  @first_frame_from(seconds, frames: frames)
 }
 
 // Reads a timecode that may leave out its frames, as 40:00 does.

@@ -1,8 +1,10 @@
 import ./slow_clock { first_frame_of, speed, timecode_of }
+import ./timebase { Timebase }
 
 expect Rate.film.timecode(0) == "00:00:00:00"
 expect Rate.pal.timecode(93_099) == "01:02:03:24"
 expect Rate.film.duration(24 * 425 + 23) == "7:05"
+expect [425, 3600, 36_305].map(seconds => with_hours(seconds)) == ["7:05", "1:00:00", "10:05:05"]
 expect Rate.ntsc_film.milliseconds(24_000) == 1_001_000
 expect [1, 2, 12].map(frames => Rate.ntsc_film.milliseconds(frames)) == [42, 83, 501]
 
@@ -53,7 +55,8 @@ test "what isn't a time is refused" {
     "1:2:3:4:5",
     "99999999999999999999",
   )
-  expect Rate.film.read(text, :down) is none and Rate.film.read_place(text, :down) is none
+  expect Rate.film.read(text, :down) is none
+    and Timebase { rate: :film }.read_place(text, :down) is none
 }
 
 test "a semicolon only comes before a drop-frame timecode's frames" {
@@ -71,17 +74,18 @@ test "a place with colons and no fraction is a timecode" (
     frame = first_frame_of(Int(minutes) * 60 + second, rate)
     clock = "{minutes / 60}:{minutes % 60}:{second}"
     for text in ["{minutes}:{second.zero_pad(2)}", " {clock} ", "{clock}:00"] {
-      expect rate.read_place(text, rounding) == frame
+      expect Timebase { rate }.read_place(text, rounding) == frame
     }
   }
 }
 
 test "any other place is by the clock, and so is a list's 40:00" {
-  expect Rate.ntsc_film.read_place(each("2400", "40:00.0", "0:40:00,000"), :up) == 57_543
+  expect Timebase { rate: :ntsc_film }.read_place(each("2400", "40:00.0", "0:40:00,000"), :up)
+    == 57_543
   expect Rate.ntsc_film.read("40:00", :up) == 57_543
 }
 
-expect Rate.ntsc_drop.read_place("40:00", :down) == 71_928
+expect Timebase { rate: :ntsc_drop }.read_place("40:00", :down) == 71_928
 
 test "a video is sought to a moment well inside its frame" (rate: Rate, thousands: u8, rest: u16) {
   frame = Int(thousands) * 1000 + rest
@@ -91,7 +95,7 @@ test "a video is sought to a moment well inside its frame" (rate: Rate, thousand
 
 test "no text makes the reader panic" (rate: Rate, text: Text) {
   _ = rate.read(text, :up)
-  _ = rate.read_place(text, :up)
+  _ = Timebase { rate }.read_place(text, :up)
 }
 
 test "a moment keeps its time at another rate" {

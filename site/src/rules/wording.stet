@@ -2,6 +2,7 @@
 import ./episode { Episode }
 import ./plan { Plan }
 import ./project { Project }
+import ./timebase { Timebase }
 import ./timecode { minutes_and_seconds }
 import ./trouble { Trouble }
 
@@ -67,6 +68,16 @@ pub fn obstacle(project: Project, episode: Episode, frame: Int) -> Text? {
   }
 
   if episode.lines.any(line => line.is_split_at(frame)) { "inside a spoken line" } else { none }
+}
+
+// Shows the two ways of typing a timecode, as in "12:30 or 00:12:30:00".
+pub fn example_times(master: Timebase) -> Text {
+  second = master.example(750)
+  "{master.label(second)} or {master.timecode(master.first_frame_from(second))}"
+}
+
+pub fn before_the_start(master: Timebase) -> Text {
+  "That's before the episode starts, at {master.timecode(0)}."
 }
 
 // Joins words as in "a, b and c".

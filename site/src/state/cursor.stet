@@ -18,7 +18,7 @@ live wanted_frame = match @place {
   :at(frame) => frame
 }
 
-pub live frame = @wanted_frame.clamp(1, desk.episode.length - 1)
+pub live frame = @wanted_frame.clamp(0, desk.episode.length - 1)
 
 live heaviest: Size = desk.project.plans.size - 1
 

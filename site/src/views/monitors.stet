@@ -15,7 +15,11 @@ pub view Monitors() {
 
   <div class="monitors" data-playing={player.stage?.name}>
     <figure class="before">
-      <Screen frame={player.frame_before} is_rolling={player.stage is some(:before)}/>
+      if cursor.frame == 0 {
+        <div class="screen"></div>
+      } else {
+        <Screen frame={player.frame_before} is_rolling={player.stage is some(:before)}/>
+      }
       <Quote title="Last line" line={@last_line}/>
     </figure>
     <Slate/>

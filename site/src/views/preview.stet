@@ -55,7 +55,9 @@ view Tools() {
 
 view Clocks() {
   // The cursor is at the end of the frame before it, which is when a break's ads would begin.
-  live viewing = playback.viewing_time(cursor.acts, cursor.frame - 1).map(time => time + 1)
+  live viewing = if cursor.frame == 0 { some(0) } else {
+    playback.viewing_time(cursor.acts, cursor.frame - 1).map(time => time + 1)
+  }
 
   <dl class="clocks">
     <div><dt>"Episode"</dt><dd class="timecode">{desk.master.timecode(cursor.frame)}</dd></div>

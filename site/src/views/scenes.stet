@@ -1,6 +1,8 @@
 // The list of protected scenes, and the form that adds one.
 import icons { Icon }
 import ../rules/span { Span }
+import ../rules/timecode { Rounding }
+import ../rules/wording
 import ../state/desk
 import ../state/edits { refuse }
 import ./controls { Field, IconButton }
@@ -19,8 +21,8 @@ pub view Scenes() {
 }
 
 view SceneEntry(index: Size, scene: Span) {
-  live start = desk.rate.timecode(scene.start)
-  live end = desk.rate.timecode(scene.end)
+  live start = desk.master.timecode(scene.start)
+  live end = desk.master.timecode(scene.end)
 
   fn save(changed: Span) { desk.commit(desk.project.with_scene_changed(index, changed)) }
 
@@ -30,12 +32,12 @@ view SceneEntry(index: Size, scene: Span) {
   }
 
   fn set_start(from: Str) {
-    typed = read_scene(scene.label, from, @end) catch e { return refuse(e.reason) }
+    typed = scene_between(read_time(from, :down), scene.end) catch e { return refuse(e.reason) }
     save(Span { ..scene, start: typed.start })
   }
 
   fn set_end(to: Str) {
-    typed = read_scene(scene.label, @start, to) catch e { return refuse(e.reason) }
+    typed = scene_between(scene.start, read_time(to, :up)) catch e { return refuse(e.reason) }
     save(Span { ..scene, end: typed.end })
   }
 
@@ -66,31 +68,41 @@ view NewScene() {
   var problem = ""
 
   fn protect() {
-    scene = read_scene(@name, @from, @to) catch e {
+    scene = scene_between(read_time(@from, :down), read_time(@to, :up)) catch e {
       @problem = e.reason
       return
     }
 
-    desk.commit(desk.project.with_scene(scene))
+    desk.commit(desk.project.with_scene(Span { ..scene, label: @name.trim() }))
     (@name, @from, @to, @problem) = ("", "", "", "")
   }
 
   <form class="entry new-scene" on.submit={protect()}>
     <label>"Scene" <input autocomplete="off" placeholder="Its name" value={edit @name}/></label>
-    <label>"From" <input autocomplete="off" placeholder="12:30" value={edit @from}/></label>
-    <label>"To" <input autocomplete="off" placeholder="14:05" value={edit @to}/></label>
+    <label>"From" <input autocomplete="off" placeholder={hint(750)} value={edit @from}/></label>
+    <label>"To" <input autocomplete="off" placeholder={hint(845)} value={edit @to}/></label>
     <p class="danger" role="status">{@problem}</p>
     <button class="small"><Icon name={icons.shield}/>"Protect"</button>
   </form>
 }
 
-fn read_scene(name: Str, from: Str, to: Str) -> Span {
-  (some(start), some(end)) = (desk.rate.read_place(from, :down), desk.rate.read_place(to, :up))
-    else fail BadTimes { reason: "Write both times, as 12:30 or 00:12:30:00." }
+fn hint(seconds_in: Int) -> Text { desk.master.label(desk.master.example(seconds_in)) }
+
+fn read_time(text: Str, rounding: Rounding) -> Int {
+  frame = desk.master.read_place(text, rounding)
+    else fail BadTimes { reason: "Write both times, as {wording.example_times(desk.master)}." }
+  if frame < 0 {
+    fail BadTimes { reason: wording.before_the_start(desk.master) }
+  }
+
+  frame
+}
+
+fn scene_between(start: Int, end: Int) -> Span {
   if end <= start {
     fail BadTimes { reason: "A scene has to end after it starts." }
   }
 
   if start >= desk.episode.length { fail BadTimes { reason: "That's after the episode ends." } }
-  Span { start, end: min(end, desk.episode.length), label: name.trim() }
+  Span { start, end: min(end, desk.episode.length) }
 }

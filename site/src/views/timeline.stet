@@ -1,7 +1,7 @@
 // The whole episode, with a lane for each kind of thing in it and for each plan.
 import icons { Icon }
 import ../rules/scale { Scale, ruler_marks }
-import ../rules/timecode { minutes_and_seconds }
+import ../rules/wording
 import ../state/cursor
 import ../state/desk
 import ../state/edits
@@ -63,8 +63,9 @@ view GoTo() {
   var time = ""
 
   fn go() {
-    frame = desk.rate.read_place(@time, :nearest)
-      else return edits.refuse("Write a time, as 12:30 or 00:12:30:00.")
+    frame = desk.master.read_place(@time, :nearest)
+      else return edits.refuse("Write a time, as {wording.example_times(desk.master)}.")
+    if frame < 0 { return edits.refuse(wording.before_the_start(desk.master)) }
     if frame > desk.episode.length { return edits.refuse("That's after the episode ends.") }
     cursor.go_to(frame)
     @time = ""
@@ -87,9 +88,9 @@ view Markers() {
 
 view Ruler() {
   <Lane name="" class="ruler" on.press={look(value)}>
-    for seconds in ruler_marks(desk.episode.length / desk.rate.base) {
-      <span style.left="{@whole.left(desk.rate.first_frame_from(seconds))}%">
-        {minutes_and_seconds(seconds)}
+    for seconds in ruler_marks(desk.master.start, desk.episode.length / desk.rate.base) {
+      <span style.left="{@whole.left(desk.master.first_frame_from(seconds))}%">
+        {desk.master.label(seconds)}
       </span>
     }
   </Lane>
