@@ -68,6 +68,12 @@ pub fn look_at(tab: BrowserTab, time: Str) -> Text {
   tab.texts(css(".clocks dd"))[0]
 }
 
+pub fn exported(tab: BrowserTab, item: Str) -> Text {
+  tab.click("Export")
+  tab.click(item)
+  tab.downloads().last()?.text() else ""
+}
+
 // A master that starts at ten hours. Its three breaks are on its three cuts.
 pub const mastered = Project {
   sources: Sources {

@@ -5,7 +5,7 @@ import ./cues
 import ./placement { Placement }
 import ./plan { Plan }
 import ./project { Project }
-import ./timecode { Rate }
+import ./timebase { Timebase }
 
 const csv_columns: List<Text> = [
   "Plan",
@@ -47,33 +47,44 @@ pub fn as_json(project: Project, placement: Placement) -> Text {
 type Seconds = Decimal(3)
 
 // One moment, three ways. `seconds` is by the clock, which timecode drifts from at some rates.
+// The frame and the seconds always count from zero, and so does any timecode but an episode's.
 data Time is Json { frame: Int, timecode: Text, seconds: Seconds }
 
-fn Time.new(frame: Int, rate: Rate) -> Time {
+fn Time.new(frame: Int, timebase: Timebase) -> Time {
   require frame >= 0
-  claim result.is_at(frame, rate)
+  claim result.is_at(frame, timebase)
 
-  Time { frame, timecode: rate.timecode(frame), seconds: Seconds.units(rate.milliseconds(frame)) }
+  seconds = Seconds.units(timebase.rate.milliseconds(frame))
+  Time { frame, timecode: timebase.timecode(frame), seconds }
 }
 
 data BreakEntry is Json { episode: Time, viewing: Time, resume: Time }
 data ActEntry is Json { first_frame: Int, last_frame: Int, viewing_frame: Int }
 data PlanEntry is Json { name: Text, breaks: List<BreakEntry>, acts: List<ActEntry> }
-data Playlist is Json { title: Text, frame_rate: Text, length: Time, plans: List<PlanEntry> }
+
+data Playlist is Json {
+  title: Text,
+  frame_rate: Text,
+  start_timecode: Text,
+  length: Time,
+  plans: List<PlanEntry>,
+}
 
 // All three ways name this frame, and the seconds are within half a millisecond of its start.
-spec fn Time.is_at(self, frame: Int, rate: Rate) -> Bool {
+spec fn Time.is_at(self, frame: Int, timebase: Timebase) -> Bool {
+  rate = timebase.rate
   @frame == frame
-    and @timecode == rate.timecode(@frame)
+    and @timecode == timebase.timecode(@frame)
     and 2 * (@seconds.units * rate.base - frame * rate.period_ms).abs() <= rate.base
 }
 
 // A plan's breaks are those that were placed. Each is seen after all the ads before it.
-spec fn PlanEntry.has_breaks(self, frames: [Int], ads: Int, rate: Rate) -> Bool {
+spec fn PlanEntry.has_breaks(self, frames: [Int], ads: Int, master: Timebase) -> Bool {
+  from_zero = Timebase { rate: master.rate }
   @breaks.size == frames.size and every i, entry in @breaks {
-    entry.episode.is_at(frames[i], rate)
-      and entry.viewing.is_at(frames[i] + i * ads, rate)
-      and entry.resume.is_at(frames[i] + (i + 1) * ads, rate)
+    entry.episode.is_at(frames[i], master)
+      and entry.viewing.is_at(frames[i] + i * ads, from_zero)
+      and entry.resume.is_at(frames[i] + (i + 1) * ads, from_zero)
   }
 }
 
@@ -89,39 +100,41 @@ spec fn PlanEntry.has_acts(self, frames: [Int], ads: Int, length: Int) -> Bool {
 fn playlist(project: Project, placement: Placement) -> Playlist {
   spec rate_used = project.sources.rate
   claim result.frame_rate == rate_used.label
-  claim result.length.is_at(placement.brief.length, rate_used)
+  claim result.start_timecode == project.sources.master().timecode(0)
+  claim result.length.is_at(placement.brief.length, Timebase { rate: rate_used })
   claim result.plans.size == project.plans.size
   claim every index, plan in project.plans {
     (entry, ads) = (result.plans[index], plan.ad_seconds * rate_used.base)
     entry.name == plan.name
-      and entry.has_breaks(placement.frames(index), ads, rate_used)
+      and entry.has_breaks(placement.frames(index), ads, project.sources.master())
       and entry.has_acts(placement.frames(index), ads, placement.brief.length)
   }
 
-  rate = project.sources.rate
+  (rate, master) = (project.sources.rate, project.sources.master())
   Playlist {
     title: project.sources.title,
     frame_rate: rate.label,
-    length: Time(placement.brief.length, rate),
+    start_timecode: master.timecode(0),
+    length: Time(placement.brief.length, Timebase { rate }),
     plans: List.filled_by(project.plans.size, index => {
-      plan_entry(project.plans[index], index, placement, rate)
+      plan_entry(project.plans[index], index, placement, master)
     }),
   }
 }
 
-fn plan_entry(plan: Plan, index: Size, placement: Placement, rate: Rate) -> PlanEntry {
+fn plan_entry(plan: Plan, index: Size, placement: Placement, master: Timebase) -> PlanEntry {
   spec frames = placement.frames(index)
   claim result.name == plan.name
-  claim result.has_breaks(frames, plan.ad_seconds * rate.base, rate)
-  claim result.has_acts(frames, plan.ad_seconds * rate.base, placement.brief.length)
+  claim result.has_breaks(frames, plan.ad_seconds * master.rate.base, master)
+  claim result.has_acts(frames, plan.ad_seconds * master.rate.base, placement.brief.length)
 
-  ads = plan.ad_frames(rate)
+  (ads, from_zero) = (plan.ad_frames(master.rate), Timebase { rate: master.rate })
   PlanEntry {
     name: plan.name,
     breaks: cues.cues(placement, index, ads).map(cue => BreakEntry {
-      episode: Time(cue.frame, rate),
-      viewing: Time(cue.ads_start, rate),
-      resume: Time(cue.ads_end, rate),
+      episode: Time(cue.frame, master),
+      viewing: Time(cue.ads_start, from_zero),
+      resume: Time(cue.ads_end, from_zero),
     }),
     acts: cues.acts(placement, index, ads).map(act => ActEntry {
       first_frame: act.start,

@@ -1,7 +1,8 @@
 import ./episode { Sources }
 import ./placement { Break }
 import ./plan { AdSeconds }
-import ./slow_clock { per_second, seconds_of, timecode_of }
+import ./slow_clock { first_frame_of, per_second, seconds_of, timecode_of }
+import ./timecode { Rate }
 
 // A plan of any spacing, so that the breaks stay wherever a test puts them.
 fn loose(name: Str, breaks: Size, ad_seconds: AdSeconds) -> Plan {
@@ -30,7 +31,7 @@ fn drop_frame_example(name: Str) -> Project {
 test "a drop-frame playlist, worked out by hand" {
   project = drop_frame_example("Free")
   expect as_json(project, placed(project)) == json.pretty(
-    `{"title":"Pilot","frame_rate":"29.97 fps, drop-frame",`
+    `{"title":"Pilot","frame_rate":"29.97 fps, drop-frame","start_timecode":"00:00:00;00",`
       + `"length":{"frame":17982,"timecode":"00:10:00;00","seconds":599.999},`
       + `"plans":[{"name":"Free","breaks":[{`
       + `"episode":{"frame":1799,"timecode":"00:00:59;29","seconds":60.027},`
@@ -54,31 +55,39 @@ test "a plan's name can't shift the CSV's columns, or run as a formula" {
   expect row.size == 8 and row[0].ends_with(project.plans[0].name) and not row[0].starts_with("=")
 }
 
+type Start = Int where 0 <= it < 20 * 3600
 type Tier = Size where it < 4
 type ActFrames = Int where 30 <= it <= 26_000
 type Acts = List<(ActFrames, Tier)> where it.size <= 11
 
 // Four plans, with up to twelve breaks in nearly four hours. The first break is in every plan.
-fn drawn(rate: Rate, first: ActFrames, acts: Acts, ads: [AdSeconds; 4]) -> Project {
+fn drawn(rate: Rate, start: Text, first: ActFrames, acts: Acts, ads: [AdSeconds; 4]) -> Project {
   var breaks: List<Break> = [Break { frame: first, tier: 0 }]
   for (size, tier) in acts {
     breaks.push(Break { frame: breaks[breaks.size - 1].frame + size, tier })
   }
 
   Project {
-    sources: Sources { rate, length: timecode_of(breaks[breaks.size - 1].frame + first, rate) },
+    sources: Sources {
+      rate,
+      start,
+      length: timecode_of(breaks[breaks.size - 1].frame + first, rate),
+    },
     plans: List.filled_by(4, i => loose("Plan {i}", breaks.count(each => each.tier <= i), ads[i])),
     breaks,
   }
 }
 
-test "both exports agree with watching each plan through, at every rate" (
+test "both exports agree with watching each plan through, at every rate and start" (
+  start: Start,
   first: ActFrames,
   acts: Acts,
   ads: [AdSeconds; 4],
 ) {
   rate = Rate.all[each(0..Rate.all.size)]
-  project = drawn(rate, first, acts, ads)
+  is_skipped = rate is :ntsc_drop and start % 60 == 0 and start % 600 != 0
+  offset = first_frame_of(if is_skipped { start + 1 } else { start }, rate)
+  project = drawn(rate, timecode_of(offset, rate), first, acts, ads)
   length = project.breaks[acts.size].frame + first
   var rows = List<Text>(), plans = List<Text>()
   for index, plan in project.plans {
@@ -87,10 +96,13 @@ test "both exports agree with watching each plan through, at every rate" (
       played.push(act_json(next_frame, each.frame - 1, watched))
       ads_start = watched + each.frame - next_frame
       (next_frame, watched) = (each.frame, ads_start + plan.ad_seconds * per_second(rate))
-      times = [each.frame, ads_start, watched]
-      cells = times.map(frame => "{timecode_of(frame, rate)}|{seconds_of(frame, rate)}")
+      times = [(each.frame, offset), (ads_start, 0), (watched, 0)]
+      cells =
+        times.map(((frame, from)) => "{timecode_of(from + frame, rate)}|{seconds_of(frame, rate)}")
       rows.push("{plan.name}|{breaks.size + 1}|{cells.join("|")}")
-      breaks.push(object("episode viewing resume", times.map(frame => time_json(frame, rate))))
+      breaks.push(
+        object("episode viewing resume", times.map(((frame, from)) => time_json(frame, from, rate)))
+      )
     }
 
     played.push(act_json(next_frame, length - 1, watched))
@@ -98,13 +110,19 @@ test "both exports agree with watching each plan through, at every rate" (
   }
 
   expect csv_rows(project)[1..] == rows
-  fields = [json.quote(""), json.quote(rate.label), time_json(length, rate), array(plans)]
+  fields = [
+    json.quote(""),
+    json.quote(rate.label),
+    json.quote(timecode_of(offset, rate)),
+    time_json(length, 0, rate),
+    array(plans),
+  ]
   expect as_json(project, placed(project))
-    == json.pretty(object("title frame_rate length plans", fields))
+    == json.pretty(object("title frame_rate start_timecode length plans", fields))
 }
 
-fn time_json(frame: Int, rate: Rate) -> Text {
-  timecode = json.quote(timecode_of(frame, rate))
+fn time_json(frame: Int, offset: Int, rate: Rate) -> Text {
+  timecode = json.quote(timecode_of(offset + frame, rate))
   object("frame timecode seconds", ["{frame}", timecode, seconds_of(frame, rate)])
 }
 

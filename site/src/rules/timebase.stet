@@ -32,7 +32,11 @@ pub fn Timebase.timecode_parts(self, frame: Int) -> (Int, Int) {
   @rate.timecode_parts(@offset() + frame)
 }
 
-pub fn Timebase.timecode(self, frame: Int) -> Text { @rate.timecode(@offset() + frame) }
+pub fn Timebase.timecode(self, frame: Int) -> Text {
+  claim if @start == 0 { result == @rate.timecode(frame) }
+
+  @rate.timecode(@offset() + frame)
+}
 
 // The frame with a timecode, or the first one after it if the rate lacks that timecode. It's
 // negative before the start.

@@ -1,15 +1,9 @@
-import test_tabs { BrowserTab, css }
-import ../example { acts, enter, example, open_example, scene_times }
+import test_tabs { BrowserTab, css, open_blank_tab }
+import ../example { acts, enter, example, exported, mastered, open_example, scene_times }
 import ../rules/episode { Sources }
 import ../rules/span { Span }
 
 with test_tabs
-
-fn exported(tab: BrowserTab, item: Str) -> Text {
-  tab.click("Export")
-  tab.click(item)
-  tab.downloads().last()?.text() else ""
-}
 
 fn open_copy(tab: BrowserTab, project: Project) {
   tab.add_file("copy.json", "application/json", json.encode(project).bytes)
@@ -107,4 +101,32 @@ test "opening what's already open is no step" {
   tab = open_example()
   open_copy(tab, Project { ..example, opening: 7 })
   expect tab.is_disabled("Undo")
+}
+
+test "the exports' episode timecodes are the master's, and all else counts from zero" {
+  tab = open_example(project: mastered)
+  expect exported(tab, "Cue sheet (CSV)").lines()[2]
+    == "Free,2,10:05:00:00,300.000,00:05:30:00,330.000,00:06:00:00,360.000"
+  playlist = json.parse(exported(tab, "Playlist (JSON)"))
+  expect playlist.at("start_timecode").text() == "10:00:00:00"
+  expect playlist.at("length").at("timecode").text() == "00:10:00:00"
+  expect playlist.at("plans").item(0).at("breaks").item(1).at("episode").at("frame").int() == 7500
+}
+
+test "a save from before there were starts opens at zero, and is exported as it was" {
+  saved = `{"sources":{"title":"Pilot","rate":"pal","length":"10:00","shots":"2:00\n5:00\n5:40",`
+    + `"dialogue":"1:50 1:59 Hello.","music":"4:40 4:59 Waltz"},`
+    + `"plans":[{"name":"Light","breaks":2,"ad_seconds":20,"shortest_act":60,"longest_act":400}],`
+    + `"scenes":[{"start":13000,"end":14000,"label":"Finale"}],"pins":[{"frame":3000,"tier":0}],`
+    + `"breaks":[{"frame":3000,"tier":0},{"frame":8501,"tier":0}],"opening":0}`
+  tab = open_blank_tab()
+  tab.store(:local, "project", saved)
+  tab.visit("/")
+  expect scene_times(tab, "Finale") == "00:08:40:00 to 00:09:20:00"
+  expect tab.is_visible("Light break at 00:02:00:00, pinned")
+  expect exported(tab, "Cue sheet (CSV)").lines()[1..] == [
+    "Light,1,00:02:00:00,120.000,00:02:00:00,120.000,00:02:20:00,140.000",
+    "Light,2,00:05:40:01,340.040,00:06:00:01,360.040,00:06:20:01,380.040",
+  ]
+  expect json.parse(exported(tab, "Playlist (JSON)")).at("start_timecode").text() == "00:00:00:00"
 }
