@@ -1,7 +1,7 @@
 // A ten-minute episode for the page's tests, small enough to work out by hand.
 import json
 import test_tabs { BrowserTab, css, open_blank_tab }
-import ./rules/episode { Sources }
+import ./rules/episode { Origins, Sources }
 import ./rules/plan { Plan }
 import ./rules/project { Project }
 import ./rules/span { Span }
@@ -81,7 +81,10 @@ pub const mastered = Project {
     rate: :pal,
     length: "10:00",
     start: "10:00:00:00",
-    shots: "2:30\n5:00\n7:30",
+    shots: "10:02:30:00\n10:05:00:00\n10:07:30:00",
+    origins: Origins { shots: :master, dialogue: :master, music: :master },
   },
   plans: [Plan { name: "Free", breaks: 3, ad_seconds: 30, shortest_act: 60, longest_act: 240 }],
 }
+
+pub const one_break = Plan { name: "Free", breaks: 1, ad_seconds: 30, shortest_act: 200, longest_act: 400 }

@@ -1,6 +1,8 @@
 // Working from a master that doesn't start at zero.
-import test_tabs { css, wait }
-import ./example { enter, look_at, mastered, open_example, protect, scene_times }
+import test_tabs { css, role, wait }
+import ./example {
+  enter, exported, look_at, mastered, one_break, open_example, protect, scene_times,
+}
 import ./rules/episode { Sources }
 import ./rules/placement { Break }
 import ./rules/project { Project }
@@ -78,7 +80,7 @@ test "the ruler is the master's" {
     (Rate.pal, "10:00:00:00", "10:05:00", "left: 50%;"),
     (Rate.ntsc_drop, "00:59:30;00", "1:00:00", "left: 5.005%;"),  // Frame 900 of 17,982.
   )
-  sources = Sources { ..mastered.sources, rate, start }
+  sources = Sources { ..mastered.sources, rate, start, shots: "" }
   tab = open_example(project: Project { ..mastered, sources })
   expect tab.attribute(css(".timeline .ruler span", text: mark), "style") == place
 }
@@ -97,9 +99,57 @@ test "a scene's fields and their hints are the master's" {
 }
 
 test "a scene that's left running past midnight can still be given a new start" {
-  sources = Sources { ..mastered.sources, start: "23:49:00:00" }
+  sources = Sources { ..mastered.sources, start: "23:49:00:00", shots: "" }
   scenes = [Span { start: 14_000, end: 18_000, label: "Vigil" }]
   tab = open_example(project: Project { ..mastered, sources, scenes })
   enter(tab, "Start of Vigil", "23:58:00")
   expect scene_times(tab, "Vigil") == "23:58:00:00 to 24:01:00:00"
+}
+
+test "a master's shot changes are all marked if their list counts from the first frame" {
+  tab = open_example(project: mastered)
+  tab.click("Edit the lists")
+  expect tab.is_visible("One time on each line, as 10:01:23:12, 10:01:23.5 or 36083.5.")
+  tab.type("Times count from", "the first frame")
+  expect tab.is_visible("One time on each line, as 00:01:23:12, 1:23.5 or 83.5.")
+  expect tab.texts(css(".mistakes li"))
+    == [1, 2, 3].map(line => "Line {line}: This is after the episode ends.")
+}
+
+test "each list counts in its own way, and a new episode offers the same choices" {
+  tab = open_example(project: mastered)
+  tab.click("Edit the lists")
+  tab.click(role(:tab, "Dialogue"))
+  tab.type("Times count from", "the first frame")
+  tab.type("List of spoken lines", "4:58 5:02 Over the cut")
+  tab.click(role(:tab, "Music"))
+  tab.type("List of music cues", "10:04:55 10:05:05 Waltz")
+  tab.click("Place the breaks")
+  tab.reload()
+  expect look_at(tab, "300") == "10:05:00:00" and tab.count("Free break at 10:05:00:00") == 0
+  expect tab.texts(css(".close-up :is(.dialogue, .music) .clip")) == ["Over the cut", "Waltz"]
+
+  tab.click("Paste an episode")
+  for (list, choice) in [
+    ("Shot changes", "master"), ("Dialogue", "first_frame"), ("Music", "master"),
+  ] {
+    tab.click(role(:tab, list))
+    expect tab.value("Times count from") == choice
+  }
+}
+
+test "in drop-frame, a break is at its master's timecode, and its viewing time counts from zero" {
+  sources = Sources {
+    ..mastered.sources,
+    rate: :ntsc_drop,
+    start: "00:59:30;00",
+    shots: "01:05:00;02",
+  }
+
+  tab = open_example(project: Project { sources, plans: [one_break] })
+  expect tab.texts(css(".burn-in .timecode")) == ["01:04:59;29", "01:05:00;02"]
+
+  // The CSV has quotes wherever a spreadsheet might split a row at its semicolons.
+  expect exported(tab, "Cue sheet (CSV)").lines()[1].replace("\"", "")
+    == "Free,1,01:05:00;02,330.063,00:05:30;02,330.063,00:06:00;04,360.093"
 }

@@ -42,6 +42,11 @@ dialog.sources { width: min(760px, 100vw - 24px); max-width: none }
   gap: 8px;
 }
 
+.list-heading { display: flex; flex-wrap: wrap; align-items: center; gap: 6px 16px }
+.list-heading .hint { flex: 1 1 260px }
+.list-heading label { display: flex; align-items: center; gap: 8px; font-size: 12px; white-space: nowrap }
+.list-heading select { width: auto; font-size: 13px }
+
 .mistakes { margin: 0; padding: 0; list-style: none; font-size: 13px }
 .doubts { display: grid; grid-template-columns: minmax(0, 1fr); gap: 6px; justify-items: start }
 .doubts ul { width: 100%; max-height: min(160px, 20vh); overflow-y: auto; overflow-wrap: anywhere }

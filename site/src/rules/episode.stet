@@ -6,6 +6,18 @@ import ./timebase { BadStart, StartSecond, Timebase, day_seconds, read_start }
 import ./timecode { Rate }
 import ./tokens { lines_of }
 
+// What a list's times count from.
+pub table Origin | label: Str {
+  first_frame | "the first frame"
+  master | "the master's timecode"
+}
+
+pub Origin is Json
+
+pub data Origins { shots: Origin = :first_frame, dialogue: Origin = :first_frame, music: Origin = :first_frame }
+
+pub Origins is Json
+
 // What the editor typed and pasted. It's kept as text, so that she can correct it, and so that it
 // can be read afresh at another frame rate.
 pub data Sources {
@@ -16,6 +28,7 @@ pub data Sources {
   shots: Text = "",
   dialogue: Text = "",
   music: Text = "",
+  origins: Origins = Origins {},
 }
 
 pub Sources is Json
@@ -51,16 +64,23 @@ pub fn Sources.master(self) -> Timebase {
   Timebase { rate: @rate, start: read_start(@start, @rate) catch _ { 0 } }
 }
 
+pub fn Sources.timebase(self, origin: Origin) -> Timebase {
+  match origin {
+    :first_frame => Timebase { rate: @rate }
+    :master => @master()
+  }
+}
+
 // Until there's a length, the lists are still checked for every other mistake.
 fn Sources.limit(self) -> Int { @read_length() else @rate.frames_in(longest_hours * 3600) }
 
-pub fn Sources.read_shots(self) -> Reading<Int> { pasted.read_cuts(@shots, @rate, @limit()) }
+pub fn Sources.read_shots(self) -> Reading<Int> { pasted.read_cuts(@shots, @timebase(@origins.shots), @limit()) }
 
 pub fn Sources.read_dialogue(self) -> Reading<Span> {
-  pasted.read_spans(@dialogue, @rate, @limit())
+  pasted.read_spans(@dialogue, @timebase(@origins.dialogue), @limit())
 }
 
-pub fn Sources.read_music(self) -> Reading<Span> { pasted.read_spans(@music, @rate, @limit()) }
+pub fn Sources.read_music(self) -> Reading<Span> { pasted.read_spans(@music, @timebase(@origins.music), @limit()) }
 
 // There's no episode unless every line can be read.
 pub fn Sources.read(self) -> Episode? {
@@ -79,8 +99,9 @@ pub fn Sources.read(self) -> Episode? {
   }
 
   claim if result is some(episode) {
+    counting = @timebase(@origins.dialogue)
     every line in lines_of(@dialogue) {
-      if stated_times(line, @rate) is some((start, end)) and starts_as_row(line, @rate) {
+      if stated_times(line, counting) is some((start, end)) and starts_as_row(line, counting) {
         any span in episode.lines { span.start == start and span.end == min(end, episode.length) }
       }
     }

@@ -2,7 +2,7 @@
 // spoken line that was skipped could have a break put through it.
 import ./roles { is_aside, is_plain, roles_of, starts_as_row, stated_times }
 import ./span { Span }
-import ./timecode { Rate }
+import ./timebase { Timebase }
 import ./tokens {
   has_clock_time, has_digit, has_two_times, is_blank, is_clock_time, is_comment, is_cue_setting,
   is_time, is_whole_number, lines_of, quoted, starts_with_digit, timing_words, with_plain_line_ends,
@@ -20,12 +20,12 @@ type Unreadable { message: Text }
 const times_or_words = "If these times are a row's, start it with them, after a blank line. If not, put them in double quotes."
 
 // Reads one shot change from each line. They come back in order, with none repeated.
-pub fn read_cuts(text: Str, rate: Rate, length: Int) -> Reading<Int> {
+pub fn read_cuts(text: Str, timebase: Timebase, length: Int) -> Reading<Int> {
   spec all_lines = lines_of(text)
 
   // Each line gives the frame nearest to its time, or is marked. The episode's ends aren't cuts.
   claim every i, line in all_lines {
-    is_marked(i, result.mistakes) or is_kept(line, result.found, rate, length)
+    is_marked(i, result.mistakes) or is_kept(line, result.found, timebase, length)
   }
 
   claim every cut in result.found { 0 < cut < length }
@@ -36,11 +36,11 @@ pub fn read_cuts(text: Str, rate: Rate, length: Int) -> Reading<Int> {
   for index, line in lines {
     invariant every cut in cuts { 0 < cut < length }
     invariant every i in 0..index {
-      is_marked(i, mistakes) or is_kept(lines[i], cuts, rate, length)
+      is_marked(i, mistakes) or is_kept(lines[i], cuts, timebase, length)
     }
 
     if is_blank(line) or is_comment(line) { continue }
-    cut = read_cut(line, rate, length) catch e {
+    cut = read_cut(line, timebase, length) catch e {
       mistakes.push(Mistake { line: index + 1, message: e.message })
       continue
     }
@@ -53,25 +53,27 @@ pub fn read_cuts(text: Str, rate: Rate, length: Int) -> Reading<Int> {
   Reading { found: cuts, mistakes }
 }
 
-spec fn is_kept(line: Str, cuts: [Int], rate: Rate, length: Int) -> Bool {
+spec fn is_kept(line: Str, cuts: [Int], timebase: Timebase, length: Int) -> Bool {
   if is_blank(line) or is_comment(line) { return true }
-  cut = rate.read(line.cut(' ').0, :nearest) else return false
-  cuts.has(cut) or not 0 < cut < length
+  cut = timebase.read(line.cut(' ').0, :nearest) else return false
+  cuts.has(cut) or cut == 0 or cut == length
 }
 
-fn read_cut(line: Str, rate: Rate, length: Int) -> Int {
-  claim if succeeds { rate.read(line.cut(' ').0, :nearest) == result }
+fn read_cut(line: Str, timebase: Timebase, length: Int) -> Int {
+  claim if succeeds { timebase.read(line.cut(' ').0, :nearest) == result }
 
   (first, rest) = line.cut(' ')
-  cut = rate.read(first, :nearest)
-    else fail Unreadable { message: "This isn't a time at {rate.label}." }
+  cut = timebase.read(first, :nearest)
+    else fail Unreadable { message: "This isn't a time at {timebase.rate.label}." }
   name = without_dashes(words_of(rest else ""))
-  if name.any(word => has_clock_time(word)) or is_time(name.first() else "", rate) {
+  if name.any(word => has_clock_time(word)) or is_time(name.first() else "", timebase) {
     fail Unreadable { message: "Give each shot change a line of its own, with just one time." }
   }
 
   if is_whole_number(first) and name.any(word => has_digit(word)) { fail row_number(first) }
 
+  // A time that's just before the start may be nearest to the first frame.
+  if timebase.read(first, :down) is some(frame) and frame < 0 { fail before_the_start(timebase) }
   if cut > length {
     fail Unreadable { message: "This is after the episode ends." }
   }
@@ -80,20 +82,22 @@ fn read_cut(line: Str, rate: Rate, length: Int) -> Int {
 }
 
 // Reads SubRip or WebVTT subtitles, or a list with a start, an end and a label on each line.
-pub fn read_spans(text: Str, rate: Rate, length: Int) -> Reading<Span> {
+pub fn read_spans(text: Str, timebase: Timebase, length: Int) -> Reading<Span> {
   spec all_lines = lines_of(text)
 
   // A line that starts with two times is never lost, unless it's a subtitle's "3, 2, 1".
   claim every i, line in all_lines {
-    if starts_as_row(line, rate) {
-      is_marked(i, result.mistakes) or is_among(line, result.found, rate, length)
+    if starts_as_row(line, timebase) {
+      is_marked(i, result.mistakes) or is_among(line, result.found, timebase, length)
     }
   }
 
   // Nor is any line of a plain list, however it's mistyped.
   claim if is_plain(all_lines) {
     every i, line in all_lines {
-      is_marked(i, result.mistakes) or is_among(line, result.found, rate, length) or is_aside(line)
+      is_marked(i, result.mistakes)
+        or is_among(line, result.found, timebase, length)
+        or is_aside(line)
     }
   }
 
@@ -101,11 +105,11 @@ pub fn read_spans(text: Str, rate: Rate, length: Int) -> Reading<Span> {
 
   lines = lines_of(text)
   var found = List<Span>(), mistakes = List<Mistake>()
-  line_roles = roles_of(lines, rate)
+  line_roles = roles_of(lines, timebase)
   for index, role in line_roles {
     invariant every i in 0..index {
       if line_roles[i] is :times | :doubtful_words | :doubtful_aside {
-        is_marked(i, mistakes) or is_among(lines[i], found, rate, length)
+        is_marked(i, mistakes) or is_among(lines[i], found, timebase, length)
       }
     }
 
@@ -113,7 +117,7 @@ pub fn read_spans(text: Str, rate: Rate, length: Int) -> Reading<Span> {
     match role {
       :other => {}
       :words => if edit found.last() is some(span) { span.label = with_caption(span.label, line) }
-      :times => found.push(read_span(line, rate, length)) catch e {
+      :times => found.push(read_span(line, timebase, length)) catch e {
         mistakes.push(Mistake { line: index + 1, message: e.message })
       }
       :doubtful_words =>
@@ -126,9 +130,9 @@ pub fn read_spans(text: Str, rate: Rate, length: Int) -> Reading<Span> {
 }
 
 // The same list, with quotes around each marked line of a subtitle that could be just words.
-pub fn with_words_accepted(text: Str, rate: Rate) -> Text {
+pub fn with_words_accepted(text: Str, timebase: Timebase) -> Text {
   var lines = with_plain_line_ends(text).split('\n').list().map(line => Text(line))
-  for index, role in roles_of(lines_of(text), rate) {
+  for index, role in roles_of(lines_of(text), timebase) {
     if role is :doubtful_words { lines[index] = quoted(lines[index].trim()) }
   }
 
@@ -139,15 +143,15 @@ spec fn is_marked(index: Int, mistakes: [Mistake]) -> Bool {
   any mistake in mistakes { mistake.line == index + 1 }
 }
 
-spec fn is_among(line: Str, spans: [Span], rate: Rate, length: Int) -> Bool {
-  (start, end) = stated_times(line, rate) else return false
+spec fn is_among(line: Str, spans: [Span], timebase: Timebase, length: Int) -> Bool {
+  (start, end) = stated_times(line, timebase) else return false
   any span in spans { span.start == start and span.end == min(end, length) }
 }
 
 // The times are rounded outward, so the span covers every frame that any of it is heard in.
-fn read_span(line: Str, rate: Rate, length: Int) -> Span {
+fn read_span(line: Str, timebase: Timebase, length: Int) -> Span {
   claim if succeeds {
-    stated_times(line, rate) is some((start, end))
+    stated_times(line, timebase) is some((start, end))
       and result.start == start
       and result.end == min(end, length)
   }
@@ -158,8 +162,8 @@ fn read_span(line: Str, rate: Rate, length: Int) -> Span {
   }
 
   (first, second, rest) = (words[0], words[1], words[2..])
-  start = rate.read(first, :down) else fail not_a_time(first, rate)
-  end = rate.read(second, :up) else fail not_a_time(second, rate)
+  start = timebase.read(first, :down) else fail not_a_time(first, timebase)
+  end = timebase.read(second, :up) else fail not_a_time(second, timebase)
   if has_more_times(rest) {
     fail Unreadable {
       message: "Give just a start and an end, with no row number. Put other times in double quotes.",
@@ -174,6 +178,7 @@ fn read_span(line: Str, rate: Rate, length: Int) -> Span {
     fail Unreadable { message: "This has to end after it starts." }
   }
 
+  if start < 0 { fail before_the_start(timebase) }
   if start >= length {
     fail Unreadable { message: "This is after the episode ends." }
   }
@@ -194,8 +199,12 @@ fn has_more_times(rest: [Text]) -> Bool {
   false
 }
 
-fn not_a_time(word: Str, rate: Rate) -> Unreadable {
-  Unreadable { message: "“{word.first_bytes(40)}” isn't a time at {rate.label}." }
+fn not_a_time(word: Str, timebase: Timebase) -> Unreadable {
+  Unreadable { message: "“{word.first_bytes(40)}” isn't a time at {timebase.rate.label}." }
+}
+
+fn before_the_start(timebase: Timebase) -> Unreadable {
+  Unreadable { message: "This is before the episode starts, at {timebase.timecode(0)}." }
 }
 
 fn row_number(word: Str) -> Unreadable {

@@ -1,16 +1,19 @@
-const hour = 90_000
+import ./timecode { Rate }
 
-fn spans(text: Str) -> Reading<Span> { read_spans(text, :pal, hour) }
+const hour = 90_000
+const pal = Timebase { rate: :pal }
+
+fn spans(text: Str) -> Reading<Span> { read_spans(text, pal, hour) }
 
 fn bad_lines<T>(reading: Reading<T>) -> List<Size> { reading.mistakes.map(mistake => mistake.line) }
 
 test "shot changes come back in order, once each, without the episode's own ends" {
   text = "# cuts\n0\n00:00:10:05 kitchen\n\n4\n0:04.01\r\n1:00:00\n"
-  expect read_cuts(text, :pal, hour) == Reading { found: [100, 255] }
+  expect read_cuts(text, pal, hour) == Reading { found: [100, 255] }
 }
 
 test "a shot list's mistakes are reported by line" {
-  reading = read_cuts("4\nsoon\n2 00:00:09:00\n1:00:01\n00:00:01:25", :pal, hour)
+  reading = read_cuts("4\nsoon\n2 00:00:09:00\n1:00:01\n00:00:01:25", pal, hour)
   expect reading.found == [100] and bad_lines(reading) == [2, 3, 4, 5]
 }
 
@@ -25,28 +28,28 @@ test "a shot change with a second time anywhere on its line is marked" {
     "1 83.5, kitchen",
     "#1 0:05",
   )
-  reading = read_cuts(line, :pal, hour)
+  reading = read_cuts(line, pal, hour)
   expect reading.found == [] and bad_lines(reading) == [1]
 }
 
 test "a shot's name may have a number in it, if the time can't be the row's number" {
   text = "0:04 Scene 2\n5.0 Shot 1200, 16:9 Reel:12\n6 - kitchen\n# 7"
-  expect read_cuts(text, :pal, hour) == Reading { found: [100, 125, 150] }
-  expect read_cuts("5 Shot 12", :pal, hour).mistakes.map(mistake => mistake.message)
+  expect read_cuts(text, pal, hour) == Reading { found: [100, 125, 150] }
+  expect read_cuts("5 Shot 12", pal, hour).mistakes.map(mistake => mistake.message)
     == ["If “5” numbers the row, take it out. If it's seconds, write 5.0."]
 }
 
 test "a shot change's clock time goes to the nearest frame" {
-  expect read_cuts("1.019\n2.021\n3.039", :pal, hour).found == [25, 51, 76]
+  expect read_cuts("1.019\n2.021\n3.039", pal, hour).found == [25, 51, 76]
 
   // These frames begin at 41.708 and 83.417 ms, which a list rounds up and down.
-  expect read_cuts("0.042\n0.083", :ntsc_film, hour).found == [1, 2]
+  expect read_cuts("0.042\n0.083", Timebase { rate: :ntsc_film }, hour).found == [1, 2]
 }
 
 test "a cut that's listed to the millisecond comes back as its own frame" (rate: Rate, n: u16) {
   frame = Int(n) + 1
   ms = frame * rate.period_ms / rate.base + each(0, 1)
-  expect read_cuts(clock(ms), rate, hour) == Reading { found: [frame] }
+  expect read_cuts(clock(ms), Timebase { rate }, hour) == Reading { found: [frame] }
 }
 
 test "a plain list takes several separators, in any order" {
@@ -153,14 +156,14 @@ test "accepted words are their subtitle's, whatever quotes or times they have" {
   )
   text = "10 --> 12\n{words}"
   expect spans(text).mistakes.map(mistake => mistake.words) == [some(Text(words))]
-  expect spans(with_words_accepted(text, :pal))
+  expect spans(with_words_accepted(text, pal))
     == Reading { found: [Span { start: 250, end: 300, label: "\"{words}\"" }] }
 }
 
 test "accepting words leaves every other line, and every other mistake, as it was" {
   start = "WEBVTT\nANN 2:28 2:32\n\n10 --> 12\n \n"
   end = "\n\n5 4\tBackward\n20 --> 19\nHi\n"
-  accepted = with_words_accepted("{start}4:58 5:02 Over the cut{end}", :pal)
+  accepted = with_words_accepted("{start}4:58 5:02 Over the cut{end}", pal)
   expect accepted == "{start}\"4:58 5:02 Over the cut\"{end}"
   expect bad_lines(spans(accepted)) == [2, 8, 9]
 }
@@ -272,7 +275,7 @@ test "every subtitle is found, and covers all of its time" (rate: Rate, times: L
     text.add("{i + 1}\n{clock(start)} --> {clock(Int(start) + size + 1)}\nLine {i}\n\n")
   }
 
-  reading = read_spans(text, rate, hour)
+  reading = read_spans(text, Timebase { rate }, hour)
   expect reading.mistakes == [] and reading.found.size == times.size
   for i, (start, size) in times {
     span = reading.found.first_where(span => span.label == "Line {i}") else panic("it's missing")
@@ -286,7 +289,28 @@ fn clock(ms: Int) -> Text {
 }
 
 test "no text makes a reader panic" (text: Text) {
-  _ = spans(with_words_accepted(text, :pal))
+  _ = spans(with_words_accepted(text, pal))
   _ = spans(text)
-  _ = read_cuts(text, :pal, hour)
+  _ = read_cuts(text, pal, hour)
+}
+
+test "from the master's timecode, a clock time has the start taken off before it's rounded" {
+  master = Timebase { rate: :ntsc_film, start: 3600 }
+  (text, timebase, start, end) = each(
+    ("01:40:00,000 --> 01:40:02,000", master, 57_542, 57_591),
+    ("1:40:00 6002", master, 57_542, 57_591),
+    ("00:40:00,000 --> 00:40:02,000", Timebase { rate: :ntsc_film }, 57_542, 57_591),
+    ("01:40:00:00 01:40:02:00", master, 57_600, 57_648),
+  )
+  expect read_spans(text, timebase, 63_360) == Reading { found: [Span { start, end }] }
+  expect [57_542, 57_591].map(frame => master.timecode(frame)) == ["01:39:57:14", "01:39:59:15"]
+}
+
+test "a line with a time before the start is marked, however near it is" {
+  master = Timebase { rate: :ntsc_film, start: 3600 }
+  early = each("00:59:59:00", "00:59:59:23", "00:59:59,999", "83.5")
+  marked = [Mistake { line: 1, message: "This is before the episode starts, at 01:00:00:00." }]
+  expect read_spans("{early} 01:00:01:00 Early", master, hour).mistakes == marked
+  expect read_cuts(early, master, hour).mistakes == marked
+  expect read_cuts("01:00:00:00\n01:00:00,000\n01:00:00:01", master, hour) == Reading { found: [1] }
 }

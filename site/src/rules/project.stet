@@ -114,12 +114,13 @@ pub fn Project.arrange(self, episode: Episode, pauses: [Pause]) -> Outcome {
 }
 
 // This goes from the pasted text to the breaks: none falls between the two times that a line of the
-// dialogue starts with, whatever the lines around it are.
+// dialogue starts with, whatever the lines around it are and whichever way the list counts.
 pub proof fn pasted_speech_is_unbroken(project: Project, pauses: [Pause]) {
+  spec counting = project.sources.timebase(project.sources.origins.dialogue)
   claim if project.sources.read() returns some(episode)
       and project.arrange(episode, pauses) returns :placed(placement) {
     every line in lines_of(project.sources.dialogue) {
-      if stated_times(line, project.sources.rate) is some((start, end)) {
+      if stated_times(line, counting) is some((start, end)) {
         every each in placement.breaks { not (start < each.frame < end) }
       }
     }

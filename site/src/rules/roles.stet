@@ -1,5 +1,5 @@
 // Works out what each line of a dialogue or music list is for.
-import ./timecode { Rate }
+import ./timebase { Timebase }
 import ./tokens {
   has_digit, has_two_times, is_blank, is_clock_time, is_comment, is_cue_setting, is_time,
   is_whole_number, starts_with_digit, timing_words, without_dashes, words_of,
@@ -18,12 +18,12 @@ pub type Role = times | words | doubtful_words | doubtful_aside | other
 
 // Only WebVTT has names for its subtitles, and notes that run on. In any other list, what looks
 // like one of those is more likely to be a mistyped row.
-pub fn roles_of(lines: [Text], rate: Rate) -> List<Role> {
+pub fn roles_of(lines: [Text], timebase: Timebase) -> List<Role> {
   claim result.size == lines.size
 
   // Whatever is around it, a line that starts with two times isn't passed over.
   claim every i, line in lines {
-    if starts_as_row(line, rate) { result[i] is :times | :doubtful_words | :doubtful_aside }
+    if starts_as_row(line, timebase) { result[i] is :times | :doubtful_words | :doubtful_aside }
   }
 
   // In a list that has no subtitles, only blank lines and comments are.
@@ -34,7 +34,7 @@ pub fn roles_of(lines: [Text], rate: Rate) -> List<Role> {
   // Nothing in a subtitle is read as a row, but a row after a blank line is.
   claim every i in 0..lines.size { not is_in_subtitle(lines, i) or result[i] is not :times }
   claim every i in 1..lines.size {
-    if is_gap(lines, i - 1) and starts_as_row(lines[i], rate) { result[i] is :times }
+    if is_gap(lines, i - 1) and starts_as_row(lines[i], timebase) { result[i] is :times }
   }
 
   // A line can't be accepted as words unless it follows on from a subtitle's times.
@@ -46,7 +46,7 @@ pub fn roles_of(lines: [Text], rate: Rate) -> List<Role> {
   var roles = List<Role>(), block = Block.list
   for index, line in lines {
     invariant every i in 0..index {
-      if starts_as_row(lines[i], rate) { roles[i] is :times | :doubtful_words | :doubtful_aside }
+      if starts_as_row(lines[i], timebase) { roles[i] is :times | :doubtful_words | :doubtful_aside }
     }
 
     invariant if is_plain(lines) {
@@ -61,12 +61,12 @@ pub fn roles_of(lines: [Text], rate: Rate) -> List<Role> {
 
     invariant if index > 0 and is_gap(lines, index - 1) { block is :list }
     invariant every i in 1..index {
-      if is_gap(lines, i - 1) and starts_as_row(lines[i], rate) { roles[i] is :times }
+      if is_gap(lines, i - 1) and starts_as_row(lines[i], timebase) { roles[i] is :times }
     }
 
     is_before_cue = lines.get(index + 1)?.contains("-->") else false
     may_name_cue = is_before_cue and (is_whole_number(line) or (is_webvtt and block is :list))
-    role = role_of(line, block, may_name_cue, rate)
+    role = role_of(line, block, may_name_cue, timebase)
     roles.push(role)
     if is_blank(line) {
       // YouTube puts a line of one space between a subtitle's times and its words.
@@ -83,14 +83,14 @@ pub fn roles_of(lines: [Text], rate: Rate) -> List<Role> {
 }
 
 // The frames that a line's first two words name, rounded outward. Only the claims use this.
-pub fn stated_times(line: Str, rate: Rate) -> (Int, Int)? {
+pub fn stated_times(line: Str, timebase: Timebase) -> (Int, Int)? {
   [start, end, ..] = timing_words(line) else return none
-  (try rate.read(start, :down), try rate.read(end, :up))
+  (try timebase.read(start, :down), try timebase.read(end, :up))
 }
 
 // A line starts with two times. A countdown such as "3, 2, 1" is let off, as no time lies in it.
-pub spec fn starts_as_row(line: Str, rate: Rate) -> Bool {
-  stated_times(line, rate) is some((start, end)) and (start < end or not is_count(line))
+pub spec fn starts_as_row(line: Str, timebase: Timebase) -> Bool {
+  stated_times(line, timebase) is some((start, end)) and (start < end or not is_count(line))
 }
 
 // A subtitle runs from its times to a blank line, or to the next line with an arrow.
@@ -121,19 +121,19 @@ pub spec fn is_aside(line: Str) -> Bool { is_blank(line) or is_comment(line) or 
 
 // When in doubt a line is taken for times, so that it's either read or reported. In a subtitle,
 // where it may well be words, it's only reported.
-fn role_of(line: Str, block: Block, may_name_cue: Bool, rate: Rate) -> Role {
-  claim if starts_as_row(line, rate) { result is :times | :doubtful_words | :doubtful_aside }
+fn role_of(line: Str, block: Block, may_name_cue: Bool, timebase: Timebase) -> Role {
+  claim if starts_as_row(line, timebase) { result is :times | :doubtful_words | :doubtful_aside }
   claim if block is :list and not may_name_cue { result is :times or is_aside(line) }
   claim if block is :cue { (result is :times) == line.contains("-->") }
   claim if result is :doubtful_words { block is :cue }
 
   if line.contains("-->") { return :times }
   if block is :cue {
-    if may_hold_row(line, rate) { return :doubtful_words }
+    if may_hold_row(line, timebase) { return :doubtful_words }
     return if is_blank(line) or may_name_cue { :other } else { :words }
   }
 
-  if is_clock_time(line.cut(' ').0) or looks_like_row(line, rate) { return :times }
+  if is_clock_time(line.cut(' ').0) or looks_like_row(line, timebase) { return :times }
   if is_blank(line) or is_comment(line) { return :other }
   if is_header(line) and not line.starts_with("WEBVTT") { return :other }
   if block is :list and not may_name_cue and not is_header(line) { return :times }
@@ -141,28 +141,28 @@ fn role_of(line: Str, block: Block, may_name_cue: Bool, rate: Rate) -> Role {
 }
 
 // Whether a line of a subtitle could be a row, or could hide one.
-fn may_hold_row(line: Str, rate: Rate) -> Bool {
+fn may_hold_row(line: Str, timebase: Timebase) -> Bool {
   (first, _) = line.cut(' ')
   (starts_with_digit(first) and first.count(":") >= 2)
-    or (looks_like_row(line, rate) and not is_countdown(line, rate))
+    or (looks_like_row(line, timebase) and not is_countdown(line, timebase))
     or has_two_times(line)
 }
 
 // Whether a line starts with two times, one of which may be mistyped.
-fn looks_like_row(line: Str, rate: Rate) -> Bool {
-  claim if stated_times(line, rate) is not none { result }
+fn looks_like_row(line: Str, timebase: Timebase) -> Bool {
+  claim if stated_times(line, timebase) is not none { result }
 
   words = timing_words(line)
-  if words.size >= 2 and is_time(words[0], rate) and is_time(words[1], rate) { return true }
+  if words.size >= 2 and is_time(words[0], timebase) and is_time(words[1], timebase) { return true }
   if quote_marks.any(mark => line.starts_with(mark)) { return false }
   [first, second, ..] = without_dashes(words) else return false
-  has_digit(first) and has_digit(second) and (is_time(first, rate) or is_time(second, rate))
+  has_digit(first) and has_digit(second) and (is_time(first, timebase) or is_time(second, timebase))
 }
 
 // A count that goes up could be a start, an end and some words, but "3, 2, 1, go!" couldn't.
-fn is_countdown(line: Str, rate: Rate) -> Bool {
+fn is_countdown(line: Str, timebase: Timebase) -> Bool {
   [first, second, ..] = timing_words(line) else return false
-  is_count(line) and (rate.read(second, :up) else 0) <= (rate.read(first, :down) else 0)
+  is_count(line) and (timebase.read(second, :up) else 0) <= (timebase.read(first, :down) else 0)
 }
 
 // Whether a line starts with three numbers in even steps.

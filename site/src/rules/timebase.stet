@@ -1,6 +1,6 @@
 // A master's first frame needn't be 00:00:00:00. Frames still count from 0, and this file turns
 // them into the master's timecodes and back.
-import ./timecode { Rate, Rounding, minutes_and_seconds, with_hours }
+import ./timecode { Rate, Rounding, minutes_and_seconds, read_microseconds, with_hours }
 
 pub const day_seconds = 86_400
 
@@ -58,6 +58,15 @@ pub fn Timebase.label(self, seconds: Int) -> Text {
 
 // A second of timecode for a field's hint, which is some way into the episode if the day has room.
 pub fn Timebase.example(self, seconds_in: Int) -> Int { min(@start + seconds_in, day_seconds - 1) }
+
+// Reads a time in a list, which is negative if it's before the start. A time by the clock has the
+// start's seconds taken off, and not its frames, which last longer than that at some rates.
+pub fn Timebase.read(self, text: Str, rounding: Rounding) -> Int? {
+  claim if @start == 0 { result == @rate.read(text, rounding) }
+
+  if @rate.read_timecode(text) is not none { return try @rate.read(text, rounding) - @offset() }
+  @rate.frame_at(try read_microseconds(text) - @start * 1_000_000, rounding)
+}
 
 // Reads a place on the timeline, which is negative if it's before the start. There 40:00 is a
 // timecode, as it is on the ruler. Bare seconds and times with a fraction are by the clock, and

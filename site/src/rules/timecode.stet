@@ -22,7 +22,6 @@ pub fn Rate.frames_in(self, seconds: Int) -> Int { seconds * @base }
 
 // The frame boundary next to a time on the clock.
 pub fn Rate.frame_at(self, microseconds: Int, rounding: Rounding) -> Int {
-  require microseconds >= 0
   spec error = result * @period_ms * 1000 - microseconds * @base
   claim error.abs() < @period_ms * 1000
   claim if rounding is :down { error <= 0 }
@@ -36,7 +35,7 @@ pub fn Rate.frame_at(self, microseconds: Int, rounding: Rounding) -> Int {
     :up => period - 1
   }
 
-  (microseconds * @base + slack) / period
+  (microseconds * @base + slack).floor_div(period)
 }
 
 // The same moment at another rate.
@@ -143,10 +142,7 @@ pub fn Rate.read(self, text: Str, rounding: Rounding) -> Int? {
     return @frame_labeled(seconds * @base + frames)
   }
 
-  plain = text.trim().replace(",", ".")
-  (whole, fraction) = plain.cut('.')
-  microseconds = try read_fraction(fraction else "0")
-  @frame_at(try read_seconds(whole) * 1_000_000 + microseconds, rounding)
+  @frame_at(try read_microseconds(text), rounding)
 }
 
 // Reads a timecode that may leave out its frames, as 40:00 does.
@@ -156,13 +152,20 @@ pub fn Rate.read_label(self, text: Str) -> (Int, Int)? {
 }
 
 // Reads a whole timecode as its seconds and its frames.
-fn Rate.read_timecode(self, text: Str) -> (Int, Int)? {
+pub fn Rate.read_timecode(self, text: Str) -> (Int, Int)? {
   if text.has(';') and @dropped == 0 { return none }
   plain = text.trim().replace(";", ":")
   if plain.count(":") != 3 { return none }
   (clock, digits) = plain.cut_last(':')
   frames = try read_digits(try digits)
   if frames >= @base { none } else { (try read_seconds(clock), frames) }
+}
+
+// Reads a time by the clock.
+pub fn read_microseconds(text: Str) -> Int? {
+  plain = text.trim().replace(",", ".")
+  (whole, fraction) = plain.cut('.')
+  try read_seconds(whole) * 1_000_000 + try read_fraction(fraction else "0")
 }
 
 // Reads 90, 1:30 or 0:01:30, up to a day.

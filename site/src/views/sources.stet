@@ -5,20 +5,20 @@ import uploads
 import extra/code_view
 import widgets/dialog
 import widgets/tabs
-import ../rules/episode { Sources, longest_hours }
+import ../rules/episode { Origin, Sources, longest_hours }
 import ../rules/pasted { Mistake, Reading, with_words_accepted }
 import ../rules/project { Keep, Project }
-import ../rules/timebase { BadStart }
+import ../rules/timebase { BadStart, Timebase }
 import ../rules/timecode { Rate }
 import ../state/cursor
 import ../state/desk
 import ../state/edits { refuse }
 import ./rate_question { RateQuestion }
 
-table Kind | title: Str     | noun: Str     | help: Str {
-  shots    | "Shot changes" | "shot change" | "One time on each line, as 00:01:23:12, 1:23.5 or 83.5."
-  dialogue | "Dialogue"     | "spoken line" | "SRT or WebVTT subtitles, or a start, an end and the words on each line."
-  music    | "Music"        | "music cue"   | "A start, an end and the cue's name on each line, as 1:20 2:05 Main Title."
+table Kind | title: Str | noun: Str {
+  shots    | "Shot changes" | "shot change"
+  dialogue | "Dialogue"     | "spoken line"
+  music    | "Music"        | "music cue"
 }
 
 // How many things a list has, and what's wrong with it.
@@ -42,7 +42,7 @@ pub view SourcesDialog() {
 view Form(subject: Subject, on.close) {
   live is_new = subject is :new_episode
   var original = match subject {
-    :new_episode => Sources { rate: desk.rate, start: desk.project.sources.start }
+    :new_episode => Sources { rate: desk.rate, start: desk.project.sources.start, origins: desk.project.sources.origins }
     :this_episode => desk.project.sources
     :unmended(project) => project.sources
   }
@@ -145,19 +145,22 @@ view Form(subject: Subject, on.close) {
         :shots => <ListField
           kind={:shots}
           text={edit @draft.shots}
-          rate={@draft.rate}
+          origin={edit @draft.origins.shots}
+          timebase={@draft.timebase(@draft.origins.shots)}
           tally={@tallies[0]}
         />
         :dialogue => <ListField
           kind={:dialogue}
           text={edit @draft.dialogue}
-          rate={@draft.rate}
+          origin={edit @draft.origins.dialogue}
+          timebase={@draft.timebase(@draft.origins.dialogue)}
           tally={@tallies[1]}
         />
         :music => <ListField
           kind={:music}
           text={edit @draft.music}
-          rate={@draft.rate}
+          origin={edit @draft.origins.music}
+          timebase={@draft.timebase(@draft.origins.music)}
           tally={@tallies[2]}
         />
       }
@@ -197,14 +200,14 @@ view Basics(edit draft: Sources) {
   </div>
 }
 
-view ListField(kind: Kind, edit text: Text, rate: Rate, tally: Tally) {
+view ListField(kind: Kind, edit text: Text, edit origin: Origin, timebase: Timebase, tally: Tally) {
   live faults = tally.mistakes.filter(mistake => mistake.words is none)
   live doubts = tally.mistakes.filter_map(mistake => (mistake.line, try mistake.words))
   live marks =
     tally.mistakes.map(mistake => code_view.Mark { line: mistake.line, start: 0, end: 200 })
 
   fn accept_words() {
-    @text = with_words_accepted(@text, rate)
+    @text = with_words_accepted(@text, timebase)
     Window.focus("list")  // The button is about to go.
   }
 
@@ -220,7 +223,15 @@ view ListField(kind: Kind, edit text: Text, rate: Rate, tally: Tally) {
   }
 
   <uploads.DropZone class="list-field" on.files={read_file(value)}>
-    <p class="hint">"{kind.help} Times count from the episode's first frame."</p>
+    <div class="list-heading">
+      <p class="hint">{help(kind, timebase)}</p>
+      <label>
+        "Times count from"
+        <select value={edit @origin}>
+          for each in Origin.all { <option value={each.name}>{each.label}</option> }
+        </select>
+      </label>
+    </div>
     <code_view.CodeField
       id="list"
       aria-label="List of {kind.noun}s"
@@ -255,6 +266,23 @@ view Doubts(doubts: List<(Size, Text)>, on.accept) {
     </ul>
     <button type="button" class="small" on.click={on.accept()}>"These are all words"</button>
   </div>
+}
+
+// Its examples are times that the list would take.
+fn help(kind: Kind, timebase: Timebase) -> Text {
+  [from, cut, to] = [80, 83, 125].map(seconds => timebase.example(seconds))
+    else panic("there are three")
+  match kind {
+    :shots => {
+      timecode = timebase.timecode(timebase.first_frame_from(cut, frames: 12))
+      "One time on each line, as {timecode}, {timebase.label(cut)}.5 or {cut}.5."
+    }
+    :dialogue => "SRT or WebVTT subtitles, or a start, an end and the words on each line."
+    :music => {
+      times = "{timebase.label(from)} {timebase.label(to)}"
+      "A start, an end and the cue's name on each line, as {times} Main Title."
+    }
+  }
 }
 
 fn tally(draft: Sources, kind: Kind) -> Tally {
