@@ -7,14 +7,15 @@ import ./plan { Plan, most_plans }
 import ./roles { stated_times }
 import ./scoring { Pause }
 import ./span { Span }
-import ./timecode { Rate, Rounding, timecodes_go_up }
+import ./timebase { Timebase, timecodes_go_up }
+import ./timecode { Rate, Rounding }
 import ./tokens { lines_of }
 
 // This is later than any episode's end. It keeps a damaged file's numbers from overflowing.
 const frame_limit = 10_000_000
 
-// A scene or a pin may be left past the end of a shortened episode, and a new frame rate may take
-// it a little further. But no time after this can be typed, so a copy that has one is damaged.
+// A scene or a pin may be left past the end of a shortened episode, and a new frame rate or start
+// may take it further. But no time after this can be typed, so a copy that has one is damaged.
 const latest_hours = 24
 
 // `plans` go from lightest to heaviest, and `scenes` are the protected ones. `breaks` are those
@@ -127,22 +128,26 @@ pub proof fn pasted_speech_is_unbroken(project: Project, pauses: [Pause]) {
   }
 }
 
-// What scenes and pins keep at a new frame rate. Only the editor knows which she meant.
+// What scenes and pins keep at a new frame rate or a new start. Only the editor knows which she
+// meant. Timecodes are the master's, and clock times count from the first frame.
 pub type Keep = timecodes | clock_times
 
-fn Keep.convert(self, frame: Int, from: Rate, to: Rate, rounding: Rounding) -> Int {
+// What stops them being kept. One that's too late would keep the project from being opened again.
+pub type Misfit = early_scene(Span) | early_pin(Break) | too_late
+
+fn Keep.convert(self, frame: Int, from: Timebase, to: Timebase, rounding: Rounding) -> Int {
   require 0 <= frame <= frame_limit
   claim never panics
   claim if from == to { result == frame }
 
   match self {
     :timecodes => from.convert_timecode(frame, to, rounding)
-    :clock_times => from.convert(frame, to, rounding)
+    :clock_times => from.rate.convert(frame, to.rate, rounding)
   }
 }
 
-fn Keep.convert_scene(self, scene: Span, from: Rate, to: Rate) -> Span {
-  require scene.end <= frame_limit
+fn Keep.convert_scene(self, scene: Span, from: Timebase, to: Timebase) -> Span {
+  require scene.end <= frame_limit and @convert(scene.start, from, to, :down) >= 0
   claim never panics
 
   (start, end) = (@convert(scene.start, from, to, :down), @convert(scene.end, from, to, :up))
@@ -154,70 +159,107 @@ fn Keep.convert_scene(self, scene: Span, from: Rate, to: Rate) -> Span {
 }
 
 // Whether the editor has to say what to keep.
-pub fn Project.is_moved_by(self, rate: Rate) -> Bool {
-  rate != @sources.rate and not (@scenes.is_empty() and @pins.is_empty())
+pub fn Project.is_moved_by(self, master: Timebase) -> Bool {
+  master != @sources.master() and not (@scenes.is_empty() and @pins.is_empty())
 }
 
-// Unless only the title has changed, the breaks are chosen afresh. It's none if a scene or a pin
-// would go so late that the project couldn't be opened again.
-pub fn Project.with_sources(self, sources: Sources, keep: Keep) -> Project? {
-  spec before = @sources.rate
-  spec after = sources.rate
+// Unless only the title has changed, the breaks are chosen afresh.
+pub fn Project.with_sources(self, sources: Sources, keep: Keep) -> Project {
+  spec before = @sources.master()
+  spec after = sources.master()
   claim never panics
-  claim if are_within(latest_hours - 1, @scenes, @pins, before) { result is not none }
-  claim if result is some(changed) {
-    changed.sources == sources
-      and changed.plans == @plans
-      and changed.opening == @opening
-      and changed.scenes.size == @scenes.size
-      and changed.pins.size == @pins.size
-      and are_within(latest_hours, changed.scenes, changed.pins, after)
+  claim if succeeds {
+    result.sources == sources
+      and result.plans == @plans
+      and result.opening == @opening
+      and result.scenes.size == @scenes.size
+      and result.pins.size == @pins.size
+      and are_within(latest_hours, result.scenes, result.pins, after.rate)
+  }
+
+  // Nothing in the first 23 hours is refused, unless it's to keep its timecode at another start.
+  claim if are_within(latest_hours - 1, @scenes, @pins, before.rate)
+      and (keep is :clock_times or before.start == after.start) {
+    succeeds
+  }
+
+  // A scene or a pin is said to be too early only if its timecode is before the new start.
+  claim if fails :early_scene(scene) {
+    @scenes.has(scene) and before.timecode_parts(scene.start) < after.timecode_parts(0)
+  }
+
+  claim if fails :early_pin(pin) {
+    @pins.has(pin) and before.timecode_parts(pin.frame) < after.timecode_parts(0)
   }
 
   // When she isn't asked, nothing moves.
-  claim if result is some(changed) and not @is_moved_by(after) {
-    changed.scenes == @scenes and changed.pins == @pins
+  claim if succeeds and not @is_moved_by(after) {
+    result.scenes == @scenes and result.pins == @pins
   }
 
   // A pin stays in its plan, at its timecode or the next, or at the frame nearest to its time.
-  claim if result is some(changed) {
+  claim if succeeds {
     every i, pin in @pins {
-      moved = changed.pins[i]
-      error =
-        moved.frame * after.period_ms * before.base - pin.frame * before.period_ms * after.base
+      moved = result.pins[i]
+      error = moved.frame * after.rate.period_ms * before.rate.base
+        - pin.frame * before.rate.period_ms * after.rate.base
       moved.tier == pin.tier and match keep {
         :timecodes => is_first_from(moved.frame, after, before.timecode_parts(pin.frame))
-        :clock_times => 2 * error.abs() <= after.period_ms * before.base
+        :clock_times => 2 * error.abs() <= after.rate.period_ms * before.rate.base
       }
     }
   }
 
   // No moment of a protected scene loses its protection, in the terms that were chosen.
-  claim if result is some(changed) {
+  claim if succeeds {
     every i, scene in @scenes {
-      moved = changed.scenes[i]
+      moved = result.scenes[i]
       match keep {
         :timecodes => is_last_until(moved.start, after, before.timecode_parts(scene.start))
           and is_first_from(moved.end, after, before.timecode_parts(scene.end))
-        :clock_times => is_no_later(moved.start, after, scene.start, before)
-          and is_no_later(scene.end, before, moved.end, after)
+        :clock_times => is_no_later(moved.start, after.rate, scene.start, before.rate)
+          and is_no_later(scene.end, before.rate, moved.end, after.rate)
       }
     }
   }
 
-  (from, to) = (@sources.rate, sources.rate)
+  (from, to) = (@sources.master(), sources.master())
+  if @scenes.first_where(scene => keep.convert(scene.start, from, to, :down) < 0) is some(scene) {
+    fail Misfit.early_scene(scene)
+  }
+
+  if @pins.first_where(pin => keep.convert(pin.frame, from, to, :nearest) < 0) is some(pin) {
+    fail Misfit.early_pin(pin)
+  }
+
   scenes = @scenes.map(scene => keep.convert_scene(scene, from, to))
   pins = @pins.map(pin => Break { ..pin, frame: keep.convert(pin.frame, from, to, :nearest) })
-  if not are_within(latest_hours, scenes, pins, to) { return none }
+  if not are_within(latest_hours, scenes, pins, to.rate) { fail Misfit.too_late }
   is_same_cut = Sources { ..sources, title: @sources.title } == @sources
   Project { ..self, sources, scenes, pins, breaks: if is_same_cut { @breaks } else { [] } }
 }
 
+// The start only names frames. So if it has changed since `last`, or the way that a list counts
+// has, and everything is still on the same frames, then the breaks are too.
+pub fn Project.with_breaks_kept(self, last: Project) -> Project {
+  claim result == self or result == Project { ..self, breaks: last.breaks }
+
+  if @sources.start == last.sources.start and @sources.origins == last.sources.origins {
+    return self
+  }
+
+  (some(now), some(then)) = (@sources.read(), last.sources.read()) else return self
+  kept = Project { ..last, sources: @sources }
+  is_same = Episode { ..now, start: then.start } == then and kept.unsettled() == @unsettled()
+  if is_same { kept } else { self }
+}
+
 // If timecodes are kept, a frame can't take a break if its timecode was inside a scene.
 pub proof fn protected_timecodes_stay_so(project: Project, sources: Sources, frame: Size) {
-  spec before = project.sources.rate
-  spec timecode = sources.rate.timecode_parts(frame)
-  claim if project.with_sources(sources, :timecodes) is some(changed) {
+  spec before = project.sources.master()
+  spec after = sources.master()
+  spec timecode = after.timecode_parts(frame)
+  claim if project.with_sources(sources, :timecodes) returns changed {
     every i, scene in project.scenes {
       if before.timecode_parts(scene.start) < timecode < before.timecode_parts(scene.end) {
         changed.scenes[i].is_split_at(frame)
@@ -226,20 +268,20 @@ pub proof fn protected_timecodes_stay_so(project: Project, sources: Sources, fra
   }
 
   prove every other: Size {
-    (frame < other) == (timecode < sources.rate.timecode_parts(other))
-      and (other < frame) == (sources.rate.timecode_parts(other) < timecode)
+    (frame < other) == (timecode < after.timecode_parts(other))
+      and (other < frame) == (after.timecode_parts(other) < timecode)
   } by {
-    timecodes_go_up(sources.rate, frame, other)
+    timecodes_go_up(after, frame, other)
   }
 }
 
-spec fn is_first_from(frame: Int, rate: Rate, timecode: (Int, Int)) -> Bool {
-  timecode <= rate.timecode_parts(frame)
-    and (frame == 0 or rate.timecode_parts(frame - 1) < timecode)
+spec fn is_first_from(frame: Int, master: Timebase, timecode: (Int, Int)) -> Bool {
+  timecode <= master.timecode_parts(frame)
+    and ((frame == 0 and master.start == 0) or master.timecode_parts(frame - 1) < timecode)
 }
 
-spec fn is_last_until(frame: Int, rate: Rate, timecode: (Int, Int)) -> Bool {
-  rate.timecode_parts(frame) <= timecode < rate.timecode_parts(frame + 1)
+spec fn is_last_until(frame: Int, master: Timebase, timecode: (Int, Int)) -> Bool {
+  master.timecode_parts(frame) <= timecode < master.timecode_parts(frame + 1)
 }
 
 // Compares two frames by the clock, each at its own rate.

@@ -17,7 +17,7 @@ fn example() -> Project {
 }
 
 fn edited(project: Project, sources: Sources, keep: Keep = :clock_times) -> Project {
-  project.with_sources(sources, keep) else panic("it's well within a day")
+  project.with_sources(sources, keep) catch _ { panic("it's well within the episode's day") }
 }
 
 fn breaks_of(project: Project) -> List<Break> {
@@ -138,14 +138,15 @@ test "a saved project reads back, and a damaged one doesn't" {
   expect Project.from_json(saved.replace("2201", each("1", "2001"))) is none
 }
 
+type TensOfMinutes = Int where 0 <= it < 24 * 6
 type Frame = Int where 0 <= it < frame_limit
 
-test "any copy that opens can be given new rates, and still opens after each" (
+test "any copy that opens can be given new rates and starts, and still opens after each" (
   rate: Rate,
   start: Frame,
   end: Frame,
   pins: List<Frame>,
-  changes: List<(Rate, Keep)>,
+  changes: List<(Rate, TensOfMinutes?, Keep)>,
 ) {
   damaged = Project {
     ..example(),
@@ -155,8 +156,10 @@ test "any copy that opens can be given new rates, and still opens after each" (
   }
 
   var project = Project.from_json(json.encode(damaged)) else return
-  for (next, keep) in changes {
-    project = project.with_sources(Sources { ..project.sources, rate: next }, keep) else project
+  for (next, tens, keep) in changes {
+    typed = tens.map(count => "{count * 10}:00") else project.sources.start
+    sources = Sources { ..project.sources, rate: next, start: typed }
+    project = project.with_sources(sources, keep) catch _ { project }
     expect Project.from_json(json.encode(project)) == project
     _ = breaks_of(project)
   }
@@ -171,4 +174,42 @@ test "a scene at the end of the longest episode still opens, however new rates h
   }
 
   expect project.scenes[0].end > 360_000 and Project.from_json(json.encode(project)) == project
+}
+
+// Ten minutes with no lists, a scene from two to three minutes in, and a pin at five.
+fn starting_at(start: Text) -> Project {
+  Project {
+    sources: Sources { rate: :pal, length: "10:00", start },
+    plans: [plan("Light", 1)],
+    scenes: [Span { start: 3000, end: 4500 }],
+    pins: [at(7500, 0)],
+  }
+}
+
+test "at a new start, kept timecodes are the master's, and kept clock times are the same frames" {
+  (project, earlier) = (starting_at("01:00:00:00"), starting_at("00:59:58:00"))
+  expect edited(project, earlier.sources) == earlier
+  expect edited(project, earlier.sources, keep: :timecodes)
+    == Project { ..earlier, scenes: [Span { start: 3050, end: 4550 }], pins: [at(7550, 0)] }
+}
+
+test "a new start may reach a scene or a pin, but not pass it" {
+  project = starting_at("01:00:00:00")
+  expect edited(project, starting_at("01:02:00:00").sources, keep: :timecodes).scenes[0].start == 0
+  expect project.with_sources(
+    starting_at(each("01:02:01:00", "01:04:00:00")).sources,
+    :timecodes,
+  ) fails Misfit.early_scene(_)
+  pinned = project.without_scene(0)
+  expect edited(pinned, starting_at("01:05:00:00").sources, keep: :timecodes).pins == [at(0, 0)]
+  expect pinned.with_sources(starting_at("01:05:01:00").sources, :timecodes) fails Misfit.early_pin(
+    _
+  )
+}
+
+test "a timecode that's kept in drop-frame is the master's" {
+  sources = Sources { rate: :thirty, length: "10:00", start: "00:59:30:00" }
+  project = Project { ..starting_at(""), sources, pins: [at(9910, 0)] }
+  changed = edited(project, Sources { ..sources, rate: :ntsc_drop }, keep: :timecodes)
+  expect changed.pins == [at(9900, 0)] and changed.sources.master().timecode(9900) == "01:05:00;10"
 }

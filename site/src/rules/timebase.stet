@@ -32,6 +32,11 @@ pub fn Timebase.timecode_parts(self, frame: Int) -> (Int, Int) {
   @rate.timecode_parts(@offset() + frame)
 }
 
+pub proof fn timecodes_go_up(timebase: Timebase, frame: Int, other: Int) {
+  require frame >= 0 and other >= 0
+  claim (frame < other) == (timebase.timecode_parts(frame) < timebase.timecode_parts(other))
+}
+
 pub fn Timebase.timecode(self, frame: Int) -> Text {
   claim if @start == 0 { result == @rate.timecode(frame) }
 
@@ -42,6 +47,12 @@ pub fn Timebase.timecode(self, frame: Int) -> Text {
 // negative before the start.
 pub fn Timebase.first_frame_from(self, seconds: Int, frames: Int = 0) -> Int {
   @rate.first_frame_from(seconds, frames: frames) - @offset()
+}
+
+// The frame with the same timecode in another timebase, as Rate.convert_timecode finds it. It's
+// negative if that one starts later.
+pub fn Timebase.convert_timecode(self, frame: Int, to: Timebase, rounding: Rounding) -> Int {
+  @rate.convert_timecode(@offset() + frame, to.rate, rounding) - to.offset()
 }
 
 // Whatever the start is, a frame's timecode leads back to that frame.

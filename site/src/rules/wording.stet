@@ -1,7 +1,7 @@
 // Puts what the search found into the editor's words.
 import ./episode { Episode }
 import ./plan { Plan }
-import ./project { Project }
+import ./project { Misfit, Project }
 import ./timebase { Timebase }
 import ./timecode { minutes_and_seconds }
 import ./trouble { Trouble }
@@ -68,6 +68,15 @@ pub fn obstacle(project: Project, episode: Episode, frame: Int) -> Text? {
   }
 
   if episode.lines.any(line => line.is_split_at(frame)) { "inside a spoken line" } else { none }
+}
+
+// Says why the scenes and pins, whose timecodes are `master`'s, can't be kept as the editor asked.
+pub fn misfit_reason(misfit: Misfit, master: Timebase) -> Text {
+  match misfit {
+    :early_scene(scene) => "That would make the scene “{scene.label}” start before the first frame."
+    :early_pin(pin) => "That would put the pin at {master.timecode(pin.frame)} before the first frame."
+    :too_late => "That would put a scene or a pin more than a day into the episode."
+  }
 }
 
 // Shows the two ways of typing a timecode, as in "12:30 or 00:12:30:00".

@@ -1,6 +1,6 @@
 import json
 import test_tabs { BrowserTab, css }
-import ../example { example, feature, open_example, protect, scene_times }
+import ../example { example, feature, mastered, one_break, open_example, protect, scene_times }
 import ../rules/episode { Sources }
 import ../rules/placement { Break }
 import ../rules/project { Project }
@@ -79,4 +79,78 @@ test "a new rate is refused if the project couldn't be opened after it" {
   tab.click("Keep their clock times")
   expect tab.is_visible("That would put a scene or a pin more than a day into the episode.")
   expect tab.stored(:local, "project") == json.encode(edge)
+}
+
+// Its scene is from 01:02:00:00 to 01:03:00:00, and its pin is at 01:05:00:00.
+const from_one = Project {
+  sources: Sources { rate: :pal, length: "10:00", start: "01:00:00:00" },
+  plans: [one_break],
+  scenes: [Span { start: 3000, end: 4500, label: "Vigil" }],
+  pins: [Break { frame: 7500, tier: 0 }],
+}
+
+fn save_start(tab: BrowserTab, start: Str) {
+  tab.click("Edit the lists")
+  tab.type("Starts at", start)
+  tab.click("Place the breaks")
+}
+
+test "a new start asks what to keep, and one Undo takes either answer back" {
+  (answer, scene, pin) = each(
+    ("Keep their timecodes", "01:02:00:00 to 01:03:00:00", "01:05:00:00"),
+    ("Keep their clock times", "01:01:58:00 to 01:02:58:00", "01:04:58:00"),
+  )
+  tab = open_example(project: from_one)
+  save_start(tab, "00:59:58:00")
+  tab.click(answer)
+  expect scene_times(tab, "Vigil") == scene and tab.is_visible("Free break at {pin}, pinned")
+  tab.click("Undo")
+  expect Project.from_json(tab.stored(:local, "project") else "")?.unsettled() == from_one
+}
+
+test "a new rate and a new start are asked about together" {
+  tab = open_example(project: from_one)
+  tab.click("Edit the lists")
+  tab.type("Frame rate", "24 fps")
+  tab.type("Starts at", "00:59:58:00")
+  tab.click("Place the breaks")
+  expect tab.is_visible(
+    "Where should the scenes and pins be at 24 fps with a start of 00:59:58:00?"
+  )
+  tab.click("Keep their timecodes")
+  expect tab.count(css("dialog")) == 0 and tab.is_visible("Free break at 01:05:00:00, pinned")
+}
+
+test "the same start, written another way, asks nothing" {
+  tab = open_example(project: from_one)
+  save_start(tab, "1:00:00")
+  expect tab.count(css("dialog")) == 0 and tab.is_visible("Free break at 01:05:00:00, pinned")
+}
+
+test "an answer that would put something before the first frame is refused, and can be changed" {
+  (project, reason) = each(
+    (from_one, "That would make the scene “Vigil” start before the first frame."),
+    (from_one.without_scene(0), "That would put the pin at 01:05:00:00 before the first frame."),
+  )
+  start = if project.scenes.is_empty() { "01:06:00:00" } else { "01:02:30:00" }
+  tab = open_example(project: project)
+  save_start(tab, start)
+  tab.click("Keep their timecodes")
+  expect tab.is_visible(reason) and tab.value("Starts at") == start
+  expect tab.stored(:local, "project") == json.encode(project)
+  tab.click("Place the breaks")
+  tab.click("Keep their clock times")
+  expect tab.count(css("dialog")) == 0
+}
+
+test "a new start moves no break if the lists are shifted to match, and otherwise picks afresh" {
+  (shots, expected) = each(("01:05:00:00", "01:04:00:00"), ("01:05:10:00", "01:05:10:00"))
+  sources = Sources { ..mastered.sources, shots: "10:05:00:00" }
+  breaks = [Break { frame: 6000, tier: 0 }]  // It was left there, off the cut.
+  tab = open_example(project: Project { sources, plans: [one_break], breaks })
+  tab.click("Edit the lists")
+  tab.type("Starts at", "01:00:00:00")
+  tab.type("List of shot changes", shots)
+  tab.click("Place the breaks")
+  expect tab.is_visible("Free break at {expected}")
 }

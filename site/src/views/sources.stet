@@ -10,6 +10,7 @@ import ../rules/pasted { Mistake, Reading, with_words_accepted }
 import ../rules/project { Keep, Project }
 import ../rules/timebase { BadStart, Timebase }
 import ../rules/timecode { Rate }
+import ../rules/wording
 import ../state/cursor
 import ../state/desk
 import ../state/edits { refuse }
@@ -50,7 +51,7 @@ view Form(subject: Subject, on.close) {
   // The lists that the editor has seen, or has agreed to replace.
   var replaceable = @original
   var draft = @original
-  var is_asking_of_rate = false
+  var is_asking_what_to_keep = false
   var kind = Kind.shots
   live tallies = Kind.all.map(each => tally(@draft, each))
   live obstacle = obstacle_to_saving(@draft, @tallies)
@@ -67,7 +68,7 @@ view Form(subject: Subject, on.close) {
   action save(keep: Keep?) {
     skip if running
 
-    @is_asking_of_rate = false
+    @is_asking_what_to_keep = false
     if @obstacle is not none { return }
     if subject is :this_episode and desk.project.sources != @replaceable {
       is_sure = await dialog.confirm(
@@ -80,8 +81,8 @@ view Form(subject: Subject, on.close) {
       @replaceable = desk.project.sources
     }
 
-    if keep is none and @target.is_moved_by(@draft.rate) {
-      @is_asking_of_rate = true
+    if keep is none and @target.is_moved_by(@draft.master()) {
+      @is_asking_what_to_keep = true
       return
     }
 
@@ -90,8 +91,10 @@ view Form(subject: Subject, on.close) {
       title: if @draft.title.is_blank() { "Untitled episode" } else { @draft.title.trim() },
     }
 
-    changed = @target.with_sources(sources, keep else :clock_times)
-      else return refuse("That would put a scene or a pin more than a day into the episode.")
+    changed = @target.with_sources(sources, keep else :clock_times).with_breaks_kept(@target) catch misfit {
+      return refuse(wording.misfit_reason(misfit, @target.sources.master()))
+    }
+
     if subject is :unmended(project) and project == desk.unmended {
       desk.replace_unmended(changed)
     } else {
@@ -181,8 +184,8 @@ view Form(subject: Subject, on.close) {
       </button>
     </footer>
   </dialog.AlertDialog>
-  if @is_asking_of_rate {
-    <RateQuestion rate={@draft.rate} on.answer={save(value)} on.close={@is_asking_of_rate = false}/>
+  if @is_asking_what_to_keep {
+    <RateQuestion from={@target.sources.master()} to={@draft.master()} on.answer={save(value)} on.close={@is_asking_what_to_keep = false}/>
   }
 }
 
