@@ -88,3 +88,21 @@ pub const mastered = Project {
 }
 
 pub const one_break = Plan { name: "Free", breaks: 1, ad_seconds: 30, shortest_act: 200, longest_act: 400 }
+
+// It has leader, a dissolve from 01:04:59:00 to 01:05:01:00, and a fade that ends at 01:07:30:00.
+pub const pilot_edl = """
+  TITLE: Pilot
+  FCM: NON-DROP FRAME
+
+  001  LEADER V    C        00:00:00:00 00:00:08:00 00:59:52:00 01:00:00:00
+  002  A001   AA/V C        05:00:00:28 05:02:30:28 01:00:00:00 01:02:30:00
+  * FROM CLIP NAME: Harbour
+  003  A002   V    C        06:00:00:00 06:02:29:00 01:02:30:00 01:04:59:00
+  M2   A002   050.0         06:00:00:00
+  004  MUSIC  A2   C        00:00:00:00 00:00:40:00 01:03:00:00 01:03:40:00
+  005  A002   V    C        06:02:29:00 06:02:29:00 01:04:59:00 01:04:59:00
+  005  A003   V    D    050 07:00:00:00 07:02:30:00 01:04:59:00 01:07:29:00
+  006  A003   V    C        07:02:30:00 07:02:30:00 01:07:29:00 01:07:29:00
+  006  BL     V    D    025 00:00:00:00 00:00:03:00 01:07:29:00 01:07:32:00
+  007  A004   B    C        08:00:00:00 08:02:28:00 01:07:32:00 01:10:00:00
+  """

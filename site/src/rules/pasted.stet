@@ -15,7 +15,7 @@ pub data Mistake { line: Size, message: Text, words: Text? = none }
 // What could be read from a list, and what couldn't.
 pub data Reading<T> { found: List<T> = [], mistakes: List<Mistake> = [] }
 
-type Unreadable { message: Text }
+pub data Unreadable { message: Text }
 
 const times_or_words = "If these times are a row's, start it with them, after a blank line. If not, put them in double quotes."
 
@@ -139,7 +139,7 @@ pub fn with_words_accepted(text: Str, timebase: Timebase) -> Text {
   lines.join("\n")
 }
 
-spec fn is_marked(index: Int, mistakes: [Mistake]) -> Bool {
+pub spec fn is_marked(index: Int, mistakes: [Mistake]) -> Bool {
   any mistake in mistakes { mistake.line == index + 1 }
 }
 
