@@ -109,9 +109,11 @@ test "a scene that's left running past midnight can still be given a new start" 
 test "a master's shot changes are all marked if their list counts from the first frame" {
   tab = open_example(project: mastered)
   tab.click("Edit the lists")
-  expect tab.is_visible("One time on each line, as 10:01:23:12, 10:01:23.5 or 36083.5.")
+  expect tab.is_visible(
+    "One time on each line, as 10:01:23:12, 10:01:23.5 or 36083.5. Or paste an EDL."
+  )
   tab.type("Times count from", "the first frame")
-  expect tab.is_visible("One time on each line, as 00:01:23:12, 1:23.5 or 83.5.")
+  expect tab.is_visible("One time on each line, as 00:01:23:12, 1:23.5 or 83.5. Or paste an EDL.")
   expect tab.texts(css(".mistakes li"))
     == [1, 2, 3].map(line => "Line {line}: This is after the episode ends.")
 }

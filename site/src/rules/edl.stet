@@ -15,6 +15,11 @@ pub data Event {
   dissolve_end: Int,
 }
 
+pub fn Event.is_dissolve(self) -> Bool { @record_in < @dissolve_end }
+
+// A dissolve may be given more frames than its event has.
+pub fn Event.end(self) -> Int { max(@record_out, @dissolve_end) }
+
 const timecode_marks = ascii_set(":;.")
 
 pub fn is_edl(text: Str) -> Bool {
@@ -58,7 +63,18 @@ spec fn is_kept(line: Str, events: [Event], master: Timebase) -> Bool {
   read_event(line, master) returns event and (events.has(event) or not event.is_picture)
 }
 
-pub fn is_event(line: Str) -> Bool { starts_with_digit(line) or count_timecodes(line) >= 4 }
+// The frames that a line gives to a dissolve or a wipe of the picture. Only the claims use this.
+pub spec fn stated_dissolve(line: Str, master: Timebase) -> (Int, Int)? {
+  words = words_of(line)
+  if not is_event(line) or words.size != 9 { return none }
+  (track, transition, frames, record_in) = (words[2], words[3], words[4], words[7])
+  if track != "B" and not track.has('V') { return none }
+  if transition != "D" and not transition.starts_with("W") { return none }
+  start = try master.read(record_in, :down)
+  (start, start + try frames.parse_digits(10))
+}
+
+fn is_event(line: Str) -> Bool { starts_with_digit(line) or count_timecodes(line) >= 4 }
 
 // They're counted even if they've run into other words, or into each other.
 fn count_timecodes(line: Str) -> Int {

@@ -1,6 +1,8 @@
 import json { Json }
+import ./edl { is_edl }
 import ./pasted { Reading }
 import ./roles { starts_as_row, stated_times }
+import ./shots { Shots, from_edl }
 import ./span { Span }
 import ./timebase { BadStart, StartSecond, Timebase, day_seconds, read_start }
 import ./timecode { Rate }
@@ -33,12 +35,20 @@ pub data Sources {
 
 pub Sources is Json
 
+// The next episode is likely to come as this one did. An EDL counts as a choice of the master's
+// timecode, since that's what the editor was shown.
+pub fn Sources.for_next_episode(self) -> Sources {
+  origins = if is_edl(@shots) { Origins { ..@origins, shots: :master } } else { @origins }
+  Sources { rate: @rate, start: @start, origins }
+}
+
 // The same in frames. Each list is in order of time.
 pub data Episode {
   rate: Rate,
   start: StartSecond,
   length: Int,
   cuts: List<Int>,
+  dissolves: List<Span>,
   lines: List<Span>,
   music: List<Span>,
 } where length > 0
@@ -74,7 +84,11 @@ pub fn Sources.timebase(self, origin: Origin) -> Timebase {
 // Until there's a length, the lists are still checked for every other mistake.
 fn Sources.limit(self) -> Int { @read_length() else @rate.frames_in(longest_hours * 3600) }
 
-pub fn Sources.read_shots(self) -> Reading<Int> { pasted.read_cuts(@shots, @timebase(@origins.shots), @limit()) }
+pub fn Sources.read_shots(self) -> Shots {
+  if is_edl(@shots) { return from_edl(@shots, @master(), @limit()) }
+  reading = pasted.read_cuts(@shots, @timebase(@origins.shots), @limit())
+  Shots { cuts: reading.found, mistakes: reading.mistakes }
+}
 
 pub fn Sources.read_dialogue(self) -> Reading<Span> {
   pasted.read_spans(@dialogue, @timebase(@origins.dialogue), @limit())
@@ -111,11 +125,13 @@ pub fn Sources.read(self) -> Episode? {
   if @start_fault() is not none { return none }
   (shots, dialogue, music) = (@read_shots(), @read_dialogue(), @read_music())
   if shots.mistakes.size + dialogue.mistakes.size + music.mistakes.size > 0 { return none }
+  if shots.refusal is not none { return none }
   Episode {
     rate: @rate,
     start: @master().start,
     length,
-    cuts: shots.found,
+    cuts: shots.cuts,
+    dissolves: shots.dissolves,
     lines: dialogue.found,
     music: music.found,
   }

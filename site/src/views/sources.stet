@@ -5,8 +5,9 @@ import uploads
 import extra/code_view
 import widgets/dialog
 import widgets/tabs
+import ../rules/edl { is_edl }
 import ../rules/episode { Origin, Sources, longest_hours }
-import ../rules/pasted { Mistake, Reading, with_words_accepted }
+import ../rules/pasted { Mistake, with_words_accepted }
 import ../rules/project { Keep, Project }
 import ../rules/timebase { BadStart, Timebase }
 import ../rules/timecode { Rate }
@@ -16,16 +17,19 @@ import ../state/desk
 import ../state/edits { refuse }
 import ./rate_question { RateQuestion }
 
-table Kind | title: Str | noun: Str {
+table Kind | title: Str     | noun: Str {
   shots    | "Shot changes" | "shot change"
   dialogue | "Dialogue"     | "spoken line"
   music    | "Music"        | "music cue"
 }
 
-// How many things a list has, and what's wrong with it.
-data Tally { found: Size, mistakes: List<Mistake> }
+// What was found in a list, and what's wrong with its lines or with the whole of it.
+data Tally { found: Text, mistakes: List<Mistake>, refusal: Text? = none }
+
+fn Tally.is_wrong(self) -> Bool { not @mistakes.is_empty() or @refusal is not none }
 
 const mistakes_to_list = 3
+const edl_help = "This is an EDL, which is always in the master's timecode."
 const discard_question = "Discard what you've entered?"
 
 // A new episode keeps the plans, but not the last one's scenes or pins. An unmended project is a
@@ -43,7 +47,7 @@ pub view SourcesDialog() {
 view Form(subject: Subject, on.close) {
   live is_new = subject is :new_episode
   var original = match subject {
-    :new_episode => Sources { rate: desk.rate, start: desk.project.sources.start, origins: desk.project.sources.origins }
+    :new_episode => desk.project.sources.for_next_episode()
     :this_episode => desk.project.sources
     :unmended(project) => project.sources
   }
@@ -91,7 +95,8 @@ view Form(subject: Subject, on.close) {
       title: if @draft.title.is_blank() { "Untitled episode" } else { @draft.title.trim() },
     }
 
-    changed = @target.with_sources(sources, keep else :clock_times).with_breaks_kept(@target) catch misfit {
+    changed = @target.with_sources(sources, keep else :clock_times)
+        .with_breaks_kept(@target) catch misfit {
       return refuse(wording.misfit_reason(misfit, @target.sources.master()))
     }
 
@@ -138,7 +143,7 @@ view Form(subject: Subject, on.close) {
     >
       view label(each) {
         {each.title}
-        if not @tallies[Int(each)].mistakes.is_empty() {
+        if @tallies[Int(each)].is_wrong() {
           <Icon class="danger" name={icons.circle_alert}/>
         }
       }
@@ -185,7 +190,12 @@ view Form(subject: Subject, on.close) {
     </footer>
   </dialog.AlertDialog>
   if @is_asking_what_to_keep {
-    <RateQuestion from={@target.sources.master()} to={@draft.master()} on.answer={save(value)} on.close={@is_asking_what_to_keep = false}/>
+    <RateQuestion
+      from={@target.sources.master()}
+      to={@draft.master()}
+      on.answer={save(value)}
+      on.close={@is_asking_what_to_keep = false}
+    />
   }
 }
 
@@ -199,11 +209,14 @@ view Basics(edit draft: Sources) {
       </select>
     </label>
     <label>"Length" <input placeholder="Such as 44:00" value={edit @draft.length}/></label>
-    <label>"Starts at" <input placeholder={@draft.rate.timecode(0)} value={edit @draft.start}/></label>
+    <label>
+      "Starts at" <input placeholder={@draft.rate.timecode(0)} value={edit @draft.start}/>
+    </label>
   </div>
 }
 
 view ListField(kind: Kind, edit text: Text, edit origin: Origin, timebase: Timebase, tally: Tally) {
+  live has_edl = kind is :shots and is_edl(@text)
   live faults = tally.mistakes.filter(mistake => mistake.words is none)
   live doubts = tally.mistakes.filter_map(mistake => (mistake.line, try mistake.words))
   live marks =
@@ -227,10 +240,16 @@ view ListField(kind: Kind, edit text: Text, edit origin: Origin, timebase: Timeb
 
   <uploads.DropZone class="list-field" on.files={read_file(value)}>
     <div class="list-heading">
-      <p class="hint">{help(kind, timebase)}</p>
+      <p class="hint">
+        {if @has_edl { edl_help } else { help(kind, timebase) }}
+      </p>
       <label>
         "Times count from"
-        <select value={edit @origin}>
+        <select
+          disabled={@has_edl}
+          value={if @has_edl { Origin.master } else { @origin }}
+          on.change={@origin = value}
+        >
           for each in Origin.all { <option value={each.name}>{each.label}</option> }
         </select>
       </label>
@@ -242,7 +261,7 @@ view ListField(kind: Kind, edit text: Text, edit origin: Origin, timebase: Timeb
       marks={@marks}
     />
     <div class="row">
-      <span class="tally">"{tally.found.with_noun(kind.noun, "{kind.noun}s")} found"</span>
+      <span class="tally">{tally.found}</span>
       <uploads.FileButton class="small end" multiple={false} on.files={read_file(value)}>
         <Icon name={icons.file_up}/>
         "Read from a file"
@@ -273,12 +292,12 @@ view Doubts(doubts: List<(Size, Text)>, on.accept) {
 
 // Its examples are times that the list would take.
 fn help(kind: Kind, timebase: Timebase) -> Text {
-  [from, cut, to] = [80, 83, 125].map(seconds => timebase.example(seconds))
-    else panic("there are three")
+  [from, cut, to] =
+    [80, 83, 125].map(seconds => timebase.example(seconds)) else panic("there are three")
   match kind {
     :shots => {
       timecode = timebase.timecode(timebase.first_frame_from(cut, frames: 12))
-      "One time on each line, as {timecode}, {timebase.label(cut)}.5 or {cut}.5."
+      "One time on each line, as {timecode}, {timebase.label(cut)}.5 or {cut}.5. Or paste an EDL."
     }
     :dialogue => "SRT or WebVTT subtitles, or a start, an end and the words on each line."
     :music => {
@@ -289,16 +308,29 @@ fn help(kind: Kind, timebase: Timebase) -> Text {
 }
 
 fn tally(draft: Sources, kind: Kind) -> Tally {
-  match kind {
-    :shots => tally_of(draft.read_shots())
-    :dialogue => tally_of(draft.read_dialogue())
-    :music => tally_of(draft.read_music())
+  reading = match kind {
+    :shots => return tally_shots(draft)
+    :dialogue => draft.read_dialogue()
+    :music => draft.read_music()
   }
+
+  Tally { found: "{counted(reading.found.size, kind.noun)} found", mistakes: reading.mistakes }
 }
 
-fn tally_of<T>(reading: Reading<T>) -> Tally {
-  Tally { found: reading.found.size, mistakes: reading.mistakes }
+fn tally_shots(draft: Sources) -> Tally {
+  shots = draft.read_shots()
+  cuts = counted(shots.cuts.size, Kind.shots.noun)
+  found = if is_edl(draft.shots) {
+    left_out = counted(shots.left_out, "picture event")
+    "{cuts} and {counted(shots.dissolves.size, "dissolve")} found, and {left_out} left out"
+  } else {
+    "{cuts} found"
+  }
+
+  Tally { found, mistakes: shots.mistakes, refusal: shots.refusal }
 }
+
+fn counted(count: Size, noun: Str) -> Text { count.with_noun(noun, "{noun}s") }
 
 fn obstacle_to_saving(draft: Sources, tallies: [Tally]) -> Text? {
   if draft.read_length() is none {
@@ -306,7 +338,8 @@ fn obstacle_to_saving(draft: Sources, tallies: [Tally]) -> Text? {
   }
 
   if draft.start_fault() is some(fault) { return start_advice(fault, draft.rate) }
-  kind = try Kind.all.first_where(each => not tallies[Int(each)].mistakes.is_empty())
+  kind = try Kind.all.first_where(each => tallies[Int(each)].is_wrong())
+  if tallies[Int(kind)].mistakes.is_empty() { return tallies[Int(kind)].refusal }
   "Mend the marked lines under {kind.title}."
 }
 
