@@ -1,7 +1,9 @@
 // Pasting an EDL, and keeping the breaks out of its dissolves.
 import test_tabs { BrowserTab, css }
-import ./example { one_break, open_example, pilot_edl }
+import ./example { look_at, one_break, open_example, pilot_edl }
 import ./rules/episode { Sources }
+import ./rules/placement { Break }
+import ./rules/plan { ActSeconds, Plan }
 import ./rules/project { Project }
 
 with test_tabs
@@ -45,4 +47,81 @@ test "an EDL with a marked line, or no picture inside the episode, holds everyth
     "The EDL has no picture inside the episode. Its picture starts at 00:59:52:00."
   )
   expect tab.is_disabled("Place the breaks") and tab.count(css(".mistakes li")) == 0
+}
+
+fn with_acts(shortest: ActSeconds, longest: ActSeconds, dialogue: Str = "") -> Project {
+  Project {
+    sources: Sources { ..listless.sources, shots: pilot_edl, dialogue },
+    plans: [Plan { ..one_break, shortest_act: shortest, longest_act: longest }],
+  }
+}
+
+test "a break touches either end of a dissolve, and no nudge, drag or pin puts it between them" {
+  tab = open_example(project: with_acts(299, 301))
+  expect tab.count("Free break at 01:04:59:00") + tab.count("Free break at 01:05:01:00") == 1
+  tab.press(".")
+  expect tab.texts(css(".clocks dd"))[0] == "01:05:01:00"
+  tab.press(",")
+  expect tab.is_visible("Free break at 01:04:59:00, pinned")
+
+  // The close-up is twenty seconds wide, so this drags the break by 0.8 seconds and then by 1.2.
+  lane = css(".close-up .shots")
+  width = tab.bounding_box(lane).width
+  for (share, landing) in [(0.54, "01:04:59:00"), (0.56, "01:05:01:00")] {
+    tab.point_at(lane, width / 2.0, 10.0)
+    tab.pointer_down()
+    tab.point_at(lane, width * share, 10.0)
+    tab.pointer_up()
+    expect tab.is_visible("Free break at {landing}, pinned")
+  }
+
+  expect look_at(tab, "01:05:00:00") == "01:05:00:00"
+  expect tab.is_visible("A break can't go here, because this is inside a dissolve.")
+  tab.click("Pin here")
+  expect tab.is_visible("A break can't go there, because that's inside a dissolve.")
+}
+
+test "a pin that a new EDL has a dissolve over is reported" {
+  tab = open_example(project: listless.with_pin(Break { frame: 7500, tier: 0 }))
+  tab.click("Edit the lists")
+  drop_edl(tab)
+  tab.click("Place the breaks")
+  expect tab.has_text(css(".report"), "The pin at 01:05:00:00 is inside a dissolve.")
+}
+
+test "a report speaks of a dissolve just when one is in the way" {
+  every_spacing = "in the way of every spacing that Free allows."
+  two_breaks = Plan { ..one_break, breaks: 2, shortest_act: 100, longest_act: 300 }
+  (project, words) = each(
+    (with_acts(300, 300), "A dissolve is {every_spacing}"),
+    (with_acts(300, 300, dialogue: "4:50 5:10 Hi"), "A dissolve is {every_spacing}"),
+    (
+      with_acts(299, 301, dialogue: "4:50 5:00 Hi\n5:00 5:10 Bye"),
+      "A dissolve, along with speech or a protected scene, is {every_spacing}",
+    ),
+    (
+      with_acts(299, 301, dialogue: "4:50 5:10 Hi"),
+      "Speech and protected scenes are {every_spacing}",
+    ),
+    (
+      with_acts(200, 400, dialogue: "4:50 5:10 Hi").with_pin(Break { frame: 7500, tier: 0 }),
+      "The pin at 01:05:00:00 is inside a spoken line and a dissolve.",
+    ),
+    (
+      with_acts(200, 400, dialogue: "1:00 5:00 Hi\n5:00 8:00 Bye"),
+      "longer than the 6:40 that Free allows. A dissolve is in the way.",
+    ),
+    (
+      with_acts(200, 400, dialogue: "1:00 8:00 Hi"),
+      "longer than the 6:40 that Free allows. Protect",
+    ),
+    (
+      with_acts(200, 400, dialogue: "5:00 6:50 Hi")
+        .with_plan(0, two_breaks)
+        .with_pin(Break { frame: 2500, tier: 0 }),
+      "breaking at 01:01:40:00. A dissolve is in the way.",
+    ),
+  )
+  tab = open_example(project: project)
+  expect tab.has_text(css(".report"), words) and tab.is_disabled("Export")
 }

@@ -1,8 +1,8 @@
 import json { Json }
-import ./edl { is_edl }
+import ./edl { is_edl, stated_dissolve }
 import ./pasted { Reading }
 import ./roles { starts_as_row, stated_times }
-import ./shots { Shots, from_edl }
+import ./shots { Shots, from_edl, is_covered }
 import ./span { Span }
 import ./timebase { BadStart, StartSecond, Timebase, day_seconds, read_start }
 import ./timecode { Rate }
@@ -117,6 +117,15 @@ pub fn Sources.read(self) -> Episode? {
     every line in lines_of(@dialogue) {
       if stated_times(line, counting) is some((start, end)) and starts_as_row(line, counting) {
         any span in episode.lines { span.start == start and span.end == min(end, episode.length) }
+      }
+    }
+  }
+
+  // It has every dissolve of an EDL.
+  claim if result is some(episode) and is_edl(@shots) {
+    every line in lines_of(@shots) {
+      if stated_dissolve(line, @master()) is some((start, end)) {
+        is_covered(start, end, episode.dissolves, episode.length)
       }
     }
   }

@@ -22,7 +22,7 @@ pub data Brief {
 } where length > 0
 
 pub type Placement { pub readonly brief: Brief, pub readonly breaks: List<Break> }
-  // A break never falls inside a spoken line or a protected scene.
+  // A break never falls inside a spoken line, a dissolve or a protected scene.
   claim every each in @breaks {
     every span in @brief.unbreakable { each.frame <= span.start or each.frame >= span.end }
   }

@@ -1,6 +1,7 @@
 // The document that the editor works on, and the changes that she can make to it.
 import json { Json }
 import ./choosing { Outcome }
+import ./edl { is_edl, stated_dissolve }
 import ./episode { Episode, Sources }
 import ./placement { Break, Brief, Spacing, act_lengths }
 import ./plan { Plan, most_plans }
@@ -70,9 +71,10 @@ pub fn Project.replacing(self, last: Project) -> Project {
 }
 
 pub fn Project.brief(self, episode: Episode) -> Brief {
-  // Only speech and scenes keep a break away. Music never does.
+  // Only speech, dissolves and scenes keep a break away. Music never does.
   claim every span in result.unbreakable {
     episode.lines.has(span)
+      or episode.dissolves.has(span)
       or any scene in @scenes { scene.start <= span.start and span.end <= scene.end }
   }
 
@@ -81,7 +83,7 @@ pub fn Project.brief(self, episode: Episode) -> Brief {
     .map(scene => Span { start: scene.start, end: min(scene.end, episode.length) })
   Brief {
     length: episode.length,
-    unbreakable: episode.lines + scenes,
+    unbreakable: episode.lines + episode.dissolves + scenes,
     spacings: @plans.map(plan => plan.spacing(episode.rate)),
     pins: @pins,
   }
@@ -93,6 +95,13 @@ pub fn Project.arrange(self, episode: Episode, pauses: [Pause]) -> Outcome {
     every each in placement.breaks {
       (every line in episode.lines { not (line.start < each.frame < line.end) })
         and every scene in @scenes { not (scene.start < each.frame < scene.end) }
+    }
+  }
+
+  // No dissolve or wipe is cut in two.
+  claim if result is :placed(placement) {
+    every each in placement.breaks {
+      every dissolve in episode.dissolves { not (dissolve.start < each.frame < dissolve.end) }
     }
   }
 
@@ -122,6 +131,19 @@ pub proof fn pasted_speech_is_unbroken(project: Project, pauses: [Pause]) {
       and project.arrange(episode, pauses) returns :placed(placement) {
     every line in lines_of(project.sources.dialogue) {
       if stated_times(line, counting) is some((start, end)) {
+        every each in placement.breaks { not (start < each.frame < end) }
+      }
+    }
+  }
+}
+
+// Nor does one fall inside the frames that a line of an EDL gives to a dissolve or a wipe.
+pub proof fn pasted_dissolves_are_unbroken(project: Project, pauses: [Pause]) {
+  claim if is_edl(project.sources.shots)
+      and project.sources.read() returns some(episode)
+      and project.arrange(episode, pauses) returns :placed(placement) {
+    every line in lines_of(project.sources.shots) {
+      if stated_dissolve(line, episode.master()) is some((start, end)) {
         every each in placement.breaks { not (start < each.frame < end) }
       }
     }

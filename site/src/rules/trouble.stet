@@ -5,7 +5,7 @@ import ./search { Search }
 import ./span { Span }
 
 pub type Trouble =
-  | pin_blocked(pin: Break)  // It's inside a line or a scene, or outside the episode.
+  | pin_blocked(pin: Break)  // It's inside a line, a dissolve or a scene, or outside the episode.
   | out_of_order(plan: Size)  // It has more breaks than the next plan, which should be heavier.
   | too_many(plan: Size)  // Its shortest acts add up to more than the episode.
   | too_few(plan: Size)  // Its longest acts add up to less than the episode.
@@ -27,6 +27,35 @@ pub fn Trouble.cramped_plans(self) -> List<Size> {
     :too_many(plan) | :too_few(plan) => [plan]
     :clash(plans) => plans
     else => []
+  }
+}
+
+// How much of a trouble is down to some of the brief's unbreakable spans: they'd cause it by
+// themselves, or it would go away without them, or neither.
+pub type Blame = all | part | no
+
+pub fn Trouble.blame(self, spans: [Span], brief: Brief) -> Blame {
+  if spans.is_empty() { return :no }
+  if @remains_in(Brief { ..brief, unbreakable: spans }) {
+    return if @remains_in(Brief { ..brief, unbreakable: [] }) { :no } else { :all }
+  }
+
+  suspects = Set.of(spans)
+  others = brief.unbreakable.filter(span => not suspects.has(span))
+  if @remains_in(Brief { ..brief, unbreakable: others }) { :no } else { :part }
+}
+
+// Whether it's still there in a brief that has lost some of its unbreakable spans.
+fn Trouble.remains_in(self, brief: Brief) -> Bool {
+  blocked = Blocked(brief.unbreakable)
+  match self {
+    :pin_blocked(pin) => not brief.is_clear(pin.frame)
+    :out_of_order(_) | :too_many(_) | :too_few(_) => true
+    :no_pause(plan, stretch) => blocked.stretches.any(part => {
+      part.overlaps(stretch.start, stretch.end) and part.size() > brief.spacings[plan].longest
+    })
+    :clash(plans) => not can_share(Brief { ..brief, pins: [] }, blocked, plans)
+    :pins(pins) => smallest_clash(Brief { ..brief, pins }, blocked) is not none
   }
 }
 

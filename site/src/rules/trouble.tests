@@ -83,6 +83,32 @@ fn is_to_blame(cause: Trouble, brief: Brief) -> Bool {
   }
 }
 
+test "some spans get the blame if they'd cause a clash alone, or it would go without them" (
+  sketch: Sketch,
+  count: u8,
+) {
+  for brief in sketch.briefs() {
+    cause = diagnose(brief, Blocked(brief.unbreakable)) else continue
+    narrowed = match cause {
+      :clash(plans) => Brief {
+        ..brief,
+        spacings: plans.map(plan => brief.spacings[plan]),
+        pins: [],
+      }
+      :pins(pins) => Brief { ..brief, pins }
+      else => continue
+    }
+
+    suspects = brief.unbreakable[..Int(count) % (brief.unbreakable.size + 1)]
+    others = brief.unbreakable.filter(span => not suspects.has(span))
+    is_enough = can_be_kept(Brief { ..narrowed, unbreakable: [] })
+      and not can_be_kept(Brief { ..narrowed, unbreakable: suspects })
+    is_needed = can_be_kept(Brief { ..narrowed, unbreakable: others })
+    expect cause.blame(suspects, brief)
+      == if is_enough { Blame.all } else if is_needed { Blame.part } else { Blame.no }
+  }
+}
+
 fn can_be_spaced(brief: Brief, plans: [Size]) -> Bool {
   can_be_kept(Brief { ..brief, spacings: plans.map(plan => brief.spacings[plan]), pins: [] })
 }

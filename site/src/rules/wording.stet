@@ -4,10 +4,12 @@ import ./plan { Plan }
 import ./project { Misfit, Project }
 import ./timebase { Timebase }
 import ./timecode { minutes_and_seconds }
-import ./trouble { Trouble }
+import ./trouble { Blame, Trouble }
 
 pub fn reason(trouble: Trouble, project: Project, episode: Episode) -> Text {
   (plans, rate, master) = (project.plans, episode.rate, episode.master())
+  blame = trouble.blame(episode.dissolves, project.brief(episode))
+  dissolve = if blame is :no { "" } else { " A dissolve is in the way." }
   match trouble {
     :pin_blocked(pin) => {
       place = obstacle(project, episode, pin.frame) else panic("something blocks the pin")
@@ -28,21 +30,27 @@ pub fn reason(trouble: Trouble, project: Project, episode: Episode) -> Text {
     :no_pause(plan, stretch) => {
       times = "from {master.timecode(stretch.start)} to {master.timecode(stretch.end)}"
       limit = "the {minutes_and_seconds(plans[plan].longest_act)} that {plans[plan].name} allows"
-      "Nothing {times} can take a break, and that's longer than {limit}."
+      "Nothing {times} can take a break, and that's longer than {limit}.{dissolve}"
     }
     :clash([plan]) =>
-      "Speech and protected scenes are in the way of every spacing that {plans[plan].name} allows."
+      "{culprits(blame)} in the way of every spacing that {plans[plan].name} allows."
     :clash(several) => {
       names = listed(several.map(plan => plans[plan].name))
-      "{names} can each be spaced, but not while they share their breaks."
+      "{names} can each be spaced, but not while they share their breaks.{dissolve}"
     }
     :pins([pin]) =>
-      "No spacing works with {plans[pin.tier].name} breaking at {master.timecode(pin.frame)}."
+      "No spacing works with {plans[pin.tier].name} breaking at {master.timecode(pin.frame)}.{dissolve}"
     :pins(pins) => {
       times = listed(pins.map(pin => master.timecode(pin.frame)))
-      "No spacing works with breaks at {times} together."
+      "No spacing works with breaks at {times} together.{dissolve}"
     }
   }
+}
+
+table culprits(of_dissolves: Blame) -> Str {
+  :no   => "Speech and protected scenes are"
+  :part => "A dissolve, along with speech or a protected scene, is"
+  :all  => "A dissolve is"
 }
 
 pub table advice(trouble: Trouble) -> Str {
@@ -63,11 +71,15 @@ fn acts_of(plan: Plan, bound: Str, seconds: Int) -> Text {
 // Says what keeps a break away from a frame, if anything does.
 pub fn obstacle(project: Project, episode: Episode, frame: Int) -> Text? {
   if frame <= 0 or frame >= episode.length { return "not inside the episode" }
+  var things = List<Text>()
   if project.scenes.first_where(scene => scene.is_split_at(frame)) is some(scene) {
-    return "inside the protected scene “{scene.label}”"
+    things.push("the protected scene “{scene.label}”")
+  } else if episode.lines.any(line => line.is_split_at(frame)) {
+    things.push("a spoken line")
   }
 
-  if episode.lines.any(line => line.is_split_at(frame)) { "inside a spoken line" } else { none }
+  if episode.dissolves.any(dissolve => dissolve.is_split_at(frame)) { things.push("a dissolve") }
+  if things.is_empty() { none } else { "inside {listed(things)}" }
 }
 
 // Says why the scenes and pins, whose timecodes are `master`'s, can't be kept as the editor asked.
