@@ -14,6 +14,7 @@
   --on-break: #241800;
   --protected: #f2778f;
   --shots: #8593a8;
+  --dissolves: #5ed0dd;
   --dialogue: #62b0f5;
   --music: #b196f7;
   --pauses: #5fd3a2;

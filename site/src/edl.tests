@@ -1,7 +1,7 @@
 // Pasting an EDL, and keeping the breaks out of its dissolves.
-import test_tabs { BrowserTab, css }
+import test_tabs { BrowserTab, css, role }
 import ./example { look_at, one_break, open_example, pilot_edl }
-import ./rules/episode { Sources }
+import ./rules/episode { Origins, Sources }
 import ./rules/placement { Break }
 import ./rules/plan { ActSeconds, Plan }
 import ./rules/project { Project }
@@ -124,4 +124,46 @@ test "a report speaks of a dissolve just when one is in the way" {
   )
   tab = open_example(project: project)
   expect tab.has_text(css(".report"), words) and tab.is_disabled("Export")
+}
+
+test "dissolves are drawn on the Shots lane, and to scale in the close-up" {
+  tab = open_example(project: with_acts(200, 400))
+  expect tab.attribute(css(".timeline .shots .dissolves path"), "d")
+    == "M7475 0H7525V100H7475ZM11225 0H11250V100H11225Z"
+  expect look_at(tab, "1:05:00") == "01:05:00:00"
+  expect tab.texts(css(".close-up .shots .clip")) == ["Shot 2", "Dissolve"]
+  track = tab.bounding_box(css(".close-up .shots"))
+  box = tab.bounding_box(css(".close-up .dissolves .clip"))
+  expect [box.x - track.x, box.width].map(size => (size / track.width * 20.0).round()) == [9.0, 2.0]
+}
+
+test "an EDL and the lists' choices come back after a reload and from a copy, and are offered again" {
+  set_time_limit(120s)
+  sources = Sources {
+    ..with_acts(200, 400, dialogue: "3:20 4:59 Hello").sources,
+    music: "01:04:40:00 01:05:01:00 Waltz",
+    origins: Origins { dialogue: :first_frame, music: :master },
+  }
+
+  tab = open_example(project: Project { ..listless, sources })
+  before = tab.texts(css("main"))
+  tab.click("Project")
+  tab.click("Save a copy")
+  tab.add_file("copy.json", "application/json", tab.downloads()[0].body)
+  tab.click("Open the sample")
+  tab.click("Project")
+  tab.type(css(".project-menu input"), "copy.json")
+  expect tab.texts(css("main")) == before
+  tab.reload()
+  expect tab.texts(css("main")) == before
+  expect Project.from_json(tab.stored(:local, "project") else "")?.sources == sources
+
+  tab.click("Paste an episode")
+  expect tab.value("Starts at") == "01:00:00:00"
+  for (list, choice) in [
+    ("Shot changes", "master"), ("Dialogue", "first_frame"), ("Music", "master"),
+  ] {
+    tab.click(role(:tab, list))
+    expect tab.value("Times count from") == choice
+  }
 }

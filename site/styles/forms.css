@@ -30,7 +30,7 @@
 .new-scene p { grid-column: 1 / 3; align-self: center; margin: 0; font-size: 12px }
 .new-scene button { grid-column: 3; width: 100% }
 
-dialog.sources { width: min(760px, 100vw - 24px); max-width: none }
+dialog.sources { width: min(820px, 100vw - 24px); max-width: none }
 .sources > * + * { margin-top: 12px }
 .basics { display: grid; grid-template-columns: repeat(auto-fit, minmax(160px, 1fr)); gap: 10px }
 

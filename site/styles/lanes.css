@@ -34,8 +34,8 @@
 .lane-name small { color: var(--muted-foreground); font-size: 11px }
 
 .track { position: relative; height: 20px; border-radius: 4px; background: var(--well) }
-.track > svg { position: absolute; inset: 3px 0; width: 100%; height: calc(100% - 6px) }
-.track > svg path { vector-effect: non-scaling-stroke }
+.track > svg, .dissolves > svg { position: absolute; inset: 3px 0; width: 100%; height: calc(100% - 6px) }
+.track > svg path, .dissolves path { vector-effect: non-scaling-stroke }
 
 .ruler { height: 16px; background: none; color: var(--muted-foreground); font-size: 11px }
 .ruler span { position: absolute; padding-left: 4px; border-left: 1px solid var(--input); line-height: 16px }
@@ -46,6 +46,8 @@
 .track.shots { --tint: var(--shots) }
 .track.pauses { height: 38px }
 .shots > svg path { stroke: var(--shots); stroke-opacity: 0.6 }
+.dissolves { --tint: var(--dissolves) }
+.dissolves path { fill: var(--tint); stroke: var(--tint) }  /* The stroke keeps a short one in sight. */
 .dialogue > svg path { fill: var(--dialogue); fill-opacity: 0.85 }
 .pauses > svg { mask-image: linear-gradient(#000 15%, #0005 60%) }
 .pauses > svg path { stroke: var(--pauses); stroke-width: 1.5 }
@@ -76,6 +78,8 @@
 .protected .clip {
   background-image: repeating-linear-gradient(135deg, #0000 0 5px, #f2778f22 5px 10px);
 }
+
+.dissolves .clip { background-image: linear-gradient(to right, #0000, #5ed0dd55) }
 
 .track.plan { z-index: 1; display: flex; height: 28px; background: #222834 }
 .lane:has(.plan) .lane-name span { font-weight: 600 }

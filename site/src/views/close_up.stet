@@ -46,6 +46,7 @@ pub view CloseUp() {
     }
     <Lane name="Shots" class="shots" on.press={press(value)}>
       <Clips spans={@shots} scale={@scale}/>
+      <div class="dissolves"><Clips spans={@episode.dissolves} scale={@scale}/></div>
     </Lane>
     <Lane name="Dialogue" class="dialogue" on.press={press(value)}>
       <Clips spans={@episode.lines} scale={@scale}/>

@@ -7,7 +7,8 @@ pub view Help(on.close) {
     <h2 id="help-title">"How it works"</h2>
     <ol>
       <li>
-        "Paste an episode's shot changes, dialogue and music, and protect the scenes that matter."
+        "Paste an episode's shot changes, dialogue and music, and protect the scenes that matter. "
+        "The shots can be the master's EDL, and then no break falls inside a dissolve."
       </li>
       <li>
         "Each pause is scored, and each plan gets good ones that keep its acts within their limits."

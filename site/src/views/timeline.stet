@@ -106,6 +106,11 @@ view EpisodeLanes() {
     on.press={look(value)}
   >
     <Plot path={stems(@episode.cuts.map(cut => (cut, 100)))} label="Shot changes" scale={@whole}/>
+    if not @episode.dissolves.is_empty() {
+      <div class="dissolves">
+        <Plot path={bars(@episode.dissolves)} label="Dissolves" scale={@whole}/>
+      </div>
+    }
   </Lane>
   <Lane
     name="Dialogue"
