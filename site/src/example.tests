@@ -87,7 +87,13 @@ pub const mastered = Project {
   plans: [Plan { name: "Free", breaks: 3, ad_seconds: 30, shortest_act: 60, longest_act: 240 }],
 }
 
-pub const one_break = Plan { name: "Free", breaks: 1, ad_seconds: 30, shortest_act: 200, longest_act: 400 }
+pub const one_break = Plan {
+  name: "Free",
+  breaks: 1,
+  ad_seconds: 30,
+  shortest_act: 200,
+  longest_act: 400,
+}
 
 // It has leader, a dissolve from 01:04:59:00 to 01:05:01:00, and a fade that ends at 01:07:30:00.
 pub const pilot_edl = """

@@ -34,6 +34,13 @@ pub fn read_events(text: Str, master: Timebase) -> Reading<Event> {
     not is_event(line) or is_marked(i, result.mistakes) or is_kept(line, result.found, master)
   }
 
+  claim every i, line in lines_of(text) {
+    if stated_dissolve(line, master) is some((start, end)) {
+      is_marked(i, result.mistakes)
+        or any event in result.found { event.record_in == start and event.dissolve_end == end }
+    }
+  }
+
   var found = List<Event>(), mistakes = List<Mistake>()
   lines = lines_of(text)
 
@@ -64,14 +71,14 @@ spec fn is_kept(line: Str, events: [Event], master: Timebase) -> Bool {
 }
 
 // The frames that a line gives to a dissolve or a wipe of the picture. Only the claims use this.
-pub spec fn stated_dissolve(line: Str, master: Timebase) -> (Int, Int)? {
+pub fn stated_dissolve(line: Str, master: Timebase) -> (Int, Int)? {
   words = words_of(line)
   if not is_event(line) or words.size != 9 { return none }
   (track, transition, frames, record_in) = (words[2], words[3], words[4], words[7])
   if track != "B" and not track.has('V') { return none }
   if transition != "D" and not transition.starts_with("W") { return none }
   start = try master.read(record_in, :down)
-  (start, start + try frames.parse_digits(10))
+  (start, try start.checked_add(try frames.parse_digits(10)))
 }
 
 fn is_event(line: Str) -> Bool { starts_with_digit(line) or count_timecodes(line) >= 4 }
@@ -101,6 +108,10 @@ fn disagreement(mode: Str, rate: Rate) -> Text? {
 // The other tracks' events are checked too, since a picture event that has lost a word looks like
 // one of theirs.
 fn read_event(line: Str, master: Timebase) -> Event {
+  claim if succeeds and stated_dissolve(line, master) is some((start, end)) {
+    result.is_picture and result.record_in == start and result.dissolve_end == end
+  }
+
   words = words_of(line)
   if words.size < 8 or not is_whole_number(words[0]) {
     fail Unreadable {

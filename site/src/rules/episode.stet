@@ -10,13 +10,17 @@ import ./tokens { lines_of }
 
 // What a list's times count from.
 pub table Origin | label: Str {
-  first_frame | "the first frame"
-  master | "the master's timecode"
+  first_frame    | "the first frame"
+  master         | "the master's timecode"
 }
 
 pub Origin is Json
 
-pub data Origins { shots: Origin = :first_frame, dialogue: Origin = :first_frame, music: Origin = :first_frame }
+pub data Origins {
+  shots: Origin = :first_frame,
+  dialogue: Origin = :first_frame,
+  music: Origin = :first_frame,
+}
 
 pub Origins is Json
 
@@ -71,6 +75,9 @@ pub fn Sources.start_fault(self) -> BadStart? {
 
 // Until there's a start, the lists are checked as if it were blank.
 pub fn Sources.master(self) -> Timebase {
+  claim never panics
+  claim result.rate == @rate and result.timecode_parts(0) == (result.start, 0)
+
   Timebase { rate: @rate, start: read_start(@start, @rate) catch _ { 0 } }
 }
 
@@ -94,7 +101,9 @@ pub fn Sources.read_dialogue(self) -> Reading<Span> {
   pasted.read_spans(@dialogue, @timebase(@origins.dialogue), @limit())
 }
 
-pub fn Sources.read_music(self) -> Reading<Span> { pasted.read_spans(@music, @timebase(@origins.music), @limit()) }
+pub fn Sources.read_music(self) -> Reading<Span> {
+  pasted.read_spans(@music, @timebase(@origins.music), @limit())
+}
 
 // There's no episode unless every line can be read.
 pub fn Sources.read(self) -> Episode? {

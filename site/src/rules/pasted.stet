@@ -60,7 +60,9 @@ spec fn is_kept(line: Str, cuts: [Int], timebase: Timebase, length: Int) -> Bool
 }
 
 fn read_cut(line: Str, timebase: Timebase, length: Int) -> Int {
-  claim if succeeds { timebase.read(line.cut(' ').0, :nearest) == result }
+  claim if succeeds {
+    timebase.read(line.cut(' ').0, :nearest) == result and 0 <= result <= length
+  }
 
   (first, rest) = line.cut(' ')
   cut = timebase.read(first, :nearest)

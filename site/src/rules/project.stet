@@ -161,6 +161,21 @@ fn Keep.convert(self, frame: Int, from: Timebase, to: Timebase, rounding: Roundi
   require 0 <= frame <= frame_limit
   claim never panics
   claim if from == to { result == frame }
+  claim if only_drifts(self, from, to) and frame <= from.rate.frames_in((latest_hours - 1) * 3600) {
+    0 <= result <= to.rate.frames_in(latest_hours * 3600)
+  }
+
+  claim if result < 0 {
+    self is :timecodes and from.timecode_parts(frame) < to.timecode_parts(0)
+  }
+
+  claim if self is :timecodes and result >= 0 {
+    if rounding is :down {
+      is_last_until(result, to, from.timecode_parts(frame))
+    } else {
+      is_first_from(result, to, from.timecode_parts(frame))
+    }
+  }
 
   match self {
     :timecodes => from.convert_timecode(frame, to, rounding)
@@ -168,9 +183,16 @@ fn Keep.convert(self, frame: Int, from: Timebase, to: Timebase, rounding: Roundi
   }
 }
 
+// Whether frames only drift a little, as they do at a new rate.
+spec fn only_drifts(keep: Keep, from: Timebase, to: Timebase) -> Bool {
+  keep is :clock_times or (from.start == to.start and to.timecode_parts(0) == (to.start, 0))
+}
+
 fn Keep.convert_scene(self, scene: Span, from: Timebase, to: Timebase) -> Span {
   require scene.end <= frame_limit and @convert(scene.start, from, to, :down) >= 0
   claim never panics
+  claim result.start == @convert(scene.start, from, to, :down)
+  claim result.end == @convert(scene.end, from, to, :up)
 
   (start, end) = (@convert(scene.start, from, to, :down), @convert(scene.end, from, to, :up))
 
@@ -257,6 +279,7 @@ pub fn Project.with_sources(self, sources: Sources, keep: Keep) -> Project {
   scenes = @scenes.map(scene => keep.convert_scene(scene, from, to))
   pins = @pins.map(pin => Break { ..pin, frame: keep.convert(pin.frame, from, to, :nearest) })
   if not are_within(latest_hours, scenes, pins, to.rate) { fail Misfit.too_late }
+  prove every pin in pins { 0 <= pin.frame <= frame_limit and pin.tier < @plans.size }
   is_same_cut = Sources { ..sources, title: @sources.title } == @sources
   Project { ..self, sources, scenes, pins, breaks: if is_same_cut { @breaks } else { [] } }
 }

@@ -46,7 +46,9 @@ pub fn roles_of(lines: [Text], timebase: Timebase) -> List<Role> {
   var roles = List<Role>(), block = Block.list
   for index, line in lines {
     invariant every i in 0..index {
-      if starts_as_row(lines[i], timebase) { roles[i] is :times | :doubtful_words | :doubtful_aside }
+      if starts_as_row(lines[i], timebase) {
+        roles[i] is :times | :doubtful_words | :doubtful_aside
+      }
     }
 
     invariant if is_plain(lines) {

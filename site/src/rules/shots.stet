@@ -44,13 +44,9 @@ pub spec fn is_covered(start: Int, end: Int, spans: [Span], length: Int) -> Bool
 
 fn cuts_of(events: [Event], length: Int) -> List<Int> {
   claim every frame: Int {
-    is_edge = any event in events { frame == event.record_in or frame == event.record_out }
-    starts_dissolve = any event in events { event.is_dissolve() and frame == event.record_in }
-    ends_fade = any event in events {
-      event.is_dissolve() and event.is_black and frame == event.dissolve_end
-    }
-
-    result.has(frame) == (0 < frame < length and ((is_edge and not starts_dissolve) or ends_fade))
+    is_cut =
+      (is_edge(events, frame) and not starts_dissolve(events, frame)) or ends_fade(events, frame)
+    result.has(frame) == (0 < frame < length and is_cut)
   }
 
   claim every i in 1..result.size { result[i - 1] < result[i] }
@@ -59,11 +55,28 @@ fn cuts_of(events: [Event], length: Int) -> List<Int> {
   starts = Set.of(dissolving.map(event => event.record_in))
   edges = events.map(event => event.record_in) + events.map(event => event.record_out)
   fade_ends = dissolving.filter(event => event.is_black).map(event => event.dissolve_end)
+  prove every frame: Int { fade_ends.has(frame) == ends_fade(events, frame) }
+  prove every frame: Int { starts.has(frame) == starts_dissolve(events, frame) }
+  prove every frame: Int { edges.has(frame) == is_edge(events, frame) }
   var cuts =
     (edges.filter(edge => not starts.has(edge)) + fade_ends).filter(cut => 0 < cut < length)
   cuts.sort()
   cuts.dedup()
   cuts
+}
+
+spec fn is_edge(events: [Event], frame: Int) -> Bool {
+  any event in events { frame == event.record_in or frame == event.record_out }
+}
+
+spec fn starts_dissolve(events: [Event], frame: Int) -> Bool {
+  any event in events { frame == event.record_in < event.dissolve_end }
+}
+
+spec fn ends_fade(events: [Event], frame: Int) -> Bool {
+  any event in events {
+    event.is_black and event.record_in < event.dissolve_end == frame
+  }
 }
 
 // They come back in order, with none repeated.
@@ -72,12 +85,24 @@ fn dissolves_of(events: [Event], length: Int) -> List<Span> {
     is_covered(event.record_in, event.dissolve_end, result, length)
   }
 
-  var ranges = events
-    .map(event => (max(event.record_in, 0), min(event.dissolve_end, length)))
-    .filter(((start, end)) => start < end)
-  ranges.sort()
-  ranges.dedup()
-  ranges.map(((start, end)) => Span { start, end, label: "Dissolve" })
+  var dissolves = List<Span>(), seen = Set<(Int, Int)>()
+  for index, event in events {
+    invariant every done in events[..index] {
+      is_covered(done.record_in, done.dissolve_end, dissolves, length)
+    }
+
+    invariant every range in seen {
+      any span in dissolves { (span.start, span.end) == range }
+    }
+
+    (start, end) = (max(event.record_in, 0), min(event.dissolve_end, length))
+    if start < end and not seen.has((start, end)) {
+      _ = seen.add((start, end))
+      dissolves.push(Span { start, end, label: "Dissolve" })
+    }
+  }
+
+  dissolves.sorted_by(span => span.start)
 }
 
 // An event of no length at the first frame, such as a fade from black begins with, isn't leader.

@@ -74,6 +74,19 @@ pub fn Timebase.example(self, seconds_in: Int) -> Int { min(@start + seconds_in,
 // start's seconds taken off, and not its frames, which last longer than that at some rates.
 pub fn Timebase.read(self, text: Str, rounding: Rounding) -> Int? {
   claim if @start == 0 { result == @rate.read(text, rounding) }
+  claim if result is some(frame) and @rate.read_timecode(text) is some(label) {
+    @timecode_parts(frame) == label
+  }
+
+  // A time that's rounded outward loses none of what's heard, and gains less than a frame.
+  claim if result is some(frame)
+      and @rate.read_timecode(text) is none
+      and read_microseconds(text) is some(time) {
+    error = frame * @rate.period_ms * 1000 - (time - @start * 1_000_000) * @rate.base
+    error.abs() < @rate.period_ms * 1000
+      and (rounding is not :down or error <= 0)
+      and (rounding is not :up or error >= 0)
+  }
 
   if @rate.read_timecode(text) is not none { return try @rate.read(text, rounding) - @offset() }
   @rate.frame_at(try read_microseconds(text) - @start * 1_000_000, rounding)

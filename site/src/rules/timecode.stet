@@ -170,10 +170,15 @@ pub fn read_microseconds(text: Str) -> Int? {
 
 // Reads 90, 1:30 or 0:01:30, up to a day.
 pub fn read_seconds(text: Str) -> Int? {
+  claim never panics
+  claim if result is some(seconds) { 0 <= seconds <= 86_400 }
+
   parts = text.trim().split(':').list()
   if parts.size > 3 { return none }
   var seconds = 0
   for i, part in parts {
+    invariant 0 <= seconds < [1, 1_000_000, 60_000_000, 3_600_000_000][i]
+
     number = try read_digits(part)
     if i > 0 and number >= 60 { return none }
     seconds = seconds * 60 + number
@@ -189,5 +194,7 @@ fn read_fraction(digits: Str) -> Int? {
 }
 
 fn read_digits(text: Str) -> Int? {
+  claim if result is some(number) { 0 <= number < 1_000_000 }
+
   if text.size > 6 { none } else { Int(try text.parse_digits(10)) }
 }

@@ -38,8 +38,7 @@ pub fn reason(trouble: Trouble, project: Project, episode: Episode) -> Text {
       names = listed(several.map(plan => plans[plan].name))
       "{names} can each be spaced, but not while they share their breaks.{dissolve}"
     }
-    :pins([pin]) =>
-      "No spacing works with {plans[pin.tier].name} breaking at {master.timecode(pin.frame)}.{dissolve}"
+    :pins([pin]) => "No spacing works with {plans[pin.tier].name} breaking at {master.timecode(pin.frame)}.{dissolve}"
     :pins(pins) => {
       times = listed(pins.map(pin => master.timecode(pin.frame)))
       "No spacing works with breaks at {times} together.{dissolve}"
@@ -86,7 +85,8 @@ pub fn obstacle(project: Project, episode: Episode, frame: Int) -> Text? {
 pub fn misfit_reason(misfit: Misfit, master: Timebase) -> Text {
   match misfit {
     :early_scene(scene) => "That would make the scene “{scene.label}” start before the first frame."
-    :early_pin(pin) => "That would put the pin at {master.timecode(pin.frame)} before the first frame."
+    :early_pin(pin) =>
+      "That would put the pin at {master.timecode(pin.frame)} before the first frame."
     :too_late => "That would put a scene or a pin more than a day into the episode."
   }
 }

@@ -47,7 +47,8 @@ pub fn toggle_pin() {
   }
 }
 
-// A break hops over a line, a dissolve or a scene that's in its way. The cursor alone can go anywhere.
+// A break hops over a line, a dissolve or a scene that's in its way. The cursor alone can go
+// anywhere.
 pub fn step_frame(direction: Direction) {
   frame = if direction is :later { cursor.frame + 1 } else { cursor.frame - 1 }
   moved = cursor.selected else return cursor.go_to(frame)

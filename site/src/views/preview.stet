@@ -55,7 +55,9 @@ view Tools() {
 
 view Clocks() {
   // The cursor is at the end of the frame before it, which is when a break's ads would begin.
-  live viewing = if cursor.frame == 0 { some(0) } else {
+  live viewing = if cursor.frame == 0 {
+    some(0)
+  } else {
     playback.viewing_time(cursor.acts, cursor.frame - 1).map(time => time + 1)
   }
 
