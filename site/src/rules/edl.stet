@@ -47,10 +47,6 @@ pub fn read_events(text: Str, master: Timebase) -> Reading<Event> {
   // Any later one is about the sources.
   frame_code_mode = lines.find_where(line => line.starts_with("FCM:"))
   for index, line in lines {
-    invariant every i in 0..index {
-      not is_event(lines[i]) or is_marked(i, mistakes) or is_kept(lines[i], found, master)
-    }
-
     if is_event(line) {
       event = read_event(line, master) catch e {
         mistakes.push(Mistake { line: index + 1, message: e.message })

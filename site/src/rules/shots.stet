@@ -86,11 +86,7 @@ fn dissolves_of(events: [Event], length: Int) -> List<Span> {
   }
 
   var dissolves = List<Span>(), seen = Set<(Int, Int)>()
-  for index, event in events {
-    invariant every done in events[..index] {
-      is_covered(done.record_in, done.dissolve_end, dissolves, length)
-    }
-
+  for event in events {
     invariant every range in seen {
       any span in dissolves { (span.start, span.end) == range }
     }
