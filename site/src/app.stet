@@ -9,6 +9,7 @@ import ./views/commands
 import ./views/cue_sheet { CueSheet }
 import ./views/plans { Plans }
 import ./views/preview { Preview }
+import ./views/report
 import ./views/scenes { Scenes }
 import ./views/sources
 import ./views/timeline { Timeline }
@@ -31,7 +32,7 @@ view Page() {
 
   <div class="dark app" class.dragging={gesture.is_held} on.keydown={press_key(event)}>
     <TopBar/>
-    <main>
+    <main on.pointerdown={report.hold_still(event)}>
       if desk.unmended is some(project) {
         <MendingOffer project={project}/>
       } else if desk.is_damaged {

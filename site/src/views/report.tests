@@ -103,3 +103,16 @@ test "a pin that can't be a break says why" {
     words,
   )
 }
+
+test "a report that comes or goes as a field is left doesn't move a button from under the press" {
+  (before, typed, reports_after) = each(("1:00", "7", 1), ("7", "1:00", 0))
+  tab = open_example()
+  enter(tab, "Shortest act of Heavy", before)
+  tab.type("Shortest act of Heavy", typed)
+  top = tab.bounding_box(css(".preview")).y
+  tab.point_at("Play", 10.0, 10.0)
+  tab.pointer_down()
+  expect tab.bounding_box(css(".preview")).y == top
+  tab.pointer_up()
+  expect tab.is_visible("Stop") and tab.count(css(".report")) == reports_after
+}

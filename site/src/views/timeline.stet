@@ -54,7 +54,7 @@ pub view Timeline() {
         <Markers/>
       </div>
     </div>
-    if desk.trouble is some(trouble) { <Report trouble={trouble}/> }
+    <Report/>
   </section>
 }
 
