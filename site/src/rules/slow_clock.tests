@@ -47,6 +47,15 @@ pub fn seconds_of(frame: Int, rate: Rate) -> Text {
   "{ms / 1000}.{(ms % 1000).zero_pad(3)}"
 }
 
+// The whole seconds that are less than one from a frame's start. The nearer comes first, or the
+// earlier if they're as near.
+pub fn seconds_beside(frame: Int, rate: Rate) -> List<Int> {
+  (frames, seconds) = speed(rate)
+  (whole, rest) = (frame * seconds / frames, frame * seconds % frames)
+  if rest == 0 { return [whole] }
+  if rest <= frames - rest { [whole, whole + 1] } else { [whole + 1, whole] }
+}
+
 // The frames that can be heard between two times in milliseconds, as a start and an end.
 pub fn frames_heard(from: Int, to: Int, rate: Rate) -> (Int, Int) {
   (frames, seconds) = speed(rate)

@@ -62,6 +62,14 @@ pub fn Rate.milliseconds(self, frames: Int) -> Int {
   (frames * @period_ms + @base / 2) / @base
 }
 
+// The whole second by the clock that's nearest to a frame's start, or the earlier one at halfway.
+// It can't be had from the milliseconds, which make 300.5002 look like halfway.
+pub fn Rate.nearest_second(self, frame: Int) -> Int {
+  claim -500 * @base <= result * 1000 * @base - frame * @period_ms < 500 * @base
+
+  (frame * @period_ms + 500 * @base - 1).floor_div(1000 * @base)
+}
+
 // The middle of a frame, in seconds by the clock.
 pub fn Rate.middle_of(self, frame: Int) -> F64 {
   F64(@milliseconds(frame) + @milliseconds(frame + 1)) / 2000.0
