@@ -1,6 +1,7 @@
-// The files that hand the breaks on, for a person's spreadsheet or for a player.
+// The files that hand the breaks on, for a person's spreadsheet, a player or the ad server.
 import csv
 import json { Json }
+import ./cue_points
 import ./cues
 import ./placement { Placement }
 import ./plan { Plan }
@@ -43,6 +44,20 @@ pub fn as_json(project: Project, placement: Placement) -> Text {
 
   json.pretty(json.encode(playlist(project, placement)))
 }
+
+// A line for each plan, as in "Heavy: 150,301,450".
+pub fn as_cue_points(project: Project, placement: Placement) -> Text {
+  var text = ""
+  for index, plan in project.plans {
+    seconds = cue_points.for_plan(placement, index, project.sources.rate)
+    text.add("{on_one_line(plan.name)}: {seconds.map(second => "{second}").join(",")}\n")
+  }
+
+  text
+}
+
+// A name's field takes no line break, but a saved copy may have one.
+fn on_one_line(name: Str) -> Text { name.replace("\r", " ").replace("\n", " ") }
 
 type Seconds = Decimal(3)
 

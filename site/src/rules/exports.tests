@@ -1,7 +1,7 @@
 import ./episode { Sources }
 import ./placement { Break }
 import ./plan { AdSeconds }
-import ./slow_clock { first_frame_of, per_second, seconds_of, timecode_of }
+import ./slow_clock { first_frame_of, per_second, seconds_beside, seconds_of, timecode_of }
 import ./timecode { Rate }
 
 // A plan of any spacing, so that the breaks stay wherever a test puts them.
@@ -53,6 +53,11 @@ test "a plan's name can't shift the CSV's columns, or run as a formula" {
   project = drop_frame_example(each("Free, \"with\" ads", "=1+1"))
   row = csv.rows(as_csv(project, placed(project)), ',')[1]
   expect row.size == 8 and row[0].ends_with(project.plans[0].name) and not row[0].starts_with("=")
+}
+
+test "a plan's name can't add a line to the cue points" {
+  project = drop_frame_example(each("Free\nHD", "Free\rHD"))
+  expect as_cue_points(project, placed(project)) == "Free HD: 60\n"
 }
 
 type Start = Int where 0 <= it < 20 * 3600
@@ -119,6 +124,23 @@ test "both exports agree with watching each plan through, at every rate and star
   ]
   expect as_json(project, placed(project))
     == json.pretty(object("title frame_rate start_timecode length plans", fields))
+}
+
+test "each plan's cue points are its breaks' nearest seconds, at every rate and start" (
+  first: ActFrames,
+  acts: Acts,
+  ads: [AdSeconds; 4],
+) {
+  rate = Rate.all[each(0..Rate.all.size)]
+  project = drawn(rate, each("", "00:59:30:00", "10:00:00:00"), first, acts, ads)
+  var lines = ""
+  for index in 0..4 {
+    breaks = project.breaks.filter(each => each.tier <= index)
+    seconds = breaks.map(each => "{seconds_beside(each.frame, rate)[0]}")
+    lines.add("Plan {index}: {seconds.join(",")}\n")
+  }
+
+  expect as_cue_points(project, placed(project)) == lines
 }
 
 fn time_json(frame: Int, offset: Int, rate: Rate) -> Text {

@@ -1,4 +1,5 @@
 // Puts what the search found into the editor's words.
+import ./cue_points { NoCuePoint }
 import ./episode { Episode }
 import ./plan { Plan }
 import ./project { Misfit, Project }
@@ -88,6 +89,19 @@ pub fn misfit_reason(misfit: Misfit, master: Timebase) -> Text {
     :early_pin(pin) =>
       "That would put the pin at {master.timecode(pin.frame)} before the first frame."
     :too_late => "That would put a scene or a pin more than a day into the episode."
+  }
+}
+
+// Says why there's no file for the ad server, and which break to move.
+pub fn no_cue_point_reason(fault: NoCuePoint, master: Timebase) -> Text {
+  match fault {
+    :hemmed_in(frame) => "The break at {master.timecode(frame)} has no cue point, since the whole "
+      + "second on each side is inside speech, a dissolve or a protected scene. "
+      + "Move it to a longer pause."
+    :same_second(first, second) => {
+      times = "{master.timecode(first)} and {master.timecode(second)}"
+      "The breaks at {times} would have the same cue point. Move them further apart."
+    }
   }
 }
 

@@ -6,7 +6,9 @@ import uploads
 import widgets/menus
 import widgets/toasts
 import ../rules/exports
+import ../rules/placement { Placement }
 import ../rules/project { Project }
+import ../rules/wording
 import ../sample/sample
 import ../state/cursor
 import ../state/desk
@@ -22,6 +24,9 @@ pub view ExportMenu() {
       </menus.MenuItem>
       <menus.MenuItem on.click={download(exports.as_json(desk.project, placement), "breaks.json")}>
         "Playlist (JSON)"
+      </menus.MenuItem>
+      <menus.MenuItem on.click={export_cue_points(placement)}>
+        "Cue points (whole seconds)"
       </menus.MenuItem>
     }
   </menus.Menu>
@@ -41,6 +46,14 @@ pub view ProjectMenu() {
     </uploads.FileButton>
     <button on.click={open(sample.project())}>"Open the sample"</button>
   </menus.Popover>
+}
+
+fn export_cue_points(placement: Placement) {
+  text = exports.as_cue_points(desk.project, placement) catch fault {
+    return refuse(wording.no_cue_point_reason(fault, desk.master))
+  }
+
+  download(text, "cue points.txt")
 }
 
 fn download(text: Str, ending: Str) {

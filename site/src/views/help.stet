@@ -18,7 +18,11 @@ pub view Help(on.close) {
         "Hold Alt to stop it snapping. The other breaks stay put unless the spacing moves them, "
         "and a pinned one never moves by itself."
       </li>
-      <li>"Export the breaks. Episode time leaves the ads out, and viewing time counts them."</li>
+      <li>
+        "Export the breaks. Episode time leaves the ads out, and viewing time counts them. "
+        "Cue points are for the ad server, and give each break its nearest whole second, "
+        "or the one on its other side if that would cut into speech, a dissolve or a protected scene."
+      </li>
     </ol>
     <shortcuts.Sheet commands={commands.all_shortcuts}/>
     <footer><button on.click={on.close()}>"Close"</button></footer>

@@ -1,0 +1,153 @@
+// Exporting cue points in whole seconds.
+import test_tabs { BrowserTab, css, role }
+import ./example { enter, example, exported, look_at, mastered, one_break, open_example, pilot_edl }
+import ./rules/episode { Sources }
+import ./rules/placement { Break }
+import ./rules/plan { Plan }
+import ./rules/project { Project }
+import ./rules/span { Span }
+import ./rules/timecode { Rate }
+
+with test_tabs
+
+const item = "Cue points (whole seconds)"
+
+const pilot = Project {
+  sources: Sources { title: "Pilot", rate: :pal, length: "10:00" },
+  plans: [one_break],
+}
+
+const two_plans = Project {
+  sources: Sources { ..pilot.sources, shots: "00:02:30:12\n00:05:00:13\n00:07:30:00" },
+  plans: example.plans,
+}
+
+const two_lines = "Light: 301\nHeavy: 150,301,450\n"
+
+// Opens a project, and pins its breaks as the editor would.
+fn open_pinned(project: Project, timecodes: [Text]) -> BrowserTab {
+  tab = open_example(project: project)
+  for timecode in timecodes {
+    expect look_at(tab, timecode) == timecode
+    tab.click("Pin here")
+  }
+
+  tab
+}
+
+test "the file has a line of cue points for each plan, and is named after the episode" {
+  tab = open_example(project: two_plans)
+  tab.click("Export")
+  expect tab.texts(role(:menuitem)) == ["Cue sheet (CSV)", "Playlist (JSON)", item]
+  tab.click(item)
+  expect tab.downloads().map(file => file.name) == ["Pilot cue points.txt"]
+  expect tab.downloads()[0].body == two_lines.bytes
+}
+
+test "cue points count from the first frame, and leave the ads out" {
+  sources = Sources { ..mastered.sources, shots: "10:02:30:12\n10:05:00:13\n10:07:30:00" }
+  tab = open_example(project: Project { ..two_plans, sources })
+  expect exported(tab, item) == two_lines
+  enter(tab, "Ad seconds of Heavy", "120")
+  expect tab.is_visible("6:00 of ads") and exported(tab, item) == two_lines
+}
+
+test "halfway goes to the earlier second, and the file follows a nudge and Undo" {
+  sources = Sources { ..pilot.sources, rate: :film }
+  tab = open_pinned(Project { ..pilot, sources }, ["00:05:00:12"])
+  expect exported(tab, item) == "Free: 300\n"
+  tab.click("Move a frame later")
+  expect exported(tab, item) == "Free: 301\n"
+  tab.click("Undo")
+  expect exported(tab, item) == "Free: 300\n"
+}
+
+test "at 23.976 fps, cue points are by the clock and not the timecode" {
+  sources = Sources {
+    ..pilot.sources,
+    rate: :ntsc_film,
+    length: "00:44:00:00",
+    start: "01:00:00:00",
+  }
+
+  plans = [Plan { ..one_break, breaks: 3, shortest_act: 300, longest_act: 900 }]
+  pins = [11, 22, 33].map(minutes => Break { frame: minutes * 60 * 24, tier: 0 })
+  tab = open_example(project: Project { sources, plans, pins })
+  expect tab.is_visible("Free break at 01:22:00:00, pinned")
+  expect exported(tab, item) == "Free: 661,1321,1982\n"
+}
+
+test "a cue point is rounded from the exact time, and not from the cue sheet's" {
+  sources = Sources { ..pilot.sources, rate: :ntsc }
+  tab = open_pinned(Project { ..pilot, sources }, ["00:05:00:06"])
+  expect exported(tab, "Cue sheet (CSV)").lines()[1].starts_with("Free,1,00:05:00:06,300.500,")
+  expect exported(tab, item) == "Free: 301\n"
+}
+
+test "in drop-frame, a cue point counts from the first frame too" {
+  sources = Sources { ..pilot.sources, rate: :ntsc_drop, start: "00:59:30;00" }
+  tab = open_pinned(Project { ..pilot, sources }, ["01:05:00;02"])
+  expect exported(tab, item) == "Free: 330\n"
+}
+
+test "exporting cue points changes nothing, and there are none while the spacing is impossible" {
+  tab = open_example(project: two_plans)
+  (sheet, playlist) = (exported(tab, "Cue sheet (CSV)"), exported(tab, "Playlist (JSON)"))
+  expect exported(tab, item) == two_lines
+  expect exported(tab, "Cue sheet (CSV)") == sheet and exported(tab, "Playlist (JSON)") == playlist
+  expect sheet.lines()[1].starts_with("Light,1,00:05:00:13,300.520,")
+  expect tab.count(css(".handle")) == 4 and tab.count(css(".handle[aria-label$=pinned]")) == 0
+  expect tab.is_disabled("Undo")
+
+  enter(tab, "Shortest act of Heavy", "3:00")
+  expect tab.has_text(css(".report"), "Heavy's 4 acts of at least 3:00 come to 12:00")
+  expect tab.is_disabled("Export") and not tab.is_visible(item)
+}
+
+test "the server never stops inside a line, a scene or a dissolve that a break only touches" {
+  edl = pilot_edl.replace("D    050", "D    030")  // It runs from 4:59 to 5:00.2.
+  project = each(
+    Project { ..pilot, sources: Sources { ..pilot.sources, dialogue: "4:58 5:00.2 Goodbye." } },
+    Project { ..pilot, scenes: [Span { start: 7000, end: 7505, label: "Vigil" }] },
+    Project { ..pilot, sources: Sources { ..pilot.sources, start: "01:00:00:00", shots: edl } },
+  )
+  tab = open_example(project: project.with_pin(Break { frame: 7505, tier: 0 }))
+  expect exported(tab, item) == "Free: 301\n"
+}
+
+test "music doesn't move a cue point" {
+  sources = Sources { ..two_plans.sources, music: "5:00.6 5:30 Waltz" }
+  expect exported(open_example(project: Project { ..two_plans, sources }), item) == two_lines
+}
+
+test "a break with no clear second is named, and there's no file until it's moved" {
+  dialogue = "10:04:58 10:05:00.2 Goodbye.\n10:05:00.8 10:05:03 Wait!"
+  sources = Sources { ..mastered.sources, shots: "", dialogue }
+  tab = open_pinned(Project { ..pilot, sources }, ["10:05:00:20"])
+  expect exported(tab, item) == "" and tab.downloads().is_empty()
+  expect tab.is_visible(
+    "The break at 10:05:00:20 has no cue point, since the whole second on each side is inside "
+      + "speech, a dissolve or a protected scene. Move it to a longer pause."
+  )
+  expect exported(tab, "Cue sheet (CSV)").lines()[1].starts_with("Free,1,10:05:00:20,300.800,")
+  tab.click("Move a frame later")
+  expect exported(tab, item) == "Free: 303\n"
+}
+
+test "two breaks that would share a second are named, and there's no file" {
+  plans = [Plan { ..one_break, breaks: 2, shortest_act: 1 }]
+  scenes = [Span { start: 7000, end: 7505, label: "Vigil" }]
+  pins = [7505, 7530].map(frame => Break { frame, tier: 0 })
+  tab = open_example(project: Project { ..pilot, plans, scenes, pins })
+  expect exported(tab, item) == "" and tab.downloads().is_empty()
+  expect tab.is_visible(
+    "The breaks at 00:05:00:05 and 00:05:01:05 would have the same cue point. "
+      + "Move them further apart."
+  )
+}
+
+test "the help mentions cue points" {
+  tab = open_example()
+  tab.click("How it works")
+  expect tab.has_text(css(".help"), "Cue points are for the ad server")
+}
