@@ -1,6 +1,8 @@
 // Exporting cue points in whole seconds.
 import test_tabs { BrowserTab, css, role }
-import ./example { enter, example, exported, look_at, mastered, one_break, open_example, pilot_edl }
+import ./example {
+  enter, example, exported, look_at, mastered, one_break, open_example, pilot_edl, protect,
+}
 import ./rules/episode { Sources }
 import ./rules/placement { Break }
 import ./rules/plan { Plan }
@@ -113,6 +115,18 @@ test "the server never stops inside a line, a scene or a dissolve that a break o
   )
   tab = open_example(project: project.with_pin(Break { frame: 7505, tier: 0 }))
   expect exported(tab, item) == "Free: 301\n"
+}
+
+test "the editor is told which breaks didn't get their nearest second, and only those" {
+  tab = open_example(project: two_plans)
+  expect exported(tab, item) == two_lines and not tab.screen().contains("the nearest second")
+  protect(tab, "Vigil", "2:20", "00:02:30:12")
+  protect(tab, "Wake", "00:05:00:13", "5:10")
+  expect exported(tab, item) == "Light: 300\nHeavy: 151,300,450\n"
+  expect tab.is_visible(
+    "At 00:02:30:12 and 00:05:00:13, the nearest second is inside speech, a dissolve or a "
+      + "protected scene. So the cue point is the second on the break's other side."
+  )
 }
 
 test "music doesn't move a cue point" {

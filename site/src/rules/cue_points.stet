@@ -30,6 +30,13 @@ pub fn for_break(frame: Int, unbreakable: [Span], rate: Rate) -> Int? {
   if is_clear(other, unbreakable, rate) { other } else { none }
 }
 
+// The frames of the breaks that can't have their nearest second.
+pub fn displaced(placement: Placement, rate: Rate) -> List<Int> {
+  placement.breaks
+    .map(each => each.frame)
+    .filter(frame => not is_clear(rate.nearest_second(frame), placement.brief.unbreakable, rate))
+}
+
 // At some rates a second falls partway through a frame, so it's compared by its exact time.
 fn is_clear(second: Int, unbreakable: [Span], rate: Rate) -> Bool {
   time = second * 1000 * rate.base

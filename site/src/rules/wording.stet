@@ -105,6 +105,13 @@ pub fn no_cue_point_reason(fault: NoCuePoint, master: Timebase) -> Text {
   }
 }
 
+// Says why the breaks at these frames don't have the cue points that the editor would expect.
+pub fn displaced_notice(frames: [Int], master: Timebase) -> Text {
+  times = listed(frames.map(frame => master.timecode(frame)))
+  "At {times}, the nearest second is inside speech, a dissolve or a protected scene. "
+    + "So the cue point is the second on the break's other side."
+}
+
 // Shows the two ways of typing a timecode, as in "12:30 or 00:12:30:00".
 pub fn example_times(master: Timebase) -> Text {
   second = master.example(750)

@@ -5,6 +5,7 @@ import json
 import uploads
 import widgets/menus
 import widgets/toasts
+import ../rules/cue_points
 import ../rules/exports
 import ../rules/placement { Placement }
 import ../rules/project { Project }
@@ -54,6 +55,10 @@ fn export_cue_points(placement: Placement) {
   }
 
   download(text, "cue points.txt")
+  displaced = cue_points.displaced(placement, desk.rate)
+  if not displaced.is_empty() {
+    toasts.show(wording.displaced_notice(displaced, desk.master), duration: 10s)
+  }
 }
 
 fn download(text: Str, ending: Str) {
