@@ -1,14 +1,61 @@
 // The ad server can only stop an episode on a whole second by the clock. This file finds one for
 // each break, which keeps out of speech, dissolves and protected scenes just as the break does.
+import ./episode { Episode }
 import ./placement { Placement }
+import ./project { Project }
 import ./span { Span }
 import ./timecode { Rate }
 
 // Why a placement has no cue points. Each case has the frames of the breaks that are at fault.
 pub type NoCuePoint = hemmed_in(frame: Int) | same_second(first: Int, second: Int)
 
+// How long after a frame's start a second comes, in units of which a second has 1000 * rate.base.
+spec fn lag(second: Int, frame: Int, rate: Rate) -> Int {
+  second * 1000 * rate.base - frame * rate.period_ms
+}
+
+spec fn is_beside(second: Int, frame: Int, rate: Rate) -> Bool {
+  lag(second, frame, rate).abs() < 1000 * rate.base
+}
+
+spec fn is_nearest(second: Int, frame: Int, rate: Rate) -> Bool {
+  -500 * rate.base <= lag(second, frame, rate) < 500 * rate.base
+}
+
+// Whether stopping at this second would leave a span begun and not finished.
+spec fn interrupts(second: Int, spans: [Span], rate: Rate) -> Bool {
+  any span in spans {
+    lag(second, span.start, rate) > 0 and lag(second, span.end, rate) < 0
+  }
+}
+
 // One plan's cue points, in order.
 pub fn for_plan(placement: Placement, plan: Size, rate: Rate) -> List<Int> {
+  spec breaks = placement.frames(plan)
+  spec spans = placement.brief.unbreakable
+
+  // Each break has one. It doesn't depend on the plan, so a shared break has the same one in all.
+  claim if succeeds {
+    result.size == breaks.size
+      and every i, frame in breaks { for_break(frame, spans, rate) == some(result[i]) }
+  }
+
+  // Viewers get each lot of ads at a time of its own, close to its break, and nobody is cut off.
+  claim if succeeds {
+    (every i in 1..result.size { result[i - 1] < result[i] }) and every i, second in result {
+      is_beside(second, breaks[i], rate) and not interrupts(second, spans, rate)
+    }
+  }
+
+  // They're refused only for the reason that's given.
+  claim if fails :hemmed_in(frame) { breaks.has(frame) and for_break(frame, spans, rate) is none }
+  claim if fails :same_second(first, second) {
+    breaks.has(first)
+      and breaks.has(second)
+      and first < second
+      and for_break(first, spans, rate) == for_break(second, spans, rate)
+  }
+
   frames = placement.frames(plan)
   var seconds = List<Int>()
   for i, frame in frames {
@@ -21,8 +68,55 @@ pub fn for_plan(placement: Placement, plan: Size, rate: Rate) -> List<Int> {
   seconds
 }
 
+// This goes from the editor's project to the server, which stops only inside the episode, and never
+// in a line, a dissolve or a protected scene.
+pub proof fn the_server_cuts_nothing(
+  project: Project,
+  episode: Episode,
+  placement: Placement,
+  plan: Size,
+) {
+  require plan < project.plans.size and placement.brief == project.brief(episode)
+
+  spec rate = episode.rate
+  claim if for_plan(placement, plan, rate) returns seconds {
+    every second in seconds { second > 0 and lag(second, episode.length, rate) < 0 }
+  }
+
+  claim if for_plan(placement, plan, rate) returns seconds {
+    every second in seconds {
+      not interrupts(second, episode.lines, rate)
+        and not interrupts(second, episode.dissolves, rate)
+    }
+  }
+
+  claim if for_plan(placement, plan, rate) returns seconds {
+    every second in seconds { not interrupts(second, project.scenes, rate) }
+  }
+
+  frames = placement.frames(plan)
+  prove placement.brief.spacings[plan].shortest >= rate.base
+  prove if frames.size > 0 {
+    frames[0] >= rate.base and frames[frames.size - 1] <= episode.length - rate.base
+  }
+
+  prove every frame in frames { rate.base <= frame <= episode.length - rate.base }
+}
+
 // The nearest second, or the one on the break's other side if the nearest is inside something.
 pub fn for_break(frame: Int, unbreakable: [Span], rate: Rate) -> Int? {
+  claim if result is some(second) {
+    is_beside(second, frame, rate) and not interrupts(second, unbreakable, rate)
+  }
+
+  // The nearest is passed over only if it cuts something, and there's none only if both do.
+  claim every second: Int {
+    if not interrupts(second, unbreakable, rate) {
+      (if is_nearest(second, frame, rate) { result == some(second) })
+        and if is_beside(second, frame, rate) { result is not none }
+    }
+  }
+
   nearest = rate.nearest_second(frame)
   if is_clear(nearest, unbreakable, rate) { return nearest }
   error = nearest * 1000 * rate.base - frame * rate.period_ms

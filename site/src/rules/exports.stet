@@ -7,6 +7,7 @@ import ./placement { Placement }
 import ./plan { Plan }
 import ./project { Project }
 import ./timebase { Timebase }
+import ./timecode { Rate }
 
 const csv_columns: List<Text> = [
   "Plan",
@@ -47,13 +48,34 @@ pub fn as_json(project: Project, placement: Placement) -> Text {
 
 // A line for each plan, as in "Heavy: 150,301,450".
 pub fn as_cue_points(project: Project, placement: Placement) -> Text {
+  claim if succeeds {
+    result.bytes
+      == range_list(0, project.plans.size).flat_map(index => cue_line(project, placement, index))
+  }
+
   var text = ""
   for index, plan in project.plans {
+    invariant text.bytes
+      == range_list(0, index).flat_map(done => cue_line(project, placement, done))
+
     seconds = cue_points.for_plan(placement, index, project.sources.rate)
-    text.add("{on_one_line(plan.name)}: {seconds.map(second => "{second}").join(",")}\n")
+    line = "{on_one_line(plan.name)}: {seconds.map(second => "{second}").join(",")}\n"
+    prove seconds == cue_seconds(placement, index, project.sources.rate)
+    prove line.bytes == cue_line(project, placement, index)
+    text.add(line)
   }
 
   text
+}
+
+spec fn cue_line(project: Project, placement: Placement, index: Int) -> [u8] {
+  seconds = cue_seconds(placement, index, project.sources.rate)
+  "{on_one_line(project.plans[index].name)}: {seconds.map(second => "{second}").join(",")}\n".bytes
+}
+
+spec fn cue_seconds(placement: Placement, index: Int, rate: Rate) -> [Int] {
+  placement.frames(index)
+    .map(frame => cue_points.for_break(frame, placement.brief.unbreakable, rate) else -1)
 }
 
 // A name's field takes no line break, but a saved copy may have one.

@@ -3,7 +3,7 @@ import json { Json }
 import ./choosing { Outcome }
 import ./edl { is_edl, stated_dissolve }
 import ./episode { Episode, Sources }
-import ./placement { Break, Brief, Spacing, act_lengths }
+import ./placement { Break, Brief, Spacing, act_lengths, plans_nest }
 import ./plan { Plan, most_plans }
 import ./roles { stated_times }
 import ./scoring { Pause }
@@ -76,6 +76,19 @@ pub fn Project.brief(self, episode: Episode) -> Brief {
     episode.lines.has(span)
       or episode.dissolves.has(span)
       or any scene in @scenes { scene.start <= span.start and span.end <= scene.end }
+  }
+
+  // None of them is left out, and nor is any plan.
+  claim every span in episode.lines + episode.dissolves { result.unbreakable.has(span) }
+  claim every scene in @scenes {
+    scene.start >= episode.length or any span in result.unbreakable {
+      span.start == scene.start and span.end == min(scene.end, episode.length)
+    }
+  }
+
+  claim result.length == episode.length and result.spacings.size == @plans.size
+  claim every i, plan in @plans {
+    result.spacings[i].shortest == plan.shortest_act * episode.rate.base
   }
 
   scenes = @scenes
@@ -420,6 +433,15 @@ pub proof fn shown_pins_hold(
   claim if project.is_pinned_in(plan, frame)
       and project.arrange(episode, pauses) returns :placed(placement) {
     placement.frames(plan).has(frame)
+  }
+
+  // A heavier plan has the breaks of the pin's own.
+  if project.arrange(episode, pauses) returns :placed(placed) {
+    prove every pin in project.pins {
+      if pin.tier <= plan { placed.frames(plan).has(pin.frame) }
+    } by {
+      if pin.tier <= plan { plans_nest(placed, pin.tier, plan) }
+    }
   }
 }
 
