@@ -1,0 +1,42 @@
+// The episode's length, and what it leaves of an EDL.
+import test_tabs { BrowserTab, css }
+import ./example { exported, one_break, open_example }
+import ./rules/episode { Sources }
+import ./rules/plan { Plan }
+import ./rules/project { Project }
+
+with test_tabs
+
+const two_reels = """
+  TITLE: Pilot
+  001  A V C 00:00:00:00 00:22:00:00 01:00:00:00 01:22:00:00
+  002  B V C 00:00:00:00 00:22:00:00 01:22:00:00 01:44:00:00
+  """
+
+fn pilot(length: Str) -> Project {
+  Project {
+    sources: Sources {
+      title: "Pilot",
+      rate: :ntsc_film,
+      length,
+      start: "01:00:00:00",
+      shots: two_reels,
+    },
+    plans: [Plan { ..one_break, shortest_act: 600, longest_act: 1800 }],
+  }
+}
+
+fn last_frame(tab: BrowserTab) -> Int? {
+  playlist = exported(tab, "Playlist (JSON)")
+  playlist.split_text(`"last_frame":`).list().last()?.cut(',').0.trim().to_int()
+}
+
+test "a saved length of 44:00 plays all 44 minutes of the master" {
+  tab = open_example(project: pilot(each("44:00", "0:44:00")))
+  expect tab.is_visible("00:44:00:00 at 23.976 fps") and last_frame(tab) == 63_359
+}
+
+test "a length in bare seconds or with a fraction is by the clock" {
+  tab = open_example(project: pilot(each("2640", "44:00.0")))
+  expect tab.is_visible("00:43:57:09 at 23.976 fps") and last_frame(tab) == 63_296
+}
