@@ -40,3 +40,12 @@ test "a length in bare seconds or with a fraction is by the clock" {
   tab = open_example(project: pilot(each("2640", "44:00.0")))
   expect tab.is_visible("00:43:57:09 at 23.976 fps") and last_frame(tab) == 63_296
 }
+
+test "a saved length that only fitted by the clock is offered for mending" {
+  tab = open_example(project: pilot("4:00:10"))
+  tab.click("Mend its lists")
+  expect tab.is_visible("Give the episode's length, as 44:00. It can be from a second to 4 hours.")
+  tab.type("Length", "4:00:00")
+  tab.click("Place the breaks")
+  expect tab.is_visible("04:00:00:00 at 23.976 fps")
+}

@@ -61,13 +61,14 @@ pub fn Episode.master(self) -> Timebase { Timebase { rate: @rate, start: @start 
 
 pub const longest_hours = 4
 
+// A length is read as a place on a ruler that starts at zero, whatever the master starts at.
 pub fn Sources.read_length(self) -> Int? {
   // Given as a timecode, it has every frame that comes before that one, and no other.
   claim if result is some(length) and @rate.read_label(@length) is some(label) {
     @rate.timecode_parts(length - 1) < label <= @rate.timecode_parts(length)
   }
 
-  frames = try @rate.read(@length, :nearest)
+  frames = try Timebase { rate: @rate }.read_place(@length, :nearest)
   if @rate.frames_in(1) <= frames <= @rate.frames_in(longest_hours * 3600) { frames } else { none }
 }
 
