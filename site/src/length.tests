@@ -1,5 +1,5 @@
 // The episode's length, and what it leaves of an EDL.
-import test_tabs { BrowserTab, css }
+import test_tabs { BrowserTab, css, role }
 import ./example { exported, one_break, open_example }
 import ./rules/episode { Sources }
 import ./rules/plan { Plan }
@@ -48,4 +48,22 @@ test "a saved length that only fitted by the clock is offered for mending" {
   tab.type("Length", "4:00:00")
   tab.click("Place the breaks")
   expect tab.is_visible("04:00:00:00 at 23.976 fps")
+}
+
+test "the dialog says when the end cuts a picture event short, whichever list is on show" {
+  tab = open_example(project: pilot("44:00"))
+  tab.click("Edit the lists")
+  tab.click(role(:tab, each("Shot changes", "Dialogue")))
+  for length in ["44:00", "22:00", "45:00", ""] {
+    tab.type("Length", length)
+    expect not tab.has_text(css("dialog"), "cut short")
+  }
+
+  tab.type("Length", "2640")
+  expect tab.is_visible(
+    "A picture event of the EDL is cut short. It runs to 01:44:00:00, "
+      + "but the episode ends at 01:43:57:09."
+  )
+  tab.click("Place the breaks")
+  expect tab.is_visible("00:43:57:09 at 23.976 fps") and last_frame(tab) == 63_296
 }

@@ -6,12 +6,14 @@ import ./timebase { Timebase }
 import ./tokens { lines_of }
 
 // Only an EDL has dissolves, picture events that are `left_out` for being outside the episode, or a
-// `refusal` that's no one line's fault.
+// `refusal` that's no one line's fault. If the episode's end cuts its picture short, `lost_until`
+// is where that would have ended.
 pub data Shots {
   cuts: List<Int>,
   mistakes: List<Mistake>,
   dissolves: List<Span> = [],
   left_out: Size = 0,
+  lost_until: Int? = none,
   refusal: Text? = none,
 }
 
@@ -33,6 +35,10 @@ pub fn from_edl(text: Str, master: Timebase, length: Int) -> Shots {
     mistakes: reading.mistakes,
     dissolves: dissolves_of(events, length),
     left_out: events.count(event => is_left_out(event, length)),
+    lost_until: events
+      .filter(event => event.record_in < length < event.record_out)
+      .map(event => event.record_out)
+      .max(),
     refusal: refusal(events, master, length),
   }
 }

@@ -99,6 +99,10 @@ test "frame by frame, an EDL has the cuts and dissolves that its events give" (
   }
 
   expect shots.cuts == cuts and shots.mistakes == []
+
+  // An event is cut short if it has the episode's last frame and the next one too.
+  lost = picture.filter(each => each.record_in() <= length - 1 and length <= each.record_out() - 1)
+  expect shots.lost_until == lost.map(each => each.record_out()).max()
 }
 
 // A subtitle and a music cue go with the EDL, one by the clock and one in timecode.

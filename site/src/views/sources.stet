@@ -24,7 +24,8 @@ table Kind | title: Str     | noun: Str {
 }
 
 // What was found in a list, and what's wrong with its lines or with the whole of it.
-data Tally { found: Text, mistakes: List<Mistake>, refusal: Text? = none }
+// A `warning` holds nothing up.
+data Tally { found: Text, mistakes: List<Mistake>, refusal: Text? = none, warning: Text? = none }
 
 fn Tally.is_wrong(self) -> Bool { not @mistakes.is_empty() or @refusal is not none }
 
@@ -134,6 +135,7 @@ view Form(subject: Subject, on.close) {
       if @is_new { "Paste a new episode" } else { "Edit the episode's lists" }
     </h2>
     <Basics draft={edit @draft}/>
+    if @tallies[0].warning is some(warning) { <p class="alert warning" role="status">{warning}</p> }
     <tabs.Tabs
       id="lists"
       aria-label="Lists"
@@ -327,7 +329,14 @@ fn tally_shots(draft: Sources) -> Tally {
     "{cuts} found"
   }
 
-  Tally { found, mistakes: shots.mistakes, refusal: shots.refusal }
+  warning = cut_short_warning(draft, shots.lost_until)
+  Tally { found, mistakes: shots.mistakes, refusal: shots.refusal, warning }
+}
+
+fn cut_short_warning(draft: Sources, lost_until: Int?) -> Text? {
+  (length, out, master) = (try draft.read_length(), try lost_until, draft.master())
+  "A picture event of the EDL is cut short. It runs to {master.timecode(out)}, "
+    + "but the episode ends at {master.timecode(length)}."
 }
 
 fn counted(count: Size, noun: Str) -> Text { count.with_noun(noun, "{noun}s") }
