@@ -5,6 +5,7 @@ import ./example {
 }
 import ./rules/episode { Sources }
 import ./rules/placement { Break }
+import ./rules/plan { Plan }
 import ./rules/project { Project }
 import ./rules/span { Span }
 import ./rules/timecode { Rate }
@@ -154,4 +155,28 @@ test "in drop-frame, a break is at its master's timecode, and its viewing time c
   // The CSV has quotes wherever a spreadsheet might split a row at its semicolons.
   expect exported(tab, "Cue sheet (CSV)").lines()[1].replace("\"", "")
     == "Free,1,01:05:00;02,330.063,00:05:30;02,330.063,00:06:00;04,360.093"
+}
+
+const long_master = Project {
+  sources: Sources { rate: :pal, length: "1:30:00", start: "01:00:00:00", shots: "5:30" },
+  plans: [Plan { ..one_break, shortest_act: 60, longest_act: 5400 }],
+}
+
+test "a scene's time with a colon and a fraction is the master's, and bare seconds aren't" {
+  (from, to) = each(("1:05:00.5", "1:06:00.5"), ("300.5", "360.5"))
+  tab = open_example(project: long_master)
+  expect tab.is_visible("Free break at 01:05:30:00")
+  protect(tab, "Vigil", from, to)
+  expect scene_times(tab, "Vigil") == "01:05:00:12 to 01:06:00:13"
+  expect tab.count("Free break at 01:05:30:00") == 0 and tab.count(css(".handle")) == 1
+}
+
+test "a time with a fraction is refused before the start, however close it is" {
+  (field, typed) = (each("From", "To", "Go to"), each("5:00.5", "59:59.99"))
+  tab = open_example(project: long_master)
+  tab.type("From", "1:05:00")
+  tab.type("To", "1:06:00")
+  enter(tab, field, typed)
+  expect tab.is_visible("That's before the episode starts, at 01:00:00:00.")
+  expect tab.is_disabled("Undo") and tab.texts(css(".clocks dd"))[0] == "01:05:30:00"
 }
