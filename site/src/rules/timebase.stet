@@ -96,6 +96,15 @@ pub fn Timebase.read(self, text: Str, rounding: Rounding) -> Int? {
 // timecode, as it is on the ruler. Bare seconds and times with a fraction are by the clock, and
 // count from the first frame.
 pub fn Timebase.read_place(self, text: Str, rounding: Rounding) -> Int? {
+  // A time by the clock is refused just if it's before the start. Otherwise it's as far in as it
+  // says, to within a frame. With a colon it's the master's.
+  claim if @rate.read_label(text) is none and read_microseconds(text) is some(time) {
+    since_start = if text.has(':') { time - @start * 1_000_000 } else { time }
+    result is some(frame)
+      and (frame < 0) == (since_start < 0)
+      and (frame * @rate.period_ms * 1000 - since_start * @rate.base).abs() < @rate.period_ms * 1000
+  }
+
   (seconds, frames) = @rate.read_label(text) else return @rate.read(text, rounding)
   @first_frame_from(seconds, frames: frames)
 }

@@ -1,4 +1,4 @@
-import ./slow_clock { first_frame_of, timecode_of }
+import ./slow_clock { first_frame_of, frames_heard, timecode_of }
 
 test "a start is a timecode on a whole second, or blank" {
   expect ["", " ", "00:00:00:00", "01:00:00:00", " 10:00:00 ", "00:59:00:00", "23:59:59:00"].map(
@@ -41,4 +41,25 @@ test "a ruler's label is the master's, and seconds count from the first frame" (
   }
 
   expect master.read_place(each("300", "5:00.0"), :up) == master.rate.read("300", :up)
+}
+
+type Millisecond = Int where 0 <= it < 1000
+
+test "a place with a colon and a fraction is where a list of the master's times would have it" (
+  master: Timebase,
+  seconds_in: i16,
+  millisecond: Millisecond,
+) {
+  second = (master.start + seconds_in).clamp(0, day_seconds - 1)
+  time = (second - master.start) * 1000 + millisecond
+  for text in [".", ","].map(mark => "{master.label(second)}{mark}{millisecond.zero_pad(3)}") {
+    [down, nearest, up] = Rounding.all.filter_map(rounding => master.read_place(text, rounding))
+      else panic("it's a time")
+    if time < 0 {
+      expect down < 0 and nearest < 0 and up < 0
+    } else {
+      expect (down, up) == frames_heard(time, time, master.rate)
+      expect nearest == master.read(text, :nearest)
+    }
+  }
 }
