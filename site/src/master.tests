@@ -50,7 +50,7 @@ test "a new episode offers the last one's start, and one that can't be is refuse
 
 test "Go to takes the master's timecodes, and seconds from the first frame" {
   tab = open_example(project: mastered)
-  expect look_at(tab, each("10:05:00", "10:05:00:00", "300", "5:00.0")) == "10:05:00:00"
+  expect look_at(tab, each("10:05:00", "10:05:00:00", "300", "10:05:00.0")) == "10:05:00:00"
 }
 
 test "Go to refuses a timecode before the start, and its hint is the master's" {

@@ -93,8 +93,8 @@ pub fn Timebase.read(self, text: Str, rounding: Rounding) -> Int? {
 }
 
 // Reads a place on the timeline, which is negative if it's before the start. There 40:00 is a
-// timecode, as it is on the ruler. Bare seconds and times with a fraction are by the clock, and
-// count from the first frame.
+// timecode, as it is on the ruler, and 40:00.5 is read as in a list of the master's times. Bare
+// seconds count from the first frame.
 pub fn Timebase.read_place(self, text: Str, rounding: Rounding) -> Int? {
   // A time by the clock is refused just if it's before the start. Otherwise it's as far in as it
   // says, to within a frame. With a colon it's the master's.
@@ -105,6 +105,12 @@ pub fn Timebase.read_place(self, text: Str, rounding: Rounding) -> Int? {
       and (frame * @rate.period_ms * 1000 - since_start * @rate.base).abs() < @rate.period_ms * 1000
   }
 
-  (seconds, frames) = @rate.read_label(text) else return @rate.read(text, rounding)
-  @first_frame_from(seconds, frames: frames)
+  if @rate.read_label(text) is some((seconds, frames)) {
+    return @first_frame_from(seconds, frames: frames)
+  }
+
+  if not text.has(':') { return @rate.read(text, rounding) }
+
+  // A time that's just before the start mustn't be rounded to the first frame.
+  @read(text, if try @read(text, :down) < 0 { :down } else { rounding })
 }

@@ -40,7 +40,7 @@ test "a ruler's label is the master's, and seconds count from the first frame" (
       == first_frame_of(second, master.rate) - first_frame_of(master.start, master.rate)
   }
 
-  expect master.read_place(each("300", "5:00.0"), :up) == master.rate.read("300", :up)
+  expect master.read_place(each("300", "300.0"), :up) == master.rate.read("300", :up)
 }
 
 type Millisecond = Int where 0 <= it < 1000
