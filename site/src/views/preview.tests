@@ -1,5 +1,5 @@
 import test_tabs { css }
-import ../example { enter, example, open_example }
+import ../example { enter, example, one_break, open_example }
 import ../rules/episode { Sources }
 import ../rules/placement { Break }
 import ../rules/project { Project }
@@ -67,4 +67,17 @@ test "the page keeps its height as the cursor moves, so that nothing jumps under
     enter(tab, "Go to", time)
     expect tab.bounding_box(css(".preview")).height == height
   }
+}
+
+test "WebVTT's escapes show as their characters, and SRT has none" {
+  (dialogue, shown) = each(
+    (
+      "WEBVTT\n\n04:50.000 --> 04:55.000\n<i>Tom &amp; Jerry &lt;3 &amp;lt;</i>",
+      "Tom & Jerry <3 &lt;",
+    ),
+    ("1\n00:04:50,000 --> 00:04:55,000\nTom &amp; Jerry", "Tom &amp; Jerry"),
+  )
+  sources = Sources { rate: :pal, length: "10:00", shots: "5:00", dialogue }
+  tab = open_example(project: Project { sources, plans: [one_break] })
+  expect tab.texts(css("figcaption"))[0] == "Last line {shown}"
 }
