@@ -314,3 +314,26 @@ test "a line with a time before the start is marked, however near it is" {
   expect read_cuts(early, master, hour).mistakes == marked
   expect read_cuts("01:00:00:00\n01:00:00,000\n01:00:00:01", master, hour) == Reading { found: [1] }
 }
+
+// The words are built from pieces of escapes, so that they often look like one themselves.
+table Piece  | shown: Str | written: Str {
+  ampersand  | "&"        | "&amp;"
+  less       | "<"        | "&lt;"
+  greater    | ">"        | "&gt;"
+  hard_space | "\u{a0}"   | "&nbsp;"
+  amp_name   | "amp;"     | "amp;"
+  less_name  | "lt;"      | "lt;"
+  space_name | "nbsp;"    | "nbsp;"
+  letter     | "i"        | "i"
+  italics    | ""         | "<i>"
+}
+
+test "whatever a subtitle says, it reads back from WebVTT, and SRT's is left as written" (
+  lines: [List<Piece>; 2],
+) {
+  written = lines.map(line => "A{line.map(piece => piece.written).join("")}")
+  shown = lines.map(line => "A{line.map(piece => piece.shown).join("")}")
+  subtitle = "00:01.000 --> 00:02.000\n{written.join("\n")}"
+  expect spans("WEBVTT\n\n{subtitle}").found.map(span => span.label) == [shown.join(" ")]
+  expect spans(subtitle).found.map(span => span.label) == [written.join(" ").replace("<i>", "")]
+}
