@@ -1,6 +1,6 @@
 // Reads the lists that an editor pastes. A line that can't be read is always reported, since a
 // spoken line that was skipped could have a break put through it.
-import ./roles { is_aside, is_plain, roles_of, starts_as_row, stated_times }
+import ./roles { has_webvtt_header, is_aside, is_plain, roles_of, starts_as_row, stated_times }
 import ./span { Span }
 import ./timebase { Timebase }
 import ./tokens {
@@ -128,6 +128,10 @@ pub fn read_spans(text: Str, timebase: Timebase, length: Int) -> Reading<Span> {
     }
   }
 
+  if has_webvtt_header(lines) {
+    found = found.map(span => Span { ..span, label: unescaped(span.label) })
+  }
+
   Reading { found: found.sorted_by(span => span.start), mistakes }
 }
 
@@ -223,4 +227,9 @@ fn with_caption(label: Str, line: Str) -> Text {
   }
 
   caption.trim()
+}
+
+// WebVTT's escapes. The ampersand's comes last, so that it can't begin another.
+fn unescaped(label: Str) -> Text {
+  label.replace("&lt;", "<").replace("&gt;", ">").replace("&nbsp;", "\u{a0}").replace("&amp;", "&")
 }

@@ -42,7 +42,7 @@ pub fn roles_of(lines: [Text], timebase: Timebase) -> List<Role> {
     result[i] is not :doubtful_words or is_subtitle_open(lines, i)
   }
 
-  is_webvtt = lines.any(line => line.cut(' ').0 == "WEBVTT")
+  is_webvtt = has_webvtt_header(lines)
   var roles = List<Role>(), block = Block.list
   for index, line in lines {
     invariant every i in 0..index {
@@ -83,6 +83,8 @@ pub fn roles_of(lines: [Text], timebase: Timebase) -> List<Role> {
 
   roles
 }
+
+pub fn has_webvtt_header(lines: [Text]) -> Bool { lines.any(line => line.cut(' ').0 == "WEBVTT") }
 
 // The frames that a line's first two words name, rounded outward. Only the claims use this.
 pub fn stated_times(line: Str, timebase: Timebase) -> (Int, Int)? {
