@@ -68,6 +68,40 @@ test "breaks are found whenever some would keep the rules" (
   }
 }
 
+// Breaks that were placed under other rules, with no scenes or pins and perhaps one plan fewer.
+fn placed_before(brief: Brief, pauses: [Pause], is_loose: Bool, is_plan_new: Bool) -> List<Break> {
+  length = brief.length
+  spacings = brief.spacings[..max(brief.spacings.size - (if is_plan_new { 1 } else { 0 }), 1)].map(
+    spacing => if is_loose { Spacing { ..spacing, shortest: 1, longest: length } } else { spacing }
+  )
+  :placed(placement) = choose(Brief { length, unbreakable: [], spacings }, pauses) else return []
+  placement.breaks
+}
+
+test "no break moves, or changes plans, that needn't" (
+  sketch: Sketch,
+  points: [u8; small_briefs.length],
+  is_loose: Bool,
+  is_plan_new: Bool,
+) {
+  pauses = List.filled_by(points.size, frame => Pause { frame, points: points[frame] })
+  for brief in sketch.briefs() {
+    previous = placed_before(brief, pauses, is_loose, is_plan_new)
+    :placed(placement) = choose(brief, pauses, previous: previous) else continue
+    stayed = previous.filter(each => placement.breaks.has(each))
+    for moved in previous.filter(each => not stayed.has(each)) {
+      expect not can_be_kept(brief, staying: stayed + [moved])
+    }
+
+    // Several move only if no one of them, or of the others, would have been enough.
+    if previous.size - stayed.size > 1 {
+      for one in previous {
+        expect not can_be_kept(brief, staying: previous.filter(each => each != one))
+      }
+    }
+  }
+}
+
 type Tier = Size where it < 4
 type ActFrames = Int where 1 <= it <= 26_000
 

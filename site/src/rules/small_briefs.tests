@@ -50,15 +50,16 @@ fn Sketch.brief(self) -> Brief {
 }
 
 // The slow model, which shares no code with the search or with Placement's check. It tries every
-// set of frames for the heaviest plan, then every subset of that for the next, and so on.
-pub fn can_be_kept(brief: Brief) -> Bool {
+// set of frames for the heaviest plan, then every subset of that for the next, and so on. The
+// `staying` breaks have to be in just the plans that they were in.
+pub fn can_be_kept(brief: Brief, staying: [Break] = []) -> Bool {
   clear = List
     .filled_by(length - 1, i => i + 1)
     .filter(frame => brief.unbreakable.all(span => frame <= span.start or frame >= span.end))
-  can_choose(brief, brief.spacings.size, clear)
+  can_choose(brief, staying, brief.spacings.size, clear)
 }
 
-fn can_choose(brief: Brief, plans_left: Size, from: [Int]) -> Bool {
+fn can_choose(brief: Brief, staying: [Break], plans_left: Size, from: [Int]) -> Bool {
   if plans_left == 0 { return true }
   spacing = brief.spacings[plans_left - 1]
   subsets(from, spacing.breaks).any(frames => {
@@ -66,7 +67,8 @@ fn can_choose(brief: Brief, plans_left: Size, from: [Int]) -> Bool {
     gaps = List.filled_by(frames.size + 1, i => edges[i + 1] - edges[i])
     gaps.all(gap => spacing.shortest <= gap <= spacing.longest)
       and brief.pins.all(pin => pin.tier >= plans_left or frames.has(pin.frame))
-      and can_choose(brief, plans_left - 1, frames)
+      and staying.all(each => frames.has(each.frame) == (each.tier < plans_left))
+      and can_choose(brief, staying, plans_left - 1, frames)
   })
 }
 
