@@ -4,6 +4,7 @@ import ./earliest { Window }
 import ./placement { Break, Brief, Placement }
 import ./scoring { Pause }
 import ./search { Order, Search }
+import ./staying
 import ./trouble { Trouble }
 
 pub type Outcome = placed(Placement) | impossible(Trouble)
@@ -14,11 +15,10 @@ const orders_to_compare = 24
 // The points that a break loses for being a whole act away from even spacing.
 const unevenness_cost = 90
 
-// The points that a break gains for staying where it was, which outweigh any better pause.
+// The points that a break gains for being where one was, which outweigh any better pause.
 const staying_bonus = 200
 
-// Keeps the `previous` breaks if they still keep the rules, and otherwise tries to move few of
-// them.
+// Keeps as many of the `previous` breaks as `staying.choices` says, and picks the rest.
 pub fn choose(brief: Brief, pauses: [Pause], previous: List<Break> = []) -> Outcome {
   claim if result is :placed(placement) { placement.brief == brief }
 
@@ -28,22 +28,37 @@ pub fn choose(brief: Brief, pauses: [Pause], previous: List<Break> = []) -> Outc
   }
 
   if Placement.checked(brief, previous) is some(placement) { return :placed(placement) }
+
+  // During a drag, this is usually all that has changed.
+  new_pins = brief.pins.filter(pin => not previous.any(each => each.frame == pin.frame))
+  wished = (previous + new_pins).sorted_by(each => each.frame)
+  if Placement.checked(brief, wished) is some(placement) { return :placed(placement) }
+
   blocked = Blocked(brief.unbreakable)
   if trouble.diagnose(brief, blocked) is some(found) { return :impossible(found) }
 
   search = Search(brief, blocked, List.filled_by(brief.spacings.size, plan => plan))
   points = Map.of(pauses, pause => (pause.frame, pause.points))
-  staying = (previous + brief.pins).filter(each => brief.is_clear(each.frame))
-  appeal = with_bonus(points, staying)
-  best = orders_to_try(search, previous)
-      .map(order => fill(search, order, appeal))
-      .max_by(breaks => merit(brief, breaks, points) + loyalty(breaks, previous))
+  clear = previous.filter(each => brief.is_clear(each.frame))
+  appeal = with_bonus(points, clear + brief.pins)
+
+  // Unless it's a fresh pick, a new pin is lent to a lighter plan only if that lets others stay.
+  unlent = if previous.is_empty() { [] } else { new_pins }
+  best = staying.choices(search, clear)
+      .map(kept => search.keeping(staying.joined_by(search, kept, unlent)))
+      .flat_map(held => orders_to_try(held, previous).map(order => fill(held, order, appeal)))
+      .max_by(
+        breaks => (
+          unlent.count(pin => breaks.has(pin)),
+          merit(brief, breaks, points) + loyalty(breaks, previous),
+        )
+      )
     else panic("there's an order that fits, or there would have been trouble")
   :placed(Placement.checked(brief, best) else panic("the search keeps every rule"))
 }
 
-fn with_bonus(take points: Map<Int, Int>, staying: [Break]) -> Map<Int, Int> {
-  for each in staying { points.get_or_insert(each.frame, 0) += staying_bonus }
+fn with_bonus(take points: Map<Int, Int>, breaks: [Break]) -> Map<Int, Int> {
+  for each in breaks { points.get_or_insert(each.frame, 0) += staying_bonus }
   points
 }
 
@@ -104,8 +119,7 @@ fn merit(brief: Brief, breaks: [Break], points: Map<Int, Int>) -> Int {
   merit
 }
 
-// A break earns the bonus once for staying where it was, and again for staying in the same plans.
+// A break that can't keep its plans is still better left at its frame.
 fn loyalty(breaks: [Break], previous: [Break]) -> Int {
-  in_place = breaks.count(each => previous.any(other => other.frame == each.frame))
-  staying_bonus * (in_place + breaks.count(each => previous.has(each)))
+  staying_bonus * breaks.count(each => previous.any(other => other.frame == each.frame))
 }

@@ -51,6 +51,17 @@ test "a break that stays isn't handed to another plan" {
   expect chosen(protected, [], previous: previous) == [(250, 0), (500, 1), (750, 1)]
 }
 
+test "a new pin keeps to its own plans, unless lending it lets another break stay" {
+  // The lighter plan's break is too near the pin, and is the only one that has to move.
+  previous = [(200, Size(1)), (450, Size(0))]
+  dragged = Brief { ..loose, pins: [Break { frame: 520, tier: 1 }] }
+  expect chosen(dragged, [], previous: previous)[..2] == [(200, 1), (520, 1)]
+
+  // Now it could only go to 400, and then the one at 200 would have to move as well.
+  spacings = [Spacing { ..loose.spacings[0], shortest: 400 }, loose.spacings[1]]
+  expect chosen(Brief { ..dragged, spacings }, [], previous: previous)[..2] == [(200, 1), (520, 0)]
+}
+
 test "breaks are found whenever some would keep the rules" (
   sketch: Sketch,
   pauses: List<(u8, u8)>,

@@ -10,11 +10,19 @@ import ./blocked { Blocked }
 pub data Window { first: Int, last: Int }
 
 // Limits on the distance between two marks. None of `pins` may lie strictly between them, which is
-// how a pin makes sure that some break is put on it.
-pub data Link { from: Size, to: Size, shortest: Int, longest: Int, pins: List<Int> = [] }
+// how a pin makes sure that some break is put on it. The second can't be at a `barred` frame.
+pub data Link {
+  from: Size,
+  to: Size,
+  shortest: Int,
+  longest: Int,
+  pins: List<Int> = [],
+  barred: List<Int> = [],
+}
 
 spec fn Link.holds(self, marks: [Int]) -> Bool {
   @shortest <= marks[@to] - marks[@from] <= @longest
+    and not @barred.has(marks[@to])
     and every pin in @pins { pin <= marks[@from] or pin >= marks[@to] }
 }
 
@@ -64,6 +72,7 @@ fn first_push(links: [Link], marks: [Int]) -> (Size, Int)? {
     if end < start + link.shortest { return (link.to, start + link.shortest) }
     if start < end - link.longest { return (link.from, end - link.longest) }
     if link.pins.first_where(pin => start < pin < end) is some(pin) { return (link.from, pin) }
+    if link.barred.has(end) { return (link.to, end + 1) }
   }
 
   none

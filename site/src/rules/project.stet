@@ -460,17 +460,16 @@ pub fn Project.without_pins(self, frames: [Int]) -> Project {
   Project { ..self, pins: @pins.filter(pin => not frames.has(pin.frame)) }
 }
 
-// Moves a break by hand, which pins it. It can't take the place of another pin.
+// Moves a break by hand, which pins it. It can't take the place of another pin. It's no longer one
+// of the breaks that should stay, so the others come before its own plans.
 pub fn Project.with_break_moved(self, moved: Break, frame: Int) -> Project {
   claim result.protects_as(self)
   claim every pin in @pins { pin.frame == moved.frame or result.pins.has(pin) }
   claim frame == moved.frame or @is_pinned(frame) or result.pins.has(Break { ..moved, frame })
 
   if frame == moved.frame or @is_pinned(frame) { return self }
-  landed = Break { ..moved, frame }
-  breaks = @breaks.filter(other => other.frame != moved.frame) + [landed]
-  Project { ..self, breaks: breaks.sorted_by(each => each.frame) }.without_pins([moved.frame])
-    .with_pin(landed)
+  breaks = @breaks.filter(other => other.frame != moved.frame)
+  Project { ..self, breaks }.without_pins([moved.frame]).with_pin(Break { ..moved, frame })
 }
 
 // A scene with no name is given one.

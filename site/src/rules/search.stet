@@ -5,23 +5,42 @@
 // the breaks fit, so trying every order tells whether they can fit at all.
 import ./blocked { Blocked }
 import ./earliest { Link, Window }
-import ./placement { Brief, Spacing }
+import ./placement { Break, Brief, Spacing }
 
 pub type Order = List<Size>
 
-// One plan's spacing, and the frames at which it has to break.
-data Demand { spacing: Spacing, pins: List<Int> }
+// One plan's spacing, the frames at which it has to break, and those at which it mustn't.
+data Demand { plan: Size, spacing: Spacing, pins: List<Int>, barred: List<Int> = [] }
 
 pub type Search { pub readonly length: Int, pub readonly blocked: Blocked, demands: List<Demand> }
 
 // A search for just some of the brief's plans. None may have more breaks than the next.
 pub fn Search.new(brief: Brief, blocked: Blocked, plans: [Size]) -> Search {
   demands = plans.map(plan => Demand {
+    plan,
     spacing: brief.spacings[plan],
     pins: placement.frames_for(brief.pins, plan),
   })
 
   Search { length: brief.length, blocked, demands }
+}
+
+// The same search, with these breaks held at their frames and in just their own plans.
+pub fn Search.keeping(self, staying: [Break]) -> Search {
+  demands = @demands.map(demand => Demand {
+    ..demand,
+    pins: demand.pins + placement.frames_for(staying, demand.plan),
+    barred: staying.filter(each => each.tier > demand.plan).map(each => each.frame),
+  })
+
+  Search { ..self, demands }
+}
+
+pub fn Search.plan_count(self) -> Size { @demands.size }
+
+// The same search, for just some of its plans.
+pub fn Search.among(self, plans: [Size]) -> Search {
+  Search { ..self, demands: plans.map(plan => @demands[plan]) }
 }
 
 pub fn Search.is_possible(self) -> Bool { not @orders(1).is_empty() }
@@ -116,8 +135,9 @@ pub fn Search.links(self, order: Order) -> List<Link> {
     spare += to_come
     marks.push(end)
     Spacing { shortest, longest, .. } = demand.spacing
+    Demand { pins, barred, .. } = demand
     for i in 1..marks.size {
-      links.push(Link { from: marks[i - 1], to: marks[i], shortest, longest, pins: demand.pins })
+      links.push(Link { from: marks[i - 1], to: marks[i], shortest, longest, pins, barred })
     }
   }
 

@@ -106,7 +106,7 @@ fn can_share(brief: Brief, blocked: Blocked, plans: [Size]) -> Bool {
 }
 
 // Every group of the plans, smallest first.
-fn groups_of(count: Size) -> List<List<Size>> {
+pub fn groups_of(count: Size) -> List<List<Size>> {
   claim any group in result { is_all_of(group, count) }
 
   var groups: List<List<Size>> = [[]]
