@@ -1,6 +1,10 @@
 // Breaks that the editor has previewed stay where they are, and in their plans, if they can.
 import test_tabs { BrowserTab, open_tab }
-import ./example { enter, exported }
+import ./example { enter, exported, one_break, open_example }
+import ./rules/episode { Sources }
+import ./rules/placement { Break }
+import ./rules/project { Project }
+import ./rules/span { Span }
 
 with test_tabs
 
@@ -38,4 +42,26 @@ test "a new limit that one break can make room for moves only that one" {
   expect "00:10:21:22" <= landing <= "00:10:55:08"
   expect after == before.map(row => row.replace("00:11:28:02", landing))
   expect after.has("Standard 00:17:55:08") and not after.has("Standard 00:07:21:22")
+}
+
+test "a break stays through a new length or start, if the lists are on the same frames" {
+  project = Project {
+    sources: Sources { rate: :pal, length: "10:00", start: "01:00:00:00", shots: "5:00" },
+    plans: [one_break],
+    scenes: [Span { start: 500, end: 600, label: "Titles" }],
+    breaks: [Break { frame: 6000, tier: 0 }],  // It was left there, off the cut.
+  }
+
+  (length, start, expected) = each(
+    ("10:03", "01:00:00:00", "01:04:00:00"),
+    ("10:00", "00:59:58:00", "01:03:58:00"),
+    ("10:03", "00:59:58:00", "01:03:58:00"),
+  )
+  tab = open_example(project: project)
+  tab.click("Edit the lists")
+  tab.type("Length", length)
+  tab.type("Starts at", start)
+  tab.click("Place the breaks")
+  if start != project.sources.start { tab.click("Keep their timecodes") }
+  expect breaks(tab) == ["Free {expected}"]
 }
