@@ -249,6 +249,12 @@ pub fn Project.with_sources(self, sources: Sources, keep: Keep) -> Project {
     @pins.has(pin) and before.timecode_parts(pin.frame) < after.timecode_parts(0)
   }
 
+  // The breaks aren't thrown away while the lists are read just as they were.
+  claim if succeeds
+      and sources == Sources { ..@sources, title: sources.title, length: sources.length } {
+    result.breaks == @breaks
+  }
+
   // When she isn't asked, nothing moves.
   claim if succeeds and not @is_moved_by(after) {
     result.scenes == @scenes and result.pins == @pins
@@ -361,6 +367,7 @@ pub fn Project.unsettled(self) -> Project {
 
 pub fn Project.with_plan(self, index: Size, plan: Plan) -> Project {
   claim result.protects_as(self) and result.pins == @pins
+  claim if plan.breaks == @plans[index].breaks { result.breaks == @breaks }
 
   var changed = if plan.breaks == @plans[index].breaks { copy self } else { @unsettled() }
   changed.plans[index] = plan
@@ -370,6 +377,7 @@ pub fn Project.with_plan(self, index: Size, plan: Plan) -> Project {
 // Fits these plans to the episode, along with any others whose acts can't add up to it.
 pub fn Project.with_plans_fitted(self, indexes: [Size], episode: Episode) -> Project {
   claim result.protects_as(self) and result.pins == @pins
+  claim result.breaks == @breaks
 
   var changed = copy self
   for index, plan in @plans {
@@ -385,6 +393,7 @@ pub fn Project.with_plans_fitted(self, indexes: [Size], episode: Episode) -> Pro
 
 pub fn Project.with_heavier_plan(self) -> Project {
   claim result.protects_as(self) and result.pins == @pins
+  claim result.breaks == @breaks
 
   if @plans.size == most_plans { return self }
   var number = @plans.size + 1
@@ -448,6 +457,7 @@ pub proof fn shown_pins_hold(
 pub fn Project.with_pin(self, pin: Break) -> Project {
   claim result.protects_as(self) and result.pins.has(pin)
   claim every other in @pins { other.frame == pin.frame or result.pins.has(other) }
+  claim result.breaks == @breaks
 
   pins = @pins.filter(other => other.frame != pin.frame) + [pin]
   Project { ..self, pins: pins.sorted_by(each => each.frame) }
@@ -456,6 +466,7 @@ pub fn Project.with_pin(self, pin: Break) -> Project {
 pub fn Project.without_pins(self, frames: [Int]) -> Project {
   claim result.protects_as(self)
   claim every pin in @pins { result.pins.has(pin) == not frames.has(pin.frame) }
+  claim result.breaks == @breaks
 
   Project { ..self, pins: @pins.filter(pin => not frames.has(pin.frame)) }
 }
@@ -466,6 +477,7 @@ pub fn Project.with_break_moved(self, moved: Break, frame: Int) -> Project {
   claim result.protects_as(self)
   claim every pin in @pins { pin.frame == moved.frame or result.pins.has(pin) }
   claim frame == moved.frame or @is_pinned(frame) or result.pins.has(Break { ..moved, frame })
+  claim every each in @breaks { each.frame == moved.frame or result.breaks.has(each) }
 
   if frame == moved.frame or @is_pinned(frame) { return self }
   breaks = @breaks.filter(other => other.frame != moved.frame)
