@@ -220,7 +220,7 @@ pub fn Project.is_moved_by(self, master: Timebase) -> Bool {
   master != @sources.master() and not (@scenes.is_empty() and @pins.is_empty())
 }
 
-// Unless only the title has changed, the breaks are chosen afresh.
+// Unless only the title or the length has changed, the breaks are chosen afresh.
 pub fn Project.with_sources(self, sources: Sources, keep: Keep) -> Project {
   spec before = @sources.master()
   spec after = sources.master()
@@ -299,12 +299,12 @@ pub fn Project.with_sources(self, sources: Sources, keep: Keep) -> Project {
   pins = @pins.map(pin => Break { ..pin, frame: keep.convert(pin.frame, from, to, :nearest) })
   if not are_within(latest_hours, scenes, pins, to.rate) { fail Misfit.too_late }
   prove every pin in pins { 0 <= pin.frame <= frame_limit and pin.tier < @plans.size }
-  is_same_cut = Sources { ..sources, title: @sources.title } == @sources
+  is_same_cut = Sources { ..sources, title: @sources.title, length: @sources.length } == @sources
   Project { ..self, sources, scenes, pins, breaks: if is_same_cut { @breaks } else { [] } }
 }
 
 // The start only names frames. So if it has changed since `last`, or the way that a list counts
-// has, and everything is still on the same frames, then the breaks are too.
+// has, and the lists are still on the same frames, then they aren't new, and the breaks are kept.
 pub fn Project.with_breaks_kept(self, last: Project) -> Project {
   claim result == self or result == Project { ..self, breaks: last.breaks }
 
@@ -312,10 +312,10 @@ pub fn Project.with_breaks_kept(self, last: Project) -> Project {
     return self
   }
 
-  (some(now), some(then)) = (@sources.read(), last.sources.read()) else return self
-  kept = Project { ..last, sources: @sources }
-  is_same = Episode { ..now, start: then.start } == then and kept.unsettled() == @unsettled()
-  if is_same { kept } else { self }
+  now = @sources.read() else return self
+  then = Sources { ..last.sources, length: @sources.length }.read() else return self
+  is_same = Episode { ..now, start: then.start } == then and @plans == last.plans
+  if is_same { Project { ..self, breaks: last.breaks } } else { self }
 }
 
 // If timecodes are kept, a frame can't take a break if its timecode was inside a scene.

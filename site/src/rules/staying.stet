@@ -19,7 +19,8 @@ pub fn choices(search: Search, previous: [Break]) -> List<List<Break>> {
 // Adds each of the `others` in turn, if it can stay along with those so far.
 pub fn joined_by(search: Search, take staying: List<Break>, others: [Break]) -> List<Break> {
   for other in others {
-    if has_room(search.keeping(staying + [other])) { staying.push(other) }
+    staying.push(other)
+    if not has_room(search.keeping(staying)) { _ = staying.pop() }
   }
 
   staying
