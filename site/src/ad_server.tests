@@ -165,3 +165,28 @@ test "the help mentions cue points" {
   tab.click("How it works")
   expect tab.has_text(css(".help"), "Cue points are for the ad server")
 }
+
+// The better cut, at 5:00.48, is in a pause that has no whole second.
+fn two_cuts(dialogue: Str) -> Project {
+  Project { ..pilot, sources: Sources { ..pilot.sources, shots: "300.48\n360.2", dialogue } }
+}
+
+test "the page picks a break that has a cue point, but leaves one that was put elsewhere" {
+  tab = open_example(project: two_cuts("3:00 5:00.2 A\n5:00.8 6:00 B\n6:00.4 7:00 C"))
+  expect tab.is_visible("Free break at 00:06:00:05") and exported(tab, item) == "Free: 360\n"
+  tab.click("Move to the previous pause")
+  expect tab.is_visible("Free break at 00:05:00:12, pinned")
+  tab.click("Unpin")
+  enter(tab, "Longest act of Free", "6:30")
+  _ = exported(tab, item)
+  expect tab.is_visible("Free break at 00:05:00:12") and tab.downloads().size == 1
+  tab.click("Choose again")
+  expect tab.is_visible("Free break at 00:06:00:05")
+}
+
+test "if no break could have a cue point, one is placed anyway, and only that file is refused" {
+  tab = open_example(project: two_cuts("3:00 5:00.2 A\n5:00.8 7:00 B"))
+  expect exported(tab, item) == "" and tab.has_text(css("body"), "00:05:00:12 has no cue point")
+  expect exported(tab, "Cue sheet (CSV)").lines()[1].starts_with("Free,1,00:05:00:12,")
+  expect exported(tab, "Playlist (JSON)").contains("00:05:00:12") and tab.downloads().size == 2
+}
