@@ -1,5 +1,9 @@
+import ./episode { Sources }
 import ./placement { Break, Brief, Spacing }
+import ./plan { Plan }
+import ./scoring { Pause }
 import ./slow_clock { per_second, seconds_beside, speed }
+import ./small_briefs { ways_to_keep }
 
 fn spans(ends: [(Int, Int)]) -> List<Span> { ends.map(((start, end)) => Span { start, end }) }
 
@@ -75,4 +79,90 @@ fn cuts(second: Int, lines: [Span], rate: Rate) -> Bool {
   (frames, seconds) = speed(rate)
   (finished, begun) = (second * frames / seconds, (second * frames).ceil_div(seconds))
   lines.any(line => begun > line.start and finished < line.end)
+}
+
+type Second = Int where 1 <= it <= 6
+type Plans = Int where 1 <= it <= 2
+
+// A pause is two frames long, and is on a whole second or some way after one.
+table Lateness | frames: Int {
+  on_time      | 0
+  a_little     | 9
+  a_lot        | 16
+}
+
+// Seven seconds that are all protected but for a few pauses, with the editor's marks on some.
+data Drama {
+  rate: Rate,
+  pauses: [(Second, Lateness, u8); 8],
+  lighter_breaks: Plans,
+  more_breaks: Plans?,
+  longest_act: Second,
+  pin: (u8, Bool)?,
+  previous: [(u8, Bool)?; 2],
+}
+
+fn Drama.scored(self) -> List<Pause> {
+  (frames, seconds) = speed(@rate)
+  @pauses.map(((second, lateness, points)) => Pause {
+    frame: second * frames / seconds + lateness.frames,
+    points,
+  })
+}
+
+fn Drama.mark(self, mark: (u8, Bool)) -> Break {
+  tier = if mark.1 and @more_breaks is not none { 1 } else { 0 }
+  Break { frame: @scored()[mark.0 % 8].frame, tier }
+}
+
+fn Drama.project(self) -> Project {
+  var scenes = List<Span>(), start = 0
+  for end in @scored().map(pause => pause.frame).sorted() + [7 * per_second(@rate)] {
+    if start < end { scenes.push(Span { start, end }) }
+    start = end + 1
+  }
+
+  light = Plan { name: "", breaks: @lighter_breaks, ad_seconds: 1, shortest_act: 1, longest_act: 7 }
+  heavy = Plan {
+    ..light,
+    breaks: light.breaks + (@more_breaks else 0),
+    longest_act: 8 - @longest_act,
+  }
+
+  Project {
+    sources: Sources { rate: @rate, length: "0:07" },
+    plans: if @more_breaks is none { [heavy] } else { [light, heavy] },
+    scenes,
+    pins: [@pin].filter_map(mark => @mark(try mark)),
+    breaks: @previous.filter_map(mark => @mark(try mark)).sorted_by(each => each.frame),
+  }
+}
+
+// Whether each frame that isn't `settled` has a second, which no other has.
+fn picks_have_seconds(frames: [Int], settled: [Int], lines: [Span], rate: Rate) -> Bool {
+  seconds = frames.map(
+    frame => seconds_beside(frame, rate).first_where(second => not cuts(second, lines, rate))
+  )
+  for i, second in seconds {
+    is_own = second is not none and seconds.count(other => other == second) == 1
+    if not is_own and not settled.has(frames[i]) { return false }
+  }
+
+  true
+}
+
+test "the breaks that are picked have cue points, unless no others could have had" (drama: Drama) {
+  project = drama.project()
+  episode = project.sources.read() else panic("it reads")
+  :placed(placement) = project.arrange(episode, drama.scored()) else return
+  stayed = project.breaks.filter(each => placement.breaks.has(each))
+  settled = (stayed + project.pins).map(each => each.frame)
+  expect picks_have_seconds(placement.frames(1), settled, project.scenes, drama.rate)
+    == ways_to_keep(placement.brief, stayed)
+      .any(frames => picks_have_seconds(frames, settled, project.scenes, drama.rate))
+
+  // No break gives up its place for the sake of a cue point.
+  for moved in project.breaks.filter(each => not stayed.has(each)) {
+    expect ways_to_keep(placement.brief, stayed + [moved]).is_empty()
+  }
 }

@@ -53,17 +53,26 @@ fn Sketch.brief(self) -> Brief {
 // set of frames for the heaviest plan, then every subset of that for the next, and so on. The
 // `staying` breaks have to be in just the plans that they were in.
 pub fn can_be_kept(brief: Brief, staying: [Break] = []) -> Bool {
-  clear = List
-    .filled_by(length - 1, i => i + 1)
+  can_choose(brief, staying, brief.spacings.size, clear_frames(brief))
+}
+
+// The heaviest plan's frames, in each way that there is of keeping the brief.
+pub fn ways_to_keep(brief: Brief, staying: [Break]) -> List<List<Int>> {
+  plans = brief.spacings.size
+  subsets(clear_frames(brief), brief.spacings[plans - 1].breaks)
+    .filter(frames => can_choose(brief, staying, plans, frames))
+}
+
+fn clear_frames(brief: Brief) -> List<Int> {
+  List.filled_by(brief.length - 1, i => i + 1)
     .filter(frame => brief.unbreakable.all(span => frame <= span.start or frame >= span.end))
-  can_choose(brief, staying, brief.spacings.size, clear)
 }
 
 fn can_choose(brief: Brief, staying: [Break], plans_left: Size, from: [Int]) -> Bool {
   if plans_left == 0 { return true }
   spacing = brief.spacings[plans_left - 1]
   subsets(from, spacing.breaks).any(frames => {
-    edges = [0] + frames + [length]
+    edges = [0] + frames + [brief.length]
     gaps = List.filled_by(frames.size + 1, i => edges[i + 1] - edges[i])
     gaps.all(gap => spacing.shortest <= gap <= spacing.longest)
       and brief.pins.all(pin => pin.tier >= plans_left or frames.has(pin.frame))
