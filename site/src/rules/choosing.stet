@@ -1,10 +1,12 @@
 // Picks a good set of breaks from among those that keep the rules.
 import ./blocked { Blocked }
+import ./cue_points
 import ./earliest { Window }
 import ./placement { Break, Brief, Placement }
 import ./scoring { Pause }
 import ./search { Order, Search }
 import ./staying
+import ./timecode { Rate }
 import ./trouble { Trouble }
 
 pub type Outcome = placed(Placement) | impossible(Trouble)
@@ -18,8 +20,9 @@ const unevenness_cost = 90
 // The points that a break gains for being where one was, which outweigh any better pause.
 const staying_bonus = 200
 
-// Keeps as many of the `previous` breaks as `staying.choices` says, and picks the rest.
-pub fn choose(brief: Brief, pauses: [Pause], previous: List<Break> = []) -> Outcome {
+// Keeps as many of the `previous` breaks as `staying.choices` says. It picks the rest, and gives
+// them cue points if it can.
+pub fn choose(brief: Brief, rate: Rate, pauses: [Pause], previous: List<Break> = []) -> Outcome {
   claim if result is :placed(placement) { placement.brief == brief }
 
   // Breaks stay put while they keep the rules.
@@ -40,21 +43,52 @@ pub fn choose(brief: Brief, pauses: [Pause], previous: List<Break> = []) -> Outc
   search = Search(brief, blocked, List.filled_by(brief.spacings.size, plan => plan))
   points = Map.of(pauses, pause => (pause.frame, pause.points))
   clear = previous.filter(each => brief.is_clear(each.frame))
-  appeal = with_bonus(points, clear + brief.pins)
+  taste = Taste {
+    points,
+    appeal: with_bonus(points, clear + brief.pins),
+    previous,
+    unlent: if previous.is_empty() { [] } else { new_pins },
+  }
 
-  // Unless it's a fresh pick, a new pin is lent to a lighter plan only if that lets others stay.
-  unlent = if previous.is_empty() { [] } else { new_pins }
-  best = staying.choices(search, clear)
-      .map(kept => search.keeping(staying.joined_by(search, kept, unlent)))
-      .flat_map(held => orders_to_try(held, previous).map(order => fill(held, order, appeal)))
-      .max_by(
-        breaks => (
-          unlent.count(pin => breaks.has(pin)),
-          merit(brief, breaks, points) + loyalty(breaks, previous),
-        )
-      )
+  choices = staying.choices(search, clear)
+  var best = taste.best(brief, choices.map(kept => (search, kept)))
     else panic("there's an order that fits, or there would have been trouble")
+
+  // Most picks have cue points anyway, so they're only looked for when this one doesn't.
+  settled = frames_of(previous.filter(each => best.has(each)) + brief.pins)
+  if not cue_points.suit_the_server(frames_of(best), settled, brief.unbreakable, rate) {
+    with_cue_points = choices.filter_map(kept => {
+      fixed = frames_of(kept) + frames_of(brief.pins)
+      narrowed = search.on(cue_points.ground(blocked, fixed, brief.length, rate))
+      if staying.has_room(narrowed.keeping(kept)) { (narrowed, kept) } else { none }
+    })
+
+    if taste.best(brief, with_cue_points) is some(better) { best = better }
+  }
+
   :placed(Placement.checked(brief, best) else panic("the search keeps every rule"))
+}
+
+fn frames_of(breaks: [Break]) -> List<Int> { breaks.map(each => each.frame) }
+
+// What makes one set of breaks better than another. `appeal` is the pauses' points with their
+// bonuses, and the `unlent` pins are given to a lighter plan only if they have to be.
+data Taste {
+  points: Map<Int, Int>,
+  appeal: Map<Int, Int>,
+  previous: List<Break>,
+  unlent: List<Break>,
+}
+
+// The best that any of these searches finds, each with the breaks that it has to keep.
+fn Taste.best(self, brief: Brief, searches: [(Search, List<Break>)]) -> List<Break>? {
+  searches
+    .map(((search, kept)) => search.keeping(staying.joined_by(search, kept, @unlent)))
+    .flat_map(held => orders_to_try(held, @previous).map(order => fill(held, order, @appeal)))
+    .max_by(breaks => {
+      score = merit(brief, breaks, @points) + loyalty(breaks, @previous)
+      (@unlent.count(pin => breaks.has(pin)), score)
+    })
 }
 
 fn with_bonus(take points: Map<Int, Int>, breaks: [Break]) -> Map<Int, Int> {
@@ -75,10 +109,10 @@ fn fill(search: Search, order: Order, points: Map<Int, Int>) -> List<Break> {
   var windows = search.windows(order)
   marks = List.filled_by(order.size, i => i + 1)
   for mark in marks.sorted_by(mark => order[mark - 1]) {
-    floor = earliest.earliest(windows, links, search.blocked) else panic("there's still room")
-    for frame in wishes_for(mark, windows, floor[mark], points, search.blocked) {
+    floor = earliest.earliest(windows, links, search.ground) else panic("there's still room")
+    for frame in wishes_for(mark, windows, floor[mark], points, search.ground.blocked) {
       windows[mark] = Window { first: frame, last: frame }
-      if earliest.earliest(windows, links, search.blocked) is not none { break }
+      if earliest.earliest(windows, links, search.ground) is not none { break }
     }
   }
 

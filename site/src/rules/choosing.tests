@@ -14,6 +14,7 @@ const loose = Brief {
 fn chosen(brief: Brief, pauses: [(Int, Int)], previous: [(Int, Size)] = []) -> List<(Int, Size)> {
   outcome = choose(
     brief,
+    :pal,
     pauses.map(((frame, points)) => Pause { frame, points }),
     previous: previous.map(((frame, tier)) => Break { frame, tier }),
   )
@@ -85,7 +86,8 @@ fn placed_before(brief: Brief, pauses: [Pause], is_loose: Bool, is_plan_new: Boo
   spacings = brief.spacings[..max(brief.spacings.size - (if is_plan_new { 1 } else { 0 }), 1)].map(
     spacing => if is_loose { Spacing { ..spacing, shortest: 1, longest: length } } else { spacing }
   )
-  :placed(placement) = choose(Brief { length, unbreakable: [], spacings }, pauses) else return []
+  :placed(placement) =
+    choose(Brief { length, unbreakable: [], spacings }, :pal, pauses) else return []
   placement.breaks
 }
 
@@ -98,7 +100,7 @@ test "no break moves, or changes plans, that needn't" (
   pauses = List.filled_by(points.size, frame => Pause { frame, points: points[frame] })
   for brief in sketch.briefs() {
     previous = placed_before(brief, pauses, is_loose, is_plan_new)
-    :placed(placement) = choose(brief, pauses, previous: previous) else continue
+    :placed(placement) = choose(brief, :pal, pauses, previous: previous) else continue
     stayed = previous.filter(each => placement.breaks.has(each))
     for moved in previous.filter(each => not stayed.has(each)) {
       expect not can_be_kept(brief, staying: stayed + [moved])

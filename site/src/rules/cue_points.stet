@@ -1,5 +1,7 @@
 // The ad server can only stop an episode on a whole second by the clock. This file finds one for
 // each break, which keeps out of speech, dissolves and protected scenes just as the break does.
+import ./blocked { Blocked }
+import ./earliest { Ground }
 import ./episode { Episode }
 import ./placement { Placement }
 import ./project { Project }
@@ -127,6 +129,68 @@ pub fn displaced(placement: Placement, rate: Rate) -> List<Int> {
   placement.breaks
     .map(each => each.frame)
     .filter(frame => not is_clear(rate.nearest_second(frame), placement.brief.unbreakable, rate))
+}
+
+// Whether each break has a second to itself, leaving aside those that are `settled`.
+pub fn suit_the_server(frames: [Int], settled: [Int], unbreakable: [Span], rate: Rate) -> Bool {
+  seconds = frames.map(frame => for_break(frame, unbreakable, rate))
+  for i, second in seconds {
+    is_own = second is not none and seconds.count(other => other == second) == 1
+    if not is_own and not settled.has(frames[i]) { return false }
+  }
+
+  true
+}
+
+// The ground on which every break has a second to itself, unless it's at a `settled` frame.
+pub fn ground(blocked: Blocked, settled: [Int], length: Int, rate: Rate) -> Ground {
+  runs = runs_by_second(blocked, length, rate)
+  open = runs + (settled + [length]).map(frame => Span { start: frame, end: frame + 1 })
+  var hemmed_in = List<Span>(), reached = 0
+  for run in open.sorted_by(run => run.start) {
+    if run.start > reached { hemmed_in.push(Span { start: reached - 1, end: run.start }) }
+    reached = max(reached, run.end)
+  }
+
+  // Two settled breaks may share a second. That leaves no room there for a third.
+  single = runs.filter(run => {
+    inside = settled.filter(frame => run.has(frame))
+    inside.min() == inside.max()
+  })
+
+  Ground { blocked: Blocked(blocked.stretches + hemmed_in), single: Blocked(single) }
+}
+
+// For each clear second, the frames of the episode that `for_break` would give it to.
+fn runs_by_second(blocked: Blocked, length: Int, rate: Rate) -> List<Span> {
+  var runs = List<Span>()
+  for second in 0..=rate.nearest_second(length) + 1 {
+    if not is_free(second, blocked, rate) { continue }
+
+    // It has the frames up to halfway to a clear neighbor, or all the way to one that isn't.
+    (time, half) = (second * 1_000_000, 500_000)
+    from = if is_free(second - 1, blocked, rate) { time - half } else { time - 2 * half }
+    start = rate.frame_at(from, :down) + 1
+    end = if is_free(second + 1, blocked, rate) {
+      rate.frame_at(time + half, :down) + 1
+    } else {
+      rate.frame_at(time + 2 * half, :up)
+    }
+
+    if start < length {
+      runs.push(Span { start: max(start, 0), end: min(end, length) })
+    }
+  }
+
+  runs
+}
+
+// As `is_clear`, but it looks at just the one stretch that could have the second.
+fn is_free(second: Int, blocked: Blocked, rate: Rate) -> Bool {
+  frame = rate.frame_at(second * 1_000_000, :down)
+  stretch = blocked.stretches.get(blocked.stretches.partition_point(span => span.end <= frame))
+    else return true
+  is_clear(second, [stretch], rate)
 }
 
 // At some rates a second falls partway through a frame, so it's compared by its exact time.

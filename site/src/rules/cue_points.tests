@@ -81,6 +81,38 @@ fn cuts(second: Int, lines: [Span], rate: Rate) -> Bool {
   lines.any(line => begun > line.start and finished < line.end)
 }
 
+type Lines = List<(Gap, Frames)> where it.size <= 8
+
+test "frame by frame, the search's runs are the frames that get each second" (
+  rate: Rate,
+  lines: Lines,
+) {
+  var speech = List<Span>(), length = 1
+  for (gap, size) in lines {
+    speech.push(Span { start: length + gap, end: length + gap + size })
+    length += gap + size
+  }
+
+  runs = runs_by_second(Blocked(speech), length, rate)
+  for frame in 1..length {
+    (second, last) = (for_break(frame, speech, rate), for_break(frame - 1, speech, rate))
+    run = runs.first_where(run => run.has(frame))
+    expect (run is none) == (second is none)
+    if run is some(found) { expect found.has(frame - 1) == (second == last) }
+  }
+}
+
+test "two breaks aren't picked where they'd have the same second" {
+  // Only seconds 3 and 5 are clear, and the two best pauses are on either side of 3.
+  scenes = spans([(0, 60), (61, 75), (75, 90), (91, 125), (125, 175)])
+  plans = [Plan { name: "", breaks: 2, ad_seconds: 1, shortest_act: 1, longest_act: 7 }]
+  project = Project { sources: Sources { rate: :pal, length: "0:07" }, plans, scenes }
+  pauses = [60, 90].map(frame => Pause { frame, points: 100 })
+  :placed(placement) = project.arrange(project.sources.read() else panic("it reads"), pauses)
+    else panic("there's room")
+  expect for_plan(placement, 0, :pal) == [3, 5]
+}
+
 type Second = Int where 1 <= it <= 6
 type Plans = Int where 1 <= it <= 2
 

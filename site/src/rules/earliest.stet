@@ -20,59 +20,68 @@ pub data Link {
   barred: List<Int> = [],
 }
 
-spec fn Link.holds(self, marks: [Int]) -> Bool {
+// No mark may be inside a `blocked` stretch, and two that are linked can't share a `single` one.
+pub data Ground { blocked: Blocked, single: Blocked }
+
+pub fn Ground.new(blocked: Blocked) -> Ground { Ground { blocked, single: Blocked([]) } }
+
+spec fn Link.holds(self, marks: [Int], single: Blocked) -> Bool {
   @shortest <= marks[@to] - marks[@from] <= @longest
     and not @barred.has(marks[@to])
-    and every pin in @pins { pin <= marks[@from] or pin >= marks[@to] }
+    and (every pin in @pins { pin <= marks[@from] or pin >= marks[@to] })
+    and not any span in single.stretches {
+      span.start <= marks[@from] and span.start < marks[@to] < span.end
+    }
 }
 
-spec fn is_solution(marks: [Int], windows: [Window], links: [Link], blocked: Blocked) -> Bool {
+spec fn is_solution(marks: [Int], windows: [Window], links: [Link], ground: Ground) -> Bool {
   marks.size == windows.size
     and (every i, window in windows { window.first <= marks[i] <= window.last })
-    and (every mark in marks { not blocked.has(mark) })
-    and every link in links { link.holds(marks) }
+    and (every mark in marks { not ground.blocked.has(mark) })
+    and every link in links { link.holds(marks, ground.single) }
 }
 
 // No solution has any mark earlier than these.
-spec fn is_floor(marks: [Int], windows: [Window], links: [Link], blocked: Blocked) -> Bool {
+spec fn is_floor(marks: [Int], windows: [Window], links: [Link], ground: Ground) -> Bool {
   every other: List<Int> {
-    if is_solution(other, windows, links, blocked) {
+    if is_solution(other, windows, links, ground) {
       every i, mark in marks { mark <= other[i] }
     }
   }
 }
 
-pub fn earliest(windows: [Window], links: [Link], blocked: Blocked) -> List<Int>? {
+pub fn earliest(windows: [Window], links: [Link], ground: Ground) -> List<Int>? {
   require links.all(link => link.from < windows.size and link.to < windows.size)
-  claim if result is some(marks) { is_solution(marks, windows, links, blocked) }
+  claim if result is some(marks) { is_solution(marks, windows, links, ground) }
 
   // It never gives up on a row that could be spaced out.
   claim if result is none {
-    every other: List<Int> { not is_solution(other, windows, links, blocked) }
+    every other: List<Int> { not is_solution(other, windows, links, ground) }
   }
 
-  var marks = windows.map(window => blocked.next_clear(window.first))
+  var marks = windows.map(window => ground.blocked.next_clear(window.first))
   loop {
-    invariant is_floor(marks, windows, links, blocked)
-    invariant every i, window in windows { window.first <= marks[i] and not blocked.has(marks[i]) }
+    invariant is_floor(marks, windows, links, ground)
+    invariant every i, window in windows { window.first <= marks[i] and not ground.blocked.has(marks[i]) }
 
     for i, window in windows {
       if marks[i] > window.last { return none }
     }
 
-    (pushed, frame) = first_push(links, marks) else return marks
-    marks[pushed] = blocked.next_clear(frame)
+    (pushed, frame) = first_push(links, marks, ground.single) else return marks
+    marks[pushed] = ground.blocked.next_clear(frame)
   }
 }
 
 // Finds a link that doesn't hold. Returns which of its marks has to be later, and how late.
-fn first_push(links: [Link], marks: [Int]) -> (Size, Int)? {
+fn first_push(links: [Link], marks: [Int], single: Blocked) -> (Size, Int)? {
   for link in links {
     (start, end) = (marks[link.from], marks[link.to])
     if end < start + link.shortest { return (link.to, start + link.shortest) }
     if start < end - link.longest { return (link.from, end - link.longest) }
     if link.pins.first_where(pin => start < pin < end) is some(pin) { return (link.from, pin) }
     if link.barred.has(end) { return (link.to, end + 1) }
+    if single.around(end) is some(span) and span.start <= start { return (link.to, span.end) }
   }
 
   none

@@ -4,7 +4,7 @@ import ./span { Span }
 fn one_break(spans: [Span], pins: List<Int> = []) -> List<Int>? {
   windows = [(0, 0), (0, 100), (100, 100)].map(((first, last)) => Window { first, last })
   links = List.filled_by(2, i => Link { from: i, to: i + 1, shortest: 30, longest: 60, pins })
-  earliest(windows, links, Blocked(spans))
+  earliest(windows, links, Ground(Blocked(spans)))
 }
 
 test "a mark is pushed later by a long last act, by speech and by a pin" {
@@ -16,8 +16,8 @@ test "a mark is pushed later by a long last act, by speech and by a pin" {
 test "a mark steps over the frames that are barred to it" {
   windows = [Window { first: 0, last: 0 }, Window { first: 0, last: 4 }]
   link = Link { from: 0, to: 1, shortest: 2, longest: 9, barred: [3, 2] }
-  expect earliest(windows, [link], Blocked([])) == [0, 4]
-  expect earliest(windows, [Link { ..link, barred: [2, 3, 4] }], Blocked([])) is none
+  expect earliest(windows, [link], Ground(Blocked([]))) == [0, 4]
+  expect earliest(windows, [Link { ..link, barred: [2, 3, 4] }], Ground(Blocked([]))) is none
 }
 
 test "there's no answer when a mark is pushed too far" {

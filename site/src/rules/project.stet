@@ -133,7 +133,7 @@ pub fn Project.arrange(self, episode: Episode, pauses: [Pause]) -> Outcome {
     }
   }
 
-  choosing.choose(@brief(episode), pauses, previous: @breaks)
+  choosing.choose(@brief(episode), episode.rate, pauses, previous: @breaks)
 }
 
 // This goes from the pasted text to the breaks: none falls between the two times that a line of the

@@ -4,7 +4,7 @@
 // taking only the middle one of three. Once the order is known, `earliest` can tell exactly whether
 // the breaks fit, so trying every order tells whether they can fit at all.
 import ./blocked { Blocked }
-import ./earliest { Link, Window }
+import ./earliest { Ground, Link, Window }
 import ./placement { Break, Brief, Spacing }
 
 pub type Order = List<Size>
@@ -12,7 +12,7 @@ pub type Order = List<Size>
 // One plan's spacing, the frames at which it has to break, and those at which it mustn't.
 data Demand { plan: Size, spacing: Spacing, pins: List<Int>, barred: List<Int> = [] }
 
-pub type Search { pub readonly length: Int, pub readonly blocked: Blocked, demands: List<Demand> }
+pub type Search { pub readonly length: Int, pub readonly ground: Ground, demands: List<Demand> }
 
 // A search for just some of the brief's plans. None may have more breaks than the next.
 pub fn Search.new(brief: Brief, blocked: Blocked, plans: [Size]) -> Search {
@@ -22,7 +22,7 @@ pub fn Search.new(brief: Brief, blocked: Blocked, plans: [Size]) -> Search {
     pins: placement.frames_for(brief.pins, plan),
   })
 
-  Search { length: brief.length, blocked, demands }
+  Search { length: brief.length, ground: Ground(blocked), demands }
 }
 
 // The same search, with these breaks held at their frames and in just their own plans.
@@ -35,6 +35,8 @@ pub fn Search.keeping(self, staying: [Break]) -> Search {
 
   Search { ..self, demands }
 }
+
+pub fn Search.on(self, ground: Ground) -> Search { Search { ..self, ground } }
 
 pub fn Search.plan_count(self) -> Size { @demands.size }
 
@@ -62,7 +64,7 @@ pub fn Search.fits(self, order: Order) -> Bool {
 }
 
 fn Search.has_room_for(self, order: Order) -> Bool {
-  earliest.earliest(@windows(order), @links(order), @blocked) is not none
+  earliest.earliest(@windows(order), @links(order), @ground) is not none
 }
 
 fn Search.extend(self, edit order: Order, edit found: List<Order>, limit: Size) {
