@@ -1,3 +1,4 @@
+import random
 import ./placement { Spacing }
 import ./small_briefs { Sketch, can_be_kept }
 import ./span { Span }
@@ -91,15 +92,17 @@ fn placed_before(brief: Brief, pauses: [Pause], is_loose: Bool, is_plan_new: Boo
   placement.breaks
 }
 
-test "no break moves, or changes plans, that needn't" (
-  sketch: Sketch,
-  points: [u8; small_briefs.length],
-  is_loose: Bool,
-  is_plan_new: Bool,
-) {
-  pauses = List.filled_by(points.size, frame => Pause { frame, points: points[frame] })
-  for brief in sketch.briefs() {
-    previous = placed_before(brief, pauses, is_loose, is_plan_new)
+fn scattered(edit dice: random.Rng) -> List<Pause> {
+  List.filled_by(small_briefs.length, frame => Pause { frame, points: dice.below(2000) })
+}
+
+test "no break moves, or changes plans, that needn't" (sketch: Sketch, seed: u64) {
+  var dice = random.new(seed)
+  for brief in sketch.briefs().flat_map(each => List.filled(5, each)) {
+    // Pauses that are worth this much scatter the breaks, and tempt them to move.
+    earlier_pauses = scattered(edit dice)
+    previous = placed_before(brief, earlier_pauses, dice.below(3) > 0, dice.below(3) == 0)
+    pauses = scattered(edit dice)
     :placed(placement) = choose(brief, :pal, pauses, previous: previous) else continue
     stayed = previous.filter(each => placement.breaks.has(each))
     for moved in previous.filter(each => not stayed.has(each)) {

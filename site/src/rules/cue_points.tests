@@ -1,3 +1,4 @@
+import random
 import ./episode { Sources }
 import ./placement { Break, Brief, Spacing }
 import ./plan { Plan }
@@ -102,72 +103,68 @@ test "frame by frame, the search's runs are the frames that get each second" (
   }
 }
 
-test "two breaks aren't picked where they'd have the same second" {
-  // Only seconds 3 and 5 are clear, and the two best pauses are on either side of 3.
-  scenes = spans([(0, 60), (61, 75), (75, 90), (91, 125), (125, 175)])
-  plans = [Plan { name: "", breaks: 2, ad_seconds: 1, shortest_act: 1, longest_act: 7 }]
-  project = Project { sources: Sources { rate: :pal, length: "0:07" }, plans, scenes }
-  pauses = [60, 90].map(frame => Pause { frame, points: 100 })
+// Seven seconds at 25 fps, with one plan. The frames that are `tempting` score well.
+fn picked(breaks: Size, scenes: [(Int, Int)], tempting: [Int], pins: [Int] = []) -> List<Int> {
+  project = Project {
+    sources: Sources { rate: :pal, length: "0:07" },
+    plans: [Plan { name: "", breaks, ad_seconds: 1, shortest_act: 1, longest_act: 7 }],
+    scenes: spans(scenes),
+    pins: pins.map(frame => Break { frame, tier: 0 }),
+  }
+
+  pauses = tempting.map(frame => Pause { frame, points: 100 })
   :placed(placement) = project.arrange(project.sources.read() else panic("it reads"), pauses)
     else panic("there's room")
-  expect for_plan(placement, 0, :pal) == [3, 5]
+  placement.frames(0)
 }
 
-type Second = Int where 1 <= it <= 6
-type Plans = Int where 1 <= it <= 2
-
-// A pause is two frames long, and is on a whole second or some way after one.
-table Lateness | frames: Int {
-  on_time      | 0
-  a_little     | 9
-  a_lot        | 16
+test "two breaks aren't picked where they'd have the same second" {
+  // Frames 60 and 90 both get second 3, and the only other clear second is 5.
+  expect picked(2, [(0, 60), (60, 75), (75, 90), (90, 125), (125, 175)], [60, 90]).has(125)
 }
 
-// Seven seconds that are all protected but for a few pauses, with the editor's marks on some.
-data Drama {
-  rate: Rate,
-  pauses: [(Second, Lateness, u8); 8],
-  lighter_breaks: Plans,
-  more_breaks: Plans?,
-  longest_act: Second,
-  pin: (u8, Bool)?,
-  previous: [(u8, Bool)?; 2],
+test "two pins that share a second don't cost a third break its own" {
+  // Frames 35 and 65 both get second 2, frame 115 has none, and frame 150 is second 6.
+  scenes = [(0, 35), (35, 50), (50, 65), (65, 115), (115, 150), (150, 175)]
+  expect picked(3, scenes, [115], pins: [35, 65]) == [35, 65, 150]
 }
 
-fn Drama.scored(self) -> List<Pause> {
-  (frames, seconds) = speed(@rate)
-  @pauses.map(((second, lateness, points)) => Pause {
-    frame: second * frames / seconds + lateness.frames,
-    points,
+// Seven seconds that are all protected but for a few pauses, with pins and earlier breaks on some.
+// A pause is two frames long, and is on a whole second or well between two.
+fn drama(seed: u64) -> (Project, List<Pause>) {
+  var dice = random.new(seed)
+  rate = Rate.all[dice.below(Rate.all.size)]
+  (frames, seconds) = speed(rate)
+  pauses = List.filled_by(8, _ => Pause {
+    frame: (1 + dice.below(5)) * frames / seconds + [0, 0, 7, 17][dice.below(4)],
+    points: dice.below(100),
   })
-}
 
-fn Drama.mark(self, mark: (u8, Bool)) -> Break {
-  tier = if mark.1 and @more_breaks is not none { 1 } else { 0 }
-  Break { frame: @scored()[mark.0 % 8].frame, tier }
-}
-
-fn Drama.project(self) -> Project {
   var scenes = List<Span>(), start = 0
-  for end in @scored().map(pause => pause.frame).sorted() + [7 * per_second(@rate)] {
+  for end in pauses.map(pause => pause.frame).sorted() + [7 * per_second(rate)] {
     if start < end { scenes.push(Span { start, end }) }
     start = end + 1
   }
 
-  light = Plan { name: "", breaks: @lighter_breaks, ad_seconds: 1, shortest_act: 1, longest_act: 7 }
-  heavy = Plan {
-    ..light,
-    breaks: light.breaks + (@more_breaks else 0),
-    longest_act: 8 - @longest_act,
+  count = 1 + dice.below(3)
+  plans = [1, count][dice.below(2)..].map(breaks => Plan {
+    name: "",
+    breaks,
+    ad_seconds: 1,
+    shortest_act: 1,
+    longest_act: 4 + dice.below(3),
+  })
+
+  marks = pauses.map(pause => Break { frame: pause.frame, tier: dice.below(plans.size) })
+  project = Project {
+    sources: Sources { rate, length: "0:07" },
+    plans,
+    scenes,
+    pins: marks[..dice.below(2)],
+    breaks: marks[1..1 + dice.below(3)].sorted_by(each => each.frame),
   }
 
-  Project {
-    sources: Sources { rate: @rate, length: "0:07" },
-    plans: if @more_breaks is none { [heavy] } else { [light, heavy] },
-    scenes,
-    pins: [@pin].filter_map(mark => @mark(try mark)),
-    breaks: @previous.filter_map(mark => @mark(try mark)).sorted_by(each => each.frame),
-  }
+  (project, pauses)
 }
 
 // Whether each frame that isn't `settled` has a second, which no other has.
@@ -183,15 +180,20 @@ fn picks_have_seconds(frames: [Int], settled: [Int], lines: [Span], rate: Rate) 
   true
 }
 
-test "the breaks that are picked have cue points, unless no others could have had" (drama: Drama) {
-  project = drama.project()
+// Two breaks seldom meet on a second, so each seed gives many dramas.
+test "the breaks that are picked have cue points, unless no others could have had" (seed: u32) {
+  for i in 0..20 { check_picks(u64(seed) * 20 + u64(i)) }
+}
+
+fn check_picks(seed: u64) {
+  (project, pauses) = drama(seed)
   episode = project.sources.read() else panic("it reads")
-  :placed(placement) = project.arrange(episode, drama.scored()) else return
+  :placed(placement) = project.arrange(episode, pauses) else return
   stayed = project.breaks.filter(each => placement.breaks.has(each))
   settled = (stayed + project.pins).map(each => each.frame)
-  expect picks_have_seconds(placement.frames(1), settled, project.scenes, drama.rate)
+  expect picks_have_seconds(placement.frames(1), settled, project.scenes, episode.rate)
     == ways_to_keep(placement.brief, stayed)
-      .any(frames => picks_have_seconds(frames, settled, project.scenes, drama.rate))
+      .any(frames => picks_have_seconds(frames, settled, project.scenes, episode.rate))
 
   // No break gives up its place for the sake of a cue point.
   for moved in project.breaks.filter(each => not stayed.has(each)) {
