@@ -23,7 +23,8 @@
 
 .screen { position: relative; aspect-ratio: 16 / 9; overflow: hidden; border-radius: 6px; background: #000 }
 
-.screen video { position: absolute; inset: 0; width: 100%; height: 100% }
+.screen :is(video, canvas) { position: absolute; inset: 0; width: 100%; height: 100% }
+.screen canvas { background: #000; object-fit: contain }
 
 .stand-in {
   position: absolute;

@@ -117,9 +117,9 @@ async function atRest() {
   return [shown("before"), shown("after")]
 }
 
-// Presses Play, and Stop a second after the break. It gives the frames that each monitor showed, and
-// the stretches that the left video played through. The video is `slowMs` late in starting, and the
-// page is too busy to do anything for `busyMs` from frame `busyAt`.
+// Presses Play, and Stop once the right monitor is under way. It gives the frames that each monitor
+// showed, and the stretches that the left video played through. The video is `slowMs` late in
+// starting, and the page is too busy to do anything for `busyMs` from frame `busyAt`.
 async function play({ slowMs = 0, busyAt = Infinity, busyMs = 0 }) {
   const realPlay = HTMLMediaElement.prototype.play
   HTMLVideoElement.prototype.play = function () {
@@ -127,7 +127,7 @@ async function play({ slowMs = 0, busyAt = Infinity, busyMs = 0 }) {
   }
 
   const seen = { before: [], after: [] }, button = document.querySelector(".play")
-  let stopAt = performance.now() + 60_000
+  const deadline = performance.now() + 60_000
   button.click()
   do {
     await new Promise(requestAnimationFrame)
@@ -141,14 +141,11 @@ async function play({ slowMs = 0, busyAt = Infinity, busyMs = 0 }) {
       busyAt = Infinity
     }
 
-    if (document.querySelector(".monitors").dataset.playing == "after") {
-      stopAt = Math.min(stopAt, performance.now() + slowMs + 1000)
-    }
-  } while (button.textContent.includes("Stop") && performance.now() < stopAt)
+    if (performance.now() > deadline) throw Error("Play never got past the break")
+  } while (button.textContent.includes("Stop") && seen.after.length < 20)
 
   const { played } = document.querySelector(".before video")
   const stretches = zeros(played.length).map((_, i) => [played.start(i) * fps, played.end(i) * fps])
-  const lit = document.querySelector(".monitors").dataset.playing ?? "after"
   if (button.textContent.includes("Stop")) button.click()
-  return { ...seen, stretches, lit }
+  return { ...seen, stretches }
 }

@@ -48,7 +48,6 @@ def faults_of(seen, cut, video):
         f"the left video plays {stretches}": len(stretches) == 1
         and stretches[0][0] < first + 1
         and stretches[0][1] > last - 1,
-        "it never gets past the ads": seen["lit"] == "after",
         f"the right monitor shows {min(right)}": right[0] == min(right) == next_frame,
         "the right monitor doesn't play": len(right) > 1 or cut >= video["to"],
     }

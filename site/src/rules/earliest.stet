@@ -62,7 +62,9 @@ pub fn earliest(windows: [Window], links: [Link], ground: Ground) -> List<Int>? 
   var marks = windows.map(window => ground.blocked.next_clear(window.first))
   loop {
     invariant is_floor(marks, windows, links, ground)
-    invariant every i, window in windows { window.first <= marks[i] and not ground.blocked.has(marks[i]) }
+    invariant every i, window in windows {
+      window.first <= marks[i] and not ground.blocked.has(marks[i])
+    }
 
     for i, window in windows {
       if marks[i] > window.last { return none }

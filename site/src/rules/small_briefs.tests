@@ -64,7 +64,8 @@ pub fn ways_to_keep(brief: Brief, staying: [Break]) -> List<List<Int>> {
 }
 
 fn clear_frames(brief: Brief) -> List<Int> {
-  List.filled_by(brief.length - 1, i => i + 1)
+  List
+    .filled_by(brief.length - 1, i => i + 1)
     .filter(frame => brief.unbreakable.all(span => frame <= span.start or frame >= span.end))
 }
 

@@ -1,5 +1,6 @@
 // Plays the seconds on either side of the cursor, as a viewer on the chosen plan would get them.
 import ../rules/playback { Showing }
+import ../rules/span { Span }
 import ./cursor
 import ./desk
 
@@ -10,6 +11,9 @@ const seconds_of_ads = 2
 
 pub var is_playing = false
 pub var showing: Showing? = none
+
+// Where a video has said that it's got to, since the page was last drawn.
+var held_at: Int? = none
 
 // The frames on the two monitors. Each waits at the cursor while the other is playing.
 pub live frame_before = min(@frame else cursor.frame, cursor.frame - 1)
@@ -27,6 +31,27 @@ pub live stage: Stage? = @showing.map(now => match now {
   :episode(frame) => if frame < cursor.frame { Stage.before } else { Stage.after }
   :ads(_, _) => Stage.ads
 })
+
+live first_frame = max(cursor.frame - desk.rate.frames_in(seconds_each_side), 0)
+live end_frame = min(cursor.frame + desk.rate.frames_in(seconds_each_side), desk.episode.length)
+
+// The frames that one monitor is playing straight through, as far as the cursor or the next ads.
+live run: Span? = match @showing {
+  some(:episode(frame)) => {
+    edges = [@first_frame, cursor.frame, @end_frame] + cursor.acts.map(act => act.start)
+    Span {
+      start: try edges.filter(edge => edge <= frame).max(),
+      end: try edges.filter(edge => edge > frame).min(),
+    }
+  }
+  else => none
+}
+
+pub live run_before = if @stage is some(:before) { @run } else { none }
+pub live run_after = if @stage is some(:after) { @run } else { none }
+
+// A video sets the pace for as long as it calls this each time that the page is drawn.
+pub fn hold_at(frame: Int) { @held_at = frame }
 
 live ad_frames = desk.rate.frames_in(seconds_of_ads)
 
@@ -55,17 +80,21 @@ task play {
   run while @is_playing
 
   acts = cursor.acts_with(@ad_frames)
-  reach = desk.rate.frames_in(seconds_each_side)
-  first =
-    playback.viewing_time(acts, max(cursor.frame - reach, 0)) else panic("it's in the episode")
-  last = playback.viewing_time(acts, min(cursor.frame + reach, desk.episode.length) - 1)
-    else panic("it's in the episode")
-  started = await Window.next_frame()
-  var viewing = first
+  last = playback.viewing_time(acts, @end_frame - 1) else panic("it's in the episode")
+  var started = await Window.next_frame()
+  var origin = playback.viewing_time(acts, @first_frame) else panic("it's in the episode")
+  var viewing = origin
+  @held_at = none
   while viewing <= last {
     @showing = playback.showing_at(acts, viewing)
-    milliseconds = await Window.next_frame() - started
-    viewing = first + desk.rate.frame_at((milliseconds * 1000.0).to_int_clamped(0, 1 << 40), :down)
+    now = await Window.next_frame()
+    if @held_at.take() is some(frame) {
+      origin = playback.viewing_time(acts, frame) else panic("it's in the episode")
+      started = now
+    }
+
+    viewing =
+      origin + desk.rate.frame_at(((now - started) * 1000.0).to_int_clamped(0, 1 << 40), :down)
   }
 
   stop()

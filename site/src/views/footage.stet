@@ -3,11 +3,10 @@
 import browser
 import icons { Icon }
 import uploads
+import ../rules/span { Span }
 import ../state/desk
 import ../state/edits { refuse }
-
-// How far a rolling video may drift from the preview's clock before it's put back, in seconds.
-const greatest_drift = 0.3
+import ../state/player
 
 var address: ObjectUrl? = none
 var name = ""
@@ -53,13 +52,22 @@ pub view FootageChooser() {
   </div>
 }
 
-// Shows one frame, or plays on from it with its sound.
-pub view Footage(frame: Int, is_rolling: Bool) {
+// Shows one frame, or plays a run of them with their sound. A video can't be made to stop on a
+// given frame, so it's covered by a canvas, which is only ever given the frames up to the last one
+// wanted.
+pub view Footage(frame: Int, run: Span?) {
   var video: HTMLVideoElement? = none
+  var canvas: HTMLCanvasElement? = none
+  var has_stopped = false
+  live last = if run is some(frames) { frames.end - 1 } else { frame }
 
   fn attach(element: HTMLVideoElement) {
     element.src = @address else return
     @video = element
+    loop {
+      _ = await element.video_frame()
+      show_frame()
+    }
   }
 
   fn give_up() {
@@ -67,25 +75,89 @@ pub view Footage(frame: Int, is_rolling: Bool) {
     unload()
   }
 
-  task seek {
-    restart on @video, frame, is_rolling
+  fn show_frame() {
+    (some(element), some(screen)) = (@video, @canvas) else return
 
-    element = @video else return
-
-    // Aiming at the middle of the frame keeps rounding from showing the one before.
-    seconds = desk.rate.middle_of(frame)
-    if not is_rolling { element.pause() }
-    has_drifted = not element.seeking and (element.current_time - seconds).abs() > greatest_drift
-    if not is_rolling or has_drifted { element.current_time = seconds }
+    // There's no frame partway through a seek, or in a file that only has sound.
+    picture = VideoFrame(element) catch _ { return }
+    seconds = picture.timestamp / 1_000_000.0
+    if seconds > desk.rate.middle_of(@last - 1) and not element.seeking { element.pause() }
+    if seconds <= desk.rate.middle_of(@last) { paint(screen, picture) }
+    picture.close()
   }
 
-  task roll {
-    run while is_rolling
+  action start(element: HTMLVideoElement) {
+    restart if running
 
     // This fails if it's paused before it has begun, which is no harm.
-    element = @video else return
-    await element.play() catch _ {}
+    await element.play() catch _ { @has_stopped = true }
   }
 
-  <video playsinline preload="auto" on.mount={attach(element)} on.error={give_up()}></video>
+  task rest {
+    run while run is none
+    restart on @video, frame
+
+    element = @video else return
+    element.pause()
+    seek(element, frame)
+  }
+
+  // The preview's clock follows the video, since a seek to catch up can take longer than the lag.
+  task roll {
+    restart on @video, run
+
+    (some(element), some(frames)) = (@video, run) else return
+    if position(element) != frames.start { seek(element, frames.start) }
+    var is_ready = false
+    while not is_ready {
+      is_ready = not element.seeking and element.ready_state >= element.have_current_data
+      player.hold_at(frames.start)
+      _ = await Window.next_frame()
+    }
+
+    // A video that's too short to reach these frames would start again from its beginning.
+    if element.ended { return }
+    @has_stopped = false
+    start(element)
+    while not @has_stopped and position(element) <= frames.end {
+      player.hold_at(position(element).clamp(frames.start, frames.end - 1))
+      _ = await Window.next_frame()
+    }
+
+    element.pause()
+  }
+
+  <video
+    playsinline
+    preload="auto"
+    on.mount={await attach(element)}
+    on.seeked={show_frame()}
+    on.pause={@has_stopped = true}
+    on.error={give_up()}
+  ></video>
+  <canvas on.mount={@canvas = element}></canvas>
+}
+
+// Aiming just short of the frame's middle keeps rounding from showing the one on either side.
+fn seek(video: HTMLVideoElement, frame: Int) {
+  video.current_time = desk.rate.middle_of(frame) - 0.002
+}
+
+fn position(video: HTMLVideoElement) -> Int {
+  desk.rate.frame_at((video.current_time * 1_000_000.0).to_int_clamped(0, 1 << 40), :down)
+}
+
+// The canvas has no more pixels than the screen gives it, which keeps a large picture quick to
+// copy.
+fn paint(canvas: HTMLCanvasElement, picture: VideoFrame) {
+  width =
+    (F64(canvas.client_width) * window.device_pixel_ratio).to_int_clamped(1, picture.display_width)
+  height = (width * picture.display_height).ceil_div(picture.display_width)
+  if (canvas.width, canvas.height) != (width, height) {
+    canvas.width = width
+    canvas.height = height
+  }
+
+  pen = canvas.get_context("2d", alpha: false) else return
+  pen.draw_image(picture, 0, 0, width, height)
 }

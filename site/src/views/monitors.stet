@@ -18,22 +18,22 @@ pub view Monitors() {
       if cursor.frame == 0 {
         <div class="screen"></div>
       } else {
-        <Screen frame={player.frame_before} is_rolling={player.stage is some(:before)}/>
+        <Screen frame={player.frame_before} run={player.run_before}/>
       }
       <Quote title="Last line" line={@last_line}/>
     </figure>
     <Slate/>
     <figure class="after">
-      <Screen frame={player.frame_after} is_rolling={player.stage is some(:after)}/>
+      <Screen frame={player.frame_after} run={player.run_after}/>
       <Quote title="Next line" line={@next_line}/>
     </figure>
   </div>
 }
 
-view Screen(frame: Int, is_rolling: Bool) {
+view Screen(frame: Int, run: Span?) {
   <div class="screen">
     if footage.is_loaded {
-      <Footage frame={frame} is_rolling={is_rolling}/>
+      <Footage frame={frame} run={run}/>
     } else {
       <StandIn frame={frame}/>
     }
