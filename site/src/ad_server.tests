@@ -1,7 +1,7 @@
 // Exporting cue points in whole seconds.
 import test_tabs { BrowserTab, css, role }
 import ./example {
-  enter, example, exported, look_at, mastered, one_break, open_example, pilot_edl, protect,
+  enter, example, exported, look_at, mastered, one_break, open_example, pilot_edl, plain, protect,
 }
 import ./rules/episode { Sources }
 import ./rules/placement { Break }
@@ -14,13 +14,8 @@ with test_tabs
 
 const item = "Cue points (whole seconds)"
 
-const pilot = Project {
-  sources: Sources { title: "Pilot", rate: :pal, length: "10:00" },
-  plans: [one_break],
-}
-
 const two_plans = Project {
-  sources: Sources { ..pilot.sources, shots: "00:02:30:12\n00:05:00:13\n00:07:30:00" },
+  sources: plain(shots: "00:02:30:12\n00:05:00:13\n00:07:30:00").sources,
   plans: example.plans,
 }
 
@@ -55,8 +50,7 @@ test "cue points count from the first frame, and leave the ads out" {
 }
 
 test "halfway goes to the earlier second, and the file follows a nudge and Undo" {
-  sources = Sources { ..pilot.sources, rate: :film }
-  tab = open_pinned(Project { ..pilot, sources }, ["00:05:00:12"])
+  tab = open_pinned(plain(rate: :film), ["00:05:00:12"])
   expect exported(tab, item) == "Free: 300\n"
   tab.click("Move a frame later")
   expect exported(tab, item) == "Free: 301\n"
@@ -65,13 +59,7 @@ test "halfway goes to the earlier second, and the file follows a nudge and Undo"
 }
 
 test "at 23.976 fps, cue points are by the clock and not the timecode" {
-  sources = Sources {
-    ..pilot.sources,
-    rate: :ntsc_film,
-    length: "00:44:00:00",
-    start: "01:00:00:00",
-  }
-
+  sources = plain(rate: :ntsc_film, length: "00:44:00:00", start: "01:00:00:00").sources
   plans = [Plan { ..one_break, breaks: 3, shortest_act: 300, longest_act: 900 }]
   pins = [11, 22, 33].map(minutes => Break { frame: minutes * 60 * 24, tier: 0 })
   tab = open_example(project: Project { sources, plans, pins })
@@ -80,15 +68,13 @@ test "at 23.976 fps, cue points are by the clock and not the timecode" {
 }
 
 test "a cue point is rounded from the exact time, and not from the cue sheet's" {
-  sources = Sources { ..pilot.sources, rate: :ntsc }
-  tab = open_pinned(Project { ..pilot, sources }, ["00:05:00:06"])
+  tab = open_pinned(plain(rate: :ntsc), ["00:05:00:06"])
   expect exported(tab, "Cue sheet (CSV)").lines()[1].starts_with("Free,1,00:05:00:06,300.500,")
   expect exported(tab, item) == "Free: 301\n"
 }
 
 test "in drop-frame, a cue point counts from the first frame too" {
-  sources = Sources { ..pilot.sources, rate: :ntsc_drop, start: "00:59:30;00" }
-  tab = open_pinned(Project { ..pilot, sources }, ["01:05:00;02"])
+  tab = open_pinned(plain(rate: :ntsc_drop, start: "00:59:30;00"), ["01:05:00;02"])
   expect exported(tab, item) == "Free: 330\n"
 }
 
@@ -109,9 +95,9 @@ test "exporting cue points changes nothing, and there are none while the spacing
 test "the server never stops inside a line, a scene or a dissolve that a break only touches" {
   edl = pilot_edl.replace("D    050", "D    030")  // It runs from 4:59 to 5:00.2.
   project = each(
-    Project { ..pilot, sources: Sources { ..pilot.sources, dialogue: "4:58 5:00.2 Goodbye." } },
-    Project { ..pilot, scenes: [Span { start: 7000, end: 7505, label: "Vigil" }] },
-    Project { ..pilot, sources: Sources { ..pilot.sources, start: "01:00:00:00", shots: edl } },
+    plain(dialogue: "4:58 5:00.2 Goodbye."),
+    Project { ..plain(), scenes: [Span { start: 7000, end: 7505, label: "Vigil" }] },
+    plain(start: "01:00:00:00", shots: edl),
   )
   tab = open_example(project: project.with_pin(Break { frame: 7505, tier: 0 }))
   expect exported(tab, item) == "Free: 301\n"
@@ -137,7 +123,7 @@ test "music doesn't move a cue point" {
 test "a break with no clear second is named, and there's no file until it's moved" {
   dialogue = "10:04:58 10:05:00.2 Goodbye.\n10:05:00.8 10:05:03 Wait!"
   sources = Sources { ..mastered.sources, shots: "", dialogue }
-  tab = open_pinned(Project { ..pilot, sources }, ["10:05:00:20"])
+  tab = open_pinned(Project { ..plain(), sources }, ["10:05:00:20"])
   expect exported(tab, item) == "" and tab.downloads().is_empty()
   expect tab.is_visible(
     "The break at 10:05:00:20 has no cue point, since the whole second on each side is inside "
@@ -152,7 +138,7 @@ test "two breaks that would share a second are named, and there's no file" {
   plans = [Plan { ..one_break, breaks: 2, shortest_act: 1 }]
   scenes = [Span { start: 7000, end: 7505, label: "Vigil" }]
   pins = [7505, 7530].map(frame => Break { frame, tier: 0 })
-  tab = open_example(project: Project { ..pilot, plans, scenes, pins })
+  tab = open_example(project: Project { ..plain(), plans, scenes, pins })
   expect exported(tab, item) == "" and tab.downloads().is_empty()
   expect tab.is_visible(
     "The breaks at 00:05:00:05 and 00:05:01:05 would have the same cue point. "
@@ -167,9 +153,7 @@ test "the help mentions cue points" {
 }
 
 // The better cut, at 5:00.48, is in a pause that has no whole second.
-fn two_cuts(dialogue: Str) -> Project {
-  Project { ..pilot, sources: Sources { ..pilot.sources, shots: "300.48\n360.2", dialogue } }
-}
+fn two_cuts(dialogue: Str) -> Project { plain(shots: "300.48\n360.2", dialogue: dialogue) }
 
 test "the page picks a break that has a cue point, but leaves one that was put elsewhere" {
   tab = open_example(project: two_cuts("3:00 5:00.2 A\n5:00.8 6:00 B\n6:00.4 7:00 C"))

@@ -1,17 +1,12 @@
 // Pasting an EDL, and keeping the breaks out of its dissolves.
 import test_tabs { BrowserTab, css, role }
-import ./example { look_at, one_break, open_example, pilot_edl }
+import ./example { look_at, one_break, open_example, pilot_edl, plain }
 import ./rules/episode { Origins, Sources }
 import ./rules/placement { Break }
 import ./rules/plan { ActSeconds, Plan }
 import ./rules/project { Project }
 
 with test_tabs
-
-const listless = Project {
-  sources: Sources { title: "Pilot", rate: :pal, length: "10:00", start: "01:00:00:00" },
-  plans: [one_break],
-}
 
 // This is much quicker than typing it.
 fn drop_edl(tab: BrowserTab, text: Str = pilot_edl) {
@@ -20,7 +15,7 @@ fn drop_edl(tab: BrowserTab, text: Str = pilot_edl) {
 }
 
 test "an EDL is counted, and is in the master's timecode whatever was chosen" {
-  tab = open_example(project: listless)
+  tab = open_example(project: plain(start: "01:00:00:00"))
   tab.click("Edit the lists")
   drop_edl(tab)
   expect tab.texts(css(".tally"))
@@ -35,7 +30,7 @@ test "an EDL is counted, and is in the master's timecode whatever was chosen" {
 }
 
 test "an EDL with a marked line, or no picture inside the episode, holds everything up" {
-  tab = open_example(project: listless)
+  tab = open_example(project: plain(start: "01:00:00:00"))
   tab.click("Edit the lists")
   drop_edl(tab, text: pilot_edl.replace("NON-DROP", "DROP"))
   expect tab.texts(css(".mistakes li"))
@@ -51,7 +46,7 @@ test "an EDL with a marked line, or no picture inside the episode, holds everyth
 
 fn with_acts(shortest: ActSeconds, longest: ActSeconds, dialogue: Str = "") -> Project {
   Project {
-    sources: Sources { ..listless.sources, shots: pilot_edl, dialogue },
+    sources: plain(start: "01:00:00:00", shots: pilot_edl, dialogue: dialogue).sources,
     plans: [Plan { ..one_break, shortest_act: shortest, longest_act: longest }],
   }
 }
@@ -82,7 +77,7 @@ test "a break touches either end of a dissolve, and no nudge, drag or pin puts i
 }
 
 test "a pin that a new EDL has a dissolve over is reported" {
-  tab = open_example(project: listless.with_pin(Break { frame: 7500, tier: 0 }))
+  tab = open_example(project: plain(start: "01:00:00:00").with_pin(Break { frame: 7500, tier: 0 }))
   tab.click("Edit the lists")
   drop_edl(tab)
   tab.click("Place the breaks")
@@ -145,7 +140,7 @@ test "an EDL and the lists' choices come back after a reload and from a copy, an
     origins: Origins { dialogue: :first_frame, music: :master },
   }
 
-  tab = open_example(project: Project { ..listless, sources })
+  tab = open_example(project: Project { ..plain(), sources })
   before = tab.texts(css("main"))
   tab.click("Project")
   tab.click("Save a copy")

@@ -1,10 +1,13 @@
-// A ten-minute episode for the page's tests, small enough to work out by hand.
+// What the tests share: episodes that are small enough to work out by hand, and then the steps that
+// an editor takes on the page.
 import json
 import test_tabs { BrowserTab, css, open_blank_tab }
 import ./rules/episode { Origins, Sources }
+import ./rules/placement { Break }
 import ./rules/plan { Plan }
 import ./rules/project { Project }
 import ./rules/span { Span }
+import ./rules/timecode { Rate }
 
 // Light breaks at 5:00, and Heavy at 2:30 and 7:30 as well.
 pub const example = Project {
@@ -23,6 +26,79 @@ pub const example = Project {
   scenes: [Span { start: 13_000, end: 14_000, label: "Finale" }],
 }
 
+pub const one_break = Plan {
+  name: "Free",
+  breaks: 1,
+  ad_seconds: 30,
+  shortest_act: 200,
+  longest_act: 400,
+}
+
+// Ten minutes at 25 fps with one break, and nothing else unless it's given.
+pub fn plain(
+  rate: Rate = :pal,
+  length: Str = "10:00",
+  start: Str = "",
+  shots: Str = "",
+  dialogue: Str = "",
+) -> Project {
+  Project {
+    sources: Sources { title: "Pilot", rate, length, start, shots, dialogue },
+    plans: [one_break],
+  }
+}
+
+// The plain episode, with a scene from two to three minutes in and a pin at five.
+pub fn with_scene_and_pin(start: Str) -> Project {
+  Project {
+    ..plain(start: start),
+    scenes: [Span { start: 3000, end: 4500, label: "Vigil" }],
+    pins: [Break { frame: 7500, tier: 0 }],
+  }
+}
+
+// At 23.976 fps, this one's timecode is seconds behind the clock by the time of its break.
+pub const feature = Project {
+  sources: Sources {
+    title: "Feature",
+    rate: :ntsc_film,
+    length: "01:20:00:00",
+    shots: "00:38:01:00\n00:40:00:00",
+  },
+  plans: [Plan { name: "Light", breaks: 1, ad_seconds: 30, shortest_act: 2000, longest_act: 2800 }],
+}
+
+// A master that starts at ten hours. Its three breaks are on its three cuts.
+pub const mastered = Project {
+  sources: Sources {
+    title: "Master",
+    rate: :pal,
+    length: "10:00",
+    start: "10:00:00:00",
+    shots: "10:02:30:00\n10:05:00:00\n10:07:30:00",
+    origins: Origins { shots: :master, dialogue: :master, music: :master },
+  },
+  plans: [Plan { name: "Free", breaks: 3, ad_seconds: 30, shortest_act: 60, longest_act: 240 }],
+}
+
+// It has leader, a dissolve from 01:04:59:00 to 01:05:01:00, and a fade that ends at 01:07:30:00.
+pub const pilot_edl = """
+  TITLE: Pilot
+  FCM: NON-DROP FRAME
+
+  001  LEADER V    C        00:00:00:00 00:00:08:00 00:59:52:00 01:00:00:00
+  002  A001   AA/V C        05:00:00:28 05:02:30:28 01:00:00:00 01:02:30:00
+  * FROM CLIP NAME: Harbour
+  003  A002   V    C        06:00:00:00 06:02:29:00 01:02:30:00 01:04:59:00
+  M2   A002   050.0         06:00:00:00
+  004  MUSIC  A2   C        00:00:00:00 00:00:40:00 01:03:00:00 01:03:40:00
+  005  A002   V    C        06:02:29:00 06:02:29:00 01:04:59:00 01:04:59:00
+  005  A003   V    D    050 07:00:00:00 07:02:30:00 01:04:59:00 01:07:29:00
+  006  A003   V    C        07:02:30:00 07:02:30:00 01:07:29:00 01:07:29:00
+  006  BL     V    D    025 00:00:00:00 00:00:03:00 01:07:29:00 01:07:32:00
+  007  A004   B    C        08:00:00:00 08:02:28:00 01:07:32:00 01:10:00:00
+  """
+
 pub fn open_example(project: Project = example) -> BrowserTab {
   tab = open_blank_tab()
   tab.store(:local, "project", json.encode(project))
@@ -38,17 +114,6 @@ pub fn enter(tab: BrowserTab, field: Str, text: Str) {
 // The lengths of a plan's acts, as its lane shows them.
 pub fn acts(tab: BrowserTab, plan: Int) -> Text {
   tab.texts(css("[data-plan='{plan}'] .act")).join(" ")
-}
-
-// At 23.976 fps, this one's timecode is seconds behind the clock by the time of its break.
-pub const feature = Project {
-  sources: Sources {
-    title: "Feature",
-    rate: :ntsc_film,
-    length: "01:20:00:00",
-    shots: "00:38:01:00\n00:40:00:00",
-  },
-  plans: [Plan { name: "Light", breaks: 1, ad_seconds: 30, shortest_act: 2000, longest_act: 2800 }],
 }
 
 pub fn protect(tab: BrowserTab, name: Str, from: Str, to: Str) {
@@ -73,42 +138,3 @@ pub fn exported(tab: BrowserTab, item: Str) -> Text {
   tab.click(item)
   tab.downloads().last()?.text() else ""
 }
-
-// A master that starts at ten hours. Its three breaks are on its three cuts.
-pub const mastered = Project {
-  sources: Sources {
-    title: "Master",
-    rate: :pal,
-    length: "10:00",
-    start: "10:00:00:00",
-    shots: "10:02:30:00\n10:05:00:00\n10:07:30:00",
-    origins: Origins { shots: :master, dialogue: :master, music: :master },
-  },
-  plans: [Plan { name: "Free", breaks: 3, ad_seconds: 30, shortest_act: 60, longest_act: 240 }],
-}
-
-pub const one_break = Plan {
-  name: "Free",
-  breaks: 1,
-  ad_seconds: 30,
-  shortest_act: 200,
-  longest_act: 400,
-}
-
-// It has leader, a dissolve from 01:04:59:00 to 01:05:01:00, and a fade that ends at 01:07:30:00.
-pub const pilot_edl = """
-  TITLE: Pilot
-  FCM: NON-DROP FRAME
-
-  001  LEADER V    C        00:00:00:00 00:00:08:00 00:59:52:00 01:00:00:00
-  002  A001   AA/V C        05:00:00:28 05:02:30:28 01:00:00:00 01:02:30:00
-  * FROM CLIP NAME: Harbour
-  003  A002   V    C        06:00:00:00 06:02:29:00 01:02:30:00 01:04:59:00
-  M2   A002   050.0         06:00:00:00
-  004  MUSIC  A2   C        00:00:00:00 00:00:40:00 01:03:00:00 01:03:40:00
-  005  A002   V    C        06:02:29:00 06:02:29:00 01:04:59:00 01:04:59:00
-  005  A003   V    D    050 07:00:00:00 07:02:30:00 01:04:59:00 01:07:29:00
-  006  A003   V    C        07:02:30:00 07:02:30:00 01:07:29:00 01:07:29:00
-  006  BL     V    D    025 00:00:00:00 00:00:03:00 01:07:29:00 01:07:32:00
-  007  A004   B    C        08:00:00:00 08:02:28:00 01:07:32:00 01:10:00:00
-  """

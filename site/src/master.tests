@@ -1,7 +1,7 @@
 // Working from a master that doesn't start at zero.
 import test_tabs { css, role, wait }
 import ./example {
-  enter, exported, look_at, mastered, one_break, open_example, protect, scene_times,
+  enter, exported, look_at, mastered, one_break, open_example, plain, protect, scene_times,
 }
 import ./rules/episode { Sources }
 import ./rules/placement { Break }
@@ -158,7 +158,7 @@ test "in drop-frame, a break is at its master's timecode, and its viewing time c
 }
 
 const long_master = Project {
-  sources: Sources { rate: :pal, length: "1:30:00", start: "01:00:00:00", shots: "5:30" },
+  sources: plain(length: "1:30:00", start: "01:00:00:00", shots: "5:30").sources,
   plans: [Plan { ..one_break, shortest_act: 60, longest_act: 5400 }],
 }
 

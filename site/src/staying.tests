@@ -1,6 +1,6 @@
 // Breaks that the editor has previewed stay where they are, and in their plans, if they can.
 import test_tabs { BrowserTab, open_tab }
-import ./example { enter, exported, one_break, open_example }
+import ./example { enter, exported, open_example, plain }
 import ./rules/episode { Sources }
 import ./rules/placement { Break }
 import ./rules/project { Project }
@@ -46,8 +46,7 @@ test "a new limit that one break can make room for moves only that one" {
 
 test "a break stays through a new length or start, if the lists are on the same frames" {
   project = Project {
-    sources: Sources { rate: :pal, length: "10:00", start: "01:00:00:00", shots: "5:00" },
-    plans: [one_break],
+    ..plain(start: "01:00:00:00", shots: "5:00"),
     scenes: [Span { start: 500, end: 600, label: "Titles" }],
     breaks: [Break { frame: 6000, tier: 0 }],  // It was left there, off the cut.
   }

@@ -1,6 +1,6 @@
 import random
 import ./placement { Spacing }
-import ./small_briefs { Sketch, can_be_kept }
+import ./small_briefs { Sketch, Tier, can_be_kept }
 import ./span { Span }
 
 const loose = Brief {
@@ -118,7 +118,6 @@ test "no break moves, or changes plans, that needn't" (sketch: Sketch, seed: u64
   }
 }
 
-type Tier = Size where it < 4
 type ActFrames = Int where 1 <= it <= 26_000
 
 // A break that's known to work, the act before it, and the speech on both sides of it.

@@ -2,6 +2,7 @@ import ./episode { Sources }
 import ./placement { Break }
 import ./plan { AdSeconds }
 import ./slow_clock { first_frame_of, per_second, seconds_beside, seconds_of, timecode_of }
+import ./small_briefs { Tier }
 import ./timecode { Rate }
 
 // A plan of any spacing, so that the breaks stay wherever a test puts them.
@@ -61,7 +62,6 @@ test "a plan's name can't add a line to the cue points" {
 }
 
 type Start = Int where 0 <= it < 20 * 3600
-type Tier = Size where it < 4
 type ActFrames = Int where 30 <= it <= 26_000
 type Acts = List<(ActFrames, Tier)> where it.size <= 11
 

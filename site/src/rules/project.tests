@@ -1,3 +1,4 @@
+import ../example { plain, with_scene_and_pin }
 import ./slow_clock { first_frame_of, timecode_of }
 
 fn plan(name: Str, breaks: Size) -> Plan {
@@ -176,40 +177,30 @@ test "a scene at the end of the longest episode still opens, however new rates h
   expect project.scenes[0].end > 360_000 and Project.from_json(json.encode(project)) == project
 }
 
-// Ten minutes with no lists, a scene from two to three minutes in, and a pin at five.
-fn starting_at(start: Text) -> Project {
-  Project {
-    sources: Sources { rate: :pal, length: "10:00", start },
-    plans: [plan("Light", 1)],
-    scenes: [Span { start: 3000, end: 4500 }],
-    pins: [at(7500, 0)],
-  }
-}
-
 test "at a new start, kept timecodes are the master's, and kept clock times are the same frames" {
-  (project, earlier) = (starting_at("01:00:00:00"), starting_at("00:59:58:00"))
+  (project, earlier) = (with_scene_and_pin("01:00:00:00"), with_scene_and_pin("00:59:58:00"))
   expect edited(project, earlier.sources) == earlier
+  scenes = [Span { start: 3050, end: 4550, label: "Vigil" }]
   expect edited(project, earlier.sources, keep: :timecodes)
-    == Project { ..earlier, scenes: [Span { start: 3050, end: 4550 }], pins: [at(7550, 0)] }
+    == Project { ..earlier, scenes, pins: [at(7550, 0)] }
 }
 
 test "a new start may reach a scene or a pin, but not pass it" {
-  project = starting_at("01:00:00:00")
-  expect edited(project, starting_at("01:02:00:00").sources, keep: :timecodes).scenes[0].start == 0
-  expect project.with_sources(
-    starting_at(each("01:02:01:00", "01:04:00:00")).sources,
-    :timecodes,
-  ) fails Misfit.early_scene(_)
+  project = with_scene_and_pin("01:00:00:00")
+  on_scene = plain(start: "01:02:00:00").sources
+  past_scene = plain(start: each("01:02:01:00", "01:04:00:00")).sources
+  expect edited(project, on_scene, keep: :timecodes).scenes[0].start == 0
+  expect project.with_sources(past_scene, :timecodes) fails Misfit.early_scene(_)
+
   pinned = project.without_scene(0)
-  expect edited(pinned, starting_at("01:05:00:00").sources, keep: :timecodes).pins == [at(0, 0)]
-  expect pinned.with_sources(starting_at("01:05:01:00").sources, :timecodes) fails Misfit.early_pin(
-    _
-  )
+  (on_pin, past_pin) = (plain(start: "01:05:00:00").sources, plain(start: "01:05:01:00").sources)
+  expect edited(pinned, on_pin, keep: :timecodes).pins == [at(0, 0)]
+  expect pinned.with_sources(past_pin, :timecodes) fails Misfit.early_pin(_)
 }
 
 test "a timecode that's kept in drop-frame is the master's" {
   sources = Sources { rate: :thirty, length: "10:00", start: "00:59:30:00" }
-  project = Project { ..starting_at(""), sources, pins: [at(9910, 0)] }
+  project = Project { ..with_scene_and_pin(""), sources, pins: [at(9910, 0)] }
   changed = edited(project, Sources { ..sources, rate: :ntsc_drop }, keep: :timecodes)
   expect changed.pins == [at(9900, 0)] and changed.sources.master().timecode(9900) == "01:05:00;10"
 }

@@ -1,3 +1,5 @@
+import ./small_briefs { Tier }
+
 test "the evenest order comes first, and one that can't fit is left out" {
   spacings = [
     Spacing { breaks: 1, shortest: 10, longest: 90 },
@@ -17,7 +19,6 @@ test "an order is given up as soon as it passes over a pin" {
   expect search.has_room_for([0]) and not search.has_room_for([1, 1])
 }
 
-type Tier = Size where it < 4
 type Tiers = List<Tier> where 1 <= it.size <= 12
 
 // The pins leave just one order, so the search's work is small if it sees each wrong turn.

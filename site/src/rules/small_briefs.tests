@@ -5,9 +5,10 @@ import ./span { Span }
 
 pub const length = 14
 
+pub type Tier = Size where it < most_plans
+
 type Frame = Int where 0 <= it < length
 type Few = Int where 0 <= it <= 2
-type Tier = Size where it < most_plans
 type Slack = Int where 0 <= it <= 4
 
 // The limits are drawn around an even act's length, so that many briefs are close calls.

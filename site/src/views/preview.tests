@@ -1,5 +1,5 @@
 import test_tabs { css }
-import ../example { enter, example, one_break, open_example }
+import ../example { enter, example, open_example, plain }
 import ../rules/episode { Sources }
 import ../rules/placement { Break }
 import ../rules/project { Project }
@@ -77,7 +77,6 @@ test "WebVTT's escapes show as their characters, and SRT has none" {
     ),
     ("1\n00:04:50,000 --> 00:04:55,000\nTom &amp; Jerry", "Tom &amp; Jerry"),
   )
-  sources = Sources { rate: :pal, length: "10:00", shots: "5:00", dialogue }
-  tab = open_example(project: Project { sources, plans: [one_break] })
+  tab = open_example(project: plain(shots: "5:00", dialogue: dialogue))
   expect tab.texts(css("figcaption"))[0] == "Last line {shown}"
 }

@@ -1,6 +1,8 @@
 import json
 import test_tabs { BrowserTab, css }
-import ../example { example, feature, mastered, one_break, open_example, protect, scene_times }
+import ../example {
+  example, feature, mastered, one_break, open_example, protect, scene_times, with_scene_and_pin,
+}
 import ../rules/episode { Sources }
 import ../rules/placement { Break }
 import ../rules/project { Project }
@@ -82,12 +84,7 @@ test "a new rate is refused if the project couldn't be opened after it" {
 }
 
 // Its scene is from 01:02:00:00 to 01:03:00:00, and its pin is at 01:05:00:00.
-const from_one = Project {
-  sources: Sources { rate: :pal, length: "10:00", start: "01:00:00:00" },
-  plans: [one_break],
-  scenes: [Span { start: 3000, end: 4500, label: "Vigil" }],
-  pins: [Break { frame: 7500, tier: 0 }],
-}
+const at_one_hour = with_scene_and_pin("01:00:00:00")
 
 fn save_start(tab: BrowserTab, start: Str) {
   tab.click("Edit the lists")
@@ -100,16 +97,16 @@ test "a new start asks what to keep, and one Undo takes either answer back" {
     ("Keep their timecodes", "01:02:00:00 to 01:03:00:00", "01:05:00:00"),
     ("Keep their clock times", "01:01:58:00 to 01:02:58:00", "01:04:58:00"),
   )
-  tab = open_example(project: from_one)
+  tab = open_example(project: at_one_hour)
   save_start(tab, "00:59:58:00")
   tab.click(answer)
   expect scene_times(tab, "Vigil") == scene and tab.is_visible("Free break at {pin}, pinned")
   tab.click("Undo")
-  expect Project.from_json(tab.stored(:local, "project") else "")?.unsettled() == from_one
+  expect Project.from_json(tab.stored(:local, "project") else "")?.unsettled() == at_one_hour
 }
 
 test "a new rate and a new start are asked about together" {
-  tab = open_example(project: from_one)
+  tab = open_example(project: at_one_hour)
   tab.click("Edit the lists")
   tab.type("Frame rate", "24 fps")
   tab.type("Starts at", "00:59:58:00")
@@ -122,15 +119,15 @@ test "a new rate and a new start are asked about together" {
 }
 
 test "the same start, written another way, asks nothing" {
-  tab = open_example(project: from_one)
+  tab = open_example(project: at_one_hour)
   save_start(tab, "1:00:00")
   expect tab.count(css("dialog")) == 0 and tab.is_visible("Free break at 01:05:00:00, pinned")
 }
 
 test "an answer that would put something before the first frame is refused, and can be changed" {
   (project, reason) = each(
-    (from_one, "That would make the scene “Vigil” start before the first frame."),
-    (from_one.without_scene(0), "That would put the pin at 01:05:00:00 before the first frame."),
+    (at_one_hour, "That would make the scene “Vigil” start before the first frame."),
+    (at_one_hour.without_scene(0), "That would put the pin at 01:05:00:00 before the first frame."),
   )
   start = if project.scenes.is_empty() { "01:06:00:00" } else { "01:02:30:00" }
   tab = open_example(project: project)
