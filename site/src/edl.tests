@@ -1,6 +1,9 @@
 // Pasting an EDL, and keeping the breaks out of its dissolves.
 import test_tabs { BrowserTab, css, role }
-import ./example { look_at, one_break, open_example, pilot_edl, plain }
+import ./example {
+  cursor_time, look_at, one_break, open_copy, open_example, open_sample, pilot_edl, plain,
+  save_copy,
+}
 import ./rules/episode { Origins, Sources }
 import ./rules/placement { Break }
 import ./rules/plan { ActSeconds, Plan }
@@ -55,7 +58,7 @@ test "a break touches either end of a dissolve, and no nudge, drag or pin puts i
   tab = open_example(project: with_acts(299, 301))
   expect tab.count("Free break at 01:04:59:00") + tab.count("Free break at 01:05:01:00") == 1
   tab.press(".")
-  expect tab.texts(css(".clocks dd"))[0] == "01:05:01:00"
+  expect cursor_time(tab) == "01:05:01:00"
   tab.press(",")
   expect tab.is_visible("Free break at 01:04:59:00, pinned")
 
@@ -142,12 +145,9 @@ test "an EDL and the lists' choices come back after a reload and from a copy, an
 
   tab = open_example(project: Project { ..plain(), sources })
   before = tab.texts(css("main"))
-  tab.click("Project")
-  tab.click("Save a copy")
-  tab.add_file("copy.json", "application/json", tab.downloads()[0].body)
-  tab.click("Open the sample")
-  tab.click("Project")
-  tab.type(css(".project-menu input"), "copy.json")
+  saved = save_copy(tab)
+  open_sample(tab)
+  open_copy(tab, saved)
   expect tab.texts(css("main")) == before
   tab.reload()
   expect tab.texts(css("main")) == before

@@ -127,14 +127,51 @@ pub fn scene_times(tab: BrowserTab, name: Str) -> Text {
   "{tab.value("Start of {name}")} to {tab.value("End of {name}")}"
 }
 
+// The timecode that's being looked at.
+pub fn cursor_time(tab: BrowserTab) -> Text { tab.texts(css(".clocks dd"))[0] }
+
 // Types a time into Go to, and returns the timecode that's then being looked at.
 pub fn look_at(tab: BrowserTab, time: Str) -> Text {
   enter(tab, "Go to", time)
-  tab.texts(css(".clocks dd"))[0]
+  cursor_time(tab)
 }
 
-pub fn exported(tab: BrowserTab, item: Str) -> Text {
+// Changes one field of the episode's dialog, and presses the button that saves it.
+pub fn save_field(tab: BrowserTab, field: Str, text: Str) {
+  tab.click("Edit the lists")
+  tab.type(field, text)
+  tab.click("Place the breaks")
+}
+
+pub fn cue_sheet_file(tab: BrowserTab) -> Text { exported(tab, "Cue sheet (CSV)") }
+
+pub fn playlist_file(tab: BrowserTab) -> Text { exported(tab, "Playlist (JSON)") }
+
+pub fn cue_points_file(tab: BrowserTab) -> Text { exported(tab, "Cue points (whole seconds)") }
+
+// The file that an item of the Export menu gives, or "" if it gives none.
+fn exported(tab: BrowserTab, item: Str) -> Text {
+  earlier_files = tab.downloads().size
   tab.click("Export")
   tab.click(item)
+  tab.downloads().get(earlier_files)?.text() else ""
+}
+
+// Returns the copy's text.
+pub fn save_copy(tab: BrowserTab) -> Text {
+  tab.click("Project")
+  tab.click("Save a copy")
+  tab.press("escape")
   tab.downloads().last()?.text() else ""
+}
+
+pub fn open_copy(tab: BrowserTab, text: Str) {
+  tab.add_file("copy.json", "application/json", text.bytes)
+  if not tab.is_visible("Open the sample") { tab.click("Project") }  // A refusal leaves it open.
+  tab.type(css(".project-menu input"), "copy.json")
+}
+
+pub fn open_sample(tab: BrowserTab) {
+  tab.click("Project")
+  tab.click("Open the sample")
 }

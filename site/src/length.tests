@@ -1,6 +1,7 @@
 // The episode's length, and what it leaves of an EDL.
+import json
 import test_tabs { BrowserTab, css, role }
-import ./example { exported, one_break, open_example, plain }
+import ./example { one_break, open_example, plain, playlist_file }
 import ./rules/episode { Sources }
 import ./rules/plan { Plan }
 import ./rules/project { Project }
@@ -25,9 +26,10 @@ fn from_two_reels(length: Str) -> Project {
   }
 }
 
-fn last_frame(tab: BrowserTab) -> Int? {
-  playlist = exported(tab, "Playlist (JSON)")
-  playlist.split_text(`"last_frame":`).list().last()?.cut(',').0.trim().to_int()
+// The last frame that the playlist plays.
+fn last_frame(tab: BrowserTab) -> Int {
+  plan = json.parse(playlist_file(tab)).at("plans").item(0)
+  plan.at("acts").item(1).at("last_frame").int()
 }
 
 test "a saved length of 44:00 plays all 44 minutes of the master" {

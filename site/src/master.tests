@@ -1,7 +1,8 @@
 // Working from a master that doesn't start at zero.
 import test_tabs { css, role, wait }
 import ./example {
-  enter, exported, look_at, mastered, one_break, open_example, plain, protect, scene_times,
+  cue_sheet_file, cursor_time, enter, look_at, mastered, one_break, open_example, plain, protect,
+  scene_times,
 }
 import ./rules/episode { Sources }
 import ./rules/placement { Break }
@@ -153,7 +154,7 @@ test "in drop-frame, a break is at its master's timecode, and its viewing time c
   expect tab.texts(css(".burn-in .timecode")) == ["01:04:59;29", "01:05:00;02"]
 
   // The CSV has quotes wherever a spreadsheet might split a row at its semicolons.
-  expect exported(tab, "Cue sheet (CSV)").lines()[1].replace("\"", "")
+  expect cue_sheet_file(tab).lines()[1].replace("\"", "")
     == "Free,1,01:05:00;02,330.063,00:05:30;02,330.063,00:06:00;04,360.093"
 }
 
@@ -178,5 +179,5 @@ test "a time with a fraction is refused before the start, however close it is" {
   tab.type("To", "1:06:00")
   enter(tab, field, typed)
   expect tab.is_visible("That's before the episode starts, at 01:00:00:00.")
-  expect tab.is_disabled("Undo") and tab.texts(css(".clocks dd"))[0] == "01:05:30:00"
+  expect tab.is_disabled("Undo") and cursor_time(tab) == "01:05:30:00"
 }

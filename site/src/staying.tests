@@ -1,6 +1,6 @@
 // Breaks that the editor has previewed stay where they are, and in their plans, if they can.
 import test_tabs { BrowserTab, open_tab }
-import ./example { enter, exported, open_example, plain }
+import ./example { cue_points_file, cue_sheet_file, enter, open_example, plain }
 import ./rules/episode { Sources }
 import ./rules/placement { Break }
 import ./rules/project { Project }
@@ -8,14 +8,12 @@ import ./rules/span { Span }
 
 with test_tabs
 
-const item = "Cue points (whole seconds)"
-
 const first_cue_points =
   "Plus: 688,1506\nStandard: 688,1075,1506,2046\n" + "Free: 442,688,1075,1506,1786,2046,2380\n"
 
 // Each row of the cue sheet, as its plan and its timecode.
 fn breaks(tab: BrowserTab) -> List<Text> {
-  exported(tab, "Cue sheet (CSV)").lines()[1..].map(row => {
+  cue_sheet_file(tab).lines()[1..].map(row => {
     cells = row.split(',').list()
     "{cells[0]} {cells[2]}"
   })
@@ -23,14 +21,14 @@ fn breaks(tab: BrowserTab) -> List<Text> {
 
 test "a heavier plan comes and goes, and the others keep their breaks" {
   tab = open_tab("/")
-  expect exported(tab, item) == first_cue_points
+  expect cue_points_file(tab) == first_cue_points
   tab.click("Add a heavier plan")
-  added = exported(tab, item).strip_prefix("{first_cue_points}Plan 4: ") else ""
+  added = cue_points_file(tab).strip_prefix("{first_cue_points}Plan 4: ") else ""
   seconds = added.trim().split(',').list()
   expect seconds.size == 8
   expect ["442", "688", "1075", "1506", "1786", "2046", "2380"].all(second => seconds.has(second))
   tab.click("Remove Plan 4")
-  expect exported(tab, item) == first_cue_points
+  expect cue_points_file(tab) == first_cue_points
 }
 
 test "a new limit that one break can make room for moves only that one" {

@@ -1,5 +1,5 @@
 import test_tabs { css }
-import ../example { acts, enter, example, open_example }
+import ../example { acts, cursor_time, enter, example, open_example }
 import ../rules/placement { Break }
 import ../rules/project { Project }
 import ../rules/span { Span }
@@ -13,17 +13,17 @@ test "moving a shared break moves it in both plans, pins it, and leaves the othe
   expect acts(tab, 0) == "5:40 4:20" and acts(tab, 1) == "2:30 3:10 1:50 2:30"
   expect tab.is_visible("Light break at 00:05:40:00, pinned") and tab.is_visible("Unpin")
   tab.press("ctrl+z")
-  expect tab.texts(css(".clocks dd"))[0] == "00:05:00:00" and tab.is_visible("Pin")
+  expect cursor_time(tab) == "00:05:00:00" and tab.is_visible("Pin")
 }
 
 test "a nudged break hops over a spoken line" {
   tab = open_example()
   for _ in 0..50 { tab.press(".") }
-  expect tab.texts(css(".clocks dd"))[0] == "00:02:32:00"
+  expect cursor_time(tab) == "00:02:32:00"
   tab.press(".")
-  expect tab.texts(css(".clocks dd"))[0] == "00:02:35:00"
+  expect cursor_time(tab) == "00:02:35:00"
   tab.press_in("Heavy break at 00:02:35:00, pinned", "left")
-  expect tab.texts(css(".clocks dd"))[0] == "00:02:32:00"
+  expect cursor_time(tab) == "00:02:32:00"
 }
 
 test "a nudged break hops over a protected scene" {
@@ -83,7 +83,7 @@ test "with only a keyboard, any frame can be looked at without moving a break, a
   tab = open_example(project: example.without_plan(0))
   (typed, shown) = each(("2:00", "00:02:00:00"), ("00:06:10:07", "00:06:10:07"))
   enter(tab, "Go to", typed)
-  expect tab.texts(css(".clocks dd"))[0] == shown and tab.is_disabled("Undo")
+  expect cursor_time(tab) == shown and tab.is_disabled("Undo")
   tab.press_in("Pin here", "enter")
   expect tab.is_visible("Heavy break at {shown}, pinned")
 }

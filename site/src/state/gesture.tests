@@ -1,6 +1,6 @@
 import json
 import test_tabs { BrowserTab, css, open_tab }
-import ../example { acts, enter, example, open_example }
+import ../example { acts, cursor_time, example, open_example }
 
 with test_tabs
 
@@ -19,8 +19,6 @@ fn hold(tab: BrowserTab, lane: Str, from: F64, to: F64) {
   tab.pointer_down()
   point(tab, lane, to)
 }
-
-fn cursor_time(tab: BrowserTab) -> Text { tab.texts(css(".clocks dd"))[0] }
 
 test "a dragged break snaps to a pause, is previewed on the way, and is one step of Undo" {
   tab = open_example()

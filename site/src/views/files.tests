@@ -1,19 +1,16 @@
 import test_tabs { BrowserTab, css, open_blank_tab }
-import ../example { acts, enter, example, exported, mastered, open_example, scene_times }
+import ../example {
+  acts, cue_sheet_file, enter, example, mastered, open_copy, open_example, open_sample,
+  playlist_file, save_copy, scene_times,
+}
 import ../rules/episode { Sources }
 import ../rules/span { Span }
 
 with test_tabs
 
-fn open_copy(tab: BrowserTab, project: Project) {
-  tab.add_file("copy.json", "application/json", json.encode(project).bytes)
-  tab.click("Project")
-  tab.type(css(".project-menu input"), "copy.json")
-}
-
 test "the CSV has every plan's breaks, in both times" {
   tab = open_example()
-  expect exported(tab, "Cue sheet (CSV)").lines()[1..] == [
+  expect cue_sheet_file(tab).lines()[1..] == [
     "Light,1,00:05:00:00,300.000,00:05:00:00,300.000,00:05:20:00,320.000",
     "Heavy,1,00:02:30:00,150.000,00:02:30:00,150.000,00:03:00:00,180.000",
     "Heavy,2,00:05:00:00,300.000,00:05:30:00,330.000,00:06:00:00,360.000",
@@ -25,12 +22,12 @@ test "the CSV has every plan's breaks, in both times" {
 test "at 23.976 fps, the seconds are the clock's and not the timecode's" {
   sources = Sources { ..example.sources, rate: :ntsc_film, shots: "00:05:00:00" }
   tab = open_example(project: Project { ..example, sources })
-  expect exported(tab, "Cue sheet (CSV)").lines()[1]
+  expect cue_sheet_file(tab).lines()[1]
     == "Light,1,00:05:00:00,300.300,00:05:00:00,300.300,00:05:20:00,320.320"
 }
 
 test "the playlist's acts cover every frame once" {
-  playlist = json.parse(exported(open_example(), "Playlist (JSON)"))
+  playlist = json.parse(playlist_file(open_example()))
   heavy = playlist.at("plans").item(1)
   var found = List<List<Int>>()
   for act in heavy.at("acts").items() {
@@ -55,17 +52,13 @@ test "nothing can be exported while the spacing is impossible" {
 
 test "a saved copy opens again, and any other file is refused" {
   tab = open_example()
-  tab.click("Project")
-  tab.click("Save a copy")
-  tab.add_file("copy.json", "application/json", tab.downloads()[0].body)
-  tab.add_file("other.json", "application/json", "[]".bytes)
-  tab.click("Open the sample")
+  saved = save_copy(tab)
+  open_sample(tab)
   expect tab.is_visible("Skerry Light, episode 1")
 
-  tab.click("Project")
-  tab.type(css(".project-menu input"), "other.json")
+  open_copy(tab, "[]")
   expect tab.is_visible("That file isn't a project that this page saved.")
-  tab.type(css(".project-menu input"), "copy.json")
+  open_copy(tab, saved)
   expect tab.is_visible("Pilot") and acts(tab, 1) == "2:30 2:30 2:30 2:30"
 }
 
@@ -73,9 +66,7 @@ test "a saved copy with a line that can't be read opens once that's mended" {
   sources = Sources { ..example.sources, title: "Rough cut", shots: "soon" }
   saved = json.encode(Project { ..example, sources, scenes: [] })
   tab = open_example()
-  tab.add_file("old.json", "application/json", saved.bytes)
-  tab.click("Project")
-  tab.type(css(".project-menu input"), "old.json")
+  open_copy(tab, saved)
   expect tab.is_visible("Pilot") and tab.is_disabled("Place the breaks")
   tab.type("List of shot changes", "5:00")
   tab.click("Place the breaks")
@@ -85,7 +76,12 @@ test "a saved copy with a line that can't be read opens once that's mended" {
 test "a copy with a scene that ends days into the episode is refused" {
   sources = Sources { ..example.sources, title: "Damaged", rate: :film, shots: each("", "soon") }
   tab = open_example()
-  open_copy(tab, Project { ..example, sources, scenes: [Span { start: 0, end: 9_000_000 }] })
+  open_copy(tab, json.encode(Project {
+    ..example,
+    sources,
+    scenes: [Span { start: 0, end: 9_000_000 }],
+  }))
+
   expect tab.is_visible("That file isn't a project that this page saved.")
   expect tab.is_visible("Pilot") and tab.is_disabled("Undo")
 }
@@ -93,21 +89,21 @@ test "a copy with a scene that ends days into the episode is refused" {
 test "a copy with a scene past the end of a shortened episode still opens" {
   sources = Sources { ..example.sources, title: "Shorter", length: "8:00", shots: "" }
   tab = open_example()
-  open_copy(tab, Project { ..example, sources })
+  open_copy(tab, json.encode(Project { ..example, sources }))
   expect tab.is_visible("Shorter") and scene_times(tab, "Finale") == "00:08:40:00 to 00:09:20:00"
 }
 
 test "opening what's already open is no step" {
   tab = open_example()
-  open_copy(tab, Project { ..example, opening: 7 })
+  open_copy(tab, json.encode(Project { ..example, opening: 7 }))
   expect tab.is_disabled("Undo")
 }
 
 test "the exports' episode timecodes are the master's, and all else counts from zero" {
   tab = open_example(project: mastered)
-  expect exported(tab, "Cue sheet (CSV)").lines()[2]
+  expect cue_sheet_file(tab).lines()[2]
     == "Free,2,10:05:00:00,300.000,00:05:30:00,330.000,00:06:00:00,360.000"
-  playlist = json.parse(exported(tab, "Playlist (JSON)"))
+  playlist = json.parse(playlist_file(tab))
   expect playlist.at("start_timecode").text() == "10:00:00:00"
   expect playlist.at("length").at("timecode").text() == "00:10:00:00"
   expect playlist.at("plans").item(0).at("breaks").item(1).at("episode").at("frame").int() == 7500
@@ -124,9 +120,9 @@ test "a save from before there were starts opens at zero, and is exported as it 
   tab.visit("/")
   expect scene_times(tab, "Finale") == "00:08:40:00 to 00:09:20:00"
   expect tab.is_visible("Light break at 00:02:00:00, pinned")
-  expect exported(tab, "Cue sheet (CSV)").lines()[1..] == [
+  expect cue_sheet_file(tab).lines()[1..] == [
     "Light,1,00:02:00:00,120.000,00:02:00:00,120.000,00:02:20:00,140.000",
     "Light,2,00:05:40:01,340.040,00:06:00:01,360.040,00:06:20:01,380.040",
   ]
-  expect json.parse(exported(tab, "Playlist (JSON)")).at("start_timecode").text() == "00:00:00:00"
+  expect json.parse(playlist_file(tab)).at("start_timecode").text() == "00:00:00:00"
 }

@@ -1,6 +1,6 @@
 import json
 import test_tabs { BrowserTab, becomes_true, css, open_tab }
-import ../example { example, open_example }
+import ../example { example, open_copy, open_example, open_sample, save_copy, save_field }
 import ../rules/episode { Sources }
 import ../rules/project { Project }
 
@@ -25,38 +25,6 @@ fn choose(tab: BrowserTab, file_name: Str, contents: [u8]) {
   tab.type(css(".footage-chooser input"), file_name)
 }
 
-test "a video takes the drawings' place, until another episode is opened" {
-  tab = open_example()
-  choose(tab, "pilot.webm", silence())
-  tab.click("Pin")
-  expect tab.count(css("video")) == 2 and tab.count(css(".stand-in")) == 0
-  tab.click("Project")
-  tab.click("Open the sample")
-  expect tab.count(css("video")) == 0 and tab.count(css(".stand-in")) == 2
-}
-
-test "the video goes with its episode, even if the next has the same title and length" {
-  tab = open_example()
-  tab.click("Project")
-  tab.click("Save a copy")
-  tab.press("escape")
-  tab.add_file("copy.json", "application/json", tab.downloads()[0].body)
-  tab.click("Pin")
-  choose(tab, "pilot.webm", silence())
-  expect tab.count(css("video")) == 2
-  if each(true, false) {
-    tab.click("Paste an episode")
-    tab.type("Title", "Pilot")
-    tab.type("Length", "10:00")
-    tab.click("Place the breaks")
-  } else {
-    tab.click("Project")
-    tab.type(css(".project-menu input"), "copy.json")
-  }
-
-  expect tab.count(css("video")) == 0
-}
-
 fn paste_twin(tab: BrowserTab) {
   tab.click("Paste an episode")
   tab.type("Title", "Pilot")
@@ -64,10 +32,23 @@ fn paste_twin(tab: BrowserTab) {
   tab.click("Place the breaks")
 }
 
-fn correct_shots(tab: BrowserTab) {
-  tab.click("Edit the lists")
-  tab.type("List of shot changes", "4:00")
-  tab.click("Place the breaks")
+test "a video takes the drawings' place, until another episode is opened" {
+  tab = open_example()
+  choose(tab, "pilot.webm", silence())
+  tab.click("Pin")
+  expect tab.count(css("video")) == 2 and tab.count(css(".stand-in")) == 0
+  open_sample(tab)
+  expect tab.count(css("video")) == 0 and tab.count(css(".stand-in")) == 2
+}
+
+test "the video goes with its episode, even if the next has the same title and length" {
+  tab = open_example()
+  saved = save_copy(tab)
+  tab.click("Pin")
+  choose(tab, "pilot.webm", silence())
+  expect tab.count(css("video")) == 2
+  if each(true, false) { paste_twin(tab) } else { open_copy(tab, saved) }
+  expect tab.count(css("video")) == 0
 }
 
 test "Undo doesn't bring back an episode with the next one's video" {
@@ -85,24 +66,17 @@ test "however a twin arrives, the video goes whenever the episode changes, and o
   shots = if way == "mended" { "soon" } else { "5:00" }
   twin = Project { ..example, sources: Sources { ..example.sources, shots } }
   tab = open_example()
-  tab.add_file("twin.json", "application/json", json.encode(twin).bytes)
   choose(tab, "pilot.webm", silence())
   if way == "in another tab" {
     other = open_tab("/")
-    correct_shots(other)
+    save_field(other, "List of shot changes", "4:00")
     expect tab.count(css("video")) == 2
     paste_twin(other)
     expect tab.count(css("video")) == 0
     return
   }
 
-  if way == "pasted" {
-    paste_twin(tab)
-  } else {
-    tab.click("Project")
-    tab.type(css(".project-menu input"), "twin.json")
-  }
-
+  if way == "pasted" { paste_twin(tab) } else { open_copy(tab, json.encode(twin)) }
   if way == "mended" {
     tab.type("List of shot changes", "5:00")
     tab.click("Place the breaks")
@@ -116,7 +90,7 @@ test "however a twin arrives, the video goes whenever the episode changes, and o
 
   expect tab.count(css("video")) == 0
   choose(tab, "twin.webm", silence())
-  correct_shots(tab)
+  save_field(tab, "List of shot changes", "4:00")
   tab.click("Undo")
   expect tab.count(css("video")) == 2
 }

@@ -1,7 +1,8 @@
 import json
 import test_tabs { BrowserTab, css }
 import ../example {
-  example, feature, mastered, one_break, open_example, protect, scene_times, with_scene_and_pin,
+  example, feature, mastered, one_break, open_example, protect, save_field, scene_times,
+  with_scene_and_pin,
 }
 import ../rules/episode { Sources }
 import ../rules/placement { Break }
@@ -10,16 +11,10 @@ import ../rules/span { Span }
 
 with test_tabs
 
-fn save_rate(tab: BrowserTab, rate: Str) {
-  tab.click("Edit the lists")
-  tab.type("Frame rate", rate)
-  tab.click("Place the breaks")
-}
-
 test "a scene can stay on its cuts at a new frame rate, and one Undo takes it all back" {
   tab = open_example(project: feature)
   protect(tab, "Vigil", "00:38:00:00", "00:40:00:00")
-  save_rate(tab, "24 fps")
+  save_field(tab, "Frame rate", "24 fps")
   tab.click("Keep their timecodes")
   expect tab.is_visible("01:20:00:00 at 24 fps") and tab.is_visible("Light break at 00:40:00:00")
   expect scene_times(tab, "Vigil") == "00:38:00:00 to 00:40:00:00"
@@ -31,14 +26,14 @@ test "a scene can stay on its cuts at a new frame rate, and one Undo takes it al
 test "a scene can keep its clock time instead" {
   tab = open_example(project: feature)
   protect(tab, "Vigil", "00:38:00:00", "00:40:00:00")
-  save_rate(tab, "24 fps")
+  save_field(tab, "Frame rate", "24 fps")
   tab.click("Keep their clock times")
   expect scene_times(tab, "Vigil") == "00:38:02:06 to 00:40:02:10"
 }
 
 test "nothing is asked with no scene and no pin, or of a new episode" {
   tab = open_example(project: feature)
-  save_rate(tab, "24 fps")
+  save_field(tab, "Frame rate", "24 fps")
   expect tab.count(css("dialog")) == 0 and tab.is_visible("01:20:00:00 at 24 fps")
   tab.click("Pin")
   tab.click("Paste an episode")
@@ -65,7 +60,7 @@ test "a pin is enough to be asked, and backing out changes nothing and keeps wha
 
 test "lists that another tab saves during the question aren't replaced without asking" {
   tab = open_example()
-  save_rate(tab, "24 fps")
+  save_field(tab, "Frame rate", "24 fps")
   theirs = Project { ..example, sources: Sources { ..example.sources, music: "" } }
   tab.store(:local, "project", json.encode(theirs))
   tab.click("Keep their timecodes")
@@ -77,7 +72,7 @@ test "lists that another tab saves during the question aren't replaced without a
 test "a new rate is refused if the project couldn't be opened after it" {
   edge = Project { ..feature, scenes: [Span { start: 0, end: 24 * 3600 * 24 }] }
   tab = open_example(project: edge)
-  save_rate(tab, "24 fps")
+  save_field(tab, "Frame rate", "24 fps")
   tab.click("Keep their clock times")
   expect tab.is_visible("That would put a scene or a pin more than a day into the episode.")
   expect tab.stored(:local, "project") == json.encode(edge)
@@ -86,19 +81,13 @@ test "a new rate is refused if the project couldn't be opened after it" {
 // Its scene is from 01:02:00:00 to 01:03:00:00, and its pin is at 01:05:00:00.
 const at_one_hour = with_scene_and_pin("01:00:00:00")
 
-fn save_start(tab: BrowserTab, start: Str) {
-  tab.click("Edit the lists")
-  tab.type("Starts at", start)
-  tab.click("Place the breaks")
-}
-
 test "a new start asks what to keep, and one Undo takes either answer back" {
   (answer, scene, pin) = each(
     ("Keep their timecodes", "01:02:00:00 to 01:03:00:00", "01:05:00:00"),
     ("Keep their clock times", "01:01:58:00 to 01:02:58:00", "01:04:58:00"),
   )
   tab = open_example(project: at_one_hour)
-  save_start(tab, "00:59:58:00")
+  save_field(tab, "Starts at", "00:59:58:00")
   tab.click(answer)
   expect scene_times(tab, "Vigil") == scene and tab.is_visible("Free break at {pin}, pinned")
   tab.click("Undo")
@@ -120,7 +109,7 @@ test "a new rate and a new start are asked about together" {
 
 test "the same start, written another way, asks nothing" {
   tab = open_example(project: at_one_hour)
-  save_start(tab, "1:00:00")
+  save_field(tab, "Starts at", "1:00:00")
   expect tab.count(css("dialog")) == 0 and tab.is_visible("Free break at 01:05:00:00, pinned")
 }
 
@@ -131,7 +120,7 @@ test "an answer that would put something before the first frame is refused, and 
   )
   start = if project.scenes.is_empty() { "01:06:00:00" } else { "01:02:30:00" }
   tab = open_example(project: project)
-  save_start(tab, start)
+  save_field(tab, "Starts at", start)
   tab.click("Keep their timecodes")
   expect tab.is_visible(reason) and tab.value("Starts at") == start
   expect tab.stored(:local, "project") == json.encode(project)
