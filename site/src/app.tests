@@ -88,6 +88,12 @@ test "the help lists the keys, which do nothing while it's open" {
   expect tab.is_disabled("Undo")
 }
 
+test "the help mentions cue points" {
+  tab = open_example()
+  tab.click("How it works")
+  expect tab.has_text(css(".help"), "Cue points are for the ad server")
+}
+
 test "it fits a phone, where only the timeline scrolls sideways" {
   tab = open_tab("/")
   tab.resize(390, 800)

@@ -4,7 +4,7 @@ import json
 import test_tabs { BrowserTab, css, open_blank_tab }
 import ./rules/episode { Origins, Sources }
 import ./rules/placement { Break }
-import ./rules/plan { Plan }
+import ./rules/plan { ActSeconds, Plan }
 import ./rules/project { Project }
 import ./rules/span { Span }
 import ./rules/timecode { Rate }
@@ -99,6 +99,14 @@ pub const pilot_edl = """
   007  A004   B    C        08:00:00:00 08:02:28:00 01:07:32:00 01:10:00:00
   """
 
+// The plain episode, cut as that EDL says, with these limits on its acts.
+pub fn with_dissolves(shortest: ActSeconds, longest: ActSeconds, dialogue: Str = "") -> Project {
+  Project {
+    ..plain(start: "01:00:00:00", shots: pilot_edl, dialogue: dialogue),
+    plans: [Plan { ..one_break, shortest_act: shortest, longest_act: longest }],
+  }
+}
+
 pub fn open_example(project: Project = example) -> BrowserTab {
   tab = open_blank_tab()
   tab.store(:local, "project", json.encode(project))
@@ -141,6 +149,12 @@ pub fn save_field(tab: BrowserTab, field: Str, text: Str) {
   tab.click("Edit the lists")
   tab.type(field, text)
   tab.click("Place the breaks")
+}
+
+// Drops an EDL on the open dialog, which is much quicker than typing it.
+pub fn drop_edl(tab: BrowserTab, text: Str = pilot_edl) {
+  tab.add_file("pilot.edl", "text/plain", text.bytes)
+  tab.drop_files(css(".list-field"), ["pilot.edl"])
 }
 
 pub fn cue_sheet_file(tab: BrowserTab) -> Text { exported(tab, "Cue sheet (CSV)") }

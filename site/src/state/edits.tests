@@ -1,5 +1,5 @@
 import test_tabs { css }
-import ../example { acts, cursor_time, enter, example, open_example }
+import ../example { acts, cursor_time, enter, example, look_at, open_example, with_dissolves }
 import ../rules/placement { Break }
 import ../rules/project { Project }
 import ../rules/span { Span }
@@ -30,6 +30,31 @@ test "a nudged break hops over a protected scene" {
   tab = open_example(project: Project { ..example, scenes: [Span { start: 3750, end: 3790 }] })
   tab.press(".")
   expect tab.is_visible("Heavy break at 00:02:31:15, pinned")
+}
+
+test "a break touches either end of a dissolve, and no nudge, drag or pin puts it between them" {
+  tab = open_example(project: with_dissolves(299, 301))
+  expect tab.count("Free break at 01:04:59:00") + tab.count("Free break at 01:05:01:00") == 1
+  tab.press(".")
+  expect cursor_time(tab) == "01:05:01:00"
+  tab.press(",")
+  expect tab.is_visible("Free break at 01:04:59:00, pinned")
+
+  // The close-up is twenty seconds wide, so this drags the break by 0.8 seconds and then by 1.2.
+  lane = css(".close-up .shots")
+  width = tab.bounding_box(lane).width
+  for (share, landing) in [(0.54, "01:04:59:00"), (0.56, "01:05:01:00")] {
+    tab.point_at(lane, width / 2.0, 10.0)
+    tab.pointer_down()
+    tab.point_at(lane, width * share, 10.0)
+    tab.pointer_up()
+    expect tab.is_visible("Free break at {landing}, pinned")
+  }
+
+  expect look_at(tab, "01:05:00:00") == "01:05:00:00"
+  expect tab.is_visible("A break can't go here, because this is inside a dissolve.")
+  tab.click("Pin here")
+  expect tab.is_visible("A break can't go there, because that's inside a dissolve.")
 }
 
 test "while the spacing is impossible a pin can be moved, but not onto another" {
@@ -86,18 +111,6 @@ test "with only a keyboard, any frame can be looked at without moving a break, a
   expect cursor_time(tab) == shown and tab.is_disabled("Undo")
   tab.press_in("Pin here", "enter")
   expect tab.is_visible("Heavy break at {shown}, pinned")
-}
-
-test "Go to says why it can't, and keeps what was typed" {
-  (typed, reason) = each(
-    ("soon", "Write a time, as 12:30 or 00:12:30:00."),
-    ("10:01", "That's after the episode ends."),
-  )
-  tab = open_example()
-  enter(tab, "Go to", typed)
-  expect tab.is_visible(reason)
-    and tab.value("Go to") == typed
-    and tab.is_visible("Break 1 on Heavy")
 }
 
 test "typing in a field isn't taken for a shortcut" {

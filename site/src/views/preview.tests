@@ -1,5 +1,5 @@
 import test_tabs { css }
-import ../example { enter, example, open_example, plain }
+import ../example { enter, example, mastered, open_example, plain }
 import ../rules/episode { Sources }
 import ../rules/placement { Break }
 import ../rules/project { Project }
@@ -41,6 +41,16 @@ test "a shared break has a different viewing time on each plan" {
   tab.click("Light break at 00:05:00:00")
   expect tab.is_visible("Break 1 on Light") and tab.texts(css(".slate strong")) == ["0:20"]
   expect tab.texts(css(".clocks dd")) == ["00:05:00:00", "00:05:00:00"]
+}
+
+test "episode timecodes are the master's, and viewing times and lengths count from zero" {
+  tab = open_example(project: mastered)
+  tab.click("Free break at 10:05:00:00")
+  expect tab.texts(css(".clocks dd")) == ["10:05:00:00", "00:05:30:00"]
+  expect tab.texts(css(".burn-in .timecode")) == ["10:04:59:24", "10:05:00:00"]
+  expect tab.texts(css(".cue-sheet tbody tr:nth-child(2) td"))[1..4]
+    == ["10:05:00:00", "00:05:30:00", "00:06:00:00"]
+  expect tab.is_visible("00:10:00:00 at 25 fps")
 }
 
 test "a row of the cue sheet goes to its break" {

@@ -1,8 +1,7 @@
 import json
-import test_tabs { BrowserTab, css }
+import test_tabs { css }
 import ../example {
-  example, feature, mastered, one_break, open_example, protect, save_field, scene_times,
-  with_scene_and_pin,
+  example, feature, open_example, protect, save_field, scene_times, with_scene_and_pin,
 }
 import ../rules/episode { Sources }
 import ../rules/placement { Break }
@@ -127,16 +126,4 @@ test "an answer that would put something before the first frame is refused, and 
   tab.click("Place the breaks")
   tab.click("Keep their clock times")
   expect tab.count(css("dialog")) == 0
-}
-
-test "a new start moves no break if the lists are shifted to match, and otherwise picks afresh" {
-  (shots, expected) = each(("01:05:00:00", "01:04:00:00"), ("01:05:10:00", "01:05:10:00"))
-  sources = Sources { ..mastered.sources, shots: "10:05:00:00" }
-  breaks = [Break { frame: 6000, tier: 0 }]  // It was left there, off the cut.
-  tab = open_example(project: Project { sources, plans: [one_break], breaks })
-  tab.click("Edit the lists")
-  tab.type("Starts at", "01:00:00:00")
-  tab.type("List of shot changes", shots)
-  tab.click("Place the breaks")
-  expect tab.is_visible("Free break at {expected}")
 }

@@ -1,7 +1,10 @@
 import test_tabs { BrowserTab, css }
-import ../example { acts, enter, example, open_example }
+import ../example {
+  acts, drop_edl, enter, example, mastered, one_break, open_example, plain, with_dissolves,
+}
 import ../rules/episode { Sources }
 import ../rules/placement { Break }
+import ../rules/plan { Plan }
 import ../rules/project { Project }
 import ../rules/span { Span }
 
@@ -115,4 +118,55 @@ test "a report that comes or goes as a field is left doesn't move a button from 
   expect tab.bounding_box(css(".preview")).y == top
   tab.pointer_up()
   expect tab.is_visible("Stop") and tab.count(css(".report")) == reports_after
+}
+
+test "a report names the master's timecodes" {
+  tab = open_example(project: mastered.with_pin(Break { frame: 750, tier: 0 }))
+  expect tab.has_text(css(".report"), "No spacing works with Free breaking at 10:00:30:00.")
+  expect tab.is_visible("Unpin 10:00:30:00")
+}
+
+test "a pin that a new EDL has a dissolve over is reported" {
+  tab = open_example(project: plain(start: "01:00:00:00").with_pin(Break { frame: 7500, tier: 0 }))
+  tab.click("Edit the lists")
+  drop_edl(tab)
+  tab.click("Place the breaks")
+  expect tab.has_text(css(".report"), "The pin at 01:05:00:00 is inside a dissolve.")
+}
+
+test "a report speaks of a dissolve just when one is in the way" {
+  every_spacing = "in the way of every spacing that Free allows."
+  two_breaks = Plan { ..one_break, breaks: 2, shortest_act: 100, longest_act: 300 }
+  (project, words) = each(
+    (with_dissolves(300, 300), "A dissolve is {every_spacing}"),
+    (with_dissolves(300, 300, dialogue: "4:50 5:10 Hi"), "A dissolve is {every_spacing}"),
+    (
+      with_dissolves(299, 301, dialogue: "4:50 5:00 Hi\n5:00 5:10 Bye"),
+      "A dissolve, along with speech or a protected scene, is {every_spacing}",
+    ),
+    (
+      with_dissolves(299, 301, dialogue: "4:50 5:10 Hi"),
+      "Speech and protected scenes are {every_spacing}",
+    ),
+    (
+      with_dissolves(200, 400, dialogue: "4:50 5:10 Hi").with_pin(Break { frame: 7500, tier: 0 }),
+      "The pin at 01:05:00:00 is inside a spoken line and a dissolve.",
+    ),
+    (
+      with_dissolves(200, 400, dialogue: "1:00 5:00 Hi\n5:00 8:00 Bye"),
+      "longer than the 6:40 that Free allows. A dissolve is in the way.",
+    ),
+    (
+      with_dissolves(200, 400, dialogue: "1:00 8:00 Hi"),
+      "longer than the 6:40 that Free allows. Protect",
+    ),
+    (
+      with_dissolves(200, 400, dialogue: "5:00 6:50 Hi")
+        .with_plan(0, two_breaks)
+        .with_pin(Break { frame: 2500, tier: 0 }),
+      "breaking at 01:01:40:00. A dissolve is in the way.",
+    ),
+  )
+  tab = open_example(project: project)
+  expect tab.has_text(css(".report"), words) and tab.is_disabled("Export")
 }

@@ -1,7 +1,12 @@
 import test_tabs { css }
-import ../example { acts, enter, example, feature, open_example, protect, scene_times }
+import ../example {
+  acts, cursor_time, enter, example, feature, mastered, one_break, open_example, plain, protect,
+  scene_times,
+}
 import ../rules/episode { Sources }
+import ../rules/plan { Plan }
 import ../rules/project { Project }
+import ../rules/span { Span }
 
 with test_tabs
 
@@ -86,4 +91,49 @@ test "a scene that's typed from the ruler is protected to its end" {
   enter(tab, "Start of Vigil", "37:00")
   enter(tab, "End of Vigil", "0:41:00")
   expect scene_times(tab, "Vigil") == "00:37:00:00 to 00:41:00:00"
+}
+
+test "a scene's fields and their hints are the master's" {
+  tab = open_example(project: mastered)
+  expect ["From", "To"].map(field => tab.attribute(field, "placeholder") else "")
+    == ["10:12:30", "10:14:05"]
+  protect(tab, "Vigil", "1:00", "10:02:00")
+  expect tab.is_visible("That's before the episode starts, at 10:00:00:00.")
+  protect(tab, "Vigil", "60", "10:02:00")
+  expect scene_times(tab, "Vigil") == "10:01:00:00 to 10:02:00:00"
+  enter(tab, "Start of Vigil", "09:59:59:24")
+  enter(tab, "End of Vigil", "10:02:10:05")
+  expect scene_times(tab, "Vigil") == "10:01:00:00 to 10:02:10:05"
+}
+
+test "a scene that's left running past midnight can still be given a new start" {
+  sources = Sources { ..mastered.sources, start: "23:49:00:00", shots: "" }
+  scenes = [Span { start: 14_000, end: 18_000, label: "Vigil" }]
+  tab = open_example(project: Project { ..mastered, sources, scenes })
+  enter(tab, "Start of Vigil", "23:58:00")
+  expect scene_times(tab, "Vigil") == "23:58:00:00 to 24:01:00:00"
+}
+
+const long_master = Project {
+  sources: plain(length: "1:30:00", start: "01:00:00:00", shots: "5:30").sources,
+  plans: [Plan { ..one_break, shortest_act: 60, longest_act: 5400 }],
+}
+
+test "a scene's time with a colon and a fraction is the master's, and bare seconds aren't" {
+  (from, to) = each(("1:05:00.5", "1:06:00.5"), ("300.5", "360.5"))
+  tab = open_example(project: long_master)
+  expect tab.is_visible("Free break at 01:05:30:00")
+  protect(tab, "Vigil", from, to)
+  expect scene_times(tab, "Vigil") == "01:05:00:12 to 01:06:00:13"
+  expect tab.count("Free break at 01:05:30:00") == 0 and tab.count(css(".handle")) == 1
+}
+
+test "a time with a fraction is refused before the start, however close it is" {
+  (field, typed) = (each("From", "To", "Go to"), each("5:00.5", "59:59.99"))
+  tab = open_example(project: long_master)
+  tab.type("From", "1:05:00")
+  tab.type("To", "1:06:00")
+  enter(tab, field, typed)
+  expect tab.is_visible("That's before the episode starts, at 01:00:00:00.")
+  expect tab.is_disabled("Undo") and cursor_time(tab) == "01:05:30:00"
 }

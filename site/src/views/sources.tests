@@ -1,6 +1,12 @@
 import json
 import test_tabs { BrowserTab, css, open_tab, role }
-import ../example { acts, example, look_at, open_example }
+import ../example {
+  acts, drop_edl, example, look_at, mastered, one_break, open_copy, open_example, open_sample,
+  pilot_edl, plain, playlist_file, save_copy, with_dissolves,
+}
+import ../rules/episode { Origins, Sources }
+import ../rules/plan { Plan }
+import ../rules/project { Project }
 
 with test_tabs
 
@@ -239,4 +245,177 @@ test "YouTube's WebVTT keeps its line of one space through the dialog and a relo
   tab.reload()
   expect spoken(tab) == "250-300" and look_at(tab, "11") == "00:00:11:00"
   expect tab.texts(css(".close-up .dialogue .clip")) == ["hello there"]
+}
+
+test "a new episode offers the last one's start, and one that can't be is refused with the reason" {
+  tab = open_example(project: mastered)
+  tab.click("Paste an episode")
+  expect tab.value("Starts at") == "10:00:00:00"
+  tab.type("Frame rate", "29.97 fps, drop-frame")
+  tab.type("Length", "10:00")
+  for (start, reason) in [
+    ("00:59:00;00", "The episode can't start there, since drop-frame skips that label."),
+    ("01:00:00;12", "The start has to be on a whole second, with 00 for its frames."),
+    ("23:55:30;00", "From that start, the episode wouldn't end before 24:00:00:00."),
+    ("soon", "The start isn't a timecode at 29.97 fps, drop-frame. Write it as 01:00:00:00."),
+  ] {
+    tab.type("Starts at", start)
+    expect tab.is_visible(reason) and tab.is_disabled("Place the breaks")
+  }
+
+  tab.type("Starts at", "00:59:30;00")
+  expect not tab.is_disabled("Place the breaks")
+}
+
+test "a master's shot changes are all marked if their list counts from the first frame" {
+  tab = open_example(project: mastered)
+  tab.click("Edit the lists")
+  expect tab.is_visible(
+    "One time on each line, as 10:01:23:12, 10:01:23.5 or 36083.5. Or paste an EDL."
+  )
+  tab.type("Times count from", "the first frame")
+  expect tab.is_visible("One time on each line, as 00:01:23:12, 1:23.5 or 83.5. Or paste an EDL.")
+  expect tab.texts(css(".mistakes li"))
+    == [1, 2, 3].map(line => "Line {line}: This is after the episode ends.")
+}
+
+test "each list counts in its own way, and a new episode offers the same choices" {
+  tab = open_example(project: mastered)
+  tab.click("Edit the lists")
+  tab.click(role(:tab, "Dialogue"))
+  tab.type("Times count from", "the first frame")
+  tab.type("List of spoken lines", "4:58 5:02 Over the cut")
+  tab.click(role(:tab, "Music"))
+  tab.type("List of music cues", "10:04:55 10:05:05 Waltz")
+  tab.click("Place the breaks")
+  tab.reload()
+  expect look_at(tab, "300") == "10:05:00:00" and tab.count("Free break at 10:05:00:00") == 0
+  expect tab.texts(css(".close-up :is(.dialogue, .music) .clip")) == ["Over the cut", "Waltz"]
+
+  tab.click("Paste an episode")
+  for (list, choice) in [
+    ("Shot changes", "master"), ("Dialogue", "first_frame"), ("Music", "master"),
+  ] {
+    tab.click(role(:tab, list))
+    expect tab.value("Times count from") == choice
+  }
+}
+
+test "an EDL is counted, and is in the master's timecode whatever was chosen" {
+  tab = open_example(project: plain(start: "01:00:00:00"))
+  tab.click("Edit the lists")
+  drop_edl(tab)
+  expect tab.texts(css(".tally"))
+    == ["3 shot changes and 2 dissolves found, and 1 picture event left out"]
+  expect tab.value("Times count from") == "master" and tab.is_disabled("Times count from")
+  tab.type("List of shot changes", "5:00")
+  expect tab.value("Times count from") == "first_frame" and not tab.is_disabled("Times count from")
+  drop_edl(tab)
+  tab.click("Place the breaks")
+  expect tab.attribute(css(".timeline .shots > svg path"), "d")
+    == "M3750 100V0M11250 100V0M11300 100V0"
+}
+
+test "an EDL with a marked line, or no picture inside the episode, holds everything up" {
+  tab = open_example(project: plain(start: "01:00:00:00"))
+  tab.click("Edit the lists")
+  drop_edl(tab, text: pilot_edl.replace("NON-DROP", "DROP"))
+  expect tab.texts(css(".mistakes li"))
+    == ["Line 2: This EDL is in drop-frame, but the rate is 25 fps."]
+  expect tab.is_disabled("Place the breaks")
+  drop_edl(tab)
+  tab.type("Starts at", "")
+  expect tab.is_visible(
+    "The EDL has no picture inside the episode. Its picture starts at 00:59:52:00."
+  )
+  expect tab.is_disabled("Place the breaks") and tab.count(css(".mistakes li")) == 0
+}
+
+test "an EDL and the lists' choices come back after a reload and from a copy, and are offered again" {
+  set_time_limit(120s)
+  sources = Sources {
+    ..with_dissolves(200, 400, dialogue: "3:20 4:59 Hello").sources,
+    music: "01:04:40:00 01:05:01:00 Waltz",
+    origins: Origins { dialogue: :first_frame, music: :master },
+  }
+
+  tab = open_example(project: Project { ..plain(), sources })
+  before = tab.texts(css("main"))
+  saved = save_copy(tab)
+  open_sample(tab)
+  open_copy(tab, saved)
+  expect tab.texts(css("main")) == before
+  tab.reload()
+  expect tab.texts(css("main")) == before
+  expect Project.from_json(tab.stored(:local, "project") else "")?.sources == sources
+
+  tab.click("Paste an episode")
+  expect tab.value("Starts at") == "01:00:00:00"
+  for (list, choice) in [
+    ("Shot changes", "master"), ("Dialogue", "first_frame"), ("Music", "master"),
+  ] {
+    tab.click(role(:tab, list))
+    expect tab.value("Times count from") == choice
+  }
+}
+
+const two_reels = """
+  TITLE: Pilot
+  001  A V C 00:00:00:00 00:22:00:00 01:00:00:00 01:22:00:00
+  002  B V C 00:00:00:00 00:22:00:00 01:22:00:00 01:44:00:00
+  """
+
+fn from_two_reels(length: Str) -> Project {
+  Project {
+    sources: plain(
+      rate: :ntsc_film,
+      length: length,
+      start: "01:00:00:00",
+      shots: two_reels,
+    ).sources,
+    plans: [Plan { ..one_break, shortest_act: 600, longest_act: 1800 }],
+  }
+}
+
+// The last frame that the playlist plays.
+fn last_frame(tab: BrowserTab) -> Int {
+  plan = json.parse(playlist_file(tab)).at("plans").item(0)
+  plan.at("acts").item(1).at("last_frame").int()
+}
+
+test "a saved length of 44:00 plays all 44 minutes of the master" {
+  tab = open_example(project: from_two_reels(each("44:00", "0:44:00")))
+  expect tab.is_visible("00:44:00:00 at 23.976 fps") and last_frame(tab) == 63_359
+}
+
+test "a length in bare seconds or with a fraction is by the clock" {
+  tab = open_example(project: from_two_reels(each("2640", "44:00.0")))
+  expect tab.is_visible("00:43:57:09 at 23.976 fps") and last_frame(tab) == 63_296
+}
+
+test "a saved length that only fitted by the clock is offered for mending" {
+  tab = open_example(project: from_two_reels("4:00:10"))
+  tab.click("Mend its lists")
+  expect tab.is_visible("Give the episode's length, as 44:00. It can be from a second to 4 hours.")
+  tab.type("Length", "4:00:00")
+  tab.click("Place the breaks")
+  expect tab.is_visible("04:00:00:00 at 23.976 fps")
+}
+
+test "the dialog says when the end cuts a picture event short, whichever list is on show" {
+  tab = open_example(project: from_two_reels("44:00"))
+  tab.click("Edit the lists")
+  tab.click(role(:tab, each("Shot changes", "Dialogue")))
+  for length in ["44:00", "22:00", "45:00", ""] {
+    tab.type("Length", length)
+    expect not tab.has_text(css("dialog"), "cut short")
+  }
+
+  tab.type("Length", "2640")
+  expect tab.is_visible(
+    "A picture event of the EDL is cut short. It runs to 01:44:00:00, "
+      + "but the episode ends at 01:43:57:09."
+  )
+  tab.click("Place the breaks")
+  expect tab.is_visible("00:43:57:09 at 23.976 fps") and last_frame(tab) == 63_296
 }

@@ -1,5 +1,7 @@
-import test_tabs { BrowserTab, css }
-import ../example { example, feature, look_at, open_example, protect, scene_times }
+import test_tabs { BrowserTab, css, wait }
+import ../example {
+  enter, example, feature, look_at, mastered, open_example, protect, scene_times, with_dissolves,
+}
 import ../rules/episode { Sources }
 import ../rules/project { Project }
 import ../rules/slow_clock { first_frame_of, timecode_of }
@@ -58,10 +60,71 @@ test "shots, lines and pauses are plotted by frame, and counted" {
     == ["4", "1", "1", "2", "1 × 20 s", "3 × 30 s"]
 }
 
+test "dissolves are drawn on the Shots lane, and to scale in the close-up" {
+  tab = open_example(project: with_dissolves(200, 400))
+  expect tab.attribute(css(".timeline .shots .dissolves path"), "d")
+    == "M7475 0H7525V100H7475ZM11225 0H11250V100H11225Z"
+  expect look_at(tab, "1:05:00") == "01:05:00:00"
+  expect tab.texts(css(".close-up .shots .clip")) == ["Shot 2", "Dissolve"]
+  track = tab.bounding_box(css(".close-up .shots"))
+  box = tab.bounding_box(css(".close-up .dissolves .clip"))
+  expect [box.x - track.x, box.width].map(size => (size / track.width * 20.0).round()) == [9.0, 2.0]
+}
+
+test "the ruler is the master's" {
+  (rate, start, mark, place) = each(
+    (Rate.pal, "10:00:00:00", "10:05:00", "left: 50%;"),
+    (Rate.ntsc_drop, "00:59:30;00", "1:00:00", "left: 5.005%;"),  // Frame 900 of 17,982.
+  )
+  sources = Sources { ..mastered.sources, rate, start, shots: "" }
+  tab = open_example(project: Project { ..mastered, sources })
+  expect tab.attribute(css(".timeline .ruler span", text: mark), "style") == place
+}
+
 test "Go to takes 40:00 for a timecode, and seconds or a fraction by the clock" {
   tab = open_example(project: feature)
   expect ["40:00", "40:00.0", "0:40:00", "2400"].map(time => look_at(tab, time))
     == ["00:40:00:00", "00:39:57:14", "00:40:00:00", "00:39:57:14"]
+}
+
+test "Go to says why it can't, and keeps what was typed" {
+  (typed, reason) = each(
+    ("soon", "Write a time, as 12:30 or 00:12:30:00."),
+    ("10:01", "That's after the episode ends."),
+  )
+  tab = open_example()
+  enter(tab, "Go to", typed)
+  expect tab.is_visible(reason)
+    and tab.value("Go to") == typed
+    and tab.is_visible("Break 1 on Heavy")
+}
+
+test "Go to takes the master's timecodes, and seconds from the first frame" {
+  tab = open_example(project: mastered)
+  expect look_at(tab, each("10:05:00", "10:05:00:00", "300", "10:05:00.0")) == "10:05:00:00"
+}
+
+test "Go to refuses a timecode before the start, and its hint is the master's" {
+  (typed, reason) = each(
+    ("5:00", "That's before the episode starts, at 10:00:00:00."),
+    ("09:59:59:24", "That's before the episode starts, at 10:00:00:00."),
+    ("soon", "Write a time, as 10:12:30 or 10:12:30:00."),
+  )
+  tab = open_example(project: mastered)
+  expect look_at(tab, typed) == "10:02:30:00" and tab.is_visible(reason)
+}
+
+test "the first and the last timecode find their own frames too" {
+  tab = open_example(project: mastered)
+  expect look_at(tab, "10:09:59:24") == "10:09:59:24"
+  enter(tab, "Go to", "10:00:00:00")
+  expect tab.texts(css(".clocks dd")) == ["10:00:00:00", "00:00:00:00"]
+  expect tab.texts(css(".burn-in .timecode")) == ["10:00:00:00"]
+  tab.click("Pin here")
+  expect tab.is_disabled("Undo")
+  tab.click("Play")
+  wait(1500ms)
+  expect tab.texts(css(".burn-in .timecode"))[0].starts_with("10:00:01:")
 }
 
 test "in drop-frame, a typed time and the ruler's mark are at the first frame of their second" {
