@@ -1,5 +1,5 @@
 import test_tabs { css, open_blank_tab, open_tab, role }
-import ./example { acts, example, open_example }
+import ./example { acts, cue_points_file, cue_sheet_file, example, open_example }
 import ./rules/episode { Sources }
 import ./rules/placement { Break }
 import ./rules/project { Project }
@@ -10,6 +10,24 @@ test "the page opens on the sample, with each plan's breaks among the next one's
   tab = open_tab("/")
   expect tab.is_visible("Skerry Light, episode 1")
   expect [0, 1, 2].map(plan => tab.count(css("[data-plan='{plan}'] .handle"))) == [2, 4, 7]
+}
+
+test "README.md's worked example runs as shown" {
+  tab = open_tab("/")
+  tab.click("Paste an episode")
+  tab.type("Title", "Pilot")
+  tab.type("Frame rate", "25 fps")
+  tab.type("Length", "44:00")
+  tab.type("List of shot changes", "5:30\n11:00\n15:00\n22:00\n29:00\n34:00\n39:00")
+  tab.click(role(:tab, "Dialogue"))
+  tab.type("List of spoken lines", "21:57 21:59 Don't go.")
+  tab.click("Place the breaks")
+  expect cue_sheet_file(tab)
+    .lines()
+    .has("Free,4,00:22:00:00,1320.000,00:26:30:00,1590.000,00:28:00:00,1680.000")
+  expect cue_points_file(tab).lines()
+    == ["Plus: 660,1740", "Standard: 660,1320,1740,2040", "Free: 330,660,900,1320,1740,2040,2340"]
+  expect tab.downloads().map(file => file.name) == ["Pilot breaks.csv", "Pilot cue points.txt"]
 }
 
 test "a damaged save is owned up to" {

@@ -1,5 +1,7 @@
 import test_tabs { css }
-import ../example { acts, cursor_time, enter, example, look_at, open_example, with_dissolves }
+import ../example {
+  acts, cursor_time, enter, example, look_at, open_example, plain, with_dissolves,
+}
 import ../rules/placement { Break }
 import ../rules/project { Project }
 import ../rules/span { Span }
@@ -14,6 +16,15 @@ test "moving a shared break moves it in both plans, pins it, and leaves the othe
   expect tab.is_visible("Light break at 00:05:40:00, pinned") and tab.is_visible("Unpin")
   tab.press("ctrl+z")
   expect cursor_time(tab) == "00:05:00:00" and tab.is_visible("Pin")
+}
+
+test "each nudge is a step of Undo, which keeps the last 200" {
+  set_time_limit(120s)
+  tab = open_example(project: plain(shots: "5:00"))
+  for _ in 0..201 { tab.press(".") }
+  expect tab.is_visible("Free break at 00:05:08:01, pinned")
+  for _ in 0..200 { tab.press("ctrl+z") }
+  expect tab.is_visible("Free break at 00:05:00:01, pinned") and tab.is_disabled("Undo")
 }
 
 test "a nudged break hops over a spoken line" {

@@ -1,7 +1,7 @@
 import test_tabs { css }
 import ../example {
-  acts, cursor_time, enter, example, feature, mastered, one_break, open_example, plain, protect,
-  scene_times,
+  acts, cursor_time, enter, example, feature, look_at, mastered, one_break, open_example, plain,
+  protect, scene_times,
 }
 import ../rules/episode { Sources }
 import ../rules/plan { Plan }
@@ -136,4 +136,14 @@ test "a time with a fraction is refused before the start, however close it is" {
   enter(tab, field, typed)
   expect tab.is_visible("That's before the episode starts, at 01:00:00:00.")
   expect tab.is_disabled("Undo") and cursor_time(tab) == "01:05:30:00"
+}
+
+test "at 23.976 fps, a scene's fields and Go to take a fraction by the clock, and stop at the end" {
+  tab = open_example(project: plain(rate: :ntsc_film, start: "01:00:00:00"))
+  protect(tab, "Vigil", "1:08:00.5", "1:11:00")
+  expect scene_times(tab, "Vigil") == "01:08:00:00 to 01:10:00:00"
+  expect ["1:08:00.5", "1:10:00", "1:08:00"].map(time => look_at(tab, time))
+    == ["01:08:00:00", "01:09:59:23", "01:08:00:00"]
+  expect look_at(tab, "1:10:01") == "01:08:00:00"
+    and tab.is_visible("That's after the episode ends.")
 }

@@ -419,3 +419,23 @@ test "the dialog says when the end cuts a picture event short, whichever list is
   tab.click("Place the breaks")
   expect tab.is_visible("00:43:57:09 at 23.976 fps") and last_frame(tab) == 63_296
 }
+
+test "a picture that's cut short holds nothing up, and the length is asked for before the start" {
+  tab = open_example(project: plain(rate: :ntsc_film, start: "01:00:00:00"))
+  tab.click("Edit the lists")
+  drop_edl(tab, text: two_reels)
+  tab.type("Length", "21:00")
+  expect tab.is_visible(
+    "A picture event of the EDL is cut short. It runs to 01:22:00:00, "
+      + "but the episode ends at 01:21:00:00."
+  )
+  expect tab.texts(css(".tally"))
+    == ["0 shot changes and 0 dissolves found, and 1 picture event left out"]
+  expect not tab.is_disabled("Place the breaks")
+  tab.type("Starts at", "01:00:00:05")
+  expect tab.texts(css(".sources footer .hint"))
+    == ["The start has to be on a whole second, with 00 for its frames."]
+  tab.type("Length", "")
+  expect tab.texts(css(".sources footer .hint"))
+    == ["Give the episode's length, as 44:00. It can be from a second to 4 hours."]
+}
