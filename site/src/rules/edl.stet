@@ -1,6 +1,8 @@
 // Reads a CMX 3600 edit decision list. As in any other list, a line that can't be read is always
 // reported, since a dissolve that was skipped could have a break put through it.
+import ./notation { parse_full_timecode }
 import ./pasted { Mistake, Reading, Unreadable, is_marked }
+import ./reading_times { read_list_time }
 import ./timebase { Timebase }
 import ./timecode { Rate }
 import ./tokens { is_blank, is_whole_number, lines_of, starts_with_digit, words_of }
@@ -73,7 +75,7 @@ pub fn stated_dissolve(line: Str, master: Timebase) -> (Int, Int)? {
   (track, transition, frames, record_in) = (words[2], words[3], words[4], words[7])
   if track != "B" and not track.has('V') { return none }
   if transition != "D" and not transition.starts_with("W") { return none }
-  start = try master.read(record_in, :down)
+  start = try read_list_time(record_in, master, :down)
   (start, try start.checked_add(try frames.parse_digits(10)))
 }
 
@@ -147,7 +149,8 @@ fn is_timecode_at_any_rate(word: Str) -> Bool {
 }
 
 fn read_record_time(word: Str, master: Timebase) -> Int {
-  if master.rate.read_timecode(word) is not none and master.read(word, :down) is some(frame) {
+  if parse_full_timecode(word, master.rate) is not none
+      and read_list_time(word, master, :down) is some(frame) {
     return frame
   }
 

@@ -1,10 +1,12 @@
 import json { Json }
 import ./edl { is_edl, stated_dissolve }
+import ./notation { parse_typed_timecode }
 import ./pasted { Reading }
+import ./reading_times { BadStart, read_typed_length, read_typed_start }
 import ./roles { starts_as_row, stated_times }
 import ./shots { Shots, from_edl, is_covered }
 import ./span { Span }
-import ./timebase { BadStart, StartSecond, Timebase, day_seconds, read_start }
+import ./timebase { StartSecond, Timebase, day_seconds }
 import ./timecode { Rate }
 import ./tokens { lines_of }
 
@@ -61,20 +63,20 @@ pub fn Episode.master(self) -> Timebase { Timebase { rate: @rate, start: @start 
 
 pub const longest_hours = 4
 
-// A length is read as a place on a ruler that starts at zero, whatever the master starts at.
+// The length in frames, if it can be read and is within the limits.
 pub fn Sources.read_length(self) -> Int? {
   // Given as a timecode, it has every frame that comes before that one, and no other.
-  claim if result is some(length) and @rate.read_label(@length) is some(label) {
+  claim if result is some(length) and parse_typed_timecode(@length, @rate) is some(label) {
     @rate.timecode_parts(length - 1) < label <= @rate.timecode_parts(length)
   }
 
-  frames = try Timebase { rate: @rate }.read_place(@length, :nearest)
+  frames = try read_typed_length(@length, @rate)
   if @rate.frames_in(1) <= frames <= @rate.frames_in(longest_hours * 3600) { frames } else { none }
 }
 
 // What's wrong with the start, if anything is.
 pub fn Sources.start_fault(self) -> BadStart? {
-  start = read_start(@start, @rate) catch fault { return fault }
+  start = read_typed_start(@start, @rate) catch fault { return fault }
   midnight = Timebase { rate: @rate, start }.first_frame_from(day_seconds)
   if try @read_length() < midnight { none } else { :past_midnight }
 }
@@ -84,7 +86,7 @@ pub fn Sources.master(self) -> Timebase {
   claim never panics
   claim result.rate == @rate and result.timecode_parts(0) == (result.start, 0)
 
-  Timebase { rate: @rate, start: read_start(@start, @rate) catch _ { 0 } }
+  Timebase { rate: @rate, start: read_typed_start(@start, @rate) catch _ { 0 } }
 }
 
 pub fn Sources.timebase(self, origin: Origin) -> Timebase {

@@ -1,5 +1,6 @@
 // Reads the lists that an editor pastes. A line that can't be read is always reported, since a
 // spoken line that was skipped could have a break put through it.
+import ./reading_times { read_list_time }
 import ./roles { has_webvtt_header, is_aside, is_plain, roles_of, starts_as_row, stated_times }
 import ./span { Span }
 import ./timebase { Timebase }
@@ -55,17 +56,17 @@ pub fn read_cuts(text: Str, timebase: Timebase, length: Int) -> Reading<Int> {
 
 spec fn is_kept(line: Str, cuts: [Int], timebase: Timebase, length: Int) -> Bool {
   if is_blank(line) or is_comment(line) { return true }
-  cut = timebase.read(line.cut(' ').0, :nearest) else return false
+  cut = read_list_time(line.cut(' ').0, timebase, :nearest) else return false
   cuts.has(cut) or cut == 0 or cut == length
 }
 
 fn read_cut(line: Str, timebase: Timebase, length: Int) -> Int {
   claim if succeeds {
-    timebase.read(line.cut(' ').0, :nearest) == result and 0 <= result <= length
+    read_list_time(line.cut(' ').0, timebase, :nearest) == result and 0 <= result <= length
   }
 
   (first, rest) = line.cut(' ')
-  cut = timebase.read(first, :nearest)
+  cut = read_list_time(first, timebase, :nearest)
     else fail Unreadable { message: "This isn't a time at {timebase.rate.label}." }
   name = without_dashes(words_of(rest else ""))
   if name.any(word => has_clock_time(word)) or is_time(name.first() else "", timebase) {
@@ -75,7 +76,10 @@ fn read_cut(line: Str, timebase: Timebase, length: Int) -> Int {
   if is_whole_number(first) and name.any(word => has_digit(word)) { fail row_number(first) }
 
   // A time that's just before the start may be nearest to the first frame.
-  if timebase.read(first, :down) is some(frame) and frame < 0 { fail before_the_start(timebase) }
+  if read_list_time(first, timebase, :down) is some(frame) and frame < 0 {
+    fail before_the_start(timebase)
+  }
+
   if cut > length {
     fail Unreadable { message: "This is after the episode ends." }
   }
@@ -168,8 +172,8 @@ fn read_span(line: Str, timebase: Timebase, length: Int) -> Span {
   }
 
   (first, second, rest) = (words[0], words[1], words[2..])
-  start = timebase.read(first, :down) else fail not_a_time(first, timebase)
-  end = timebase.read(second, :up) else fail not_a_time(second, timebase)
+  start = read_list_time(first, timebase, :down) else fail not_a_time(first, timebase)
+  end = read_list_time(second, timebase, :up) else fail not_a_time(second, timebase)
   if has_more_times(rest) {
     fail Unreadable {
       message: "Give just a start and an end, with no row number. Put other times in double quotes.",

@@ -1,6 +1,7 @@
 import json { Json }
+import ./notation { parse_seconds }
 import ./placement { Spacing }
-import ./timecode { Rate, read_seconds }
+import ./timecode { Rate }
 
 // The search is exact, and these keep it quick.
 pub const most_plans = 4
@@ -57,7 +58,7 @@ pub fn Plan.heavier(self, name: Str) -> Plan {
 
 // Reads 7:30. A bare number is taken as minutes, since nobody wants an act of seven seconds.
 pub fn read_act(text: Str) -> ActSeconds? {
-  seconds = try read_seconds(text)
+  seconds = try parse_seconds(text)
   ActSeconds.of(if text.has(':') { seconds } else { seconds * 60 })
 }
 

@@ -1,4 +1,5 @@
 import ../example { plain, with_scene_and_pin }
+import ./reading_times { read_list_time }
 import ./slow_clock { first_frame_of, timecode_of }
 
 fn plan(name: Str, breaks: Size) -> Plan {
@@ -65,7 +66,9 @@ test "a timecode that the new rate lacks gives way outward for a scene, and onwa
     ("00:01:00:27", "00:02:00:27", Rate.pal, "00:01:00:24 00:02:01:00 00:05:01:00"),
     ("00:01:00:00", "00:02:00:01", Rate.ntsc_drop, "00:00:59;29 00:02:00;02 00:05:00;27"),
   )
-  frames = [start, end, "00:05:00:27"].filter_map(time => Rate.thirty.read(time, :down))
+  frames = [start, end, "00:05:00:27"].filter_map(
+    time => read_list_time(time, Timebase { rate: :thirty }, :down)
+  )
   project = Project {
     ..example(),
     sources: Sources { rate: :thirty, length: "10:00" },

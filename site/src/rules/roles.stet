@@ -1,4 +1,5 @@
 // Works out what each line of a dialogue or music list is for.
+import ./reading_times { read_list_time }
 import ./timebase { Timebase }
 import ./tokens {
   has_digit, has_two_times, is_blank, is_clock_time, is_comment, is_cue_setting, is_time,
@@ -89,7 +90,7 @@ pub fn has_webvtt_header(lines: [Text]) -> Bool { lines.any(line => line.cut(' '
 // The frames that a line's first two words name, rounded outward. Only the claims use this.
 pub fn stated_times(line: Str, timebase: Timebase) -> (Int, Int)? {
   [start, end, ..] = timing_words(line) else return none
-  (try timebase.read(start, :down), try timebase.read(end, :up))
+  (try read_list_time(start, timebase, :down), try read_list_time(end, timebase, :up))
 }
 
 // A line starts with two times. A countdown such as "3, 2, 1" is let off, as no time lies in it.
@@ -166,7 +167,9 @@ fn looks_like_row(line: Str, timebase: Timebase) -> Bool {
 // A count that goes up could be a start, an end and some words, but "3, 2, 1, go!" couldn't.
 fn is_countdown(line: Str, timebase: Timebase) -> Bool {
   [first, second, ..] = timing_words(line) else return false
-  is_count(line) and (timebase.read(second, :up) else 0) <= (timebase.read(first, :down) else 0)
+  is_count(line)
+    and (read_list_time(second, timebase, :up) else 0)
+      <= (read_list_time(first, timebase, :down) else 0)
 }
 
 // Whether a line starts with three numbers in even steps.

@@ -1,5 +1,5 @@
-// Everything is counted in whole frames, from 0. This file turns those into the times that people
-// read and write.
+// Everything is counted in whole frames, from 0. This file converts between those, timecode and
+// the clock, and writes them out.
 import json { Json }
 
 // `base` frames make one second of timecode, and really last `period_ms`. Drop-frame timecode makes
@@ -83,7 +83,7 @@ fn Rate.labels_before(self, frame: Int) -> Int {
 }
 
 // The frame that has a label, or none if that's one that's skipped.
-fn Rate.frame_labeled(self, label: Int) -> Int? {
+pub fn Rate.frame_labeled(self, label: Int) -> Int? {
   (minutes, rest) = (label / (60 * @base), label % (60 * @base))
   if minutes % 10 != 0 and rest < @dropped { return none }
   label - @dropped * (minutes - minutes / 10)
@@ -142,67 +142,4 @@ pub fn minutes_and_seconds(seconds: Int) -> Text { "{seconds / 60}:{(seconds % 6
 pub fn with_hours(seconds: Int) -> Text {
   if seconds < 3600 { return minutes_and_seconds(seconds) }
   "{seconds / 3600}:{minutes_and_seconds(seconds % 3600).pad_start(5, fill: '0')}"
-}
-
-// Reads a timecode (00:01:23:12), a clock time (00:01:23,500 or 1:23.5) or seconds (83.5).
-pub fn Rate.read(self, text: Str, rounding: Rounding) -> Int? {
-  if @read_timecode(text) is some((seconds, frames)) {
-    return @frame_labeled(seconds * @base + frames)
-  }
-
-  @frame_at(try read_microseconds(text), rounding)
-}
-
-// Reads a timecode that may leave out its frames, as 40:00 does.
-pub fn Rate.read_label(self, text: Str) -> (Int, Int)? {
-  if @read_timecode(text) is some(label) { return label }
-  if text.has(':') { (try read_seconds(text), 0) } else { none }
-}
-
-// Reads a whole timecode as its seconds and its frames.
-pub fn Rate.read_timecode(self, text: Str) -> (Int, Int)? {
-  if text.has(';') and @dropped == 0 { return none }
-  plain = text.trim().replace(";", ":")
-  if plain.count(":") != 3 { return none }
-  (clock, digits) = plain.cut_last(':')
-  frames = try read_digits(try digits)
-  if frames >= @base { none } else { (try read_seconds(clock), frames) }
-}
-
-// Reads a time by the clock.
-pub fn read_microseconds(text: Str) -> Int? {
-  plain = text.trim().replace(",", ".")
-  (whole, fraction) = plain.cut('.')
-  try read_seconds(whole) * 1_000_000 + try read_fraction(fraction else "0")
-}
-
-// Reads 90, 1:30 or 0:01:30, up to a day.
-pub fn read_seconds(text: Str) -> Int? {
-  claim never panics
-  claim if result is some(seconds) { 0 <= seconds <= 86_400 }
-
-  parts = text.trim().split(':').list()
-  if parts.size > 3 { return none }
-  var seconds = 0
-  for i, part in parts {
-    invariant 0 <= seconds < [1, 1_000_000, 60_000_000, 3_600_000_000][i]
-
-    number = try read_digits(part)
-    if i > 0 and number >= 60 { return none }
-    seconds = seconds * 60 + number
-  }
-
-  if seconds > 86_400 { none } else { seconds }
-}
-
-// Reads the digits after a decimal point as microseconds.
-fn read_fraction(digits: Str) -> Int? {
-  if digits.is_empty() or not digits.bytes.all(byte => byte.is_digit()) { return none }
-  read_digits(digits.first_bytes(6).pad_end(6, fill: '0'))
-}
-
-fn read_digits(text: Str) -> Int? {
-  claim if result is some(number) { 0 <= number < 1_000_000 }
-
-  if text.size > 6 { none } else { Int(try text.parse_digits(10)) }
 }

@@ -1,4 +1,5 @@
 // Takes a pasted list apart into lines and words, and says what a word looks like.
+import ./reading_times { read_list_time }
 import ./timebase { Timebase }
 
 const dashes: List<Text> = ["-->", "->", "-", "–", "to"]
@@ -53,7 +54,9 @@ pub fn is_comment(line: Str) -> Bool { line.starts_with("#") and not starts_with
 
 pub fn is_cue_setting(word: Str) -> Bool { cue_settings.any(name => word.starts_with(name)) }
 
-pub fn is_time(word: Str, timebase: Timebase) -> Bool { timebase.read(word, :down) is not none }
+pub fn is_time(word: Str, timebase: Timebase) -> Bool {
+  read_list_time(word, timebase, :down) is not none
+}
 
 // Whether a word begins as 2:28 does, even if the rest is mistyped.
 pub fn is_clock_time(word: Str) -> Bool { starts_with_digit(word) and word.has(':') }

@@ -3,6 +3,7 @@ import ./cue_points { NoCuePoint }
 import ./episode { Episode }
 import ./plan { Plan }
 import ./project { Misfit, Project }
+import ./reading_times { BadTime }
 import ./timebase { Timebase }
 import ./timecode { minutes_and_seconds }
 import ./trouble { Blame, Trouble }
@@ -112,14 +113,20 @@ pub fn displaced_notice(frames: [Int], master: Timebase) -> Text {
     + "So the cue point is the second on the break's other side."
 }
 
-// Shows the two ways of typing a timecode, as in "12:30 or 00:12:30:00".
-pub fn example_times(master: Timebase) -> Text {
-  second = master.example(750)
-  "{master.label(second)} or {master.timecode(master.first_frame_from(second))}"
+// Says why a typed time is refused. `wanted` is what the field asks for, such as "both times".
+pub fn bad_time_reason(fault: BadTime, wanted: Str, master: Timebase) -> Text {
+  match fault {
+    :not_a_time => "Write {wanted}, as {example_times(master)}."
+    :before_start => "That's before the episode starts, at {master.timecode(0)}."
+    :after_end => "That's after the episode ends."
+    :backward => "A scene has to end after it starts."
+  }
 }
 
-pub fn before_the_start(master: Timebase) -> Text {
-  "That's before the episode starts, at {master.timecode(0)}."
+// Shows the two ways of typing a timecode, as in "12:30 or 00:12:30:00".
+fn example_times(master: Timebase) -> Text {
+  second = master.example(750)
+  "{master.label(second)} or {master.timecode(master.first_frame_from(second))}"
 }
 
 // Joins words as in "a, b and c".

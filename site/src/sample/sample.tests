@@ -1,4 +1,5 @@
 import ../rules/blocked { Blocked }
+import ../rules/reading_times { read_typed_time }
 import ../rules/scoring
 
 test "the sample's breaks all land on shot changes, at good pauses" {
@@ -18,7 +19,7 @@ test "a break that's dragged into its neighbor stays in its own plans, if there'
   episode = sample.sources.read() else panic("the sample can be read")
   pauses = scoring.pauses(episode, Blocked(sample.brief(episode).unbreakable))
   :placed(before) = sample.arrange(episode, pauses) else panic("the sample can be placed")
-  frame = rate.read("00:27:44:02", :down) else panic("it's a timecode")
+  frame = read_typed_time("00:27:44:02", episode.master(), :down)
   moved = Project { ..sample, breaks: before.breaks }.with_break_moved(before.breaks[4], frame)
   :placed(after) = moved.arrange(episode, pauses) else panic("there's room")
   expect after.breaks.map(each => each.tier) == before.breaks.map(each => each.tier)

@@ -1,13 +1,11 @@
 // The list of protected scenes, and the form that adds one.
 import icons { Icon }
+import ../rules/reading_times { BadTime, read_typed_time }
 import ../rules/span { Span }
-import ../rules/timecode { Rounding }
 import ../rules/wording
 import ../state/desk
 import ../state/edits { refuse }
 import ./controls { Field, IconButton }
-
-type BadTimes { reason: Text }
 
 pub view Scenes() {
   <section class="panel" aria-label="Protected scenes" tabindex="-1">
@@ -32,12 +30,12 @@ view SceneEntry(index: Size, scene: Span) {
   }
 
   fn set_start(from: Str) {
-    typed = scene_between(read_time(from, :down), scene.end) catch e { return refuse(e.reason) }
+    typed = scene_between(scene_start(from), scene.end) catch fault { return refuse(reason(fault)) }
     save(Span { ..scene, start: typed.start })
   }
 
   fn set_end(to: Str) {
-    typed = scene_between(scene.start, read_time(to, :up)) catch e { return refuse(e.reason) }
+    typed = scene_between(scene.start, scene_end(to)) catch fault { return refuse(reason(fault)) }
     save(Span { ..scene, end: typed.end })
   }
 
@@ -68,8 +66,8 @@ view NewScene() {
   var problem = ""
 
   fn protect() {
-    scene = scene_between(read_time(@from, :down), read_time(@to, :up)) catch e {
-      @problem = e.reason
+    scene = scene_between(scene_start(@from), scene_end(@to)) catch fault {
+      @problem = reason(fault)
       return
     }
 
@@ -88,21 +86,15 @@ view NewScene() {
 
 fn hint(seconds_in: Int) -> Text { desk.master.label(desk.master.example(seconds_in)) }
 
-fn read_time(text: Str, rounding: Rounding) -> Int {
-  frame = desk.master.read_place(text, rounding)
-    else fail BadTimes { reason: "Write both times, as {wording.example_times(desk.master)}." }
-  if frame < 0 {
-    fail BadTimes { reason: wording.before_the_start(desk.master) }
-  }
+// A scene's times are rounded outward, so that all of it is protected.
+fn scene_start(text: Str) -> Int { read_typed_time(text, desk.master, :down) }
 
-  frame
-}
+fn scene_end(text: Str) -> Int { read_typed_time(text, desk.master, :up) }
 
 fn scene_between(start: Int, end: Int) -> Span {
-  if end <= start {
-    fail BadTimes { reason: "A scene has to end after it starts." }
-  }
-
-  if start >= desk.episode.length { fail BadTimes { reason: "That's after the episode ends." } }
+  if end <= start { fail BadTime.backward }
+  if start >= desk.episode.length { fail BadTime.after_end }
   Span { start, end: min(end, desk.episode.length) }
 }
+
+fn reason(fault: BadTime) -> Text { wording.bad_time_reason(fault, "both times", desk.master) }

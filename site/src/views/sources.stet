@@ -9,7 +9,8 @@ import ../rules/edl { is_edl }
 import ../rules/episode { Origin, Sources, longest_hours }
 import ../rules/pasted { Mistake, with_words_accepted }
 import ../rules/project { Keep, Project }
-import ../rules/timebase { BadStart, Timebase }
+import ../rules/reading_times { BadStart }
+import ../rules/timebase { Timebase }
 import ../rules/timecode { Rate }
 import ../rules/wording
 import ../state/cursor

@@ -1,5 +1,6 @@
 // The whole episode, with a lane for each kind of thing in it and for each plan.
 import icons { Icon }
+import ../rules/reading_times { BadTime, read_typed_time }
 import ../rules/scale { Scale, ruler_marks }
 import ../rules/wording
 import ../state/cursor
@@ -63,17 +64,22 @@ view GoTo() {
   var time = ""
 
   fn go() {
-    frame = desk.master.read_place(@time, :nearest)
-      else return edits.refuse("Write a time, as {wording.example_times(desk.master)}.")
-    if frame < 0 { return edits.refuse(wording.before_the_start(desk.master)) }
-    if frame > desk.episode.length { return edits.refuse("That's after the episode ends.") }
-    cursor.go_to(frame)
+    cursor.go_to(frame_to_look_at(@time)) catch fault {
+      return edits.refuse(wording.bad_time_reason(fault, "a time", desk.master))
+    }
+
     @time = ""
   }
 
   <form class="go-to" on.submit={go()}>
     <input aria-label="Go to" autocomplete="off" placeholder="Go to a time" value={edit @time}/>
   </form>
+}
+
+fn frame_to_look_at(time: Str) -> Int {
+  frame = read_typed_time(time, desk.master, :nearest)
+  if frame > desk.episode.length { fail BadTime.after_end }
+  frame
 }
 
 // Lines down through every lane, which show what each break and the cursor pass through.
