@@ -45,6 +45,12 @@ pub fn Blocked.around(self, frame: Int) -> Span? {
   if stretch.start < frame { stretch } else { none }
 }
 
+// Whether any stretch overlaps this one.
+pub fn Blocked.overlaps(self, start: Int, end: Int) -> Bool {
+  stretch = @stretches.get(@stretches.partition_point(span => span.end <= start)) else return false
+  stretch.overlaps(start, end)
+}
+
 // The first frame from this one on that can take a break.
 pub fn Blocked.next_clear(self, frame: Int) -> Int {
   claim result >= frame and not @has(result)

@@ -1,6 +1,6 @@
 // Picks a good set of breaks from among those that keep the rules.
 import ./blocked { Blocked }
-import ./cue_points
+import ./cue_point_search { ground_with_cue_points, have_cue_points }
 import ./earliest { Window }
 import ./placement { Break, Brief, Placement }
 import ./scoring { Pause }
@@ -56,10 +56,10 @@ pub fn choose(brief: Brief, rate: Rate, pauses: [Pause], previous: List<Break> =
 
   // Most picks have cue points anyway, so they're only looked for when this one doesn't.
   settled = frames_of(previous.filter(each => best.has(each)) + brief.pins)
-  if not cue_points.suit_the_server(frames_of(best), settled, brief.unbreakable, rate) {
+  if not have_cue_points(frames_of(best), settled, brief.unbreakable, rate) {
     with_cue_points = choices.filter_map(kept => {
       fixed = frames_of(kept) + frames_of(brief.pins)
-      narrowed = search.on(cue_points.ground(blocked, fixed, brief.length, rate))
+      narrowed = search.on(ground_with_cue_points(blocked, fixed, brief.length, rate))
       if staying.has_room(narrowed.keeping(kept)) { (narrowed, kept) } else { none }
     })
 

@@ -1,8 +1,9 @@
 // The files that hand the breaks on, for a person's spreadsheet, a player or the ad server.
 import csv
 import json { Json }
-import ./cue_points
+import ./cue_points { interrupts, lag }
 import ./cues
+import ./episode { Episode }
 import ./placement { Placement }
 import ./plan { Plan }
 import ./project { Project }
@@ -66,6 +67,39 @@ pub fn as_cue_points(project: Project, placement: Placement) -> Text {
   }
 
   text
+}
+
+// This goes from the editor's project to the server, which stops only inside the episode, and never
+// in a line, a dissolve or a protected scene.
+pub proof fn the_server_cuts_nothing(
+  project: Project,
+  episode: Episode,
+  placement: Placement,
+  plan: Size,
+) {
+  require plan < project.plans.size and placement.brief == project.brief(episode)
+
+  spec rate = episode.rate
+  claim if cue_points.for_plan(placement, plan, rate) returns seconds {
+    every second in seconds { second > 0 and lag(second, episode.length, rate) < 0 }
+  }
+
+  claim if cue_points.for_plan(placement, plan, rate) returns seconds {
+    every second in seconds {
+      not interrupts(second, episode.lines, rate)
+        and not interrupts(second, episode.dissolves, rate)
+    }
+  }
+
+  claim if cue_points.for_plan(placement, plan, rate) returns seconds {
+    every second in seconds { not interrupts(second, project.scenes, rate) }
+  }
+
+  // An act lasts at least a second, so rounding can't take a break past either end of the episode.
+  frames = placement.frames(plan)
+  prove if frames.size > 0 {
+    frames[0] >= rate.base and frames[frames.size - 1] <= episode.length - rate.base
+  }
 }
 
 spec fn cue_line(project: Project, placement: Placement, index: Int) -> [u8] {

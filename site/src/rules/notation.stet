@@ -1,6 +1,6 @@
 // The ways in which a time can be written, and the numbers that its digits stand for. Which frame
 // that means depends on where it was written, which is for reading_times.stet to say.
-import ./timecode { Rate }
+import ./timecode { Rate, one_second }
 
 // Parses a timecode with all four parts, such as 00:01:23:12, as its seconds and its frames.
 pub fn parse_full_timecode(text: Str, rate: Rate) -> (Int, Int)? {
@@ -22,7 +22,7 @@ pub fn parse_typed_timecode(text: Str, rate: Rate) -> (Int, Int)? {
 pub fn parse_clock_time(text: Str) -> Int? {
   plain = text.trim().replace(",", ".")
   (whole, fraction) = plain.cut('.')
-  try parse_seconds(whole) * 1_000_000 + try parse_fraction(fraction else "0")
+  try parse_seconds(whole) * one_second + try parse_fraction(fraction else "0")
 }
 
 // Parses 90, 1:30 or 0:01:30, up to a day.

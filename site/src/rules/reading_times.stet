@@ -8,7 +8,7 @@
 //   read_typed_start     timecode      timecode      refused       refused
 import ./notation { parse_clock_time, parse_full_timecode, parse_typed_timecode }
 import ./timebase { StartSecond, Timebase }
-import ./timecode { Rate, Rounding }
+import ./timecode { Rate, Rounding, one_second }
 
 // Reads a time in a pasted list, which is negative if it's before the start. A time by the clock
 // has the start's seconds taken off, and not its frames, which last longer than that at some rates.
@@ -33,7 +33,7 @@ pub fn read_list_time(text: Str, timebase: Timebase, rounding: Rounding) -> Int?
     return timebase.frame_with(seconds, frames)
   }
 
-  timebase.rate.frame_at(try parse_clock_time(text) - timebase.start * 1_000_000, rounding)
+  timebase.rate.frame_at(try parse_clock_time(text) - timebase.start * one_second, rounding)
 }
 
 // What a list's time means when there's no start to take off.
@@ -73,7 +73,7 @@ pub fn read_typed_time(text: Str, master: Timebase, rounding: Rounding) -> Int {
   }
 
   var microseconds = parse_clock_time(text) else fail BadTime.not_a_time
-  if text.has(':') { microseconds -= master.start * 1_000_000 }
+  if text.has(':') { microseconds -= master.start * one_second }
   if microseconds < 0 { fail BadTime.before_start }
   master.rate.frame_at(microseconds, rounding)
 }

@@ -1,5 +1,6 @@
 // A slow model of timecode and of the clock, for the tests of what's read and written. It's taken
 // from the standards, and uses nothing of Rate but its names.
+import ./span { Span }
 import ./timecode { Rate }
 
 // How many frames are shown in how many seconds.
@@ -60,4 +61,11 @@ pub fn seconds_beside(frame: Int, rate: Rate) -> List<Int> {
 pub fn frames_heard(from: Int, to: Int, rate: Rate) -> (Int, Int) {
   (frames, seconds) = speed(rate)
   (from * frames / (seconds * 1000), (to * frames).ceil_div(seconds * 1000))
+}
+
+// Whether some of a line has been played by this second, and some is still to come.
+pub fn cuts(second: Int, lines: [Span], rate: Rate) -> Bool {
+  (frames, seconds) = speed(rate)
+  (finished, begun) = (second * frames / seconds, (second * frames).ceil_div(seconds))
+  lines.any(line => begun > line.start and finished < line.end)
 }

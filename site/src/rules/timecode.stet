@@ -18,6 +18,9 @@ pub Rate is Json
 // A time that was written by the clock may lie between two frames.
 pub type Rounding = down | nearest | up
 
+// Times on the clock are in microseconds.
+pub const one_second = 1_000_000
+
 pub fn Rate.frames_in(self, seconds: Int) -> Int { seconds * @base }
 
 // The frame boundary next to a time on the clock.
