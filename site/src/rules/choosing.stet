@@ -40,7 +40,7 @@ pub fn choose(brief: Brief, rate: Rate, pauses: [Pause], previous: List<Break> =
   blocked = Blocked(brief.unbreakable)
   if trouble.diagnose(brief, blocked) is some(found) { return :impossible(found) }
 
-  search = Search(brief, blocked, List.filled_by(brief.spacings.size, plan => plan))
+  search = Search(brief, blocked)
   points = Map.of(pauses, pause => (pause.frame, pause.points))
   clear = previous.filter(each => brief.is_clear(each.frame))
   taste = Taste {
@@ -60,7 +60,7 @@ pub fn choose(brief: Brief, rate: Rate, pauses: [Pause], previous: List<Break> =
     with_cue_points = choices.filter_map(kept => {
       fixed = frames_of(kept) + frames_of(brief.pins)
       narrowed = search.on(ground_with_cue_points(blocked, fixed, brief.length, rate))
-      if staying.has_room(narrowed.keeping(kept)) { (narrowed, kept) } else { none }
+      if narrowed.keeping(kept).is_possible() { (narrowed, kept) } else { none }
     })
 
     if taste.best(brief, with_cue_points) is some(better) { best = better }

@@ -25,12 +25,15 @@ pub fn ground_with_cue_points(blocked: Blocked, held: [Int], length: Int, rate: 
   allowed = runs + (held + [length]).map(frame => Span { start: frame, end: frame + 1 })
 
   // Two held breaks may share a second. That leaves no room there for a third.
-  single = runs.filter(run => {
+  room_for_one = runs.filter(run => {
     inside = held.filter(frame => run.has(frame))
     inside.min() == inside.max()
   })
 
-  Ground { blocked: Blocked(blocked.stretches + gaps_between(allowed)), single: Blocked(single) }
+  Ground {
+    blocked: Blocked(blocked.stretches + gaps_between(allowed)),
+    room_for_one: Blocked(room_for_one),
+  }
 }
 
 // Spans that keep a break off every frame between these runs, the first of which starts at 0.

@@ -10,26 +10,28 @@ import ./blocked { Blocked }
 pub data Window { first: Int, last: Int }
 
 // Limits on the distance between two marks. None of `pins` may lie strictly between them, which is
-// how a pin makes sure that some break is put on it. The second can't be at a `barred` frame.
+// how a pin makes sure that some break is put on it. The second can't be at a `heavier_only` frame,
+// which is how a break that stays is kept out of the lighter plans.
 pub data Link {
   from: Size,
   to: Size,
   shortest: Int,
   longest: Int,
   pins: List<Int> = [],
-  barred: List<Int> = [],
+  heavier_only: List<Int> = [],
 }
 
-// No mark may be inside a `blocked` stretch, and two that are linked can't share a `single` one.
-pub data Ground { blocked: Blocked, single: Blocked }
+// No mark may be inside a `blocked` stretch. Two that are linked can't share a `room_for_one`
+// stretch, which is how two breaks are kept from having the same cue point.
+pub data Ground { blocked: Blocked, room_for_one: Blocked }
 
-pub fn Ground.new(blocked: Blocked) -> Ground { Ground { blocked, single: Blocked([]) } }
+pub fn Ground.new(blocked: Blocked) -> Ground { Ground { blocked, room_for_one: Blocked([]) } }
 
-spec fn Link.holds(self, marks: [Int], single: Blocked) -> Bool {
+spec fn Link.holds(self, marks: [Int], room_for_one: Blocked) -> Bool {
   @shortest <= marks[@to] - marks[@from] <= @longest
-    and not @barred.has(marks[@to])
+    and not @heavier_only.has(marks[@to])
     and (every pin in @pins { pin <= marks[@from] or pin >= marks[@to] })
-    and not any span in single.stretches {
+    and not any span in room_for_one.stretches {
       span.start <= marks[@from] and span.start < marks[@to] < span.end
     }
 }
@@ -38,7 +40,7 @@ spec fn is_solution(marks: [Int], windows: [Window], links: [Link], ground: Grou
   marks.size == windows.size
     and (every i, window in windows { window.first <= marks[i] <= window.last })
     and (every mark in marks { not ground.blocked.has(mark) })
-    and every link in links { link.holds(marks, ground.single) }
+    and every link in links { link.holds(marks, ground.room_for_one) }
 }
 
 // No solution has any mark earlier than these.
@@ -70,20 +72,20 @@ pub fn earliest(windows: [Window], links: [Link], ground: Ground) -> List<Int>? 
       if marks[i] > window.last { return none }
     }
 
-    (pushed, frame) = first_push(links, marks, ground.single) else return marks
+    (pushed, frame) = first_push(links, marks, ground.room_for_one) else return marks
     marks[pushed] = ground.blocked.next_clear(frame)
   }
 }
 
 // Finds a link that doesn't hold. Returns which of its marks has to be later, and how late.
-fn first_push(links: [Link], marks: [Int], single: Blocked) -> (Size, Int)? {
+fn first_push(links: [Link], marks: [Int], room_for_one: Blocked) -> (Size, Int)? {
   for link in links {
     (start, end) = (marks[link.from], marks[link.to])
     if end < start + link.shortest { return (link.to, start + link.shortest) }
     if start < end - link.longest { return (link.from, end - link.longest) }
     if link.pins.first_where(pin => start < pin < end) is some(pin) { return (link.from, pin) }
-    if link.barred.has(end) { return (link.to, end + 1) }
-    if single.around(end) is some(span) and span.start <= start { return (link.to, span.end) }
+    if link.heavier_only.has(end) { return (link.to, end + 1) }
+    if room_for_one.around(end) is some(span) and span.start <= start { return (link.to, span.end) }
   }
 
   none

@@ -13,11 +13,11 @@ test "a mark is pushed later by a long last act, by speech and by a pin" {
   expect one_break([], pins: [52]) == [0, 52, 100]
 }
 
-test "a mark steps over the frames that are barred to it" {
+test "a mark steps over the frames that are kept for heavier plans" {
   windows = [Window { first: 0, last: 0 }, Window { first: 0, last: 4 }]
-  link = Link { from: 0, to: 1, shortest: 2, longest: 9, barred: [3, 2] }
+  link = Link { from: 0, to: 1, shortest: 2, longest: 9, heavier_only: [3, 2] }
   expect earliest(windows, [link], Ground(Blocked([]))) == [0, 4]
-  expect earliest(windows, [Link { ..link, barred: [2, 3, 4] }], Ground(Blocked([]))) is none
+  expect earliest(windows, [Link { ..link, heavier_only: [2, 3, 4] }], Ground(Blocked([]))) is none
 }
 
 test "there's no answer when a mark is pushed too far" {

@@ -9,14 +9,17 @@ import ./placement { Break, Brief, Spacing }
 
 pub type Order = List<Size>
 
-// One plan's spacing, the frames at which it has to break, and those at which it mustn't.
-data Demand { plan: Size, spacing: Spacing, pins: List<Int>, barred: List<Int> = [] }
+// One plan's spacing, and the frames at which it has to break. It mustn't at the `heavier_only`
+// ones, which have breaks that stay in just the heavier plans.
+data Demand { plan: Size, spacing: Spacing, pins: List<Int>, heavier_only: List<Int> = [] }
 
 pub type Search { pub readonly length: Int, pub readonly ground: Ground, demands: List<Demand> }
 
-// A search for just some of the brief's plans. None may have more breaks than the next.
-pub fn Search.new(brief: Brief, blocked: Blocked, plans: [Size]) -> Search {
-  demands = plans.map(plan => Demand {
+// None of the brief's plans may have more breaks than the next.
+pub fn Search.new(brief: Brief, blocked: Blocked) -> Search {
+  claim result.demands.size == brief.spacings.size
+
+  demands = List.filled_by(brief.spacings.size, plan => Demand {
     plan,
     spacing: brief.spacings[plan],
     pins: placement.frames_for(brief.pins, plan),
@@ -30,7 +33,7 @@ pub fn Search.keeping(self, staying: [Break]) -> Search {
   demands = @demands.map(demand => Demand {
     ..demand,
     pins: demand.pins + placement.frames_for(staying, demand.plan),
-    barred: staying.filter(each => each.tier > demand.plan).map(each => each.frame),
+    heavier_only: staying.filter(each => each.tier > demand.plan).map(each => each.frame),
   })
 
   Search { ..self, demands }
@@ -38,14 +41,37 @@ pub fn Search.keeping(self, staying: [Break]) -> Search {
 
 pub fn Search.on(self, ground: Ground) -> Search { Search { ..self, ground } }
 
-pub fn Search.plan_count(self) -> Size { @demands.size }
+pub fn Search.is_possible(self) -> Bool { @smallest_clash() is none }
 
-// The same search, for just some of its plans.
-pub fn Search.among(self, plans: [Size]) -> Search {
-  Search { ..self, demands: plans.map(plan => @demands[plan]) }
+// Some plans that can't all be spaced. Small groups are tried first. That names the fewest plans,
+// and it's also much quicker, since two plans have far fewer orders to rule out than four.
+pub fn Search.smallest_clash(self) -> List<Size>? {
+  // No plan is left out: there's no clash only if the search can fit them all together.
+  claim if result is none {
+    any group: List<Size> { is_all_of(group, @demands.size) and @can_share(group) }
+  }
+
+  groups_of(@demands.size).first_where(group => not @can_share(group))
 }
 
-pub fn Search.is_possible(self) -> Bool { not @orders(1).is_empty() }
+// Whether these plans can all be spaced, leaving the others aside.
+pub fn Search.can_share(self, plans: [Size]) -> Bool {
+  not Search { ..self, demands: plans.map(plan => @demands[plan]) }.orders(1).is_empty()
+}
+
+// Every group of the plans, smallest first.
+fn groups_of(count: Size) -> List<List<Size>> {
+  claim any group in result { is_all_of(group, count) }
+
+  var groups: List<List<Size>> = [[]]
+  for plan in 0..count { groups = groups + groups.map(group => group + [plan]) }
+
+  groups.sorted_by(group => group.size)
+}
+
+spec fn is_all_of(group: [Size], count: Int) -> Bool {
+  group.size == count and every i, plan in group { plan == i }
+}
 
 // Up to `limit` of the orders that fit, beginning with those that interleave the plans evenly.
 pub fn Search.orders(self, limit: Size) -> List<Order> {
@@ -137,9 +163,9 @@ pub fn Search.links(self, order: Order) -> List<Link> {
     spare += to_come
     marks.push(end)
     Spacing { shortest, longest, .. } = demand.spacing
-    Demand { pins, barred, .. } = demand
+    Demand { pins, heavier_only, .. } = demand
     for i in 1..marks.size {
-      links.push(Link { from: marks[i - 1], to: marks[i], shortest, longest, pins, barred })
+      links.push(Link { from: marks[i - 1], to: marks[i], shortest, longest, pins, heavier_only })
     }
   }
 

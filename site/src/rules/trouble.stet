@@ -54,16 +54,17 @@ fn Trouble.remains_in(self, brief: Brief) -> Bool {
     :no_pause(plan, stretch) => blocked.stretches.any(part => {
       part.overlaps(stretch.start, stretch.end) and part.size() > brief.spacings[plan].longest
     })
-    :clash(plans) => not can_share(Brief { ..brief, pins: [] }, blocked, plans)
-    :pins(pins) => smallest_clash(Brief { ..brief, pins }, blocked) is not none
+    :clash(plans) => not Search(Brief { ..brief, pins: [] }, blocked).can_share(plans)
+    :pins(pins) => not Search(Brief { ..brief, pins }, blocked).is_possible()
   }
 }
 
 // Returns none if there's a way to keep every rule.
 pub fn diagnose(brief: Brief, blocked: Blocked) -> Trouble? {
   if plain_trouble(brief, blocked) is some(trouble) { return trouble }
-  if smallest_clash(brief, blocked) is none { return none }
-  if smallest_clash(Brief { ..brief, pins: [] }, blocked) is some(plans) { return :clash(plans) }
+  if Search(brief, blocked).is_possible() { return none }
+  without_pins = Search(Brief { ..brief, pins: [] }, blocked)
+  if without_pins.smallest_clash() is some(plans) { return :clash(plans) }
   :pins(clashing_pins(brief, blocked))
 }
 
@@ -88,43 +89,12 @@ fn plain_trouble(brief: Brief, blocked: Blocked) -> Trouble? {
   none
 }
 
-// Small groups of plans are tried first. That names the fewest plans, and it's also much quicker,
-// since two plans have far fewer orders to rule out than four.
-fn smallest_clash(brief: Brief, blocked: Blocked) -> List<Size>? {
-  // No plan is left out: there's no clash only if the search can fit them all together.
-  claim if result is none {
-    any group: List<Size> {
-      is_all_of(group, brief.spacings.size) and can_share(brief, blocked, group)
-    }
-  }
-
-  groups_of(brief.spacings.size).first_where(group => not can_share(brief, blocked, group))
-}
-
-fn can_share(brief: Brief, blocked: Blocked, plans: [Size]) -> Bool {
-  Search(brief, blocked, plans).is_possible()
-}
-
-// Every group of the plans, smallest first.
-pub fn groups_of(count: Size) -> List<List<Size>> {
-  claim any group in result { is_all_of(group, count) }
-
-  var groups: List<List<Size>> = [[]]
-  for plan in 0..count { groups = groups + groups.map(group => group + [plan]) }
-
-  groups.sorted_by(group => group.size)
-}
-
-spec fn is_all_of(group: [Size], count: Int) -> Bool {
-  group.size == count and every i, plan in group { plan == i }
-}
-
 // Lets go of each pin in turn, and takes it back only if the clash went with it.
 fn clashing_pins(brief: Brief, blocked: Blocked) -> List<Break> {
   var trial = copy brief
   for pin in brief.pins {
     trial.pins.retain(other => other != pin)
-    if smallest_clash(trial, blocked) is none { trial.pins.push(pin) }
+    if Search(trial, blocked).is_possible() { trial.pins.push(pin) }
   }
 
   trial.pins
