@@ -28,16 +28,31 @@ pub fn Search.new(brief: Brief, blocked: Blocked) -> Search {
   Search { length: brief.length, ground: Ground(blocked), demands }
 }
 
-// The same search, with these breaks held at their frames and in just their own plans.
+// The same search, with these breaks held too, at their frames and in just their own plans.
 pub fn Search.keeping(self, staying: [Break]) -> Search {
   demands = @demands.map(demand => Demand {
     ..demand,
     pins: demand.pins + placement.frames_for(staying, demand.plan),
-    heavier_only: staying.filter(each => each.tier > demand.plan).map(each => each.frame),
+    heavier_only: demand.heavier_only
+      + staying.filter(each => each.tier > demand.plan).map(each => each.frame),
   })
 
   Search { ..self, demands }
 }
+
+// The same search, keeping each of these in turn if it fits along with those so far.
+pub fn Search.keeping_what_fits(self, wishes: [Break]) -> Search {
+  var search = copy self
+  for wish in wishes {
+    stricter = search.keeping([wish])
+    if stricter.is_possible() { search = stricter }
+  }
+
+  search
+}
+
+// The frames of the pins and of the breaks that are kept. The heaviest plan has them all.
+pub fn Search.held_frames(self) -> List<Int> { @demands.last()?.pins else [] }
 
 pub fn Search.on(self, ground: Ground) -> Search { Search { ..self, ground } }
 

@@ -2,25 +2,16 @@
 import ./placement { Break }
 import ./search { Search }
 
-// The sets of `previous` breaks that are worth keeping. That's all of them, or else each set of all
-// but one, or else a set that no other could join. They have to be on frames that can take a break.
-pub fn choices(search: Search, previous: [Break]) -> List<List<Break>> {
-  if previous.is_empty() or search.keeping(previous).is_possible() { return [previous] }
-  all_but_one = previous
-    .map(moved => previous.filter(each => each != moved))
-    .filter(rest => search.keeping(rest).is_possible())
-  if not all_but_one.is_empty() { return all_but_one }
+// A search for each set of `previous` breaks that's worth keeping. That's all of them, or else each
+// set of all but one, or else a set that no other could join. They have to be on clear frames.
+pub fn searches_keeping(previous: [Break], search: Search) -> List<Search> {
+  keeping_all = search.keeping(previous)
+  if previous.is_empty() or keeping_all.is_possible() { return [keeping_all] }
+  moving_one = previous
+    .map(moved => search.keeping(previous.filter(each => each != moved)))
+    .filter(each => each.is_possible())
+  if not moving_one.is_empty() { return moving_one }
 
   // The lightest plan's come first, since those are seen by the most people.
-  [joined_by(search, [], previous.sorted_by(each => each.tier))]
-}
-
-// Adds each of the `others` in turn, if it can stay along with those so far.
-pub fn joined_by(search: Search, take staying: List<Break>, others: [Break]) -> List<Break> {
-  for other in others {
-    staying.push(other)
-    if not search.keeping(staying).is_possible() { _ = staying.pop() }
-  }
-
-  staying
+  [search.keeping_what_fits(previous.sorted_by(each => each.tier))]
 }
