@@ -28,7 +28,7 @@ live stored = @slot.value
 
 pub live is_damaged = @slot.is_unreadable
 
-// A project that was saved here, and can't be opened until its lists have been mended.
+// A project that was saved here, and can't be opened until its sources have been mended.
 pub var unmended: Project? = find_unmended()
 
 // These are apart so that moving a break doesn't read the lists or score the pauses again.
