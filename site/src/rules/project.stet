@@ -12,7 +12,7 @@ import ./timebase { Timebase, timecodes_go_up }
 import ./timecode { Rate, Rounding }
 import ./tokens { lines_of }
 
-part project/opening, project/arranging, project/new_sources, project/editing
+part project/arranging, project/editing, project/moving, project/new_sources, project/opening
 
 // This is later than any episode's end. It keeps a damaged file's numbers from overflowing.
 const frame_limit = 10_000_000

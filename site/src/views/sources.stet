@@ -97,8 +97,7 @@ view Form(subject: Subject, on.close) {
       title: if @draft.title.is_blank() { "Untitled episode" } else { @draft.title.trim() },
     }
 
-    changed = @target.with_sources(sources, keep else :clock_times)
-        .with_breaks_kept(@target) catch misfit {
+    changed = @target.with_sources(sources, keep else :clock_times) catch misfit {
       return refuse(wording.misfit_reason(misfit, @target.sources.master()))
     }
 
