@@ -10,6 +10,13 @@ import ./timebase { StartSecond, Timebase, day_seconds }
 import ./timecode { Rate }
 import ./tokens { lines_of }
 
+// The three lists that an episode is pasted as.
+pub table ListKind | title: Str | noun: Str {
+  shots    | "Shot changes" | "shot change"
+  dialogue | "Dialogue"     | "spoken line"
+  music    | "Music"        | "music cue"
+}
+
 // What a list's times count from.
 pub table Origin | label: Str {
   first_frame    | "the first frame"

@@ -1,11 +1,13 @@
-// Puts what the search found into the editor's words.
+// Puts things into the editor's words: what the search found, why an export or a typed time is
+// refused, and then what the dialog says of an episode's sources.
 import ./cue_points { NoCuePoint }
-import ./episode { Episode }
+import ./episode { Episode, ListKind, longest_hours }
 import ./plan { Plan }
 import ./project { Misfit, Project }
-import ./reading_times { BadTime }
+import ./reading_times { BadStart, BadTime }
+import ./shots { Shots }
 import ./timebase { Timebase }
-import ./timecode { minutes_and_seconds }
+import ./timecode { Rate, minutes_and_seconds }
 import ./trouble { Blame, Trouble }
 
 pub fn reason(trouble: Trouble, project: Project, episode: Episode) -> Text {
@@ -128,6 +130,54 @@ fn example_times(master: Timebase) -> Text {
   second = master.example(750)
   "{master.label(second)} or {master.timecode(master.first_frame_from(second))}"
 }
+
+pub const edl_help = "This is an EDL, which is always in the master's timecode."
+
+// Says what a list can have. Its examples are times that the list would take.
+pub fn list_help(kind: ListKind, timebase: Timebase) -> Text {
+  [from, cut, to] =
+    [80, 83, 125].map(seconds => timebase.example(seconds)) else panic("there are three")
+  match kind {
+    :shots => {
+      timecode = timebase.timecode(timebase.first_frame_from(cut, frames: 12))
+      "One time on each line, as {timecode}, {timebase.label(cut)}.5 or {cut}.5. Or paste an EDL."
+    }
+    :dialogue => "SRT or WebVTT subtitles, or a start, an end and the words on each line."
+    :music => {
+      times = "{timebase.label(from)} {timebase.label(to)}"
+      "A start, an end and the cue's name on each line, as {times} Main Title."
+    }
+  }
+}
+
+pub fn found(count: Size, kind: ListKind) -> Text { "{counted(count, kind.noun)} found" }
+
+pub fn found_in_edl(shots: Shots) -> Text {
+  cuts = counted(shots.cuts.size, ListKind.shots.noun)
+  left_out = counted(shots.left_out, "picture event")
+  "{cuts} and {counted(shots.dissolves.size, "dissolve")} found, and {left_out} left out"
+}
+
+fn counted(count: Size, noun: Str) -> Text { count.with_noun(noun, "{noun}s") }
+
+pub fn cut_short_warning(picture_end: Int, length: Int, master: Timebase) -> Text {
+  "A picture event of the EDL is cut short. It runs to {master.timecode(picture_end)}, "
+    + "but the episode ends at {master.timecode(length)}."
+}
+
+pub const length_advice =
+  "Give the episode's length, as 44:00. It can be from a second to {longest_hours} hours."
+
+pub fn start_advice(fault: BadStart, rate: Rate) -> Text {
+  match fault {
+    :not_a_timecode => "The start isn't a timecode at {rate.label}. Write it as 01:00:00:00."
+    :mid_second => "The start has to be on a whole second, with 00 for its frames."
+    :skipped => "The episode can't start there, since drop-frame skips that label."
+    :past_midnight => "From that start, the episode wouldn't end before 24:00:00:00."
+  }
+}
+
+pub fn mending_advice(kind: ListKind) -> Text { "Mend the marked lines under {kind.title}." }
 
 // Joins words as in "a, b and c".
 pub fn listed(words: [Text]) -> Text {

@@ -6,10 +6,10 @@ import extra/code_view
 import widgets/dialog
 import widgets/tabs
 import ../rules/edl { is_edl }
-import ../rules/episode { Origin, Sources, longest_hours }
-import ../rules/pasted { Mistake, with_words_accepted }
+import ../rules/episode { ListKind, Origin, Sources }
+import ../rules/pasted { with_words_accepted }
 import ../rules/project { Keep, Project }
-import ../rules/reading_times { BadStart }
+import ../rules/tallies { Tallies, Tally, obstacle_to_saving }
 import ../rules/timebase { Timebase }
 import ../rules/timecode { Rate }
 import ../rules/wording
@@ -18,20 +18,7 @@ import ../state/desk
 import ../state/edits { refuse }
 import ./rate_question { RateQuestion }
 
-table Kind | title: Str     | noun: Str {
-  shots    | "Shot changes" | "shot change"
-  dialogue | "Dialogue"     | "spoken line"
-  music    | "Music"        | "music cue"
-}
-
-// What was found in a list, and what's wrong with its lines or with the whole of it.
-// A `warning` holds nothing up.
-data Tally { found: Text, mistakes: List<Mistake>, refusal: Text? = none, warning: Text? = none }
-
-fn Tally.is_wrong(self) -> Bool { not @mistakes.is_empty() or @refusal is not none }
-
 const mistakes_to_list = 3
-const edl_help = "This is an EDL, which is always in the master's timecode."
 const discard_question = "Discard what you've entered?"
 
 // A new episode keeps the plans, but not the last one's scenes or pins. An unmended project is a
@@ -58,8 +45,8 @@ view Form(subject: Subject, on.close) {
   var replaceable = @original
   var draft = @original
   var is_asking_what_to_keep = false
-  var kind = Kind.shots
-  live tallies = Kind.all.map(each => tally(@draft, each))
+  var kind = ListKind.shots
+  live tallies = Tallies(@draft)
   live obstacle = obstacle_to_saving(@draft, @tallies)
 
   // The project whose scenes, pins and plans the draft goes into.
@@ -135,17 +122,17 @@ view Form(subject: Subject, on.close) {
       if @is_new { "Paste a new episode" } else { "Edit the episode's lists" }
     </h2>
     <Basics draft={edit @draft}/>
-    if @tallies[0].warning is some(warning) { <p class="alert warning" role="status">{warning}</p> }
+    if @tallies.warning is some(warning) { <p class="alert warning" role="status">{warning}</p> }
     <tabs.Tabs
       id="lists"
       aria-label="Lists"
-      items={Kind.all}
+      items={ListKind.all}
       selected={@kind}
       on.select={@kind = value}
     >
       view label(each) {
         {each.title}
-        if @tallies[Int(each)].is_wrong() {
+        if @tallies.of(each).is_wrong() {
           <Icon class="danger" name={icons.circle_alert}/>
         }
       }
@@ -157,21 +144,21 @@ view Form(subject: Subject, on.close) {
           text={edit @draft.shots}
           origin={edit @draft.origins.shots}
           timebase={@draft.timebase(@draft.origins.shots)}
-          tally={@tallies[0]}
+          tally={@tallies.shots}
         />
         :dialogue => <ListField
           kind={:dialogue}
           text={edit @draft.dialogue}
           origin={edit @draft.origins.dialogue}
           timebase={@draft.timebase(@draft.origins.dialogue)}
-          tally={@tallies[1]}
+          tally={@tallies.dialogue}
         />
         :music => <ListField
           kind={:music}
           text={edit @draft.music}
           origin={edit @draft.origins.music}
           timebase={@draft.timebase(@draft.origins.music)}
-          tally={@tallies[2]}
+          tally={@tallies.music}
         />
       }
     </tabs.Panel>
@@ -217,7 +204,13 @@ view Basics(edit draft: Sources) {
   </div>
 }
 
-view ListField(kind: Kind, edit text: Text, edit origin: Origin, timebase: Timebase, tally: Tally) {
+view ListField(
+  kind: ListKind,
+  edit text: Text,
+  edit origin: Origin,
+  timebase: Timebase,
+  tally: Tally,
+) {
   live has_edl = kind is :shots and is_edl(@text)
   live faults = tally.mistakes.filter(mistake => mistake.words is none)
   live doubts = tally.mistakes.filter_map(mistake => (mistake.line, try mistake.words))
@@ -243,7 +236,7 @@ view ListField(kind: Kind, edit text: Text, edit origin: Origin, timebase: Timeb
   <uploads.DropZone class="list-field" on.files={read_file(value)}>
     <div class="list-heading">
       <p class="hint">
-        {if @has_edl { edl_help } else { help(kind, timebase) }}
+        {if @has_edl { wording.edl_help } else { wording.list_help(kind, timebase) }}
       </p>
       <label>
         "Times count from"
@@ -290,73 +283,4 @@ view Doubts(doubts: List<(Size, Text)>, on.accept) {
     </ul>
     <button type="button" class="small" on.click={on.accept()}>"These are all words"</button>
   </div>
-}
-
-// Its examples are times that the list would take.
-fn help(kind: Kind, timebase: Timebase) -> Text {
-  [from, cut, to] =
-    [80, 83, 125].map(seconds => timebase.example(seconds)) else panic("there are three")
-  match kind {
-    :shots => {
-      timecode = timebase.timecode(timebase.first_frame_from(cut, frames: 12))
-      "One time on each line, as {timecode}, {timebase.label(cut)}.5 or {cut}.5. Or paste an EDL."
-    }
-    :dialogue => "SRT or WebVTT subtitles, or a start, an end and the words on each line."
-    :music => {
-      times = "{timebase.label(from)} {timebase.label(to)}"
-      "A start, an end and the cue's name on each line, as {times} Main Title."
-    }
-  }
-}
-
-fn tally(draft: Sources, kind: Kind) -> Tally {
-  reading = match kind {
-    :shots => return tally_shots(draft)
-    :dialogue => draft.read_dialogue()
-    :music => draft.read_music()
-  }
-
-  Tally { found: "{counted(reading.found.size, kind.noun)} found", mistakes: reading.mistakes }
-}
-
-fn tally_shots(draft: Sources) -> Tally {
-  shots = draft.read_shots()
-  cuts = counted(shots.cuts.size, Kind.shots.noun)
-  found = if is_edl(draft.shots) {
-    left_out = counted(shots.left_out, "picture event")
-    "{cuts} and {counted(shots.dissolves.size, "dissolve")} found, and {left_out} left out"
-  } else {
-    "{cuts} found"
-  }
-
-  warning = cut_short_warning(draft, shots.lost_until)
-  Tally { found, mistakes: shots.mistakes, refusal: shots.refusal, warning }
-}
-
-fn cut_short_warning(draft: Sources, lost_until: Int?) -> Text? {
-  (length, out, master) = (try draft.read_length(), try lost_until, draft.master())
-  "A picture event of the EDL is cut short. It runs to {master.timecode(out)}, "
-    + "but the episode ends at {master.timecode(length)}."
-}
-
-fn counted(count: Size, noun: Str) -> Text { count.with_noun(noun, "{noun}s") }
-
-fn obstacle_to_saving(draft: Sources, tallies: [Tally]) -> Text? {
-  if draft.read_length() is none {
-    return "Give the episode's length, as 44:00. It can be from a second to {longest_hours} hours."
-  }
-
-  if draft.start_fault() is some(fault) { return start_advice(fault, draft.rate) }
-  kind = try Kind.all.first_where(each => tallies[Int(each)].is_wrong())
-  if tallies[Int(kind)].mistakes.is_empty() { return tallies[Int(kind)].refusal }
-  "Mend the marked lines under {kind.title}."
-}
-
-fn start_advice(fault: BadStart, rate: Rate) -> Text {
-  match fault {
-    :not_a_timecode => "The start isn't a timecode at {rate.label}. Write it as 01:00:00:00."
-    :mid_second => "The start has to be on a whole second, with 00 for its frames."
-    :skipped => "The episode can't start there, since drop-frame skips that label."
-    :past_midnight => "From that start, the episode wouldn't end before 24:00:00:00."
-  }
 }
