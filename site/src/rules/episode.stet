@@ -11,10 +11,10 @@ import ./timecode { Rate }
 import ./tokens { lines_of }
 
 // The three lists that an episode is pasted as.
-pub table ListKind | title: Str | noun: Str {
-  shots    | "Shot changes" | "shot change"
-  dialogue | "Dialogue"     | "spoken line"
-  music    | "Music"        | "music cue"
+pub table ListKind | title: Str     | noun: Str {
+  shots            | "Shot changes" | "shot change"
+  dialogue         | "Dialogue"     | "spoken line"
+  music            | "Music"        | "music cue"
 }
 
 // What a list's times count from.

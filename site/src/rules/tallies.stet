@@ -42,7 +42,12 @@ pub fn obstacle_to_saving(draft: Sources, tallies: Tallies) -> Text? {
 }
 
 fn shots_tally(shots: Shots, are_from_edl: Bool) -> Tally {
-  found = if are_from_edl { wording.found_in_edl(shots) } else { wording.found(shots.cuts.size, :shots) }
+  found = if are_from_edl {
+    wording.found_in_edl(shots)
+  } else {
+    wording.found(shots.cuts.size, :shots)
+  }
+
   Tally { found, mistakes: shots.mistakes, refusal: shots.refusal }
 }
 

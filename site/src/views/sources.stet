@@ -1,24 +1,20 @@
 // The dialog in which an episode's lists are pasted. Nothing changes until every line can be read.
 import icons { Icon }
 import router
-import uploads
-import extra/code_view
 import widgets/dialog
 import widgets/tabs
-import ../rules/edl { is_edl }
-import ../rules/episode { ListKind, Origin, Sources }
-import ../rules/pasted { with_words_accepted }
+import ../rules/draft { Draft }
+import ../rules/episode { ListKind, Sources }
 import ../rules/project { Keep, Project }
-import ../rules/tallies { Tallies, Tally, obstacle_to_saving }
-import ../rules/timebase { Timebase }
+import ../rules/tallies { Tallies, obstacle_to_saving }
 import ../rules/timecode { Rate }
 import ../rules/wording
 import ../state/cursor
 import ../state/desk
 import ../state/edits { refuse }
+import ./list_field { ListField }
 import ./rate_question { RateQuestion }
 
-const mistakes_to_list = 3
 const discard_question = "Discard what you've entered?"
 
 // A new episode keeps the plans, but not the last one's scenes or pins. An unmended project is a
@@ -43,11 +39,11 @@ view Form(subject: Subject, on.close) {
 
   // The lists that the editor has seen, or has agreed to replace.
   var replaceable = @original
-  var draft = @original
+  var draft = Draft(@original)
+  live entered = @draft.sources()
   var is_asking_what_to_keep = false
-  var kind = ListKind.shots
-  live tallies = Tallies(@draft)
-  live obstacle = obstacle_to_saving(@draft, @tallies)
+  live tallies = Tallies(@entered)
+  live obstacle = obstacle_to_saving(@entered, @tallies)
 
   // The project whose scenes, pins and plans the draft goes into.
   live target = match subject {
@@ -74,14 +70,14 @@ view Form(subject: Subject, on.close) {
       @replaceable = desk.project.sources
     }
 
-    if keep is none and @target.is_moved_by(@draft.master()) {
+    if keep is none and @target.is_moved_by(@entered.master()) {
       @is_asking_what_to_keep = true
       return
     }
 
     sources = Sources {
-      ..@draft,
-      title: if @draft.title.is_blank() { "Untitled episode" } else { @draft.title.trim() },
+      ..@entered,
+      title: if @entered.title.is_blank() { "Untitled episode" } else { @entered.title.trim() },
     }
 
     changed = @target.with_sources(sources, keep else :clock_times) catch misfit {
@@ -99,7 +95,7 @@ view Form(subject: Subject, on.close) {
   }
 
   task guard_draft {
-    run while @draft != @original
+    run while @entered != @original
 
     await router.ask_before_leaving(discard_question)
   }
@@ -107,7 +103,7 @@ view Form(subject: Subject, on.close) {
   action leave() {
     skip if running
 
-    is_sure = @draft == @original
+    is_sure = @entered == @original
       or await dialog.confirm(
         discard_question,
         accept: "Discard",
@@ -123,45 +119,7 @@ view Form(subject: Subject, on.close) {
     </h2>
     <Basics draft={edit @draft}/>
     if @tallies.warning is some(warning) { <p class="alert warning" role="status">{warning}</p> }
-    <tabs.Tabs
-      id="lists"
-      aria-label="Lists"
-      items={ListKind.all}
-      selected={@kind}
-      on.select={@kind = value}
-    >
-      view label(each) {
-        {each.title}
-        if @tallies.of(each).is_wrong() {
-          <Icon class="danger" name={icons.circle_alert}/>
-        }
-      }
-    </tabs.Tabs>
-    <tabs.Panel id="lists">
-      match @kind {
-        :shots => <ListField
-          kind={:shots}
-          text={edit @draft.shots}
-          origin={edit @draft.origins.shots}
-          timebase={@draft.timebase(@draft.origins.shots)}
-          tally={@tallies.shots}
-        />
-        :dialogue => <ListField
-          kind={:dialogue}
-          text={edit @draft.dialogue}
-          origin={edit @draft.origins.dialogue}
-          timebase={@draft.timebase(@draft.origins.dialogue)}
-          tally={@tallies.dialogue}
-        />
-        :music => <ListField
-          kind={:music}
-          text={edit @draft.music}
-          origin={edit @draft.origins.music}
-          timebase={@draft.timebase(@draft.origins.music)}
-          tally={@tallies.music}
-        />
-      }
-    </tabs.Panel>
+    <Lists draft={edit @draft} tallies={@tallies}/>
     <footer>
       <p class="hint" role="status">
         if @obstacle is some(obstacle) {
@@ -181,14 +139,14 @@ view Form(subject: Subject, on.close) {
   if @is_asking_what_to_keep {
     <RateQuestion
       from={@target.sources.master()}
-      to={@draft.master()}
+      to={@entered.master()}
       on.answer={save(value)}
       on.close={@is_asking_what_to_keep = false}
     />
   }
 }
 
-view Basics(edit draft: Sources) {
+view Basics(edit draft: Draft) {
   <div class="basics">
     <label>"Title" <input value={edit @draft.title}/></label>
     <label>
@@ -204,83 +162,28 @@ view Basics(edit draft: Sources) {
   </div>
 }
 
-view ListField(
-  kind: ListKind,
-  edit text: Text,
-  edit origin: Origin,
-  timebase: Timebase,
-  tally: Tally,
-) {
-  live has_edl = kind is :shots and is_edl(@text)
-  live faults = tally.mistakes.filter(mistake => mistake.words is none)
-  live doubts = tally.mistakes.filter_map(mistake => (mistake.line, try mistake.words))
-  live marks =
-    tally.mistakes.map(mistake => code_view.Mark { line: mistake.line, start: 0, end: 200 })
+view Lists(edit draft: Draft, tallies: Tallies) {
+  var kind = ListKind.shots
 
-  fn accept_words() {
-    @text = with_words_accepted(@text, timebase)
-    Window.focus("list")  // The button is about to go.
-  }
-
-  action read_file(files: List<File>) {
-    restart if running
-
-    if files.size > 1 {
-      return refuse("A list is read from one file. Join these into one first.")
+  <tabs.Tabs
+    id="lists"
+    aria-label="Lists"
+    items={ListKind.all}
+    selected={@kind}
+    on.select={@kind = value}
+  >
+    view label(each) {
+      {each.title}
+      if tallies.of(each).is_wrong() { <Icon class="danger" name={icons.circle_alert}/> }
     }
-
-    file = files.first() else return
-    @text = await Files.read_text(file) else return refuse("That file isn't UTF-8 text.")
-  }
-
-  <uploads.DropZone class="list-field" on.files={read_file(value)}>
-    <div class="list-heading">
-      <p class="hint">
-        {if @has_edl { wording.edl_help } else { wording.list_help(kind, timebase) }}
-      </p>
-      <label>
-        "Times count from"
-        <select
-          disabled={@has_edl}
-          value={if @has_edl { Origin.master } else { @origin }}
-          on.change={@origin = value}
-        >
-          for each in Origin.all { <option value={each.name}>{each.label}</option> }
-        </select>
-      </label>
-    </div>
-    <code_view.CodeField
-      id="list"
-      aria-label="List of {kind.noun}s"
-      value={edit @text}
-      marks={@marks}
+  </tabs.Tabs>
+  <tabs.Panel id="lists">
+    <ListField
+      key={@kind}
+      kind={@kind}
+      list={edit @draft.lists[@kind]}
+      timebase={@draft.sources().timebase(@draft.lists[@kind].origin)}
+      tally={tallies.of(@kind)}
     />
-    <div class="row">
-      <span class="tally">{tally.found}</span>
-      <uploads.FileButton class="small end" multiple={false} on.files={read_file(value)}>
-        <Icon name={icons.file_up}/>
-        "Read from a file"
-      </uploads.FileButton>
-    </div>
-    <ul class="mistakes danger">
-      for fault in @faults[..min(@faults.size, mistakes_to_list)] key fault.line {
-        <li>"Line {fault.line}: {fault.message}"</li>
-      }
-      if @faults.size > mistakes_to_list { <li>"And {@faults.size - mistakes_to_list} more."</li> }
-    </ul>
-    if not @doubts.is_empty() { <Doubts doubts={@doubts} on.accept={accept_words()}/> }
-  </uploads.DropZone>
-}
-
-// Every one is listed, since a single press accepts them all.
-view Doubts(doubts: List<(Size, Text)>, on.accept) {
-  <div class="doubts">
-    <p class="hint">
-      "These lines are in subtitles, but could be rows. Put a blank line before any that's a row."
-    </p>
-    <ul class="mistakes danger" tabindex="0" aria-label="Lines that could be rows">
-      for (line, words) in doubts key line { <li>"Line {line}: " <span>{words}</span></li> }
-    </ul>
-    <button type="button" class="small" on.click={on.accept()}>"These are all words"</button>
-  </div>
+  </tabs.Panel>
 }
