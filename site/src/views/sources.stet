@@ -4,22 +4,17 @@ import router
 import widgets/dialog
 import widgets/tabs
 import ../rules/draft { Draft }
-import ../rules/episode { ListKind, Sources }
-import ../rules/project { Keep, Project }
+import ../rules/episode { ListKind }
+import ../rules/project { Keep }
 import ../rules/tallies { Tallies, obstacle_to_saving }
 import ../rules/timecode { Rate }
-import ../rules/wording
-import ../state/cursor
 import ../state/desk
-import ../state/edits { refuse }
+import ../state/saving { Subject }
 import ./list_field { ListField }
 import ./rate_question { RateQuestion }
 
 const discard_question = "Discard what you've entered?"
-
-// A new episode keeps the plans, but not the last one's scenes or pins. An unmended project is a
-// saved one that can't be opened until its lists have been put right.
-pub type Subject = new_episode | this_episode | unmended(Project)
+const replace_question = "Another tab has changed this episode's lists since you opened them."
 
 var opened: Subject? = none
 
@@ -30,28 +25,16 @@ pub view SourcesDialog() {
 }
 
 view Form(subject: Subject, on.close) {
-  live is_new = subject is :new_episode
-  var original = match subject {
-    :new_episode => desk.project.sources.for_next_episode()
-    :this_episode => desk.project.sources
-    :unmended(project) => project.sources
-  }
-
-  // The lists that the editor has seen, or has agreed to replace.
-  var replaceable = @original
+  live target = subject.project()
+  var original = @target.sources
   var draft = Draft(@original)
   live entered = @draft.sources()
-  var is_asking_what_to_keep = false
   live tallies = Tallies(@entered)
   live obstacle = obstacle_to_saving(@entered, @tallies)
 
-  // The project whose scenes, pins and plans the draft goes into.
-  live target = match subject {
-    :new_episode =>
-      Project { sources: @original, plans: desk.project.plans }.replacing(desk.project)
-    :this_episode => desk.project
-    :unmended(project) => project.replacing(desk.project)
-  }
+  // The lists that the editor has seen, or has agreed to replace.
+  var replaceable = @original
+  var is_asking_what_to_keep = false
 
   // `keep` is none until the editor has been asked.
   action save(keep: Keep?) {
@@ -60,38 +43,21 @@ view Form(subject: Subject, on.close) {
     @is_asking_what_to_keep = false
     if @obstacle is not none { return }
     if subject is :this_episode and desk.project.sources != @replaceable {
-      is_sure = await dialog.confirm(
-        "Another tab has changed this episode's lists since you opened them.",
-        accept: "Replace them",
-        decline: "Keep editing",
-        is_destructive: true,
-      )
-      if not is_sure { return }
+      if not await is_sure(replace_question, "Replace them") { return }
       @replaceable = desk.project.sources
     }
 
     if keep is none and @target.is_moved_by(@entered.master()) {
       @is_asking_what_to_keep = true
-      return
+    } else if saving.save(subject, @entered, keep else :clock_times) {
+      await on.close()
     }
+  }
 
-    sources = Sources {
-      ..@entered,
-      title: if @entered.title.is_blank() { "Untitled episode" } else { @entered.title.trim() },
-    }
+  action leave() {
+    skip if running
 
-    changed = @target.with_sources(sources, keep else :clock_times) catch misfit {
-      return refuse(wording.misfit_reason(misfit, @target.sources.master()))
-    }
-
-    if subject is :unmended(project) and project == desk.unmended {
-      desk.replace_unmended(changed)
-    } else {
-      desk.commit(changed)
-    }
-
-    if subject is not :this_episode { cursor.go_to_first_break() }
-    await on.close()
+    if @entered == @original or await is_sure(discard_question, "Discard") { await on.close() }
   }
 
   task guard_draft {
@@ -100,41 +66,14 @@ view Form(subject: Subject, on.close) {
     await router.ask_before_leaving(discard_question)
   }
 
-  action leave() {
-    skip if running
-
-    is_sure = @entered == @original
-      or await dialog.confirm(
-        discard_question,
-        accept: "Discard",
-        decline: "Keep editing",
-        is_destructive: true,
-      )
-    if is_sure { await on.close() }
-  }
-
   <dialog.AlertDialog class="sources" aria-labelledby="sources-title" on.close={leave()}>
     <h2 id="sources-title">
-      if @is_new { "Paste a new episode" } else { "Edit the episode's lists" }
+      if subject is :new_episode { "Paste a new episode" } else { "Edit the episode's lists" }
     </h2>
     <Basics draft={edit @draft}/>
     if @tallies.warning is some(warning) { <p class="alert warning" role="status">{warning}</p> }
     <Lists draft={edit @draft} tallies={@tallies}/>
-    <footer>
-      <p class="hint" role="status">
-        if @obstacle is some(obstacle) {
-          {obstacle}
-        } else if @is_new {
-          "This takes the place of {desk.project.sources.title}, and keeps its plans."
-        } else if subject is :unmended(_) {
-          "This takes the place of {desk.project.sources.title}."
-        }
-      </p>
-      <button type="button" on.click={leave()}>"Cancel"</button>
-      <button type="button" class="primary" disabled={@obstacle is not none} on.click={save(none)}>
-        "Place the breaks"
-      </button>
-    </footer>
+    <Footer subject={subject} obstacle={@obstacle} on.cancel={leave()} on.save={save(none)}/>
   </dialog.AlertDialog>
   if @is_asking_what_to_keep {
     <RateQuestion
@@ -144,6 +83,11 @@ view Form(subject: Subject, on.close) {
       on.close={@is_asking_what_to_keep = false}
     />
   }
+}
+
+// Asks before some work is lost.
+fn is_sure(question: Str, accept: Str) -> Bool {
+  await dialog.confirm(question, accept: accept, decline: "Keep editing", is_destructive: true)
 }
 
 view Basics(edit draft: Draft) {
@@ -186,4 +130,22 @@ view Lists(edit draft: Draft, tallies: Tallies) {
       tally={tallies.of(@kind)}
     />
   </tabs.Panel>
+}
+
+view Footer(subject: Subject, obstacle: Text?, on.cancel, on.save) {
+  <footer>
+    <p class="hint" role="status">
+      if obstacle is some(words) {
+        {words}
+      } else if subject is :new_episode {
+        "This takes the place of {desk.project.sources.title}, and keeps its plans."
+      } else if subject is :unmended(_) {
+        "This takes the place of {desk.project.sources.title}."
+      }
+    </p>
+    <button type="button" on.click={on.cancel()}>"Cancel"</button>
+    <button type="button" class="primary" disabled={obstacle is not none} on.click={on.save()}>
+      "Place the breaks"
+    </button>
+  </footer>
 }
