@@ -54,8 +54,8 @@ dialog.sources { width: min(820px, 100vw - 24px); max-width: none }
 .sources > footer { display: flex; flex-wrap: wrap; align-items: center; justify-content: end; gap: 8px }
 .sources > footer .hint { flex: 1 1 200px }
 
-dialog.rate-question { width: min(560px, 100vw - 24px); max-width: none }
-.rate-question > footer { flex-wrap: wrap }
+dialog.keep-question { width: min(560px, 100vw - 24px); max-width: none }
+.keep-question > footer { flex-wrap: wrap }
 
 .go-to input { width: 110px; font-size: 12px }
 

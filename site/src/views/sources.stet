@@ -10,8 +10,8 @@ import ../rules/tallies { Tallies, obstacle_to_saving }
 import ../rules/timecode { Rate }
 import ../state/desk
 import ../state/saving { Subject }
+import ./keep_question { KeepQuestion }
 import ./list_field { ListField }
-import ./rate_question { RateQuestion }
 
 const discard_question = "Discard what you've entered?"
 const replace_question = "Another tab has changed this episode's lists since you opened them."
@@ -76,7 +76,7 @@ view Form(subject: Subject, on.close) {
     <Footer subject={subject} obstacle={@obstacle} on.cancel={leave()} on.save={save(none)}/>
   </dialog.AlertDialog>
   if @is_asking_what_to_keep {
-    <RateQuestion
+    <KeepQuestion
       from={@target.sources.master()}
       to={@entered.master()}
       on.answer={save(value)}

@@ -3,12 +3,12 @@ import widgets/dialog
 import ../rules/project { Keep }
 import ../rules/timebase { Timebase }
 
-pub view RateQuestion(from: Timebase, to: Timebase, on.answer: Keep, on.close) {
+pub view KeepQuestion(from: Timebase, to: Timebase, on.answer: Keep, on.close) {
   live new_rate = if to.rate == from.rate { "" } else { " at {to.rate.label}" }
   live new_start = if to.start == from.start { "" } else { " with a start of {to.timecode(0)}" }
 
-  <dialog.AlertDialog class="rate-question" aria-labelledby="rate-title" on.close={on.close()}>
-    <h2 id="rate-title">"Where should the scenes and pins be{@new_rate}{@new_start}?"</h2>
+  <dialog.AlertDialog class="keep-question" aria-labelledby="keep-title" on.close={on.close()}>
+    <h2 id="keep-title">"Where should the scenes and pins be{@new_rate}{@new_start}?"</h2>
     <p>
       if to.start == from.start {
         "If you took them from lists in timecode, their timecodes will keep them on the same cuts. "
