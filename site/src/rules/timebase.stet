@@ -30,6 +30,9 @@ pub fn Timebase.timecode(self, frame: Int) -> Text {
 
 // The frame with a timecode, or none if drop-frame skips that one. It's negative before the start.
 pub fn Timebase.frame_with(self, seconds: Int, frames: Int) -> Int? {
+  require seconds >= 0 and 0 <= frames < @rate.base
+  claim if result is some(frame) { @timecode_parts(frame) == (seconds, frames) }
+
   try @rate.frame_labeled(seconds * @rate.base + frames) - @offset()
 }
 
