@@ -4,7 +4,7 @@ import router
 import widgets/dialog
 import widgets/tabs
 import ../rules/draft { Draft }
-import ../rules/episode { ListKind }
+import ../rules/episode { ListKind, Sources }
 import ../rules/project { Keep }
 import ../rules/tallies { Tallies, obstacle_to_saving }
 import ../rules/timecode { Rate }
@@ -29,8 +29,11 @@ view Form(subject: Subject, on.close) {
   var original = @target.sources
   var draft = Draft(@original)
   live entered = @draft.sources()
-  live tallies = Tallies(@entered)
-  live obstacle = obstacle_to_saving(@entered, @tallies)
+
+  // This is apart so that typing the title doesn't read the lists again.
+  live untitled = Sources { ..@entered, title: "" }
+  live tallies = Tallies(@untitled)
+  live obstacle = obstacle_to_saving(@untitled, @tallies)
 
   // The lists that the editor has seen, or has agreed to replace.
   var replaceable = @original
